@@ -1,0 +1,26 @@
+// One revision of an alert, as a broadcaster sent it.
+must not panic
+
+import bytes { Bytes }
+import ./polygon { Polygon }
+
+pub type AlertId = Text where is_word(it)
+pub type Hazard = Text where is_word(it)
+pub type Revision = Int where 0 <= it
+pub type Priority = Int where 0 <= it  // A higher one is stronger.
+
+fn is_word(text: Str) -> Bool {
+  1 <= text.size <= 128 and text.bytes.all(c => c is '!'..='~')
+}
+
+pub data Alert {
+  id: AlertId,
+  revision: Revision,
+  priority: Priority,
+  hazard: Hazard,
+  issued: Moment,
+  expires: Moment,
+  area: Polygon,
+}
+
+pub Alert is Bytes

@@ -1,0 +1,56 @@
+// Takes the broadcasters' datagrams, and tells each sender what became of its alert.
+import logging
+import net
+import tasks
+import ./protocol
+import ./state
+
+const max_datagram_size = 65_536    // UDP can't carry more, so none is dropped unseen.
+const max_alerts_in_progress = 256  // They share the wait for the disk.
+
+data Datagram { sender: net.Peer, bytes: List<u8> }
+
+// Returns when it's canceled, or if the socket fails.
+pub fn serve(socket: net.Socket) {
+  tasks.workers<Datagram>(
+    max_tasks: max_alerts_in_progress,
+    limits: tasks.request_limits,
+    () => next_datagram(socket),
+    datagram => handle_datagram(socket, datagram),
+  )
+}
+
+fn next_datagram(socket: net.Socket) -> tasks.Next<Datagram> {
+  var bytes = List<u8>()
+  match Udp.receive(socket, edit bytes, max_datagram_size) {
+    :ok(_, sender) => :ok(Datagram { sender, bytes })
+    :refused | :timed_out => :not_yet
+    :closed | :canceled | :malformed => :done
+  }
+}
+
+fn handle_datagram(socket: net.Socket, datagram: Datagram) {
+  // Only alerts get a reply. Two servers that replied to each other's replies would never stop.
+  text = datagram.bytes.strip_prefix("ALERT ") else return
+
+  // If the reply is lost, the broadcaster can safely send the alert again.
+  _ = Udp.reply(socket, datagram.sender, "{reply_to_alert(text)}\n")
+}
+
+fn reply_to_alert(text: [u8]) -> Text {
+  alert = protocol.parse_alert(text) catch field {
+    logging.warn("alert is malformed", [("field", "{field.name}")])
+    return "ERR {field.name}"
+  }
+
+  verdict = state.receive(alert) catch e {
+    logging.error("alert may not have been saved", [
+      ("id", "{alert.id}"),
+      ("revision", "{alert.revision}"),
+      ("error", "{e}"),
+    ])
+    return "ERR down {alert.id} {alert.revision}"
+  }
+
+  "OK {alert.id} {alert.revision} {verdict.name}"
+}

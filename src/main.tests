@@ -1,0 +1,46 @@
+// These tests run the real main on a simulated network, disk and clock.
+import time
+import server/scenarios { checkpoint, power_loss, start, udp_connect_to, write_bytes }
+
+with scenarios
+
+const udp_port: net.Port = 8090
+const town = "10,10 20,10 20,20 10,20"
+
+fn with_server(scenario: fn()) {
+  scenarios.run(main, settings: ["--udp", "127.0.0.1:{udp_port}"], scenario)
+}
+
+fn from_now(delay: Duration) -> Text { time.format(Moment.from_ms(checkpoint().at) + delay) }
+
+// The text of an alert that's issued now. `head` is its ID, revision, priority and hazard.
+fn alert(head: Str, area: Str, lasts: Duration = 1h) -> Text {
+  "{head} {from_now(0s)} {from_now(lasts)} {area}"
+}
+
+// Returns the reply, which is empty if there wasn't one.
+fn send_datagram(sender: Str, text: Str) -> Text {
+  udp_connect_to(sender, udp_port)
+  write_bytes(sender, text, 5s).bytes().utf8_lossy().trim_end()
+}
+
+fn broadcast(alert: Str, sender: Str = "radio") -> Text { send_datagram(sender, "ALERT {alert}") }
+
+test "the revisions that were seen outlast a power failure" {
+  with_server(() => {
+    expect broadcast(alert("a 2 1 flood", town)) == "OK a 2 forwarded"
+    power_loss()
+    start([])
+    expect broadcast(alert("a 2 1 flood", town), "tv") == "OK a 2 duplicate"
+    expect broadcast(alert("a 1 1 flood", town)) == "OK a 1 stale"
+    expect broadcast(alert("a 3 1 flood", town)) == "OK a 3 forwarded"
+  })
+}
+
+test "a malformed alert is refused, and any other datagram is ignored" {
+  with_server(() => {
+    expect broadcast(alert("a 1 1 flood", "0,0 1,1")) == "ERR polygon"
+    expect send_datagram("radio", "ERR polygon") == ""
+    expect broadcast(alert("a 1 1 flood", town)) == "OK a 1 forwarded"
+  })
+}

@@ -1,0 +1,33 @@
+// The text that goes over the wire. README.md describes it.
+import time
+import ./alert { Alert, AlertId, Hazard, Priority, Revision }
+import ./polygon { Point, Polygon }
+
+// The part of an alert that's wrong, or `fields` if there are too few.
+pub type BadAlert = fields | id | revision | priority | hazard | issued | expires | polygon
+
+// Reads what follows the word ALERT.
+pub fn parse_alert(text: [u8]) -> Alert fails BadAlert {
+  words = (text.utf8() else fail :fields).words().list()
+  [id, revision, priority, hazard, issued, expires, ..] = words[..] else fail :fields
+  Alert {
+    id: AlertId.of(id) else fail :id,
+    revision: revision.parse_digits(10) else fail :revision,
+    priority: priority.parse_digits(10) else fail :priority,
+    hazard: Hazard.of(hazard.lower_ascii()) else fail :hazard,
+    issued: time.parse(issued) else fail :issued,
+    expires: time.parse(expires) else fail :expires,
+    area: parse_polygon(words[6..]) else fail :polygon,
+  }
+}
+
+pub fn parse_polygon(words: [Str]) -> Polygon? {
+  var corners = List<Point>()
+  for word in words { corners.push(try parse_point(word)) }
+  Polygon.of(corners)
+}
+
+fn parse_point(word: Str) -> Point? {
+  (x, y) = word.cut(',')
+  Point { x: try i32.of(try x.to_int()), y: try i32.of(try (try y).to_int()) }
+}

@@ -1,0 +1,25 @@
+const times = "2027-03-01T09:00:00Z 2027-03-01T11:00:00.5+01:00"
+
+test "an alert is read field by field" {
+  parsed = parse_alert("a-1 2 30 Flood {times} 0,0 -5,0 0,7\r\n")
+  expect parsed.id == "a-1" and parsed.revision == 2 and parsed.priority == 30
+  expect parsed.hazard == "flood"
+  expect time.format(parsed.issued) == "2027-03-01T09:00:00.000Z"
+  expect parsed.expires - parsed.issued == 1h + 500ms
+  expect parsed.area.corners.map(corner => (corner.x, corner.y)) == [(0, 0), (-5, 0), (0, 7)]
+}
+
+test "a bad alert is refused with the name of the field" {
+  area = "0,0 5,0 0,5"
+  expect parse_alert("a 1 1 flood") fails :fields
+  expect parse_alert("{"a".repeat(129)} 1 1 flood {times} {area}") fails :id
+  expect parse_alert("a -1 1 flood {times} {area}") fails :revision
+  expect parse_alert("a 9223372036854775808 1 flood {times} {area}") fails :revision
+  expect parse_alert("a 1 high flood {times} {area}") fails :priority
+  expect parse_alert("a 1 1 flöod {times} {area}") fails :hazard
+  expect parse_alert("a 1 1 flood now 2027-03-01T09:00:00Z {area}") fails :issued
+  expect parse_alert("a 1 1 flood 2027-03-01T09:00:00Z 2027-02-30T09:00:00Z {area}") fails :expires
+
+  corners = each("", "0,0 5,0", "0,0 5,0 0", "0,0 5,0 0,1.5", "0,0 5,0 0,2147483648")
+  expect parse_alert("a 1 1 flood {times} {corners}") fails :polygon
+}
