@@ -1,4 +1,5 @@
-// Areas on the integer grid.
+// Areas on the integer grid. A polygon may be concave, and it includes its border. Nothing here
+// divides or rounds, and products are taken in 128 bits, so every answer is exact.
 must not panic
 
 import bytes { Bytes }
@@ -7,11 +8,98 @@ pub const max_corners = 256
 
 pub data Point { x: i32, y: i32 }
 
-pub type Polygon { pub readonly corners: List<Point> } where 3 <= corners.size <= max_corners
+// The corners go around the border in either direction, and the last is joined to the first.
+pub type Polygon { pub readonly corners: List<Point> }
+  where 3 <= corners.size <= max_corners and is_simple(corners)
 
 pub Polygon is Bytes
 
-// Returns none if there are too few or too many corners.
-pub fn Polygon.of(corners: [Point]) -> Polygon? {
-  if 3 <= corners.size <= max_corners { Polygon { corners } } else { none }
+// A corner that repeats the one before it is left out, as is a last one that repeats the first.
+// Returns none if there are too few or too many, or if the border crosses or touches itself.
+pub fn Polygon.of(points: [Point]) -> Polygon? {
+  var corners = copy points
+  corners.dedup()
+  if corners.size > 1 and corners.first() == corners.last() { _ = corners.pop() }
+  if 3 <= corners.size <= max_corners and is_simple(corners) { Polygon { corners } } else { none }
+}
+
+// Whether each edge meets the others only at the corners that it shares with its two neighbors.
+fn is_simple(corners: [Point]) -> Bool {
+  for i in 0..corners.size {
+    edge = edge_at(corners, i)
+    for j in 0..corners.size {
+      if j == i { continue }
+      other = edge_at(corners, j)
+      if edge.crosses(other) { return false }
+
+      // The only other edge that may have this corner is the one that leads to it.
+      if other.has(Spot.at(corners[i])) and after(corners, j) != i { return false }
+    }
+  }
+
+  true
+}
+
+fn after(corners: [Point], index: Size) -> Size {
+  if index < corners.size - 1 { index + 1 } else { 0 }
+}
+
+fn edge_at(corners: [Point], index: Size) -> Edge {
+  require index < corners.size
+
+  Edge { from: Spot.at(corners[index]), to: Spot.at(corners[after(corners, index)]) }
+}
+
+pub fn Polygon.has(self, point: Point) -> Bool { @has_spot(Spot.at(point)) }
+
+// A spot is inside if a ray from it to the right crosses the border an odd number of times. An edge
+// counts its lower end and not its upper one, so a corner on the ray is counted rightly.
+fn Polygon.has_spot(self, spot: Spot) -> Bool {
+  var is_inside = false
+  for index in 0..@corners.size {
+    edge = edge_at(@corners, index)
+    if edge.has(spot) { return true }
+    rises_past = edge.from.y <= spot.y < edge.to.y
+    falls_past = edge.to.y <= spot.y < edge.from.y
+    if (rises_past and edge.side_of(spot) is :left)
+        or (falls_past and edge.side_of(spot) is :right) {
+      is_inside = not is_inside
+    }
+  }
+
+  is_inside
+}
+
+// ## Spots and edges
+
+// A position in half steps of the grid, so that the middle of any two points is one too.
+data Spot { x: HalfSteps, y: HalfSteps }
+type HalfSteps = Int where -(1 << 32) <= it <= 1 << 32
+
+fn Spot.at(point: Point) -> Spot { Spot.between(point, point) }
+
+fn Spot.between(a: Point, b: Point) -> Spot { Spot { x: Int(a.x) + b.x, y: Int(a.y) + b.y } }
+
+data Edge { from: Spot, to: Spot }
+type Side = left | right | in_line
+
+fn Edge.side_of(self, spot: Spot) -> Side {
+  turn = i128(@to.x - @from.x) * (spot.y - @from.y) - i128(@to.y - @from.y) * (spot.x - @from.x)
+  if turn > 0 { :left } else if turn < 0 { :right } else { :in_line }
+}
+
+// An edge includes its ends.
+fn Edge.has(self, spot: Spot) -> Bool {
+  min(@from.y, @to.y) <= spot.y <= max(@from.y, @to.y)
+    and min(@from.x, @to.x) <= spot.x <= max(@from.x, @to.x)
+    and @side_of(spot) is :in_line
+}
+
+// Whether the edges pass through each other. Touching or running along each other isn't crossing.
+fn Edge.crosses(self, other: Edge) -> Bool {
+  @separates_ends_of(other) and other.separates_ends_of(self)
+}
+
+fn Edge.separates_ends_of(self, other: Edge) -> Bool {
+  (@side_of(other.from), @side_of(other.to)) is (:left, :right) | (:right, :left)
 }
