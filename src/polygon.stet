@@ -70,6 +70,34 @@ fn Polygon.has_spot(self, spot: Spot) -> Bool {
   is_inside
 }
 
+// Whether every point of `inner` is in this polygon. A polygon has no holes, so it's enough that
+// the border of `inner` is. Its corners aren't enough, since an edge can bridge a concave part.
+pub fn Polygon.covers(self, inner: Polygon) -> Bool {
+  for index, corner in inner.corners {
+    if not @has_segment(corner, inner.corners[after(inner.corners, index)]) { return false }
+  }
+
+  true
+}
+
+fn Polygon.has_segment(self, from: Point, to: Point) -> Bool {
+  segment = Edge { from: Spot.at(from), to: Spot.at(to) }
+  var stops: List<Point> = [from, to]
+  for index, corner in @corners {
+    if segment.crosses(edge_at(@corners, index)) { return false }
+    if segment.has(Spot.at(corner)) { stops.push(corner) }
+  }
+
+  // With no edge crossed, the segment can only leave at a corner that it passes through. So each
+  // piece between two stops is wholly in or wholly out, and its middle tells which.
+  stops.sort_by(stop => (stop.x, stop.y))
+  for index in 1..stops.size {
+    if not @has_spot(Spot.between(stops[index - 1], stops[index])) { return false }
+  }
+
+  true
+}
+
 // ## Spots and edges
 
 // A position in half steps of the grid, so that the middle of any two points is one too.

@@ -45,6 +45,31 @@ test "a polygon has its inside and its border" {
   expect area(whole_grid).has(Point { x: 2147483647, y: 0 })
 }
 
+test "a polygon covers itself, and what touches its border from inside" {
+  inner = each(cup, "0,6 2,6 2,2 4,2 4,6 6,6 6,0 0,0", "0,0 6,0 6,2 0,2", "0,4 4,0 0,0")
+  expect area(cup).covers(area(inner))
+}
+
+test "a polygon doesn't cover one that has all its corners inside, but bridges a gap" {
+  inner = each(
+    "1,1 5,1 5,5 1,5",  // across the gap
+    "0,0 6,0 6,6 0,6",  // over the top of it, through two corners
+    "2,2 4,2 4,6 2,6",  // the gap itself
+    "2,2 4,2 4,3",      // from a corner to an edge
+    "2,3 4,3 3,1",      // from one edge to another
+  )
+  expect area(inner).corners.all(corner => area(cup).has(corner))
+  expect not area(cup).covers(area(inner))
+}
+
+test "the thinnest sliver outside is noticed, even at the ends of the grid" {
+  // The long edge passes less than a billionth of a step below one corner, and above the other.
+  outer = area("-2147483648,-2147483648 2147483647,2147483646 2147483647,-2147483648")
+  expect not outer.covers(area("0,-5 -2147483647,-2147483647 5,-5"))
+  expect outer.covers(area("0,-5 2147483646,2147483645 5,-5"))
+  expect area(whole_grid).covers(outer) and not outer.covers(area(whole_grid))
+}
+
 // ## A plain model
 // It works on a small grid, where corners often fall on each other's edges.
 
@@ -85,5 +110,57 @@ test "a polygon has the points that its border winds around" (points: [(Small, S
     for y in -1..=5 {
       expect polygon.has(Point { x: i32(x), y: i32(y) }) == winds_around(polygon, x, y, 1)
     }
+  }
+}
+
+// On this grid, two edges meet at a fraction of their length whose denominator is at most 32. Two
+// such fractions are over 1/1024 apart, so these samples miss no stretch of border that's outside.
+fn covers_by_samples(outer: Polygon, inner: Polygon) -> Bool {
+  for index, from in inner.corners {
+    to = inner.corners[(index + 1) % inner.corners.size]
+    for step in 0..1024 {
+      x = (1024 - step) * from.x + step * to.x
+      y = (1024 - step) * from.y + step * to.y
+      if not winds_around(outer, x, y, 1024) { return false }
+    }
+  }
+
+  for x in 0..=16 {
+    for y in 0..=16 {
+      if winds_around(inner, x, y, 4) and not winds_around(outer, x, y, 4) { return false }
+    }
+  }
+
+  true
+}
+
+// Moves a polygon to a scale that nearly fills the grid.
+fn stretched(polygon: Polygon) -> Polygon {
+  corners = polygon.corners.map(corner => Point {
+    x: (corner.x - 2) * 1_073_741_823,
+    y: (corner.y - 2) * 1_073_741_789,
+  })
+
+  Polygon.of(corners) else panic("stretching keeps a polygon simple")
+}
+
+test "covering agrees with dense samples, at any scale" (
+  outer_points: [(Small, Small); 10],
+  inner_points: [(Small, Small); 10],
+) {
+  outer = grown_from(outer_points)
+
+  // The hard cases are those whose corners are all inside.
+  inside = inner_points.filter(((x, y)) => winds_around(outer, x, y, 1))
+  for points in [
+    inner_points.first_items(3),
+    inside.first_items(3),
+    inside.last_items(4),
+    inside[..],
+  ] {
+    inner = grown_from(points)
+    expected = covers_by_samples(outer, inner)
+    expect outer.covers(inner) == expected
+    expect stretched(outer).covers(stretched(inner)) == expected
   }
 }
