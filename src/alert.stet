@@ -23,4 +23,16 @@ pub data Alert {
   area: Polygon,
 }
 
+// Two alerts with the same name are copies of each other, whoever sent them.
+pub data Name { id: AlertId, revision: Revision }
+
 pub Alert is Bytes
+pub Name is Bytes
+
+pub fn Alert.name(self) -> Name { Name { id: @id, revision: @revision } }
+
+// An update takes over at its issue time, even if it has already expired. That's how an alert is
+// canceled.
+pub fn Alert.replaces(self, other: Alert, now: Moment) -> Bool {
+  @id == other.id and @revision > other.revision and @issued <= now
+}

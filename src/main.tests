@@ -1,11 +1,11 @@
 // These tests run the real main on a simulated network, disk and clock.
 import time
 import server/scenarios { checkpoint, power_loss, start, udp_connect_to, write_bytes }
+import ./samples { town }
 
 with scenarios
 
 const udp_port: net.Port = 8090
-const town = "10,10 20,10 20,20 10,20"
 
 fn with_server(scenario: fn()) {
   scenarios.run(main, settings: ["--udp", "127.0.0.1:{udp_port}"], scenario)

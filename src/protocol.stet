@@ -1,6 +1,7 @@
 // The text that goes over the wire. README.md describes it.
 import time
 import ./alert { Alert, AlertId, Hazard, Priority, Revision }
+import ./book { Standing }
 import ./polygon { Point, Polygon }
 
 // The part of an alert that's wrong, or `fields` if there are too few.
@@ -30,4 +31,13 @@ pub fn parse_polygon(words: [Str]) -> Polygon? {
 fn parse_point(word: Str) -> Point? {
   (x, y) = word.cut(',')
   Point { x: try i32.of(try x.to_int()), y: try i32.of(try (try y).to_int()) }
+}
+
+pub fn standing_text(standing: Standing) -> Text {
+  match standing {
+    :waiting => "waiting"
+    :shown => "forwarded"
+    :replaced => "replaced"
+    :expired => "expired"
+  }
 }

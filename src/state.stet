@@ -2,28 +2,24 @@
 import bytes { Bytes }
 import error
 import server/state_machine
-import ./alert { Alert, AlertId, Revision }
+import ./alert { Alert }
+import ./book { Book, Refusal, Standing }
 
-pub type State { revisions: Map<AlertId, Revision> = Map() }
-pub type Command = receive(Alert)
-pub type Verdict = forwarded | duplicate | stale
-
-// No command is refused, since even an alert that's dropped gets a verdict.
-pub data Refusal {}
+pub type State { book: Book }
+pub type Command = receive(alert: Alert, now: Moment)
 
 pub State is Bytes
 pub Command is Bytes
 
-pub shared port Engine = state_machine.Machine<State, Command, (), Verdict, Refusal, ()>
+pub shared port Engine = state_machine.Machine<State, Command, (), Standing, Refusal, ()>
 
-fn State.execute(edit self, command: Command) -> Verdict {
-  :receive(alert) = command
-  if @revisions.get(alert.id) is some(seen) and alert.revision <= seen {
-    return if alert.revision == seen { :duplicate } else { :stale }
-  }
-
-  @revisions[alert.id] = alert.revision
-  :forwarded
+fn State.execute(edit self, command: Command) -> Standing fails Refusal {
+  :receive(alert, now) = command
+  @book.admit(alert, now)
+  entries = @book.picture_at(now).values()
+  @book.retire(now)
+  entries.first_where(entry => entry.alert.name() == alert.name())?.standing
+    else panic("the alert was admitted")
 }
 
 // Loads what's saved in `folder`, and carries out commands for as long as `serve` runs.
@@ -31,11 +27,13 @@ pub fn run(folder: Path, serve: concurrent fn() fails error.Error) {
   state_machine.run(
     Engine,
     folder,
-    () => State {},
+    () => State { book: Book.new() },
     execute: (state, command) => state.execute(command),
     look_up: (_, _) => (),
     serve: serve,
   )
 }
 
-pub fn receive(alert: Alert) -> Verdict { state_machine.execute(Engine, :receive(alert)) }
+pub fn receive(alert: Alert) -> Standing {
+  state_machine.execute(Engine, :receive(alert, Clock.now()))
+}

@@ -1,0 +1,111 @@
+// The alerts that are held, and the rules that say where each one stands. That's worked out from
+// the time that's asked about, so an expiry never waits for a timer or for the disk.
+must only panic explicitly
+
+import bytes { Bytes }
+import ./alert { Alert, AlertId, Revision }
+
+pub const max_held = 2_000
+
+// Numbers the alerts in the order that they were admitted. None is used twice.
+pub type Serial = Int
+
+pub type Refusal =
+  | duplicate  // This revision has arrived before.
+  | stale      // A higher revision has taken over.
+  | full       // There's no room to hold it.
+
+pub type Standing =
+  | waiting   // Its issue time hasn't come.
+  | shown     // It's active, and displays show it.
+  | replaced  // The issue time of a higher revision has come.
+  | expired
+
+pub data Entry { alert: Frozen<Alert>, standing: Standing }
+
+// Where every held alert stands at one time.
+pub type Picture = Map<Serial, Entry>
+
+data Held { alert: Frozen<Alert> }
+
+pub type Book {
+  held: Map<Serial, Held> = Map(),
+
+  // The highest revision of each ID that has left the book. It's kept for good, since a copy of
+  // that revision or of a lower one may turn up at any time.
+  retired: Map<AlertId, Revision> = Map(),
+  next_serial: Serial = 0,
+}
+
+pub Book is Bytes
+pub Standing is Bytes
+pub Refusal is Bytes
+
+pub fn Book.new() -> Book { Book {} }
+
+// ## Arriving
+
+pub fn Book.admit(edit self, take alert: Alert, now: Moment) fails Refusal {
+  if @refusal_of(alert, now) is some(refusal) { fail refusal }
+  @held[@next_serial] = Held { alert: Frozen.of(alert) }
+  @next_serial += 1
+}
+
+fn Book.refusal_of(self, alert: Alert, now: Moment) -> Refusal? {
+  retired = @retired.get(alert.id) else -1
+  if alert.revision < retired or @held.any((_, held) => held.alert.replaces(alert, now)) {
+    return :stale
+  }
+
+  if alert.revision == retired or @held.any((_, held) => held.alert.name() == alert.name()) {
+    return :duplicate
+  }
+
+  // An update makes room for itself, so a full book can still be corrected and emptied.
+  is_update = @held.any((_, held) => alert.replaces(held.alert, now))
+  if @held.size >= max_held and not is_update { :full } else { none }
+}
+
+// ## Standing
+
+pub fn Book.picture_at(self, now: Moment) -> Picture {
+  current = @current_revisions(now)
+  var picture = Picture()
+  for serial, held in @held {
+    picture[serial] = Entry {
+      alert: held.alert,
+      standing: standing_alone(held.alert, current, now),
+    }
+  }
+
+  picture
+}
+
+// For each ID, the highest held revision whose issue time has come.
+fn Book.current_revisions(self, now: Moment) -> Map<AlertId, Revision> {
+  var current = Map<AlertId, Revision>()
+  for _, held in @held {
+    if held.alert.issued <= now {
+      current[held.alert.id] = max(held.alert.revision, current.get(held.alert.id) else 0)
+    }
+  }
+
+  current
+}
+
+fn standing_alone(alert: Alert, current: Map<AlertId, Revision>, now: Moment) -> Standing {
+  if current.get(alert.id) is some(revision) and revision > alert.revision { return :replaced }
+  if now < alert.issued { :waiting } else if now < alert.expires { :shown } else { :expired }
+}
+
+// ## Leaving
+
+// Removes the alerts that have expired or been replaced, and remembers their revisions.
+pub fn Book.retire(edit self, now: Moment) {
+  for serial, entry in @picture_at(now) {
+    if entry.standing is :replaced | :expired {
+      @retired[entry.alert.id] = max(entry.alert.revision, @retired.get(entry.alert.id) else 0)
+      _ = @held.swap_remove(serial)
+    }
+  }
+}
