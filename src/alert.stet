@@ -36,3 +36,8 @@ pub fn Alert.name(self) -> Name { Name { id: @id, revision: @revision } }
 pub fn Alert.replaces(self, other: Alert, now: Moment) -> Bool {
   @id == other.id and @revision > other.revision and @issued <= now
 }
+
+// Whether this alert leaves nothing for `other` to say, for as long as it's active.
+pub fn Alert.supersedes(self, other: Alert) -> Bool {
+  @priority > other.priority and @hazard == other.hazard and @area.covers(other.area)
+}

@@ -3,7 +3,7 @@
 must only panic explicitly
 
 import bytes { Bytes }
-import ./alert { Alert, AlertId, Revision }
+import ./alert { Alert, AlertId, Name, Revision }
 
 pub const max_held = 2_000
 
@@ -16,9 +16,10 @@ pub type Refusal =
   | full       // There's no room to hold it.
 
 pub type Standing =
-  | waiting   // Its issue time hasn't come.
-  | shown     // It's active, and displays show it.
-  | replaced  // The issue time of a higher revision has come.
+  | waiting               // Its issue time hasn't come.
+  | shown                 // It's active, and displays show it.
+  | superseded(by: Name)  // It's active, but so is a stronger alert that covers it.
+  | replaced              // The issue time of a higher revision has come.
   | expired
 
 pub data Entry { alert: Frozen<Alert>, standing: Standing }
@@ -26,7 +27,9 @@ pub data Entry { alert: Frozen<Alert>, standing: Standing }
 // Where every held alert stands at one time.
 pub type Picture = Map<Serial, Entry>
 
-data Held { alert: Frozen<Alert> }
+// `stronger` has the held alerts that supersede this one whenever they're active. Comparing
+// polygons is the slow part, so it's done once for each pair, when the later one arrives.
+data Held { alert: Frozen<Alert>, stronger: Set<Serial> }
 
 pub type Book {
   held: Map<Serial, Held> = Map(),
@@ -47,7 +50,14 @@ pub fn Book.new() -> Book { Book {} }
 
 pub fn Book.admit(edit self, take alert: Alert, now: Moment) fails Refusal {
   if @refusal_of(alert, now) is some(refusal) { fail refusal }
-  @held[@next_serial] = Held { alert: Frozen.of(alert) }
+
+  var stronger = Set<Serial>()
+  for serial, edit held in @held {
+    if held.alert.supersedes(alert) { _ = stronger.add(serial) }
+    if alert.supersedes(held.alert) { _ = held.stronger.add(@next_serial) }
+  }
+
+  @held[@next_serial] = Held { alert: Frozen.of(alert), stronger }
   @next_serial += 1
 }
 
@@ -72,13 +82,24 @@ pub fn Book.picture_at(self, now: Moment) -> Picture {
   current = @current_revisions(now)
   var picture = Picture()
   for serial, held in @held {
-    picture[serial] = Entry {
-      alert: held.alert,
-      standing: standing_alone(held.alert, current, now),
-    }
+    picture[serial] = Entry { alert: held.alert, standing: @standing_of(held, current, now) }
   }
 
   picture
+}
+
+fn Book.standing_of(self, held: Held, current: Map<AlertId, Revision>, now: Moment) -> Standing {
+  standing = standing_alone(held.alert, current, now)
+  if standing is not :shown { return standing }
+
+  for serial in held.stronger {
+    other = @held.get(serial) else panic("an alert that leaves is taken out of `stronger`")
+    if standing_alone(other.alert, current, now) is :shown {
+      return :superseded(other.alert.name())
+    }
+  }
+
+  :shown
 }
 
 // For each ID, the highest held revision whose issue time has come.
@@ -93,6 +114,7 @@ fn Book.current_revisions(self, now: Moment) -> Map<AlertId, Revision> {
   current
 }
 
+// Where an alert would stand if there were no stronger ones.
 fn standing_alone(alert: Alert, current: Map<AlertId, Revision>, now: Moment) -> Standing {
   if current.get(alert.id) is some(revision) and revision > alert.revision { return :replaced }
   if now < alert.issued { :waiting } else if now < alert.expires { :shown } else { :expired }
@@ -106,6 +128,7 @@ pub fn Book.retire(edit self, now: Moment) {
     if entry.standing is :replaced | :expired {
       @retired[entry.alert.id] = max(entry.alert.revision, @retired.get(entry.alert.id) else 0)
       _ = @held.swap_remove(serial)
+      for _, edit held in @held { _ = held.stronger.swap_remove(serial) }
     }
   }
 }

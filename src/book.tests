@@ -1,4 +1,4 @@
-import ./samples { at, sample }
+import ./samples { at, coast, region, sample, town, Sketch }
 
 fn book_of(alerts: [Alert]) -> Book {
   var book = Book.new()
@@ -52,4 +52,74 @@ test "a full book refuses a new alert, but takes an update" {
   book.admit(sample("a0 2 1 flood", expires: 0), at(0))
   book.retire(at(0))
   book.admit(sample("b 1 1 flood"), at(0))
+}
+
+fn superseded_by(id: AlertId) -> Standing { :superseded(Name { id, revision: 1 }) }
+
+test "a covered alert is superseded exactly while the stronger one is active" {
+  weak = sample("weak 1 1 flood", town)
+  strong = sample("strong 1 2 flood", each(region, town), issued: 10, expires: 20)
+  book = book_of(if each(true, false) { [weak, strong] } else { [strong, weak] })
+  expect book.standings(at(10) - 1us).has(:shown) and book.standings(at(10) - 1us).has(:waiting)
+  expect book.standings(at(10)).has(superseded_by("strong"))
+  expect book.standings(at(20) - 1us).has(superseded_by("strong"))
+  expect book.standings(at(20)).has(:shown)
+}
+
+test "an alert is kept if it reaches outside, is as strong, or is for another hazard" {
+  other = each(sample("b 1 1 flood", coast), sample("b 1 2 flood"), sample("b 1 1 fire"))
+  expect book_of([sample("a 1 2 flood", region), other]).standings(at(0)) == [:shown, :shown]
+}
+
+test "an alert that only two stronger ones cover together is kept" {
+  west = sample("west 1 2 flood", "0,0 15,0 15,100 0,100")
+  east = sample("east 1 2 flood", "15,0 100,0 100,100 15,100")
+  expect book_of([west, east, sample("a 1 1 flood")]).standings(at(0)) == [:shown, :shown, :shown]
+}
+
+test "an update that shrinks or weakens the stronger alert brings back the weaker" {
+  update = each(sample("b 2 2 flood", coast), sample("b 2 1 flood", region))
+  book = book_of([sample("a 1 1 flood"), sample("b 1 2 flood", region), update])
+  expect book.standings(at(0)) == [:shown, :replaced, :shown]
+}
+
+// ## A plain model
+// It keeps the first copy of every alert for good, and works everything out from those.
+
+fn active_in(seen: [Sketch], now: Int) -> List<Sketch> {
+  seen.filter(
+    a => a.starts() <= now < a.ends()
+      and not seen.any(b => b.id == a.id and b.revision > a.revision and b.starts() <= now)
+  )
+}
+
+fn hides(b: Sketch, a: Sketch) -> Bool {
+  b.is_fire == a.is_fire and b.priority > a.priority and b.left <= a.left and a.right() <= b.right()
+}
+
+// Each step lets a second pass or not, delivers an alert, and retires what's over or not.
+test "the book agrees with a model that forgets nothing" (steps: [(Bool, Sketch, Bool); 24]) {
+  var book = Book.new(), seen = List<Sketch>(), now = 0
+  for (ticks, sketch, retires) in steps {
+    if ticks { now += 1 }
+    is_copy = seen.any(other => other.id == sketch.id and other.revision == sketch.revision)
+    if is_copy {
+      expect book.admit(sketch.alert(), at(now)) fails :duplicate | :stale
+    } else {
+      book.admit(sketch.alert(), at(now)) catch refusal { expect refusal is :stale }
+      seen.push(sketch)
+    }
+
+    if retires { book.retire(at(now)) }
+
+    active = active_in(seen, now)
+    entries = book.picture_at(at(now)).values()
+    expect entries.count(entry => entry.standing is :shown | :superseded(_)) == active.size
+    for a in active {
+      entry =
+        entries.first_where(entry => entry.alert.value == a.alert()) else panic("it's missing")
+      hiders = active.filter(b => hides(b, a)).map(b => Standing.superseded(b.alert().name()))
+      expect if hiders.is_empty() { entry.standing is :shown } else { hiders.has(entry.standing) }
+    }
+  }
 }

@@ -37,6 +37,7 @@ pub fn standing_text(standing: Standing) -> Text {
   match standing {
     :waiting => "waiting"
     :shown => "forwarded"
+    :superseded(by) => "superseded by {by.id} {by.revision}"
     :replaced => "replaced"
     :expired => "expired"
   }

@@ -14,3 +14,31 @@ pub fn sample(head: Str, area: Str = town, issued: Int = 0, expires: Int = 100) 
     panic("a sample has a bad {field.name}")
   }
 }
+
+// ## Generated alerts
+// They have so few IDs, revisions, times and places that they often clash.
+
+type Few = Int where 0 <= it <= 3
+
+// Its area is a rectangle on the x axis, from `left` to `right()`.
+pub data Sketch {
+  id: Few,
+  revision: Few,
+  priority: Few,
+  is_fire: Bool,
+  issued: Few,
+  lasts: Few,
+  left: Few,
+  width: Few,
+}
+
+pub fn Sketch.right(self) -> Int { @left + 1 + 2 * @width }
+
+pub fn Sketch.starts(self) -> Int { 2 * @issued }
+
+pub fn Sketch.ends(self) -> Int { @starts() + 3 * @lasts - 1 }
+
+pub fn Sketch.alert(self) -> Alert {
+  head = "a{@id} {@revision} {@priority} {if @is_fire { "fire" } else { "flood" }}"
+  sample(head, "{@left},0 {@right()},0 {@right()},1 {@left},1", @starts(), @ends())
+}
