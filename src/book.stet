@@ -22,6 +22,9 @@ pub type Standing =
   | replaced              // The issue time of a higher revision has come.
   | expired
 
+// Whether the alert can never be active again.
+pub fn Standing.is_over(self) -> Bool { self is :replaced | :expired }
+
 pub data Entry { alert: Frozen<Alert>, standing: Standing }
 
 // Where every held alert stands at one time.
@@ -120,12 +123,19 @@ fn standing_alone(alert: Alert, current: Map<AlertId, Revision>, now: Moment) ->
   if now < alert.issued { :waiting } else if now < alert.expires { :shown } else { :expired }
 }
 
+// The first time after `now` at which an alert is issued or expires.
+pub fn next_change(picture: Picture, now: Moment) -> Moment? {
+  var times = List<Moment>()
+  for _, entry in picture { times.extend([entry.alert.issued, entry.alert.expires]) }
+  times.filter(time => time > now).min()
+}
+
 // ## Leaving
 
 // Removes the alerts that have expired or been replaced, and remembers their revisions.
 pub fn Book.retire(edit self, now: Moment) {
   for serial, entry in @picture_at(now) {
-    if entry.standing is :replaced | :expired {
+    if entry.standing.is_over() {
       @retired[entry.alert.id] = max(entry.alert.revision, @retired.get(entry.alert.id) else 0)
       _ = @held.swap_remove(serial)
       for _, edit held in @held { _ = held.stronger.swap_remove(serial) }

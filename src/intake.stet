@@ -1,9 +1,7 @@
 // Takes the broadcasters' datagrams, and tells each sender what became of its alert.
-import error
 import logging
 import net
 import tasks
-import ./book { Refusal }
 import ./protocol
 import ./state
 
@@ -46,20 +44,18 @@ fn reply_to_alert(text: [u8]) -> Text {
   }
 
   name = "{alert.id} {alert.revision}"
-  standing = state.receive(alert) catch e {
-    match e {
-      Refusal(:full) => return "ERR full {name}"
-      Refusal(refusal) => return "OK {name} {refusal.name}"
-      error.Error(failure) => {
-        logging.error("alert may not have been saved", [
-          ("id", "{alert.id}"),
-          ("revision", "{alert.revision}"),
-          ("error", "{failure}"),
-        ])
-        return "ERR down {name}"
-      }
-    }
+  verdict = state.receive(alert) catch e {
+    logging.error("alert may not have been saved", [
+      ("id", "{alert.id}"),
+      ("revision", "{alert.revision}"),
+      ("error", "{e}"),
+    ])
+    return "ERR down {name}"
   }
 
-  "OK {name} {protocol.standing_text(standing)}"
+  if verdict is :refused(:full) {
+    "ERR full {name}"
+  } else {
+    "OK {name} {protocol.verdict_text(verdict)}"
+  }
 }

@@ -1,7 +1,7 @@
 // These tests run the real main on a simulated network, disk and clock.
 import time
 import server/scenarios { checkpoint, power_loss, start, udp_connect_to, write_bytes }
-import ./samples { town }
+import ./samples { region, town }
 
 with scenarios
 
@@ -42,5 +42,21 @@ test "a malformed alert is refused, and any other datagram is ignored" {
     expect broadcast(alert("a 1 1 flood", "0,0 1,1")) == "ERR polygon"
     expect send_datagram("radio", "ERR polygon") == ""
     expect broadcast(alert("a 1 1 flood", town)) == "OK a 1 forwarded"
+  })
+}
+
+test "the log says why each alert was forwarded or dropped" {
+  with_server(() => {
+    since = checkpoint()
+    expect broadcast(alert("big 1 2 flood", region)) == "OK big 1 forwarded"
+    for reply in ["superseded by big 1", "duplicate"] {
+      expect broadcast(alert("small 1 1 flood", town)) == "OK small 1 {reply}"
+    }
+
+    expect since.log_lines() == [
+      `info: alert forwarded id="big" revision=1 why="active, and not superseded"`,
+      `info: alert dropped id="small" revision=1 why="superseded by big 1"`,
+      `info: alert dropped id="small" revision=1 why="duplicate"`,
+    ]
   })
 }

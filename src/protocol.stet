@@ -1,7 +1,7 @@
 // The text that goes over the wire. README.md describes it.
 import time
 import ./alert { Alert, AlertId, Hazard, Priority, Revision }
-import ./book { Standing }
+import ./journal { Verdict }
 import ./polygon { Point, Polygon }
 
 // The part of an alert that's wrong, or `fields` if there are too few.
@@ -33,12 +33,13 @@ fn parse_point(word: Str) -> Point? {
   Point { x: try i32.of(try x.to_int()), y: try i32.of(try (try y).to_int()) }
 }
 
-pub fn standing_text(standing: Standing) -> Text {
-  match standing {
-    :waiting => "waiting"
-    :shown => "forwarded"
-    :superseded(by) => "superseded by {by.id} {by.revision}"
-    :replaced => "replaced"
-    :expired => "expired"
+pub fn verdict_text(verdict: Verdict) -> Text {
+  match verdict {
+    :held(:waiting) => "waiting"
+    :held(:shown) => "forwarded"
+    :held(:superseded(by)) => "superseded by {by.id} {by.revision}"
+    :held(:replaced) => "replaced"
+    :held(:expired) => "expired"
+    :refused(refusal) => refusal.name
   }
 }

@@ -1,39 +1,129 @@
 // What the server saves. Each command is on disk before it's answered, and a restart runs it again.
 import bytes { Bytes }
 import error
+import logging
 import server/state_machine
-import ./alert { Alert }
-import ./book { Book, Refusal, Standing }
+import ./alert { Alert, AlertId, Name }
+import ./book { Book, Picture, Refusal }
+import ./journal { Change, Journal, Note, Verdict }
+import ./protocol
 
-pub type State { book: Book }
-pub type Command = receive(alert: Alert, now: Moment)
+pub type State { book: Book = Book.new(), journal: Journal = Journal.new() }
+
+pub type Command = receive(alert: Alert, now: Moment) | settle(now: Moment)
+pub type Query = survey(now: Moment) | history(AlertId)
+pub type Finding = survey(Survey) | history(List<Note>)
+
+pub data Survey { now: Moment, picture: Picture, needs_settling: Bool }
 
 pub State is Bytes
 pub Command is Bytes
 
-pub shared port Engine = state_machine.Machine<State, Command, (), Standing, Refusal, ()>
+pub shared port Engine =
+  state_machine.Machine<State, Command, Query, List<Change>, Refusal, Finding>
 
-fn State.execute(edit self, command: Command) -> Standing fails Refusal {
-  :receive(alert, now) = command
-  @book.admit(alert, now)
-  entries = @book.picture_at(now).values()
-  @book.retire(now)
-  entries.first_where(entry => entry.alert.name() == alert.name())?.standing
-    else panic("the alert was admitted")
+// ## Inside the engine
+
+fn State.execute(edit self, command: Command) -> List<Change> fails Refusal {
+  match command {
+    :receive(alert, now) => {
+      @book.admit(alert, now) catch refusal {
+        @journal.note_refusal(alert.name(), refusal, now)
+        fail refusal
+      }
+
+      @settle(now)
+    }
+    :settle(now) => @settle(now)
+  }
 }
+
+fn State.settle(edit self, now: Moment) -> List<Change> {
+  changes = @journal.catch_up(@book.picture_at(now), now)
+  if changes.any(change => change.standing.is_over()) { @book.retire(now) }
+  changes
+}
+
+fn State.look_up(self, query: Query) -> Finding {
+  match query {
+    :survey(now) => {
+      picture = @book.picture_at(now)
+      :survey(Survey { now, needs_settling: @journal.is_behind(picture), picture })
+    }
+    :history(id) => :history(@journal.history(id))
+  }
+}
+
+fn may_grow(command: Command) -> Bool { command is :receive(_, _) }
 
 // Loads what's saved in `folder`, and carries out commands for as long as `serve` runs.
 pub fn run(folder: Path, serve: concurrent fn() fails error.Error) {
   state_machine.run(
     Engine,
     folder,
-    () => State { book: Book.new() },
+    () => State {},
+    state_machine.Config<Command> { may_grow: may_grow },
     execute: (state, command) => state.execute(command),
-    look_up: (_, _) => (),
+    look_up: (state, query) => state.look_up(query),
     serve: serve,
   )
 }
 
-pub fn receive(alert: Alert) -> Standing {
-  state_machine.execute(Engine, :receive(alert, Clock.now()))
+// ## Calling the engine
+
+// Returns what became of the alert, once that's on disk.
+pub fn receive(alert: Alert) -> Verdict {
+  changes = state_machine.execute(Engine, :receive(alert, Clock.now())) catch Refusal(refusal) {
+    log_verdict(alert.name(), :refused(refusal))
+    return :refused(refusal)
+  }
+
+  log_changes(changes)
+  own = changes.first_where(change => change.name == alert.name())
+    else panic("an alert's first standing is a change")
+  :held(own.standing)
+}
+
+// Notes what time has changed, and lets go of the alerts that are over.
+pub fn settle() {
+  changes = state_machine.execute(Engine, :settle(Clock.now())) catch Refusal(_) {
+    panic("only an alert can be refused")
+  }
+
+  log_changes(changes)
+}
+
+pub fn survey() -> Survey {
+  :survey(found) = state_machine.look_up(Engine, :survey(Clock.now()))
+    else panic("a finding is of its query's kind")
+  found
+}
+
+pub fn history(id: AlertId) -> List<Note> {
+  :history(notes) =
+    state_machine.look_up(Engine, :history(id)) else panic("a finding is of its query's kind")
+  notes
+}
+
+fn log_changes(changes: [Change]) {
+  for change in changes { log_verdict(change.name, :held(change.standing)) }
+}
+
+fn log_verdict(name: Name, verdict: Verdict) {
+  why = protocol.verdict_text(verdict)
+  match verdict {
+    :held(:shown) => log(:info, "alert forwarded", name, "active, and not superseded")
+    :held(:waiting) => log(:info, "alert held", name, "not issued yet")
+    :refused(:full) => log(:error, "alert dropped", name, why)
+    :held(:superseded(_) | :replaced | :expired) => log(:info, "alert dropped", name, why)
+    :refused(:duplicate | :stale) => log(:info, "alert dropped", name, why)
+  }
+}
+
+fn log(level: logging.Level, message: LogLine, name: Name, why: Str) {
+  logging.log(level, message, [
+    ("id", "{name.id}"),
+    ("revision", "{name.revision}"),
+    ("why", "{why}"),
+  ])
 }

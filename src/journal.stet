@@ -1,0 +1,66 @@
+// The record of what became of each alert and why, which operators can ask for.
+must only panic explicitly
+
+import bytes { Bytes }
+import ./alert { AlertId, Name, Revision }
+import ./book { Picture, Refusal, Serial, Standing }
+
+const max_notes_per_id = 100
+
+pub type Verdict = held(Standing) | refused(Refusal)
+
+pub data Note { at: Moment, revision: Revision, verdict: Verdict }
+
+// An alert's new standing.
+pub data Change { name: Name, standing: Standing }
+
+pub type Journal {
+  notes: Map<AlertId, List<Note>> = Map(),
+  standings: Map<Serial, Standing> = Map(),  // What was last noted of each alert that's held.
+}
+
+pub Journal is Bytes
+
+pub fn Journal.new() -> Journal { Journal {} }
+
+// The latest notes on all of an ID's revisions, oldest first.
+pub fn Journal.history(self, id: AlertId) -> List<Note> { @notes.get(id) else [] }
+
+pub fn Journal.is_behind(self, picture: Picture) -> Bool {
+  picture.any((serial, entry) => @standings.get(serial) != entry.standing)
+}
+
+// Notes each standing that has changed, and returns those.
+pub fn Journal.catch_up(edit self, picture: Picture, now: Moment) -> List<Change> {
+  var changes = List<Change>()
+  for serial, entry in picture {
+    if @standings.get(serial) == entry.standing { continue }
+    changes.push(Change { name: entry.alert.name(), standing: entry.standing })
+    if entry.standing.is_over() {
+      _ = @standings.swap_remove(serial)
+    } else {
+      @standings[serial] = entry.standing
+    }
+  }
+
+  // An old revision's end is noted before the start of the update that caused it.
+  changes.sort_by(change => change.name.revision)
+  for change in changes { @add(change.name, :held(change.standing), now) }
+  changes
+}
+
+// Only the first of a kind is noted, so that repeats don't crowd out the other notes.
+pub fn Journal.note_refusal(edit self, name: Name, refusal: Refusal, now: Moment) {
+  verdict = Verdict.refused(refusal)
+  if @history(name.id).any(note => note.revision == name.revision and note.verdict == verdict) {
+    return
+  }
+
+  @add(name, verdict, now)
+}
+
+fn Journal.add(edit self, name: Name, verdict: Verdict, now: Moment) {
+  edit notes = @notes.get_or_insert(name.id, [])
+  if notes.size >= max_notes_per_id { _ = notes.remove(0) }
+  notes.push(Note { at: now, revision: name.revision, verdict })
+}
