@@ -1,14 +1,20 @@
 // These tests run the real main on a simulated network, disk and clock.
 import time
-import server/scenarios { checkpoint, power_loss, start, udp_connect_to, write_bytes }
+import server/scenarios {
+  checkpoint, power_loss, send_sigterm, start, udp_connect_to, wait, write_bytes,
+}
 import ./samples { region, town }
 
 with scenarios
 
-const udp_port: net.Port = 8090
+const udp_port: net.Port = 8091
 
 fn with_server(scenario: fn()) {
-  scenarios.run(main, settings: ["--udp", "127.0.0.1:{udp_port}"], scenario)
+  scenarios.run(
+    main,
+    settings: ["--udp", "127.0.0.1:{udp_port}", "--tcp", "127.0.0.1:8090"],
+    scenario,
+  )
 }
 
 fn from_now(delay: Duration) -> Text { time.format(Moment.from_ms(checkpoint().at) + delay) }
@@ -25,6 +31,13 @@ fn send_datagram(sender: Str, text: Str) -> Text {
 }
 
 fn broadcast(alert: Str, sender: Str = "radio") -> Text { send_datagram(sender, "ALERT {alert}") }
+
+// Sends text on the named TCP connection, which stays open. Returns what arrives within `timeout`.
+fn send(connection: Str, text: Str, timeout: Duration = 1s) -> List<Text> {
+  write_bytes(connection, text, timeout).bytes().utf8_lossy().lines().map(line => copy line)
+}
+
+fn ask(request: Str) -> List<Text> { send("operator", "{request}\n") }
 
 test "the revisions that were seen outlast a power failure" {
   with_server(() => {
@@ -58,5 +71,33 @@ test "the log says why each alert was forwarded or dropped" {
       `info: alert dropped id="small" revision=1 why="superseded by big 1"`,
       `info: alert dropped id="small" revision=1 why="duplicate"`,
     ]
+  })
+}
+
+test "an operator can ask why an alert was dropped, even after a restart" {
+  with_server(() => {
+    big_expires = from_now(10s)
+    _ = broadcast(alert("big 1 2 flood", region, lasts: 10s))
+    _ = broadcast(alert("small 1 1 flood", town, lasts: 20s))
+    wait(30s)
+    send_sigterm()
+    start([])
+
+    reply = ask("WHY small")
+    expect reply.map(line => line.cut(' ').1 else "")
+      == ["3", "1 superseded by big 1", "1 forwarded", "1 expired"]
+
+    // A note has the time at which the server acted, and its timers count in milliseconds.
+    expect reply[2].starts_with(big_expires.trim_suffix("Z"))
+    expect ask("WHY unheard-of") == ["OK 0"]
+  })
+}
+
+test "a line that isn't a request closes the connection" {
+  with_server(() => {
+    reply =
+      write_bytes("stranger", "{each("HELLO", "WHY", "WHY {"a".repeat(2_000)}")}\nWHY a\n", 1s)
+    expect reply.bytes() == "ERR request\n"
+    expect reply.is_closed()
   })
 }

@@ -1,8 +1,10 @@
 // The text that goes over the wire. README.md describes it.
 import time
 import ./alert { Alert, AlertId, Hazard, Priority, Revision }
-import ./journal { Verdict }
+import ./journal { Note, Verdict }
 import ./polygon { Point, Polygon }
+
+// ## Reading
 
 // The part of an alert that's wrong, or `fields` if there are too few.
 pub type BadAlert = fields | id | revision | priority | hazard | issued | expires | polygon
@@ -32,6 +34,20 @@ fn parse_point(word: Str) -> Point? {
   (x, y) = word.cut(',')
   Point { x: try i32.of(try x.to_int()), y: try i32.of(try (try y).to_int()) }
 }
+
+// A line from an operator or a display.
+pub type Request = why(AlertId)
+
+pub fn parse_request(line: [u8]) -> Request? {
+  match (try line.utf8()).words().list() {
+    ["WHY", id] => :why(try AlertId.of(id))
+    else => none
+  }
+}
+
+// ## Writing
+
+pub fn note_text(note: Note) -> Text { "{note.at} {note.revision} {verdict_text(note.verdict)}" }
 
 pub fn verdict_text(verdict: Verdict) -> Text {
   match verdict {

@@ -1,0 +1,46 @@
+// Handles one TCP connection, from an operator or a display.
+import logging
+import net
+import server/listener
+import ./protocol { Request }
+import ./state
+
+const max_line_size = 1_024
+
+pub const options: listener.Options = listener.Options {
+  idle_timeout: 5m,
+  request_read_timeout: 30s,
+  shutdown_timeout: 4s,
+  files_per_connection: 0,
+}
+
+pub fn handle_connection(edit connection: listener.Connection) {
+  loop {
+    connection.mark_idle()  // A shutdown doesn't wait for a connection that is between requests.
+    line = connection.read_line(max_line_size)
+
+    // A bad line closes the connection, since the client may be speaking some other protocol.
+    request = protocol.parse_request(line) else return connection.send("ERR request\n")
+    lines = answer(request) catch e {
+      logging.error("can't answer a request", [("error", "{e}")])
+      return connection.send("ERR down\n")
+    }
+
+    connection.send("OK {lines.size}\n")
+    for each_line in lines { connection.send("{each_line}\n") }
+  }
+}
+
+fn answer(request: Request) -> List<Text> {
+  match request {
+    :why(id) => state.history(id).map(note => protocol.note_text(note))
+  }
+}
+
+pub fn send_goodbye(socket: net.Conn, reason: listener.EndReason) {
+  match reason {
+    :full => _ = Net.write(socket, "ERR full\n")
+    :too_long => _ = Net.write(socket, "ERR request\n")
+    :draining | :idle | :stopped(_) | :closed | :aborted => {}
+  }
+}

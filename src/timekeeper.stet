@@ -1,0 +1,35 @@
+// Follows the clock, so that an alert's standing changes when an issue time or an expiry comes.
+import logging
+import tasks
+import server/state_machine
+import ./book
+import ./state
+
+// A sleep doesn't notice when the date is set, so none is longer than this.
+const max_sleep = 1s
+
+// Returns when it's canceled.
+pub fn run() {
+  while not tasks.is_canceled() {
+    state_machine.on_change().watch(watch => {
+      wake_at = catch_up() catch e {
+        if not tasks.is_canceled() {
+          logging.error("can't keep up with the clock", [("error", "{e}")])
+        }
+
+        _ = tasks.sleep(max_sleep)
+        return
+      }
+
+      _ = watch.wait(wake_at - Clock.now())
+    })
+  }
+}
+
+// Returns when to do it again.
+fn catch_up() -> Moment {
+  survey = state.survey()
+  if survey.needs_settling { state.settle() }
+  latest = survey.now + max_sleep
+  min(book.next_change(survey.picture, survey.now) else latest, latest)
+}
