@@ -22,6 +22,8 @@ pub type Standing =
   | replaced              // The issue time of a higher revision has come.
   | expired
 
+pub fn Standing.is_active(self) -> Bool { self is :shown | :superseded(_) }
+
 // Whether the alert can never be active again.
 pub fn Standing.is_over(self) -> Bool { self is :replaced | :expired }
 

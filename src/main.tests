@@ -3,7 +3,7 @@ import time
 import server/scenarios {
   checkpoint, power_loss, send_sigterm, start, udp_connect_to, wait, write_bytes,
 }
-import ./samples { region, town }
+import ./samples { coast, region, town }
 
 with scenarios
 
@@ -99,5 +99,26 @@ test "a line that isn't a request closes the connection" {
       write_bytes("stranger", "{each("HELLO", "WHY", "WHY {"a".repeat(2_000)}")}\nWHY a\n", 1s)
     expect reply.bytes() == "ERR request\n"
     expect reply.is_closed()
+  })
+}
+
+test "an operator can ask what's active, everywhere or at one point" {
+  with_server(() => {
+    times = "2027-01-01T00:00:00.000Z 2028-01-01T00:00:00.000Z"
+    _ = broadcast("small 1 1 flood {times} {town}")
+    _ = broadcast("shore 1 2 flood {times} {coast}")
+    _ = broadcast("big 1 3 flood {times} {region}")
+    _ = broadcast("later 1 9 flood 2027-12-01T00:00:00Z 2028-01-01T00:00:00Z {region}")
+
+    expect ask("ACTIVE") == [
+      "OK 3",
+      "big 1 3 flood {times} forwarded",
+      "shore 1 2 flood {times} forwarded",
+      "small 1 1 flood {times} superseded by big 1",
+    ]
+    expect ask("ACTIVE 95,15")
+      == ["OK 2", "big 1 3 flood {times} shown", "shore 1 2 flood {times} suppressed by big 1"]
+    expect ask("ACTIVE 105,15") == ["OK 1", "shore 1 2 flood {times} shown"]
+    expect ask("ACTIVE -1,15") == ["OK 0"]
   })
 }

@@ -36,16 +36,23 @@ fn parse_point(word: Str) -> Point? {
 }
 
 // A line from an operator or a display.
-pub type Request = why(AlertId)
+pub type Request = why(AlertId) | active | active_at(Point)
 
 pub fn parse_request(line: [u8]) -> Request? {
   match (try line.utf8()).words().list() {
     ["WHY", id] => :why(try AlertId.of(id))
+    ["ACTIVE"] => :active
+    ["ACTIVE", point] => :active_at(try parse_point(point))
     else => none
   }
 }
 
 // ## Writing
+
+// All of an alert but its polygon.
+pub fn summary_text(alert: Alert) -> Text {
+  "{alert.id} {alert.revision} {alert.priority} {alert.hazard} {alert.issued} {alert.expires}"
+}
 
 pub fn note_text(note: Note) -> Text { "{note.at} {note.revision} {verdict_text(note.verdict)}" }
 

@@ -1,5 +1,6 @@
 // Alerts and times for tests.
-import ./alert { Alert, AlertId, Hazard }
+import ./alert { Alert }
+import ./book { Book, Picture }
 import ./protocol
 
 pub const region = "0,0 100,0 100,100 0,100"
@@ -41,4 +42,15 @@ pub fn Sketch.ends(self) -> Int { @starts() + 3 * @lasts - 1 }
 pub fn Sketch.alert(self) -> Alert {
   head = "a{@id} {@revision} {@priority} {if @is_fire { "fire" } else { "flood" }}"
   sample(head, "{@left},0 {@right()},0 {@right()},1 {@left},1", @starts(), @ends())
+}
+
+// Where the alerts stand at a time, if they all arrived at time 0. Any that are refused are left
+// out.
+pub fn picture_of(alerts: [Alert], seconds: Int) -> Picture {
+  var all = Book.new()
+  for each_alert in alerts {
+    all.admit(each_alert, at(0)) catch _ {}
+  }
+
+  all.picture_at(at(seconds))
 }

@@ -3,6 +3,7 @@ import logging
 import net
 import server/listener
 import ./protocol { Request }
+import ./reports
 import ./state
 
 const max_line_size = 1_024
@@ -34,6 +35,8 @@ pub fn handle_connection(edit connection: listener.Connection) {
 fn answer(request: Request) -> List<Text> {
   match request {
     :why(id) => state.history(id).map(note => protocol.note_text(note))
+    :active => reports.active_everywhere(state.survey().picture)
+    :active_at(point) => reports.active_at(state.survey().picture, point)
   }
 }
 

@@ -1,0 +1,34 @@
+// What a picture means at one place. A stronger alert suppresses a weaker one only where it
+// reaches, so this is where alerts that partly overlap are decided.
+must only panic explicitly
+
+import ./alert { Alert, Hazard }
+import ./book { Entry, Picture, Serial }
+import ./polygon { Point }
+
+pub fn applies_at(entry: Entry, point: Point) -> Bool {
+  entry.standing.is_active() and entry.alert.area.has(point)
+}
+
+// Of two equally strong alerts, the one that was issued first stays, so that a siren doesn't sound
+// again for the same warning. The ID only settles what's left.
+fn outranks(a: Alert, b: Alert) -> Bool {
+  if a.priority != b.priority { return a.priority > b.priority }
+  if a.issued != b.issued { a.issued < b.issued } else { a.id < b.id }
+}
+
+// For each hazard that there's a warning of at `point`, the one alert to show there.
+pub fn strongest_at(picture: Picture, point: Point) -> Map<Hazard, Serial> {
+  var strongest = Map<Hazard, Serial>()
+  for serial, entry in picture {
+    if not applies_at(entry, point) { continue }
+    if strongest.get(entry.alert.hazard) is some(best)
+        and not outranks(entry.alert, picture[best].alert) {
+      continue
+    }
+
+    strongest[entry.alert.hazard] = serial
+  }
+
+  strongest
+}
