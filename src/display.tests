@@ -1,0 +1,38 @@
+import ./samples { coast, picture_of, region, sample }
+
+// What a display is told at each of these times.
+fn told(scope: Scope, alerts: [Alert], times: [Int]) -> List<Text> {
+  var display = Display.new(scope), lines = List<Text>()
+  for seconds in times {
+    update = display.catch_up(picture_of(alerts, seconds))
+    words = update.cleared.map((_, alert) => "clear {alert.id}")
+      + update.fresh.map((_, alert) => "show {alert.id}")
+      + update.resumed.map((_, alert) => "resume {alert.id}")
+    lines.push(words.join(", "))
+  }
+
+  lines
+}
+
+test "an alert is forwarded once, and resumes after a stronger one has ended" {
+  alerts = [sample("weak 1 1 flood"), sample("strong 1 2 flood", region, issued: 10, expires: 20)]
+  expect told(each(:everywhere, :at(Point { x: 15, y: 15 })), alerts, [0, 5, 10, 20, 100])
+    == ["show weak", "", "clear weak, show strong", "clear strong, resume weak", "clear weak"]
+}
+
+test "an alert that was superseded from the start is new when it's first shown" {
+  alerts = [sample("strong 1 2 flood", region, expires: 20), sample("weak 1 1 flood")]
+  expect told(:everywhere, alerts, [0, 20]) == ["show strong", "clear strong, show weak"]
+}
+
+test "a gateway gets both of two alerts that partly overlap, and a sign gets one" {
+  alerts = [sample("strong 1 2 flood", region), sample("weak 1 1 flood", coast)]
+  expect told(:everywhere, alerts, [0]) == ["show strong, show weak"]
+  expect told(:at(Point { x: 95, y: 15 }), alerts, [0]) == ["show strong"]
+  expect told(:at(Point { x: 105, y: 15 }), alerts, [0]) == ["show weak"]
+}
+
+test "an alert isn't forwarded again if the clock is set back" {
+  expect told(:everywhere, [sample("a 1 1 flood", issued: 10)], [10, 5, 10])
+    == ["show a", "clear a", "resume a"]
+}
