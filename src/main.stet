@@ -9,6 +9,7 @@ import system
 import tasks
 import server/listener
 import server/state_machine
+import ./feed { Board, Edition }
 import ./intake
 import ./state { Engine }
 import ./talk
@@ -49,5 +50,9 @@ fn main() {
   system.private_file_modes()
   options = cli.read<Options>("alerts")
   folder: Path = options.data?.path() else "data"
-  with Engine = state_machine.new() { state.run(folder, () => serve(options)) }
+  with Engine = state_machine.new() {
+    state.run(folder, () => {
+      with Board = Edition.first(state.survey().picture) { serve(options) }
+    })
+  }
 }

@@ -1,6 +1,7 @@
 // The text that goes over the wire. README.md describes it.
 import time
 import ./alert { Alert, AlertId, Hazard, Priority, Revision }
+import ./display { Scope }
 import ./journal { Note, Verdict }
 import ./polygon { Point, Polygon }
 
@@ -36,18 +37,27 @@ fn parse_point(word: Str) -> Point? {
 }
 
 // A line from an operator or a display.
-pub type Request = why(AlertId) | active | active_at(Point)
+pub type Request = ask(Question) | subscribe(Scope)
+pub type Question = why(AlertId) | active | active_at(Point)
 
 pub fn parse_request(line: [u8]) -> Request? {
   match (try line.utf8()).words().list() {
-    ["WHY", id] => :why(try AlertId.of(id))
-    ["ACTIVE"] => :active
-    ["ACTIVE", point] => :active_at(try parse_point(point))
+    ["WHY", id] => :ask(:why(try AlertId.of(id)))
+    ["ACTIVE"] => :ask(:active)
+    ["ACTIVE", point] => :ask(:active_at(try parse_point(point)))
+    ["SUBSCRIBE"] => :subscribe(:everywhere)
+    ["SUBSCRIBE", point] => :subscribe(:at(try parse_point(point)))
     else => none
   }
 }
 
 // ## Writing
+
+pub fn alert_text(alert: Alert) -> Text {
+  var text = summary_text(alert)
+  for corner in alert.area.corners { text.add(" {corner.x},{corner.y}") }
+  text
+}
 
 // All of an alert but its polygon.
 pub fn summary_text(alert: Alert) -> Text {

@@ -1,3 +1,5 @@
+import ./samples { Sketch }
+
 const times = "2027-03-01T09:00:00Z 2027-03-01T11:00:00.5+01:00"
 
 test "an alert is read field by field" {
@@ -22,4 +24,8 @@ test "a bad alert is refused with the name of the field" {
 
   corners = each("", "0,0 5,0", "0,0 5,0 0", "0,0 5,0 0,1.5", "0,0 5,0 0,2147483648")
   expect parse_alert("a 1 1 flood {times} {corners}") fails :polygon
+}
+
+test "an alert that's written reads back the same" (sketch: Sketch) {
+  expect parse_alert(alert_text(sketch.alert())) == sketch.alert()
 }

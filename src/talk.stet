@@ -2,7 +2,8 @@
 import logging
 import net
 import server/listener
-import ./protocol { Request }
+import ./feed
+import ./protocol { Question }
 import ./reports
 import ./state
 
@@ -13,6 +14,7 @@ pub const options: listener.Options = listener.Options {
   request_read_timeout: 30s,
   shutdown_timeout: 4s,
   files_per_connection: 0,
+  memory_per_connection: 256 << 10,  // A display has an entry for each alert that it shows.
 }
 
 pub fn handle_connection(edit connection: listener.Connection) {
@@ -22,7 +24,12 @@ pub fn handle_connection(edit connection: listener.Connection) {
 
     // A bad line closes the connection, since the client may be speaking some other protocol.
     request = protocol.parse_request(line) else return connection.send("ERR request\n")
-    lines = answer(request) catch e {
+    question = match request {
+      :ask(asked) => asked
+      :subscribe(scope) => return feed.follow(edit connection, scope)
+    }
+
+    lines = answer(question) catch e {
       logging.error("can't answer a request", [("error", "{e}")])
       return connection.send("ERR down\n")
     }
@@ -32,8 +39,8 @@ pub fn handle_connection(edit connection: listener.Connection) {
   }
 }
 
-fn answer(request: Request) -> List<Text> {
-  match request {
+fn answer(question: Question) -> List<Text> {
+  match question {
     :why(id) => state.history(id).map(note => protocol.note_text(note))
     :active => reports.active_everywhere(state.survey().picture)
     :active_at(point) => reports.active_at(state.survey().picture, point)

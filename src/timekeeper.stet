@@ -1,8 +1,9 @@
-// Follows the clock, so that an alert's standing changes when an issue time or an expiry comes.
+// Publishes a new picture whenever an alert has been saved, or an issue time or an expiry comes.
 import logging
 import tasks
 import server/state_machine
 import ./book
+import ./feed { Board }
 import ./state
 
 // A sleep doesn't notice when the date is set, so none is longer than this.
@@ -29,6 +30,9 @@ pub fn run() {
 // Returns when to do it again.
 fn catch_up() -> Moment {
   survey = state.survey()
+
+  // This comes first, so that alerts still expire on time when the disk is full.
+  Board.publish(survey.picture)
   if survey.needs_settling { state.settle() }
   latest = survey.now + max_sleep
   min(book.next_change(survey.picture, survey.now) else latest, latest)

@@ -1,0 +1,51 @@
+// Sends the merged feed to the displays that have subscribed.
+import tasks
+import server/listener
+import ./book { Picture }
+import ./display { Display, Scope, Update }
+import ./protocol
+
+const published = tasks.Notify.new()
+
+// The latest picture, which all the displays share.
+pub shared port Board = Edition { publish, latest }
+
+pub type Edition { number: Int, picture: Frozen<Picture> }
+
+pub fn Edition.first(take picture: Picture) -> Edition {
+  Edition { number: 0, picture: Frozen.of(picture) }
+}
+
+fn Edition.latest(self) -> Edition { self }
+
+fn Edition.publish(edit self, take picture: Picture) {
+  if picture == @picture.value { return }
+  @number +%= 1
+  @picture = Frozen.of(picture)
+  published.wake_all()
+}
+
+// Sends what there is to show, and then each change, until the connection ends.
+pub fn follow(edit connection: listener.Connection, scope: Scope) {
+  connection.idle_timeout = forever  // A display only listens. TCP keepalive drops a dead one.
+  var display = Display.new(scope), is_first = true
+  loop {
+    Edition { number, picture } = Board.latest()
+    update = display.catch_up(picture)
+    if is_first or update.size() > 0 {
+      send_update(edit connection, if is_first { "OK" } else { "UPDATE" }, update)
+    }
+
+    is_first = false
+    connection.mark_idle()
+    waited = connection.wait_for_input_or(published, forever, () => Board.latest().number != number)
+    if waited is :input { return connection.send("ERR request\n") }
+  }
+}
+
+fn send_update(edit connection: listener.Connection, heading: Str, update: Update) {
+  connection.send("{heading} {update.size()}\n")
+  for _, alert in update.cleared { connection.send("CLEAR {alert.id} {alert.revision}\n") }
+  for _, alert in update.fresh { connection.send("ALERT {protocol.alert_text(alert)}\n") }
+  for _, alert in update.resumed { connection.send("RESUME {protocol.alert_text(alert)}\n") }
+}
