@@ -1,7 +1,9 @@
 // These tests run the real main on a simulated network, disk and clock.
+import tasks
 import time
 import server/scenarios {
-  checkpoint, move_clock, power_loss, send_sigterm, start, udp_connect_to, wait, write_bytes,
+  checkpoint, kill, move_clock, power_loss, send_sigterm, set_disk_fault, start, udp_connect_to,
+  wait, write_bytes,
 }
 import ./samples { coast, region, town }
 
@@ -174,5 +176,76 @@ test "a display that sends anything more is closed, and a shutdown doesn't wait 
     since = checkpoint()
     send_sigterm()
     expect since.exit_codes() == [0] and checkpoint().at - since.at < 1000
+  })
+}
+
+// ## Races and failures
+
+test "of several broadcasters that send the same alert at once, one has it forwarded" {
+  with_server(() => {
+    _ = send("display", "SUBSCRIBE\n")
+    text = alert("a 1 1 flood", town)
+    replies = simulate(only: [], () => tasks.map_index(3, i => broadcast(text, "radio-{i}")))
+    expect replies.sorted() == ["OK a 1 duplicate", "OK a 1 duplicate", "OK a 1 forwarded"]
+    expect receive("display") == ["UPDATE 1", "ALERT {text}"]
+  })
+}
+
+test "of revisions that arrive at once, the highest stays" {
+  with_server(() => {
+    texts = [2, 3, 1].map(revision => alert("a {revision} 1 flood", town))
+    simulate(only: [], () => {
+      _ = tasks.map_index(3, i => broadcast(texts[i], "radio-{i}"))
+    })
+
+    expect send("display", "SUBSCRIBE\n") == ["OK 1", "ALERT {texts[1]}"]
+  })
+}
+
+test "when the disk is full, new alerts are refused, but those held still expire and resume" {
+  with_server(() => {
+    small = alert("small 1 1 flood", town)
+    _ = broadcast(small)
+    _ = broadcast(alert("big 1 2 flood", region, lasts: 10s))
+    _ = send("display", "SUBSCRIBE\n")
+
+    set_disk_fault(:full)
+    fire = alert("fire 1 1 fire", town)
+    expect broadcast(fire) == "ERR down fire 1"
+    expect receive("display", 10s) == ["UPDATE 2", "CLEAR big 1", "ALERT {small}"]
+
+    set_disk_fault(:ok)
+    expect broadcast(fire) == "OK fire 1 forwarded"
+    expect receive("display", 2s) == ["UPDATE 1", "ALERT {fire}"]
+  })
+}
+
+test "a restart brings back what a stronger alert hid, if that expired meanwhile" {
+  with_server(() => {
+    small = alert("small 1 1 flood", town)
+    _ = broadcast(small)
+    _ = broadcast(alert("big 1 2 flood", region, lasts: 10s))
+    kill()
+    wait(10s)
+    start([])
+    expect send("display", "SUBSCRIBE\n") == ["OK 1", "ALERT {small}"]
+  })
+}
+
+test "whatever fails, an alert that was confirmed is kept, and isn't forwarded again" {
+  with_server(() => {
+    // One of the faults moves the date, so these are active for years on each side of it.
+    rest = "1 flood 2020-01-01T00:00:00.000Z 2040-01-01T00:00:00.000Z {town}"
+    (first, second) = ("a 1 {rest}", "a 2 {rest}")
+    _ = broadcast(first)
+    reply = simulate(() => broadcast(second))
+
+    retry = broadcast(second, "tv")
+    expect retry == "OK a 2 duplicate"
+      or (retry == "OK a 2 forwarded" and not reply.starts_with("OK"))
+    power_loss()
+    start([])
+    expect broadcast(first, "cable") == "OK a 1 stale"
+    expect send("display", "SUBSCRIBE\n") == ["OK 1", "ALERT {second}"]
   })
 }
