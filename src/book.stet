@@ -1,146 +1,54 @@
-// The alerts that are held, and the rules that say where each one stands. That's worked out from
-// the time that's asked about, so an expiry never waits for a timer or for the disk.
+// Decides which alerts get onto the roster, and remembers the revisions that have left it.
 must only panic explicitly
 
 import bytes { Bytes }
-import ./alert { Alert, AlertId, Name, Revision }
+import ./alert { Alert, AlertId, Revision }
+import ./roster { Roster }
 
 pub const max_held = 2_000
-
-// Numbers the alerts in the order that they were admitted. None is used twice.
-pub type Serial = Int
 
 pub type Refusal =
   | duplicate  // This revision has arrived before.
   | stale      // A higher revision has taken over.
   | full       // There's no room to hold it.
 
-pub type Standing =
-  | waiting               // Its issue time hasn't come.
-  | shown                 // It's active, and displays show it.
-  | superseded(by: Name)  // It's active, but so is a stronger alert that covers it.
-  | replaced              // The issue time of a higher revision has come.
-  | expired
-
-pub fn Standing.is_active(self) -> Bool { self is :shown | :superseded(_) }
-
-// Whether the alert can never be active again.
-pub fn Standing.is_over(self) -> Bool { self is :replaced | :expired }
-
-pub data Entry { alert: Frozen<Alert>, standing: Standing }
-
-// Where every held alert stands at one time.
-pub type Picture = Map<Serial, Entry>
-
-// `stronger` has the held alerts that supersede this one whenever they're active. Comparing
-// polygons is the slow part, so it's done once for each pair, when the later one arrives.
-data Held { alert: Frozen<Alert>, stronger: Set<Serial> }
-
 pub type Book {
-  held: Map<Serial, Held> = Map(),
+  pub readonly roster: Roster = Roster.new(),
 
-  // The highest revision of each ID that has left the book. It's kept for good, since a copy of
+  // The highest revision of each ID that has left the roster. It's kept for good, since a copy of
   // that revision or of a lower one may turn up at any time.
   retired: Map<AlertId, Revision> = Map(),
-  next_serial: Serial = 0,
 }
 
 pub Book is Bytes
-pub Standing is Bytes
 pub Refusal is Bytes
 
 pub fn Book.new() -> Book { Book {} }
 
-// ## Arriving
-
 pub fn Book.admit(edit self, take alert: Alert, now: Moment) fails Refusal {
   if @refusal_of(alert, now) is some(refusal) { fail refusal }
-
-  var stronger = Set<Serial>()
-  for serial, edit held in @held {
-    if held.alert.supersedes(alert) { _ = stronger.add(serial) }
-    if alert.supersedes(held.alert) { _ = held.stronger.add(@next_serial) }
-  }
-
-  @held[@next_serial] = Held { alert: Frozen.of(alert), stronger }
-  @next_serial += 1
+  @roster.add(alert)
 }
 
 fn Book.refusal_of(self, alert: Alert, now: Moment) -> Refusal? {
   retired = @retired.get(alert.id) else -1
-  if alert.revision < retired or @held.any((_, held) => held.alert.replaces(alert, now)) {
-    return :stale
-  }
+  if alert.revision < retired or @roster.any(held => held.replaces(alert, now)) { return :stale }
 
-  if alert.revision == retired or @held.any((_, held) => held.alert.name() == alert.name()) {
+  if alert.revision == retired or @roster.any(held => held.name() == alert.name()) {
     return :duplicate
   }
 
   // An update makes room for itself, so a full book can still be corrected and emptied.
-  is_update = @held.any((_, held) => alert.replaces(held.alert, now))
-  if @held.size >= max_held and not is_update { :full } else { none }
+  is_update = @roster.any(held => alert.replaces(held, now))
+  if @roster.size() >= max_held and not is_update { :full } else { none }
 }
-
-// ## Standing
-
-pub fn Book.picture_at(self, now: Moment) -> Picture {
-  current = @current_revisions(now)
-  var picture = Picture()
-  for serial, held in @held {
-    picture[serial] = Entry { alert: held.alert, standing: @standing_of(held, current, now) }
-  }
-
-  picture
-}
-
-fn Book.standing_of(self, held: Held, current: Map<AlertId, Revision>, now: Moment) -> Standing {
-  standing = standing_alone(held.alert, current, now)
-  if standing is not :shown { return standing }
-
-  for serial in held.stronger {
-    other = @held.get(serial) else panic("an alert that leaves is taken out of `stronger`")
-    if standing_alone(other.alert, current, now) is :shown {
-      return :superseded(other.alert.name())
-    }
-  }
-
-  :shown
-}
-
-// For each ID, the highest held revision whose issue time has come.
-fn Book.current_revisions(self, now: Moment) -> Map<AlertId, Revision> {
-  var current = Map<AlertId, Revision>()
-  for _, held in @held {
-    if held.alert.issued <= now {
-      current[held.alert.id] = max(held.alert.revision, current.get(held.alert.id) else 0)
-    }
-  }
-
-  current
-}
-
-// Where an alert would stand if there were no stronger ones.
-fn standing_alone(alert: Alert, current: Map<AlertId, Revision>, now: Moment) -> Standing {
-  if current.get(alert.id) is some(revision) and revision > alert.revision { return :replaced }
-  if now < alert.issued { :waiting } else if now < alert.expires { :shown } else { :expired }
-}
-
-// The first time after `now` at which an alert is issued or expires.
-pub fn next_change(picture: Picture, now: Moment) -> Moment? {
-  var times = List<Moment>()
-  for _, entry in picture { times.extend([entry.alert.issued, entry.alert.expires]) }
-  times.filter(time => time > now).min()
-}
-
-// ## Leaving
 
 // Removes the alerts that have expired or been replaced, and remembers their revisions.
 pub fn Book.retire(edit self, now: Moment) {
-  for serial, entry in @picture_at(now) {
+  for serial, entry in @roster.picture_at(now) {
     if entry.standing.is_over() {
       @retired[entry.alert.id] = max(entry.alert.revision, @retired.get(entry.alert.id) else 0)
-      _ = @held.swap_remove(serial)
-      for _, edit held in @held { _ = held.stronger.swap_remove(serial) }
+      @roster.remove(serial)
     }
   }
 }

@@ -1,3 +1,5 @@
+import ./alert { Name }
+import ./roster { Standing }
 import ./samples { at, coast, region, sample, town, Sketch }
 
 fn book_of(alerts: [Alert]) -> Book {
@@ -11,7 +13,10 @@ fn book_of(alerts: [Alert]) -> Book {
 
 // The standings of the held alerts, in the order that they arrived.
 fn Book.standings(self, now: Moment) -> List<Standing> {
-  @picture_at(now).entry_list().sorted_by(entry => entry.key).map(entry => entry.value.standing)
+  @roster.picture_at(now)
+    .entry_list()
+    .sorted_by(entry => entry.key)
+    .map(entry => entry.value.standing)
 }
 
 test "an alert is active from its issue time up to its expiry, to the microsecond" {
@@ -113,7 +118,7 @@ test "the book agrees with a model that forgets nothing" (steps: [(Bool, Sketch,
     if retires { book.retire(at(now)) }
 
     active = active_in(seen, now)
-    entries = book.picture_at(at(now)).values()
+    entries = book.roster.picture_at(at(now)).values()
     expect entries.count(entry => entry.standing is :shown | :superseded(_)) == active.size
     for a in active {
       entry =

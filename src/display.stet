@@ -3,8 +3,8 @@
 must only panic explicitly
 
 import ./alert { Alert }
-import ./book { Picture, Serial }
 import ./polygon { Point }
+import ./roster { Picture, Serial }
 import ./view
 
 // A sign or a siren stands at one point. A gateway serves everywhere.

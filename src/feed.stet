@@ -1,9 +1,9 @@
 // Sends the merged feed to the displays that have subscribed.
 import tasks
 import server/listener
-import ./book { Picture }
 import ./display { Display, Scope, Update }
 import ./protocol
+import ./roster { Picture }
 
 const published = tasks.Notify.new()
 

@@ -3,7 +3,8 @@ must only panic explicitly
 
 import bytes { Bytes }
 import ./alert { AlertId, Name, Revision }
-import ./book { Picture, Refusal, Serial, Standing }
+import ./book { Refusal }
+import ./roster { Picture, Serial, Standing }
 
 const max_notes_per_id = 100
 

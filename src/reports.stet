@@ -1,7 +1,7 @@
 // The answers to an operator's ACTIVE. They're sorted by hazard, and then strongest first.
-import ./book { Picture }
 import ./polygon { Point }
 import ./protocol
+import ./roster { Picture }
 import ./view
 
 pub fn active_everywhere(picture: Picture) -> List<Text> {
@@ -26,7 +26,7 @@ pub fn active_at(picture: Picture, point: Point) -> List<Text> {
   })
 }
 
-fn in_order(picture: Picture) -> List<book.Entry> {
+fn in_order(picture: Picture) -> List<roster.Entry> {
   picture.values()
     .sorted_by(entry => (entry.alert.hazard[..], -entry.alert.priority, entry.alert.id[..]))
 }

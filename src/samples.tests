@@ -1,7 +1,8 @@
 // Alerts and times for tests.
 import ./alert { Alert }
-import ./book { Book, Picture }
+import ./book { Book }
 import ./protocol
+import ./roster { Picture }
 
 pub const region = "0,0 100,0 100,100 0,100"
 pub const town = "10,10 20,10 20,20 10,20"     // This is inside the region.
@@ -52,5 +53,5 @@ pub fn picture_of(alerts: [Alert], seconds: Int) -> Picture {
     all.admit(each_alert, at(0)) catch _ {}
   }
 
-  all.picture_at(at(seconds))
+  all.roster.picture_at(at(seconds))
 }

@@ -4,9 +4,10 @@ import error
 import logging
 import server/state_machine
 import ./alert { Alert, AlertId, Name }
-import ./book { Book, Picture, Refusal }
+import ./book { Book, Refusal }
 import ./journal { Change, Journal, Note, Verdict }
 import ./protocol
+import ./roster { Picture }
 
 pub type State { book: Book = Book.new(), journal: Journal = Journal.new() }
 
@@ -39,7 +40,7 @@ fn State.execute(edit self, command: Command) -> List<Change> fails Refusal {
 }
 
 fn State.settle(edit self, now: Moment) -> List<Change> {
-  changes = @journal.catch_up(@book.picture_at(now), now)
+  changes = @journal.catch_up(@book.roster.picture_at(now), now)
   if changes.any(change => change.standing.is_over()) { @book.retire(now) }
   changes
 }
@@ -47,7 +48,7 @@ fn State.settle(edit self, now: Moment) -> List<Change> {
 fn State.look_up(self, query: Query) -> Finding {
   match query {
     :survey(now) => {
-      picture = @book.picture_at(now)
+      picture = @book.roster.picture_at(now)
       :survey(Survey { now, needs_settling: @journal.is_behind(picture), picture })
     }
     :history(id) => :history(@journal.history(id))

@@ -30,7 +30,7 @@ test "the journal says what became of each revision, and when" {
     "30: 2 replaced",
     "30: 3 expired",
   ]
-  expect state.book.picture_at(at(30)).is_empty()
+  expect state.book.roster.picture_at(at(30)).is_empty()
 }
 
 test "the journal keeps the latest 100 notes on an ID" {

@@ -2,8 +2,8 @@
 import logging
 import tasks
 import server/state_machine
-import ./book
 import ./feed { Board }
+import ./roster
 import ./state
 
 // A sleep doesn't notice when the date is set, so none is longer than this.
@@ -35,5 +35,5 @@ fn catch_up() -> Moment {
   Board.publish(survey.picture)
   if survey.needs_settling { state.settle() }
   latest = survey.now + max_sleep
-  min(book.next_change(survey.picture, survey.now) else latest, latest)
+  min(roster.next_change(survey.picture, survey.now) else latest, latest)
 }

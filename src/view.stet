@@ -3,8 +3,8 @@
 must only panic explicitly
 
 import ./alert { Alert, Hazard }
-import ./book { Entry, Picture, Serial }
 import ./polygon { Point }
+import ./roster { Entry, Picture, Serial }
 
 pub fn applies_at(entry: Entry, point: Point) -> Bool {
   entry.standing.is_active() and entry.alert.area.has(point)
