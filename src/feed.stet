@@ -1,29 +1,8 @@
 // Sends the merged feed to the displays that have subscribed.
-import tasks
 import server/listener
+import ./board { Board, Edition, published }
 import ./display { Display, Scope, Update }
 import ./protocol
-import ./roster { Picture }
-
-const published = tasks.Notify.new()
-
-// The latest picture, which all the displays share.
-pub shared port Board = Edition { publish, latest }
-
-pub type Edition { number: Int, picture: Frozen<Picture> }
-
-pub fn Edition.first(take picture: Picture) -> Edition {
-  Edition { number: 0, picture: Frozen.of(picture) }
-}
-
-fn Edition.latest(self) -> Edition { self }
-
-fn Edition.publish(edit self, take picture: Picture) {
-  if picture == @picture.value { return }
-  @number +%= 1
-  @picture = Frozen.of(picture)
-  published.wake_all()
-}
 
 // Sends what there is to show, and then each change, until the connection ends.
 pub fn follow(edit connection: listener.Connection, scope: Scope) {

@@ -9,7 +9,7 @@ import system
 import tasks
 import server/listener
 import server/state_machine
-import ./feed { Board, Edition }
+import ./board { Board }
 import ./intake
 import ./state { Engine }
 import ./talk
@@ -52,7 +52,7 @@ fn main() {
   folder: Path = options.data?.path() else "data"
   with Engine = state_machine.new() {
     state.run(folder, () => {
-      with Board = Edition.first(state.survey().picture) { serve(options) }
+      with Board = board.new(state.copy_roster(), Clock.now()) { serve(options) }
     })
   }
 }

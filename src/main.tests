@@ -249,3 +249,16 @@ test "whatever fails, an alert that was confirmed is kept, and isn't forwarded a
     expect send("display", "SUBSCRIBE\n") == ["OK 1", "ALERT {second}"]
   })
 }
+
+test "alerts expire and resume on time while the disk hangs or fails" {
+  with_server(() => {
+    small = alert("small 1 1 flood", town)
+    _ = broadcast(small)
+    _ = broadcast(alert("big 1 2 flood", region, lasts: 10s))
+    _ = send("display", "SUBSCRIBE\n")
+
+    set_disk_fault(each(:error, :slow(1m)))
+    expect not broadcast(alert("fire 1 1 fire", town)).starts_with("OK")
+    expect receive("display", 10s) == ["UPDATE 2", "CLEAR big 1", "ALERT {small}"]
+  })
+}

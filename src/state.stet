@@ -7,15 +7,15 @@ import ./alert { Alert, AlertId, Name }
 import ./book { Book, Refusal }
 import ./journal { Change, Journal, Note, Verdict }
 import ./protocol
-import ./roster { Picture }
+import ./roster { Picture, Roster }
 
 pub type State { book: Book = Book.new(), journal: Journal = Journal.new() }
 
 pub type Command = receive(alert: Alert, now: Moment) | settle(now: Moment)
-pub type Query = survey(now: Moment) | history(AlertId)
-pub type Finding = survey(Survey) | history(List<Note>)
+pub type Query = survey(now: Moment) | history(AlertId) | roster
+pub type Finding = survey(Survey) | history(List<Note>) | roster(Roster)
 
-pub data Survey { now: Moment, picture: Picture, needs_settling: Bool }
+pub data Survey { picture: Picture, needs_settling: Bool }
 
 pub State is Bytes
 pub Command is Bytes
@@ -49,9 +49,10 @@ fn State.look_up(self, query: Query) -> Finding {
   match query {
     :survey(now) => {
       picture = @book.roster.picture_at(now)
-      :survey(Survey { now, needs_settling: @journal.is_behind(picture), picture })
+      :survey(Survey { needs_settling: @journal.is_behind(picture), picture })
     }
     :history(id) => :history(@journal.history(id))
+    :roster => :roster(@book.roster)
   }
 }
 
@@ -104,6 +105,12 @@ pub fn history(id: AlertId) -> List<Note> {
   :history(notes) =
     state_machine.look_up(Engine, :history(id)) else panic("a finding is of its query's kind")
   notes
+}
+
+pub fn copy_roster() -> Roster {
+  :roster(found) =
+    state_machine.look_up(Engine, :roster) else panic("a finding is of its query's kind")
+  found
 }
 
 fn log_changes(changes: [Change]) {

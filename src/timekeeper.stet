@@ -1,39 +1,50 @@
-// Publishes a new picture whenever an alert has been saved, or an issue time or an expiry comes.
+// The background work that keeps the board and the journal up with the alerts and the clock.
+import error
 import logging
 import tasks
 import server/state_machine
-import ./feed { Board }
+import ./board { Board }
 import ./roster
 import ./state
 
 // A sleep doesn't notice when the date is set, so none is longer than this.
 const max_sleep = 1s
+const retry_delay = 1s
 
 // Returns when it's canceled.
 pub fn run() {
+  _ = tasks.all(
+    publish_pictures,
+    () => after_each(state_machine.on_change(), () => Board.set_roster(state.copy_roster())),
+    () => after_each(board.published, () => if state.survey().needs_settling { state.settle() }),
+  )
+}
+
+// This never calls the engine, or a disk that hangs would hold up expiries.
+fn publish_pictures() {
   while not tasks.is_canceled() {
-    state_machine.on_change().watch(watch => {
-      wake_at = catch_up() catch e {
-        if not tasks.is_canceled() {
-          logging.error("can't keep up with the clock", [("error", "{e}")])
-        }
-
-        _ = tasks.sleep(max_sleep)
-        return
-      }
-
-      _ = watch.wait(wake_at - Clock.now())
-    })
+    now = Clock.now()
+    picture = Board.roster().picture_at(now)
+    wake_at = min(roster.next_change(picture, now) else now + max_sleep, now + max_sleep)
+    Board.publish(picture)
+    _ = board.roster_copied.wait(wake_at - Clock.now())
   }
 }
 
-// Returns when to do it again.
-fn catch_up() -> Moment {
-  survey = state.survey()
+// Does `work` now and after each wake of `key`, and tries again if it fails.
+fn after_each(key: tasks.Notify, work: fn() fails error.Error) {
+  while not tasks.is_canceled() {
+    key.watch(watch => {
+      work() catch e {
+        if not tasks.is_canceled() {
+          logging.error("the saved state isn't available", [("error", "{e}")])
+        }
 
-  // This comes first, so that alerts still expire on time when the disk is full.
-  Board.publish(survey.picture)
-  if survey.needs_settling { state.settle() }
-  latest = survey.now + max_sleep
-  min(roster.next_change(survey.picture, survey.now) else latest, latest)
+        _ = tasks.sleep(retry_delay)
+        return
+      }
+
+      _ = watch.wait()
+    })
+  }
 }
