@@ -28,12 +28,12 @@ fn is_simple(corners: [Point]) -> Bool {
   for i in 0..corners.size {
     edge = edge_at(corners, i)
     for j in 0..corners.size {
-      if j == i { continue }
       other = edge_at(corners, j)
+      if j == i or other.is_above(edge.top()) or other.is_below(edge.bottom()) { continue }
       if edge.crosses(other) { return false }
 
       // The only other edge that may have this corner is the one that leads to it.
-      if other.has(Spot.at(corners[i])) and after(corners, j) != i { return false }
+      if other.has(edge.from) and after(corners, j) != i { return false }
     }
   }
 
@@ -55,20 +55,25 @@ pub fn Polygon.has(self, point: Point) -> Bool { @has_spot(Spot.at(point)) }
 // A spot is inside if a ray from it to the right crosses the border an odd number of times. An edge
 // counts its lower end and not its upper one, so a corner on the ray is counted rightly.
 fn Polygon.has_spot(self, spot: Spot) -> Bool {
-  var is_inside = false
-  for index in 0..@corners.size {
-    edge = edge_at(@corners, index)
+  var is_inside = false, previous = @last_spot()
+  for corner in @corners {
+    edge = Edge { from: previous, to: Spot.at(corner) }
+    previous = edge.to
+    if edge.is_above(spot.y) or edge.is_below(spot.y) { continue }
     if edge.has(spot) { return true }
+
     rises_past = edge.from.y <= spot.y < edge.to.y
     falls_past = edge.to.y <= spot.y < edge.from.y
-    if (rises_past and edge.side_of(spot) is :left)
-        or (falls_past and edge.side_of(spot) is :right) {
+    side = edge.side_of(spot)
+    if (rises_past and side is :left) or (falls_past and side is :right) {
       is_inside = not is_inside
     }
   }
 
   is_inside
 }
+
+fn Polygon.last_spot(self) -> Spot { Spot.at(@corners[@corners.size - 1]) }
 
 // Whether every point of `inner` is in this polygon. A polygon has no holes, so it's enough that
 // the border of `inner` is. Its corners aren't enough, since an edge can bridge a concave part.
@@ -82,10 +87,13 @@ pub fn Polygon.covers(self, inner: Polygon) -> Bool {
 
 fn Polygon.has_segment(self, from: Point, to: Point) -> Bool {
   segment = Edge { from: Spot.at(from), to: Spot.at(to) }
-  var stops: List<Point> = [from, to]
-  for index, corner in @corners {
-    if segment.crosses(edge_at(@corners, index)) { return false }
-    if segment.has(Spot.at(corner)) { stops.push(corner) }
+  var stops: List<Point> = [from, to], previous = @last_spot()
+  for corner in @corners {
+    edge = Edge { from: previous, to: Spot.at(corner) }
+    previous = edge.to
+    if edge.is_above(segment.top()) or edge.is_below(segment.bottom()) { continue }
+    if segment.crosses(edge) { return false }
+    if segment.has(edge.to) { stops.push(corner) }
   }
 
   // With no edge crossed, the segment can only leave at a corner that it passes through. So each
@@ -116,9 +124,16 @@ fn Edge.side_of(self, spot: Spot) -> Side {
   if turn > 0 { :left } else if turn < 0 { :right } else { :in_line }
 }
 
+fn Edge.top(self) -> HalfSteps { max(@from.y, @to.y) }
+fn Edge.bottom(self) -> HalfSteps { min(@from.y, @to.y) }
+
+// These rule out most edges without a product, which is most of the cost of a comparison.
+fn Edge.is_above(self, y: HalfSteps) -> Bool { @from.y > y and @to.y > y }
+fn Edge.is_below(self, y: HalfSteps) -> Bool { @from.y < y and @to.y < y }
+
 // An edge includes its ends.
 fn Edge.has(self, spot: Spot) -> Bool {
-  min(@from.y, @to.y) <= spot.y <= max(@from.y, @to.y)
+  @bottom() <= spot.y <= @top()
     and min(@from.x, @to.x) <= spot.x <= max(@from.x, @to.x)
     and @side_of(spot) is :in_line
 }
