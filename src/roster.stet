@@ -27,14 +27,90 @@ pub type Picture = Map<Serial, Entry>
 
 // `stronger` has the held alerts that supersede this one whenever they're active. Comparing
 // polygons is the slow part, so it's done once for each pair, when the later one arrives.
-data Held { alert: Frozen<Alert>, stronger: Set<Serial> }
+pub data Held { alert: Frozen<Alert>, stronger: Set<Serial> }
 
-pub type Roster { held: Map<Serial, Held> = Map(), next_serial: Serial = 0 }
+pub type Roster { pub readonly held: Map<Serial, Held> = Map(), next_serial: Serial = 0 }
+  claim every serial, _ in @held { serial < @next_serial }
+
+  // This isn't a claim on every value, since those are tested whenever a snapshot is written or
+  // read, and that would compare every pair of polygons again.
+  claim every method {
+    if (old self).is_linked() { @is_linked() }
+  }
 
 pub Roster is Bytes
 pub Standing is Bytes
 
-pub fn Roster.new() -> Roster { Roster {} }
+// ## The rules, for the claims
+
+// The spec's rule on time, and that no higher revision has taken over.
+pub spec fn Roster.has_active(self, alert: Alert, now: Moment) -> Bool {
+  alert.issued <= now < alert.expires and not @has_update_of(alert, now)
+}
+
+pub spec fn Roster.has_update_of(self, alert: Alert, now: Moment) -> Bool {
+  any _, other in @held {
+    other.alert.id == alert.id
+      and other.alert.revision > alert.revision
+      and other.alert.issued <= now
+  }
+}
+
+spec fn may_hide(strong: Alert, weak: Alert) -> Bool {
+  strong.priority > weak.priority and strong.hazard == weak.hazard and strong.area.covers(weak.area)
+}
+
+// Whether every `stronger` is right.
+pub spec fn Roster.is_linked(self) -> Bool {
+  every _, weak in @held {
+    every serial: Serial {
+      weak.stronger.has(serial)
+        == (@held.get(serial) is some(strong) and may_hide(strong.alert, weak.alert))
+    }
+  }
+}
+
+spec fn Roster.is_right(self, alert: Alert, standing: Standing, now: Moment) -> Bool {
+  match standing {
+    :waiting => now < alert.issued and not @has_update_of(alert, now)
+    :replaced => @has_update_of(alert, now)
+    :expired => alert.issued <= now and alert.expires <= now and not @has_update_of(alert, now)
+    :shown | :superseded(_) => @has_active(alert, now)
+  }
+}
+
+spec fn Roster.is_fair(self, alert: Alert, standing: Standing, now: Moment) -> Bool {
+  match standing {
+    :superseded(by) => any _, other in @held {
+      other.alert.name() == by and @has_active(other.alert, now) and may_hide(other.alert, alert)
+    }
+    :shown => every _, other in @held {
+      not (@has_active(other.alert, now) and may_hide(other.alert, alert))
+    }
+    :waiting | :replaced | :expired => true
+  }
+}
+
+spec fn Roster.has_current(self, current: Map<AlertId, Revision>, now: Moment) -> Bool {
+  (every _, held in @held {
+    if held.alert.issued <= now {
+      current.get(held.alert.id) is some(revision) and revision >= held.alert.revision
+    }
+  })
+    and (every id, revision in current {
+      any _, held in @held {
+        held.alert.id == id and held.alert.revision == revision and held.alert.issued <= now
+      }
+    })
+}
+
+// ## Adding and removing
+
+pub fn Roster.new() -> Roster {
+  claim result.held.is_empty() and result.is_linked()
+
+  Roster {}
+}
 
 pub fn Roster.size(self) -> Size { @held.size }
 
@@ -43,8 +119,30 @@ pub fn Roster.any(self, test: fn(Alert) -> Bool) -> Bool {
 }
 
 pub fn Roster.add(edit self, take alert: Alert) {
+  spec added = old @next_serial
+  claim not (old @held).has(added) and @held.get(added) is some(held) and held.alert.value == alert
+  claim every serial: Serial {
+    serial == added or @held.get(serial)?.alert == (old @held).get(serial)?.alert
+  }
+
   var stronger = Set<Serial>()
   for serial, edit held in @held {
+    invariant every other: Serial {
+      stronger.has(other)
+        == ((old @held).get(other) is some(strong)
+          and not _rest.has(other)
+          and may_hide(strong.alert, alert))
+    }
+
+    invariant every other: Serial { @held.get(other)?.alert == (old @held).get(other)?.alert }
+    invariant every weak_serial, weak in @held {
+      every other: Serial {
+        weak.stronger.has(other)
+          == ((old @held)[weak_serial].stronger.has(other)
+            or (other == added and not _rest.has(weak_serial) and may_hide(alert, weak.alert)))
+      }
+    }
+
     if held.alert.supersedes(alert) { _ = stronger.add(serial) }
     if alert.supersedes(held.alert) { _ = held.stronger.add(@next_serial) }
   }
@@ -54,6 +152,11 @@ pub fn Roster.add(edit self, take alert: Alert) {
 }
 
 pub fn Roster.remove(edit self, serial: Serial) {
+  claim not @held.has(serial)
+  claim every other: Serial {
+    other == serial or @held.get(other)?.alert == (old @held).get(other)?.alert
+  }
+
   _ = @held.swap_remove(serial)
   for _, edit held in @held { _ = held.stronger.swap_remove(serial) }
 }
@@ -61,6 +164,17 @@ pub fn Roster.remove(edit self, serial: Serial) {
 // ## Standing
 
 pub fn Roster.picture_at(self, now: Moment) -> Picture {
+  claim every serial: Serial { result.get(serial)?.alert == @held.get(serial)?.alert }
+
+  // **Time.** An alert is active exactly from its issue time until its expiry or its update.
+  claim every _, entry in result { entry.standing.is_active() == @has_active(entry.alert, now) }
+  claim every _, entry in result { @is_right(entry.alert, entry.standing, now) }
+
+  // **Superseding.** An active alert is dropped exactly when one active, stronger alert covers it.
+  claim if @is_linked() {
+    every _, entry in result { @is_fair(entry.alert, entry.standing, now) }
+  }
+
   current = @current_revisions(now)
   var picture = Picture()
   for serial, held in @held {
@@ -71,6 +185,10 @@ pub fn Roster.picture_at(self, now: Moment) -> Picture {
 }
 
 fn Roster.standing_of(self, held: Held, current: Map<AlertId, Revision>, now: Moment) -> Standing {
+  proved require @has_current(current, now), any _, each in @held { identical(each, held) }
+  claim @is_right(held.alert, result, now)
+  claim if @is_linked() { @is_fair(held.alert, result, now) }
+
   standing = standing_alone(held.alert, current, now)
   if standing is not :shown { return standing }
 
@@ -86,6 +204,8 @@ fn Roster.standing_of(self, held: Held, current: Map<AlertId, Revision>, now: Mo
 
 // For each ID, the highest held revision whose issue time has come.
 fn Roster.current_revisions(self, now: Moment) -> Map<AlertId, Revision> {
+  claim @has_current(result, now)
+
   var current = Map<AlertId, Revision>()
   for _, held in @held {
     if held.alert.issued <= now {
