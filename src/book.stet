@@ -2,8 +2,8 @@
 must only panic explicitly
 
 import bytes { Bytes }
-import ./alert { Alert, AlertId, Revision }
-import ./roster { Roster }
+import ./alert { Alert, AlertId, Name, Revision }
+import ./roster { Roster, Serial }
 
 pub const max_held = 2_000
 
@@ -19,13 +19,66 @@ pub type Book {
   // that revision or of a lower one may turn up at any time.
   retired: Map<AlertId, Revision> = Map(),
 }
+  // No alert is on the roster twice.
+  // allow(slow-guard): `admit` keeps the roster to about `max_held` alerts.
+  claim every a, first in @roster.held {
+    every b, second in @roster.held {
+      a == b or first.alert.id != second.alert.id or first.alert.revision != second.alert.revision
+    }
+  }
+
+  // **Revisions.** Once a revision has left, no lower one is on the roster to take its place.
+  claim every _, held in @roster.held {
+    not has_passed(@retired, held.alert.id, held.alert.revision)
+  }
+
+  // Nothing that was admitted is ever forgotten.
+  claim every method {
+    every name: Name {
+      if (old self).has_seen(name) { @has_seen(name) }
+    }
+  }
+  claim every method {
+    if (old @roster).is_linked() { @roster.is_linked() }
+  }
 
 pub Book is Bytes
 pub Refusal is Bytes
 
-pub fn Book.new() -> Book { Book {} }
+// Whether this revision or a higher one has left the roster.
+spec fn has_passed(retired: Map<AlertId, Revision>, id: AlertId, revision: Revision) -> Bool {
+  retired.get(id) is some(highest) and revision <= highest
+}
+
+spec fn Book.has_seen(self, name: Name) -> Bool {
+  has_passed(@retired, name.id, name.revision) or any _, held in @roster.held {
+    held.alert.id == name.id and held.alert.revision == name.revision
+  }
+}
+
+pub fn Book.new() -> Book {
+  claim result.roster.is_linked()
+
+  Book {}
+}
 
 pub fn Book.admit(edit self, take alert: Alert, now: Moment) fails Refusal {
+  spec name = (old alert).name()
+  spec is_old = (old self).has_seen(name) or (old @roster).has_update_of(old alert, now)
+
+  // **Copies.** An ID and revision is admitted once, and not after a higher one has taken over.
+  claim if is_old { fails }
+  claim if succeeds { @has_seen(name) }
+  claim if fails { identical(self, old self) }
+
+  // Any other alert gets in if there's room, and pushes nothing out.
+  claim if not is_old and (old @roster).held.size < max_held { succeeds }
+  claim if succeeds {
+    any _, held in @roster.held { held.alert.value == old alert }
+  }
+
+  claim every serial, held in old @roster.held { @roster.held.get(serial)?.alert == held.alert }
+
   if @refusal_of(alert, now) is some(refusal) { fail refusal }
   @roster.add(alert)
 }
@@ -45,7 +98,47 @@ fn Book.refusal_of(self, alert: Alert, now: Moment) -> Refusal? {
 
 // Removes the alerts that have expired or been replaced, and remembers their revisions.
 pub fn Book.retire(edit self, now: Moment) {
-  for serial, entry in @roster.picture_at(now) {
+  // A warning that's still to run is never thrown away, even if it's superseded for now.
+  claim every serial, held in old @roster.held {
+    if now < held.alert.expires and not (old @roster).has_update_of(held.alert, now) {
+      @roster.held.get(serial)?.alert == held.alert
+    }
+  }
+
+  picture = @roster.picture_at(now)
+  prove every _, gone in picture {
+    every _, kept in picture {
+      if gone.standing.is_over()
+          and not kept.standing.is_over()
+          and gone.alert.id == kept.alert.id {
+        gone.alert.revision < kept.alert.revision
+      }
+    }
+  }
+
+  for serial, entry in picture {
+    invariant if (old @roster).is_linked() { @roster.is_linked() }
+    invariant every other: Serial {
+      @roster.held.get(other)?.alert
+        == if picture.get(other) is some(done)
+            and done.standing.is_over()
+            and not _rest.has(other) {
+              none
+            } else {
+              picture.get(other)?.alert
+            }
+    }
+
+    invariant every other, done in picture {
+      if done.standing.is_over() {
+        _rest.has(other) or has_passed(@retired, done.alert.id, done.alert.revision)
+      } else {
+        not has_passed(@retired, done.alert.id, done.alert.revision)
+      }
+    }
+
+    invariant every id, revision in old @retired { has_passed(@retired, id, revision) }
+
     if entry.standing.is_over() {
       @retired[entry.alert.id] = max(entry.alert.revision, @retired.get(entry.alert.id) else 0)
       @roster.remove(serial)

@@ -29,7 +29,51 @@ pub type Display {
 
 pub fn Display.new(scope: Scope) -> Display { Display { scope } }
 
+// Whether `alerts` are the ones that a display should show.
+spec fn is_complete(alerts: Alerts, picture: Picture, scope: Scope) -> Bool {
+  (every serial, alert in alerts { picture.get(serial)?.alert == alert }) and match scope {
+    :everywhere => every serial, entry in picture {
+      alerts.has(serial) == (entry.standing is :shown)
+    }
+    :at(point) => (every serial, entry in picture {
+      if view.warns_at(entry, point) {
+        any _, alert in alerts {
+          alert.hazard == entry.alert.hazard and alert.priority >= entry.alert.priority
+        }
+      } else {
+        not alerts.has(serial)
+      }
+    })
+      and (every a, first in alerts {
+        every b, second in alerts { a == b or first.hazard != second.hazard }
+      })
+  }
+}
+
 pub fn Display.catch_up(edit self, picture: Picture) -> Update {
+  claim is_complete(@showing, picture, @scope)
+
+  // The update is exactly the difference.
+  claim every serial: Serial {
+    result.cleared.has(serial) == ((old @showing).has(serial) and not @showing.has(serial))
+  }
+
+  claim every serial: Serial {
+    (result.fresh.has(serial) or result.resumed.has(serial))
+      == (@showing.has(serial) and not (old @showing).has(serial))
+  }
+
+  // **Once.** An alert is sent as new the first time that it's shown, and not again while it's
+  // held.
+  claim every serial, _ in result.fresh {
+    not (old @forwarded).has(serial) and @forwarded.has(serial)
+  }
+
+  claim every serial, _ in result.resumed { (old @forwarded).has(serial) }
+  claim every serial in old @forwarded {
+    if picture.has(serial) { @forwarded.has(serial) }
+  }
+
   wanted = to_show(picture, @scope)
   var cleared = Alerts(), fresh = Alerts(), resumed = Alerts()
   for serial, alert in @showing {
@@ -37,6 +81,16 @@ pub fn Display.catch_up(edit self, picture: Picture) -> Update {
   }
 
   for serial, alert in wanted {
+    invariant every other: Serial {
+      @forwarded.has(other) == ((old @forwarded).has(other) or fresh.has(other))
+    }
+
+    invariant every other: Serial {
+      is_added = wanted.has(other) and not _rest.has(other) and not @showing.has(other)
+      fresh.has(other) == (is_added and not (old @forwarded).has(other))
+        and resumed.has(other) == (is_added and (old @forwarded).has(other))
+    }
+
     if @showing.has(serial) { continue }
     if @forwarded.add(serial) { fresh[serial] = alert } else { resumed[serial] = alert }
   }
@@ -47,13 +101,27 @@ pub fn Display.catch_up(edit self, picture: Picture) -> Update {
 }
 
 fn to_show(picture: Picture, scope: Scope) -> Alerts {
+  claim is_complete(result, picture, scope)
+
   var alerts = Alerts()
   match scope {
     :everywhere => for serial, entry in picture {
+      invariant every other, alert in alerts {
+        picture.get(other) is some(done) and done.alert == alert and done.standing is :shown
+      }
+
       if entry.standing is :shown { alerts[serial] = entry.alert }
     }
-    :at(point) => for _, serial in view.strongest_at(picture, point) {
-      alerts[serial] = picture[serial].alert
+    :at(point) => {
+      strongest = view.strongest_at(picture, point)
+      for _, serial in strongest {
+        invariant every hazard, best in strongest { _rest.has(hazard) or alerts.has(best) }
+        invariant every other, alert in alerts {
+          picture.get(other)?.alert == alert and strongest.get(alert.hazard) == other
+        }
+
+        alerts[serial] = picture[serial].alert
+      }
     }
   }
 

@@ -31,6 +31,7 @@ pub data Held { alert: Frozen<Alert>, stronger: Set<Serial> }
 
 pub type Roster { pub readonly held: Map<Serial, Held> = Map(), next_serial: Serial = 0 }
   claim every serial, _ in @held { serial < @next_serial }
+  claim every method { @next_serial >= old @next_serial }
 
   // This isn't a claim on every value, since those are tested whenever a snapshot is written or
   // read, and that would compare every pair of polygons again.

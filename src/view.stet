@@ -6,6 +6,10 @@ import ./alert { Alert, Hazard }
 import ./polygon { Point }
 import ./roster { Entry, Picture, Serial }
 
+pub spec fn warns_at(entry: Entry, point: Point) -> Bool {
+  entry.standing is :shown | :superseded(_) and entry.alert.area.has(point)
+}
+
 pub fn applies_at(entry: Entry, point: Point) -> Bool {
   entry.standing.is_active() and entry.alert.area.has(point)
 }
@@ -19,6 +23,21 @@ fn outranks(a: Alert, b: Alert) -> Bool {
 
 // For each hazard that there's a warning of at `point`, the one alert to show there.
 pub fn strongest_at(picture: Picture, point: Point) -> Map<Hazard, Serial> {
+  // **Once.** Each hazard has at most one alert, which is active and reaches the point.
+  claim every hazard, serial in result {
+    picture.get(serial) is some(entry) and entry.alert.hazard == hazard and warns_at(entry, point)
+  }
+
+  // **No gaps.** Whoever is under an active alert gets one for its hazard that's at least as
+  // strong.
+  claim every _, entry in picture {
+    if warns_at(entry, point) {
+      result.get(entry.alert.hazard) is some(serial)
+        and picture.get(serial) is some(best)
+        and best.alert.priority >= entry.alert.priority
+    }
+  }
+
   var strongest = Map<Hazard, Serial>()
   for serial, entry in picture {
     if not applies_at(entry, point) { continue }
