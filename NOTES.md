@@ -5,11 +5,12 @@
 - **Is "at any point" a place or a time?** It's read as a place, at the present time. The past of one alert can be asked for by its ID.
 - **When does an update that's issued in the future take over?** At its issue time. Until then the lower revision stays in force, whichever arrived first, since a broadcaster's fast clock would otherwise blank a live warning.
 - **Is a superseded alert gone for good?** No. It's shown once nothing stronger covers it, if it's still active. A display that had it before is told that it resumes, and isn't sent it as a new alert.
+- **May old IDs ever be forgotten?** They aren't, since rules 3 and 4 have no time limit. So the data only grows, and new alerts are refused if memory runs short.
 
 ## Rules that must always hold
 1. An alert is dropped as superseded only if its whole polygon lies within that of one active, higher-priority alert for the same hazard.
 2. An alert is active from its issue time, and up to but not at its expiry.
-3. The same ID and revision is forwarded once, however often it arrives, even across a restart.
+3. The same ID and revision is forwarded once, however often it arrives, even if the server restarts between the copies.
 4. A lower revision never replaces a higher one.
 5. Nobody under a live warning is left without one for that hazard, even when the stronger alert ends first.
 6. A sign or a siren shows each hazard only once.
@@ -17,3 +18,13 @@
 ## Other rules
 - IDs are shared by all broadcasters, and their case matters. A hazard's case doesn't.
 - If two different alerts have the same ID and revision, the first to arrive counts.
+- A polygon includes its border, so an equal polygon counts as covered. A corner that repeats the one before it is ignored, and so is a last one that repeats the first.
+- Alerts of equal priority don't supersede each other. At one point, the first to be issued is shown, and then the first by ID.
+- An update may change anything but the ID, even the hazard.
+- An alert that expires at or before its issue time is accepted, and is never active.
+- A display that connects again is sent all that it should show now, even what it had before. A phone gateway should compare IDs and revisions before it calls anyone again.
+- A display is sent the latest state, so it misses an alert that came and went before it could be told.
+- While the disk is full or failing, new alerts aren't forwarded, but those that are held still start, expire and resume.
+- Time is the server's clock. If that's set back, an alert that had expired or been replaced stays gone.
+- `WHY` has only the first `duplicate`, `stale` or `full` of each revision, though the log has them all. A malformed alert is only logged.
+- A datagram that doesn't begin with `ALERT` and a space gets no reply.

@@ -1,2 +1,65 @@
 # Emergency Alert Deduplicator
-Merges the emergency alerts that broadcasters send over UDP, so that displays show each hazard once.
+Broadcasters send emergency alerts over UDP, and displays get a merged feed over TCP, so that each hazard is shown once. Operators can ask what's active, and why an alert was dropped. An alert is on disk before it's confirmed or forwarded, and each decision is logged to standard error.
+
+    stet build
+    tmp/main --udp 127.0.0.1:7000 --tcp 127.0.0.1:7001 --data data
+
+There's no sign-in, so keep both ports on a network that you trust. To try it, from another bash:
+
+    times='2020-01-01T00:00:00Z 2090-01-01T00:00:00Z'
+    exec 3<> /dev/udp/127.0.0.1/7000 4<> /dev/tcp/127.0.0.1/7001
+    echo "ALERT valley 1 5 flood $times 0,0 100,0 100,100 0,100" >&3
+    head -n 1 <&3   # OK valley 1 forwarded
+    echo "ALERT town 1 2 flood $times 10,10 20,10 15,20" >&3
+    head -n 1 <&3   # OK town 1 superseded by valley 1
+    echo SUBSCRIBE >&4
+    head -n 2 <&4   # OK 1, and then ALERT valley 1 5 flood …
+
+## Broadcasters
+Each datagram is one alert:
+
+    ALERT id revision priority hazard issued expires x,y x,y x,y …
+
+The ID and the hazard are 1 to 128 visible ASCII characters. The revision and the priority are whole numbers from 0, and a higher priority is stronger. Times are RFC 3339, to the microsecond. The polygon has 3 to 256 corners with signed 32-bit coordinates. It may be concave, but mustn't cross or touch itself. To cancel an alert, send a higher revision that's issued now and has already expired.
+
+| Reply | Meaning |
+|-|-|
+| `OK id revision verdict` | The verdict is `forwarded`, `waiting` (for its issue time), `superseded by id revision`, `expired`, `duplicate` or `stale` (a higher revision has taken over). |
+| `ERR field` | That field is malformed, as in `ERR polygon`. `ERR fields` means that there are too few. |
+| `ERR full id revision` | 2,000 alerts are already active or waiting. Updates to those that take effect at once are still accepted. |
+| `ERR down id revision` | It may not have been saved. |
+
+It's always safe to send an alert again, so do that after `ERR full`, `ERR down` or no reply.
+
+## Displays and operators
+A request is one line, and its reply is `OK n` and then n lines. After `ERR request`, `ERR full` or `ERR down`, the connection is closed.
+
+| Request | Its lines |
+|-|-|
+| `SUBSCRIBE x,y` | For a sign or a siren. An `ALERT` line for the strongest active alert of each hazard at that point. |
+| `SUBSCRIBE` | For a gateway. An `ALERT` line for each active alert that isn't superseded. Where those overlap, the gateway should show the strongest. |
+| `ACTIVE` | `id revision priority hazard issued expires`, and then `forwarded` or `superseded by id revision`. |
+| `ACTIVE x,y` | The same for the alerts at that point, ending in `shown` or `suppressed by id revision`. |
+| `WHY id` | `time revision verdict`, for that ID's latest 100 decisions, oldest first. A revision that was updated is `replaced`. |
+
+After `SUBSCRIBE`, a display sends nothing more. Each change comes as `UPDATE n` and then n lines, which it should apply together:
+- `CLEAR id revision`: stop showing this alert.
+- `ALERT …`, as a broadcaster writes it: show this alert, which is new on this connection.
+- `RESUME …`, with the same fields: show this alert again, as when a stronger one has ended.
+
+## What's proved
+- An alert that's held counts as active exactly from its issue time until its expiry, or until a higher revision's issue time if that's sooner.
+- An active alert is superseded exactly when one active, higher-priority alert for the same hazard passes the test for covering it. This takes it that saved data is read back as it was written. That the test for covering is right is only tested, though its arithmetic is proved never to overflow.
+- An ID and revision is accepted at most once, and not after a higher revision has taken over. Any other well-formed alert is accepted while there's room, and is kept until it expires or is replaced.
+- Given where the alerts stand, a sign or a siren is given one alert for each hazard that's active at its point, and none there is stronger. A gateway is given exactly the active alerts that aren't superseded. Whether a polygon has a point is only tested.
+- The update that's worked out for a display is exactly the difference from what it shows, and doesn't have an alert as new twice on one connection.
+
+## What's only tested
+- The geometry, against an independent model and at the ends of the grid.
+- That the strongest alert at a point is never a superseded one, so that a gateway has all that it needs.
+- Reading and writing the protocol, the answers to `ACTIVE` and `WHY`, and the log.
+- That changes reach displays on time, even beside a stuck display or a failing disk.
+- That confirmed alerts and seen revisions survive a crash or a power failure.
+
+## Speed
+With 2,000 alerts held, an ordinary one takes about a millisecond. Comparing two nested polygons of 256 corners takes a quarter of a millisecond, so an alert that's nested with 1,000 of those holds up the feed for a quarter of a second. Every ID is remembered for good, and a million take about 300 MB.
