@@ -63,6 +63,10 @@ pub fn Display.catch_up(edit self, picture: Picture) -> Update {
       == (@showing.has(serial) and not (old @showing).has(serial))
   }
 
+  claim every serial, alert in result.cleared { (old @showing).get(serial) == alert }
+  claim every serial, alert in result.fresh { @showing.get(serial) == alert }
+  claim every serial, alert in result.resumed { @showing.get(serial) == alert }
+
   // **Once.** An alert is sent as new the first time that it's shown, and not again while it's
   // held.
   claim every serial, _ in result.fresh {
