@@ -38,6 +38,17 @@ pub type Book {
       if (old self).has_seen(name) { @has_seen(name) }
     }
   }
+
+  // Nothing else counts as seen, but for the revisions below one that was held.
+  claim every method except [admit] {
+    every name: Name {
+      if @has_seen(name) {
+        (old self).has_seen(name) or any _, held in old @roster.held {
+          held.alert.id == name.id and held.alert.revision > name.revision
+        }
+      }
+    }
+  }
   claim every method {
     if (old @roster).is_linked() { @roster.is_linked() }
   }
@@ -50,14 +61,23 @@ spec fn has_passed(retired: Map<AlertId, Revision>, id: AlertId, revision: Revis
   retired.get(id) is some(highest) and revision <= highest
 }
 
-spec fn Book.has_seen(self, name: Name) -> Bool {
+pub spec fn Book.has_seen(self, name: Name) -> Bool {
   has_passed(@retired, name.id, name.revision) or any _, held in @roster.held {
     held.alert.id == name.id and held.alert.revision == name.revision
   }
 }
 
+// An update that takes effect at once needs no room of its own.
+pub spec fn Book.has_room_for(self, alert: Alert, now: Moment) -> Bool {
+  @roster.held.size < max_held
+    or (alert.issued <= now and any _, held in @roster.held {
+      held.alert.id == alert.id and held.alert.revision < alert.revision
+    })
+}
+
 pub fn Book.new() -> Book {
-  claim result.roster.is_linked()
+  claim result.roster.held.is_empty() and result.roster.is_linked()
+  claim every name: Name { not result.has_seen(name) }
 
   Book {}
 }
@@ -71,13 +91,25 @@ pub fn Book.admit(edit self, take alert: Alert, now: Moment) fails Refusal {
   claim if succeeds { @has_seen(name) }
   claim if fails { identical(self, old self) }
 
+  // It remembers this one revision and no other, so a lower one can still arrive while this waits.
+  claim every other: Name {
+    if @has_seen(other) { other == name or (old self).has_seen(other) }
+  }
+
   // Any other alert gets in if there's room, and pushes nothing out.
-  claim if not is_old and (old @roster).held.size < max_held { succeeds }
+  claim if not is_old and (old self).has_room_for(old alert, now) { succeeds }
+  claim if fails :full { not is_old }
+  claim if fails :duplicate | :stale { is_old }
   claim if succeeds {
     any _, held in @roster.held { held.alert.value == old alert }
   }
 
   claim every serial, held in old @roster.held { @roster.held.get(serial)?.alert == held.alert }
+
+  // Nothing else gets in with it.
+  claim every serial, held in @roster.held {
+    (old @roster.held).has(serial) or held.alert.value == old alert
+  }
 
   if @refusal_of(alert, now) is some(refusal) { fail refusal }
   @roster.add(alert)
@@ -102,6 +134,17 @@ pub fn Book.retire(edit self, now: Moment) {
   claim every serial, held in old @roster.held {
     if now < held.alert.expires and not (old @roster).has_update_of(held.alert, now) {
       @roster.held.get(serial)?.alert == held.alert
+    }
+  }
+
+  // A revision that never arrived is only shut out once a higher one's issue time has come.
+  claim every name: Name {
+    if @has_seen(name) {
+      (old self).has_seen(name) or any _, held in old @roster.held {
+        held.alert.id == name.id
+          and held.alert.revision > name.revision
+          and held.alert.issued <= now
+      }
     }
   }
 
@@ -138,6 +181,11 @@ pub fn Book.retire(edit self, now: Moment) {
     }
 
     invariant every id, revision in old @retired { has_passed(@retired, id, revision) }
+    invariant every id, revision in @retired {
+      has_passed(old @retired, id, revision) or any _, held in old @roster.held {
+        held.alert.id == id and held.alert.revision >= revision and held.alert.issued <= now
+      }
+    }
 
     if entry.standing.is_over() {
       @retired[entry.alert.id] = max(entry.alert.revision, @retired.get(entry.alert.id) else 0)
