@@ -26,8 +26,19 @@ pub type Display {
   showing: Alerts = Map(),
   forwarded: Set<Serial> = Set(),  // What it has ever shown, of the alerts that are still held.
 }
+  claim every serial, _ in @showing { @forwarded.has(serial) }
 
-pub fn Display.new(scope: Scope) -> Display { Display { scope } }
+  // No method counts an alert as forwarded unless it's being shown.
+  claim every method {
+    every serial in @forwarded { (old @forwarded).has(serial) or @showing.has(serial) }
+  }
+  claim every method { @scope == old @scope }
+
+pub fn Display.new(scope: Scope) -> Display {
+  claim result.scope == scope and result.showing.is_empty() and result.forwarded.is_empty()
+
+  Display { scope }
+}
 
 // Whether `alerts` are the ones that a display should show.
 spec fn is_complete(alerts: Alerts, picture: Picture, scope: Scope) -> Bool {
@@ -73,10 +84,13 @@ pub fn Display.catch_up(edit self, picture: Picture) -> Update {
     not (old @forwarded).has(serial) and @forwarded.has(serial)
   }
 
-  claim every serial, _ in result.resumed { (old @forwarded).has(serial) }
   claim every serial in old @forwarded {
     if picture.has(serial) { @forwarded.has(serial) }
   }
+
+  // **No missed warnings.** An alert only resumes if an earlier update had it as new.
+  claim every serial, _ in result.resumed { (old @forwarded).has(serial) }
+  claim every serial in @forwarded { (old @forwarded).has(serial) or result.fresh.has(serial) }
 
   wanted = to_show(picture, @scope)
   var cleared = Alerts(), fresh = Alerts(), resumed = Alerts()
