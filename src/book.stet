@@ -97,7 +97,7 @@ pub fn Book.admit(edit self, take alert: Alert, now: Moment) fails Refusal {
   }
 
   // Any other alert gets in if there's room, and pushes nothing out.
-  claim if not is_old and (old self).has_room_for(old alert, now) { succeeds }
+  claim succeeds == (not is_old and (old self).has_room_for(old alert, now))
   claim if fails :full { not is_old }
   claim if fails :duplicate | :stale { is_old }
   claim if succeeds {
@@ -107,6 +107,7 @@ pub fn Book.admit(edit self, take alert: Alert, now: Moment) fails Refusal {
   claim every serial, held in old @roster.held { @roster.held.get(serial)?.alert == held.alert }
 
   // Nothing else gets in with it.
+  claim if succeeds { @roster.held.size == old @roster.held.size + 1 }
   claim every serial, held in @roster.held {
     (old @roster.held).has(serial) or held.alert.value == old alert
   }
@@ -134,6 +135,31 @@ pub fn Book.retire(edit self, now: Moment) {
   claim every serial, held in old @roster.held {
     if now < held.alert.expires and not (old @roster).has_update_of(held.alert, now) {
       @roster.held.get(serial)?.alert == held.alert
+    }
+  }
+
+  // Exactly those that are over leave.
+  claim every serial: Serial {
+    @roster.held.get(serial)?.alert
+      == if (old @roster.held).get(serial) is some(held)
+          and not (old @roster).is_done_with(held.alert, now) {
+            held.alert
+          } else {
+            none
+          }
+  }
+
+  claim @roster.held.size <= old @roster.held.size
+  claim every _, held in old @roster.held {
+    if (old @roster).is_done_with(held.alert, now) { @roster.held.size < old @roster.held.size }
+  }
+
+  // That makes no difference to what's active, now or later.
+  claim every later: Moment {
+    every alert: Alert {
+      if later >= now {
+        @roster.warns_of(alert, later) == (old @roster).warns_of(alert, later)
+      }
     }
   }
 
@@ -177,6 +203,13 @@ pub fn Book.retire(edit self, now: Moment) {
         _rest.has(other) or has_passed(@retired, done.alert.id, done.alert.revision)
       } else {
         not has_passed(@retired, done.alert.id, done.alert.revision)
+      }
+    }
+
+    invariant @roster.held.size <= old @roster.held.size
+    invariant every other, done in picture {
+      if done.standing.is_over() {
+        _rest.has(other) or @roster.held.size < old @roster.held.size
       }
     }
 

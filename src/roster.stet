@@ -57,6 +57,16 @@ pub spec fn Roster.has_update_of(self, alert: Alert, now: Moment) -> Bool {
   }
 }
 
+// Whether the alert is held, and is active at that time.
+pub spec fn Roster.warns_of(self, alert: Alert, now: Moment) -> Bool {
+  (any _, held in @held { held.alert.value == alert }) and @has_active(alert, now)
+}
+
+// Whether the alert has expired or been replaced.
+pub spec fn Roster.is_done_with(self, alert: Alert, now: Moment) -> Bool {
+  (alert.issued <= now and alert.expires <= now) or @has_update_of(alert, now)
+}
+
 spec fn may_hide(strong: Alert, weak: Alert) -> Bool {
   strong.priority > weak.priority and strong.hazard == weak.hazard and strong.area.covers(weak.area)
 }
@@ -122,6 +132,7 @@ pub fn Roster.any(self, test: fn(Alert) -> Bool) -> Bool {
 pub fn Roster.add(edit self, take alert: Alert) {
   spec added = old @next_serial
   claim not (old @held).has(added) and @held.get(added) is some(held) and held.alert.value == alert
+  claim @held.size == old @held.size + 1
   claim every serial: Serial {
     serial == added or @held.get(serial)?.alert == (old @held).get(serial)?.alert
   }
@@ -154,6 +165,7 @@ pub fn Roster.add(edit self, take alert: Alert) {
 
 pub fn Roster.remove(edit self, serial: Serial) {
   claim not @held.has(serial)
+  claim @held.size == old @held.size - if (old @held).has(serial) { 1 } else { 0 }
   claim every other: Serial {
     other == serial or @held.get(other)?.alert == (old @held).get(other)?.alert
   }
