@@ -3,7 +3,7 @@ must only panic explicitly
 
 import bytes { Bytes }
 import ./alert { Alert, AlertId, Name, Revision }
-import ./roster { Roster, Serial }
+import ./roster { Roster, Serial, Standing }
 
 pub const max_held = 2_000
 
@@ -159,6 +159,14 @@ pub fn Book.retire(edit self, now: Moment) {
     every alert: Alert {
       if later >= now {
         @roster.warns_of(alert, later) == (old @roster).warns_of(alert, later)
+      }
+    }
+  }
+
+  claim every _, held in @roster.held {
+    every standing: Standing {
+      if (old @roster).bears_out(held.alert, standing, now) {
+        @roster.bears_out(held.alert, standing, now)
       }
     }
   }

@@ -4,7 +4,7 @@ must only panic explicitly
 import bytes { Bytes }
 import ./alert { AlertId, Name, Revision }
 import ./book { Refusal }
-import ./roster { Picture, Serial, Standing }
+import ./roster { Entry, Picture, Serial, Standing }
 
 const max_notes_per_id = 100
 
@@ -15,14 +15,27 @@ pub data Note { at: Moment, revision: Revision, verdict: Verdict }
 // An alert's new standing.
 pub data Change { name: Name, standing: Standing }
 
+pub spec fn Change.is_of(self, entry: Entry) -> Bool {
+  @name.id == entry.alert.id
+    and @name.revision == entry.alert.revision
+    and @standing == entry.standing
+}
+
 pub type Journal {
   notes: Map<AlertId, List<Note>> = Map(),
-  standings: Map<Serial, Standing> = Map(),  // What was last noted of each alert that's held.
+
+  // What was last noted of each alert that's held.
+  pub readonly standings: Map<Serial, Standing> = Map(),
 }
+  claim every method except [catch_up] { identical(@standings, old @standings) }
 
 pub Journal is Bytes
 
-pub fn Journal.new() -> Journal { Journal {} }
+pub fn Journal.new() -> Journal {
+  claim result.standings.is_empty()
+
+  Journal {}
+}
 
 // The latest notes on all of an ID's revisions, oldest first.
 pub fn Journal.history(self, id: AlertId) -> List<Note> { @notes.get(id) else [] }
@@ -33,8 +46,49 @@ pub fn Journal.is_behind(self, picture: Picture) -> Bool {
 
 // Notes each standing that has changed, and returns those.
 pub fn Journal.catch_up(edit self, picture: Picture, now: Moment) -> List<Change> {
+  spec was = old @standings
+  claim every change in result {
+    any serial, entry in picture { change.is_of(entry) and was.get(serial) != entry.standing }
+  }
+
+  claim every serial, entry in picture {
+    was.get(serial) == entry.standing or any change in result { change.is_of(entry) }
+  }
+
+  // A standing that's over is the last, so it isn't kept.
+  claim every serial, standing in @standings {
+    if picture.get(serial) is some(entry) {
+      standing == entry.standing and (not standing.is_over() or was.get(serial) == standing)
+    } else {
+      was.get(serial) == standing
+    }
+  }
+
+  claim every serial, entry in picture { entry.standing.is_over() or @standings.has(serial) }
+
   var changes = List<Change>()
   for serial, entry in picture {
+    invariant every change in changes {
+      any other, done in picture { change.is_of(done) and was.get(other) != done.standing }
+    }
+
+    invariant every other, done in picture {
+      _rest.has(other)
+        or was.get(other) == done.standing
+        or any change in changes { change.is_of(done) }
+    }
+
+    invariant every other: Serial {
+      @standings.get(other)
+        == if picture.get(other) is some(done)
+            and not _rest.has(other)
+            and was.get(other) != done.standing {
+              if done.standing.is_over() { none } else { done.standing }
+            } else {
+              was.get(other)
+            }
+    }
+
     if @standings.get(serial) == entry.standing { continue }
     changes.push(Change { name: entry.alert.name(), standing: entry.standing })
     if entry.standing.is_over() {
@@ -46,7 +100,13 @@ pub fn Journal.catch_up(edit self, picture: Picture, now: Moment) -> List<Change
 
   // An old revision's end is noted before the start of the update that caused it.
   changes.sort_by(change => change.name.revision)
-  for change in changes { @add(change.name, :held(change.standing), now) }
+  spec noted = @standings
+  for change in changes {
+    invariant identical(@standings, noted)
+
+    @add(change.name, :held(change.standing), now)
+  }
+
   changes
 }
 

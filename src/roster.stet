@@ -81,6 +81,13 @@ pub spec fn Roster.is_linked(self) -> Bool {
   }
 }
 
+// Whether `standing` is the truth about an alert at that time.
+pub spec fn Roster.bears_out(self, alert: Alert, standing: Standing, now: Moment) -> Bool {
+  opaque
+
+  @is_right(alert, standing, now) and @is_fair(alert, standing, now)
+}
+
 spec fn Roster.is_right(self, alert: Alert, standing: Standing, now: Moment) -> Bool {
   match standing {
     :waiting => now < alert.issued and not @has_update_of(alert, now)
@@ -182,10 +189,11 @@ pub fn Roster.picture_at(self, now: Moment) -> Picture {
   // **Time.** An alert is active exactly from its issue time until its expiry or its update.
   claim every _, entry in result { entry.standing.is_active() == @has_active(entry.alert, now) }
   claim every _, entry in result { @is_right(entry.alert, entry.standing, now) }
+  claim every _, entry in result { entry.standing.is_over() == @is_done_with(entry.alert, now) }
 
   // **Superseding.** An active alert is dropped exactly when one active, stronger alert covers it.
   claim if @is_linked() {
-    every _, entry in result { @is_fair(entry.alert, entry.standing, now) }
+    every _, entry in result { @bears_out(entry.alert, entry.standing, now) }
   }
 
   current = @current_revisions(now)

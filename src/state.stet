@@ -7,9 +7,13 @@ import ./alert { Alert, AlertId, Name }
 import ./book { Book, Refusal }
 import ./journal { Change, Journal, Note, Verdict }
 import ./protocol
-import ./roster { Picture, Roster }
+import ./roster { Picture, Roster, Serial }
 
 pub type State { book: Book = Book.new(), journal: Journal = Journal.new() }
+  // Like `Roster.is_linked`, this would be too slow to test whenever a snapshot is read.
+  claim every method {
+    if (old self).is_sound() { @is_sound() }
+  }
 
 pub type Command = receive(alert: Alert, now: Moment) | settle(now: Moment)
 pub type Query = survey(now: Moment) | history(AlertId) | roster
@@ -23,7 +27,44 @@ pub Command is Bytes
 pub shared port Engine =
   state_machine.Machine<State, Command, Query, List<Change>, Refusal, Finding>
 
+// ## The rules, for the claims
+
+// Whether every `stronger` is right, and the journal is only following alerts that are still held.
+spec fn State.is_sound(self) -> Bool {
+  @book.roster.is_linked() and every serial, standing in @journal.standings {
+    @book.roster.held.has(serial) and not standing.is_over()
+  }
+}
+
+// Whether the journal has the true standing of each held alert, and none of them is over.
+spec fn State.is_settled(self, now: Moment) -> Bool {
+  every serial, held in @book.roster.held {
+    @journal.standings.get(serial) is some(standing)
+      and not standing.is_over()
+      and @book.roster.bears_out(held.alert, standing, now)
+  }
+}
+
+// Whether an alert that's reported as over has left, and any other has the standing that's
+// reported.
+spec fn is_true(change: Change, roster: Roster, now: Moment) -> Bool {
+  if change.standing.is_over() {
+    every _, held in roster.held { held.alert.name() != change.name }
+  } else {
+    any _, held in roster.held {
+      held.alert.name() == change.name and roster.bears_out(held.alert, change.standing, now)
+    }
+  }
+}
+
 // ## Inside the engine
+
+fn State.new() -> State {
+  claim result.is_sound() and result.book.roster.held.is_empty()
+  claim every name: Name { not result.book.has_seen(name) }
+
+  State {}
+}
 
 fn State.execute(edit self, command: Command) -> List<Change> fails Refusal {
   match command {
@@ -40,8 +81,68 @@ fn State.execute(edit self, command: Command) -> List<Change> fails Refusal {
 }
 
 fn State.settle(edit self, now: Moment) -> List<Change> {
-  changes = @journal.catch_up(@book.roster.picture_at(now), now)
+  spec was = old @book.roster
+
+  // It makes no difference to what's active, now or later.
+  claim every later: Moment {
+    every alert: Alert {
+      if later >= now {
+        @book.roster.warns_of(alert, later) == was.warns_of(alert, later)
+      }
+    }
+  }
+
+  claim every name: Name {
+    if (old @book).has_seen(name) { @book.has_seen(name) }
+  }
+
+  claim every name: Name {
+    if @book.has_seen(name) {
+      (old @book).has_seen(name) or any _, held in was.held {
+        held.alert.id == name.id
+          and held.alert.revision > name.revision
+          and held.alert.issued <= now
+      }
+    }
+  }
+
+  claim if (old self).is_sound() { @is_settled(now) }
+  claim if (old self).is_sound() {
+    every change in result { is_true(change, @book.roster, now) }
+  }
+
+  claim every serial, held in was.held {
+    (old @journal).standings.has(serial)
+      or any change in result { change.name == held.alert.name() }
+  }
+
+  claim @book.roster.held.size <= was.held.size
+  claim every _, held in was.held {
+    if (old self).is_sound() and was.is_done_with(held.alert, now) {
+      @book.roster.held.size < was.held.size
+    }
+  }
+
+  picture = @book.roster.picture_at(now)
+  changes = @journal.catch_up(picture, now)
   if changes.any(change => change.standing.is_over()) { @book.retire(now) }
+  prove if (old self).is_sound() {
+    every serial: Serial {
+      @book.roster.held.get(serial)?.alert
+        == if picture.get(serial) is some(entry) and not entry.standing.is_over() {
+          entry.alert
+        } else {
+          none
+        }
+    }
+  }
+
+  prove if (old self).is_sound() {
+    every _, entry in picture {
+      entry.standing.is_over() or @book.roster.bears_out(entry.alert, entry.standing, now)
+    }
+  }
+
   changes
 }
 
@@ -63,7 +164,7 @@ pub fn run(folder: Path, serve: concurrent fn() fails error.Error) {
   state_machine.run(
     Engine,
     folder,
-    () => State {},
+    () => State.new(),
     state_machine.Config<Command> { may_grow: may_grow },
     execute: (state, command) => state.execute(command),
     look_up: (state, query) => state.look_up(query),
