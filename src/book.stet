@@ -112,6 +112,14 @@ pub fn Book.admit(edit self, take alert: Alert, now: Moment) fails Refusal {
     (old @roster.held).has(serial) or held.alert.value == old alert
   }
 
+  claim every later: Moment {
+    every other: Alert {
+      if succeeds {
+        @roster.warns_of(other, later) == (old @roster).would_warn_of(other, later, old alert)
+      }
+    }
+  }
+
   if @refusal_of(alert, now) is some(refusal) { fail refusal }
   @roster.add(alert)
 }
@@ -174,11 +182,7 @@ pub fn Book.retire(edit self, now: Moment) {
   // A revision that never arrived is only shut out once a higher one's issue time has come.
   claim every name: Name {
     if @has_seen(name) {
-      (old self).has_seen(name) or any _, held in old @roster.held {
-        held.alert.id == name.id
-          and held.alert.revision > name.revision
-          and held.alert.issued <= now
-      }
+      (old self).has_seen(name) or (old @roster).has_overtaken(name, now)
     }
   }
 

@@ -50,16 +50,26 @@ pub spec fn Roster.has_active(self, alert: Alert, now: Moment) -> Bool {
 }
 
 pub spec fn Roster.has_update_of(self, alert: Alert, now: Moment) -> Bool {
-  any _, other in @held {
-    other.alert.id == alert.id
-      and other.alert.revision > alert.revision
-      and other.alert.issued <= now
-  }
+  @has_overtaken(Name { id: alert.id, revision: alert.revision }, now)
+}
+
+pub spec fn Roster.has_overtaken(self, name: Name, now: Moment) -> Bool {
+  any _, other in @held { takes_over(other.alert, name, now) }
+}
+
+pub spec fn takes_over(update: Alert, name: Name, now: Moment) -> Bool {
+  update.id == name.id and update.revision > name.revision and update.issued <= now
 }
 
 // Whether the alert is held, and is active at that time.
 pub spec fn Roster.warns_of(self, alert: Alert, now: Moment) -> Bool {
   (any _, held in @held { held.alert.value == alert }) and @has_active(alert, now)
+}
+
+// The same, once `added` is held too.
+pub spec fn Roster.would_warn_of(self, alert: Alert, now: Moment, added: Alert) -> Bool {
+  (@warns_of(alert, now) or (alert == added and @has_active(alert, now)))
+    and not takes_over(added, Name { id: alert.id, revision: alert.revision }, now)
 }
 
 // Whether the alert has expired or been replaced.

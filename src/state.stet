@@ -4,10 +4,10 @@ import error
 import logging
 import server/state_machine
 import ./alert { Alert, AlertId, Name }
-import ./book { Book, Refusal }
+import ./book { Book, Refusal, max_held }
 import ./journal { Change, Journal, Note, Verdict }
 import ./protocol
-import ./roster { Picture, Roster, Serial }
+import ./roster { Picture, Roster, Serial, takes_over }
 
 pub type State { book: Book = Book.new(), journal: Journal = Journal.new() }
   // Like `Roster.is_linked`, this would be too slow to test whenever a snapshot is read.
@@ -57,6 +57,12 @@ spec fn is_true(change: Change, roster: Roster, now: Moment) -> Bool {
   }
 }
 
+spec fn Command.time(self) -> Moment {
+  match self {
+    :receive(_, now) | :settle(now) => now
+  }
+}
+
 // ## Inside the engine
 
 fn State.new() -> State {
@@ -67,6 +73,59 @@ fn State.new() -> State {
 }
 
 fn State.execute(edit self, command: Command) -> List<Change> fails Refusal {
+  spec was = old @book
+  spec time = command.time()
+
+  // **Copies.** An alert is refused exactly if it's a copy, is stale or has no room.
+  claim fails
+    == (command is :receive(alert, _)
+      and (was.has_seen(alert.name())
+        or was.roster.has_update_of(alert, time)
+        or not was.has_room_for(alert, time)))
+  claim if fails { identical(@book, was) }
+
+  // Nothing is forgotten. Nothing else counts as seen, unless a higher revision has taken over.
+  claim every name: Name {
+    if was.has_seen(name) or (succeeds and command is :receive(alert, _) and alert.name() == name) {
+      @book.has_seen(name)
+    }
+  }
+
+  claim every name: Name {
+    if @book.has_seen(name) {
+      was.has_seen(name)
+        or was.roster.has_overtaken(name, time)
+        or (command is :receive(alert, _)
+          and (alert.name() == name or takes_over(alert, name, time)))
+    }
+  }
+
+  // **Time and revisions.** From now on, the new alert is active for just as long as it says, or
+  // until an update. The others are as they would have been, except for the lower revisions of it.
+  claim every later: Moment {
+    every other: Alert {
+      if succeeds and later >= time {
+        @book.roster.warns_of(other, later) == match command {
+          :receive(alert, _) => was.roster.would_warn_of(other, later, alert)
+          :settle(_) => was.roster.warns_of(other, later)
+        }
+      }
+    }
+  }
+
+  // What's noted and reported is true, and a broadcaster always has a verdict.
+  claim if succeeds and (old self).is_sound() {
+    @is_settled(time) and every change in result { is_true(change, @book.roster, time) }
+  }
+
+  claim if succeeds and (old self).is_sound() and command is :receive(alert, _) {
+    any change in result { change.name == alert.name() }
+  }
+
+  claim if (old self).is_sound() and was.roster.held.size <= max_held {
+    @book.roster.held.size <= max_held
+  }
+
   match command {
     :receive(alert, now) => {
       @book.admit(alert, now) catch refusal {
@@ -97,13 +156,7 @@ fn State.settle(edit self, now: Moment) -> List<Change> {
   }
 
   claim every name: Name {
-    if @book.has_seen(name) {
-      (old @book).has_seen(name) or any _, held in was.held {
-        held.alert.id == name.id
-          and held.alert.revision > name.revision
-          and held.alert.issued <= now
-      }
-    }
+    if @book.has_seen(name) { (old @book).has_seen(name) or was.has_overtaken(name, now) }
   }
 
   claim if (old self).is_sound() { @is_settled(now) }
@@ -147,6 +200,22 @@ fn State.settle(edit self, now: Moment) -> List<Change> {
 }
 
 fn State.look_up(self, query: Query) -> Finding {
+  claim if query is :roster { result is :roster(found) and identical(found, @book.roster) }
+  claim if query is :history(_) { result is :history(_) }
+  claim if query is :survey(now) {
+    result is :survey(found)
+      and (every serial: Serial {
+        found.picture.get(serial)?.alert == @book.roster.held.get(serial)?.alert
+      })
+      and every _, entry in found.picture {
+        not @is_sound() or @book.roster.bears_out(entry.alert, entry.standing, now)
+      }
+  }
+
+  claim if query is :survey(now) and result is :survey(found) and @is_sound() {
+    found.needs_settling or @is_settled(now)
+  }
+
   match query {
     :survey(now) => {
       picture = @book.roster.picture_at(now)
