@@ -255,7 +255,25 @@ fn standing_alone(alert: Alert, current: Map<AlertId, Revision>, now: Moment) ->
 
 // The first time after `now` at which an alert is issued or expires.
 pub fn next_change(picture: Picture, now: Moment) -> Moment? {
+  // **Exact expiries.** A sleep until then passes over no issue time and no expiry.
+  claim every _, entry in picture {
+    is_in_time(result, entry.alert.issued, now) and is_in_time(result, entry.alert.expires, now)
+  }
+
+  claim if result is some(next) { next > now }
+
   var times = List<Moment>()
-  for _, entry in picture { times.extend([entry.alert.issued, entry.alert.expires]) }
+  for _, entry in picture {
+    invariant every serial, done in picture {
+      _rest.has(serial) or (times.has(done.alert.issued) and times.has(done.alert.expires))
+    }
+
+    times.extend([entry.alert.issued, entry.alert.expires])
+  }
+
   times.filter(time => time > now).min()
+}
+
+spec fn is_in_time(wake_at: Moment?, due: Moment, now: Moment) -> Bool {
+  due <= now or (wake_at is some(time) and time <= due)
 }
