@@ -3,6 +3,7 @@
 must not panic
 
 import bytes { Bytes }
+import ./plane { Place }
 
 pub const max_corners = 256
 
@@ -50,13 +51,27 @@ fn edge_at(corners: [Point], index: Size) -> Edge {
   Edge { from: Spot.at(corners[index]), to: Spot.at(corners[after(corners, index)]) }
 }
 
-pub fn Polygon.has(self, point: Point) -> Bool { @has_spot(Spot.at(point)) }
+pub fn Polygon.has(self, point: Point) -> Bool {
+  claim result == plane.contains(@corners, plane.at(point))
+
+  proof plane.scale_is_ignored(@corners, plane.at(point), 2)
+  @has_spot(Spot.at(point))
+}
 
 // A spot is inside if a ray from it to the right crosses the border an odd number of times. An edge
 // counts its lower end and not its upper one, so a corner on the ray is counted rightly.
 fn Polygon.has_spot(self, spot: Spot) -> Bool {
+  claim result == plane.contains(@corners, spot.place())
+
   var is_inside = false, previous = @last_spot()
-  for corner in @corners {
+  for index, corner in @corners {
+    invariant index == @corners.size or previous == Spot.at(plane.previous(@corners, index))
+    invariant is_inside == plane.is_odd(@corners, index, spot.place())
+    invariant every i in 0..index {
+      not plane.is_on_edge(plane.previous(@corners, i), @corners[i], spot.place())
+    }
+
+    proof edge_is_exact(plane.previous(@corners, index), corner, spot)
     edge = Edge { from: previous, to: Spot.at(corner) }
     previous = edge.to
     if edge.is_above(spot.y) or edge.is_below(spot.y) { continue }
@@ -116,6 +131,8 @@ fn Spot.at(point: Point) -> Spot { Spot.between(point, point) }
 
 fn Spot.between(a: Point, b: Point) -> Spot { Spot { x: Int(a.x) + b.x, y: Int(a.y) + b.y } }
 
+spec fn Spot.place(self) -> Place { Place { x: @x, y: @y, scale: 2 } }
+
 data Edge { from: Spot, to: Spot }
 type Side = left | right | in_line
 
@@ -145,4 +162,12 @@ fn Edge.crosses(self, other: Edge) -> Bool {
 
 fn Edge.separates_ends_of(self, other: Edge) -> Bool {
   (@side_of(other.from), @side_of(other.to)) is (:left, :right) | (:right, :left)
+}
+
+// The tests on an edge in half steps give the answers that `plane` defines.
+proof fn edge_is_exact(a: Point, b: Point, spot: Spot) {
+  spec edge = Edge { from: Spot.at(a), to: Spot.at(b) }
+  claim (edge.side_of(spot) is :left) == (plane.turn(a, b, spot.place()) > 0)
+  claim (edge.side_of(spot) is :right) == (plane.turn(a, b, spot.place()) < 0)
+  claim edge.has(spot) == plane.is_on_edge(a, b, spot.place())
 }
