@@ -1,7 +1,7 @@
 // What it means for a polygon to have a place, and to lie within another. The claims in
 // polygon.stet are written in these terms. Nothing here runs, and it calls none of the code that
 // it judges.
-part plane/places
+part plane/signs, plane/places, plane/paths
 
 import ./polygon { Point }
 

@@ -1,4 +1,4 @@
-// A place is the same at any scale.
+// Places at other scales, and between two others.
 part of plane
 
 spec fn rescaled(place: Place, factor: Int) -> Place {
@@ -33,4 +33,25 @@ pub proof fn scale_is_ignored(corners: [Point], place: Place, factor: Int) {
   }
 
   prove every n in 0..=corners.size { is_odd(corners, n, finer) == is_odd(corners, n, place) }
+}
+
+pub spec data Weights { first: Int, second: Int }
+  where first >= 0 and second >= 0 and first + second > 0
+
+// A place on the straight path from `p` to `q`. Every one is given by some weights.
+spec fn mix(p: Place, q: Place, weights: Weights) -> Place {
+  Place {
+    x: weights.first * p.x + weights.second * q.x,
+    y: weights.first * p.y + weights.second * q.y,
+    scale: weights.first * p.scale + weights.second * q.scale,
+  }
+}
+
+proof fn mix_is_linear(a: Point, b: Point, p: Place, q: Place, weights: Weights) {
+  spec (mixed, m, n) = (mix(p, q, weights), weights.first, weights.second)
+  claim turn(a, b, mixed) == m * turn(a, b, p) + n * turn(a, b, q)
+  claim east(a, mixed) == m * east(a, p) + n * east(a, q)
+  claim east(b, mixed) == m * east(b, p) + n * east(b, q)
+  claim north(a, mixed) == m * north(a, p) + n * north(a, q)
+  claim north(b, mixed) == m * north(b, p) + n * north(b, q)
 }
