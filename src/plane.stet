@@ -1,7 +1,7 @@
 // What it means for a polygon to have a place, and to lie within another. The claims in
 // polygon.stet are written in these terms. Nothing here runs, and it calls none of the code that
 // it judges.
-part plane/signs, plane/places, plane/paths
+part plane/signs, plane/places, plane/paths, plane/lines, plane/pieces
 
 import ./polygon { Point }
 
@@ -37,6 +37,12 @@ pub spec fn is_on_ray(a: Point, b: Point, place: Place) -> Bool {
     or (north(b, place) >= 0 and north(a, place) < 0 and turn(a, b, place) < 0)
 }
 
+// Whether two edges pass through each other. Touching or running along each other isn't crossing.
+pub spec fn do_cross(a: Point, b: Point, c: Point, d: Point) -> Bool {
+  opposite_signs(turn(a, b, at(c)), turn(a, b, at(d)))
+    and opposite_signs(turn(c, d, at(a)), turn(c, d, at(b)))
+}
+
 // ## Polygons
 // Edge i is the one that leads to corner i.
 
@@ -62,4 +68,10 @@ pub spec fn is_odd(corners: [Point], count: Int, place: Place) -> Bool {
 // A polygon has its border, and what's inside that by the usual even-odd rule.
 pub spec fn contains(corners: [Point], place: Place) -> Bool {
   is_on_border(corners, place) or is_odd(corners, corners.size, place)
+}
+
+pub spec fn contains_edge(corners: [Point], from: Point, to: Point) -> Bool {
+  every place: Place {
+    if is_on_edge(from, to, place) { contains(corners, place) }
+  }
 }

@@ -101,9 +101,20 @@ pub fn Polygon.covers(self, inner: Polygon) -> Bool {
 }
 
 fn Polygon.has_segment(self, from: Point, to: Point) -> Bool {
+  claim if result and from != to { plane.contains_edge(@corners, from, to) }
+
   segment = Edge { from: Spot.at(from), to: Spot.at(to) }
   var stops: List<Point> = [from, to], previous = @last_spot()
-  for corner in @corners {
+  for index, corner in @corners {
+    invariant index == @corners.size or previous == Spot.at(plane.previous(@corners, index))
+    invariant stops.has(from) and stops.has(to)
+    invariant every stop in stops { plane.is_on_edge(from, to, plane.at(stop)) }
+    invariant every i in 0..index {
+      not plane.do_cross(from, to, plane.previous(@corners, i), @corners[i])
+        and (stops.has(@corners[i]) or not plane.is_on_edge(from, to, plane.at(@corners[i])))
+    }
+
+    proof edges_are_exact(from, to, plane.previous(@corners, index), corner)
     edge = Edge { from: previous, to: Spot.at(corner) }
     previous = edge.to
     if edge.is_above(segment.top()) or edge.is_below(segment.bottom()) { continue }
@@ -114,10 +125,16 @@ fn Polygon.has_segment(self, from: Point, to: Point) -> Bool {
   // With no edge crossed, the segment can only leave at a corner that it passes through. So each
   // piece between two stops is wholly in or wholly out, and its middle tells which.
   stops.sort_by(stop => (stop.x, stop.y))
+  prove plane.are_stops(@corners, from, to, stops)
   for index in 1..stops.size {
+    invariant every i in 1..index {
+      plane.contains(@corners, plane.middle(stops[i - 1], stops[i]))
+    }
+
     if not @has_spot(Spot.between(stops[index - 1], stops[index])) { return false }
   }
 
+  proof if from != to { plane.middles_decide(@corners, from, to, stops) }
   true
 }
 
@@ -170,4 +187,20 @@ proof fn edge_is_exact(a: Point, b: Point, spot: Spot) {
   claim (edge.side_of(spot) is :left) == (plane.turn(a, b, spot.place()) > 0)
   claim (edge.side_of(spot) is :right) == (plane.turn(a, b, spot.place()) < 0)
   claim edge.has(spot) == plane.is_on_edge(a, b, spot.place())
+}
+
+proof fn edges_are_exact(a: Point, b: Point, c: Point, d: Point) {
+  spec first = Edge { from: Spot.at(a), to: Spot.at(b) }
+  spec second = Edge { from: Spot.at(c), to: Spot.at(d) }
+  claim first.crosses(second) == plane.do_cross(a, b, c, d)
+  claim first.has(second.to) == plane.is_on_edge(a, b, plane.at(d))
+  claim if second.is_above(first.top()) or second.is_below(first.bottom()) {
+    not plane.do_cross(a, b, c, d)
+  }
+
+  edge_is_exact(a, b, Spot.at(c))
+  edge_is_exact(a, b, Spot.at(d))
+  edge_is_exact(c, d, Spot.at(a))
+  edge_is_exact(c, d, Spot.at(b))
+  if plane.do_cross(a, b, c, d) { plane.crossing_edges_overlap(a, b, c, d) }
 }

@@ -1,6 +1,10 @@
 // Most steps here follow from the signs in an equation, which is quicker than from its products.
 part of plane
 
+spec fn sign(n: Int) -> Int {
+  if n > 0 { 1 } else if n < 0 { -1 } else { 0 }
+}
+
 spec fn product_sign(m: Int, n: Int) -> Int {
   if same_sign(m, n) { 1 } else if opposite_signs(m, n) { -1 } else { 0 }
 }
