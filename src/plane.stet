@@ -1,7 +1,7 @@
 // What it means for a polygon to have a place, and to lie within another. The claims in
 // polygon.stet are written in these terms. Nothing here runs, and it calls none of the code that
 // it judges.
-part plane/signs, plane/places, plane/paths, plane/lines, plane/pieces
+part plane/signs, plane/places, plane/paths, plane/lines, plane/pieces, plane/rails
 
 import ./polygon { Point }
 
@@ -52,6 +52,22 @@ pub spec fn previous(corners: [Point], index: Int) -> Point {
   corners[if index == 0 { corners.size - 1 } else { index - 1 }]
 }
 
+pub spec fn next_index(corners: [Point], index: Int) -> Int {
+  if index == corners.size - 1 { 0 } else { index + 1 }
+}
+
+// Whether no edges cross, and no corner is on any edge but its own two.
+pub spec fn is_simple(corners: [Point]) -> Bool {
+  every i in 0..corners.size {
+    every j in 0..corners.size {
+      not do_cross(previous(corners, i), corners[i], previous(corners, j), corners[j])
+        and (j == i
+          or j == next_index(corners, i)
+          or not is_on_edge(previous(corners, j), corners[j], at(corners[i])))
+    }
+  }
+}
+
 pub spec fn is_on_border(corners: [Point], place: Place) -> Bool {
   any i in 0..corners.size { is_on_edge(previous(corners, i), corners[i], place) }
 }
@@ -74,4 +90,8 @@ pub spec fn contains_edge(corners: [Point], from: Point, to: Point) -> Bool {
   every place: Place {
     if is_on_edge(from, to, place) { contains(corners, place) }
   }
+}
+
+pub spec fn contains_border(outer: [Point], inner: [Point]) -> Bool {
+  every i in 0..inner.size { contains_edge(outer, previous(inner, i), inner[i]) }
 }

@@ -26,9 +26,25 @@ pub fn Polygon.of(points: [Point]) -> Polygon? {
 
 // Whether each edge meets the others only at the corners that it shares with its two neighbors.
 fn is_simple(corners: [Point]) -> Bool {
+  claim result == plane.is_simple(corners)
+
   for i in 0..corners.size {
+    invariant every done in 0..i {
+      every j in 0..corners.size { do_fit(corners, done, j) }
+    }
+
     edge = edge_at(corners, i)
     for j in 0..corners.size {
+      invariant every done in 0..j { do_fit(corners, i, done) }
+
+      proof edges_are_exact(
+        corners[i],
+        corners[after(corners, i)],
+        corners[j],
+        corners[after(corners, j)],
+      )
+      proof edge_is_exact(corners[j], corners[after(corners, j)], Spot.at(corners[i]))
+      prove if plane.is_simple(corners) { do_fit(corners, i, j) } by { each_fits(corners, i, j) }
       other = edge_at(corners, j)
       if j == i or other.is_above(edge.top()) or other.is_below(edge.bottom()) { continue }
       if edge.crosses(other) { return false }
@@ -38,7 +54,35 @@ fn is_simple(corners: [Point]) -> Bool {
     }
   }
 
+  proof all_fit(corners)
   true
+}
+
+// What `is_simple` asks of the edges that start at two corners.
+spec fn do_fit(corners: [Point], i: Int, j: Int) -> Bool {
+  require 0 <= i < corners.size, 0 <= j < corners.size
+
+  (end_i, end_j) = (plane.next_index(corners, i), plane.next_index(corners, j))
+  not plane.do_cross(corners[i], corners[end_i], corners[j], corners[end_j])
+    and (j == i
+      or end_j == i
+      or not plane.is_on_edge(corners[j], corners[end_j], plane.at(corners[i])))
+}
+
+proof fn each_fits(corners: [Point], i: Int, j: Int) {
+  require plane.is_simple(corners), 0 <= i < corners.size, 0 <= j < corners.size
+  claim do_fit(corners, i, j)
+
+  prove plane.previous(corners, plane.next_index(corners, i)) == corners[i]
+  prove plane.previous(corners, plane.next_index(corners, j)) == corners[j]
+}
+
+proof fn all_fit(corners: [Point]) {
+  require every i in 0..corners.size {
+    every j in 0..corners.size { do_fit(corners, i, j) }
+  }
+
+  claim plane.is_simple(corners)
 }
 
 fn after(corners: [Point], index: Size) -> Size {
@@ -93,7 +137,19 @@ fn Polygon.last_spot(self) -> Spot { Spot.at(@corners[@corners.size - 1]) }
 // Whether every point of `inner` is in this polygon. A polygon has no holes, so it's enough that
 // the border of `inner` is. Its corners aren't enough, since an edge can bridge a concave part.
 pub fn Polygon.covers(self, inner: Polygon) -> Bool {
+  claim if result { plane.contains_border(@corners, inner.corners) }
+
+  prove plane.is_simple(inner.corners)
   for index, corner in inner.corners {
+    invariant every i in 0..index {
+      plane.contains_edge(
+        @corners,
+        inner.corners[i],
+        inner.corners[plane.next_index(inner.corners, i)],
+      )
+    }
+
+    proof plane.corner_is_proper(inner.corners, index)
     if not @has_segment(corner, inner.corners[after(inner.corners, index)]) { return false }
   }
 
