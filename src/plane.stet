@@ -1,7 +1,7 @@
 // What it means for a polygon to have a place, and to lie within another. The claims in
 // polygon.stet are written in these terms. Nothing here runs, and it calls none of the code that
 // it judges.
-part plane/signs, plane/places, plane/paths, plane/lines, plane/pieces, plane/rails
+part plane/signs, plane/places, plane/paths, plane/lines, plane/pieces, plane/fences, plane/rails
 
 import ./polygon { Point }
 
