@@ -1,7 +1,14 @@
 // What it means for a polygon to have a place, and to lie within another. The claims in
 // polygon.stet are written in these terms. Nothing here runs, and it calls none of the code that
 // it judges.
-part plane/signs, plane/places, plane/paths, plane/lines, plane/pieces, plane/fences, plane/rails
+part plane/signs
+part plane/places
+part plane/paths
+part plane/lines
+part plane/pieces
+part plane/fences
+part plane/rails
+part plane/sides
 
 import ./polygon { Point }
 

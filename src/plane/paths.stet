@@ -20,20 +20,38 @@ spec fn misses(a: Point, b: Point, p: Place, q: Place) -> Bool {
     or same_sign(across(p, q, a), across(p, q, b))
 }
 
+// It's positive if the path goes south.
+spec fn drop(p: Place, q: Place) -> Int { p.y * q.scale - q.y * p.scale }
+
+// These tie together the signs of all that decides whether an edge is on either end's ray.
+proof fn signs_are_tied(a: Point, b: Point, p: Place, q: Place) {
+  spec (turn_p, turn_q, across_a, across_b) =
+    (turn(a, b, p), turn(a, b, q), across(p, q, a), across(p, q, b))
+  claim signs_fit(turn_q, north(a, p), turn_p, north(a, q), across_a, b.y - a.y)
+  claim signs_fit(turn_q, north(b, p), turn_p, north(b, q), across_b, b.y - a.y)
+  claim signs_fit(across_b, north(a, p), across_a, north(b, p), turn_p, drop(p, q))
+  claim signs_fit(across_b, north(a, q), across_a, north(b, q), turn_q, drop(p, q))
+  claim signs_fit(q.scale, north(a, p), p.scale, north(a, q), 1, drop(p, q))
+  claim signs_fit(q.scale, north(b, p), p.scale, north(b, q), 1, drop(p, q))
+  claim sign(north(a, p) - north(b, p)) == sign(b.y - a.y)
+  claim sign(north(a, q) - north(b, q)) == sign(b.y - a.y)
+
+  take_signs(turn_q, north(a, p), turn_p, north(a, q), across_a, b.y - a.y)
+  take_signs(turn_q, north(b, p), turn_p, north(b, q), across_b, b.y - a.y)
+  take_signs(across_b, north(a, p), across_a, north(b, p), turn_p, drop(p, q))
+  take_signs(across_b, north(a, q), across_a, north(b, q), turn_q, drop(p, q))
+  take_signs(q.scale, north(a, p), p.scale, north(a, q), 1, drop(p, q))
+  take_signs(q.scale, north(b, p), p.scale, north(b, q), 1, drop(p, q))
+  order_is_kept(a, b, p)
+  order_is_kept(a, b, q)
+}
+
 // An edge only joins or leaves the ray when the ray passes over one of its ends.
 proof fn ray_changes_at_ends(a: Point, b: Point, p: Place, q: Place) {
   require misses(a, b, p, q)
   claim (is_on_ray(a, b, p) != is_on_ray(a, b, q)) == (is_swept(p, q, a) != is_swept(p, q, b))
 
-  (turn_p, turn_q, drop) = (turn(a, b, p), turn(a, b, q), p.y * q.scale - q.y * p.scale)
-  take_signs(turn_q, north(a, p), turn_p, north(a, q), across(p, q, a), b.y - a.y)
-  take_signs(turn_q, north(b, p), turn_p, north(b, q), across(p, q, b), b.y - a.y)
-  take_signs(across(p, q, b), north(a, p), across(p, q, a), north(b, p), turn_p, drop)
-  take_signs(across(p, q, b), north(a, q), across(p, q, a), north(b, q), turn_q, drop)
-  take_signs(1, north(a, p), 1, north(b, p), p.scale, b.y - a.y)
-  take_signs(1, north(a, q), 1, north(b, q), q.scale, b.y - a.y)
-  take_signs(q.scale, north(a, p), p.scale, north(a, q), 1, drop)
-  take_signs(q.scale, north(b, p), p.scale, north(b, q), 1, drop)
+  signs_are_tied(a, b, p, q)
 }
 
 // The weights of the place where a path meets the line of an edge.
