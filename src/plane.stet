@@ -8,7 +8,7 @@ part plane/lines
 part plane/pieces
 part plane/fences
 part plane/rails
-part plane/sides
+part plane/sides, plane/rays
 
 import ./polygon { Point }
 

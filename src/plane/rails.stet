@@ -35,6 +35,8 @@ proof fn facing_is_turn(a: Point, b: Point, hand: Hand, place: Place) {
   claim line.is_gentle(), line.side(at(a)) == 0, line.side(at(b)) == 0
 }
 
+spec fn max_aside() -> Int { (1 << 33) - 1 }
+
 // A direction from the corner that's to one hand of both of its edges.
 spec fn aside(before: Point, corner: Point, after: Point, hand: Hand) -> Offset {
   bend = turn(before, corner, at(after))
@@ -99,6 +101,7 @@ spec fn offset_at(corners: [Point], index: Int, hand: Hand) -> Offset {
   opaque
 
   require 0 <= index < corners.size
+  claim result.y.abs() <= max_aside()
 
   aside(previous(corners, index), corners[index], next(corners, index), hand)
 }

@@ -12,9 +12,15 @@ proof fn corner_counts_once(before: Point, corner: Point, after: Point, p: Place
 
   signs_are_tied(before, corner, p, q)
   signs_are_tied(corner, after, p, q)
-  run = q.x * p.scale - p.x * q.scale
-  take_signs(-east(before, p), drop(p, q), north(before, p), run, across(p, q, before), p.scale)
-  take_signs(-east(after, p), drop(p, q), north(after, p), run, across(p, q, after), p.scale)
+  take_signs(
+    -east(before, p),
+    drop(p, q),
+    north(before, p),
+    run(p, q),
+    across(p, q, before),
+    p.scale,
+  )
+  take_signs(-east(after, p), drop(p, q), north(after, p), run(p, q), across(p, q, after), p.scale)
 }
 
 proof fn posts_flank_corner(before: Point, corner: Point, after: Point, factor: Int) {
