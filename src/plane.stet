@@ -8,7 +8,7 @@ part plane/lines
 part plane/pieces
 part plane/fences
 part plane/rails
-part plane/sides, plane/rays
+part plane/sides, plane/rays, plane/holes
 
 import ./polygon { Point }
 
@@ -91,6 +91,12 @@ pub spec fn is_odd(corners: [Point], count: Int, place: Place) -> Bool {
 // A polygon has its border, and what's inside that by the usual even-odd rule.
 pub spec fn contains(corners: [Point], place: Place) -> Bool {
   is_on_border(corners, place) or is_odd(corners, corners.size, place)
+}
+
+pub spec fn lies_within(inner: [Point], outer: [Point]) -> Bool {
+  every place: Place {
+    if contains(inner, place) { contains(outer, place) }
+  }
 }
 
 pub spec fn contains_edge(corners: [Point], from: Point, to: Point) -> Bool {

@@ -137,7 +137,7 @@ fn Polygon.last_spot(self) -> Spot { Spot.at(@corners[@corners.size - 1]) }
 // Whether every point of `inner` is in this polygon. A polygon has no holes, so it's enough that
 // the border of `inner` is. Its corners aren't enough, since an edge can bridge a concave part.
 pub fn Polygon.covers(self, inner: Polygon) -> Bool {
-  claim if result { plane.contains_border(@corners, inner.corners) }
+  claim if result { plane.lies_within(inner.corners, @corners) }
 
   prove plane.is_simple(inner.corners)
   for index, corner in inner.corners {
@@ -153,6 +153,8 @@ pub fn Polygon.covers(self, inner: Polygon) -> Bool {
     if not @has_segment(corner, inner.corners[after(inner.corners, index)]) { return false }
   }
 
+  prove plane.contains_border(@corners, inner.corners)
+  proof plane.border_decides(@corners, inner.corners)
   true
 }
 

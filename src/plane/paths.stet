@@ -108,7 +108,7 @@ proof fn ends_cancel(corners: [Point], from: Int, to: Int, p: Place, q: Place) {
   if to > from + 1 { ends_cancel(corners, from, to - 1, p, q) }
 }
 
-pub proof fn clear_path_stays(corners: [Point], p: Place, q: Place) {
+proof fn clear_path_stays(corners: [Point], p: Place, q: Place) {
   require corners.size > 0, is_clear(corners, p, q)
   claim not is_on_border(corners, p), not is_on_border(corners, q)
   claim is_odd(corners, corners.size, p) == is_odd(corners, corners.size, q)

@@ -7,7 +7,7 @@ spec fn rescaled(place: Place, factor: Int) -> Place {
   Place { x: factor * place.x, y: factor * place.y, scale: factor * place.scale }
 }
 
-pub proof fn edge_ignores_scale(a: Point, b: Point, place: Place, factor: Int) {
+proof fn edge_ignores_scale(a: Point, b: Point, place: Place, factor: Int) {
   require factor > 0
   claim is_on_edge(a, b, rescaled(place, factor)) == is_on_edge(a, b, place)
   claim is_on_ray(a, b, rescaled(place, factor)) == is_on_ray(a, b, place)
@@ -35,7 +35,7 @@ pub proof fn scale_is_ignored(corners: [Point], place: Place, factor: Int) {
   prove every n in 0..=corners.size { is_odd(corners, n, finer) == is_odd(corners, n, place) }
 }
 
-pub spec data Weights { first: Int, second: Int }
+spec data Weights { first: Int, second: Int }
   where first >= 0 and second >= 0 and first + second > 0
 
 // A place on the straight path from `p` to `q`. Every one is given by some weights.

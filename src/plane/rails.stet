@@ -22,7 +22,7 @@ pub proof fn corner_is_proper(corners: [Point], index: Int) {
   prove is_on_edge(previous(corners, index), corners[index], at(corners[index]))
 }
 
-pub spec type Hand = left | right
+spec type Hand = left | right
 
 // The edge's line, with that hand as its positive side.
 spec fn facing(a: Point, b: Point, hand: Hand) -> Line {
@@ -190,7 +190,7 @@ proof fn far_edges_are_apart(corners: [Point], i: Int, j: Int) {
   prove previous(corners, j) == corners[previous_index(corners, j)]
 }
 
-pub proof fn rail_is_clear(corners: [Point], index: Int, hand: Hand, factor: Int) {
+proof fn rail_is_clear(corners: [Point], index: Int, hand: Hand, factor: Int) {
   spec earlier = previous_index(corners, index)
   spec (start, end) = (post(corners, earlier, hand, factor), post(corners, index, hand, factor))
 

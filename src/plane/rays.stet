@@ -61,7 +61,7 @@ proof fn lift_leaves_edge(a: Point, b: Point, place: Place) {
   if turn(a, b, place) == 0 { order_in_line(a, b, place) }
 }
 
-pub proof fn lift_opens(corners: [Point], place: Place) {
+proof fn lift_opens(corners: [Point], place: Place) {
   require not is_on_border(corners, place)
   claim is_clear(corners, place, lifted(place)), is_in_open(corners, lifted(place))
 
@@ -229,7 +229,7 @@ proof fn landing_passes_no_edge(corners: [Point], count: Int, place: Place) {
   }
 }
 
-pub proof fn way_to_rail_is_clear(corners: [Point], place: Place) {
+proof fn way_to_rail_is_clear(corners: [Point], place: Place) {
   spec best = nearest(corners, corners.size, place)
 
   require is_polygon(corners), is_in_open(corners, place)

@@ -54,7 +54,7 @@ proof fn flanks_corner(before: Point, corner: Point, after: Point, offset: Offse
     across(p, q, after) == 2 * factor * second
 }
 
-pub proof fn rails_are_opposite(corners: [Point], factor: Int) {
+proof fn rails_are_opposite(corners: [Point], factor: Int) {
   spec (p, q) = (post(corners, 0, :left, factor), post(corners, 0, :right, factor))
 
   require is_polygon(corners), factor >= fineness()
