@@ -8,7 +8,7 @@ part plane/lines
 part plane/pieces
 part plane/fences
 part plane/rails
-part plane/sides, plane/rays, plane/holes
+part plane/sides, plane/rays, plane/holes, plane/crossings
 
 import ./polygon { Point }
 

@@ -137,7 +137,7 @@ fn Polygon.last_spot(self) -> Spot { Spot.at(@corners[@corners.size - 1]) }
 // Whether every point of `inner` is in this polygon. A polygon has no holes, so it's enough that
 // the border of `inner` is. Its corners aren't enough, since an edge can bridge a concave part.
 pub fn Polygon.covers(self, inner: Polygon) -> Bool {
-  claim if result { plane.lies_within(inner.corners, @corners) }
+  claim result == plane.lies_within(inner.corners, @corners)
 
   prove plane.is_simple(inner.corners)
   for index, corner in inner.corners {
@@ -150,6 +150,7 @@ pub fn Polygon.covers(self, inner: Polygon) -> Bool {
     }
 
     proof plane.corner_is_proper(inner.corners, index)
+    prove plane.previous(inner.corners, plane.next_index(inner.corners, index)) == corner
     if not @has_segment(corner, inner.corners[after(inner.corners, index)]) { return false }
   }
 
@@ -159,8 +160,10 @@ pub fn Polygon.covers(self, inner: Polygon) -> Bool {
 }
 
 fn Polygon.has_segment(self, from: Point, to: Point) -> Bool {
-  claim if result and from != to { plane.contains_edge(@corners, from, to) }
+  proved require from != to
+  claim result == plane.contains_edge(@corners, from, to)
 
+  prove plane.is_simple(@corners)
   segment = Edge { from: Spot.at(from), to: Spot.at(to) }
   var stops: List<Point> = [from, to], previous = @last_spot()
   for index, corner in @corners {
@@ -176,7 +179,11 @@ fn Polygon.has_segment(self, from: Point, to: Point) -> Bool {
     edge = Edge { from: previous, to: Spot.at(corner) }
     previous = edge.to
     if edge.is_above(segment.top()) or edge.is_below(segment.bottom()) { continue }
-    if segment.crosses(edge) { return false }
+    if segment.crosses(edge) {
+      proof plane.crossing_edge_leaves(@corners, index, from, to)
+      return false
+    }
+
     if segment.has(edge.to) { stops.push(corner) }
   }
 
@@ -189,10 +196,13 @@ fn Polygon.has_segment(self, from: Point, to: Point) -> Bool {
       plane.contains(@corners, plane.middle(stops[i - 1], stops[i]))
     }
 
+    proof plane.middle_is_on_edge(from, to, stops[index - 1], stops[index])
+    prove Spot.between(stops[index - 1], stops[index]).place()
+      == plane.middle(stops[index - 1], stops[index])
     if not @has_spot(Spot.between(stops[index - 1], stops[index])) { return false }
   }
 
-  proof if from != to { plane.middles_decide(@corners, from, to, stops) }
+  proof plane.middles_decide(@corners, from, to, stops)
   true
 }
 

@@ -3,6 +3,13 @@ part of plane
 
 pub spec fn middle(a: Point, b: Point) -> Place { Place { x: a.x + b.x, y: a.y + b.y, scale: 2 } }
 
+pub proof fn middle_is_on_edge(from: Point, to: Point, a: Point, b: Point) {
+  require is_on_edge(from, to, at(a)), is_on_edge(from, to, at(b))
+  claim is_on_edge(from, to, middle(a, b))
+
+  prove turn(from, to, middle(a, b)) == turn(from, to, at(a)) + turn(from, to, at(b))
+}
+
 // Whether the edge from `a` to `b` neither crosses the segment nor ends between `start` and `end`.
 spec fn spares(a: Point, b: Point, from: Point, to: Point, start: Point, end: Point) -> Bool {
   not do_cross(from, to, a, b)
