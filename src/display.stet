@@ -3,8 +3,9 @@
 must only panic explicitly
 
 import ./alert { Alert }
+import ./plane
 import ./polygon { Point }
-import ./roster { Picture, Serial }
+import ./roster { Picture, Serial, has_no_gaps }
 import ./view
 
 // A sign or a siren stands at one point. A gateway serves everywhere.
@@ -63,6 +64,19 @@ spec fn is_complete(alerts: Alerts, picture: Picture, scope: Scope) -> Bool {
 
 pub fn Display.catch_up(edit self, picture: Picture) -> Update {
   claim is_complete(@showing, picture, @scope)
+
+  // **No gaps.** Whoever is under an active alert has one from a gateway that's at least as strong.
+  claim if @scope is :everywhere and has_no_gaps(picture) {
+    every _, entry in picture {
+      if entry.standing.is_active() {
+        any _, alert in @showing {
+          alert.hazard == entry.alert.hazard
+            and alert.priority >= entry.alert.priority
+            and plane.lies_within(entry.alert.area.corners, alert.area.corners)
+        }
+      }
+    }
+  }
 
   // The update is exactly the difference.
   claim every serial: Serial {

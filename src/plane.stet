@@ -94,6 +94,8 @@ pub spec fn contains(corners: [Point], place: Place) -> Bool {
 }
 
 pub spec fn lies_within(inner: [Point], outer: [Point]) -> Bool {
+  opaque
+
   every place: Place {
     if contains(inner, place) { contains(outer, place) }
   }

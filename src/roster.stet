@@ -4,6 +4,7 @@ must only panic explicitly
 
 import bytes { Bytes }
 import ./alert { Alert, AlertId, Name, Revision }
+import ./plane
 
 // Numbers the alerts in the order that they were added. None is used twice.
 pub type Serial = Int
@@ -77,8 +78,21 @@ pub spec fn Roster.is_done_with(self, alert: Alert, now: Moment) -> Bool {
   (alert.issued <= now and alert.expires <= now) or @has_update_of(alert, now)
 }
 
-spec fn may_hide(strong: Alert, weak: Alert) -> Bool {
-  strong.priority > weak.priority and strong.hazard == weak.hazard and strong.area.covers(weak.area)
+pub spec fn may_hide(strong: Alert, weak: Alert) -> Bool {
+  strong.priority > weak.priority
+    and strong.hazard == weak.hazard
+    and plane.lies_within(weak.area.corners, strong.area.corners)
+}
+
+// Whether each superseded alert has a stronger one over all of it that's itself forwarded.
+pub spec fn has_no_gaps(picture: Picture) -> Bool {
+  every _, entry in picture {
+    if entry.standing is :superseded(_) { is_under_forwarded(picture, entry.alert) }
+  }
+}
+
+spec fn is_under_forwarded(picture: Picture, alert: Alert) -> Bool {
+  any _, other in picture { other.standing is :shown and may_hide(other.alert, alert) }
 }
 
 // Whether every `stronger` is right.
@@ -206,12 +220,16 @@ pub fn Roster.picture_at(self, now: Moment) -> Picture {
     every _, entry in result { @bears_out(entry.alert, entry.standing, now) }
   }
 
+  // **No gaps.** That one may be superseded too, but there's always one that isn't.
+  claim if @is_linked() { has_no_gaps(result) }
+
   current = @current_revisions(now)
   var picture = Picture()
   for serial, held in @held {
     picture[serial] = Entry { alert: held.alert, standing: @standing_of(held, current, now) }
   }
 
+  proof if @is_linked() { chains_end(self, picture, now) }
   picture
 }
 
@@ -276,4 +294,51 @@ pub fn next_change(picture: Picture, now: Moment) -> Moment? {
 
 spec fn is_in_time(wake_at: Moment?, due: Moment, now: Moment) -> Bool {
   due <= now or (wake_at is some(time) and time <= due)
+}
+
+// ## Why there are no gaps
+
+spec fn is_under_active(picture: Picture, alert: Alert) -> Bool {
+  any _, other in picture { other.standing.is_active() and may_hide(other.alert, alert) }
+}
+
+proof fn chains_end(roster: Roster, picture: Picture, now: Moment) {
+  require every serial: Serial { picture.get(serial)?.alert == roster.held.get(serial)?.alert }
+  require every _, entry in picture { roster.bears_out(entry.alert, entry.standing, now) }
+  claim has_no_gaps(picture)
+
+  prove every serial, held in roster.held {
+    picture.get(serial) is some(entry)
+      and entry.alert == held.alert
+      and entry.standing.is_active() == roster.has_active(held.alert, now)
+  }
+
+  prove every _, entry in picture {
+    entry.standing is not :superseded(_) or is_under_active(picture, entry.alert)
+  }
+
+  prove every _, entry in picture {
+    if entry.standing is :superseded(_) { is_under_forwarded(picture, entry.alert) }
+  } by {
+    chain_ends(picture, entry.alert)
+  }
+}
+
+// Each alert in a chain is stronger than the last, and has all of its area.
+proof fn chain_ends(picture: Picture, alert: Alert) {
+  require every _, entry in picture {
+    entry.standing is not :superseded(_) or is_under_active(picture, entry.alert)
+  }
+
+  require is_under_active(picture, alert)
+  decreases Int.max_value() - alert.priority
+  claim is_under_forwarded(picture, alert)
+
+  prove every _, other in picture {
+    if other.standing is :superseded(_) and may_hide(other.alert, alert) {
+      is_under_forwarded(picture, alert)
+    }
+  } by {
+    chain_ends(picture, other.alert)
+  }
 }

@@ -7,7 +7,7 @@ import ./alert { Alert, AlertId, Name }
 import ./book { Book, Refusal, max_held }
 import ./journal { Change, Journal, Note, Verdict }
 import ./protocol
-import ./roster { Picture, Roster, Serial, takes_over }
+import ./roster { Picture, Roster, Serial, has_no_gaps, takes_over }
 
 pub type State { book: Book = Book.new(), journal: Journal = Journal.new() }
   // Like `Roster.is_linked`, this would be too slow to test whenever a snapshot is read.
@@ -213,7 +213,7 @@ fn State.look_up(self, query: Query) -> Finding {
   }
 
   claim if query is :survey(now) and result is :survey(found) and @is_sound() {
-    found.needs_settling or @is_settled(now)
+    has_no_gaps(found.picture) and (found.needs_settling or @is_settled(now))
   }
 
   match query {

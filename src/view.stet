@@ -3,11 +3,13 @@
 must only panic explicitly
 
 import ./alert { Alert, Hazard }
+import ./plane
 import ./polygon { Point }
-import ./roster { Entry, Picture, Serial }
+import ./roster { Entry, Picture, Serial, has_no_gaps }
 
 pub spec fn warns_at(entry: Entry, point: Point) -> Bool {
-  entry.standing is :shown | :superseded(_) and entry.alert.area.has(point)
+  entry.standing is :shown | :superseded(_)
+    and plane.contains(entry.alert.area.corners, plane.at(point))
 }
 
 pub fn applies_at(entry: Entry, point: Point) -> Bool {
@@ -35,6 +37,13 @@ pub fn strongest_at(picture: Picture, point: Point) -> Map<Hazard, Serial> {
       result.get(entry.alert.hazard) is some(serial)
         and picture.get(serial) is some(best)
         and best.alert.priority >= entry.alert.priority
+    }
+  }
+
+  // It's never a superseded one, so a gateway has all that it needs for any place.
+  claim if has_no_gaps(picture) {
+    every _, serial in result {
+      picture.get(serial) is some(best) and best.standing is :shown
     }
   }
 
