@@ -18,9 +18,17 @@ pub Polygon is Bytes
 // A corner that repeats the one before it is left out, as is a last one that repeats the first.
 // Returns none if there are too few or too many, or if the border crosses or touches itself.
 pub fn Polygon.of(points: [Point]) -> Polygon? {
+  // A good border is taken as it is, and no corner is ever made up or lost.
+  claim if 3 <= points.size <= max_corners and plane.is_simple(points) { result?.corners == points }
+  claim if result is some(polygon) {
+    every point: Point { polygon.corners.has(point) == points.has(point) }
+  }
+
+  proof if points.size >= 3 and plane.is_simple(points) { plane.has_no_repeats(points) }
   var corners = copy points
   corners.dedup()
   if corners.size > 1 and corners.first() == corners.last() { _ = corners.pop() }
+  prove if points.size >= 3 and plane.is_simple(points) { identical(corners[..], points) }
   if 3 <= corners.size <= max_corners and is_simple(corners) { Polygon { corners } } else { none }
 }
 

@@ -22,6 +22,20 @@ pub proof fn corner_is_proper(corners: [Point], index: Int) {
   prove is_on_edge(previous(corners, index), corners[index], at(corners[index]))
 }
 
+pub proof fn has_no_repeats(corners: [Point]) {
+  require corners.size >= 3, is_simple(corners)
+  claim corners.deduped() == corners
+  claim corners[corners.size - 1] != corners[0]
+
+  prove every i in 1..corners.size { corners[i - 1] != corners[i] } by {
+    corner_is_proper(corners, i - 1)
+  }
+
+  prove every n in 0..=corners.size { corners[..n].deduped() == corners[..n] }
+
+  corner_is_proper(corners, corners.size - 1)
+}
+
 spec type Hand = left | right
 
 // The edge's line, with that hand as its positive side.
