@@ -1,6 +1,6 @@
 import ./alert { Name }
 import ./roster { Standing }
-import ./samples { at, coast, region, sample, town, Sketch }
+import ./samples { active_in, at, coast, hides, region, sample, town, Sketch }
 
 fn book_of(alerts: [Alert]) -> Book {
   var book = Book.new()
@@ -86,20 +86,6 @@ test "an update that shrinks or weakens the stronger alert brings back the weake
   update = each(sample("b 2 2 flood", coast), sample("b 2 1 flood", region))
   book = book_of([sample("a 1 1 flood"), sample("b 1 2 flood", region), update])
   expect book.standings(at(0)) == [:shown, :replaced, :shown]
-}
-
-// ## A plain model
-// It keeps the first copy of every alert for good, and works everything out from those.
-
-fn active_in(seen: [Sketch], now: Int) -> List<Sketch> {
-  seen.filter(
-    a => a.starts() <= now < a.ends()
-      and not seen.any(b => b.id == a.id and b.revision > a.revision and b.starts() <= now)
-  )
-}
-
-fn hides(b: Sketch, a: Sketch) -> Bool {
-  b.is_fire == a.is_fire and b.priority > a.priority and b.left <= a.left and a.right() <= b.right()
 }
 
 // Each step lets a second pass or not, delivers an alert, and retires what's over or not.

@@ -2,10 +2,10 @@
 import tasks
 import time
 import server/scenarios {
-  checkpoint, kill, move_clock, power_loss, send_sigterm, set_disk_fault, start, udp_connect_to,
-  wait, write_bytes,
+  checkpoint, close, kill, move_clock, power_loss, send_sigterm, set_disk_fault, start,
+  udp_connect_to, wait, write_bytes,
 }
-import ./samples { coast, region, town }
+import ./samples { active_in, coast, hides, region, town, Sketch }
 
 with scenarios
 
@@ -261,4 +261,129 @@ test "alerts expire and resume on time while the disk hangs or fails" {
     expect not broadcast(alert("fire 1 1 fire", town)).starts_with("OK")
     expect receive("display", 10s) == ["UPDATE 2", "CLEAR big 1", "ALERT {small}"]
   })
+}
+
+// ## The whole server against the plain model
+// The proofs stop at the engine's commands and at each display's update. This covers what joins
+// those up: the clock, the log and its snapshots, the board, and the text on the wire.
+
+// A display, which holds the server to what ALERT, RESUME and CLEAR mean.
+type Screen { connection: Text, showing: Set<Text> = Set(), has_had: Set<Text> = Set() }
+
+fn Screen.new(request: Str) -> Screen {
+  var screen = Screen { connection: request }
+  screen.apply(send(request, "{request}\n"))
+  screen
+}
+
+fn Screen.apply(edit self, lines: [Text]) {
+  for line in lines {
+    words = line.words().list()
+    name = words[1..].first_items(2).join(" ")
+    match words[0] {
+      "ALERT" => expect @has_had.add(name) and @showing.add(name)
+      "RESUME" => expect @has_had.has(name) and @showing.add(name)
+      "CLEAR" => expect @showing.swap_remove(name)
+      else => expect words[0] is "OK" | "UPDATE"
+    }
+  }
+}
+
+fn Screen.names(edit self) -> List<Text> {
+  @apply(receive(@connection, 200ms))
+  @showing.keys().sorted()
+}
+
+fn names_of(sketches: [Sketch]) -> List<Text> { sketches.map(sketch => sketch.name()).sorted() }
+
+// Any one of the alerts that hide it may be named.
+fn verdicts_on(sketch: Sketch, active: [Sketch]) -> List<Text> {
+  hiders = active.filter(other => hides(other, sketch))
+  if hiders.is_empty() {
+    ["forwarded"]
+  } else {
+    hiders.map(other => "superseded by {other.name()}")
+  }
+}
+
+fn replies_to(sketch: Sketch, seen: [Sketch], now: Int) -> List<Text> {
+  others = seen.filter(other => other.id == sketch.id)
+  if others.any(other => other.revision > sketch.revision and other.starts() <= now) {
+    return ["stale"]
+  }
+
+  if others.any(other => other.revision == sketch.revision) { return ["duplicate"] }
+  if now < sketch.starts() { return ["waiting"] }
+  if now >= sketch.ends() {
+    ["expired"]
+  } else {
+    verdicts_on(sketch, active_in(seen + [sketch], now))
+  }
+}
+
+fn shown_at(x: Int, active: [Sketch]) -> List<Sketch> {
+  here = active.filter(sketch => sketch.left <= x <= sketch.right())
+  [true, false].filter_map(
+    is_fire => here
+      .filter(sketch => sketch.is_fire == is_fire)
+      .min_by(sketch => (-sketch.priority, sketch.issued, sketch.id))
+  )
+}
+
+type Stop = kill | power_loss | sigterm
+
+// The model counts in minutes. Each of these takes one, and is over within its first seconds.
+data Minute { arrivals: [Sketch; 2], stop: Stop? }
+
+test "the server agrees with a model that forgets nothing, across restarts" (minutes: [Minute; 8]) {
+  set_time_limit(120s)
+  with_server(() => {
+    base = Moment.from_ms(checkpoint().at)
+    var seen = List<Sketch>(), gateway = Screen("SUBSCRIBE"), sign = Screen("SUBSCRIBE 3,0")
+    check_outputs(edit gateway, edit sign, [])
+    for now, minute in minutes {
+      if minute.stop is some(stop) {
+        match stop {
+          :kill => kill()
+          :power_loss => power_loss()
+          :sigterm => send_sigterm()
+        }
+
+        start([])
+        for connection in [gateway.connection, sign.connection, "operator"] { close(connection) }
+        (gateway, sign) = (Screen("SUBSCRIBE"), Screen("SUBSCRIBE 3,0"))
+      }
+
+      for sketch in minute.arrivals {
+        times = "{base + 1m * sketch.starts()} {base + 1m * sketch.ends()}"
+        reply = broadcast("{sketch.head()} {times} {sketch.area()}")
+        expect replies_to(sketch, seen, now).any(verdict => reply == "OK {sketch.name()} {verdict}")
+        if not seen.any(other => other.name() == sketch.name()) { seen.push(sketch) }
+      }
+
+      check_outputs(edit gateway, edit sign, active_in(seen, now))
+      wait(base + 1m * (now + 1) - Moment.from_ms(checkpoint().at) + 10ms)
+      check_outputs(edit gateway, edit sign, active_in(seen, now + 1))
+    }
+  })
+}
+
+fn check_outputs(edit gateway: Screen, edit sign: Screen, active: [Sketch]) {
+  expect gateway.names() == names_of(active.filter(a => not active.any(b => hides(b, a))))
+  expect sign.names() == names_of(shown_at(3, active))
+
+  listed = ask("ACTIVE")
+  expect listed[0] == "OK {active.size}"
+  for sketch in active {
+    verdicts = verdicts_on(sketch, active)
+    expect listed.any(
+      line => line.starts_with(sketch.head()) and verdicts.any(verdict => line.ends_with(verdict))
+    )
+
+    // Its latest note, but for those on refused copies, is where it stands now.
+    notes = ask("WHY a{sketch.id}")
+      .filter_map(line => line.cut(' ').1?.strip_prefix("{sketch.revision} "))
+    expect notes.last_where(note => note != "duplicate") is some(note)
+      and verdicts.any(verdict => verdict == note)
+  }
 }

@@ -29,3 +29,31 @@ test "a bad alert is refused with the name of the field" {
 test "an alert that's written reads back the same" (sketch: Sketch) {
   expect parse_alert(alert_text(sketch.alert())) == sketch.alert()
 }
+
+// From the start of the year 0 to the end of 9999.
+type Micros = Int where -62_167_219_200_000_000 <= it < 253_402_300_800_000_000
+
+fn moment_of(micros: Micros) -> Moment {
+  Moment.checked_from_micros(micros) else panic("it's in range")
+}
+
+test "any numbers, times and corners read back exactly" (
+  revision: Revision,
+  priority: Priority,
+  issued: Micros,
+  expires: Micros,
+  corners: [Point; 3],
+) {
+  area = Polygon.of(corners) else return
+  sent = Alert {
+    id: "a",
+    revision,
+    priority,
+    hazard: "flood",
+    issued: moment_of(issued),
+    expires: moment_of(expires),
+    area,
+  }
+
+  expect parse_alert(alert_text(sent)) == sent
+}

@@ -40,10 +40,15 @@ pub fn Sketch.starts(self) -> Int { 2 * @issued }
 
 pub fn Sketch.ends(self) -> Int { @starts() + 3 * @lasts - 1 }
 
-pub fn Sketch.alert(self) -> Alert {
-  head = "a{@id} {@revision} {@priority} {if @is_fire { "fire" } else { "flood" }}"
-  sample(head, "{@left},0 {@right()},0 {@right()},1 {@left},1", @starts(), @ends())
+pub fn Sketch.name(self) -> Text { "a{@id} {@revision}" }
+
+pub fn Sketch.head(self) -> Text {
+  "{@name()} {@priority} {if @is_fire { "fire" } else { "flood" }}"
 }
+
+pub fn Sketch.area(self) -> Text { "{@left},0 {@right()},0 {@right()},1 {@left},1" }
+
+pub fn Sketch.alert(self) -> Alert { sample(@head(), @area(), @starts(), @ends()) }
 
 // Where the alerts stand at a time, if they all arrived at time 0. Any that are refused are left
 // out.
@@ -54,4 +59,18 @@ pub fn picture_of(alerts: [Alert], seconds: Int) -> Picture {
   }
 
   all.roster.picture_at(at(seconds))
+}
+
+// ## A plain model
+// It keeps the first copy of every alert for good, and works everything out from those.
+
+pub fn active_in(seen: [Sketch], now: Int) -> List<Sketch> {
+  seen.filter(
+    a => a.starts() <= now < a.ends()
+      and not seen.any(b => b.id == a.id and b.revision > a.revision and b.starts() <= now)
+  )
+}
+
+pub fn hides(b: Sketch, a: Sketch) -> Bool {
+  b.is_fire == a.is_fire and b.priority > a.priority and b.left <= a.left and a.right() <= b.right()
 }
