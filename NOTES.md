@@ -5,6 +5,7 @@
 - **Is "at any point" a place or a time?** It's read as a place, at the present time. The past of one alert can be asked for by its ID.
 - **When does an update that's issued in the future take over?** At its issue time. Until then the lower revision stays in force, whichever arrived first, since a broadcaster's fast clock would otherwise blank a live warning.
 - **Is a superseded alert gone for good?** No. It's shown once nothing stronger covers it, if it's still active. A display that had it before is told that it resumes, and isn't sent it as a new alert.
+- **What if the clock is set back to before an update's issue time?** The update waits again by rule 2, and the revision that it replaced stays gone by rule 4. So neither is shown until the clock has caught up.
 - **May old IDs ever be forgotten?** They aren't, since rules 3 and 4 have no time limit. So the data only grows, and new alerts are refused if memory runs short.
 
 ## Rules that must always hold
@@ -25,6 +26,6 @@
 - A display that connects again is sent all that it should show now, even what it had before. A phone gateway should compare IDs and revisions before it calls anyone again.
 - A display is sent the latest state, so it misses an alert that came and went before it could be told.
 - While the disk is full or failing, new alerts aren't forwarded, but those that are held still start, expire and resume.
-- Time is the server's clock. If that's set back, an alert that had expired or been replaced stays gone.
+- Time is the server's clock. If that's set back, an alert that had expired or been replaced stays gone, unless the disk was failing and that wasn't saved.
 - `WHY` has only the first `duplicate`, `stale` or `full` of each revision, though the log has them all. A malformed alert is only logged.
 - A datagram that doesn't begin with `ALERT` and a space gets no reply.

@@ -168,6 +168,34 @@ test "an alert waits for its issue time, even if that comes by the date being se
   })
 }
 
+test "if the clock is set back, an alert that had expired or been replaced stays gone" {
+  with_server(() => {
+    (short, first) = (alert("short 1 1 fire", town, lasts: 10s), alert("a 1 1 flood", town))
+    update = "a 2 1 flood {from_now(10s)} {from_now(1h)} {town}"
+    for text in [short, first, update] { _ = broadcast(text) }
+    wait(12s)
+    expect send("display", "SUBSCRIBE\n") == ["OK 1", "ALERT {update}"]
+
+    move_clock(-10s)
+    expect receive("display", 3s) == ["UPDATE 1", "CLEAR a 2"]
+    expect broadcast(short) == "OK short 1 duplicate" and broadcast(first) == "OK a 1 duplicate"
+    expect receive("display", 10s) == ["UPDATE 1", "RESUME {update}"]
+  })
+}
+
+test "if the clock is set back before an expiry could be saved, the alert resumes" {
+  with_server(() => {
+    short = alert("short 1 1 fire", town, lasts: 10s)
+    _ = broadcast(short)
+    _ = send("display", "SUBSCRIBE\n")
+    set_disk_fault(:full)
+    expect receive("display", 12s) == ["UPDATE 1", "CLEAR short 1"]
+
+    move_clock(-8s)
+    expect receive("display", 3s) == ["UPDATE 1", "RESUME {short}"]
+  })
+}
+
 test "a display that sends anything more is closed, and a shutdown doesn't wait for one" {
   with_server(() => {
     for display in ["chatty", "quiet"] { expect send(display, "SUBSCRIBE\n") == ["OK 0"] }
