@@ -28,7 +28,6 @@ pub fn Polygon.of(points: [Point]) -> Polygon? {
   var corners = copy points
   corners.dedup()
   if corners.size > 1 and corners.first() == corners.last() { _ = corners.pop() }
-  prove if points.size >= 3 and plane.is_simple(points) { identical(corners[..], points) }
   if 3 <= corners.size <= max_corners and is_simple(corners) { Polygon { corners } } else { none }
 }
 
@@ -51,7 +50,6 @@ fn is_simple(corners: [Point]) -> Bool {
         corners[j],
         corners[after(corners, j)],
       )
-      proof edge_is_exact(corners[j], corners[after(corners, j)], Spot.at(corners[i]))
       prove if plane.is_simple(corners) { do_fit(corners, i, j) } by { each_fits(corners, i, j) }
       other = edge_at(corners, j)
       if j == i or other.is_above(edge.top()) or other.is_below(edge.bottom()) { continue }
@@ -119,9 +117,6 @@ fn Polygon.has_spot(self, spot: Spot) -> Bool {
   for index, corner in @corners {
     invariant index == @corners.size or previous == Spot.at(plane.previous(@corners, index))
     invariant is_inside == plane.is_odd(@corners, index, spot.place())
-    invariant every i in 0..index {
-      not plane.is_on_edge(plane.previous(@corners, i), @corners[i], spot.place())
-    }
 
     proof edge_is_exact(plane.previous(@corners, index), corner, spot)
     edge = Edge { from: previous, to: Spot.at(corner) }
@@ -157,8 +152,8 @@ pub fn Polygon.covers(self, inner: Polygon) -> Bool {
       )
     }
 
+    // No edge of a simple polygon is a single point.
     proof plane.corner_is_proper(inner.corners, index)
-    prove plane.previous(inner.corners, plane.next_index(inner.corners, index)) == corner
     if not @has_segment(corner, inner.corners[after(inner.corners, index)]) { return false }
   }
 
@@ -176,7 +171,6 @@ fn Polygon.has_segment(self, from: Point, to: Point) -> Bool {
   var stops: List<Point> = [from, to], previous = @last_spot()
   for index, corner in @corners {
     invariant index == @corners.size or previous == Spot.at(plane.previous(@corners, index))
-    invariant stops.has(from) and stops.has(to)
     invariant every stop in stops { plane.is_on_edge(from, to, plane.at(stop)) }
     invariant every i in 0..index {
       not plane.do_cross(from, to, plane.previous(@corners, i), @corners[i])
@@ -200,13 +194,7 @@ fn Polygon.has_segment(self, from: Point, to: Point) -> Bool {
   stops.sort_by(stop => (stop.x, stop.y))
   prove plane.are_stops(@corners, from, to, stops)
   for index in 1..stops.size {
-    invariant every i in 1..index {
-      plane.contains(@corners, plane.middle(stops[i - 1], stops[i]))
-    }
-
     proof plane.middle_is_on_edge(from, to, stops[index - 1], stops[index])
-    prove Spot.between(stops[index - 1], stops[index]).place()
-      == plane.middle(stops[index - 1], stops[index])
     if not @has_spot(Spot.between(stops[index - 1], stops[index])) { return false }
   }
 

@@ -314,10 +314,6 @@ proof fn chains_end(roster: Roster, picture: Picture, now: Moment) {
   }
 
   prove every _, entry in picture {
-    entry.standing is not :superseded(_) or is_under_active(picture, entry.alert)
-  }
-
-  prove every _, entry in picture {
     if entry.standing is :superseded(_) { is_under_forwarded(picture, entry.alert) }
   } by {
     chain_ends(picture, entry.alert)

@@ -39,8 +39,6 @@ proof fn crosses_rail(
   nudge_is_slight(line_through(from, to), at(b), b_offset, fineness())
   side_is_turn(from, to, at(a))
   side_is_turn(from, to, at(b))
-  side_is_turn(from, to, nudged(at(a), a_offset, fineness()))
-  side_is_turn(from, to, nudged(at(b), b_offset, fineness()))
 }
 
 pub proof fn crossing_edge_leaves(corners: [Point], index: Int, from: Point, to: Point) {
@@ -52,7 +50,6 @@ pub proof fn crossing_edge_leaves(corners: [Point], index: Int, from: Point, to:
   hand: Hand = if is_inside(corners, post(corners, 0, :left, fineness())) { :right } else { :left }
   earlier = previous_index(corners, index)
   (start, end) = (post(corners, earlier, hand, fineness()), post(corners, index, hand, fineness()))
-  prove contains_border(corners, corners)
   posts_are_alike(corners, corners, earlier, hand, fineness())
 
   crosses_rail(
@@ -68,5 +65,7 @@ pub proof fn crossing_edge_leaves(corners: [Point], index: Int, from: Point, to:
   rail_is_clear(corners, index, hand, fineness())
   part_is_clear(corners, start, end, weights)
   clear_path_stays(corners, start, mix(start, end, weights))
+
+  // So the place where the edge meets the outer rail is outside.
   prove not contains(corners, mix(start, end, weights))
 }

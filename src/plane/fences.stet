@@ -37,8 +37,6 @@ proof fn nudge_is_slight(line: Line, place: Place, offset: Offset, factor: Int) 
   claim if line.side(place) == 0 { side == line.lean(offset) }
   claim if line.side(place) > 0 { side > max_lean() }
   claim if line.side(place) < 0 { side < -max_lean() }
-
-  prove side == factor * line.side(place) + line.lean(offset)
 }
 
 // Whether none of the edge is on the line's positive side.
@@ -55,8 +53,6 @@ proof fn fence_keeps_off(line: Line, a: Point, b: Point, p: Place, q: Place) {
       == weights.first * line.side(p) + weights.second * line.side(q)
     side_follows_ends(line, a, b, mix(p, q, weights))
   }
-
-  unfold avoids(a, b, p, q)
 }
 
 // The edge's own line if that will do, or else a side of the box around it.
@@ -78,9 +74,6 @@ spec fn fence(a: Point, b: Point, place: Place) -> Line {
 proof fn place_is_fenced(a: Point, b: Point, place: Place) {
   require not is_on_edge(a, b, place)
   claim fence(a, b, place).fences_off(a, b), fence(a, b, place).side(place) > 0
-
-  side_is_turn(a, b, place)
-  prove line_through(b, a).side(place) == -turn(a, b, place)
 }
 
 // Whether two edges have no place in common.
@@ -109,10 +102,8 @@ proof fn end_touches(a: Point, b: Point, c: Point, d: Point) {
   weights = meeting(a, b, at(c), at(d))
   if turn(a, b, at(c)) == 0 {
     meets_unless_it_misses(a, b, at(c), at(d))
-    prove mix(at(c), at(d), weights) == rescaled(at(c), weights.first)
     edge_ignores_scale(a, b, at(c), weights.first)
   } else if turn(a, b, at(d)) == 0 {
-    meets_unless_it_misses(a, b, at(c), at(d))
     prove mix(at(c), at(d), weights) == rescaled(at(d), weights.second)
     edge_ignores_scale(a, b, at(d), weights.second)
   }
@@ -139,8 +130,6 @@ proof fn edge_is_fenced(a: Point, b: Point, c: Point, d: Point) {
 
   (turn_a, turn_b, turn_c, turn_d) =
     (turn(c, d, at(a)), turn(c, d, at(b)), turn(a, b, at(c)), turn(a, b, at(d)))
-  prove turn_b - turn_a == turn_c - turn_d
-  place_is_fenced(a, b, at(c))
   if turn_c == 0 and turn_d == 0 {
     edge_in_line_is_fenced(a, b, c, d)
   } else if sign(turn_c) != sign(turn_d) {

@@ -20,7 +20,6 @@ proof fn part_avoids(a: Point, b: Point, p: Place, q: Place, stop: Weights) {
   require avoids(a, b, p, q)
   claim avoids(a, b, p, mix(p, q, stop))
 
-  unfold avoids(a, b, p, q)
   prove every weights: Weights { not is_on_edge(a, b, mix(p, mix(p, q, stop), weights)) } by {
     whole = Weights {
       first: weights.first + weights.second * stop.first,
@@ -29,8 +28,6 @@ proof fn part_avoids(a: Point, b: Point, p: Place, q: Place, stop: Weights) {
 
     prove mix(p, mix(p, q, stop), weights) == mix(p, q, whole)
   }
-
-  unfold avoids(a, b, p, mix(p, q, stop))
 }
 
 proof fn part_is_clear(corners: [Point], p: Place, q: Place, stop: Weights) {
@@ -55,6 +52,8 @@ proof fn clear_ends_are_alike(outer: [Point], inner: [Point], p: Place, q: Place
   prove every i in 0..inner.size { misses(previous(inner, i), inner[i], p, q) } by {
     weights = meeting(previous(inner, i), inner[i], p, q)
     meets_unless_it_misses(previous(inner, i), inner[i], p, q)
+
+    // If it did, the place where they met would be in `outer`.
     prove contains(outer, mix(p, q, weights))
     part_is_clear(outer, p, q, weights)
     clear_path_stays(outer, p, mix(p, q, weights))
@@ -91,7 +90,6 @@ proof fn is_like_a_rail(outer: [Point], inner: [Point], place: Place) {
   (start, end) = (post(outer, earlier, hand, place.scale), post(outer, best, hand, place.scale))
   clear_ends_are_alike(outer, inner, place, landing(outer, best, place))
 
-  unfold landing(outer, best, place)
   rail_is_clear(outer, best, hand, place.scale)
   part_is_clear(outer, start, end, level_weights(start, end, place))
   clear_ends_are_alike(outer, inner, start, landing(outer, best, place))
@@ -111,7 +109,6 @@ proof fn edge_from_afar(a: Point, b: Point, place: Place) {
   }
 
   prove if is_far_east(place) { east(a, place) > 0 and east(b, place) > 0 }
-  prove if is_far_west(place) { east(a, place) < 0 and east(b, place) < 0 }
 
   take_signs(
     east(a, place),
@@ -142,9 +139,7 @@ proof fn free_ray_is_outside(outer: [Point], inner: [Point], place: Place) {
   claim not is_inside(inner, place)
 
   far = Place { ..place, x: max(place.x, (1 << 32) * place.scale) }
-  prove is_level(place, far), run(place, far) >= 0
   prove every i in 0..outer.size { avoids(previous(outer, i), outer[i], place, far) } by {
-    prove not crosses_ray(outer, i, place)
     level_path_avoids(previous(outer, i), outer[i], place, far)
   }
 
@@ -172,10 +167,10 @@ proof fn is_not_stray(outer: [Point], inner: [Point], place: Place) {
     not is_on_edge(previous(outer, i), outer[i], west)
       and (crosses_ray(outer, i, lifted(west)) or not crosses_ray(outer, i, open))
   } by {
-    edge_from_afar(previous(outer, i), outer[i], west)
     edge_from_afar(previous(outer, i), outer[i], lifted(west))
   }
 
+  // The far west is in the open too, and is inside neither polygon.
   lift_opens(outer, west)
   count_from_afar(outer, outer.size, lifted(west))
   count_from_afar(inner, inner.size, lifted(west))

@@ -21,18 +21,6 @@ proof fn side_is_turn(a: Point, b: Point, place: Place) {
   claim line_through(a, b).side(place) == turn(a, b, place)
 }
 
-proof fn side_at_point(line: Line, point: Point, place: Place) {
-  require is_at(point, place)
-  claim sign(line.side(place)) == sign(line.side(at(point)))
-
-  prove line.side(place)
-    == place.scale * line.side(at(point))
-      + line.per_x * east(point, place)
-      + line.per_y * north(point, place)
-
-  take_signs(1, line.side(place), 0, 0, place.scale, line.side(at(point)))
-}
-
 proof fn side_follows_ends(line: Line, a: Point, b: Point, place: Place) {
   spec (side_a, side_b, side) = (line.side(at(a)), line.side(at(b)), line.side(place))
 
@@ -43,14 +31,9 @@ proof fn side_follows_ends(line: Line, a: Point, b: Point, place: Place) {
     (side_a == 0 and side_b == 0) or opposite_signs(side_a, side_b)
   }
 
-  prove east(a, place) * side_b - east(b, place) * side_a
-    == (b.x - a.x) * side - line.per_y * turn(a, b, place)
-  prove north(a, place) * side_b - north(b, place) * side_a
-    == (b.y - a.y) * side + line.per_x * turn(a, b, place)
   take_signs(east(a, place), side_b, east(b, place), side_a, b.x - a.x, side)
   take_signs(north(a, place), side_b, north(b, place), side_a, b.y - a.y, side)
   order_in_line(a, b, place)
-  if is_at(a, place) { side_at_point(line, a, place) }
 }
 
 // So edges can't cross if one is wholly north of the other.
@@ -80,9 +63,6 @@ spec fn past(point: Point, place: Place) -> Int {
 proof fn order_is_kept(a: Point, b: Point, place: Place) {
   claim sign(east(a, place) - east(b, place)) == sign(b.x - a.x)
   claim sign(north(a, place) - north(b, place)) == sign(b.y - a.y)
-
-  take_signs(1, east(a, place) - east(b, place), 0, 0, place.scale, b.x - a.x)
-  take_signs(1, north(a, place) - north(b, place), 0, 0, place.scale, b.y - a.y)
 }
 
 proof fn order_in_line(a: Point, b: Point, place: Place) {
@@ -92,8 +72,6 @@ proof fn order_in_line(a: Point, b: Point, place: Place) {
   claim product_sign(b.x - a.x, north(a, place)) == product_sign(b.y - a.y, east(a, place))
   claim product_sign(b.x - a.x, north(b, place)) == product_sign(b.y - a.y, east(b, place))
 
-  order_is_kept(a, b, place)
-  take_signs(b.x - a.x, north(a, place), b.y - a.y, east(a, place), 0, 0)
   take_signs(b.x - a.x, north(b, place), b.y - a.y, east(b, place), 0, 0)
 }
 
@@ -110,11 +88,6 @@ proof fn shares_line(from: Point, to: Point, a: Point, b: Point, place: Place) {
   require turn(from, to, at(a)) == 0, turn(from, to, at(b)) == 0, turn(from, to, place) == 0
   claim turn(a, b, place) == 0
 
-  (side_a, side_b, side) = (turn(from, to, at(a)), turn(from, to, at(b)), turn(from, to, place))
-  prove (to.x - from.x) * turn(a, b, place)
-    == (b.x - a.x) * side - east(a, place) * side_b + east(b, place) * side_a
-  prove (to.y - from.y) * turn(a, b, place)
-    == (b.y - a.y) * side - north(a, place) * side_b + north(b, place) * side_a
   take_signs(to.x - from.x, turn(a, b, place), 0, 0, 0, 0)
   take_signs(to.y - from.y, turn(a, b, place), 0, 0, 0, 0)
 }

@@ -89,9 +89,9 @@ proof fn avoiding_misses(a: Point, b: Point, p: Place, q: Place) {
   require avoids(a, b, p, q)
   claim misses(a, b, p, q), not is_on_edge(a, b, p), not is_on_edge(a, b, q)
 
-  unfold avoids(a, b, p, q)
   prove mix(p, q, Weights { first: 1, second: 0 }) == p
   prove mix(p, q, Weights { first: 0, second: 1 }) == q
+
   if not misses(a, b, p, q) { meets_unless_it_misses(a, b, p, q) }
 }
 

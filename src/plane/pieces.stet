@@ -41,8 +41,6 @@ proof fn meets_all_of_piece(
   require is_on_piece(from, to, start, end, place)
   claim is_on_edge(a, b, place)
 
-  on_edge_by_order(from, to, at(start))
-  on_edge_by_order(from, to, at(end))
   is_inside_segment(from, to, start, end, met)
   end_is_outside_piece(a, from, to, start, end, met)
   end_is_outside_piece(b, from, to, start, end, met)
@@ -51,7 +49,6 @@ proof fn meets_all_of_piece(
   prove not (is_before(start, a) and is_before(a, end)) by { on_edge_by_order(from, to, at(a)) }
   prove not (is_before(start, b) and is_before(b, end)) by { on_edge_by_order(from, to, at(b)) }
   on_edge_by_order(a, b, met)
-  on_edge_by_order(a, b, place)
   ranks_agree(a, start, end, met)
   ranks_agree(b, start, end, met)
   ranks_agree(a, start, end, place)
@@ -68,9 +65,6 @@ proof fn ranks_agree(point: Point, start: Point, end: Point, place: Place) {
   claim if not is_before(point, end) {
     past(point, place) <= 0 and (past(point, place) < 0 or past(end, place) == 0)
   }
-
-  order_is_kept(point, start, place)
-  order_is_kept(point, end, place)
 }
 
 proof fn is_inside_segment(from: Point, to: Point, start: Point, end: Point, place: Place) {
@@ -80,9 +74,6 @@ proof fn is_inside_segment(from: Point, to: Point, start: Point, end: Point, pla
 
   on_edge_by_order(from, to, at(start))
   on_edge_by_order(from, to, at(end))
-  prove (not is_before(start, from) and not is_before(to, end))
-    or (not is_before(start, to) and not is_before(from, end))
-  on_edge_by_order(from, to, place)
   ranks_agree(from, start, end, place)
   ranks_agree(to, start, end, place)
 }
@@ -103,9 +94,6 @@ proof fn end_is_outside_piece(
 
   if is_at(point, place) {
     ranks_agree(point, start, end, place)
-    side_at_point(line_through(from, to), point, place)
-    side_is_turn(from, to, place)
-    side_is_turn(from, to, at(point))
     is_inside_segment(from, to, start, end, at(point))
   }
 }
@@ -119,12 +107,6 @@ proof fn cross_or_share_line(from: Point, to: Point, a: Point, b: Point, met: Pl
   side_follows_ends(line_through(from, to), a, b, met)
   side_follows_ends(line_through(a, b), from, to, met)
   side_is_turn(from, to, met)
-  side_is_turn(from, to, at(a))
-  side_is_turn(from, to, at(b))
-  side_is_turn(a, b, met)
-  side_is_turn(a, b, at(from))
-  side_is_turn(a, b, at(to))
-  if turn(a, b, at(from)) == 0 and turn(a, b, at(to)) == 0 { shares_line(a, b, from, to, at(a)) }
 }
 
 proof fn path_to_middle_avoids(
@@ -145,15 +127,12 @@ proof fn path_to_middle_avoids(
   } by {
     met = mix(place, middle(start, end), weights)
     if weights.second == 0 {
-      prove met == rescaled(place, weights.first)
       edge_ignores_scale(a, b, place, weights.first)
     } else {
       toward_middle(from, to, start, end, place, weights)
       meets_all_of_piece(a, b, from, to, start, end, met, place)
     }
   }
-
-  unfold avoids(a, b, place, middle(start, end))
 }
 
 proof fn toward_middle(
@@ -212,8 +191,6 @@ proof fn middles_decide_up_to(
   if past(start, place) <= 0 and is_before(stops[0], start) {
     middles_decide_up_to(corners, from, to, stops, last - 1, place)
   } else if not is_on_border(corners, place) {
-    prove is_piece(from, to, start, end), is_on_piece(from, to, start, end, place)
-    prove every stop in stops { not (is_before(start, stop) and is_before(stop, end)) }
     prove every i in 0..corners.size {
       avoids(previous(corners, i), corners[i], place, middle(start, end))
     } by {
@@ -241,8 +218,6 @@ pub proof fn middles_decide(corners: [Point], from: Point, to: Point, stops: [Po
       not is_before(last, from),
       not is_before(last, to)
     on_edge_by_order(from, to, place)
-    prove first == from or first == to
-    prove last == from or last == to
     order_is_kept(first, last, place)
     middles_decide_up_to(corners, from, to, stops, stops.size - 1, place)
   }

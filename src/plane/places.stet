@@ -14,7 +14,6 @@ proof fn edge_ignores_scale(a: Point, b: Point, place: Place, factor: Int) {
 
   finer = rescaled(place, factor)
   prove turn(a, b, finer) == factor * turn(a, b, place)
-  prove east(a, finer) == factor * east(a, place), east(b, finer) == factor * east(b, place)
   prove north(a, finer) == factor * north(a, place), north(b, finer) == factor * north(b, place)
 }
 
@@ -31,8 +30,6 @@ pub proof fn scale_is_ignored(corners: [Point], place: Place, factor: Int) {
   } by {
     edge_ignores_scale(previous(corners, i), corners[i], place, factor)
   }
-
-  prove every n in 0..=corners.size { is_odd(corners, n, finer) == is_odd(corners, n, place) }
 }
 
 spec data Weights { first: Int, second: Int }

@@ -17,9 +17,6 @@ pub proof fn corner_is_proper(corners: [Point], index: Int) {
   require corners.size >= 3, is_simple(corners), 0 <= index < corners.size
   claim is_proper(previous(corners, index), corners[index], next(corners, index))
   claim corners[index] != next(corners, index)
-
-  prove previous(corners, next_index(corners, index)) == corners[index]
-  prove is_on_edge(previous(corners, index), corners[index], at(corners[index]))
 }
 
 pub proof fn has_no_repeats(corners: [Point]) {
@@ -27,9 +24,7 @@ pub proof fn has_no_repeats(corners: [Point]) {
   claim corners.deduped() == corners
   claim corners[corners.size - 1] != corners[0]
 
-  prove every i in 1..corners.size { corners[i - 1] != corners[i] } by {
-    corner_is_proper(corners, i - 1)
-  }
+  prove every i in 1..corners.size { corners[i - 1] != corners[i] }
 
   prove every n in 0..=corners.size { corners[..n].deduped() == corners[..n] }
 
@@ -78,18 +73,12 @@ proof fn aside_leans(before: Point, corner: Point, after: Point, hand: Hand) {
   if bend == 0 {
     goes_straight_on(before, corner, after)
     prove first
-        == (corner.x - before.x) * (after.x - corner.x)
-          + (corner.y - before.y) * (after.y - corner.y) by {
-      cases hand
-    }
+      == (corner.x - before.x) * (after.x - corner.x) + (corner.y - before.y) * (after.y - corner.y)
 
     prove second
-        == (after.x - corner.x) * (after.x - corner.x)
-          + (after.y - corner.y) * (after.y - corner.y) by {
-      cases hand
-    }
+      == (after.x - corner.x) * (after.x - corner.x) + (after.y - corner.y) * (after.y - corner.y)
   } else {
-    prove first == bend.abs() and second == bend.abs() by { cases hand, bend > 0 }
+    prove first == bend.abs() and second == bend.abs()
   }
 }
 
@@ -98,8 +87,6 @@ proof fn goes_straight_on(before: Point, corner: Point, after: Point) {
   claim sign(corner.x - before.x) == sign(after.x - corner.x),
     sign(corner.y - before.y) == sign(after.y - corner.y)
   claim corner != after
-
-  prove turn(corner, after, at(before)) == 0
 
   order_in_line(before, corner, at(after))
   order_in_line(corner, after, at(before))
@@ -135,8 +122,6 @@ proof fn post_leans(corners: [Point], index: Int, hand: Hand) {
   claim facing(previous(corners, index), corners[index], hand).lean(offset) > 0
   claim facing(corners[index], next(corners, index), hand).lean(offset) > 0
 
-  unfold offset_at(corners, index, hand)
-  corner_is_proper(corners, index)
   aside_leans(previous(corners, index), corners[index], next(corners, index), hand)
 }
 
@@ -157,7 +142,6 @@ proof fn rail_avoids_next(
 
   facing_is_turn(a, b, hand, at(after))
   facing_is_turn(b, after, hand, at(a))
-  prove turn(a, b, at(after)) == turn(b, after, at(a))
   line = if facing(a, b, hand).side(at(after)) <= 0 {
     facing(a, b, hand)
   } else {
@@ -183,7 +167,6 @@ proof fn rail_avoids_previous(
 
   facing_is_turn(a, b, hand, at(before))
   facing_is_turn(before, a, hand, at(b))
-  prove turn(a, b, at(before)) == turn(before, a, at(b))
   line = if facing(a, b, hand).side(at(before)) <= 0 {
     facing(a, b, hand)
   } else {
@@ -216,7 +199,6 @@ proof fn rail_is_clear(corners: [Point], index: Int, hand: Hand, factor: Int) {
   (a_offset, b_offset) = (offset_at(corners, earlier, hand), offset_at(corners, index, hand))
   post_leans(corners, earlier, hand)
   post_leans(corners, index, hand)
-  prove previous(corners, index) == a, next(corners, earlier) == b
   prove every j in 0..corners.size { avoids(previous(corners, j), corners[j], start, end) } by {
     (c, d) = (previous(corners, j), corners[j])
     if j == index {

@@ -20,14 +20,11 @@ proof fn level_signs(a: Point, b: Point, p: Place, q: Place) {
   signs_are_tied(a, b, p, q)
   prove q.scale * turn(a, b, p) - p.scale * turn(a, b, q)
     == (b.y - a.y) * run(p, q) + (b.x - a.x) * drop(p, q)
-  take_signs(q.scale, turn(a, b, p), p.scale, turn(a, b, q), b.y - a.y, run(p, q))
 }
 
 proof fn level_is_shared(place: Place, p: Place, q: Place) {
   require is_level(place, p), is_level(place, q)
   claim is_level(p, q)
-
-  prove place.scale * drop(p, q) == p.scale * drop(place, q) - q.scale * drop(place, p)
 }
 
 // Whether the place is further than a rail is from the level of each of the edge's ends, and from
@@ -106,16 +103,11 @@ proof fn lands_short_of_edge(a: Point, b: Point, p: Place, q: Place, place: Plac
 
   weights = level_weights(p, q, place)
   (m, n) = (weights.first, weights.second)
-  prove landed.y == (m + n) * place.y, landed.scale == (m + n) * place.scale
-  prove is_level(place, landed)
   mix_is_linear(a, b, p, q, weights)
   level_signs(a, b, place, landed)
   prove same_sign(turn(a, b, landed), turn(a, b, place))
   gap = m * (turn(a, b, place) - turn(a, b, p)) + n * (turn(a, b, place) - turn(a, b, q))
   prove same_sign(gap, turn(a, b, place))
-  prove landed.scale * turn(a, b, place) - place.scale * turn(a, b, landed) == place.scale * gap
-  prove landed.scale * turn(a, b, place) - place.scale * turn(a, b, landed)
-    == (b.y - a.y) * run(place, landed) + (b.x - a.x) * drop(place, landed)
   take_signs(place.scale, gap, 0, 0, b.y - a.y, run(place, landed))
 }
 
@@ -169,7 +161,6 @@ proof fn landing_is_on_ray(corners: [Point], index: Int, place: Place) {
 
   (earlier, hand) = (previous_index(corners, index), hand_of(corners, index, place))
   (a, b) = (corners[earlier], corners[index])
-  prove previous(corners, index) == a, next(corners, earlier) == b
   prove is_well_off(a, b, place)
   post_leans(corners, earlier, hand)
   post_leans(corners, index, hand)
@@ -182,7 +173,6 @@ proof fn landing_is_on_ray(corners: [Point], index: Int, place: Place) {
     post(corners, index, hand, place.scale),
     place,
   )
-  unfold landing(corners, index, place)
 }
 
 // Which of the first `count` edges the ray meets first, or -1 if it meets none.
@@ -218,7 +208,6 @@ proof fn landing_passes_no_edge(corners: [Point], count: Int, place: Place) {
   if earlier < 0 { return }
 
   (near, far) = (landing(corners, best, place), landing(corners, earlier, place))
-  landing_is_on_ray(corners, earlier, place)
   level_is_shared(place, near, far)
   level_signs(previous(corners, best), corners[best], near, far)
   prove run(near, far) > 0
@@ -241,7 +230,6 @@ proof fn way_to_rail_is_clear(corners: [Point], place: Place) {
   landing_is_on_ray(corners, best, place)
   landed = landing(corners, best, place)
   prove every i in 0..corners.size { avoids(previous(corners, i), corners[i], place, landed) } by {
-    prove crosses_ray(corners, i, landed) or not crosses_ray(corners, i, place)
     level_path_avoids(previous(corners, i), corners[i], place, landed)
   }
 }

@@ -72,8 +72,6 @@ proof fn rails_are_opposite(corners: [Point], factor: Int) {
 
   ends_cancel(corners, 2, corners.size, p, q)
 
-  unfold offset_at(corners, 0, :left)
-  unfold offset_at(corners, 0, :right)
   corner_is_proper(corners, 0)
   posts_flank_corner(before, corner, after, factor)
   corner_counts_once(before, corner, after, p, q)
