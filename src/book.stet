@@ -112,6 +112,7 @@ pub fn Book.admit(edit self, take alert: Alert, now: Moment) fails Refusal {
     (old @roster.held).has(serial) or held.alert.value == old alert
   }
 
+  // At any time, what's active is what would have been, with this one added.
   claim every later: Moment {
     every other: Alert {
       if succeeds {

@@ -1,14 +1,9 @@
 // What it means for a polygon to have a place, and to lie within another. The claims in
 // polygon.stet are written in these terms. Nothing here runs, and it calls none of the code that
-// it judges.
-part plane/signs
-part plane/places
-part plane/paths
-part plane/lines
-part plane/pieces
-part plane/fences
-part plane/rails
-part plane/sides, plane/rays, plane/holes, plane/crossings
+// it judges. To trust those claims, this file is all that you need to read. Its parts are lemmas,
+// and each begins by saying what it shows.
+part plane/signs, plane/places, plane/lines, plane/paths, plane/pieces
+part plane/fences, plane/rails, plane/sides, plane/rays, plane/holes, plane/crossings
 
 import ./polygon { Point }
 

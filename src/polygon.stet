@@ -64,33 +64,6 @@ fn is_simple(corners: [Point]) -> Bool {
   true
 }
 
-// What `is_simple` asks of the edges that start at two corners.
-spec fn do_fit(corners: [Point], i: Int, j: Int) -> Bool {
-  require 0 <= i < corners.size, 0 <= j < corners.size
-
-  (end_i, end_j) = (plane.next_index(corners, i), plane.next_index(corners, j))
-  not plane.do_cross(corners[i], corners[end_i], corners[j], corners[end_j])
-    and (j == i
-      or end_j == i
-      or not plane.is_on_edge(corners[j], corners[end_j], plane.at(corners[i])))
-}
-
-proof fn each_fits(corners: [Point], i: Int, j: Int) {
-  require plane.is_simple(corners), 0 <= i < corners.size, 0 <= j < corners.size
-  claim do_fit(corners, i, j)
-
-  prove plane.previous(corners, plane.next_index(corners, i)) == corners[i]
-  prove plane.previous(corners, plane.next_index(corners, j)) == corners[j]
-}
-
-proof fn all_fit(corners: [Point]) {
-  require every i in 0..corners.size {
-    every j in 0..corners.size { do_fit(corners, i, j) }
-  }
-
-  claim plane.is_simple(corners)
-}
-
 fn after(corners: [Point], index: Size) -> Size {
   if index < corners.size - 1 { index + 1 } else { 0 }
 }
@@ -245,6 +218,35 @@ fn Edge.separates_ends_of(self, other: Edge) -> Bool {
   (@side_of(other.from), @side_of(other.to)) is (:left, :right) | (:right, :left)
 }
 
+// ## For the proofs
+
+// What `is_simple` asks of the edges that start at two corners.
+spec fn do_fit(corners: [Point], i: Int, j: Int) -> Bool {
+  require 0 <= i < corners.size, 0 <= j < corners.size
+
+  (end_i, end_j) = (plane.next_index(corners, i), plane.next_index(corners, j))
+  not plane.do_cross(corners[i], corners[end_i], corners[j], corners[end_j])
+    and (j == i
+      or end_j == i
+      or not plane.is_on_edge(corners[j], corners[end_j], plane.at(corners[i])))
+}
+
+proof fn each_fits(corners: [Point], i: Int, j: Int) {
+  require plane.is_simple(corners), 0 <= i < corners.size, 0 <= j < corners.size
+  claim do_fit(corners, i, j)
+
+  prove plane.previous(corners, plane.next_index(corners, i)) == corners[i]
+  prove plane.previous(corners, plane.next_index(corners, j)) == corners[j]
+}
+
+proof fn all_fit(corners: [Point]) {
+  require every i in 0..corners.size {
+    every j in 0..corners.size { do_fit(corners, i, j) }
+  }
+
+  claim plane.is_simple(corners)
+}
+
 // The tests on an edge in half steps give the answers that `plane` defines.
 proof fn edge_is_exact(a: Point, b: Point, spot: Spot) {
   spec edge = Edge { from: Spot.at(a), to: Spot.at(b) }
@@ -253,6 +255,7 @@ proof fn edge_is_exact(a: Point, b: Point, spot: Spot) {
   claim edge.has(spot) == plane.is_on_edge(a, b, spot.place())
 }
 
+// So do the tests on two edges, and an edge that's skipped couldn't have crossed.
 proof fn edges_are_exact(a: Point, b: Point, c: Point, d: Point) {
   spec first = Edge { from: Spot.at(a), to: Spot.at(b) }
   spec second = Edge { from: Spot.at(c), to: Spot.at(d) }

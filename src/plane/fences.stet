@@ -2,6 +2,7 @@
 // The grid is bounded, so fixed numbers can say what's slight.
 part of plane
 
+// A nudge moves a place by at most this many steps, each at most 1 / `fineness()` of its own.
 const max_offset = 1 << 34
 spec fn fineness() -> Int { 1 << 72 }
 
@@ -85,12 +86,14 @@ spec fn are_apart(a: Point, b: Point, c: Point, d: Point) -> Bool {
     and not is_on_edge(c, d, at(b))
 }
 
+// A line that fences the edge from `a` to `b` off from both `c` and `d`.
 spec fn fence_between(a: Point, b: Point, c: Point, d: Point) -> Line {
   if sign(turn(a, b, at(c))) == sign(turn(a, b, at(d))) { return fence(a, b, at(c)) }
   line = if turn(c, d, at(a)) > 0 { line_through(d, c) } else { line_through(c, d) }
   Line { ..line, base: line.base + 1 }
 }
 
+// If the line through `c` and `d` reaches the edge, whichever of them is in line with it is on it.
 proof fn end_touches(a: Point, b: Point, c: Point, d: Point) {
   require not same_sign(turn(c, d, at(a)), turn(c, d, at(b))),
     turn(a, b, at(c)) != turn(a, b, at(d))
@@ -142,6 +145,7 @@ proof fn edge_is_fenced(a: Point, b: Point, c: Point, d: Point) {
   }
 }
 
+// A path between nudged places avoids the edge, if each was past the fence or is nudged past it.
 proof fn nudges_avoid(
   line: Line,
   a: Point,

@@ -133,6 +133,7 @@ proof fn count_from_afar(corners: [Point], count: Int, place: Place) {
   if count > 1 { count_from_afar(corners, count - 1, place) }
 }
 
+// A place whose ray meets no edge of `outer` has a clear path to the far east.
 proof fn free_ray_is_outside(outer: [Point], inner: [Point], place: Place) {
   require encloses(outer, inner), is_in_open(outer, place)
   require every i in 0..outer.size { not crosses_ray(outer, i, place) }
@@ -150,6 +151,7 @@ proof fn free_ray_is_outside(outer: [Point], inner: [Point], place: Place) {
 
 // ## The whole argument
 
+// Both the place and the far west are like a rail, and only one rail is outside `outer`.
 proof fn is_not_stray(outer: [Point], inner: [Point], place: Place) {
   require encloses(outer, inner), not contains(outer, place)
   claim not is_inside(inner, place)

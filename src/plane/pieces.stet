@@ -17,6 +17,7 @@ spec fn spares(a: Point, b: Point, from: Point, to: Point, start: Point, end: Po
     and not (is_on_edge(from, to, at(b)) and is_before(start, b) and is_before(b, end))
 }
 
+// Whether `start` and `end` are two points of the segment, in order.
 spec fn is_piece(from: Point, to: Point, start: Point, end: Point) -> Bool {
   is_on_edge(from, to, at(start)) and is_on_edge(from, to, at(end)) and is_before(start, end)
 }
@@ -78,6 +79,7 @@ proof fn is_inside_segment(from: Point, to: Point, start: Point, end: Point, pla
   ranks_agree(to, start, end, place)
 }
 
+// A corner that's at a place inside the piece would itself be between the piece's ends.
 proof fn end_is_outside_piece(
   point: Point,
   from: Point,
@@ -135,6 +137,7 @@ proof fn path_to_middle_avoids(
   }
 }
 
+// Any step toward the middle of a piece is strictly between its ends.
 proof fn toward_middle(
   from: Point,
   to: Point,
@@ -171,6 +174,8 @@ pub spec fn is_uncrossed(corners: [Point], from: Point, to: Point) -> Bool {
   every i in 0..corners.size { not do_cross(from, to, previous(corners, i), corners[i]) }
 }
 
+// The place is on some piece up to stop `last`, where it's on the border or has a clear path to the
+// middle.
 proof fn middles_decide_up_to(
   corners: [Point],
   from: Point,

@@ -44,6 +44,7 @@ proof fn facing_is_turn(a: Point, b: Point, hand: Hand, place: Place) {
   claim line.is_gentle(), line.side(at(a)) == 0, line.side(at(b)) == 0
 }
 
+// No post is more steps than this to the north or the south of its corner.
 spec fn max_aside() -> Int { (1 << 33) - 1 }
 
 // A direction from the corner that's to one hand of both of its edges.
@@ -151,6 +152,7 @@ proof fn rail_avoids_next(
   nudges_avoid(line, b, after, at(a), at(b), a_offset, b_offset, factor)
 }
 
+// And the edge that comes before it.
 proof fn rail_avoids_previous(
   before: Point,
   a: Point,
@@ -176,6 +178,7 @@ proof fn rail_avoids_previous(
   nudges_avoid(line, before, a, at(a), at(b), a_offset, b_offset, factor)
 }
 
+// Edges that aren't neighbors have no place in common.
 proof fn far_edges_are_apart(corners: [Point], i: Int, j: Int) {
   require is_polygon(corners), 0 <= i < corners.size, 0 <= j < corners.size
   require j != i, j != next_index(corners, i), j != previous_index(corners, i)

@@ -11,6 +11,7 @@ spec fn straddles(a: Point, b: Point, place: Place) -> Bool {
   opposite_signs(north(a, place), north(b, place))
 }
 
+// How an edge looks from two places that are level with each other.
 proof fn level_signs(a: Point, b: Point, p: Place, q: Place) {
   require is_level(p, q)
   claim sign(north(a, p)) == sign(north(a, q)), sign(north(b, p)) == sign(north(b, q))
@@ -91,6 +92,7 @@ spec fn level_weights(p: Place, q: Place, place: Place) -> Weights {
   Weights { first: (q.y - place.y).abs(), second: (p.y - place.y).abs() }
 }
 
+// If `p` and `q` are nearer the edge than the place is, its ray meets their path before the edge.
 proof fn lands_short_of_edge(a: Point, b: Point, p: Place, q: Place, place: Place) {
   spec landed = mix(p, q, level_weights(p, q, place))
 
@@ -186,6 +188,7 @@ spec fn nearest(corners: [Point], count: Int, place: Place) -> Int {
   if crosses_ray(corners, count - 1, place) and is_nearer { count - 1 } else { best }
 }
 
+// Each edge that's ahead of the place is still ahead at the nearest landing.
 proof fn landing_passes_no_edge(corners: [Point], count: Int, place: Place) {
   spec best = nearest(corners, count, place)
 

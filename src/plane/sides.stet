@@ -23,6 +23,7 @@ proof fn corner_counts_once(before: Point, corner: Point, after: Point, p: Place
   take_signs(-east(after, p), drop(p, q), north(after, p), run(p, q), across(p, q, after), p.scale)
 }
 
+// The path between a corner's two posts is such a path.
 proof fn posts_flank_corner(before: Point, corner: Point, after: Point, factor: Int) {
   spec p = nudged(at(corner), aside(before, corner, after, :left), factor)
   spec q = nudged(at(corner), aside(before, corner, after, :right), factor)
