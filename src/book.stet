@@ -52,6 +52,7 @@ pub type Book {
   claim every method {
     if (old @roster).is_linked() { @roster.is_linked() }
   }
+  claim every method { @roster.follows(old @roster) }
 
 pub Book is Bytes
 pub Refusal is Bytes
@@ -200,6 +201,7 @@ pub fn Book.retire(edit self, now: Moment) {
 
   for serial, entry in picture {
     invariant if (old @roster).is_linked() { @roster.is_linked() }
+    invariant @roster.follows(old @roster)
     invariant every other: Serial {
       @roster.held.get(other)?.alert
         == if picture.get(other) is some(done)

@@ -32,7 +32,7 @@ pub data Held { alert: Frozen<Alert>, stronger: Set<Serial> }
 
 pub type Roster { pub readonly held: Map<Serial, Held> = Map(), next_serial: Serial = 0 }
   claim every serial, _ in @held { serial < @next_serial }
-  claim every method { @next_serial >= old @next_serial }
+  claim every method { @follows(old self) }
 
   // This isn't a claim on every value, since those are tested whenever a snapshot is written or
   // read, and that would compare every pair of polygons again.
@@ -93,6 +93,14 @@ pub spec fn has_no_gaps(picture: Picture) -> Bool {
 
 spec fn is_under_forwarded(picture: Picture, alert: Alert) -> Bool {
   any _, other in picture { other.standing is :shown and may_hide(other.alert, alert) }
+}
+
+// Whether no serial that was given out has come back or gone to another alert. A display knows its
+// alerts by their serials, so it wouldn't be told of one that took the place of another.
+pub spec fn Roster.follows(self, earlier: Roster) -> Bool {
+  @next_serial >= earlier.next_serial and every serial, held in @held {
+    serial >= earlier.next_serial or earlier.held.get(serial)?.alert == held.alert
+  }
 }
 
 // Whether every `stronger` is right.

@@ -14,6 +14,7 @@ pub type State { book: Book = Book.new(), journal: Journal = Journal.new() }
   claim every method {
     if (old self).is_sound() { @is_sound() }
   }
+  claim every method { @book.roster.follows(old @book.roster) }
 
 pub type Command = receive(alert: Alert, now: Moment) | settle(now: Moment)
 pub type Query = survey(now: Moment) | history(AlertId) | roster
