@@ -48,17 +48,33 @@ After `SUBSCRIBE`, a display sends nothing more. Each change comes as `UPDATE n`
 - `RESUME …`, with the same fields: show this alert again, as when a stronger one has ended.
 
 ## What's proved
-- An alert that's held counts as active exactly from its issue time until its expiry, or until a higher revision's issue time if that's sooner.
-- An active alert is superseded exactly when one active, higher-priority alert for the same hazard passes the test for covering it. This takes it that saved data is read back as it was written. That the test for covering is right is only tested, though its arithmetic is proved never to overflow.
-- An ID and revision is accepted at most once, and not after a higher revision has taken over. Any other well-formed alert is accepted while there's room, and is kept until it expires or is replaced.
-- Given where the alerts stand, a sign or a siren is given one alert for each hazard that's active at its point, and none there is stronger. A gateway is given exactly the active alerts that aren't superseded. Whether a polygon has a point is only tested.
-- The update that's worked out for a display is exactly the difference from what it shows, and doesn't have an alert as new twice on one connection.
+**Areas**
+- One polygon passes the test for covering another exactly when it has every place that the other has, on the grid or at any fraction between. A polygon has its border, and its inside by the even-odd rule, as src/plane.stet defines them. The test for having a point is exact too, and neither can overflow.
+- No polygon that's held crosses or touches itself. Any list of 3 to 256 corners that doesn't is taken as it is.
+
+**Alerts,** for each command that the server runs, at the time that the command is given
+- An alert that's held counts as active exactly from its issue time until its expiry, or until a higher revision's issue time if that's sooner. Taking in one alert ends no other but its own lower revisions, and letting go of those that are over changes nothing that's active, then or later.
+- An active alert is superseded exactly when it lies wholly within one active, higher-priority alert for the same hazard. It then also lies within one that's itself forwarded.
+- An ID and revision is accepted at most once, and not after a higher revision has taken over. Any other well-formed alert is accepted while there's room, and so is an update that takes effect at once. No more than 2,000 are held.
+- Every accepted alert gets a verdict. One that's called forwarded, waiting or superseded is so, and one that's called expired or replaced has left.
+
+**Displays,** given where the alerts stand
+- A sign or a siren is given one alert for each hazard that's active at its point, and none there is stronger.
+- A gateway is given exactly the active alerts that aren't superseded. So wherever an alert is active, it has one for that hazard that's at least as strong.
+- The update that's worked out for a display is exactly the difference from what it shows. On one connection, an alert is new the first time that it's shown, and only resumes after that.
+- The time that's worked out for the feed's next wake passes over no issue time and no expiry.
+
+**Where the proofs stop.** They cover the rules, and not the code that feeds them or sends their answers. A new server's state starts out sound, and each command keeps it so. They take it that this state is read back from disk as it was written, and that displays are fed from copies of it, in order.
+
+## What's checked at run time
+When saved data is read, each polygon has to be simple, no alert may be held twice, and none may be held at or below a revision that has left. Which alerts cover which is saved, and isn't worked out again.
 
 ## What's only tested
-- The geometry, against an independent model and at the ends of the grid.
-- That the strongest alert at a point is never a superseded one, so that a gateway has all that it needs.
-- Reading and writing the protocol, the answers to `ACTIVE` and `WHY`, and the log.
-- That changes reach displays on time, even beside a stuck display or a failing disk.
+- The whole server, against a plain model, through kills, power failures and restarts. That covers the verdicts, a gateway, a sign, `ACTIVE` and the latest note of `WHY`.
+- That the even-odd rule gives the inside that you'd expect, against a model that measures angles.
+- Reading and writing the protocol, leaving out repeated corners, the answers to `ACTIVE` and `WHY`, and the log.
+- Whether a refused alert is called `duplicate` or `stale`, whether one that has left is called `expired` or `replaced`, and which of two equally strong alerts a sign shows.
+- That changes reach displays on time, even beside a stuck display or a failing disk, and what happens if the clock is set.
 - That confirmed alerts and seen revisions survive a crash or a power failure.
 
 ## Speed
