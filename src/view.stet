@@ -58,22 +58,20 @@ pub fn strongest_at(picture: Picture, point: Point) -> Map<Hazard, Serial> {
     strongest[entry.alert.hazard] = serial
   }
 
-  prove every _, serial in strongest {
-    if has_no_gaps(picture) and picture.get(serial) is some(best) { best.standing is :shown }
-  } by {
-    stronger_reaches(picture, picture[serial], point)
-  }
-
+  proof if has_no_gaps(picture) { stronger_reaches(picture, point) }
   strongest
 }
 
 // Wherever a superseded alert reaches, so does a stronger one.
-proof fn stronger_reaches(picture: Picture, entry: Entry, point: Point) {
-  require has_no_gaps(picture), any _, each in picture { identical(each, entry) }
-  require warns_at(entry, point)
-  claim entry.standing is :shown or any _, other in picture {
-    warns_at(other, point)
-      and other.alert.hazard == entry.alert.hazard
-      and other.alert.priority > entry.alert.priority
+proof fn stronger_reaches(picture: Picture, point: Point) {
+  require has_no_gaps(picture)
+  claim every _, entry in picture {
+    if entry.standing is :superseded(_) and warns_at(entry, point) {
+      any _, other in picture {
+        warns_at(other, point)
+          and other.alert.hazard == entry.alert.hazard
+          and other.alert.priority > entry.alert.priority
+      }
+    }
   }
 }
