@@ -62,7 +62,7 @@ After `SUBSCRIBE`, a display sends nothing more. Each change comes as `UPDATE n`
 - A sign or a siren is given one alert for each hazard that's active at its point, and none there is stronger.
 - A gateway is given exactly the active alerts that aren't superseded. So wherever an alert is active, it has one for that hazard that's at least as strong.
 - The update that's worked out for a display is exactly the difference from what it shows. On one connection, an alert is new the first time that it's shown, and only resumes after that.
-- The time that's worked out for the feed's next wake passes over no issue time and no expiry.
+- The time that's worked out for the next change passes over no issue time and no expiry. That the feed wakes then is only tested.
 
 **Where the proofs stop.** They cover the rules, and not the code that feeds them or sends their answers. A new server's state starts out sound, and each command keeps it so. They take it that this state is read back from disk as it was written, and that displays are fed from copies of it, in order.
 
