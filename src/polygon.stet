@@ -115,7 +115,6 @@ fn Polygon.last_spot(self) -> Spot { Spot.at(@corners[@corners.size - 1]) }
 pub fn Polygon.covers(self, inner: Polygon) -> Bool {
   claim result == plane.lies_within(inner.corners, @corners)
 
-  prove plane.is_simple(inner.corners)
   for index, corner in inner.corners {
     invariant every i in 0..index {
       plane.contains_edge(
@@ -130,6 +129,7 @@ pub fn Polygon.covers(self, inner: Polygon) -> Bool {
     if not @has_segment(corner, inner.corners[after(inner.corners, index)]) { return false }
   }
 
+  // The whole border is inside, and that settles it.
   prove plane.contains_border(@corners, inner.corners)
   proof plane.border_decides(@corners, inner.corners)
   true

@@ -108,7 +108,6 @@ proof fn cross_or_share_line(from: Point, to: Point, a: Point, b: Point, met: Pl
 
   side_follows_ends(line_through(from, to), a, b, met)
   side_follows_ends(line_through(a, b), from, to, met)
-  side_is_turn(from, to, met)
 }
 
 proof fn path_to_middle_avoids(

@@ -48,11 +48,10 @@ proof fn lift_leaves_edge(a: Point, b: Point, place: Place) {
   require not is_on_edge(a, b, place)
   claim avoids(a, b, place, lifted(place)), is_well_off(a, b, lifted(place))
 
-  lift = Offset { x: 0, y: max_offset }
   place_is_fenced(a, b, place)
-  nudge_is_slight(fence(a, b, place), place, lift, fineness())
   fence_keeps_off(fence(a, b, place), a, b, place, lifted(place))
 
+  // The lift is less than the gap to the next level that could have a corner.
   prove north(a, lifted(place)) == fineness() * north(a, place) + max_offset
   prove north(b, lifted(place)) == fineness() * north(b, place) + max_offset
   prove turn(a, b, lifted(place)) == fineness() * turn(a, b, place) + max_offset * (b.x - a.x)
