@@ -1,53 +1,13 @@
 #!/usr/bin/env python3
-"""Runs the built server on real sockets, with as many alerts and corners as it allows.
-
-The test runner starts this in an empty folder, and sets PROGRAM and PORT.
-"""
-import contextlib
+"""Runs the built server on real sockets, with as many alerts and corners as it allows."""
 import datetime
 import math
-import os
-import socket
-import subprocess
 import time
 
-PORT = int(os.environ["PORT"])
+from support import TIMES, TRIANGLE, broadcast, connect, read_batch, server
+
 MAX_HELD = 2000
 MAX_CORNERS = 256
-TIMES = "2020-01-01T00:00:00.000Z 2090-01-01T00:00:00.000Z"
-TRIANGLE = "-9,-9 9,-9 0,9"
-
-
-@contextlib.contextmanager
-def server(data):
-    address = f"127.0.0.1:{PORT}"
-    command = [os.environ["PROGRAM"], "--udp", address, "--tcp", address, "--data", data]
-    with open("log", "a") as log:
-        process = subprocess.Popen(command, stdout=subprocess.PIPE, stderr=log)
-    try:
-        assert process.stdout.readline().startswith(b"listening"), open("log").read()[-2000:]
-        yield process
-    finally:
-        process.kill()
-        process.wait()
-
-
-def broadcast(alert):
-    with socket.socket(type=socket.SOCK_DGRAM) as sender:
-        sender.settimeout(60)
-        sender.sendto(f"ALERT {alert}".encode(), ("127.0.0.1", PORT))
-        return sender.recv(1024).decode().rstrip()
-
-
-def connect(request):
-    with socket.create_connection(("127.0.0.1", PORT), timeout=60) as client:
-        client.sendall(f"{request}\n".encode())
-        return client.makefile()
-
-
-def read_batch(client):
-    _, count = client.readline().split()
-    return [client.readline().rstrip() for _ in range(int(count))]
 
 
 def circle(center_x, radius):
