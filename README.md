@@ -75,7 +75,7 @@ When saved data is read, each polygon has to be simple, no alert may be held twi
 - Reading and writing the protocol, leaving out repeated corners, the answers to `ACTIVE` and `WHY`, and the log.
 - Whether a refused alert is called `duplicate` or `stale`, whether one that has left is called `expired` or `replaced`, and which of two equally strong alerts a sign shows.
 - That changes reach displays on time, even beside a stuck display or a failing disk, and what happens if the clock is set.
-- That confirmed alerts and seen revisions survive a crash or a power failure.
+- That confirmed alerts and seen revisions survive a crash, a power failure or memory that fills up.
 
 ## Speed
 With 2,000 alerts held, an ordinary one takes about a millisecond. Comparing two nested polygons of 256 corners takes a quarter of a millisecond, so an alert that's nested with 1,000 of those holds up the feed for a quarter of a second. Every ID is remembered for good, and a million take about 300 MB.

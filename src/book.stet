@@ -3,7 +3,7 @@ must only panic explicitly
 
 import bytes { Bytes }
 import ./alert { Alert, AlertId, Name, Revision }
-import ./roster { Roster, Serial, Standing }
+import ./roster { Held, Roster, Serial, Standing }
 
 pub const max_held = 2_000
 
@@ -33,14 +33,14 @@ pub type Book {
   }
 
   // Nothing that was admitted is ever forgotten.
-  claim every method {
+  claim every method except [restore] {
     every name: Name {
       if (old self).has_seen(name) { @has_seen(name) }
     }
   }
 
   // Nothing else counts as seen, but for the revisions below one that was held.
-  claim every method except [admit] {
+  claim every method except [admit, restore] {
     every name: Name {
       if @has_seen(name) {
         (old self).has_seen(name) or any _, held in old @roster.held {
@@ -49,10 +49,10 @@ pub type Book {
       }
     }
   }
-  claim every method {
+  claim every method except [restore] {
     if (old @roster).is_linked() { @roster.is_linked() }
   }
-  claim every method { @roster.follows(old @roster) }
+  claim every method except [restore] { @roster.follows(old @roster) }
 
 pub Book is Bytes
 pub Refusal is Bytes
@@ -238,6 +238,39 @@ pub fn Book.retire(edit self, now: Moment) {
     if entry.standing.is_over() {
       @retired[entry.alert.id] = max(entry.alert.revision, @retired.get(entry.alert.id) else 0)
       @roster.remove(serial)
+    }
+  }
+}
+
+// ## Snapshots
+
+pub type Row = next_serial(Serial) | retired(AlertId, Revision) | held(Serial, Held)
+
+pub Row is Bytes
+
+// The held alerts come last, so that each can be checked against what has left.
+pub fn Book.each_row(self, save: fn(take Row)) {
+  save(:next_serial(@roster.next_serial))
+  for id, revision in @retired { save(:retired(id, revision)) }
+  for serial, held in @roster.held { save(:held(serial, held)) }
+}
+
+pub fn Book.restore(edit self, row: Row) {
+  match row {
+    :next_serial(serial) => @roster = Roster.starting_at(serial)
+    :retired(id, revision) => {
+      if not @roster.held.is_empty() { panic("the held alerts are saved last") }
+      @retired[id] = revision
+    }
+    :held(serial, held) => {
+      if held.alert.revision <= (@retired.get(held.alert.id) else -1)
+          or @roster.any(
+            other => other.id == held.alert.id and other.revision == held.alert.revision
+          ) {
+        panic("a saved alert is held once, and hasn't left")
+      }
+
+      @roster.restore(serial, held)
     }
   }
 }

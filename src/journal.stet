@@ -27,7 +27,7 @@ pub type Journal {
   // What was last noted of each alert that's held.
   pub readonly standings: Map<Serial, Standing> = Map(),
 }
-  claim every method except [catch_up] { identical(@standings, old @standings) }
+  claim every method except [catch_up, restore] { identical(@standings, old @standings) }
 
 pub Journal is Bytes
 
@@ -124,4 +124,22 @@ fn Journal.add(edit self, name: Name, verdict: Verdict, now: Moment) {
   edit notes = @notes.get_or_insert(name.id, [])
   if notes.size >= max_notes_per_id { _ = notes.remove(0) }
   notes.push(Note { at: now, revision: name.revision, verdict })
+}
+
+// ## Snapshots
+
+pub type Row = notes(AlertId, List<Note>) | standing(Serial, Standing)
+
+pub Row is Bytes
+
+pub fn Journal.each_row(self, save: fn(take Row)) {
+  for id, notes in @notes { save(:notes(id, notes)) }
+  for serial, standing in @standings { save(:standing(serial, standing)) }
+}
+
+pub fn Journal.restore(edit self, row: Row) {
+  match row {
+    :notes(id, notes) => @notes[id] = notes
+    :standing(serial, standing) => @standings[serial] = standing
+  }
 }

@@ -30,13 +30,16 @@ pub type Picture = Map<Serial, Entry>
 // polygons is the slow part, so it's done once for each pair, when the later one arrives.
 pub data Held { alert: Frozen<Alert>, stronger: Set<Serial> }
 
-pub type Roster { pub readonly held: Map<Serial, Held> = Map(), next_serial: Serial = 0 }
+pub type Roster {
+  pub readonly held: Map<Serial, Held> = Map(),
+  pub readonly next_serial: Serial = 0,
+}
   claim every serial, _ in @held { serial < @next_serial }
-  claim every method { @follows(old self) }
+  claim every method except [restore] { @follows(old self) }
 
-  // This isn't a claim on every value, since those are tested whenever a snapshot is written or
-  // read, and that would compare every pair of polygons again.
-  claim every method {
+  // This isn't a claim on every value, since reading a snapshot would then have to compare every
+  // pair of polygons again.
+  claim every method except [restore] {
     if (old self).is_linked() { @is_linked() }
   }
 
@@ -162,6 +165,13 @@ pub fn Roster.new() -> Roster {
   Roster {}
 }
 
+// An empty roster that has given out the serials below `next_serial`.
+pub fn Roster.starting_at(next_serial: Serial) -> Roster {
+  claim result.held.is_empty()
+
+  Roster { next_serial }
+}
+
 pub fn Roster.size(self) -> Size { @held.size }
 
 pub fn Roster.any(self, test: fn(Alert) -> Bool) -> Bool {
@@ -211,6 +221,17 @@ pub fn Roster.remove(edit self, serial: Serial) {
 
   _ = @held.swap_remove(serial)
   for _, edit held in @held { _ = held.stronger.swap_remove(serial) }
+}
+
+// Puts back an alert from a snapshot.
+pub fn Roster.restore(edit self, serial: Serial, take held: Held) {
+  claim every other: Serial {
+    @held.get(other)?.alert
+      == if other == serial { held.alert } else { (old @held).get(other)?.alert }
+  }
+
+  if serial >= @next_serial { panic("a saved serial has been given out") }
+  @held[serial] = held
 }
 
 // ## Standing

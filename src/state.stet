@@ -11,10 +11,10 @@ import ./roster { Picture, Roster, Serial, has_no_gaps, takes_over }
 
 pub type State { book: Book = Book.new(), journal: Journal = Journal.new() }
   // Like `Roster.is_linked`, this would be too slow to test whenever a snapshot is read.
-  claim every method {
+  claim every method except [restore, restore_whole] {
     if (old self).is_sound() { @is_sound() }
   }
-  claim every method { @book.roster.follows(old @book.roster) }
+  claim every method except [restore, restore_whole] { @book.roster.follows(old @book.roster) }
 
 pub type Command = receive(alert: Alert, now: Moment) | settle(now: Moment)
 pub type Query = survey(now: Moment) | history(AlertId) | roster
@@ -22,7 +22,6 @@ pub type Finding = survey(Survey) | history(List<Note>) | roster(Roster)
 
 pub data Survey { picture: Picture, needs_settling: Bool }
 
-pub State is Bytes
 pub Command is Bytes
 
 pub shared port Engine =
@@ -240,6 +239,40 @@ pub fn run(folder: Path, serve: concurrent fn() fails error.Error) {
     look_up: (state, query) => state.look_up(query),
     serve: serve,
   )
+}
+
+// ## Snapshots
+// The IDs that have been seen may come to fill most of memory, which leaves no room to save them in
+// one piece.
+
+pub type Row = book(book.Row) | journal(journal.Row)
+
+pub Row is Bytes
+
+// A snapshot from a build that saved them in one piece.
+data WholeState { book: Book = Book.new(), journal: Journal = Journal.new() }
+
+WholeState is Bytes
+
+pub State is state_machine.InRows {
+  fn each_row(self, save: fn(take Row)) {
+    @book.each_row(row => save(:book(row)))
+    @journal.each_row(row => save(:journal(row)))
+  }
+
+  fn restore(edit self, row: Row) {
+    match row {
+      :book(inner) => @book.restore(inner)
+      :journal(inner) => @journal.restore(inner)
+    }
+  }
+
+  fn restore_whole(edit self, saved: [u8]) -> Bool {
+    whole = bytes.try_decode<WholeState>(saved) else return false
+    @book = whole.book
+    @journal = whole.journal
+    true
+  }
 }
 
 // ## Calling the engine

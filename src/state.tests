@@ -1,4 +1,4 @@
-import ./samples { at, region, sample }
+import ./samples { at, region, sample, Sketch }
 
 fn State.deliver(edit self, alert: Alert, seconds: Int) {
   _ = @execute(:receive(alert, at(seconds))) catch _ { return }
@@ -38,4 +38,27 @@ test "the journal keeps the latest 100 notes on an ID" {
   for revision in 0..60 { state.deliver(sample("a {revision} 1 flood"), revision) }
   story = state.story("a")
   expect story.size == 100 and story.last() == "59: 59 forwarded"
+}
+
+test "a snapshot's rows bring back the same state" (arrivals: [Sketch; 16]) {
+  var state = State {}
+  for index, sketch in arrivals {
+    state.deliver(sketch.alert(), index / 2)
+    var restored = State {}
+    state.each_row(
+      row => restored.restore(bytes.try_decode<Row>(bytes.encode(row)) else panic("it reads back"))
+    )
+    expect bytes.encode(restored.book) == bytes.encode(state.book)
+    expect bytes.encode(restored.journal) == bytes.encode(state.journal)
+  }
+}
+
+test "a snapshot that was saved in one piece is still read" {
+  var state = State {}, restored = State {}
+  for head in ["a 1 1 flood", "a 2 1 flood", "b 1 2 flood"] { state.deliver(sample(head), 0) }
+  saved = bytes.encode(WholeState { book: state.book, journal: state.journal })
+  expect restored.restore_whole(saved)
+  expect bytes.encode(restored.book) == bytes.encode(state.book)
+  expect restored.story("a")
+    == ["0: 1 forwarded", "0: 1 replaced", "0: 2 forwarded", "0: 2 superseded by b 1"]
 }
