@@ -291,6 +291,20 @@ test "alerts expire and resume on time while the disk hangs or fails" {
   })
 }
 
+test "an alert that was confirmed reaches the displays, even if the disk fails just after" {
+  with_server(() => {
+    _ = send("display", "SUBSCRIBE\n")
+    texts = ["a 1 1 flood", "b 1 1 fire", "c 1 1 wind"].map(head => alert(head, town))
+    set_disk_fault(:error_after(1))
+    replies = simulate(only: [], () => tasks.map_index(3, i => broadcast(texts[i], "radio-{i}")))
+
+    heard = receive("display", 10s)
+    for i, reply in replies {
+      if reply.starts_with("OK") { expect heard.has("ALERT {texts[i]}") }
+    }
+  })
+}
+
 // ## The whole server against the plain model
 // The proofs stop at the engine's commands and at each display's update. This covers what joins
 // those up: the clock, the log and its snapshots, the board, and the text on the wire.
