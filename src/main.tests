@@ -5,7 +5,7 @@ import server/scenarios {
   checkpoint, close, kill, move_clock, power_loss, send_sigterm, set_disk_fault, start,
   udp_connect_to, wait, write_bytes,
 }
-import ./samples { active_in, coast, hides, region, town, Sketch }
+import ./samples { active_in, coast, hides, region, town, Few, Sketch }
 
 with scenarios
 
@@ -301,6 +301,54 @@ test "an alert that was confirmed reaches the displays, even if the disk fails j
     heard = receive("display", 10s)
     for i, reply in replies {
       if reply.starts_with("OK") { expect heard.has("ALERT {texts[i]}") }
+    }
+  })
+}
+
+// An alert of a burst. Each ID has its own hazard, and its last revision cancels it.
+data Arrival { id: Few, revision: Few, delay: Few }
+
+fn Arrival.name(self) -> Text { "a{@id} {@revision}" }
+
+fn Arrival.is_cancel(self) -> Bool { @revision == 3 }
+
+fn Arrival.text(self) -> Text {
+  alert("{@name()} 1 hazard-{@id}", town, lasts: if @is_cancel() { 0s } else { 1h })
+}
+
+// Whether a gateway shows this revision, or a higher one that was sent.
+fn Arrival.has_reached(self, showing: [Text], sent: [Arrival]) -> Bool {
+  shown = showing.filter(name => name.starts_with("a{@id} "))
+  sent.any(
+    other => other.id == @id
+      and other.revision >= @revision
+      and if other.is_cancel() { shown.is_empty() } else { shown == [other.name()] }
+  )
+}
+
+test "whenever the disk fails, the displays have whatever a broadcaster was told OK for" (
+  burst: [Arrival; 5],
+  good_syncs: Few,
+) {
+  with_server(() => {
+    var gateway = Screen("SUBSCRIBE")
+    texts = burst.map(arrival => arrival.text())
+    set_disk_fault(:error_after(good_syncs), optional: true)
+    replies = simulate(only: [], () => tasks.map_index(burst.size, i => {
+      _ = tasks.sleep(1ms * burst[i].delay)
+      broadcast(texts[i], "radio-{i}")
+    }))
+
+    showing = gateway.names()
+    for i, reply in replies {
+      if reply.starts_with("OK") { expect burst[i].has_reached(showing, burst) }
+    }
+
+    set_disk_fault(:ok)
+    wait(10s)
+    for i, text in texts {
+      expect broadcast(text, "tv").starts_with("OK {burst[i].name()} ")
+      expect burst[i].has_reached(gateway.names(), burst)
     }
   })
 }

@@ -20,7 +20,7 @@ pub fn sample(head: Str, area: Str = town, issued: Int = 0, expires: Int = 100) 
 // ## Generated alerts
 // They have so few IDs, revisions, times and places that they often clash.
 
-type Few = Int where 0 <= it <= 3
+pub type Few = Int where 0 <= it <= 3
 
 // Its area is a rectangle on the x axis, from `left` to `right()`.
 pub data Sketch {
