@@ -15,6 +15,7 @@
 4. A lower revision never replaces a higher one.
 5. Nobody under a live warning is left without one for that hazard, even when the stronger alert ends first.
 6. A sign or a siren shows each hazard only once.
+7. Once a broadcaster has been told `OK`, the displays get that alert's effect, whatever the disk does next.
 
 ## Other rules
 - IDs are shared by all broadcasters, and their case matters. A hazard's case doesn't.
@@ -25,7 +26,7 @@
 - An alert that expires at or before its issue time is accepted, and is never active.
 - A display that connects again is sent all that it should show now, even what it had before. A phone gateway should compare IDs and revisions before it calls anyone again.
 - A display is sent the latest state, so it misses an alert that came and went before it could be told.
-- While the disk is full or failing, new alerts aren't forwarded, but those that are held still start, expire and resume.
+- While the disk is full or failing, new alerts aren't forwarded, but those that were confirmed still start, expire and resume. One that was saved just before may get no reply until the disk works again.
 - Time is the server's clock. If that's set back, an alert that had expired or been replaced stays gone, unless the disk was failing and that wasn't saved.
 - `WHY` has only the first `duplicate`, `stale` or `full` of each revision, though the log has them all. A malformed alert is only logged.
 - A datagram that doesn't begin with `ALERT` and a space gets no reply.

@@ -1,5 +1,5 @@
 # Emergency Alert Deduplicator
-Broadcasters send emergency alerts over UDP, and displays get a merged feed over TCP, so that each hazard is shown once. Operators can ask what's active, and why an alert was dropped. An alert is on disk before it's confirmed or forwarded, and each decision is logged to standard error.
+Broadcasters send emergency alerts over UDP, and displays get a merged feed over TCP, so that each hazard is shown once. Operators can ask what's active, and why an alert was dropped. An alert is on disk before it's forwarded, and in the feed before it's confirmed, and each decision is logged to standard error.
 
     stet build
     tmp/main --udp 127.0.0.1:7000 --tcp 127.0.0.1:7001 --data data
@@ -74,7 +74,7 @@ When saved data is read, each polygon has to be simple, no alert may be held twi
 - That the even-odd rule gives the inside that you'd expect, against a model that measures angles.
 - Reading and writing the protocol, leaving out repeated corners, the answers to `ACTIVE` and `WHY`, and the log.
 - Whether a refused alert is called `duplicate` or `stale`, whether one that has left is called `expired` or `replaced`, and which of two equally strong alerts a sign shows.
-- That changes reach displays on time, even beside a stuck display or a failing disk, and what happens if the clock is set.
+- That a confirmed alert is in the feed, that changes reach displays on time, even beside a stuck display or a failing disk, and what happens if the clock is set.
 - That confirmed alerts and seen revisions survive a crash, a power failure or memory that fills up.
 
 ## Speed

@@ -1,7 +1,7 @@
 // What the displays are fed from. It's a copy of what was last saved, so the feed goes on keeping
 // time while the engine waits for a slow or failing disk.
 import tasks
-import ./roster { Picture, Roster }
+import ./roster { Picture, Roster, Serial }
 
 pub const roster_copied = tasks.Notify.new()
 pub const published = tasks.Notify.new()
@@ -32,3 +32,9 @@ fn Contents.publish(edit self, take picture: Picture) {
 }
 
 fn Contents.latest(self) -> Edition { @edition }
+
+// Waits until the board has been given every alert below that serial. Returns false if it's
+// canceled.
+pub fn wait_for(next_serial: Serial) -> Bool {
+  roster_copied.wait_until(forever, () => Board.roster().next_serial >= next_serial)
+}

@@ -2,8 +2,9 @@
 import logging
 import net
 import tasks
+import ./board
 import ./protocol
-import ./state
+import ./state { Receipt }
 
 const max_datagram_size = 65_536    // UDP can't carry more, so none is dropped unseen.
 const max_alerts_in_progress = 256  // They share the wait for the disk.
@@ -44,7 +45,7 @@ fn reply_to_alert(text: [u8]) -> Text {
   }
 
   name = "{alert.id} {alert.revision}"
-  verdict = state.receive(alert) catch e {
+  Receipt { verdict, next_serial } = state.receive(alert) catch e {
     logging.error("alert may not have been saved", [
       ("id", "{alert.id}"),
       ("revision", "{alert.revision}"),
@@ -52,6 +53,9 @@ fn reply_to_alert(text: [u8]) -> Text {
     ])
     return "ERR down {name}"
   }
+
+  // A broadcaster stops at an OK, so it only gets one when the displays no longer need the disk.
+  if not board.wait_for(next_serial) { return "ERR down {name}" }
 
   if verdict is :refused(:full) {
     "ERR full {name}"

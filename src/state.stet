@@ -17,8 +17,8 @@ pub type State { book: Book = Book.new(), journal: Journal = Journal.new() }
   claim every method except [restore, restore_whole] { @book.roster.follows(old @book.roster) }
 
 pub type Command = receive(alert: Alert, now: Moment) | settle(now: Moment)
-pub type Query = survey(now: Moment) | history(AlertId) | roster
-pub type Finding = survey(Survey) | history(List<Note>) | roster(Roster)
+pub type Query = survey(now: Moment) | history(AlertId) | roster | next_serial
+pub type Finding = survey(Survey) | history(List<Note>) | roster(Roster) | next_serial(Serial)
 
 pub data Survey { picture: Picture, needs_settling: Bool }
 
@@ -201,6 +201,10 @@ fn State.settle(edit self, now: Moment) -> List<Change> {
 
 fn State.look_up(self, query: Query) -> Finding {
   claim if query is :roster { result is :roster(found) and identical(found, @book.roster) }
+  claim if query is :next_serial {
+    result is :next_serial(found) and found == @book.roster.next_serial
+  }
+
   claim if query is :history(_) { result is :history(_) }
   claim if query is :survey(now) {
     result is :survey(found)
@@ -223,6 +227,7 @@ fn State.look_up(self, query: Query) -> Finding {
     }
     :history(id) => :history(@journal.history(id))
     :roster => :roster(@book.roster)
+    :next_serial => :next_serial(@book.roster.next_serial)
   }
 }
 
@@ -277,17 +282,32 @@ pub State is state_machine.InRows {
 
 // ## Calling the engine
 
+// A copy of the roster bears the verdict out once it has reached `next_serial`.
+pub data Receipt { verdict: Verdict, next_serial: Serial }
+
 // Returns what became of the alert, once that's on disk.
-pub fn receive(alert: Alert) -> Verdict {
-  changes = state_machine.execute(Engine, :receive(alert, Clock.now())) catch Refusal(refusal) {
-    log_verdict(alert.name(), :refused(refusal))
-    return :refused(refusal)
+pub fn receive(alert: Alert) -> Receipt {
+  replies =
+    state_machine.call_all(Engine, [:execute(:receive(alert, Clock.now())), :look_up(:next_serial)])
+
+  verdict: Verdict = match replies[0] {
+    :answered(changes) => {
+      log_changes(changes)
+      own = changes.first_where(change => change.name == alert.name())
+        else panic("an alert's first standing is a change")
+      :held(own.standing)
+    }
+    :refused(refusal) => {
+      log_verdict(alert.name(), :refused(refusal))
+      :refused(refusal)
+    }
+    :failed(e) => fail e
+    :looked_up(_) => panic("a reply is of its call's kind")
   }
 
-  log_changes(changes)
-  own = changes.first_where(change => change.name == alert.name())
-    else panic("an alert's first standing is a change")
-  :held(own.standing)
+  if replies[1] is :failed(e) { fail e }
+  :looked_up(:next_serial(next_serial)) = replies[1] else panic("a reply is of its call's kind")
+  Receipt { verdict, next_serial }
 }
 
 // Notes what time has changed, and lets go of the alerts that are over.
