@@ -78,6 +78,14 @@ test "the log says why each alert was forwarded or dropped" {
   })
 }
 
+test "the log says which alert was dropped for a border that crosses itself" {
+  with_server(() => {
+    since = checkpoint()
+    expect broadcast(alert("valley 2 1 flood", "0,0 5,5 5,0 0,5")) == "ERR polygon"
+    expect since.log_lines() == [`warn: alert is malformed id="valley" revision=2 field="polygon"`]
+  })
+}
+
 test "an operator can ask why an alert was dropped, even after a restart" {
   with_server(() => {
     big_expires = from_now(10s)
