@@ -86,6 +86,25 @@ test "the log says which alert was dropped for a border that crosses itself" {
   })
 }
 
+test "whatever is wrong with an alert, the log has as much of its name as can be read" {
+  with_server(() => {
+    var words = alert("valley 2 1 flood", town).words().map(word => copy word.bytes)
+    bad = each(1..words.size)
+    match each("cut short", "not ASCII", "not UTF-8") {
+      "cut short" => words.truncate(min(bad, 8))  // Any more would still have three corners.
+      "not ASCII" => words[bad].extend("é")
+      else => words[bad].push(0xff)
+    }
+
+    since = checkpoint()
+    udp_connect_to("radio", udp_port)
+    reply = write_bytes("radio", concat(["ALERT ", words.join(" ")]), 5s).bytes().utf8_lossy()
+    field = reply.trim_end().strip_prefix("ERR ") else panic("it's refused")
+    name = if bad > 1 { `id="valley" revision=2` } else { `id="valley"` }
+    expect since.log_lines() == ["warn: alert is malformed {name} field=\"{field}\""]
+  })
+}
+
 test "an operator can ask why an alert was dropped, even after a restart" {
   with_server(() => {
     big_expires = from_now(10s)
