@@ -28,5 +28,5 @@
 - A display is sent the latest state, so it misses an alert that came and went before it could be told.
 - While the disk is full or failing, new alerts aren't forwarded, but those that were confirmed still start, expire and resume. One that was saved just before may get no reply until the disk works again.
 - Time is the server's clock. If that's set back, an alert that had expired or been replaced stays gone, unless the disk was failing and that wasn't saved.
-- `WHY` has only the first `duplicate`, `stale` or `full` of each revision, though the log has them all. A malformed alert is only logged.
+- `WHY` has only the first `duplicate`, `stale` or `full` of each revision, though the log has them all. A malformed alert is only logged, with its ID and revision if those can be read.
 - A datagram that doesn't begin with `ALERT` and a space gets no reply.

@@ -40,7 +40,7 @@ fn handle_datagram(socket: net.Socket, datagram: Datagram) {
 
 fn reply_to_alert(text: [u8]) -> Text {
   alert = protocol.parse_alert(text) catch field {
-    logging.warn("alert is malformed", [("field", "{field.name}")])
+    log_malformed(text, field)
     return "ERR {field.name}"
   }
 
@@ -62,4 +62,13 @@ fn reply_to_alert(text: [u8]) -> Text {
   } else {
     "OK {name} {protocol.verdict_text(verdict)}"
   }
+}
+
+fn log_malformed(text: [u8], field: protocol.BadAlert) {
+  name = protocol.parse_name(text)
+  var fields = List<(LogLine, LogLine)>()
+  if name.0 is some(id) { fields.push(("id", "{id}")) }
+  if name.1 is some(revision) { fields.push(("revision", "{revision}")) }
+  fields.push(("field", "{field.name}"))
+  logging.warn("alert is malformed", fields)
 }

@@ -25,6 +25,13 @@ pub fn parse_alert(text: [u8]) -> Alert fails BadAlert {
   }
 }
 
+// As much of an alert's name as can be read, however wrong the rest of it is.
+pub fn parse_name(text: [u8]) -> (AlertId?, Revision?) {
+  words = text.words().list()
+  id = words.get(0)?.utf8()
+  (if id is some(word) { AlertId.of(word) } else { none }, words.get(1)?.parse_digits(10))
+}
+
 pub fn parse_polygon(words: [Str]) -> Polygon? {
   var corners = List<Point>()
   for word in words { corners.push(try parse_point(word)) }
