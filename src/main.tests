@@ -332,6 +332,19 @@ test "an alert that was confirmed reaches the displays, even if the disk fails j
   })
 }
 
+test "an alert that's saved after ERR down is forwarded, and WHY has what the log missed" {
+  with_server(() => {
+    _ = send("display", "SUBSCRIBE\n")
+    text = alert("a 1 1 flood", town)
+    set_disk_fault(:error)
+    expect broadcast(text) == "ERR down a 1"
+
+    set_disk_fault(:ok)
+    expect receive("display", 10s) == ["UPDATE 1", "ALERT {text}"]
+    expect ask("WHY a").map(line => line.cut(' ').1 else "") == ["1", "1 forwarded"]
+  })
+}
+
 // An alert of a burst. Each ID has its own hazard, and its last revision cancels it.
 data Arrival { id: Few, revision: Few, delay: Few }
 
