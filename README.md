@@ -1,5 +1,5 @@
 # Emergency Alert Deduplicator
-Broadcasters send emergency alerts over UDP, and displays get a merged feed over TCP, so that each hazard is shown once. Operators can ask what's active, and why an alert was dropped. An alert is on disk before it's forwarded, and in the feed before it's confirmed, and each decision is logged to standard error.
+Broadcasters send emergency alerts over UDP, and displays get a merged feed over TCP, so that each hazard is shown once. Operators can ask what's active, and why an alert was dropped. An alert is on disk before it's forwarded, and in the feed before it's confirmed. Decisions are logged to standard error, but one that's saved just as the disk fails or the server is killed may only be in `WHY`.
 
     stet build
     tmp/main --udp 127.0.0.1:7000 --tcp 127.0.0.1:7001 --data data
@@ -27,7 +27,7 @@ The ID and the hazard are 1 to 128 visible ASCII characters. The revision and th
 | `OK id revision verdict` | The verdict is `forwarded`, `waiting` (for its issue time), `superseded by id revision`, `expired`, `duplicate` or `stale` (a higher revision has taken over). |
 | `ERR field` | That field is malformed, as in `ERR polygon`. `ERR fields` means that there are too few. |
 | `ERR full id revision` | 2,000 alerts are already active or waiting. Updates to those that take effect at once are still accepted. |
-| `ERR down id revision` | It may not have been saved. |
+| `ERR down id revision` | It may not have been saved, since the disk is failing or memory is short. |
 
 It's always safe to send an alert again, so do that after `ERR full`, `ERR down` or no reply.
 
@@ -64,7 +64,7 @@ After `SUBSCRIBE`, a display sends nothing more. Each change comes as `UPDATE n`
 - The update that's worked out for a display is exactly the difference from what it shows. On one connection, an alert is new the first time that it's shown, and only resumes after that.
 - The time that's worked out for the next change passes over no issue time and no expiry. That the feed wakes then is only tested.
 
-**Where the proofs stop.** They cover the rules, and not the code that feeds them or sends their answers. A new server's state starts out sound, and each command keeps it so. They take it that this state is read back from disk as it was written, and that displays are fed from copies of it, in order.
+**Where the proofs stop.** They cover the rules, and not the code that feeds them or sends their answers. A new server's state starts out sound, and each command keeps it so. They take it that this state is read back from disk as it was written, and that displays are fed from copies of it, in order. "Room" means the limit of 2,000, and the disk or memory can run out first. What has been let go stays gone, even if the clock was wrong.
 
 ## What's checked at run time
 When saved data is read, each polygon has to be simple, no alert may be held twice, and none may be held at or below a revision that has left. Which alerts cover which is saved, and isn't worked out again.
@@ -78,4 +78,4 @@ When saved data is read, each polygon has to be simple, no alert may be held twi
 - That confirmed alerts and seen revisions survive a crash, a power failure or memory that fills up.
 
 ## Speed
-With 2,000 alerts held, an ordinary one takes about a millisecond. Comparing two nested polygons of 256 corners takes a quarter of a millisecond, so an alert that's nested with 1,000 of those holds up the feed for a quarter of a second. Every ID is remembered for good, and a million take about 300 MB.
+With 2,000 alerts held, an ordinary one takes about a millisecond. Comparing two nested polygons of 256 corners takes a quarter of a millisecond, so an alert that's nested with 1,000 of those holds up the feed for a quarter of a second. Every ID is remembered for good, and a million take about 300 MB. Leave another 256 MB for the held alerts, which need that much if all 2,000 are nested. With less, some get `ERR down` or no reply.
