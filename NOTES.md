@@ -1,16 +1,9 @@
 # Notes
 
 ## Open questions about the spec
-- **Who may send or ask?** The spec names no sign-in, so there is none. Whoever can reach the UDP port can raise or cancel any alert.
-- **Is "at any point" a place or a time?** It's read as a place, at the present time. The past of one alert can be asked for by its ID.
-- **When does an update that's issued in the future take over?** At its issue time. Until then the lower revision stays in force, whichever arrived first, since a broadcaster's fast clock would otherwise blank a live warning.
-- **Is a superseded alert gone for good?** No. It's shown once nothing stronger covers it, if it's still active. A display that had it before is told that it resumes, and isn't sent it as a new alert.
 - **What if the clock is set back to before an update's issue time?** The update waits again by rule 2, and the revision that it replaced stays gone by rule 4. So neither is shown until the clock has caught up.
 - **What if the clock jumps ahead by mistake, and is then put right?** Every alert that seemed to expire is gone for good, and sending it again gets `OK … duplicate`. Only a higher revision brings it back. The alternative is to keep expired alerts for a while, so that they can resume, which takes room.
-- **May old IDs ever be forgotten?** They aren't, since rules 3 and 4 have no time limit. So the data only grows, and once memory runs short every alert is refused until the limit is raised, even an update or a cancellation. The alternative is to forget an ID some months after it ends, when a very late copy would count as new.
 - **Should a full server make room for a stronger alert?** It doesn't. The limit of 2,000 isn't in the spec, and counts alerts that are waiting, so 2,000 weak ones dated years ahead shut out a tornado warning. The alternatives are to drop the weakest, or to limit how far ahead an alert may be issued.
-- **Are equally strong alerts with different IDs the same warning?** They're taken as two, even if all else is equal. A gateway gets both. A sign shows one at a time, but is sent the second as new if it wins the tie or outlasts the first, so a siren may sound twice. The alternative is to merge those with the same hazard, priority and polygon.
-- **Must the log have every decision?** It misses those that are saved just as the disk fails or the server is killed, so an alert can be logged as "may not have been saved", and then be forwarded. `WHY` has them. The alternative is to save what's still to be logged, and to log some lines twice after a crash.
 
 ## Rules that must always hold
 1. An alert is dropped as superseded only if its whole polygon lies within that of one active, higher-priority alert for the same hazard.
@@ -22,6 +15,13 @@
 7. Once a broadcaster has been told `OK`, the displays get that alert's effect, whatever the disk does next.
 
 ## Other rules
+- There's no sign-in. Whoever can reach the UDP port can raise or cancel any alert.
+- A "point" is a place, at the present time. The past of one alert can be asked for by its ID.
+- An update that's issued in the future takes over at its issue time. Until then the lower revision stays in force, whichever arrived first.
+- A superseded alert is shown once nothing stronger covers it, if it's still active. A display that had it before is told that it resumes.
+- IDs are kept for good. Once memory runs short, every alert is refused until the limit is raised, even an update or a cancellation.
+- Equally strong alerts with different IDs are two alerts, even if all else is equal. A gateway gets both. A sign shows one at a time, but is sent the second as new if it wins the tie or outlasts the first, so a siren may sound twice.
+- The log may miss a decision that `WHY` has, if that's saved just as the disk fails or the server is killed. So an alert can be logged as "may not have been saved", and then be forwarded.
 - IDs are shared by all broadcasters, and their case matters. A hazard's case doesn't.
 - If two different alerts have the same ID and revision, the first to arrive counts.
 - A polygon includes its border, so an equal polygon counts as covered. A corner that repeats the one before it is ignored, and so is a last one that repeats the first.
