@@ -234,6 +234,96 @@ test "a display that sends anything more is closed, and a shutdown doesn't wait 
   })
 }
 
+// ## A wrong clock
+
+fn set_clock(to: Moment) { move_clock(to - Moment.from_ms(checkpoint().at)) }
+
+// A time on the day that these tests take place, such as "12:00:10".
+fn today(clock: Str) -> Moment { time.parse("2030-06-01T{clock}Z") else panic("it's a time") }
+
+fn with_server_at_noon(scenario: fn()) {
+  with_server(() => {
+    set_clock(today("12:00:00"))
+    scenario()
+  })
+}
+
+fn timed(
+  head: Str,
+  issued: Moment = today("11:00:00"),
+  expires: Moment = today("18:00:00"),
+  area: Str = region,
+) -> Text {
+  "{head} {issued} {expires} {area}"
+}
+
+// The lines of ACTIVE, with just each alert's name and verdict.
+fn active_verdicts() -> List<Text> {
+  ask("ACTIVE")[1..].map(line => {
+    words = line.words().list()
+    "{words[0]} {words[1]} {words[6..].join(" ")}"
+  })
+}
+
+fn restart(stop: Stop) {
+  match stop {
+    :kill => kill()
+    :power_loss => power_loss()
+    :sigterm => send_sigterm()
+  }
+
+  start([])
+  close("operator")
+}
+
+test "an update that has taken over stays when the clock is set back, even after a restart" {
+  with_server_at_noon(() => {
+    (first, update) = (timed("a 1 5 flood"), timed("a 2 5 flood", issued: today("12:00:10")))
+    expect broadcast(first) == "OK a 1 forwarded" and broadcast(update) == "OK a 2 waiting"
+    expect send("gateway", "SUBSCRIBE\n") == ["OK 1", "ALERT {first}"]
+    wait(12s)
+    expect receive("gateway") == ["UPDATE 2", "CLEAR a 1", "ALERT {update}"]
+
+    move_clock(-10s)
+    expect receive("gateway", 2s) == []
+    expect active_verdicts() == ["a 2 forwarded"]
+    restart(each(Stop.all))
+    expect active_verdicts() == ["a 2 forwarded"]
+    expect broadcast(first) == "OK a 1 stale"
+  })
+}
+
+test "a cancellation stays when the clock is set back" {
+  with_server_at_noon(() => {
+    _ = broadcast(timed("a 1 5 flood"))
+    _ = send("gateway", "SUBSCRIBE\n")
+    wait(10s)
+    expect broadcast(timed("a 2 5 flood", today("12:00:10"), today("12:00:10"))) == "OK a 2 expired"
+    expect receive("gateway") == ["UPDATE 1", "CLEAR a 1"]
+
+    set_clock(today("12:00:02"))
+    for _ in 0..6 {
+      expect receive("gateway", 2s) == [] and active_verdicts() == []
+    }
+  })
+}
+
+test "an alert that replaced nothing waits again when the clock is put back" {
+  with_server_at_noon(() => {
+    later = timed("w 1 5 flood", issued: today("14:00:00"))
+    expect broadcast(later) == "OK w 1 waiting"
+    expect send("gateway", "SUBSCRIBE\n") == ["OK 0"]
+    set_clock(today("15:00:00"))
+    expect receive("gateway", 2s) == ["UPDATE 1", "ALERT {later}"]
+
+    set_clock(today("12:01:00"))
+    expect receive("gateway", 2s) == ["UPDATE 1", "CLEAR w 1"]
+    wait(today("13:59:57") - Moment.from_ms(checkpoint().at), jumps: 4)
+    expect receive("gateway", 2s) == []
+    expect receive("gateway", 2s) == ["UPDATE 1", "RESUME {later}"]
+  })
+}
+
 // ## Races and failures
 
 test "of several broadcasters that send the same alert at once, one has it forwarded" {
@@ -473,14 +563,8 @@ test "the server agrees with a model that forgets nothing, across restarts" (min
     check_outputs(edit gateway, edit sign, [])
     for now, minute in minutes {
       if minute.stop is some(stop) {
-        match stop {
-          :kill => kill()
-          :power_loss => power_loss()
-          :sigterm => send_sigterm()
-        }
-
-        start([])
-        for connection in [gateway.connection, sign.connection, "operator"] { close(connection) }
+        restart(stop)
+        for connection in [gateway.connection, sign.connection] { close(connection) }
         (gateway, sign) = (Screen("SUBSCRIBE"), Screen("SUBSCRIBE 3,0"))
       }
 
