@@ -324,6 +324,55 @@ test "an alert that replaced nothing waits again when the clock is put back" {
   })
 }
 
+// A revision of one alert, which is issued that many minutes after noon. The last one cancels it.
+data Edit { revision: Few, issued: Few }
+
+fn Edit.text(self) -> Text {
+  issued = today("12:00:00") + 1m * @issued
+  timed("a {@revision} 5 flood", issued, if @revision == 3 { issued } else { today("18:00:00") })
+}
+
+// An edit may arrive, and then the clock is set to each of these minutes in turn.
+data Meddling { arrival: Edit?, minutes: [Few; 2], is_disk_full: Bool, stop: Stop? }
+
+test "however the clock is set, displays keep the highest revision that has ever taken over" (
+  steps: [Meddling; 4],
+) {
+  set_time_limit(120s)
+  with_server_at_noon(() => {
+    _ = broadcast(timed("a 0 5 flood"))
+    var gateway = Screen("SUBSCRIBE"), sent = List<Edit>(), highest = 0, now = 0
+    for step in steps {
+      if step.arrival is some(arrival) {
+        expect broadcast(arrival.text()).starts_with("OK")
+        if not sent.any(other => other.revision == arrival.revision) { sent.push(arrival) }
+      }
+
+      if step.is_disk_full { set_disk_fault(:full, optional: true) }
+      for minute in step.minutes {
+        for other in sent {
+          if other.issued <= max(now, minute) { highest = max(highest, other.revision) }
+        }
+
+        now = minute
+        set_clock(today("12:00:00") + 1m * now)
+        wait(2s)
+        names: List<Text> = if highest == 3 { [] } else { ["a {highest}"] }
+        expect gateway.names() == names
+        expect active_verdicts() == names.map(name => "{name} forwarded")
+      }
+
+      set_disk_fault(:ok)
+      wait(5s)
+      if step.stop is some(stop) {
+        restart(stop)
+        close(gateway.connection)
+        gateway = Screen("SUBSCRIBE")
+      }
+    }
+  })
+}
+
 // ## Races and failures
 
 test "of several broadcasters that send the same alert at once, one has it forwarded" {
