@@ -31,11 +31,14 @@ pub Name is Bytes
 
 pub fn Alert.name(self) -> Name { Name { id: @id, revision: @revision } }
 
-// An update takes over at its issue time, even if it has already expired. That's how an alert is
-// canceled.
-pub fn Alert.replaces(self, other: Alert, now: Moment) -> Bool {
-  @id == other.id and @revision > other.revision and @issued <= now
+pub fn Alert.is_named(self, name: Name) -> Bool { @revision == name.revision and @id == name.id }
+
+pub fn Alert.is_update_of(self, other: Alert) -> Bool {
+  @revision > other.revision and @id == other.id
 }
+
+// One that expires by its issue time is over as soon as it counts as issued, however early that is.
+pub fn Alert.has_expired(self, now: Moment) -> Bool { @expires <= max(now, @issued) }
 
 // Whether this alert leaves nothing for `other` to say, for as long as it's active.
 pub fn Alert.supersedes(self, other: Alert) -> Bool {

@@ -1,34 +1,56 @@
-// What the displays are fed from. It's a copy of what was last saved, so the feed goes on keeping
-// time while the engine waits for a slow or failing disk.
+// What the displays and ACTIVE are fed from. It's a copy of what was last saved, so the feed goes
+// on keeping time while the engine waits for a slow or failing disk.
 import tasks
+import ./alert { Name }
 import ./roster { Picture, Roster, Serial }
 
 pub const roster_copied = tasks.Notify.new()
 pub const published = tasks.Notify.new()
 
-pub shared port Board = Contents { set_roster, roster, publish, latest }
+pub shared port Board = Contents { set_roster, next_serial, publish, latest, unsaved_takeovers }
 
 // A picture, with a number that changes whenever the picture does.
 pub data Edition { number: Int, picture: Frozen<Picture> }
 
-pub type Contents { saved: Frozen<Roster>, edition: Edition }
+pub type Contents {
+  roster: Roster,
+  edition: Edition,
+
+  // The revisions that have taken over here, but not yet in what's saved. The engine has to be told
+  // of them, since the clock may be set back before it gets to look.
+  unsaved: List<Name> = [],
+}
 
 pub fn new(take saved: Roster, now: Moment) -> Contents {
-  edition = Edition { number: 0, picture: Frozen.of(saved.picture_at(now)) }
-  Contents { saved: Frozen.of(saved), edition }
+  var board = Contents { roster: saved, edition: Edition { number: 0, picture: Frozen.of(Map()) } }
+  _ = board.publish(now)
+  board
 }
 
 fn Contents.set_roster(edit self, take saved: Roster) {
-  @saved = Frozen.of(saved)
+  @roster = saved
+  for name in replace(edit @unsaved, []) { @take_over(name) }
   roster_copied.wake_all()
 }
 
-fn Contents.roster(self) -> Frozen<Roster> { @saved }
+fn Contents.take_over(edit self, name: Name) {
+  if @roster.take_over(name) { @unsaved.push(name) }
+}
 
-fn Contents.publish(edit self, take picture: Picture) {
-  if picture == @edition.picture.value { return }
-  @edition = Edition { number: @edition.number +% 1, picture: Frozen.of(picture) }
-  published.wake_all()
+fn Contents.next_serial(self) -> Serial { @roster.next_serial }
+
+fn Contents.unsaved_takeovers(self) -> List<Name> { @unsaved }
+
+// Brings the latest edition up to `now`, and returns its picture.
+fn Contents.publish(edit self, now: Moment) -> Frozen<Picture> {
+  picture = @roster.picture_at(now)
+  for name in @roster.takeovers_in(picture, retired: Map()) { @take_over(name) }
+  if picture != @edition.picture.value {
+    @edition = Edition { number: @edition.number +% 1, picture: Frozen.of(picture) }
+    published.wake_all()
+  }
+
+  @edition.picture
 }
 
 fn Contents.latest(self) -> Edition { @edition }
@@ -36,5 +58,5 @@ fn Contents.latest(self) -> Edition { @edition }
 // Waits until the board has been given every alert below that serial. Returns false if it's
 // canceled.
 pub fn wait_for(next_serial: Serial) -> Bool {
-  roster_copied.wait_until(forever, () => Board.roster().next_serial >= next_serial)
+  roster_copied.wait_until(forever, () => Board.next_serial() >= next_serial)
 }

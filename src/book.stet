@@ -3,7 +3,7 @@ must only panic explicitly
 
 import bytes { Bytes }
 import ./alert { Alert, AlertId, Name, Revision }
-import ./roster { Held, Roster, Serial, Standing }
+import ./roster { Held, Picture, Roster, Serial, Standing }
 
 pub const max_held = 2_000
 
@@ -128,19 +128,24 @@ pub fn Book.admit(edit self, take alert: Alert, now: Moment) fails Refusal {
 
 fn Book.refusal_of(self, alert: Alert, now: Moment) -> Refusal? {
   retired = @retired.get(alert.id) else -1
-  if alert.revision < retired or @roster.any(held => held.replaces(alert, now)) { return :stale }
+  if alert.revision < retired or not @roster.updates_of(alert, now).is_empty() { return :stale }
 
-  if alert.revision == retired or @roster.any(held => held.name() == alert.name()) {
-    return :duplicate
-  }
+  name = alert.name()
+  if alert.revision == retired or @roster.any(held => held.is_named(name)) { return :duplicate }
 
   // An update makes room for itself, so a full book can still be corrected and emptied.
-  is_update = @roster.any(held => alert.replaces(held, now))
+  is_update = alert.issued <= now and @roster.any(held => alert.is_update_of(held))
   if @roster.size() >= max_held and not is_update { :full } else { none }
 }
 
-// Removes the alerts that have expired or been replaced, and remembers their revisions.
-pub fn Book.retire(edit self, now: Moment) {
+// Has these revisions count as issued from now on.
+pub fn Book.take_over(edit self, names: [Name]) {
+  for name in names { _ = @roster.take_over(name) }
+}
+
+// Removes the alerts that have expired or been replaced, and remembers their revisions. Returns
+// where each alert stood, including those.
+pub fn Book.retire(edit self, now: Moment) -> Picture {
   // A warning that's still to run is never thrown away, even if it's superseded for now.
   claim every serial, held in old @roster.held {
     if now < held.alert.expires and not (old @roster).has_update_of(held.alert, now) {
@@ -189,6 +194,7 @@ pub fn Book.retire(edit self, now: Moment) {
   }
 
   picture = @roster.picture_at(now)
+  @take_over(@roster.takeovers_in(picture, @retired))
   prove every _, gone in picture {
     every _, kept in picture {
       if gone.standing.is_over()
@@ -240,11 +246,17 @@ pub fn Book.retire(edit self, now: Moment) {
       @roster.remove(serial)
     }
   }
+
+  picture
 }
 
 // ## Snapshots
 
-pub type Row = next_serial(Serial) | retired(AlertId, Revision) | held(Serial, Held)
+pub type Row =
+  | next_serial(Serial)
+  | retired(AlertId, Revision)
+  | held(Serial, Held)
+  | taken_over(Name)
 
 pub Row is Bytes
 
@@ -253,6 +265,7 @@ pub fn Book.each_row(self, save: fn(take Row)) {
   save(:next_serial(@roster.next_serial))
   for id, revision in @retired { save(:retired(id, revision)) }
   for serial, held in @roster.held { save(:held(serial, held)) }
+  for name in @roster.taken_over { save(:taken_over(name)) }
 }
 
 pub fn Book.restore(edit self, row: Row) {
@@ -272,5 +285,16 @@ pub fn Book.restore(edit self, row: Row) {
 
       @roster.restore(serial, held)
     }
+    :taken_over(name) => @take_over([name])
+  }
+}
+
+// Older builds didn't save which revisions had taken over. They're the ones that were last seen
+// active, after a lower one had left.
+pub fn Book.restore_takeover(edit self, serial: Serial, standing: Standing) {
+  if standing.is_active()
+      and @roster.held.get(serial) is some(held)
+      and @retired.has(held.alert.id) {
+    @take_over([held.alert.name()])
   }
 }

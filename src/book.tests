@@ -44,7 +44,7 @@ test "an update takes over at its issue time, whichever revision arrived first" 
 test "copies and lower revisions are refused, even long after the alert has left" {
   var book = book_of([sample("a 2 1 flood")])
   now = at(each(0, 1_000_000_000))
-  book.retire(now)
+  _ = book.retire(now)
   expect book.admit(sample("a 2 9 fire", expires: 2_000_000_000), now) fails :duplicate
   expect book.admit(sample("a 1 9 fire", expires: 2_000_000_000), now) fails :stale
   book.admit(sample("a 3 1 flood"), now)
@@ -55,7 +55,7 @@ test "a full book refuses a new alert, but takes an update" {
   expect book.admit(sample("b 1 1 flood"), at(0)) fails :full
 
   book.admit(sample("a0 2 1 flood", expires: 0), at(0))
-  book.retire(at(0))
+  _ = book.retire(at(0))
   book.admit(sample("b 1 1 flood"), at(0))
 }
 
@@ -101,7 +101,7 @@ test "the book agrees with a model that forgets nothing" (steps: [(Bool, Sketch,
       seen.push(sketch)
     }
 
-    if retires { book.retire(at(now)) }
+    if retires { _ = book.retire(at(now)) }
 
     active = active_in(seen, now)
     entries = book.roster.picture_at(at(now)).values()

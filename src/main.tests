@@ -204,9 +204,9 @@ test "if the clock is set back, an alert that had expired or been replaced stays
     expect send("display", "SUBSCRIBE\n") == ["OK 1", "ALERT {update}"]
 
     move_clock(-10s)
-    expect receive("display", 3s) == ["UPDATE 1", "CLEAR a 2"]
-    expect broadcast(short) == "OK short 1 duplicate" and broadcast(first) == "OK a 1 duplicate"
-    expect receive("display", 10s) == ["UPDATE 1", "RESUME {update}"]
+    expect receive("display", 3s) == []
+    expect broadcast(short) == "OK short 1 duplicate" and broadcast(first) == "OK a 1 stale"
+    expect receive("display", 10s) == []
   })
 }
 
@@ -305,6 +305,16 @@ test "a cancellation stays when the clock is set back" {
     for _ in 0..6 {
       expect receive("gateway", 2s) == [] and active_verdicts() == []
     }
+  })
+}
+
+test "an update that made a lower revision stale stays when the clock is set back" {
+  with_server_at_noon(() => {
+    expect broadcast(timed("a 2 5 flood", issued: today("12:00:00"))) == "OK a 2 forwarded"
+    expect broadcast(timed("a 1 5 flood")) == "OK a 1 stale"
+    move_clock(-10s)
+    expect broadcast(timed("a 1 5 flood")) == "OK a 1 stale"
+    expect active_verdicts() == ["a 2 forwarded"]
   })
 }
 

@@ -13,7 +13,7 @@ pub type Standing =
   | waiting               // Its issue time hasn't come.
   | shown                 // It's active, and displays show it.
   | superseded(by: Name)  // It's active, but so is a stronger alert that covers it.
-  | replaced              // The issue time of a higher revision has come.
+  | replaced              // A higher revision has taken over.
   | expired
 
 pub fn Standing.is_active(self) -> Bool { self is :shown | :superseded(_) }
@@ -33,6 +33,9 @@ pub data Held { alert: Frozen<Alert>, stronger: Set<Serial> }
 pub type Roster {
   pub readonly held: Map<Serial, Held> = Map(),
   pub readonly next_serial: Serial = 0,
+
+  // The revisions that have replaced a lower one. They count as issued, whatever the clock says.
+  pub readonly taken_over: Set<Name> = Set(),
 }
   claim every serial, _ in @held { serial < @next_serial }
   claim every method except [restore] { @follows(old self) }
@@ -48,9 +51,17 @@ pub Standing is Bytes
 
 // ## The rules, for the claims
 
+pub spec fn Roster.has_issued(self, alert: Alert, now: Moment) -> Bool {
+  alert.issued <= now or @taken_over.has(Name { id: alert.id, revision: alert.revision })
+}
+
+pub spec fn has_run_out(alert: Alert, now: Moment) -> Bool {
+  alert.expires <= now or alert.expires <= alert.issued
+}
+
 // The spec's rule on time, and that no higher revision has taken over.
 pub spec fn Roster.has_active(self, alert: Alert, now: Moment) -> Bool {
-  alert.issued <= now < alert.expires and not @has_update_of(alert, now)
+  @has_issued(alert, now) and not has_run_out(alert, now) and not @has_update_of(alert, now)
 }
 
 pub spec fn Roster.has_update_of(self, alert: Alert, now: Moment) -> Bool {
@@ -58,11 +69,11 @@ pub spec fn Roster.has_update_of(self, alert: Alert, now: Moment) -> Bool {
 }
 
 pub spec fn Roster.has_overtaken(self, name: Name, now: Moment) -> Bool {
-  any _, other in @held { takes_over(other.alert, name, now) }
+  any _, other in @held { @takes_over(other.alert, name, now) }
 }
 
-pub spec fn takes_over(update: Alert, name: Name, now: Moment) -> Bool {
-  update.id == name.id and update.revision > name.revision and update.issued <= now
+pub spec fn Roster.takes_over(self, update: Alert, name: Name, now: Moment) -> Bool {
+  update.id == name.id and update.revision > name.revision and @has_issued(update, now)
 }
 
 // Whether the alert is held, and is active at that time.
@@ -73,12 +84,12 @@ pub spec fn Roster.warns_of(self, alert: Alert, now: Moment) -> Bool {
 // The same, once `added` is held too.
 pub spec fn Roster.would_warn_of(self, alert: Alert, now: Moment, added: Alert) -> Bool {
   (@warns_of(alert, now) or (alert == added and @has_active(alert, now)))
-    and not takes_over(added, Name { id: alert.id, revision: alert.revision }, now)
+    and not @takes_over(added, Name { id: alert.id, revision: alert.revision }, now)
 }
 
 // Whether the alert has expired or been replaced.
 pub spec fn Roster.is_done_with(self, alert: Alert, now: Moment) -> Bool {
-  (alert.issued <= now and alert.expires <= now) or @has_update_of(alert, now)
+  (@has_issued(alert, now) and has_run_out(alert, now)) or @has_update_of(alert, now)
 }
 
 pub spec fn may_hide(strong: Alert, weak: Alert) -> Bool {
@@ -125,9 +136,10 @@ pub spec fn Roster.bears_out(self, alert: Alert, standing: Standing, now: Moment
 
 spec fn Roster.is_right(self, alert: Alert, standing: Standing, now: Moment) -> Bool {
   match standing {
-    :waiting => now < alert.issued and not @has_update_of(alert, now)
+    :waiting => not @has_issued(alert, now) and not @has_update_of(alert, now)
     :replaced => @has_update_of(alert, now)
-    :expired => alert.issued <= now and alert.expires <= now and not @has_update_of(alert, now)
+    :expired =>
+      @has_issued(alert, now) and has_run_out(alert, now) and not @has_update_of(alert, now)
     :shown | :superseded(_) => @has_active(alert, now)
   }
 }
@@ -146,13 +158,13 @@ spec fn Roster.is_fair(self, alert: Alert, standing: Standing, now: Moment) -> B
 
 spec fn Roster.has_current(self, current: Map<AlertId, Revision>, now: Moment) -> Bool {
   (every _, held in @held {
-    if held.alert.issued <= now {
+    if @has_issued(held.alert, now) {
       current.get(held.alert.id) is some(revision) and revision >= held.alert.revision
     }
   })
     and (every id, revision in current {
       any _, held in @held {
-        held.alert.id == id and held.alert.revision == revision and held.alert.issued <= now
+        held.alert.id == id and held.alert.revision == revision and @has_issued(held.alert, now)
       }
     })
 }
@@ -219,7 +231,7 @@ pub fn Roster.remove(edit self, serial: Serial) {
     other == serial or @held.get(other)?.alert == (old @held).get(other)?.alert
   }
 
-  _ = @held.swap_remove(serial)
+  if @held.swap_remove(serial) is some(gone) { _ = @taken_over.swap_remove(gone.alert.name()) }
   for _, edit held in @held { _ = held.stronger.swap_remove(serial) }
 }
 
@@ -232,6 +244,48 @@ pub fn Roster.restore(edit self, serial: Serial, take held: Held) {
 
   if serial >= @next_serial { panic("a saved serial has been given out") }
   @held[serial] = held
+}
+
+// ## Taking over
+
+fn Roster.counts_as_issued(self, alert: Alert, now: Moment) -> Bool {
+  alert.issued <= now or @taken_over.has(alert.name())
+}
+
+// The higher revisions that have taken over from `alert`. One does that even if it has already
+// expired, which is how an alert is canceled.
+pub fn Roster.updates_of(self, alert: Alert, now: Moment) -> List<Name> {
+  var names = List<Name>()
+  for _, held in @held {
+    if held.alert.is_update_of(alert) and @counts_as_issued(held.alert, now) {
+      names.push(held.alert.name())
+    }
+  }
+
+  names
+}
+
+// The revisions that are taking over in `picture`, from a lower one that's held or is `retired`.
+pub fn Roster.takeovers_in(self, picture: Picture, retired: Map<AlertId, Revision>) -> List<Name> {
+  var replaced = Set<AlertId>(), names = List<Name>()
+  for _, entry in picture {
+    if entry.standing is :replaced { _ = replaced.add(entry.alert.id) }
+  }
+
+  for _, entry in picture {
+    if entry.standing is not :waiting | :replaced
+        and (replaced.has(entry.alert.id) or retired.has(entry.alert.id))
+        and not @taken_over.has(entry.alert.name()) {
+      names.push(entry.alert.name())
+    }
+  }
+
+  names
+}
+
+// Has that revision count as issued from now on. Returns false if it already did, or has left.
+pub fn Roster.take_over(edit self, name: Name) -> Bool {
+  @any(alert => alert.is_named(name)) and @taken_over.add(name)
 }
 
 // ## Standing
@@ -280,13 +334,13 @@ fn Roster.standing_of(self, held: Held, current: Map<AlertId, Revision>, now: Mo
   :shown
 }
 
-// For each ID, the highest held revision whose issue time has come.
+// For each ID, the highest held revision that counts as issued.
 fn Roster.current_revisions(self, now: Moment) -> Map<AlertId, Revision> {
   claim @has_current(result, now)
 
   var current = Map<AlertId, Revision>()
   for _, held in @held {
-    if held.alert.issued <= now {
+    if @counts_as_issued(held.alert, now) {
       current[held.alert.id] = max(held.alert.revision, current.get(held.alert.id) else 0)
     }
   }
@@ -296,8 +350,12 @@ fn Roster.current_revisions(self, now: Moment) -> Map<AlertId, Revision> {
 
 // Where an alert would stand if there were no stronger ones.
 fn standing_alone(alert: Alert, current: Map<AlertId, Revision>, now: Moment) -> Standing {
-  if current.get(alert.id) is some(revision) and revision > alert.revision { return :replaced }
-  if now < alert.issued { :waiting } else if now < alert.expires { :shown } else { :expired }
+  revision = current.get(alert.id) else return :waiting
+  if revision != alert.revision {
+    return if revision > alert.revision { :replaced } else { :waiting }
+  }
+
+  if alert.has_expired(now) { :expired } else { :shown }
 }
 
 // The first time after `now` at which an alert is issued or expires.

@@ -7,7 +7,7 @@ import ./alert { Alert, AlertId, Name }
 import ./book { Book, Refusal, max_held }
 import ./journal { Change, Journal, Note, Verdict }
 import ./protocol
-import ./roster { Picture, Roster, Serial, has_no_gaps, takes_over }
+import ./roster { Roster, Serial }
 
 pub type State { book: Book = Book.new(), journal: Journal = Journal.new() }
   // Like `Roster.is_linked`, this would be too slow to test whenever a snapshot is read.
@@ -16,11 +16,13 @@ pub type State { book: Book = Book.new(), journal: Journal = Journal.new() }
   }
   claim every method except [restore, restore_whole] { @book.roster.follows(old @book.roster) }
 
-pub type Command = receive(alert: Alert, now: Moment) | settle(now: Moment)
-pub type Query = survey(now: Moment) | history(AlertId) | roster | next_serial
-pub type Finding = survey(Survey) | history(List<Note>) | roster(Roster) | next_serial(Serial)
+pub type Command =
+  | receive(alert: Alert, now: Moment)
+  | settle(now: Moment)
+  | take_over(names: List<Name>, now: Moment)  // The feed has seen these take over. It settles too.
 
-pub data Survey { picture: Picture, needs_settling: Bool }
+pub type Query = needs_settling(now: Moment) | history(AlertId) | roster | next_serial
+pub type Finding = needs_settling(Bool) | history(List<Note>) | roster(Roster) | next_serial(Serial)
 
 pub Command is Bytes
 
@@ -59,7 +61,7 @@ spec fn is_true(change: Change, roster: Roster, now: Moment) -> Bool {
 
 spec fn Command.time(self) -> Moment {
   match self {
-    :receive(_, now) | :settle(now) => now
+    :receive(_, now) | :settle(now) | :take_over(_, now) => now
   }
 }
 
@@ -96,7 +98,7 @@ fn State.execute(edit self, command: Command) -> List<Change> fails Refusal {
       was.has_seen(name)
         or was.roster.has_overtaken(name, time)
         or (command is :receive(alert, _)
-          and (alert.name() == name or takes_over(alert, name, time)))
+          and (alert.name() == name or was.roster.takes_over(alert, name, time)))
     }
   }
 
@@ -107,7 +109,7 @@ fn State.execute(edit self, command: Command) -> List<Change> fails Refusal {
       if succeeds and later >= time {
         @book.roster.warns_of(other, later) == match command {
           :receive(alert, _) => was.roster.would_warn_of(other, later, alert)
-          :settle(_) => was.roster.warns_of(other, later)
+          :settle(_) | :take_over(_, _) => was.roster.warns_of(other, later)
         }
       }
     }
@@ -130,12 +132,19 @@ fn State.execute(edit self, command: Command) -> List<Change> fails Refusal {
     :receive(alert, now) => {
       @book.admit(alert, now) catch refusal {
         @journal.note_refusal(alert.name(), refusal, now)
+
+        // It comes to the same as if the two revisions had arrived in order.
+        if refusal is :stale { @book.take_over(@book.roster.updates_of(alert, now)) }
         fail refusal
       }
 
       @settle(now)
     }
     :settle(now) => @settle(now)
+    :take_over(names, now) => {
+      @book.take_over(names)
+      @settle(now)
+    }
   }
 }
 
@@ -176,9 +185,8 @@ fn State.settle(edit self, now: Moment) -> List<Change> {
     }
   }
 
-  picture = @book.roster.picture_at(now)
+  picture = @book.retire(now)
   changes = @journal.catch_up(picture, now)
-  if changes.any(change => change.standing.is_over()) { @book.retire(now) }
   prove if (old self).is_sound() {
     every serial: Serial {
       @book.roster.held.get(serial)?.alert
@@ -206,25 +214,12 @@ fn State.look_up(self, query: Query) -> Finding {
   }
 
   claim if query is :history(_) { result is :history(_) }
-  claim if query is :survey(now) {
-    result is :survey(found)
-      and (every serial: Serial {
-        found.picture.get(serial)?.alert == @book.roster.held.get(serial)?.alert
-      })
-      and every _, entry in found.picture {
-        not @is_sound() or @book.roster.bears_out(entry.alert, entry.standing, now)
-      }
-  }
-
-  claim if query is :survey(now) and result is :survey(found) and @is_sound() {
-    has_no_gaps(found.picture) and (found.needs_settling or @is_settled(now))
+  claim if query is :needs_settling(now) {
+    result is :needs_settling(found) and (found or not @is_sound() or @is_settled(now))
   }
 
   match query {
-    :survey(now) => {
-      picture = @book.roster.picture_at(now)
-      :survey(Survey { needs_settling: @journal.is_behind(picture), picture })
-    }
+    :needs_settling(now) => :needs_settling(@journal.is_behind(@book.roster.picture_at(now)))
     :history(id) => :history(@journal.history(id))
     :roster => :roster(@book.roster)
     :next_serial => :next_serial(@book.roster.next_serial)
@@ -268,7 +263,10 @@ pub State is state_machine.InRows {
   fn restore(edit self, row: Row) {
     match row {
       :book(inner) => @book.restore(inner)
-      :journal(inner) => @journal.restore(inner)
+      :journal(inner) => {
+        @journal.restore(inner)
+        if inner is :standing(serial, standing) { @book.restore_takeover(serial, standing) }
+      }
     }
   }
 
@@ -276,6 +274,7 @@ pub State is state_machine.InRows {
     whole = bytes.try_decode<WholeState>(saved) else return false
     @book = whole.book
     @journal = whole.journal
+    for serial, standing in @journal.standings { @book.restore_takeover(serial, standing) }
     true
   }
 }
@@ -310,17 +309,19 @@ pub fn receive(alert: Alert) -> Receipt {
   Receipt { verdict, next_serial }
 }
 
-// Notes what time has changed, and lets go of the alerts that are over.
-pub fn settle() {
-  changes = state_machine.execute(Engine, :settle(Clock.now())) catch Refusal(_) {
+// Notes what time has changed, along with the takeovers that only the feed has seen.
+pub fn settle(taken_over: List<Name>) {
+  now = Clock.now()
+  command: Command = if taken_over.is_empty() { :settle(now) } else { :take_over(taken_over, now) }
+  changes = state_machine.execute(Engine, command) catch Refusal(_) {
     panic("only an alert can be refused")
   }
 
   log_changes(changes)
 }
 
-pub fn survey() -> Survey {
-  :survey(found) = state_machine.look_up(Engine, :survey(Clock.now()))
+pub fn needs_settling() -> Bool {
+  :needs_settling(found) = state_machine.look_up(Engine, :needs_settling(Clock.now()))
     else panic("a finding is of its query's kind")
   found
 }

@@ -62,3 +62,16 @@ test "a snapshot that was saved in one piece is still read" {
   expect restored.story("a")
     == ["0: 1 forwarded", "0: 1 replaced", "0: 2 forwarded", "0: 2 superseded by b 1"]
 }
+
+test "an update that took over under an older build counts as issued" {
+  var state = State {}, restored = State {}
+  for head in ["a 1 1 flood", "a 2 1 flood", "b 2 1 flood"] {
+    state.deliver(sample(head, issued: 10), 10)
+  }
+
+  state.deliver(sample("a 3 1 flood", issued: 20), 10)
+  state.each_row(row => if row is not :book(:taken_over(_)) { restored.restore(row) })
+  _ = restored.settle(at(5))
+  expect restored.story("a").last_items(2) == ["10: 2 forwarded", "10: 3 waiting"]
+  expect restored.story("b") == ["10: 2 forwarded", "5: 2 waiting"]
+}

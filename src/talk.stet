@@ -2,6 +2,7 @@
 import logging
 import net
 import server/listener
+import ./board { Board }
 import ./feed
 import ./protocol { Question }
 import ./reports
@@ -42,8 +43,8 @@ pub fn handle_connection(edit connection: listener.Connection) {
 fn answer(question: Question) -> List<Text> {
   match question {
     :why(id) => state.history(id).map(note => protocol.note_text(note))
-    :active => reports.active_everywhere(state.survey().picture)
-    :active_at(point) => reports.active_at(state.survey().picture, point)
+    :active => reports.active_everywhere(Board.publish(Clock.now()))
+    :active_at(point) => reports.active_at(Board.publish(Clock.now()), point)
   }
 }
 

@@ -16,7 +16,7 @@ pub fn run() {
   _ = tasks.all(
     publish_pictures,
     () => after_each(state_machine.on_change(), () => Board.set_roster(state.copy_roster())),
-    () => after_each(board.published, () => if state.survey().needs_settling { state.settle() }),
+    () => after_each(board.published, settle_if_needed),
   )
 }
 
@@ -24,11 +24,15 @@ pub fn run() {
 fn publish_pictures() {
   while not tasks.is_canceled() {
     now = Clock.now()
-    picture = Board.roster().picture_at(now)
+    picture = Board.publish(now)
     wake_at = min(roster.next_change(picture, now) else now + max_sleep, now + max_sleep)
-    Board.publish(picture)
     _ = board.roster_copied.wait(wake_at - Clock.now())
   }
+}
+
+fn settle_if_needed() {
+  taken_over = Board.unsaved_takeovers()
+  if not taken_over.is_empty() or state.needs_settling() { state.settle(taken_over) }
 }
 
 // Does `work` now and after each wake of `key`, and tries again if it fails.
