@@ -241,6 +241,10 @@ fn set_clock(to: Moment) { move_clock(to - Moment.from_ms(checkpoint().at)) }
 // A time on the day that these tests take place, such as "12:00:10".
 fn today(clock: Str) -> Moment { time.parse("2030-06-01T{clock}Z") else panic("it's a time") }
 
+fn new_year(year: Int) -> Moment {
+  time.parse("{year}-01-01T00:00:00Z") else panic("it's a year")
+}
+
 fn with_server_at_noon(scenario: fn()) {
   with_server(() => {
     set_clock(today("12:00:00"))
@@ -331,6 +335,69 @@ test "an alert that replaced nothing waits again when the clock is put back" {
     wait(today("13:59:57") - Moment.from_ms(checkpoint().at), jumps: 4)
     expect receive("gateway", 2s) == []
     expect receive("gateway", 2s) == ["UPDATE 1", "RESUME {later}"]
+  })
+}
+
+// What WHY says of an ID, without the times.
+fn story(id: Str) -> List<Text> {
+  ask("WHY {id}")[1..].map(line => copy (line.cut(' ').1 else ""))
+}
+
+test "warnings that only seemed to expire are back once the clock is put right" {
+  with_server_at_noon(() => {
+    (flood, fire) = (timed("a 1 5 flood"), timed("b 1 5 fire"))
+    expect broadcast(flood) == "OK a 1 forwarded"
+    displays = ["SUBSCRIBE", "SUBSCRIBE 5,5"]
+    for display in displays {
+      expect send(display, "{display}\n") == ["OK 1", "ALERT {flood}"]
+    }
+
+    move_clock(24h)
+    for display in displays { expect receive(display, 2s) == ["UPDATE 1", "CLEAR a 1"] }
+    expect broadcast(fire) == "OK b 1 expired"
+
+    since = checkpoint()
+    set_clock(today("12:01:00"))
+    for display in displays {
+      expect receive(display, 2s) == ["UPDATE 2", "ALERT {fire}", "RESUME {flood}"]
+    }
+
+    expect story("a") == ["1 forwarded", "1 expired", "1 forwarded"]
+    expect since.log_lines()
+      .has(`info: alert forwarded id="a" revision=1 why="active, and not superseded"`)
+    expect broadcast(flood) == "OK a 1 duplicate"
+    for display in displays { expect receive(display, 2s) == [] }
+  })
+}
+
+test "expired alerts come back if the clock is put right while the server is down" {
+  with_server_at_noon(() => {
+    expect broadcast(timed("a 1 5 flood")) == "OK a 1 forwarded"
+    expect broadcast(timed("t 1 2 flood", area: "10,10 20,10 15,20")) == "OK t 1 superseded by a 1"
+    move_clock(24h)
+    wait(2s)
+    expect story("a").last() == "1 expired" and story("t").last() == "1 expired"
+
+    if each(true, false) { kill() } else { send_sigterm() }
+    set_clock(today("12:05:00"))
+    start([])
+    close("operator")
+    expect active_verdicts() == ["a 1 forwarded", "t 1 superseded by a 1"]
+  })
+}
+
+test "when room is needed, the alert with the earliest expiry is let go, and stays gone" {
+  set_time_limit(120s)
+  with_server_at_noon(() => {
+    texts = List.filled_by(2_000, n => timed("e{n} 1 5 flood", expires: today("13:00:00") + 1s * n))
+    for n, text in texts { expect broadcast(text) == "OK e{n} 1 forwarded" }
+    move_clock(24h)
+    expect broadcast(timed("n 1 5 flood", expires: new_year(2090))) == "OK n 1 forwarded"
+
+    set_clock(today("12:30:00"))
+    expected = List.filled_by(2_000, n => if n == 0 { "n 1 forwarded" } else { "e{n} 1 forwarded" })
+    expect active_verdicts().sorted() == expected.sorted()
+    expect broadcast(texts[0]) == "OK e0 1 duplicate"
   })
 }
 
