@@ -5,7 +5,7 @@ import server/scenarios {
   checkpoint, close, kill, move_clock, power_loss, send_sigterm, set_disk_fault, start,
   udp_connect_to, wait, write_bytes,
 }
-import ./samples { active_in, coast, hides, region, town, Few, Sketch }
+import ./samples { active_in, coast, hides, region, town, verdicts_on, Few, Model, Reading, Sketch }
 
 with scenarios
 
@@ -241,10 +241,6 @@ fn set_clock(to: Moment) { move_clock(to - Moment.from_ms(checkpoint().at)) }
 // A time on the day that these tests take place, such as "12:00:10".
 fn today(clock: Str) -> Moment { time.parse("2030-06-01T{clock}Z") else panic("it's a time") }
 
-fn new_year(year: Int) -> Moment {
-  time.parse("{year}-01-01T00:00:00Z") else panic("it's a year")
-}
-
 fn with_server_at_noon(scenario: fn()) {
   with_server(() => {
     set_clock(today("12:00:00"))
@@ -269,13 +265,15 @@ fn active_verdicts() -> List<Text> {
   })
 }
 
-fn restart(stop: Stop) {
+// If there's a time, the clock is set to that while the server is down.
+fn restart(stop: Stop, at: Moment? = none) {
   match stop {
     :kill => kill()
     :power_loss => power_loss()
     :sigterm => send_sigterm()
   }
 
+  if at is some(moment) { set_clock(moment) }
   start([])
   close("operator")
 }
@@ -378,26 +376,8 @@ test "expired alerts come back if the clock is put right while the server is dow
     wait(2s)
     expect story("a").last() == "1 expired" and story("t").last() == "1 expired"
 
-    if each(true, false) { kill() } else { send_sigterm() }
-    set_clock(today("12:05:00"))
-    start([])
-    close("operator")
+    restart(each(Stop.all), at: today("12:05:00"))
     expect active_verdicts() == ["a 1 forwarded", "t 1 superseded by a 1"]
-  })
-}
-
-test "when room is needed, the alert with the earliest expiry is let go, and stays gone" {
-  set_time_limit(120s)
-  with_server_at_noon(() => {
-    texts = List.filled_by(2_000, n => timed("e{n} 1 5 flood", expires: today("13:00:00") + 1s * n))
-    for n, text in texts { expect broadcast(text) == "OK e{n} 1 forwarded" }
-    move_clock(24h)
-    expect broadcast(timed("n 1 5 flood", expires: new_year(2090))) == "OK n 1 forwarded"
-
-    set_clock(today("12:30:00"))
-    expected = List.filled_by(2_000, n => if n == 0 { "n 1 forwarded" } else { "e{n} 1 forwarded" })
-    expect active_verdicts().sorted() == expected.sorted()
-    expect broadcast(texts[0]) == "OK e0 1 duplicate"
   })
 }
 
@@ -642,16 +622,6 @@ fn Screen.names(edit self) -> List<Text> {
 
 fn names_of(sketches: [Sketch]) -> List<Text> { sketches.map(sketch => sketch.name()).sorted() }
 
-// Any one of the alerts that hide it may be named.
-fn verdicts_on(sketch: Sketch, active: [Sketch]) -> List<Text> {
-  hiders = active.filter(other => hides(other, sketch))
-  if hiders.is_empty() {
-    ["forwarded"]
-  } else {
-    hiders.map(other => "superseded by {other.name()}")
-  }
-}
-
 fn replies_to(sketch: Sketch, seen: [Sketch], now: Int) -> List<Text> {
   others = seen.filter(other => other.id == sketch.id)
   if others.any(other => other.revision > sketch.revision and other.starts() <= now) {
@@ -704,6 +674,38 @@ test "the server agrees with a model that forgets nothing, across restarts" (min
       check_outputs(edit gateway, edit sign, active_in(seen, now))
       wait(base + 1m * (now + 1) - Moment.from_ms(checkpoint().at) + 10ms)
       check_outputs(edit gateway, edit sign, active_in(seen, now + 1))
+    }
+  })
+}
+
+// The clock is set to that minute, while the server is stopped if there's a `stop`.
+data Jump { to: Reading, stop: Stop?, arrivals: [Sketch; 2] }
+
+test "the server agrees with a model however its clock is set, across restarts" (jumps: [Jump; 8]) {
+  set_time_limit(120s)
+  with_server_at_noon(() => {
+    base = today("12:00:00")
+    var model = Model(room: 2_000), gateway = Screen("SUBSCRIBE"), sign = Screen("SUBSCRIBE 3,0")
+    check_outputs(edit gateway, edit sign, [])
+    for jump in jumps {
+      model.set_clock(jump.to)
+      if jump.stop is some(stop) {
+        restart(stop, at: base + 1m * jump.to)
+        for connection in [gateway.connection, sign.connection] { close(connection) }
+        (gateway, sign) = (Screen("SUBSCRIBE"), Screen("SUBSCRIBE 3,0"))
+      } else {
+        set_clock(base + 1m * jump.to)
+        wait(1s)
+      }
+
+      check_outputs(edit gateway, edit sign, model.active())
+      for sketch in jump.arrivals {
+        times = "{base + 1m * sketch.starts()} {base + 1m * sketch.ends()}"
+        reply = broadcast("{sketch.head()} {times} {sketch.area()}")
+        expect model.receive(sketch).any(verdict => reply == "OK {sketch.name()} {verdict}")
+      }
+
+      check_outputs(edit gateway, edit sign, model.active())
     }
   })
 }

@@ -22,6 +22,9 @@ pub fn sample(head: Str, area: Str = town, issued: Int = 0, expires: Int = 100) 
 
 pub type Few = Int where 0 <= it <= 3
 
+// What a clock may read, from before the first of them starts until the last has ended.
+pub type Reading = Int where -1 <= it <= 14
+
 // Its area is a rectangle on the x axis, from `left` to `right()`.
 pub data Sketch {
   id: Few,
@@ -73,4 +76,71 @@ pub fn active_in(seen: [Sketch], now: Int) -> List<Sketch> {
 
 pub fn hides(b: Sketch, a: Sketch) -> Bool {
   b.is_fire == a.is_fire and b.priority > a.priority and b.left <= a.left and a.right() <= b.right()
+}
+
+// Any one of the alerts that hide it may be named.
+pub fn verdicts_on(sketch: Sketch, active: [Sketch]) -> List<Text> {
+  hiders = active.filter(other => hides(other, sketch))
+  if hiders.is_empty() {
+    ["forwarded"]
+  } else {
+    hiders.map(other => "superseded by {other.name()}")
+  }
+}
+
+// ## A plain model, for a clock that may be set
+
+pub type Model {
+  room: Int,
+  now: Int = 0,
+  held: List<Sketch> = [],  // Oldest first, and with the expired ones.
+  gone: List<Sketch> = [],  // Those that were replaced, let go or stale.
+  taken_over: List<Sketch> = [],
+}
+
+pub fn Model.new(room: Int) -> Model { Model { room } }
+
+fn is_update(b: Sketch, a: Sketch) -> Bool { b.id == a.id and b.revision > a.revision }
+
+fn Model.is_issued(self, a: Sketch) -> Bool { a.starts() <= @now or @taken_over.has(a) }
+
+fn Model.is_expired(self, a: Sketch) -> Bool {
+  @is_issued(a) and (a.ends() <= @now or a.ends() <= a.starts())
+}
+
+pub fn Model.active(self) -> List<Sketch> {
+  @held.filter(a => @is_issued(a) and not @is_expired(a))
+}
+
+pub fn Model.set_clock(edit self, now: Int) {
+  @now = now
+  @taken_over += @held.filter(b => b.starts() <= now and (@held + @gone).any(a => is_update(b, a)))
+  @gone += @held.filter(a => @taken_over.any(b => is_update(b, a)))
+  @held = @held.filter(a => not @taken_over.any(b => is_update(b, a)))
+}
+
+// Returns the verdicts that would be right.
+pub fn Model.receive(edit self, a: Sketch) -> List<Text> {
+  if (@gone + @held.filter(b => @is_issued(b))).any(b => is_update(b, a)) {
+    @gone.push(a)
+    @set_clock(@now)
+    return ["stale"]
+  }
+
+  if (@held + @gone).any(b => b.name() == a.name()) { return ["duplicate"] }
+  live = @held.filter(b => not @is_expired(b))
+  if live.size >= @room and not (@is_issued(a) and live.any(b => is_update(a, b))) {
+    return ["full"]
+  }
+
+  @held.push(a)
+  @set_clock(@now)
+  if @held.size > @room {
+    first = @held.filter(b => @is_expired(b)).min_by(b => b.ends()) else panic("there was room")
+    @held.retain(b => b != first)
+    @gone.push(first)
+  }
+
+  if not @is_issued(a) { return ["waiting"] }
+  if @is_expired(a) { ["expired"] } else { verdicts_on(a, @active()) }
 }

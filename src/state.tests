@@ -1,4 +1,4 @@
-import ./samples { at, region, sample, Sketch }
+import ./samples { at, region, sample, Model, Reading, Sketch }
 
 fn State.deliver(edit self, alert: Alert, seconds: Int) {
   _ = @execute(:receive(alert, at(seconds))) catch _ { return }
@@ -74,4 +74,57 @@ test "an update that took over under an older build counts as issued" {
   _ = restored.settle(at(5))
   expect restored.story("a").last_items(2) == ["10: 2 forwarded", "10: 3 waiting"]
   expect restored.story("b") == ["10: 2 forwarded", "5: 2 waiting"]
+}
+
+fn State.verdict_on(edit self, alert: Alert, seconds: Int) -> Text {
+  changes = @execute(:receive(alert, at(seconds))) catch refusal { return refusal.name }
+  own = changes.first_where(change => change.name == alert.name()) else panic("it has a verdict")
+  protocol.verdict_text(:held(own.standing))
+}
+
+fn State.active_at(edit self, seconds: Int) -> Set<Name> {
+  _ = @execute(:settle(at(seconds))) catch _ { panic("only an alert can be refused") }
+  entries = @book.roster.picture_at(at(seconds)).values()
+  Set.of(entries.filter(entry => entry.standing.is_active()).map(entry => entry.alert.name()))
+}
+
+// As if these had been delivered at time 0, but quicker.
+fn state_of(alerts: [Alert]) -> State {
+  var state = State {}
+  for alert in alerts {
+    state.book.admit(alert, at(0)) catch refusal { panic("{refusal.name}") }
+  }
+
+  _ = state.settle(at(0))
+  state
+}
+
+const hour = 3_600
+const year = 365 * 24 * hour
+
+test "when room is needed, the alert with the earliest expiry is let go, and stays gone" {
+  alerts = List.filled_by(2_000, n => sample("e{n} 1 5 flood", expires: hour + n))
+  var state = state_of(alerts)
+  if each(true, false) { expect state.active_at(24 * hour).is_empty() }
+  last = sample("n 1 5 flood", expires: 60 * year)
+  expect state.verdict_on(last, 24 * hour) == "forwarded"
+  expect state.active_at(hour / 2) == Set.of((alerts[1..] + [last]).map(alert => alert.name()))
+  expect state.verdict_on(alerts[0], hour / 2) == "duplicate"
+}
+
+// Each step may set the clock, and delivers an alert before the server has noticed that.
+test "a crowded server agrees with a model however its clock is set" (
+  steps: [(Reading?, Sketch); 16],
+) {
+  set_time_limit(120s)
+  filler = sample("filler 1 1 frost", issued: -100)
+  crowd = List.filled_by(1_997, i => Alert { ..filler, id: "filler{i}" })
+  var state = state_of(crowd), model = Model(room: 3), now = 0
+  for (reading, sketch) in steps {
+    now = reading else now
+    model.set_clock(now)
+    expect model.receive(sketch).has(state.verdict_on(sketch.alert(), now))
+    expect state.active_at(now)
+      == Set.of((crowd + model.active().map(other => other.alert())).map(alert => alert.name()))
+  }
 }
