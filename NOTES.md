@@ -2,7 +2,6 @@
 
 ## Open questions about the spec
 - **Has a revision "replaced a lower one" if that one wasn't in force?** It's taken to have, once its issue time has come and any lower revision has arrived, even one that had expired or left, or that came late and was `stale`. Otherwise the order of two datagrams would decide whether setting the clock back blanks a warning.
-- **What if the clock jumps ahead by mistake, and is then put right?** Every alert that seemed to expire is gone for good, and sending it again gets `OK … duplicate`. Only a higher revision brings it back. The alternative is to keep expired alerts for a while, so that they can resume, which takes room.
 - **Should a full server make room for a stronger alert?** It doesn't. The limit of 2,000 isn't in the spec, and counts alerts that are waiting, so 2,000 weak ones dated years ahead shut out a tornado warning. The alternatives are to drop the weakest, or to limit how far ahead an alert may be issued.
 
 ## Rules that must always hold
@@ -14,6 +13,7 @@
 6. A sign or a siren shows each hazard only once.
 7. Once a broadcaster has been told `OK`, the displays get that alert's effect, whatever the disk does next.
 8. Setting the clock never undoes an update or a cancellation. A replaced revision never comes back.
+9. Once the clock is put right, a warning that only seemed to expire is back, unless it was replaced or its room was needed. Expired alerts never cause `ERR full`.
 
 ## Other rules
 - There's no sign-in. Whoever can reach the UDP port can raise or cancel any alert.
@@ -32,6 +32,8 @@
 - A display that connects again is sent all that it should show now, even what it had before. A phone gateway should compare IDs and revisions before it calls anyone again.
 - A display is sent the latest state, so it misses an alert that came and went before it could be told.
 - While the disk is full or failing, new alerts aren't forwarded, but those that were confirmed still start, expire and resume. One that was saved just before may get no reply until the disk works again.
-- Time is the server's clock. If that's set back, an alert that had expired stays gone, unless the disk was failing and that wasn't saved.
+- Time is the server's clock.
+- Of expired alerts with the same expiry, the first to arrive is let go first. One that has just arrived expired is let go at once if its expiry is the earliest.
+- An expired revision that's then updated gets no `replaced` in `WHY` or the log, and there's no note when one is let go.
 - `WHY` has only the first `duplicate`, `stale` or `full` of each revision, though the log has them all. A malformed alert is only logged, with its ID and revision if those can be read.
 - A datagram that doesn't begin with `ALERT` and a space gets no reply.

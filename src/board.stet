@@ -9,8 +9,9 @@ pub const published = tasks.Notify.new()
 
 pub shared port Board = Contents { set_roster, next_serial, publish, latest, unsaved_takeovers }
 
-// A picture, with a number that changes whenever the picture does.
-pub data Edition { number: Int, picture: Frozen<Picture> }
+// A picture, with a number that changes whenever the picture does. The alerts that are `kept` are
+// out of the picture, but may come back.
+pub data Edition { number: Int, picture: Frozen<Picture>, kept: Frozen<Set<Serial>> }
 
 pub type Contents {
   roster: Roster,
@@ -22,7 +23,8 @@ pub type Contents {
 }
 
 pub fn new(take saved: Roster, now: Moment) -> Contents {
-  var board = Contents { roster: saved, edition: Edition { number: 0, picture: Frozen.of(Map()) } }
+  blank = Edition { number: 0, picture: Frozen.of(Map()), kept: Frozen.of(Set()) }
+  var board = Contents { roster: saved, edition: blank }
   _ = board.publish(now)
   board
 }
@@ -43,10 +45,12 @@ fn Contents.unsaved_takeovers(self) -> List<Name> { @unsaved }
 
 // Brings the latest edition up to `now`, and returns its picture.
 fn Contents.publish(edit self, now: Moment) -> Frozen<Picture> {
+  @roster.recall(now)
   picture = @roster.picture_at(now)
   for name in @roster.takeovers_in(picture, retired: Map()) { @take_over(name) }
   if picture != @edition.picture.value {
-    @edition = Edition { number: @edition.number +% 1, picture: Frozen.of(picture) }
+    kept = Frozen.of(Set.of(@roster.kept.map((_, each) => each.serial)))
+    @edition = Edition { number: @edition.number +% 1, picture: Frozen.of(picture), kept }
     published.wake_all()
   }
 

@@ -3,9 +3,9 @@ must only panic explicitly
 
 import bytes { Bytes }
 import ./alert { Alert, AlertId, Name, Revision }
-import ./roster { Held, Picture, Roster, Serial, Standing }
+import ./roster { Held, Kept, Picture, Roster, Serial, Standing }
 
-pub const max_held = 2_000
+pub const max_held = 2_000  // This counts the expired alerts that are kept.
 
 pub type Refusal =
   | duplicate  // This revision has arrived before.
@@ -130,21 +130,30 @@ fn Book.refusal_of(self, alert: Alert, now: Moment) -> Refusal? {
   retired = @retired.get(alert.id) else -1
   if alert.revision < retired or not @roster.updates_of(alert, now).is_empty() { return :stale }
 
-  name = alert.name()
-  if alert.revision == retired or @roster.any(held => held.is_named(name)) { return :duplicate }
+  if alert.revision == retired or @roster.has(alert.name()) { return :duplicate }
+  if @roster.size() < max_held { return none }
 
   // An update makes room for itself, so a full book can still be corrected and emptied.
   is_update = alert.issued <= now and @roster.any(held => alert.is_update_of(held))
-  if @roster.size() >= max_held and not is_update { :full } else { none }
+
+  // So does one that's over, even if that has only just happened.
+  if is_update or @roster.picture_at(now).any((_, entry) => entry.standing.is_over()) {
+    none
+  } else {
+    :full
+  }
 }
+
+// Brings back the expired alerts that aren't over at `now`, as the clock has been put back.
+pub fn Book.recall(edit self, now: Moment) { @roster.recall(now) }
 
 // Has these revisions count as issued from now on.
 pub fn Book.take_over(edit self, names: [Name]) {
   for name in names { _ = @roster.take_over(name) }
 }
 
-// Removes the alerts that have expired or been replaced, and remembers their revisions. Returns
-// where each alert stood, including those.
+// Removes the alerts that have been replaced, and keeps those that have expired while there's room.
+// Returns where each held alert stood, including those.
 pub fn Book.retire(edit self, now: Moment) -> Picture {
   // A warning that's still to run is never thrown away, even if it's superseded for now.
   claim every serial, held in old @roster.held {
@@ -205,6 +214,11 @@ pub fn Book.retire(edit self, now: Moment) -> Picture {
     }
   }
 
+  // An expired revision is replaced like any other, or it could come back over its update.
+  for _, entry in picture {
+    if entry.standing is not :waiting { @let_go(entry.alert.id) }
+  }
+
   for serial, entry in picture {
     invariant if (old @roster).is_linked() { @roster.is_linked() }
     invariant @roster.follows(old @roster)
@@ -241,13 +255,22 @@ pub fn Book.retire(edit self, now: Moment) -> Picture {
       }
     }
 
-    if entry.standing.is_over() {
+    if entry.standing is :expired { @roster.keep(serial) }
+    if entry.standing is :replaced {
       @retired[entry.alert.id] = max(entry.alert.revision, @retired.get(entry.alert.id) else 0)
       @roster.remove(serial)
     }
   }
 
+  if @roster.size() + @roster.kept.size > max_held and @roster.first_to_expire() is some(id) {
+    @let_go(id)
+  }
+
   picture
+}
+
+fn Book.let_go(edit self, id: AlertId) {
+  if @roster.let_go(id) is some(revision) { @retired[id] = revision }
 }
 
 // ## Snapshots
@@ -257,6 +280,7 @@ pub type Row =
   | retired(AlertId, Revision)
   | held(Serial, Held)
   | taken_over(Name)
+  | kept(Kept)
 
 pub Row is Bytes
 
@@ -264,6 +288,7 @@ pub Row is Bytes
 pub fn Book.each_row(self, save: fn(take Row)) {
   save(:next_serial(@roster.next_serial))
   for id, revision in @retired { save(:retired(id, revision)) }
+  for _, kept in @roster.kept { save(:kept(kept)) }
   for serial, held in @roster.held { save(:held(serial, held)) }
   for name in @roster.taken_over { save(:taken_over(name)) }
 }
@@ -285,6 +310,7 @@ pub fn Book.restore(edit self, row: Row) {
 
       @roster.restore(serial, held)
     }
+    :kept(kept) => @roster.restore_kept(kept)
     :taken_over(name) => @take_over([name])
   }
 }

@@ -25,7 +25,7 @@ pub fn Update.size(self) -> Int { @cleared.size + @fresh.size + @resumed.size }
 pub type Display {
   scope: Scope,
   showing: Alerts = Map(),
-  forwarded: Set<Serial> = Set(),  // What it has ever shown, of the alerts that are still held.
+  forwarded: Set<Serial> = Set(),  // What it has ever shown, of the alerts that are held or kept.
 }
   claim every serial, _ in @showing { @forwarded.has(serial) }
 
@@ -62,7 +62,8 @@ spec fn is_complete(alerts: Alerts, picture: Picture, scope: Scope) -> Bool {
   }
 }
 
-pub fn Display.catch_up(edit self, picture: Picture) -> Update {
+// The alerts that are `kept` have expired, but may be in a later picture.
+pub fn Display.catch_up(edit self, picture: Picture, kept: Set<Serial>) -> Update {
   claim is_complete(@showing, picture, @scope)
 
   // **No gaps.** Whoever is under an active alert has one from a gateway that's at least as strong.
@@ -93,13 +94,13 @@ pub fn Display.catch_up(edit self, picture: Picture) -> Update {
   claim every serial, alert in result.resumed { @showing.get(serial) == alert }
 
   // **Once.** An alert is sent as new the first time that it's shown, and not again while it's
-  // held.
+  // held or kept.
   claim every serial, _ in result.fresh {
     not (old @forwarded).has(serial) and @forwarded.has(serial)
   }
 
   claim every serial in old @forwarded {
-    if picture.has(serial) { @forwarded.has(serial) }
+    if picture.has(serial) or kept.has(serial) { @forwarded.has(serial) }
   }
 
   // **No missed warnings.** An alert only resumes if an earlier update had it as new.
@@ -128,7 +129,7 @@ pub fn Display.catch_up(edit self, picture: Picture) -> Update {
   }
 
   @showing = wanted
-  @forwarded.retain(serial => picture.has(serial))
+  @forwarded.retain(serial => picture.has(serial) or kept.has(serial))
   Update { cleared, fresh, resumed }
 }
 

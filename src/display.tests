@@ -4,7 +4,7 @@ import ./samples { coast, picture_of, region, sample }
 fn told(scope: Scope, alerts: [Alert], times: [Int]) -> List<Text> {
   var display = Display.new(scope), lines = List<Text>()
   for seconds in times {
-    update = display.catch_up(picture_of(alerts, seconds))
+    update = display.catch_up(picture_of(alerts, seconds), kept: Set())
     words = update.cleared.map((_, alert) => "clear {alert.id}")
       + update.fresh.map((_, alert) => "show {alert.id}")
       + update.resumed.map((_, alert) => "resume {alert.id}")

@@ -9,8 +9,8 @@ pub fn follow(edit connection: listener.Connection, scope: Scope) {
   connection.idle_timeout = forever  // A display only listens. TCP keepalive drops a dead one.
   var display = Display.new(scope), is_first = true
   loop {
-    Edition { number, picture } = Board.latest()
-    update = display.catch_up(picture)
+    Edition { number, picture, kept } = Board.latest()
+    update = display.catch_up(picture, kept)
     if is_first or update.size() > 0 {
       send_update(edit connection, if is_first { "OK" } else { "UPDATE" }, update)
     }

@@ -195,7 +195,7 @@ test "an alert waits for its issue time, even if that comes by the date being se
   })
 }
 
-test "if the clock is set back, an alert that had expired or been replaced stays gone" {
+test "if the clock is set back, an expired alert comes back, and a replaced one stays gone" {
   with_server(() => {
     (short, first) = (alert("short 1 1 fire", town, lasts: 10s), alert("a 1 1 flood", town))
     update = "a 2 1 flood {from_now(10s)} {from_now(1h)} {town}"
@@ -204,9 +204,9 @@ test "if the clock is set back, an alert that had expired or been replaced stays
     expect send("display", "SUBSCRIBE\n") == ["OK 1", "ALERT {update}"]
 
     move_clock(-10s)
-    expect receive("display", 3s) == []
+    expect receive("display", 3s) == ["UPDATE 1", "ALERT {short}"]
     expect broadcast(short) == "OK short 1 duplicate" and broadcast(first) == "OK a 1 stale"
-    expect receive("display", 10s) == []
+    expect receive("display", 10s) == ["UPDATE 1", "CLEAR short 1"]
   })
 }
 
@@ -378,6 +378,23 @@ test "expired alerts come back if the clock is put right while the server is dow
 
     restart(each(Stop.all), at: today("12:05:00"))
     expect active_verdicts() == ["a 1 forwarded", "t 1 superseded by a 1"]
+  })
+}
+
+test "an expired warning comes back even if the disk is failing when the clock is put right" {
+  with_server_at_noon(() => {
+    flood = timed("a 1 5 flood")
+    _ = broadcast(flood)
+    _ = send("gateway", "SUBSCRIBE\n")
+    move_clock(24h)
+    expect receive("gateway", 2s) == ["UPDATE 1", "CLEAR a 1"]
+    expect story("a").last() == "1 expired"
+
+    set_disk_fault(each(:full, :error, :slow(1m)))
+    expect not broadcast(timed("b 1 5 fire", expires: today("11:30:00"))).starts_with("OK")
+    set_clock(today("12:01:00"))
+    expect receive("gateway", 2s) == ["UPDATE 1", "RESUME {flood}"]
+    expect active_verdicts() == ["a 1 forwarded"]
   })
 }
 

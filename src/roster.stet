@@ -18,7 +18,7 @@ pub type Standing =
 
 pub fn Standing.is_active(self) -> Bool { self is :shown | :superseded(_) }
 
-// Whether the alert can never be active again.
+// Whether the alert can't be active again, unless the clock is put back.
 pub fn Standing.is_over(self) -> Bool { self is :replaced | :expired }
 
 pub data Entry { alert: Frozen<Alert>, standing: Standing }
@@ -30,12 +30,17 @@ pub type Picture = Map<Serial, Entry>
 // polygons is the slow part, so it's done once for each pair, when the later one arrives.
 pub data Held { alert: Frozen<Alert>, stronger: Set<Serial> }
 
+// An alert that has expired, and comes back with the same serial if the clock is put back. It's out
+// of the pictures and isn't compared with the others, so it costs them next to nothing.
+pub data Kept { serial: Serial, alert: Frozen<Alert> }
+
 pub type Roster {
   pub readonly held: Map<Serial, Held> = Map(),
   pub readonly next_serial: Serial = 0,
 
   // The revisions that have replaced a lower one. They count as issued, whatever the clock says.
   pub readonly taken_over: Set<Name> = Set(),
+  pub readonly kept: Map<AlertId, Kept> = Map(),
 }
   claim every serial, _ in @held { serial < @next_serial }
   claim every method except [restore] { @follows(old self) }
@@ -190,6 +195,11 @@ pub fn Roster.any(self, test: fn(Alert) -> Bool) -> Bool {
   @held.any((_, held) => test(held.alert))
 }
 
+// Whether that revision is held or kept.
+pub fn Roster.has(self, name: Name) -> Bool {
+  @kept.get(name.id)?.alert.revision == name.revision or @any(alert => alert.is_named(name))
+}
+
 pub fn Roster.add(edit self, take alert: Alert) {
   spec added = old @next_serial
   claim not (old @held).has(added) and @held.get(added) is some(held) and held.alert.value == alert
@@ -198,6 +208,11 @@ pub fn Roster.add(edit self, take alert: Alert) {
     serial == added or @held.get(serial)?.alert == (old @held).get(serial)?.alert
   }
 
+  @next_serial += 1
+  @hold(@next_serial - 1, Frozen.of(alert))
+}
+
+fn Roster.hold(edit self, added: Serial, take alert: Frozen<Alert>) {
   var stronger = Set<Serial>()
   for serial, edit held in @held {
     invariant every other: Serial {
@@ -217,11 +232,10 @@ pub fn Roster.add(edit self, take alert: Alert) {
     }
 
     if held.alert.supersedes(alert) { _ = stronger.add(serial) }
-    if alert.supersedes(held.alert) { _ = held.stronger.add(@next_serial) }
+    if alert.supersedes(held.alert) { _ = held.stronger.add(added) }
   }
 
-  @held[@next_serial] = Held { alert: Frozen.of(alert), stronger }
-  @next_serial += 1
+  @held[added] = Held { alert, stronger }
 }
 
 pub fn Roster.remove(edit self, serial: Serial) {
@@ -231,8 +245,13 @@ pub fn Roster.remove(edit self, serial: Serial) {
     other == serial or @held.get(other)?.alert == (old @held).get(other)?.alert
   }
 
-  if @held.swap_remove(serial) is some(gone) { _ = @taken_over.swap_remove(gone.alert.name()) }
+  if @unhold(serial) is some(alert) { _ = @taken_over.swap_remove(alert.name()) }
+}
+
+fn Roster.unhold(edit self, serial: Serial) -> Frozen<Alert>? {
+  gone = @held.swap_remove(serial)
   for _, edit held in @held { _ = held.stronger.swap_remove(serial) }
+  gone?.alert
 }
 
 // Puts back an alert from a snapshot.
@@ -244,6 +263,61 @@ pub fn Roster.restore(edit self, serial: Serial, take held: Held) {
 
   if serial >= @next_serial { panic("a saved serial has been given out") }
   @held[serial] = held
+}
+
+pub fn Roster.restore_kept(edit self, take kept: Kept) {
+  if kept.serial >= @next_serial { panic("a saved serial has been given out") }
+  @kept[kept.alert.id] = kept
+}
+
+// ## Keeping expired alerts
+
+pub fn Roster.keep(edit self, serial: Serial) {
+  alert = @unhold(serial) else return
+  @kept[alert.id] = Kept { serial, alert }
+}
+
+// Stops keeping that ID's expired alert, and returns its revision.
+pub fn Roster.let_go(edit self, id: AlertId) -> Revision? {
+  gone = try @kept.swap_remove(id)
+  _ = @taken_over.swap_remove(gone.alert.name())
+  gone.alert.revision
+}
+
+// The kept alert with the earliest expiry. Of several, it's the first to have arrived.
+pub fn Roster.first_to_expire(self) -> AlertId? {
+  var first: read Kept? = none
+  for _, kept in @kept {
+    if first is some(best)
+        and (best.alert.expires, best.serial) < (kept.alert.expires, kept.serial) {
+      continue
+    }
+
+    first = kept
+  }
+
+  first?.alert.id
+}
+
+// Whether the clock has been put back to before a kept alert was over.
+fn Roster.is_due_back(self, alert: Alert, now: Moment) -> Bool {
+  not (alert.has_expired(now) and @counts_as_issued(alert, now))
+}
+
+pub fn Roster.needs_recall(self, now: Moment) -> Bool {
+  @kept.any((_, kept) => @is_due_back(kept.alert, now))
+}
+
+// Holds the kept alerts again if they're not over at `now`.
+pub fn Roster.recall(edit self, now: Moment) {
+  var due = List<AlertId>()
+  for id, kept in @kept {
+    if @is_due_back(kept.alert, now) { due.push(id) }
+  }
+
+  for id in due {
+    if @kept.swap_remove(id) is some(kept) { @hold(kept.serial, kept.alert) }
+  }
 }
 
 // ## Taking over
@@ -262,10 +336,14 @@ pub fn Roster.updates_of(self, alert: Alert, now: Moment) -> List<Name> {
     }
   }
 
+  if @kept.get(alert.id) is some(kept) and kept.alert.revision > alert.revision {
+    names.push(kept.alert.name())
+  }
+
   names
 }
 
-// The revisions that are taking over in `picture`, from a lower one that's held or is `retired`.
+// The revisions that are taking over in `picture`, from a lower one that's held, kept or `retired`.
 pub fn Roster.takeovers_in(self, picture: Picture, retired: Map<AlertId, Revision>) -> List<Name> {
   var replaced = Set<AlertId>(), names = List<Name>()
   for _, entry in picture {
@@ -273,8 +351,9 @@ pub fn Roster.takeovers_in(self, picture: Picture, retired: Map<AlertId, Revisio
   }
 
   for _, entry in picture {
+    id = entry.alert.id
     if entry.standing is not :waiting | :replaced
-        and (replaced.has(entry.alert.id) or retired.has(entry.alert.id))
+        and (replaced.has(id) or @kept.has(id) or retired.has(id))
         and not @taken_over.has(entry.alert.name()) {
       names.push(entry.alert.name())
     }
@@ -284,9 +363,7 @@ pub fn Roster.takeovers_in(self, picture: Picture, retired: Map<AlertId, Revisio
 }
 
 // Has that revision count as issued from now on. Returns false if it already did, or has left.
-pub fn Roster.take_over(edit self, name: Name) -> Bool {
-  @any(alert => alert.is_named(name)) and @taken_over.add(name)
-}
+pub fn Roster.take_over(edit self, name: Name) -> Bool { @has(name) and @taken_over.add(name) }
 
 // ## Standing
 

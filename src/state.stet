@@ -26,6 +26,12 @@ pub type Finding = needs_settling(Bool) | history(List<Note>) | roster(Roster) |
 
 pub Command is Bytes
 
+fn Command.time(self) -> Moment {
+  match self {
+    :receive(_, now) | :settle(now) | :take_over(_, now) => now
+  }
+}
+
 pub shared port Engine =
   state_machine.Machine<State, Command, Query, List<Change>, Refusal, Finding>
 
@@ -56,12 +62,6 @@ spec fn is_true(change: Change, roster: Roster, now: Moment) -> Bool {
     any _, held in roster.held {
       held.alert.name() == change.name and roster.bears_out(held.alert, change.standing, now)
     }
-  }
-}
-
-spec fn Command.time(self) -> Moment {
-  match self {
-    :receive(_, now) | :settle(now) | :take_over(_, now) => now
   }
 }
 
@@ -128,6 +128,7 @@ fn State.execute(edit self, command: Command) -> List<Change> fails Refusal {
     @book.roster.held.size <= max_held
   }
 
+  @book.recall(command.time())
   match command {
     :receive(alert, now) => {
       @book.admit(alert, now) catch refusal {
@@ -219,7 +220,9 @@ fn State.look_up(self, query: Query) -> Finding {
   }
 
   match query {
-    :needs_settling(now) => :needs_settling(@journal.is_behind(@book.roster.picture_at(now)))
+    :needs_settling(now) => :needs_settling(
+      @book.roster.needs_recall(now) or @journal.is_behind(@book.roster.picture_at(now))
+    )
     :history(id) => :history(@journal.history(id))
     :roster => :roster(@book.roster)
     :next_serial => :next_serial(@book.roster.next_serial)

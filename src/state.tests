@@ -40,10 +40,10 @@ test "the journal keeps the latest 100 notes on an ID" {
   expect story.size == 100 and story.last() == "59: 59 forwarded"
 }
 
-test "a snapshot's rows bring back the same state" (arrivals: [Sketch; 16]) {
+test "a snapshot's rows bring back the same state" (arrivals: [(Reading?, Sketch); 16]) {
   var state = State {}
-  for index, sketch in arrivals {
-    state.deliver(sketch.alert(), index / 2)
+  for index, (reading, sketch) in arrivals {
+    state.deliver(sketch.alert(), reading else (index / 2))
     var restored = State {}
     state.each_row(
       row => restored.restore(bytes.try_decode<Row>(bytes.encode(row)) else panic("it reads back"))
@@ -110,6 +110,20 @@ test "when room is needed, the alert with the earliest expiry is let go, and sta
   expect state.verdict_on(last, 24 * hour) == "forwarded"
   expect state.active_at(hour / 2) == Set.of((alerts[1..] + [last]).map(alert => alert.name()))
   expect state.verdict_on(alerts[0], hour / 2) == "duplicate"
+}
+
+test "an alert that arrives long expired doesn't push out one that expired later" {
+  alerts = List.filled_by(2_000, n => sample("e{n} 1 5 flood", expires: hour))
+  var state = state_of(alerts)
+  expect state.verdict_on(sample("old 1 5 flood", expires: 60), 24 * hour) == "expired"
+  expect state.active_at(0) == Set.of(alerts.map(alert => alert.name()))
+}
+
+test "an expired revision is replaced by its update, and WHY still ends it with expired" {
+  var state = state_of([sample("a 1 1 flood", expires: 10), sample("a 2 1 flood", issued: 20)])
+  for seconds in [10, 20] { _ = state.active_at(seconds) }
+  expect state.active_at(5) == Set.of([Name { id: "a", revision: 2 }])
+  expect state.story("a") == ["0: 1 forwarded", "0: 2 waiting", "10: 1 expired", "20: 2 forwarded"]
 }
 
 // Each step may set the clock, and delivers an alert before the server has noticed that.
