@@ -126,6 +126,26 @@ test "an expired revision is replaced by its update, and WHY still ends it with 
   expect state.story("a") == ["0: 1 forwarded", "0: 2 waiting", "10: 1 expired", "20: 2 forwarded"]
 }
 
+fn far_off(head: Str) -> Alert { sample(head, issued: 60 * year, expires: 61 * year) }
+
+test "alerts that are dated far ahead don't shut out a live one" {
+  var state = State {}
+  for n in 0..2_000 { _ = state.verdict_on(far_off("w{n} 1 0 frost"), 0) }
+  expect state.verdict_on(sample("t 1 9 tornado"), 0) == "forwarded"
+}
+
+test "only 1,000 alerts may wait, and another can be sent again when there's room" {
+  var state = state_of(List.filled_by(999, n => far_off("w{n} 1 5 flood")))
+  expect state.verdict_on(far_off("w999 1 5 flood"), 0) == "waiting"
+  expect state.verdict_on(far_off("w1000 1 5 flood"), 0) == "full"
+  expect state.verdict_on(far_off("w0 1 5 flood"), 0) == "duplicate"
+  expect state.verdict_on(sample("t 1 5 tornado"), 0) == "forwarded"
+  expect state.verdict_on(far_off("t 0 5 tornado"), 0) == "stale"
+  expect state.verdict_on(far_off(each("t 2 5 tornado", "w0 2 5 flood")), 0) == "full"
+  expect state.verdict_on(sample("w0 2 5 flood", issued: -60, expires: -60), 0) == "expired"
+  expect state.verdict_on(far_off("w1000 1 5 flood"), 0) == "waiting"
+}
+
 // Each step may set the clock, and delivers an alert before the server has noticed that.
 test "a crowded server agrees with a model however its clock is set" (
   steps: [(Reading?, Sketch); 16],
