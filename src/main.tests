@@ -702,7 +702,8 @@ test "the server agrees with a model however its clock is set, across restarts" 
   set_time_limit(120s)
   with_server_at_noon(() => {
     base = today("12:00:00")
-    var model = Model(room: 2_000), gateway = Screen("SUBSCRIBE"), sign = Screen("SUBSCRIBE 3,0")
+    var model = Model(room: 2_000, waiting_room: 1_000)
+    var gateway = Screen("SUBSCRIBE"), sign = Screen("SUBSCRIBE 3,0")
     check_outputs(edit gateway, edit sign, [])
     for jump in jumps {
       model.set_clock(jump.to)

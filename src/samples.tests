@@ -92,13 +92,14 @@ pub fn verdicts_on(sketch: Sketch, active: [Sketch]) -> List<Text> {
 
 pub type Model {
   room: Int,
+  waiting_room: Int,
   now: Int = 0,
   held: List<Sketch> = [],  // Oldest first, and with the expired ones.
   gone: List<Sketch> = [],  // Those that were replaced, let go or stale.
   taken_over: List<Sketch> = [],
 }
 
-pub fn Model.new(room: Int) -> Model { Model { room } }
+pub fn Model.new(room: Int, waiting_room: Int) -> Model { Model { room, waiting_room } }
 
 fn is_update(b: Sketch, a: Sketch) -> Bool { b.id == a.id and b.revision > a.revision }
 
@@ -128,6 +129,7 @@ pub fn Model.receive(edit self, a: Sketch) -> List<Text> {
   }
 
   if (@held + @gone).any(b => b.name() == a.name()) { return ["duplicate"] }
+  if not @is_issued(a) and @held.count(b => not @is_issued(b)) >= @waiting_room { return ["full"] }
   live = @held.filter(b => not @is_expired(b))
   if live.size >= @room and not (@is_issued(a) and live.any(b => is_update(a, b))) {
     return ["full"]

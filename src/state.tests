@@ -151,9 +151,10 @@ test "a crowded server agrees with a model however its clock is set" (
   steps: [(Reading?, Sketch); 16],
 ) {
   set_time_limit(120s)
-  filler = sample("filler 1 1 frost", issued: -100)
-  crowd = List.filled_by(1_997, i => Alert { ..filler, id: "filler{i}" })
-  var state = state_of(crowd), model = Model(room: 3), now = 0
+  (live, later) = (sample("live 1 1 frost", issued: -100), far_off("later 1 1 frost"))
+  crowd = List.filled_by(998, i => Alert { ..live, id: "live{i}" })
+  var state = state_of(crowd + List.filled_by(999, i => Alert { ..later, id: "later{i}" }))
+  var model = Model(room: 3, waiting_room: 1), now = 0
   for (reading, sketch) in steps {
     now = reading else now
     model.set_clock(now)
