@@ -2,7 +2,6 @@
 
 ## Open questions about the spec
 - **Has a revision "replaced a lower one" if that one wasn't in force?** It's taken to have, once its issue time has come and any lower revision has arrived, even one that had expired or left, or that came late and was `stale`. Otherwise the order of two datagrams would decide whether setting the clock back blanks a warning.
-- **Should a full server make room for a stronger alert?** It doesn't. The limit of 2,000 isn't in the spec, and counts alerts that are waiting, so 2,000 weak ones dated years ahead shut out a tornado warning. The alternatives are to drop the weakest, or to limit how far ahead an alert may be issued.
 
 ## Rules that must always hold
 1. An alert is dropped as superseded only if its whole polygon lies within that of one active, higher-priority alert for the same hazard.
@@ -14,6 +13,7 @@
 7. Once a broadcaster has been told `OK`, the displays get that alert's effect, whatever the disk does next.
 8. Setting the clock never undoes an update or a cancellation. A replaced revision never comes back.
 9. Once the clock is put right, a warning that only seemed to expire is back, unless it was replaced or its room was needed. Expired alerts never cause `ERR full`.
+10. No active or waiting alert is dropped to make room, even if old data or a clock change leaves more than 1,000 waiting.
 
 ## Other rules
 - There's no sign-in. Whoever can reach the UDP port can raise or cancel any alert.
@@ -33,6 +33,7 @@
 - A display is sent the latest state, so it misses an alert that came and went before it could be told.
 - While the disk is full or failing, new alerts aren't forwarded, but those that were confirmed still start, expire and resume. One that was saved just before may get no reply until the disk works again.
 - Time is the server's clock.
+- With 2,000 alerts active or waiting, even one that has already expired gets `ERR full`, unless it's an update.
 - Of expired alerts with the same expiry, the first to arrive is let go first. One that has just arrived expired is let go at once if its expiry is the earliest.
 - An expired revision that's then updated gets no `replaced` in `WHY` or the log, and there's no note when one is let go.
 - `WHY` has only the first `duplicate`, `stale` or `full` of each revision, though the log has them all. A malformed alert is only logged, with its ID and revision if those can be read.

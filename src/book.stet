@@ -5,7 +5,16 @@ import bytes { Bytes }
 import ./alert { Alert, AlertId, Name, Revision }
 import ./roster { Held, Kept, Picture, Roster, Serial, Standing }
 
-pub const max_held = 2_000  // This counts the expired alerts that are kept.
+pub const max_held = 2_000
+
+type Room = Int where 0 <= it <= max_held
+
+pub data Limits {
+  held: Room,     // Expired alerts are kept in what the active and waiting ones leave of this.
+  waiting: Room,  // It's lower, so that alerts which are dated far ahead can't shut out live ones.
+}
+
+pub const usual_limits = Limits { held: max_held, waiting: 1_000 }
 
 pub type Refusal =
   | duplicate  // This revision has arrived before.
@@ -83,7 +92,8 @@ pub fn Book.new() -> Book {
   Book {}
 }
 
-pub fn Book.admit(edit self, take alert: Alert, now: Moment) fails Refusal {
+pub fn Book.admit(edit self, take alert: Alert, now: Moment, limits: Limits = usual_limits)
+    fails Refusal {
   spec name = (old alert).name()
   spec is_old = (old self).has_seen(name) or (old @roster).has_update_of(old alert, now)
 
@@ -122,16 +132,17 @@ pub fn Book.admit(edit self, take alert: Alert, now: Moment) fails Refusal {
     }
   }
 
-  if @refusal_of(alert, now) is some(refusal) { fail refusal }
+  if @refusal_of(alert, now, limits) is some(refusal) { fail refusal }
   @roster.add(alert)
 }
 
-fn Book.refusal_of(self, alert: Alert, now: Moment) -> Refusal? {
+fn Book.refusal_of(self, alert: Alert, now: Moment, limits: Limits) -> Refusal? {
   retired = @retired.get(alert.id) else -1
   if alert.revision < retired or not @roster.updates_of(alert, now).is_empty() { return :stale }
 
   if alert.revision == retired or @roster.has(alert.name()) { return :duplicate }
-  if @roster.size() < max_held { return none }
+  if now < alert.issued and @roster.count_waiting(now) >= limits.waiting { return :full }
+  if @roster.size() < limits.held { return none }
 
   // An update makes room for itself, so a full book can still be corrected and emptied.
   is_update = alert.issued <= now and @roster.any(held => alert.is_update_of(held))
@@ -152,7 +163,7 @@ pub fn Book.take_over(edit self, names: [Name]) {
   for name in names { _ = @roster.take_over(name) }
 }
 
-// Removes the alerts that have been replaced, and keeps those that have expired while there's room.
+// Removes the alerts that have been replaced, and keeps those that have expired.
 // Returns where each held alert stood, including those.
 pub fn Book.retire(edit self, now: Moment) -> Picture {
   // A warning that's still to run is never thrown away, even if it's superseded for now.
@@ -262,11 +273,14 @@ pub fn Book.retire(edit self, now: Moment) -> Picture {
     }
   }
 
-  if @roster.size() + @roster.kept.size > max_held and @roster.first_to_expire() is some(id) {
+  picture
+}
+
+// Lets go of an expired alert, if the one that was just admitted has taken its room.
+pub fn Book.make_room(edit self, limits: Limits) {
+  if @roster.size() + @roster.kept.size > limits.held and @roster.first_to_expire() is some(id) {
     @let_go(id)
   }
-
-  picture
 }
 
 fn Book.let_go(edit self, id: AlertId) {

@@ -393,6 +393,11 @@ pub fn Roster.picture_at(self, now: Moment) -> Picture {
   picture
 }
 
+pub fn Roster.count_waiting(self, now: Moment) -> Int {
+  current = @current_revisions(now)
+  @held.count((_, held) => standing_alone(held.alert, current, now) is :waiting)
+}
+
 fn Roster.standing_of(self, held: Held, current: Map<AlertId, Revision>, now: Moment) -> Standing {
   proved require @has_current(current, now), any _, each in @held { identical(each, held) }
   claim @is_right(held.alert, result, now)

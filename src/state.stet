@@ -4,7 +4,7 @@ import error
 import logging
 import server/state_machine
 import ./alert { Alert, AlertId, Name }
-import ./book { Book, Refusal, max_held }
+import ./book { Book, Limits, Refusal, max_held, usual_limits }
 import ./journal { Change, Journal, Note, Verdict }
 import ./protocol
 import ./roster { Roster, Serial }
@@ -17,7 +17,8 @@ pub type State { book: Book = Book.new(), journal: Journal = Journal.new() }
   claim every method except [restore, restore_whole] { @book.roster.follows(old @book.roster) }
 
 pub type Command =
-  | receive(alert: Alert, now: Moment)
+  | receive_within(limits: Limits, alert: Alert, now: Moment)
+  | receive(alert: Alert, now: Moment)  // This is only in the logs of older builds.
   | settle(now: Moment)
   | take_over(names: List<Name>, now: Moment)  // The feed has seen these take over. It settles too.
 
@@ -26,9 +27,13 @@ pub type Finding = needs_settling(Bool) | history(List<Note>) | roster(Roster) |
 
 pub Command is Bytes
 
+// Older builds logged no limits, and let any of the held alerts wait. A lower limit would lose
+// alerts that they had confirmed, when their commands are run again.
+const old_limits = Limits { held: max_held, waiting: max_held }
+
 fn Command.time(self) -> Moment {
   match self {
-    :receive(_, now) | :settle(now) | :take_over(_, now) => now
+    :receive_within(_, _, now) | :receive(_, now) | :settle(now) | :take_over(_, now) => now
   }
 }
 
@@ -65,6 +70,13 @@ spec fn is_true(change: Change, roster: Roster, now: Moment) -> Bool {
   }
 }
 
+spec fn Command.alert(self) -> Alert? {
+  match self {
+    :receive_within(_, alert, _) | :receive(alert, _) => alert
+    :settle(_) | :take_over(_, _) => none
+  }
+}
+
 // ## Inside the engine
 
 fn State.new() -> State {
@@ -80,7 +92,7 @@ fn State.execute(edit self, command: Command) -> List<Change> fails Refusal {
 
   // **Copies.** An alert is refused exactly if it's a copy, is stale or has no room.
   claim fails
-    == (command is :receive(alert, _)
+    == (command.alert() is some(alert)
       and (was.has_seen(alert.name())
         or was.roster.has_update_of(alert, time)
         or not was.has_room_for(alert, time)))
@@ -88,7 +100,8 @@ fn State.execute(edit self, command: Command) -> List<Change> fails Refusal {
 
   // Nothing is forgotten. Nothing else counts as seen, unless a higher revision has taken over.
   claim every name: Name {
-    if was.has_seen(name) or (succeeds and command is :receive(alert, _) and alert.name() == name) {
+    if was.has_seen(name)
+        or (succeeds and command.alert() is some(alert) and alert.name() == name) {
       @book.has_seen(name)
     }
   }
@@ -97,7 +110,7 @@ fn State.execute(edit self, command: Command) -> List<Change> fails Refusal {
     if @book.has_seen(name) {
       was.has_seen(name)
         or was.roster.has_overtaken(name, time)
-        or (command is :receive(alert, _)
+        or (command.alert() is some(alert)
           and (alert.name() == name or was.roster.takes_over(alert, name, time)))
     }
   }
@@ -107,9 +120,9 @@ fn State.execute(edit self, command: Command) -> List<Change> fails Refusal {
   claim every later: Moment {
     every other: Alert {
       if succeeds and later >= time {
-        @book.roster.warns_of(other, later) == match command {
-          :receive(alert, _) => was.roster.would_warn_of(other, later, alert)
-          :settle(_) | :take_over(_, _) => was.roster.warns_of(other, later)
+        @book.roster.warns_of(other, later) == match command.alert() {
+          some(alert) => was.roster.would_warn_of(other, later, alert)
+          none => was.roster.warns_of(other, later)
         }
       }
     }
@@ -120,7 +133,7 @@ fn State.execute(edit self, command: Command) -> List<Change> fails Refusal {
     @is_settled(time) and every change in result { is_true(change, @book.roster, time) }
   }
 
-  claim if succeeds and (old self).is_sound() and command is :receive(alert, _) {
+  claim if succeeds and (old self).is_sound() and command.alert() is some(alert) {
     any change in result { change.name == alert.name() }
   }
 
@@ -130,23 +143,29 @@ fn State.execute(edit self, command: Command) -> List<Change> fails Refusal {
 
   @book.recall(command.time())
   match command {
-    :receive(alert, now) => {
-      @book.admit(alert, now) catch refusal {
-        @journal.note_refusal(alert.name(), refusal, now)
-
-        // It comes to the same as if the two revisions had arrived in order.
-        if refusal is :stale { @book.take_over(@book.roster.updates_of(alert, now)) }
-        fail refusal
-      }
-
-      @settle(now)
-    }
+    :receive_within(limits, alert, now) => @receive(alert, now, limits)
+    :receive(alert, now) => @receive(alert, now, old_limits)
     :settle(now) => @settle(now)
     :take_over(names, now) => {
       @book.take_over(names)
       @settle(now)
     }
   }
+}
+
+fn State.receive(edit self, alert: Alert, now: Moment, limits: Limits) -> List<Change>
+    fails Refusal {
+  @book.admit(alert, now, limits) catch refusal {
+    @journal.note_refusal(alert.name(), refusal, now)
+
+    // It comes to the same as if the two revisions had arrived in order.
+    if refusal is :stale { @book.take_over(@book.roster.updates_of(alert, now)) }
+    fail refusal
+  }
+
+  changes = @settle(now)
+  @book.make_room(limits)
+  changes
 }
 
 fn State.settle(edit self, now: Moment) -> List<Change> {
@@ -229,7 +248,7 @@ fn State.look_up(self, query: Query) -> Finding {
   }
 }
 
-fn may_grow(command: Command) -> Bool { command is :receive(_, _) }
+fn may_grow(command: Command) -> Bool { command is :receive_within(_, _, _) | :receive(_, _) }
 
 // Loads what's saved in `folder`, and carries out commands for as long as `serve` runs.
 pub fn run(folder: Path, serve: concurrent fn() fails error.Error) {
@@ -289,8 +308,8 @@ pub data Receipt { verdict: Verdict, next_serial: Serial }
 
 // Returns what became of the alert, once that's on disk.
 pub fn receive(alert: Alert) -> Receipt {
-  replies =
-    state_machine.call_all(Engine, [:execute(:receive(alert, Clock.now())), :look_up(:next_serial)])
+  command = Command.receive_within(usual_limits, alert, Clock.now())
+  replies = state_machine.call_all(Engine, [:execute(command), :look_up(:next_serial)])
 
   verdict: Verdict = match replies[0] {
     :answered(changes) => {

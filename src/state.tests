@@ -1,7 +1,7 @@
-import ./samples { at, region, sample, Model, Reading, Sketch }
+import ./samples { at, region, sample, Few, Model, Reading, Sketch }
 
 fn State.deliver(edit self, alert: Alert, seconds: Int) {
-  _ = @execute(:receive(alert, at(seconds))) catch _ { return }
+  _ = @execute(:receive_within(usual_limits, alert, at(seconds))) catch _ { return }
 }
 
 fn State.story(self, id: AlertId) -> List<Text> {
@@ -76,8 +76,11 @@ test "an update that took over under an older build counts as issued" {
   expect restored.story("b") == ["10: 2 forwarded", "5: 2 waiting"]
 }
 
-fn State.verdict_on(edit self, alert: Alert, seconds: Int) -> Text {
-  changes = @execute(:receive(alert, at(seconds))) catch refusal { return refusal.name }
+fn State.verdict_on(edit self, alert: Alert, seconds: Int, limits: Limits = usual_limits) -> Text {
+  changes = @execute(:receive_within(limits, alert, at(seconds))) catch refusal {
+    return refusal.name
+  }
+
   own = changes.first_where(change => change.name == alert.name()) else panic("it has a verdict")
   protocol.verdict_text(:held(own.standing))
 }
@@ -146,20 +149,26 @@ test "only 1,000 alerts may wait, and another can be sent again when there's roo
   expect state.verdict_on(far_off("w1000 1 5 flood"), 0) == "waiting"
 }
 
+test "an older build's commands may leave more than 1,000 waiting, and none of those is dropped" {
+  var state = state_of(List.filled_by(1_000, n => far_off("w{n} 1 5 flood")))
+  _ = state.execute(:receive(far_off("old 1 5 flood"), at(0)))
+  expect state.verdict_on(far_off("new 1 5 flood"), 0) == "full"
+  expect state.verdict_on(sample("t 1 5 tornado"), 0) == "forwarded"
+  expect state.active_at(60 * year).size == 1_001
+}
+
 // Each step may set the clock, and delivers an alert before the server has noticed that.
 test "a crowded server agrees with a model however its clock is set" (
-  steps: [(Reading?, Sketch); 16],
+  steps: [(Reading?, Sketch); 24],
+  room: Few,
+  waiting_room: Few,
 ) {
-  set_time_limit(120s)
-  (live, later) = (sample("live 1 1 frost", issued: -100), far_off("later 1 1 frost"))
-  crowd = List.filled_by(998, i => Alert { ..live, id: "live{i}" })
-  var state = state_of(crowd + List.filled_by(999, i => Alert { ..later, id: "later{i}" }))
-  var model = Model(room: 3, waiting_room: 1), now = 0
+  limits = Limits { held: room + 1, waiting: waiting_room }
+  var state = State {}, model = Model(limits.held, limits.waiting), now = 0
   for (reading, sketch) in steps {
     now = reading else now
     model.set_clock(now)
-    expect model.receive(sketch).has(state.verdict_on(sketch.alert(), now))
-    expect state.active_at(now)
-      == Set.of((crowd + model.active().map(other => other.alert())).map(alert => alert.name()))
+    expect model.receive(sketch).has(state.verdict_on(sketch.alert(), now, limits))
+    expect state.active_at(now) == Set.of(model.active().map(other => other.alert().name()))
   }
 }

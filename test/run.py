@@ -7,6 +7,7 @@ import time
 from support import TIMES, TRIANGLE, broadcast, connect, read_batch, server
 
 MAX_HELD = 2000
+MAX_WAITING = 1000
 MAX_CORNERS = 256
 
 
@@ -63,6 +64,19 @@ def every_alert_supersedes_all_the_earlier_ones():
         assert sum("superseded by" in line for line in active) == MAX_HELD - 1
 
 
+def alerts_dated_far_ahead_leave_room_for_live_ones():
+    later = "2090-01-01T00:00:00Z 2091-01-01T00:00:00Z"
+    with server("waiting"):
+        for i in range(MAX_HELD):
+            reply = broadcast(f"w{i} 1 0 frost {later} {TRIANGLE}")
+            assert reply == (f"OK w{i} 1 waiting" if i < MAX_WAITING else f"ERR full w{i} 1")
+
+    with server("waiting"):
+        assert broadcast(f"more 1 0 frost {later} {TRIANGLE}") == "ERR full more 1"
+        assert broadcast(f"t 1 9 tornado {TIMES} {TRIANGLE}") == "OK t 1 forwarded"
+
+
 an_expiry_reaches_every_display()
 a_full_server_answers_and_survives_a_kill()
 every_alert_supersedes_all_the_earlier_ones()
+alerts_dated_far_ahead_leave_room_for_live_ones()
