@@ -43,7 +43,15 @@ pub type Roster {
   pub readonly kept: Map<AlertId, Kept> = Map(),
 }
   claim every serial, _ in @held { serial < @next_serial }
-  claim every method except [restore] { @follows(old self) }
+  claim every id, kept in @kept {
+    kept.alert.id == id and kept.serial < @next_serial and not @held.has(kept.serial)
+  }
+
+  // allow(slow-guard): The book keeps the roster to about `max_held` alerts.
+  claim every a, first in @kept {
+    every b, second in @kept { a == b or first.serial != second.serial }
+  }
+  claim every method except [restore, restore_kept, hold] { @follows(old self) }
 
   // This isn't a claim on every value, since reading a snapshot would then have to compare every
   // pair of polygons again.
@@ -58,6 +66,12 @@ pub Standing is Bytes
 
 pub spec fn Roster.has_issued(self, alert: Alert, now: Moment) -> Bool {
   alert.issued <= now or @taken_over.has(Name { id: alert.id, revision: alert.revision })
+}
+
+pub spec fn Roster.have_issued(self, names: [Name], now: Moment) -> Bool {
+  every alert: Alert {
+    if @stores(alert) and names.has(alert.name()) { @has_issued(alert, now) }
+  }
 }
 
 pub spec fn has_run_out(alert: Alert, now: Moment) -> Bool {
@@ -77,25 +91,61 @@ pub spec fn Roster.has_overtaken(self, name: Name, now: Moment) -> Bool {
   any _, other in @held { @takes_over(other.alert, name, now) }
 }
 
+// The same, for a higher revision that's kept. No alert that's held or kept has one.
+pub spec fn Roster.has_ousted(self, name: Name, now: Moment) -> Bool {
+  @kept.get(name.id) is some(kept) and @takes_over(kept.alert, name, now)
+}
+
 pub spec fn Roster.takes_over(self, update: Alert, name: Name, now: Moment) -> Bool {
   update.id == name.id and update.revision > name.revision and @has_issued(update, now)
 }
 
-// Whether the alert is held, and is active at that time.
-pub spec fn Roster.warns_of(self, alert: Alert, now: Moment) -> Bool {
-  (any _, held in @held { held.alert.value == alert }) and @has_active(alert, now)
+// Whether the alert is held or kept.
+pub spec fn Roster.stores(self, alert: Alert) -> Bool {
+  (any _, held in @held { held.alert.value == alert })
+    or (@kept.get(alert.id) is some(kept) and kept.alert.value == alert)
 }
 
-// The same, once `added` is held too.
+// Whether the alert is held or kept, and is active whenever the clock says that time.
+pub spec fn Roster.warns_of(self, alert: Alert, now: Moment) -> Bool {
+  @stores(alert) and @has_active(alert, now)
+}
+
+// Whether the same alerts are active in both, at `now` and at every later time.
+pub spec fn Roster.is_like(self, other: Roster, now: Moment) -> Bool {
+  every later: Moment {
+    every alert: Alert {
+      later < now or @warns_of(alert, later) == other.warns_of(alert, later)
+    }
+  }
+}
+
+// Like `warns_of`, once `added` is held too.
 pub spec fn Roster.would_warn_of(self, alert: Alert, now: Moment, added: Alert) -> Bool {
-  (@warns_of(alert, now) or (alert == added and @has_active(alert, now)))
+  (@warns_of(alert, now)
+      or (alert == added and @has_active(alert, now) and not @has_ousted(alert.name(), now)))
     and not @takes_over(added, Name { id: alert.id, revision: alert.revision }, now)
 }
 
 // Whether the alert has expired or been replaced.
 pub spec fn Roster.is_done_with(self, alert: Alert, now: Moment) -> Bool {
-  (@has_issued(alert, now) and has_run_out(alert, now)) or @has_update_of(alert, now)
+  @has_ended(alert, now) or @has_update_of(alert, now)
 }
+
+pub spec fn Roster.has_ended(self, alert: Alert, now: Moment) -> Bool {
+  @has_issued(alert, now) and has_run_out(alert, now)
+}
+
+// Whether every alert that's active or waiting at that time is held, and isn't just kept.
+pub spec fn Roster.is_recalled(self, now: Moment) -> Bool {
+  every _, kept in @kept { @has_ended(kept.alert, now) }
+}
+
+pub spec fn Roster.waiting_at(self, now: Moment) -> Int {
+  @held.count((_, held) => not @has_issued(held.alert, now) and not @has_update_of(held.alert, now))
+}
+
+pub spec fn Roster.room_used(self) -> Int { @held.size + @kept.size }
 
 pub spec fn may_hide(strong: Alert, weak: Alert) -> Bool {
   strong.priority > weak.priority
@@ -117,9 +167,16 @@ spec fn is_under_forwarded(picture: Picture, alert: Alert) -> Bool {
 // Whether no serial that was given out has come back or gone to another alert. A display knows its
 // alerts by their serials, so it wouldn't be told of one that took the place of another.
 pub spec fn Roster.follows(self, earlier: Roster) -> Bool {
-  @next_serial >= earlier.next_serial and every serial, held in @held {
-    serial >= earlier.next_serial or earlier.held.get(serial)?.alert == held.alert
-  }
+  @next_serial >= earlier.next_serial
+    and (every serial, held in @held { earlier.allows(serial, held.alert) })
+    and every _, kept in @kept { earlier.allows(kept.serial, kept.alert) }
+}
+
+// Whether the serial is that alert's, or hasn't been given out.
+spec fn Roster.allows(self, serial: Serial, alert: Frozen<Alert>) -> Bool {
+  serial >= @next_serial
+    or @held.get(serial)?.alert == alert
+    or (@kept.get(alert.id) is some(kept) and kept.serial == serial and kept.alert == alert)
 }
 
 // Whether every `stronger` is right.
@@ -130,6 +187,12 @@ pub spec fn Roster.is_linked(self) -> Bool {
         == (@held.get(serial) is some(strong) and may_hide(strong.alert, weak.alert))
     }
   }
+}
+
+// Whether the picture has just the held alerts, and is right about their times and revisions.
+pub spec fn Roster.is_in(self, picture: Picture, now: Moment) -> Bool {
+  (every serial: Serial { picture.get(serial)?.alert == @held.get(serial)?.alert })
+    and every _, entry in picture { @is_right(entry.alert, entry.standing, now) }
 }
 
 // Whether `standing` is the truth about an alert at that time.
@@ -177,14 +240,14 @@ spec fn Roster.has_current(self, current: Map<AlertId, Revision>, now: Moment) -
 // ## Adding and removing
 
 pub fn Roster.new() -> Roster {
-  claim result.held.is_empty() and result.is_linked()
+  claim result.room_used() == 0 and result.taken_over.is_empty() and result.is_linked()
 
   Roster {}
 }
 
 // An empty roster that has given out the serials below `next_serial`.
 pub fn Roster.starting_at(next_serial: Serial) -> Roster {
-  claim result.held.is_empty()
+  claim result.room_used() == 0
 
   Roster { next_serial }
 }
@@ -213,6 +276,13 @@ pub fn Roster.add(edit self, take alert: Alert) {
 }
 
 fn Roster.hold(edit self, added: Serial, take alert: Frozen<Alert>) {
+  proved require added < @next_serial, not @held.has(added)
+  proved require every _, kept in @kept { kept.serial != added }
+  claim @held.size == old @held.size + 1
+  claim every serial: Serial {
+    @held.get(serial)?.alert == if serial == added { alert } else { (old @held).get(serial)?.alert }
+  }
+
   var stronger = Set<Serial>()
   for serial, edit held in @held {
     invariant every other: Serial {
@@ -249,6 +319,12 @@ pub fn Roster.remove(edit self, serial: Serial) {
 }
 
 fn Roster.unhold(edit self, serial: Serial) -> Frozen<Alert>? {
+  claim result == (old @held).get(serial)?.alert and not @held.has(serial)
+  claim @held.size == old @held.size - if (old @held).has(serial) { 1 } else { 0 }
+  claim every other: Serial {
+    other == serial or @held.get(other)?.alert == (old @held).get(other)?.alert
+  }
+
   gone = @held.swap_remove(serial)
   for _, edit held in @held { _ = held.stronger.swap_remove(serial) }
   gone?.alert
@@ -261,12 +337,20 @@ pub fn Roster.restore(edit self, serial: Serial, take held: Held) {
       == if other == serial { held.alert } else { (old @held).get(other)?.alert }
   }
 
-  if serial >= @next_serial { panic("a saved serial has been given out") }
+  if serial >= @next_serial or @kept.any((_, kept) => kept.serial == serial) {
+    panic("a saved serial has been given out, to one alert")
+  }
+
   @held[serial] = held
 }
 
 pub fn Roster.restore_kept(edit self, take kept: Kept) {
-  if kept.serial >= @next_serial { panic("a saved serial has been given out") }
+  if kept.serial >= @next_serial
+      or @held.has(kept.serial)
+      or @kept.any((_, other) => other.serial == kept.serial) {
+    panic("a saved serial has been given out, to one alert")
+  }
+
   @kept[kept.alert.id] = kept
 }
 
@@ -286,8 +370,19 @@ pub fn Roster.let_go(edit self, id: AlertId) -> Revision? {
 
 // The kept alert with the earliest expiry. Of several, it's the first to have arrived.
 pub fn Roster.first_to_expire(self) -> AlertId? {
+  claim (result is none) == @kept.is_empty()
+  claim if result is some(id) {
+    @kept.get(id) is some(first)
+      and every _, kept in @kept { first.alert.expires <= kept.alert.expires }
+  }
+
   var first: read Kept? = none
   for _, kept in @kept {
+    invariant if first is some(best) { @kept.get(best.alert.id) == best }
+    invariant every id, done in @kept {
+      _rest.has(id) or (first is some(best) and best.alert.expires <= done.alert.expires)
+    }
+
     if first is some(best)
         and (best.alert.expires, best.serial) < (kept.alert.expires, kept.serial) {
       continue
@@ -305,17 +400,58 @@ fn Roster.is_due_back(self, alert: Alert, now: Moment) -> Bool {
 }
 
 pub fn Roster.needs_recall(self, now: Moment) -> Bool {
+  claim result == not @is_recalled(now)
+
   @kept.any((_, kept) => @is_due_back(kept.alert, now))
 }
 
 // Holds the kept alerts again if they're not over at `now`.
 pub fn Roster.recall(edit self, now: Moment) {
+  spec was = old self
+  claim if was.is_recalled(now) { identical(self, was) }
+  claim @room_used() == was.room_used()
+  claim every id, kept in @kept { was.kept.get(id) == kept and was.has_ended(kept.alert, now) }
+  claim every id, kept in was.kept { @kept.has(id) or @held.get(kept.serial)?.alert == kept.alert }
+  claim every serial, held in was.held { @held.get(serial)?.alert == held.alert }
+  claim every serial, held in @held {
+    was.held.has(serial)
+      or (not @kept.has(held.alert.id)
+        and was.kept.get(held.alert.id) == Kept { serial, alert: held.alert })
+  }
+
   var due = List<AlertId>()
   for id, kept in @kept {
+    invariant every other in due {
+      @kept.get(other) is some(done) and not @has_ended(done.alert, now)
+    }
+
+    invariant every other, done in @kept {
+      _rest.has(other) or @has_ended(done.alert, now) or due.has(other)
+    }
+
     if @is_due_back(kept.alert, now) { due.push(id) }
   }
 
-  for id in due {
+  prove if was.is_recalled(now) { due.is_empty() } by { prove due.is_empty() or due.has(due[0]) }
+  for at, id in due {
+    invariant if was.is_linked() { @is_linked() }
+    invariant if at == 0 { identical(self, was) }
+    invariant @room_used() == was.room_used()
+    invariant every other, kept in @kept {
+      was.kept.get(other) == kept and not due[..at].has(other)
+    }
+
+    invariant every other, kept in was.kept {
+      @kept.has(other) or @held.get(kept.serial)?.alert == kept.alert
+    }
+
+    invariant every serial, held in was.held { @held.get(serial)?.alert == held.alert }
+    invariant every serial, held in @held {
+      was.held.has(serial)
+        or (not @kept.has(held.alert.id)
+          and was.kept.get(held.alert.id) == Kept { serial, alert: held.alert })
+    }
+
     if @kept.swap_remove(id) is some(kept) { @hold(kept.serial, kept.alert) }
   }
 }
@@ -329,8 +465,28 @@ fn Roster.counts_as_issued(self, alert: Alert, now: Moment) -> Bool {
 // The higher revisions that have taken over from `alert`. One does that even if it has already
 // expired, which is how an alert is canceled.
 pub fn Roster.updates_of(self, alert: Alert, now: Moment) -> List<Name> {
+  claim every name: Name {
+    result.has(name)
+      == (name.id == alert.id
+        and name.revision > alert.revision
+        and (@kept.get(name.id)?.alert.revision == name.revision
+          or any _, held in @held { held.alert.is_named(name) and @has_issued(held.alert, now) }))
+  }
+
   var names = List<Name>()
   for _, held in @held {
+    invariant every name in names {
+      name.id == alert.id
+        and name.revision > alert.revision
+        and any _, done in @held { done.alert.is_named(name) and @has_issued(done.alert, now) }
+    }
+
+    invariant every serial, done in @held {
+      if not _rest.has(serial) and @takes_over(done.alert, alert.name(), now) {
+        names.has(done.alert.name())
+      }
+    }
+
     if held.alert.is_update_of(alert) and @counts_as_issued(held.alert, now) {
       names.push(held.alert.name())
     }
@@ -343,14 +499,47 @@ pub fn Roster.updates_of(self, alert: Alert, now: Moment) -> List<Name> {
   names
 }
 
+spec fn is_replaced_in(picture: Picture, id: AlertId) -> Bool {
+  any _, entry in picture { entry.alert.id == id and entry.standing is :replaced }
+}
+
+pub spec fn Roster.is_taking_over(
+  self,
+  name: Name,
+  picture: Picture,
+  retired: Map<AlertId, Revision>,
+) -> Bool {
+  not @taken_over.has(name)
+    and (@kept.has(name.id) or retired.has(name.id) or is_replaced_in(picture, name.id))
+    and any _, entry in picture {
+      entry.alert.is_named(name) and entry.standing is not :waiting | :replaced
+    }
+}
+
 // The revisions that are taking over in `picture`, from a lower one that's held, kept or `retired`.
 pub fn Roster.takeovers_in(self, picture: Picture, retired: Map<AlertId, Revision>) -> List<Name> {
+  claim every name: Name { result.has(name) == @is_taking_over(name, picture, retired) }
+
   var replaced = Set<AlertId>(), names = List<Name>()
   for _, entry in picture {
+    invariant every id in replaced { is_replaced_in(picture, id) }
+    invariant every serial, done in picture {
+      _rest.has(serial) or done.standing is not :replaced or replaced.has(done.alert.id)
+    }
+
     if entry.standing is :replaced { _ = replaced.add(entry.alert.id) }
   }
 
   for _, entry in picture {
+    invariant every name in names { @is_taking_over(name, picture, retired) }
+    invariant every serial, done in picture {
+      if not _rest.has(serial)
+          and done.standing is not :waiting | :replaced
+          and @is_taking_over(done.alert.name(), picture, retired) {
+        names.has(done.alert.name())
+      }
+    }
+
     id = entry.alert.id
     if entry.standing is not :waiting | :replaced
         and (replaced.has(id) or @kept.has(id) or retired.has(id))
@@ -394,8 +583,10 @@ pub fn Roster.picture_at(self, now: Moment) -> Picture {
 }
 
 pub fn Roster.count_waiting(self, now: Moment) -> Int {
+  claim result == @waiting_at(now)
+
   current = @current_revisions(now)
-  @held.count((_, held) => standing_alone(held.alert, current, now) is :waiting)
+  @held.count((_, held) => @standing_alone(held.alert, current, now) is :waiting)
 }
 
 fn Roster.standing_of(self, held: Held, current: Map<AlertId, Revision>, now: Moment) -> Standing {
@@ -403,12 +594,12 @@ fn Roster.standing_of(self, held: Held, current: Map<AlertId, Revision>, now: Mo
   claim @is_right(held.alert, result, now)
   claim if @is_linked() { @is_fair(held.alert, result, now) }
 
-  standing = standing_alone(held.alert, current, now)
+  standing = @standing_alone(held.alert, current, now)
   if standing is not :shown { return standing }
 
   for serial in held.stronger {
     other = @held.get(serial) else panic("an alert that leaves is taken out of `stronger`")
-    if standing_alone(other.alert, current, now) is :shown {
+    if @standing_alone(other.alert, current, now) is :shown {
       return :superseded(other.alert.name())
     }
   }
@@ -431,12 +622,14 @@ fn Roster.current_revisions(self, now: Moment) -> Map<AlertId, Revision> {
 }
 
 // Where an alert would stand if there were no stronger ones.
-fn standing_alone(alert: Alert, current: Map<AlertId, Revision>, now: Moment) -> Standing {
-  revision = current.get(alert.id) else return :waiting
-  if revision != alert.revision {
-    return if revision > alert.revision { :replaced } else { :waiting }
-  }
-
+fn Roster.standing_alone(
+  self,
+  alert: Alert,
+  current: Map<AlertId, Revision>,
+  now: Moment,
+) -> Standing {
+  if current.get(alert.id) is some(revision) and revision > alert.revision { return :replaced }
+  if not @counts_as_issued(alert, now) { return :waiting }
   if alert.has_expired(now) { :expired } else { :shown }
 }
 

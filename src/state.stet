@@ -77,10 +77,55 @@ spec fn Command.alert(self) -> Alert? {
   }
 }
 
+spec fn Command.limits(self) -> Limits {
+  if self is :receive_within(limits, _, _) { limits } else { old_limits }
+}
+
+// Whether a higher revision has taken over from that one, by the time that this command has run.
+spec fn Command.overtakes(self, was: Book, name: Name) -> Bool {
+  was.has_overtaken(name, @time())
+    or (@alert() is some(alert) and was.roster.takes_over(alert, name, @time()))
+    or (self is :take_over(names, _)
+      and any update in names { update.id == name.id and update.revision > name.revision })
+}
+
+// Whether it reports a takeover whose time hasn't come, since the clock has been set back.
+spec fn Command.is_early(self, roster: Roster) -> Bool {
+  self is :take_over(names, now) and not roster.have_issued(names, now)
+}
+
+// Whether there's no room left, and no alert that's kept expired earlier than this one.
+spec fn gave_way(alert: Alert, roster: Roster, limits: Limits) -> Bool {
+  roster.room_used() >= limits.held
+    and every _, kept in roster.kept { alert.expires <= kept.alert.expires }
+}
+
+spec fn has_kept_takeovers(was: Roster, roster: Roster) -> Bool {
+  every alert: Alert {
+    if roster.stores(alert) and was.taken_over.has(alert.name()) {
+      roster.taken_over.has(alert.name())
+    }
+  }
+}
+
+// Whether each update whose time has come has ended its lower revisions, and counts as issued.
+spec fn has_no_way_back(was: Roster, roster: Roster, now: Moment) -> Bool {
+  every lower: Alert {
+    every update: Alert {
+      if was.stores(lower)
+          and roster.stores(update)
+          and update.is_update_of(lower)
+          and roster.has_issued(update, now) {
+        not roster.stores(lower) and roster.taken_over.has(update.name())
+      }
+    }
+  }
+}
+
 // ## Inside the engine
 
 fn State.new() -> State {
-  claim result.is_sound() and result.book.roster.held.is_empty()
+  claim result.is_sound() and result.book.roster.room_used() == 0
   claim every name: Name { not result.book.has_seen(name) }
 
   State {}
@@ -90,13 +135,21 @@ fn State.execute(edit self, command: Command) -> List<Change> fails Refusal {
   spec was = old @book
   spec time = command.time()
 
-  // **Copies.** An alert is refused exactly if it's a copy, is stale or has no room.
-  claim fails
-    == (command.alert() is some(alert)
-      and (was.has_seen(alert.name())
-        or was.roster.has_update_of(alert, time)
-        or not was.has_room_for(alert, time)))
-  claim if fails { identical(@book, was) }
+  // **Copies.** An alert is refused exactly if it's a copy, is stale or has no room. Those that
+  // come back take up their room first, and then `Book.admit` has the same rule.
+  spec is_old = command.alert() is some(alert)
+    and (was.has_seen(alert.name()) or was.has_overtaken(alert.name(), time))
+  claim (fails :duplicate | :stale) == is_old
+  claim if was.roster.is_recalled(time) {
+    fails
+      == (is_old
+        or (command.alert() is some(alert) and not was.has_room_for(alert, time, command.limits())))
+  }
+
+  claim if fails {
+    command.alert() is not none
+      and every alert: Alert { @book.roster.stores(alert) == was.roster.stores(alert) }
+  }
 
   // Nothing is forgotten. Nothing else counts as seen, unless a higher revision has taken over.
   claim every name: Name {
@@ -109,9 +162,9 @@ fn State.execute(edit self, command: Command) -> List<Change> fails Refusal {
   claim every name: Name {
     if @book.has_seen(name) {
       was.has_seen(name)
-        or was.roster.has_overtaken(name, time)
-        or (command.alert() is some(alert)
-          and (alert.name() == name or was.roster.takes_over(alert, name, time)))
+        or (succeeds
+          and (command.overtakes(was, name)
+            or (command.alert() is some(alert) and alert.name() == name)))
     }
   }
 
@@ -119,14 +172,35 @@ fn State.execute(edit self, command: Command) -> List<Change> fails Refusal {
   // until an update. The others are as they would have been, except for the lower revisions of it.
   claim every later: Moment {
     every other: Alert {
-      if succeeds and later >= time {
-        @book.roster.warns_of(other, later) == match command.alert() {
-          some(alert) => was.roster.would_warn_of(other, later, alert)
-          none => was.roster.warns_of(other, later)
-        }
+      if later >= time and not command.is_early(was.roster) {
+        @book.roster.warns_of(other, later)
+          == if succeeds and command.alert() is some(alert) {
+            was.roster.would_warn_of(other, later, alert)
+          } else {
+            was.roster.warns_of(other, later)
+          }
       }
     }
   }
+
+  // **A clock that jumps ahead.** No alert is lost, unless it's replaced, or is the first to have
+  // expired on a server that's full. Any that hasn't ended by this command's time is held again.
+  claim every alert: Alert {
+    if was.roster.stores(alert) or (succeeds and command.alert() == alert) {
+      @book.roster.stores(alert)
+        or command.overtakes(was, alert.name())
+        or (command.alert() is not none
+          and was.roster.has_ended(alert, time)
+          and gave_way(alert, @book.roster, command.limits()))
+    }
+  }
+
+  claim @book.roster.is_recalled(time)
+
+  // **A clock that's set back.** Once an update's time has come, the lower revision is gone, and
+  // the update counts as issued at any time, for as long as it's held or kept.
+  claim if succeeds { has_no_way_back(was.roster, @book.roster, time) }
+  claim has_kept_takeovers(was.roster, @book.roster)
 
   // What's noted and reported is true, and a broadcaster always has a verdict.
   claim if succeeds and (old self).is_sound() {
@@ -137,17 +211,35 @@ fn State.execute(edit self, command: Command) -> List<Change> fails Refusal {
     any change in result { change.name == alert.name() }
   }
 
-  claim if (old self).is_sound() and was.roster.held.size <= max_held {
-    @book.roster.held.size <= max_held
+  claim if (old self).is_sound() and was.roster.room_used() <= max_held {
+    @book.roster.room_used() <= max_held
   }
 
   @book.recall(command.time())
+  spec recalled = @book.roster
+  prove every later: Moment {
+    every other: Alert {
+      if command.alert() is some(alert) and not is_old and later >= time {
+        recalled.would_warn_of(other, later, alert) == was.roster.would_warn_of(other, later, alert)
+      }
+    }
+  }
+
   match command {
     :receive_within(limits, alert, now) => @receive(alert, now, limits)
     :receive(alert, now) => @receive(alert, now, old_limits)
     :settle(now) => @settle(now)
     :take_over(names, now) => {
       @book.take_over(names)
+      prove if (old self).is_sound() { @is_sound() }
+      prove every name: Name {
+        if @book.roster.has_overtaken(name, now) {
+          recalled.has_overtaken(name, now)
+            or any update in names { update.id == name.id and update.revision > name.revision }
+        }
+      }
+
+      prove every alert: Alert { @book.roster.stores(alert) == recalled.stores(alert) }
       @settle(now)
     }
   }
@@ -155,6 +247,60 @@ fn State.execute(edit self, command: Command) -> List<Change> fails Refusal {
 
 fn State.receive(edit self, alert: Alert, now: Moment, limits: Limits) -> List<Change>
     fails Refusal {
+  spec was = old @book
+  spec is_old = was.has_seen(alert.name()) or was.has_overtaken(alert.name(), now)
+  proved require @book.roster.is_recalled(now)
+  claim (fails :duplicate | :stale) == is_old
+  claim fails == (is_old or not was.has_room_for(alert, now, limits))
+  claim if fails {
+    identical(@book.roster.held, was.roster.held)
+      and identical(@book.roster.kept, was.roster.kept)
+      and @book.roster.is_like(was.roster, now)
+  }
+
+  claim every name: Name {
+    if was.has_seen(name) or (succeeds and alert.name() == name) { @book.has_seen(name) }
+  }
+
+  claim every name: Name {
+    if @book.has_seen(name) {
+      was.has_seen(name)
+        or (succeeds
+          and (alert.name() == name
+            or was.has_overtaken(name, now)
+            or was.roster.takes_over(alert, name, now)))
+    }
+  }
+
+  claim every later: Moment {
+    every other: Alert {
+      if succeeds and later >= now {
+        @book.roster.warns_of(other, later) == was.roster.would_warn_of(other, later, alert)
+      }
+    }
+  }
+
+  claim every other: Alert {
+    if was.roster.stores(other) or (succeeds and other == alert) {
+      @book.roster.stores(other)
+        or was.has_overtaken(other.name(), now)
+        or was.roster.takes_over(alert, other.name(), now)
+        or (was.roster.has_ended(other, now) and gave_way(other, @book.roster, limits))
+    }
+  }
+
+  claim @book.roster.is_recalled(now) and has_kept_takeovers(was.roster, @book.roster)
+  claim if succeeds { has_no_way_back(was.roster, @book.roster, now) }
+  claim if succeeds and (old self).is_sound() {
+    @is_settled(now)
+      and (every change in result { is_true(change, @book.roster, now) })
+      and any change in result { change.name == alert.name() }
+  }
+
+  claim if (old self).is_sound() and was.roster.room_used() <= max_held {
+    @book.roster.room_used() <= max_held
+  }
+
   @book.admit(alert, now, limits) catch refusal {
     @journal.note_refusal(alert.name(), refusal, now)
 
@@ -163,7 +309,26 @@ fn State.receive(edit self, alert: Alert, now: Moment, limits: Limits) -> List<C
     fail refusal
   }
 
+  spec admitted = @book
+  prove every other: Alert {
+    admitted.roster.stores(other) == (other == alert or was.roster.stores(other))
+  }
+
+  prove every name: Name {
+    admitted.has_overtaken(name, now)
+      == (was.has_overtaken(name, now) or was.roster.takes_over(alert, name, now))
+  }
+
   changes = @settle(now)
+  spec settled = @book
+  prove every _, kept in settled.roster.kept {
+    admitted.roster.stores(kept.alert) and admitted.roster.has_ended(kept.alert, now)
+  }
+
+  prove every name: Name {
+    if settled.keeps_update_of(name) { admitted.has_overtaken(name, now) }
+  }
+
   @book.make_room(limits)
   changes
 }
@@ -171,14 +336,21 @@ fn State.receive(edit self, alert: Alert, now: Moment, limits: Limits) -> List<C
 fn State.settle(edit self, now: Moment) -> List<Change> {
   spec was = old @book.roster
 
-  // It makes no difference to what's active, now or later.
-  claim every later: Moment {
-    every alert: Alert {
-      if later >= now {
-        @book.roster.warns_of(alert, later) == was.warns_of(alert, later)
-      }
+  claim every alert: Alert {
+    @book.roster.stores(alert) == (was.stores(alert) and not was.has_update_of(alert, now))
+  }
+
+  claim has_no_way_back(was, @book.roster, now) and has_kept_takeovers(was, @book.roster)
+  claim every alert: Alert {
+    if @book.roster.stores(alert) {
+      @book.roster.has_issued(alert, now) == was.has_issued(alert, now)
     }
   }
+
+  claim if was.is_recalled(now) { @book.roster.is_recalled(now) }
+
+  // It makes no difference to what's active, now or later.
+  claim @book.roster.is_like(was, now)
 
   claim every name: Name {
     if (old @book).has_seen(name) { @book.has_seen(name) }
@@ -198,7 +370,7 @@ fn State.settle(edit self, now: Moment) -> List<Change> {
       or any change in result { change.name == held.alert.name() }
   }
 
-  claim @book.roster.held.size <= was.held.size
+  claim @book.roster.held.size <= was.held.size and @book.roster.room_used() <= was.room_used()
   claim every _, held in was.held {
     if (old self).is_sound() and was.is_done_with(held.alert, now) {
       @book.roster.held.size < was.held.size
@@ -235,7 +407,8 @@ fn State.look_up(self, query: Query) -> Finding {
 
   claim if query is :history(_) { result is :history(_) }
   claim if query is :needs_settling(now) {
-    result is :needs_settling(found) and (found or not @is_sound() or @is_settled(now))
+    result is :needs_settling(found)
+      and (found or not @is_sound() or (@is_settled(now) and @book.roster.is_recalled(now)))
   }
 
   match query {
