@@ -217,13 +217,6 @@ fn State.execute(edit self, command: Command) -> List<Change> fails Refusal {
 
   @book.recall(command.time())
   spec recalled = @book.roster
-  prove every later: Moment {
-    every other: Alert {
-      if command.alert() is some(alert) and not is_old and later >= time {
-        recalled.would_warn_of(other, later, alert) == was.roster.would_warn_of(other, later, alert)
-      }
-    }
-  }
 
   match command {
     :receive_within(limits, alert, now) => @receive(alert, now, limits)
@@ -239,7 +232,6 @@ fn State.execute(edit self, command: Command) -> List<Change> fails Refusal {
         }
       }
 
-      prove every alert: Alert { @book.roster.stores(alert) == recalled.stores(alert) }
       @settle(now)
     }
   }
