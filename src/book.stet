@@ -342,6 +342,7 @@ pub fn Book.retire(edit self, now: Moment) -> Picture {
   picture
 }
 
+// Marks the revisions that replace a lower one in `picture`, before that one leaves.
 fn Book.note_takeovers(edit self, picture: Picture, now: Moment) {
   spec was = old @roster
   proved require @roster.is_in(picture, now)
@@ -391,6 +392,7 @@ fn Book.note_takeovers(edit self, picture: Picture, now: Moment) {
   }
 }
 
+// Takes out all that's over in `picture`. What has only expired is kept.
 fn Book.clear_out(edit self, picture: Picture, now: Moment) {
   spec was = old @roster
   proved require @roster.is_in(picture, now)
@@ -556,6 +558,7 @@ spec fn has_started(picture: Picture, id: AlertId) -> Bool {
   any _, entry in picture { entry.alert.id == id and entry.standing is not :waiting }
 }
 
+// Keeps the held alerts that have expired, and retires those that were replaced.
 fn Book.remove_ended(edit self, picture: Picture) {
   spec was = old @roster
   proved require every serial: Serial {
@@ -725,6 +728,7 @@ pub fn Book.make_room(edit self, limits: Limits) {
   }
 }
 
+// Retires the expired alert that's kept for that ID, if there is one.
 fn Book.let_go(edit self, id: AlertId) {
   if @roster.let_go(id) is some(revision) { @retired[id] = revision }
 }
@@ -740,7 +744,7 @@ pub type Row =
 
 pub Row is Bytes
 
-// The held alerts come last, so that each can be checked against what has left.
+// The alerts come after what has left, so that each can be checked against that.
 pub fn Book.each_row(self, save: fn(take Row)) {
   save(:next_serial(@roster.next_serial))
   for id, revision in @retired { save(:retired(id, revision)) }

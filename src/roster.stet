@@ -275,6 +275,7 @@ pub fn Roster.add(edit self, take alert: Alert) {
   @hold(@next_serial - 1, Frozen.of(alert))
 }
 
+// Compares the alert with each held one, and holds it under that serial.
 fn Roster.hold(edit self, added: Serial, take alert: Frozen<Alert>) {
   proved require added < @next_serial, not @held.has(added)
   proved require every _, kept in @kept { kept.serial != added }
@@ -338,7 +339,7 @@ pub fn Roster.restore(edit self, serial: Serial, take held: Held) {
   }
 
   if serial >= @next_serial or @kept.any((_, kept) => kept.serial == serial) {
-    panic("a saved serial has been given out, to one alert")
+    panic("a saved serial has been given out, and to just one alert")
   }
 
   @held[serial] = held
@@ -348,7 +349,7 @@ pub fn Roster.restore_kept(edit self, take kept: Kept) {
   if kept.serial >= @next_serial
       or @held.has(kept.serial)
       or @kept.any((_, other) => other.serial == kept.serial) {
-    panic("a saved serial has been given out, to one alert")
+    panic("a saved serial has been given out, and to just one alert")
   }
 
   @kept[kept.alert.id] = kept
@@ -356,6 +357,7 @@ pub fn Roster.restore_kept(edit self, take kept: Kept) {
 
 // ## Keeping expired alerts
 
+// Moves a held alert to `kept`, which mustn't have one for its ID yet.
 pub fn Roster.keep(edit self, serial: Serial) {
   alert = @unhold(serial) else return
   @kept[alert.id] = Kept { serial, alert }
