@@ -31,8 +31,8 @@
 - An alert that expires at or before its issue time is accepted, and is never active.
 - A display that connects again is sent all that it should show now, even what it had before. A phone gateway should compare IDs and revisions before it calls anyone again.
 - A display is sent the latest state, so it misses an alert that came and went before it could be told.
-- While the disk is full or failing, new alerts aren't forwarded, but those that were confirmed still start, expire and resume. One that was saved just before may get no reply until the disk works again.
-- Time is the server's clock.
+- While the disk is full or failing, new alerts aren't forwarded, but those that were confirmed still start, expire and resume, and `ACTIVE` agrees with the displays. One that was saved just before may get no reply until the disk works again.
+- Time is the server's clock. If that's set, displays are told within a second.
 - With 2,000 alerts active or waiting, even one that has already expired gets `ERR full`, unless it's an update.
 - Of expired alerts with the same expiry, the first to arrive is let go first. One that has just arrived expired is let go at once if its expiry is the earliest.
 - An expired revision that's then updated gets no `replaced` in `WHY` or the log, and there's no note when one is let go.

@@ -26,7 +26,7 @@ The ID and the hazard are 1 to 128 visible ASCII characters. The revision and th
 |-|-|
 | `OK id revision verdict` | The verdict is `forwarded`, `waiting` (for its issue time), `superseded by id revision`, `expired`, `duplicate` or `stale` (a higher revision has taken over). |
 | `ERR field` | That field is malformed, as in `ERR polygon`. `ERR fields` means that there are too few. |
-| `ERR full id revision` | 2,000 alerts are already active or waiting. Updates to those that take effect at once are still accepted. |
+| `ERR full id revision` | 2,000 alerts are already active or waiting, or this one would wait and 1,000 already do. Updates to those that take effect at once are still accepted. |
 | `ERR down id revision` | It may not have been saved, since the disk is failing or memory is short. |
 
 It's always safe to send an alert again, so do that after `ERR full`, `ERR down` or no reply.
@@ -47,35 +47,50 @@ After `SUBSCRIBE`, a display sends nothing more. Each change comes as `UPDATE n`
 - `ALERT …`, as a broadcaster writes it: show this alert, which is new on this connection.
 - `RESUME …`, with the same fields: show this alert again, as when a stronger one has ended.
 
+## If the clock is wrong
+The server can't know which reading of its clock was right, so it follows two rules, which outlast a restart.
+- **An expired alert is kept,** even one that arrived expired. If the clock is put back, it stands as its times say, and needn't be sent again. A display that had it is told `RESUME`, and any other `ALERT`. `WHY` and the log record its return.
+- **A revision that has replaced a lower one counts as issued,** whatever the clock says later. So setting the clock back doesn't undo an update or a cancellation.
+
+Those have limits.
+- An expired alert may have been let go. They're only kept while there's room among the 2,000. When that's needed, the one with the earliest expiry goes for good, and a copy of it is still `duplicate`.
+- A jump ahead can make a scheduled update or cancellation take effect early, and putting the clock right doesn't undo that.
+- If an update takes over, and the server stops before it can save that, a restart goes by the clock alone.
+
 ## What's proved
 **Areas**
 - One polygon passes the test for covering another exactly when it has every place that the other has, on the grid or at any fraction between. A polygon has its border, and its inside by the even-odd rule, as src/plane.stet defines them. The test for having a point is exact too, and neither can overflow.
 - No polygon that's held crosses or touches itself. Any list of 3 to 256 corners that doesn't is taken as it is.
 
 **Alerts,** for each command that the server runs, at the time that the command is given
-- An alert that's held counts as active exactly from its issue time until its expiry, or until a higher revision's issue time if that's sooner. Taking in one alert ends no other but its own lower revisions, and letting go of those that are over changes nothing that's active, then or later.
+- An alert that's held counts as active exactly from when it counts as issued until its expiry, or until a higher revision counts as issued if that's sooner. One that expires by its issue time never does. While the clock moves forward, taking in one alert ends no other but its own lower revisions, and clearing out those that are over changes nothing that's active.
+- No accepted alert is lost, unless it's replaced, or it has the earliest expiry of the expired ones when there's no room left. After each command, every other one that hasn't expired by that command's time is held, however the clock has moved.
+- Once a command that isn't refused finds that an update's time has come, its lower revisions are gone, and it counts as issued for as long as it's held or kept. Apart from takeovers that the feed reports or a `stale` reply implies, no alert counts as issued early unless it has had a lower revision and its time has once come.
 - An active alert is superseded exactly when it lies wholly within one active, higher-priority alert for the same hazard. It then also lies within one that's itself forwarded.
-- An ID and revision is accepted at most once, and not after a higher revision has taken over. Any other well-formed alert is accepted while there's room, and so is an update that takes effect at once. No more than 2,000 are held.
-- Every accepted alert gets a verdict. One that's called forwarded, waiting or superseded is so, and one that's called expired or replaced has left.
+- An ID and revision is accepted at most once, and not after a higher revision has taken over. Any other well-formed alert is accepted while there's room, which expired alerts don't take up, and so is an update that takes effect at once. One that would wait is refused once the limit on those is reached. No more than 2,000 are held or kept.
+- Every accepted alert gets a verdict. One that's called forwarded, waiting or superseded is so, and one that's called expired or replaced is no longer held.
 
 **Displays,** given where the alerts stand
 - A sign or a siren is given one alert for each hazard that's active at its point, and none there is stronger.
 - A gateway is given exactly the active alerts that aren't superseded. So wherever an alert is active, it has one for that hazard that's at least as strong.
-- The update that's worked out for a display is exactly the difference from what it shows. On one connection, an alert is new the first time that it's shown, and only resumes after that.
+- The update that's worked out for a display is exactly the difference from what it shows. On one connection, an alert is new the first time that it's shown, and only resumes after that, even if it has been kept as expired in between.
 - The time that's worked out for the next change passes over no issue time and no expiry. That the feed wakes then is only tested.
 
-**Where the proofs stop.** They cover the rules, and not the code that feeds them or sends their answers. A new server's state starts out sound, and each command keeps it so. They take it that this state is read back from disk as it was written, and that displays are fed from copies of it, in order. "Room" means the limit of 2,000, and the disk or memory can run out first. What has been let go stays gone, even if the clock was wrong.
+**Where the proofs stop.** They cover the rules, and not the code that feeds them or sends their answers. A new server's state starts out sound, and each command keeps it so. They take it that this state is read back from disk as it was written, and that displays are fed from copies of it, in order. "Room" means the limits that come with each command, and the disk or memory can run out first. That those are 2,000 and 1,000 is only tested.
 
 ## What's checked at run time
-When saved data is read, each polygon has to be simple, no alert may be held twice, and none may be held at or below a revision that has left. Which alerts cover which is saved, and isn't worked out again.
+When saved data is read, each polygon has to be simple, no alert may be held twice, and none may be held at or below a revision that has left or is kept as expired. Which alerts cover which is saved, and isn't worked out again.
 
 ## What's only tested
-- The whole server, against a plain model, through kills, power failures and restarts. That covers the verdicts, a gateway, a sign, `ACTIVE` and the latest note of `WHY`.
+- The whole server, against a plain model, through kills, power failures, restarts and changes of the clock. That covers the verdicts, a gateway, a sign, `ACTIVE` and the latest note of `WHY`.
 - That the even-odd rule gives the inside that you'd expect, against a model that measures angles.
 - Reading and writing the protocol, leaving out repeated corners, the answers to `ACTIVE` and `WHY`, and the log.
 - Whether a refused alert is called `duplicate` or `stale`, whether one that has left is called `expired` or `replaced`, and which of two equally strong alerts a sign shows.
-- That a confirmed alert is in the feed, that changes reach displays on time, even beside a stuck display or a failing disk, and what happens if the clock is set.
+- That a confirmed alert is in the feed, that changes reach displays on time, even beside a stuck display or a failing disk.
+- That the feed notices when the clock is set, and keeps both rules on a wrong clock while the disk fails. That it reports only real takeovers. That an update counts as issued once it has made a late arrival `stale`, or if it took over under an older build.
 - That confirmed alerts and seen revisions survive a crash, a power failure or memory that fills up.
 
 ## Speed
 With 2,000 alerts held, an ordinary one takes about a millisecond. Comparing two nested polygons of 256 corners takes a quarter of a millisecond, so an alert that's nested with 1,000 of those holds up the feed for a quarter of a second. Every ID is remembered for good, and a million take about 300 MB. Leave another 256 MB for the held alerts, which need that much if all 2,000 are nested. With less, some get `ERR down` or no reply.
+
+Keeping 2,000 expired alerts adds up to a fifth of a millisecond to each new one. Those that come back when the clock is put back are all compared again, and the feed waits for that. For 2,000, it takes about two seconds if they're nested triangles, and six if they have 256 corners, different priorities and separate areas. Nested polygons of 256 corners take 10 to 20 seconds for 200, and a hundred times as long for 2,000. They can't be refused, so without the 256 MB, the return of many nested alerts can stop the server from answering until its limit is raised.
