@@ -1,7 +1,8 @@
 # Notes
 
 ## Open questions about the spec
-- **Has a revision "replaced a lower one" if that one wasn't in force?** It's taken to have, once its issue time has come and any lower revision has arrived, even one that had expired or left, or that came late and was `stale`. Otherwise the order of two datagrams would decide whether setting the clock back blanks a warning.
+- **Does an `ACK` end a silence before it's on disk?** It's taken to, as soon as it arrives. Otherwise a failing disk would make every display look dead. Its alerts only count as acknowledged once it's saved.
+- **Does `SAVED` wait for a failing disk if there's nothing to save?** It's taken not to. If the name, its place and all the alerts that an `ACK` covers are on disk already, as they usually are for a heartbeat, it's answered at once. Otherwise 1,000 idle displays would keep the disk busy for good.
 
 ## Rules that must always hold
 1. An alert is dropped as superseded only if its whole polygon lies within that of one active, higher-priority alert for the same hazard.
@@ -14,11 +15,15 @@
 8. Setting the clock never undoes an update or a cancellation. A replaced revision never comes back.
 9. Once the clock is put right, a warning that only seemed to expire is back, unless it was replaced or its room was needed. Expired alerts never cause `ERR full`.
 10. No active or waiting alert is dropped to make room, even if old data or a clock change leaves more than 1,000 waiting.
+11. A named display is told `RESUME` only for an alert that it acknowledged at that place, or was already sent on this connection.
+12. After `SAVED`, it's never told `ALERT` for those alerts again, through any restart or clock change, unless it moves or is forgotten.
+13. Acknowledgments never change which alerts any display shows, and the feed never waits for one.
 
 ## Other rules
 - There's no sign-in. Whoever can reach the UDP port can raise or cancel any alert.
 - A "point" is a place, at the present time. The past of one alert can be asked for by its ID.
 - An update that's issued in the future takes over at its issue time. Until then the lower revision stays in force, whichever arrived first.
+- A revision has "replaced a lower one" once its issue time has come and any lower revision has arrived, even one that had expired or left, or that came late and was `stale`.
 - A superseded alert is shown once nothing stronger covers it, if it's still active. A display that had it before is told that it resumes.
 - IDs are kept for good. Once memory runs short, every alert is refused until the limit is raised, even an update or a cancellation.
 - Equally strong alerts with different IDs are two alerts, even if all else is equal. A gateway gets both. A sign shows one at a time, but is sent the second as new if it wins the tie or outlasts the first, so a siren may sound twice.
@@ -29,7 +34,7 @@
 - Alerts of equal priority don't supersede each other. At one point, the first to be issued is shown, and then the first by ID.
 - An update may change anything but the ID, even the hazard.
 - An alert that expires at or before its issue time is accepted, and is never active.
-- A display that connects again is sent all that it should show now, even what it had before. A phone gateway should compare IDs and revisions before it calls anyone again.
+- A display that connects again is sent all that it should show now, even what it had before. By `SUBSCRIBE` that's all `ALERT`, so such a gateway should compare IDs and revisions before it calls anyone again.
 - A display is sent the latest state, so it misses an alert that came and went before it could be told.
 - While the disk is full or failing, new alerts aren't forwarded, but those that were confirmed still start, expire and resume, and `ACTIVE` agrees with the displays. One that was saved just before may get no reply until the disk works again.
 - Time is the server's clock. If that's set, displays are told within a second.
@@ -38,3 +43,8 @@
 - An expired revision that's then updated gets no `replaced` in `WHY` or the log, and there's no note when one is let go.
 - `WHY` has only the first `duplicate`, `stale` or `full` of each revision, though the log has them all. A malformed alert is only logged, with its ID and revision if those can be read.
 - A datagram that doesn't begin with `ALERT` and a space gets no reply.
+- Whoever can reach the TCP port can take over, move or forget any display's name. A name's case matters.
+- An `ACK` that has arrived is still saved if its connection ends or is replaced, unless the name moves or is forgotten first. One that's read after the takeover is ignored.
+- The first batch of a new or moved name waits up to a quarter of a second for that to be saved. If the server stops before the disk has it, the name is as it was before.
+- `FORGET` gets `ERR down` if it isn't saved within three seconds. The name is gone all the same, but is back if the server stops before the disk works again.
+- A display that falls silent is logged within a second, and `DISPLAYS` has it at once.
