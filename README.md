@@ -70,6 +70,9 @@ Those have limits.
 - An ID and revision is accepted at most once, and not after a higher revision has taken over. Any other well-formed alert is accepted while there's room, which expired alerts don't take up, and so is an update that takes effect at once. One that would wait is refused once the limit on those is reached. No more than 2,000 are held or kept.
 - Every accepted alert gets a verdict. One that's called forwarded, waiting or superseded is so, and one that's called expired or replaced is no longer held.
 
+**`ACTIVE`**
+- What it's answered from has every alert that's held in the feed's copy of the saved alerts, each with its true standing at the time of asking. Any other in that copy has expired by then, however the clock has moved.
+
 **Displays,** given where the alerts stand
 - A sign or a siren is given one alert for each hazard that's active at its point, and none there is stronger.
 - A gateway is given exactly the active alerts that aren't superseded. So wherever an alert is active, it has one for that hazard that's at least as strong.
@@ -84,7 +87,7 @@ When saved data is read, each polygon has to be simple, no alert may be held twi
 ## What's only tested
 - The whole server, against a plain model, through kills, power failures, restarts and changes of the clock. That covers the verdicts, a gateway, a sign, `ACTIVE` and the latest note of `WHY`.
 - That the even-odd rule gives the inside that you'd expect, against a model that measures angles.
-- Reading and writing the protocol, leaving out repeated corners, the answers to `ACTIVE` and `WHY`, and the log.
+- Reading and writing the protocol, leaving out repeated corners, how `ACTIVE` picks and words its lines, the answers to `WHY`, and the log.
 - Whether a refused alert is called `duplicate` or `stale`, whether one that has left is called `expired` or `replaced`, and which of two equally strong alerts a sign shows.
 - That a confirmed alert is in the feed, that changes reach displays on time, even beside a stuck display or a failing disk.
 - That the feed notices when the clock is set, and keeps both rules on a wrong clock while the disk fails. That it reports only real takeovers. That an update counts as issued once it has made a late arrival `stale`, or if it took over under an older build.

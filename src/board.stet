@@ -1,8 +1,8 @@
 // What the displays and ACTIVE are fed from. It's a copy of what was last saved, so the feed goes
 // on keeping time while the engine waits for a slow or failing disk.
 import tasks
-import ./alert { Name }
-import ./roster { Picture, Roster, Serial }
+import ./alert { Alert, Name }
+import ./roster { Picture, Roster, Serial, has_no_gaps }
 
 pub const roster_copied = tasks.Notify.new()
 pub const published = tasks.Notify.new()
@@ -21,8 +21,29 @@ pub type Contents {
   // of them, since the clock may be set back before it gets to look.
   unsaved: List<Name> = [],
 }
+  claim every method except [set_roster] {
+    if (old @roster).is_linked() { @roster.is_linked() }
+  }
+
+  // Only a new copy changes which alerts there are.
+  claim every method except [set_roster] { has_same_alerts(@roster, old @roster) }
+
+spec fn has_same_alerts(roster: Roster, other: Roster) -> Bool {
+  every alert: Alert { roster.stores(alert) == other.stores(alert) }
+}
+
+spec fn has_same_issued(roster: Roster, other: Roster, now: Moment) -> Bool {
+  every alert: Alert {
+    if roster.stores(alert) {
+      roster.has_issued(alert, now) == other.has_issued(alert, now)
+    }
+  }
+}
 
 pub fn new(take saved: Roster, now: Moment) -> Contents {
+  claim has_same_alerts(result.roster, old saved)
+  claim if (old saved).is_linked() { result.roster.is_linked() }
+
   blank = Edition { number: 0, picture: Frozen.of(Map()), kept: Frozen.of(Set()) }
   var board = Contents { roster: saved, edition: blank }
   _ = board.publish(now)
@@ -30,13 +51,37 @@ pub fn new(take saved: Roster, now: Moment) -> Contents {
 }
 
 fn Contents.set_roster(edit self, take saved: Roster) {
+  claim has_same_alerts(@roster, old saved)
+  claim if (old saved).is_linked() { @roster.is_linked() }
+
+  // The only takeovers are those that were saved, or that were seen here.
+  claim every name: Name {
+    @roster.taken_over.has(name)
+      == ((old saved).taken_over.has(name) or ((old @unsaved).has(name) and @roster.has(name)))
+  }
+
   @roster = saved
-  for name in replace(edit @unsaved, []) { @take_over(name) }
+  @take_over(replace(edit @unsaved, []))
   roster_copied.wake_all()
 }
 
-fn Contents.take_over(edit self, name: Name) {
-  if @roster.take_over(name) { @unsaved.push(name) }
+fn Contents.take_over(edit self, names: [Name]) {
+  claim identical(@roster.held, old @roster.held) and identical(@roster.kept, old @roster.kept)
+  claim every name: Name {
+    @roster.taken_over.has(name)
+      == ((old @roster).taken_over.has(name) or (names.has(name) and @roster.has(name)))
+  }
+
+  for at, name in names {
+    invariant identical(@roster.held, old @roster.held)
+      and identical(@roster.kept, old @roster.kept)
+    invariant every other: Name {
+      @roster.taken_over.has(other)
+        == ((old @roster).taken_over.has(other) or (names[..at].has(other) and @roster.has(other)))
+    }
+
+    if @roster.take_over(name) { @unsaved.push(name) }
+  }
 }
 
 fn Contents.next_serial(self) -> Serial { @roster.next_serial }
@@ -45,16 +90,72 @@ fn Contents.unsaved_takeovers(self) -> List<Name> { @unsaved }
 
 // Brings the latest edition up to `now`, and returns its picture.
 fn Contents.publish(edit self, now: Moment) -> Frozen<Picture> {
+  // **ACTIVE** is answered from this. It has every held alert, and any that's only kept has ended.
+  claim every serial: Serial { result.get(serial)?.alert == @roster.held.get(serial)?.alert }
+  claim @roster.is_recalled(now)
+
+  // Each has its true standing, and none comes to count as issued before its time.
+  spec is_sound = (old @roster).is_linked() and (old @roster).has_distinct_names()
+  claim if is_sound {
+    has_no_gaps(result)
+      and every _, entry in result { @roster.bears_out(entry.alert, entry.standing, now) }
+  }
+
+  claim if is_sound { has_same_issued(@roster, old @roster, now) }
+
+  // The displays are fed from the same picture.
+  claim @edition.picture == result
+
   @roster.recall(now)
+  spec recalled = @roster
+  prove has_same_alerts(recalled, old @roster)
+  prove if is_sound { recalled.has_distinct_names() }
+  prove identical(recalled.taken_over, old @roster.taken_over)
   picture = @roster.picture_at(now)
-  for name in @roster.takeovers_in(picture, retired: Map()) { @take_over(name) }
+  @note_takeovers(picture, now)
+  prove if is_sound { has_same_issued(@roster, old @roster, now) }
+  prove if is_sound {
+    every _, entry in picture { @roster.bears_out(entry.alert, entry.standing, now) }
+  }
+
+  spec drawn = picture
   if picture != @edition.picture.value {
     kept = Frozen.of(Set.of(@roster.kept.map((_, each) => each.serial)))
     @edition = Edition { number: @edition.number +% 1, picture: Frozen.of(picture), kept }
     published.wake_all()
   }
 
+  prove every serial: Serial { @edition.picture.get(serial) == drawn.get(serial) }
+  proof if is_sound { same_gaps(drawn, @edition.picture) }
   @edition.picture
+}
+
+fn Contents.note_takeovers(edit self, picture: Picture, now: Moment) {
+  spec was = old @roster
+  proved require @roster.is_in(picture, now)
+  claim identical(@roster.held, was.held) and identical(@roster.kept, was.kept)
+  claim if was.is_recalled(now) { @roster.is_recalled(now) }
+  claim if was.has_distinct_names() { has_same_issued(@roster, was, now) }
+  claim every _, entry in picture {
+    if was.has_distinct_names() and was.bears_out(entry.alert, entry.standing, now) {
+      @roster.bears_out(entry.alert, entry.standing, now)
+    }
+  }
+
+  @take_over(@roster.takeovers_in(picture, retired: Map()))
+  prove every _, entry in picture { was.stores(entry.alert) }
+  prove if was.has_distinct_names() { has_same_issued(@roster, was, now) }
+  prove if was.has_distinct_names() {
+    every _, held in was.held {
+      @roster.has_issued(held.alert, now) == was.has_issued(held.alert, now)
+    }
+  }
+
+  prove if was.has_distinct_names() {
+    every name: Name {
+      @roster.has_overtaken(name, now) == was.has_overtaken(name, now)
+    }
+  }
 }
 
 fn Contents.latest(self) -> Edition { @edition }
@@ -63,4 +164,9 @@ fn Contents.latest(self) -> Edition { @edition }
 // canceled.
 pub fn wait_for(next_serial: Serial) -> Bool {
   roster_copied.wait_until(forever, () => Board.next_serial() >= next_serial)
+}
+
+proof fn same_gaps(picture: Picture, other: Picture) {
+  require has_no_gaps(picture), every serial: Serial { other.get(serial) == picture.get(serial) }
+  claim has_no_gaps(other)
 }

@@ -189,6 +189,15 @@ pub spec fn Roster.is_linked(self) -> Bool {
   }
 }
 
+// Whether no two of the alerts that are held or kept have the same ID and revision.
+pub spec fn Roster.has_distinct_names(self) -> Bool {
+  every a: Alert {
+    every b: Alert {
+      if @stores(a) and @stores(b) and a.id == b.id and a.revision == b.revision { a == b }
+    }
+  }
+}
+
 // Whether the picture has just the held alerts, and is right about their times and revisions.
 pub spec fn Roster.is_in(self, picture: Picture, now: Moment) -> Bool {
   (every serial: Serial { picture.get(serial)?.alert == @held.get(serial)?.alert })

@@ -393,6 +393,7 @@ fn State.settle(edit self, now: Moment) -> List<Change> {
 
 fn State.look_up(self, query: Query) -> Finding {
   claim if query is :roster { result is :roster(found) and identical(found, @book.roster) }
+  claim if result is :roster(found) { found.has_distinct_names() }
   claim if query is :next_serial {
     result is :next_serial(found) and found == @book.roster.next_serial
   }
