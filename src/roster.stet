@@ -272,6 +272,11 @@ pub fn Roster.has(self, name: Name) -> Bool {
   @kept.get(name.id)?.alert.revision == name.revision or @any(alert => alert.is_named(name))
 }
 
+// Those of the alerts that are held or kept. No other that has been given out can come back.
+pub fn Roster.serials(self) -> Set<Serial> {
+  Set.of(@held.keys() + @kept.map((_, kept) => kept.serial))
+}
+
 pub fn Roster.add(edit self, take alert: Alert) {
   spec added = old @next_serial
   claim not (old @held).has(added) and @held.get(added) is some(held) and held.alert.value == alert

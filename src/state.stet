@@ -7,9 +7,14 @@ import ./alert { Alert, AlertId, Name }
 import ./book { Book, Limits, Refusal, max_held, usual_limits }
 import ./journal { Change, Journal, Note, Verdict }
 import ./protocol
+import ./register { Edits, Register }
 import ./roster { Roster, Serial }
 
-pub type State { book: Book = Book.new(), journal: Journal = Journal.new() }
+pub type State {
+  book: Book = Book.new(),
+  journal: Journal = Journal.new(),
+  register: Register = Register.new(),
+}
   // Like `Roster.is_linked`, this would be too slow to test whenever a snapshot is read.
   claim every method except [restore, restore_whole] {
     if (old self).is_sound() { @is_sound() }
@@ -21,9 +26,16 @@ pub type Command =
   | receive(alert: Alert, now: Moment)  // This is only in the logs of older builds.
   | settle(now: Moment)
   | take_over(names: List<Name>, now: Moment)  // The feed has seen these take over. It settles too.
+  | edit_register(edits: Edits, now: Moment)   // So does this.
 
-pub type Query = needs_settling(now: Moment) | history(AlertId) | roster | next_serial
-pub type Finding = needs_settling(Bool) | history(List<Note>) | roster(Roster) | next_serial(Serial)
+pub type Query = needs_settling(now: Moment) | history(AlertId) | roster | next_serial | register
+
+pub type Finding =
+  | needs_settling(Bool)
+  | history(List<Note>)
+  | roster(Roster)
+  | next_serial(Serial)
+  | register(Register)
 
 pub Command is Bytes
 
@@ -33,7 +45,8 @@ const old_limits = Limits { held: max_held, waiting: max_held }
 
 fn Command.time(self) -> Moment {
   match self {
-    :receive_within(_, _, now) | :receive(_, now) | :settle(now) | :take_over(_, now) => now
+    :receive_within(_, _, now) | :receive(_, now) => now
+    :settle(now) | :take_over(_, now) | :edit_register(_, now) => now
   }
 }
 
@@ -73,7 +86,7 @@ spec fn is_true(change: Change, roster: Roster, now: Moment) -> Bool {
 spec fn Command.alert(self) -> Alert? {
   match self {
     :receive_within(_, alert, _) | :receive(alert, _) => alert
-    :settle(_) | :take_over(_, _) => none
+    :settle(_) | :take_over(_, _) | :edit_register(_, _) => none
   }
 }
 
@@ -232,6 +245,10 @@ fn State.execute(edit self, command: Command) -> List<Change> fails Refusal {
         }
       }
 
+      @settle(now)
+    }
+    :edit_register(edits, now) => {
+      @register.apply(edits, @book.roster.serials())
       @settle(now)
     }
   }
@@ -411,9 +428,12 @@ fn State.look_up(self, query: Query) -> Finding {
     :history(id) => :history(@journal.history(id))
     :roster => :roster(@book.roster)
     :next_serial => :next_serial(@book.roster.next_serial)
+    :register => :register(@register)
   }
 }
 
+// The register has a limit of its own, so displays can still acknowledge when IDs have filled
+// memory.
 fn may_grow(command: Command) -> Bool { command is :receive_within(_, _, _) | :receive(_, _) }
 
 // Loads what's saved in `folder`, and carries out commands for as long as `serve` runs.
@@ -433,7 +453,7 @@ pub fn run(folder: Path, serve: concurrent fn() fails error.Error) {
 // The IDs that have been seen may come to fill most of memory, which leaves no room to save them in
 // one piece.
 
-pub type Row = book(book.Row) | journal(journal.Row)
+pub type Row = book(book.Row) | journal(journal.Row) | register(register.Row)
 
 pub Row is Bytes
 
@@ -446,6 +466,7 @@ pub State is state_machine.InRows {
   fn each_row(self, save: fn(take Row)) {
     @book.each_row(row => save(:book(row)))
     @journal.each_row(row => save(:journal(row)))
+    @register.each_row(row => save(:register(row)))
   }
 
   fn restore(edit self, row: Row) {
@@ -455,6 +476,7 @@ pub State is state_machine.InRows {
         @journal.restore(inner)
         if inner is :standing(serial, standing) { @book.restore_takeover(serial, standing) }
       }
+      :register(inner) => @register.restore(inner)
     }
   }
 
@@ -500,7 +522,13 @@ pub fn receive(alert: Alert) -> Receipt {
 // Notes what time has changed, along with the takeovers that only the feed has seen.
 pub fn settle(taken_over: List<Name>) {
   now = Clock.now()
-  command: Command = if taken_over.is_empty() { :settle(now) } else { :take_over(taken_over, now) }
+  carry_out(if taken_over.is_empty() { :settle(now) } else { :take_over(taken_over, now) })
+}
+
+// Returns once they're on disk.
+pub fn edit_register(edits: Edits) { carry_out(:edit_register(edits, Clock.now())) }
+
+fn carry_out(command: Command) {
   changes = state_machine.execute(Engine, command) catch Refusal(_) {
     panic("only an alert can be refused")
   }
@@ -523,6 +551,12 @@ pub fn history(id: AlertId) -> List<Note> {
 pub fn copy_roster() -> Roster {
   :roster(found) =
     state_machine.look_up(Engine, :roster) else panic("a finding is of its query's kind")
+  found
+}
+
+pub fn copy_register() -> Register {
+  :register(found) =
+    state_machine.look_up(Engine, :register) else panic("a finding is of its query's kind")
   found
 }
 

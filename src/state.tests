@@ -1,3 +1,4 @@
+import ./polygon
 import ./samples { at, region, sample, Few, Model, Reading, Sketch }
 
 fn State.deliver(edit self, alert: Alert, seconds: Int) {
@@ -171,4 +172,53 @@ test "a crowded server agrees with a model however its clock is set" (
     expect model.receive(sketch).has(state.verdict_on(sketch.alert(), now, limits))
     expect state.active_at(now) == Set.of(model.active().map(other => other.alert().name()))
   }
+}
+
+// ## Named displays
+
+fn State.save(edit self, edits: Edits, seconds: Int = 0) {
+  _ = @execute(:edit_register(edits, at(seconds))) catch _ { panic("only an alert can be refused") }
+}
+
+fn State.acked_by(self, name: Str) -> List<Serial> { @register.records[name].acked.keys().sorted() }
+
+fn acking(serials: [Serial]) -> Edits { Edits { acked: Map.of_pairs([("g", Set.of(serials))]) } }
+
+// A gateway `g` has acknowledged the alerts a and b, whose serials are 0 and 1.
+fn state_with_gateway() -> State {
+  var state = state_of([sample("a 1 1 flood"), sample("b 1 1 fire", expires: 10)])
+  state.save(Edits { ..acking([0, 1]), placed: Map.of_pairs([("g", :everywhere)]) })
+  state
+}
+
+test "an acknowledgment is kept while its alert may come back, and no longer" {
+  var state = state_with_gateway()
+  state.deliver(sample("a 2 1 flood"), 20)
+  state.save(acking([2]), 20)
+  expect state.acked_by("g") == [1, 2]
+}
+
+test "a name that's placed again starts with nothing, and one that's forgotten is gone" {
+  var state = state_with_gateway()
+  state.save(Edits { ..acking([1]), placed: Map.of_pairs([("g", :everywhere)]) })
+  expect state.acked_by("g") == [1]
+  state.save(Edits { forgotten: Set.of(["g"]) })
+  expect state.register.records.is_empty()
+}
+
+test "a snapshot's rows bring back the names, their places and their acknowledgments" {
+  var state = state_with_gateway(), restored = State {}
+  state.save(Edits { placed: Map.of_pairs([("s", :at(polygon.Point { x: 5, y: -5 }))]) })
+  state.each_row(
+    row => restored.restore(bytes.try_decode<Row>(bytes.encode(row)) else panic("it reads back"))
+  )
+  expect restored.register.records == state.register.records
+}
+
+test "saving the same edits again makes no difference" (edits: Edits) {
+  var state = state_with_gateway()
+  state.save(edits)
+  once = state.register.records
+  state.save(edits)
+  expect state.register.records == once
 }
