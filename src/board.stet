@@ -7,7 +7,14 @@ import ./roster { Picture, Roster, Serial, has_no_gaps }
 pub const roster_copied = tasks.Notify.new()
 pub const published = tasks.Notify.new()
 
-pub shared port Board = Contents { set_roster, next_serial, publish, latest, unsaved_takeovers }
+pub shared port Board = Contents {
+  set_roster,
+  next_serial,
+  publish,
+  latest,
+  serials,
+  unsaved_takeovers,
+}
 
 // A picture, with a number that changes whenever the picture does. The alerts that are `kept` are
 // out of the picture, but may come back.
@@ -159,6 +166,11 @@ fn Contents.note_takeovers(edit self, picture: Picture, now: Moment) {
 }
 
 fn Contents.latest(self) -> Edition { @edition }
+
+// Of the alerts so far, only these can be in the latest edition or in a later one.
+fn Contents.serials(self) -> Set<Serial> {
+  @roster.serials().union(Set.of(@edition.picture.keys()))
+}
 
 // Waits until the board has been given every alert below that serial. Returns false if it's
 // canceled.

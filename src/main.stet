@@ -11,6 +11,7 @@ import server/listener
 import server/state_machine
 import ./board { Board }
 import ./intake
+import ./roll { Roll }
 import ./state { Engine }
 import ./talk
 import ./timekeeper
@@ -52,7 +53,10 @@ fn main() {
   folder: Path = options.data?.path() else "data"
   with Engine = state_machine.new() {
     state.run(folder, () => {
-      with Board = board.new(state.copy_roster(), Clock.now()) { serve(options) }
+      with Board = board.new(state.copy_roster(), Clock.now()),
+          Roll = roll.new(state.copy_register()) {
+        serve(options)
+      }
     })
   }
 }

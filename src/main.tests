@@ -265,8 +265,13 @@ fn active_verdicts() -> List<Text> {
   })
 }
 
-// If there's a time, the clock is set to that while the server is down.
 fn restart(stop: Stop, at: Moment? = none) {
+  stop_and_start(stop, at)
+  close("operator")
+}
+
+// If there's a time, the clock is set to that while the server is down.
+fn stop_and_start(stop: Stop, at: Moment? = none) {
   match stop {
     :kill => kill()
     :power_loss => power_loss()
@@ -275,7 +280,6 @@ fn restart(stop: Stop, at: Moment? = none) {
 
   if at is some(moment) { set_clock(moment) }
   start([])
-  close("operator")
 }
 
 test "an update that has taken over stays when the clock is set back, even after a restart" {
@@ -746,4 +750,140 @@ fn check_outputs(edit gateway: Screen, edit sign: Screen, active: [Sketch]) {
     expect notes.last_where(note => note != "duplicate") is some(note)
       and verdicts.any(verdict => verdict == note)
   }
+}
+
+// ## Named displays
+
+// What a display hears, with ALERT and RESUME cut to three words.
+fn say(display: Str, line: Str, timeout: Duration = 1s) -> List<Text> {
+  brief(send(display, "{line}\n", timeout))
+}
+
+fn hear(display: Str, timeout: Duration = 1s) -> List<Text> { brief(receive(display, timeout)) }
+
+fn brief(lines: [Text]) -> List<Text> {
+  lines.map(line => line.words().list().first_items(3).join(" "))
+}
+
+// Whether that's the last line on the connection.
+fn ends_with_error(connection: Str, text: Str, error: Str) -> Bool {
+  reply = write_bytes(connection, text, 5s)
+  reply.bytes() == "ERR {error}\n" and reply.is_closed()
+}
+
+// On a connection called s1, `s1` at 5,5 has acknowledged `a 1`.
+fn with_acknowledged_alert(scenario: fn()) {
+  with_server_at_noon(() => {
+    expect broadcast(timed("a 1 5 flood")) == "OK a 1 forwarded"
+    expect say("s1", "DISPLAY s1 5,5") == ["OK 1 1", "ALERT a 1"]
+    expect say("s1", "ACK 1") == ["SAVED 1"]
+    scenario()
+  })
+}
+
+test "after a restart, an alert only resumes for the name that acknowledged it" {
+  with_acknowledged_alert(() => {
+    stop_and_start(each(Stop.all))
+    flood = timed("a 1 5 flood")
+    expect send("again", "DISPLAY s1 5,5\n") == ["OK 1 1", "RESUME {flood}"]
+    expect send("s2", "DISPLAY s2 5,5\n") == ["OK 1 1", "ALERT {flood}"]
+    expect send("unnamed", "SUBSCRIBE 5,5\n") == ["OK 1", "ALERT {flood}"]
+  })
+}
+
+test "an ACK covers the batches up to its own, and each revision needs one" {
+  with_server_at_noon(() => {
+    expect say("g", "DISPLAY g") == ["OK 0 1"]
+    _ = broadcast(timed("a 1 5 flood"))
+    expect hear("g") == ["UPDATE 1 2", "ALERT a 1"]
+    _ = broadcast(timed("b 1 5 fire"))
+    expect hear("g") == ["UPDATE 1 3", "ALERT b 1"]
+    expect say("g", "ACK 2") == ["SAVED 2"]
+
+    close("g")
+    expect say("g", "DISPLAY g") == ["OK 2 1", "ALERT b 1", "RESUME a 1"]
+    _ = broadcast(timed("a 2 5 flood"))
+    expect hear("g") == ["UPDATE 2 2", "CLEAR a 1", "ALERT a 2"]
+    expect say("g", "ACK 2") == ["SAVED 2"]
+    expect say("g", "ACK 1") == []
+    expect ends_with_error("g", "ACK 99\n", "request")
+  })
+}
+
+test "an acknowledged alert resumes after a stronger one, even across a restart" {
+  with_acknowledged_alert(() => {
+    _ = broadcast(timed("x 1 9 flood"))
+    expect hear("s1") == ["UPDATE 2 2", "CLEAR a 1", "ALERT x 1"]
+    expect say("far", "DISPLAY far 500,500") == ["OK 0 1"]
+
+    stop_and_start(:kill)
+    close("s1")
+    for name in ["s1", "s2"] {
+      expect say(name, "DISPLAY {name} 5,5") == ["OK 1 1", "ALERT x 1"]
+    }
+
+    _ = broadcast(timed("x 2 9 flood", expires: today("11:00:00")))
+    expect hear("s1") == ["UPDATE 2 2", "CLEAR x 1", "RESUME a 1"]
+    expect hear("s2") == ["UPDATE 2 2", "CLEAR x 1", "ALERT a 1"]
+  })
+}
+
+test "a new connection takes a name over, and one at another place starts afresh" {
+  with_acknowledged_alert(() => {
+    expect say("second", "DISPLAY s1 5,5") == ["OK 1 1", "RESUME a 1"]
+    expect ends_with_error("s1", "", "replaced")
+    expect say("third", each("DISPLAY s1 6,6", "DISPLAY s1")) == ["OK 1 1", "ALERT a 1"]
+    if each(false, true) { stop_and_start(:power_loss) }
+    expect say("fourth", "DISPLAY s1 5,5") == ["OK 1 1", "ALERT a 1"]
+  })
+}
+
+test "an acknowledgment outlasts a clock that jumps ahead, and a restart" {
+  with_acknowledged_alert(() => {
+    close("s1")
+    move_clock(24h)
+    expect say("s1", "DISPLAY s1 5,5") == ["OK 0 1"]
+    expect say("s1", "ACK 1") == ["SAVED 1"]
+    stop_and_start(each(Stop.all))
+    set_clock(today("12:01:00"))
+    expect say("again", "DISPLAY s1 5,5") == ["OK 1 1", "RESUME a 1"]
+  })
+}
+
+test "while the disk fails, a new name is fed on time, and SAVED waits" {
+  with_server_at_noon(() => {
+    _ = broadcast(timed("a 1 5 flood"))
+    expect broadcast(timed("b 1 5 fire", issued: today("12:00:05"))) == "OK b 1 waiting"
+    set_disk_fault(each(:full, :error))
+    expect say("s1", "DISPLAY s1 5,5") == ["OK 1 1", "ALERT a 1"]
+    expect hear("s1", 5s) == ["UPDATE 1 2", "ALERT b 1"]
+    expect Moment.from_ms(checkpoint().at) < today("12:00:05.2")
+    expect say("s1", "ACK 2", 3s) == []
+
+    set_disk_fault(:ok)
+    expect hear("s1", 5s) == ["SAVED 2"]
+    stop_and_start(:power_loss)
+    expect say("again", "DISPLAY s1 5,5") == ["OK 2 1", "RESUME a 1", "RESUME b 1"]
+  })
+}
+
+test "a named display that sends anything but an ACK of one of its batches is closed" {
+  with_server(() => {
+    expect say("g", "DISPLAY g") == ["OK 0 1"]
+    line = each("ACK 0", "ACK 2", "ACK -1", "ACK", "ACK 1 1", "ACK {"9".repeat(20)}", "ACTIVE", "")
+    expect ends_with_error("g", each("{line}\n", "ACK {"0".repeat(2_000)}"), "request")
+  })
+}
+
+test "half of a line doesn't hold up a named display's feed, or a shutdown" {
+  with_server(() => {
+    expect say("g", "DISPLAY g") == ["OK 0 1"] and send("g", "AC") == []
+    _ = broadcast(alert("a 1 1 flood", town))
+    expect hear("g") == ["UPDATE 1 2", "ALERT a 1"]
+    expect send("g", "K 2\r\nACK 1\nAC") == ["SAVED 2"]
+
+    since = checkpoint()
+    send_sigterm()
+    expect since.exit_codes() == [0] and checkpoint().at - since.at < 1000
+  })
 }

@@ -4,8 +4,11 @@ import ./alert { Alert, AlertId, Hazard, Priority, Revision }
 import ./display { Scope }
 import ./journal { Note, Verdict }
 import ./polygon { Point, Polygon }
+import ./register { DisplayName }
 
 // ## Reading
+
+pub const max_line_size = 1_024
 
 // The part of an alert that's wrong, or `fields` if there are too few.
 pub type BadAlert = fields | id | revision | priority | hazard | issued | expires | polygon
@@ -44,7 +47,7 @@ fn parse_point(word: Str) -> Point? {
 }
 
 // A line from an operator or a display.
-pub type Request = ask(Question) | subscribe(Scope)
+pub type Request = ask(Question) | subscribe(Scope) | display(DisplayName, Scope)
 pub type Question = why(AlertId) | active | active_at(Point)
 
 pub fn parse_request(line: [u8]) -> Request? {
@@ -54,8 +57,15 @@ pub fn parse_request(line: [u8]) -> Request? {
     ["ACTIVE", point] => :ask(:active_at(try parse_point(point)))
     ["SUBSCRIBE"] => :subscribe(:everywhere)
     ["SUBSCRIBE", point] => :subscribe(:at(try parse_point(point)))
+    ["DISPLAY", name] => :display(try DisplayName.of(name), :everywhere)
+    ["DISPLAY", name, point] => :display(try DisplayName.of(name), :at(try parse_point(point)))
     else => none
   }
+}
+
+// Returns the number of the batch.
+pub fn parse_ack(line: [u8]) -> Int? {
+  if (try line.utf8()).words().list() is ["ACK", number] { number.parse_digits(10) } else { none }
 }
 
 // ## Writing

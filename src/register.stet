@@ -20,6 +20,25 @@ pub data Edits {
   acked: Map<DisplayName, Set<Serial>> = Map(),
 }
 
+pub fn Edits.place(edit self, name: DisplayName, place: Scope) {
+  @placed[name] = place
+  _ = @acked.swap_remove(name)
+}
+
+pub fn Edits.acknowledge(edit self, name: DisplayName, serials: Set<Serial>) {
+  @acked.get_or_insert(name, Set()).add_all(serials)
+}
+
+pub fn Edits.is_empty(self) -> Bool {
+  @forgotten.is_empty() and @placed.is_empty() and @acked.is_empty()
+}
+
+pub fn Edits.mentions(self, name: DisplayName) -> Bool {
+  @forgotten.has(name) or @placed.has(name) or @acked.has(name)
+}
+
+pub fn Edits.names(self) -> List<DisplayName> { @forgotten.keys() + @placed.keys() + @acked.keys() }
+
 pub fn Register.new() -> Register { Register {} }
 
 pub fn Register.forget(edit self, name: DisplayName) { _ = @records.swap_remove(name) }

@@ -4,11 +4,9 @@ import net
 import server/listener
 import ./board { Board }
 import ./feed
-import ./protocol { Question }
+import ./protocol { Question, max_line_size }
 import ./reports
 import ./state
-
-const max_line_size = 1_024
 
 pub const options: listener.Options = listener.Options {
   idle_timeout: 5m,
@@ -28,6 +26,7 @@ pub fn handle_connection(edit connection: listener.Connection) {
     question = match request {
       :ask(asked) => asked
       :subscribe(scope) => return feed.follow(edit connection, scope)
+      :display(name, place) => return feed.follow_named(edit connection, name, place)
     }
 
     lines = answer(question) catch e {

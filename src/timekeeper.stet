@@ -1,9 +1,11 @@
-// The background work that keeps the board and the journal up with the alerts and the clock.
+// The background work that keeps the board and the journal up with the alerts and the clock, and
+// saves what the named displays do.
 import error
 import logging
 import tasks
 import server/state_machine
 import ./board { Board }
+import ./roll { Roll }
 import ./roster
 import ./state
 
@@ -17,6 +19,8 @@ pub fn run() {
     publish_pictures,
     () => after_each(state_machine.on_change(), () => Board.set_roster(state.copy_roster())),
     () => after_each(board.published, settle_if_needed),
+    () => after_each(board.published, () => Roll.wake_connected()),
+    () => after_each(roll.edited, save_edits),
   )
 }
 
@@ -33,6 +37,15 @@ fn publish_pictures() {
 fn settle_if_needed() {
   taken_over = Board.unsaved_takeovers()
   if not taken_over.is_empty() or state.needs_settling() { state.settle(taken_over) }
+}
+
+fn save_edits() {
+  while Roll.begin_save() is some(edits) {
+    state.edit_register(edits)
+
+    // The board may be behind the engine, and still show an alert that's gone there.
+    Roll.end_save(stored: Board.serials())
+  }
 }
 
 // Does `work` now and after each wake of `key`, and tries again if it fails.

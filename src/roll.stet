@@ -1,0 +1,128 @@
+// The named displays as they are now, and which of them are connected. Like the board, it never
+// waits for the disk. Its edits are saved behind it, in numbered rounds, one round at a time.
+must only panic explicitly
+
+import tasks
+import ./display { Scope }
+import ./register { DisplayName, Edits, Register }
+import ./roster { Serial }
+
+const max_names = 1_000
+
+pub const edited = tasks.Notify.new()
+const news = tasks.Notify.new()
+
+// It's woken when that name is taken over, when its edits are saved, and for each new edition.
+pub fn news_for(name: Str) -> tasks.Notify { news.derive_from_text(name) }
+
+pub shared port Roll = Names {
+  join,
+  leave,
+  acked_by,
+  acknowledge,
+  wake_connected,
+  saved_round,
+  begin_save,
+  end_save,
+}
+
+pub type Round = Int
+
+// One connection under a name. Once another has taken over, it can't read or change anything.
+pub data Link { name: DisplayName, number: Int }
+
+pub type Names {
+  // A new name or place is here at once, but an acknowledgment only when it's on disk.
+  register: Register,
+  links: Map<DisplayName, Int> = Map(),
+  links_made: Int = 0,
+  saved: Round = 0,
+  saving: Edits? = none,      // The round after that. It's tried until it succeeds.
+  unsaved: Edits = Edits {},  // The round that hasn't begun.
+}
+
+pub fn new(take saved: Register) -> Names { Names { register: saved } }
+
+// ## Connections
+
+// `round` is the one that saves the name, if it's new or has moved.
+pub data Joined { link: Link, round: Round? }
+
+// Returns none if there's no room for another name.
+fn Names.join(edit self, name: DisplayName, place: Scope) -> Joined? {
+  if not @register.records.has(name) and @register.records.size >= max_names { return none }
+
+  var round: Round? = none
+  if @register.records.get(name)?.place != place {
+    @register.place(name, place)
+    @unsaved.place(name, place)
+    round = @round_for(name)
+    edited.wake_all()
+  }
+
+  @links_made += 1
+  @links[name] = @links_made
+  news_for(name).wake_all()
+  Joined { link: Link { name, number: @links_made }, round }
+}
+
+fn Names.is_current(self, link: Link) -> Bool { @links.get(link.name) == link.number }
+
+fn Names.leave(edit self, link: Link) {
+  if @is_current(link) { _ = @links.swap_remove(link.name) }
+}
+
+// Returns none if the connection has been replaced.
+fn Names.acked_by(self, link: Link) -> Frozen<Set<Serial>>? {
+  if @is_current(link) { @register.records.get(link.name)?.acked } else { none }
+}
+
+// Returns the round after which they count, or none if the connection has been replaced.
+fn Names.acknowledge(edit self, link: Link, serials: Set<Serial>) -> Round? {
+  if not @is_current(link) { return none }
+  if not serials.is_empty() {
+    @unsaved.acknowledge(link.name, serials)
+    edited.wake_all()
+  }
+
+  @round_for(link.name)
+}
+
+fn Names.wake_connected(self) {
+  for name, _ in @links { news_for(name).wake_all() }
+}
+
+// ## Saving
+
+fn Names.saved_round(self) -> Round { @saved }
+
+// The round after which all that has happened to that name is on disk.
+fn Names.round_for(self, name: DisplayName) -> Round {
+  if @unsaved.mentions(name) {
+    return @saved + if @saving is none { 1 } else { 2 }
+  }
+
+  if @saving is some(edits) and edits.mentions(name) { @saved + 1 } else { @saved }
+}
+
+// Returns the edits to save next, if there are any.
+fn Names.begin_save(edit self) -> Edits? {
+  if @saving is none and not @unsaved.is_empty() { @saving = replace(edit @unsaved, Edits {}) }
+  @saving
+}
+
+// The edits that `begin_save` gave are on disk. Only the `stored` alerts can still be shown.
+fn Names.end_save(edit self, stored: Set<Serial>) {
+  edits = @saving.take() else return
+  @saved += 1
+  for name, serials in edits.acked {
+    if not @unsaved.placed.has(name) { @register.acknowledge(name, serials, stored) }
+  }
+
+  for name in edits.names() { news_for(name).wake_all() }
+}
+
+// Returns false if that round hasn't been saved in time.
+pub fn wait_for(round: Round, name: Str, timeout: Duration) -> Bool {
+  news_for(name).wait_until(timeout, () => Roll.saved_round() >= round)
+}
