@@ -1,6 +1,7 @@
 # Notes
 
 ## Open questions about the spec
+- **Is a disk that hangs for over 30 seconds one that the feed has to outlast?** It doesn't. Once a single sync has taken that long, Stet's log blocks the whole server until the disk answers, so nobody is fed and heartbeats stop. That was so before named displays, but their saves can now set it off too. Avoiding it would take moving the engine to a core of its own. A disk that's full, gives errors or is less slow is outlasted.
 - **Does an `ACK` end a silence before it's on disk?** It's taken to, as soon as it arrives. Otherwise a failing disk would make every display look dead. Its alerts only count as acknowledged once it's saved.
 - **Does `SAVED` wait for a failing disk if there's nothing to save?** It's taken not to. If the name, its place and all the alerts that an `ACK` covers are on disk already, as they usually are for a heartbeat, it's answered at once. Otherwise 1,000 idle displays would keep the disk busy for good.
 

@@ -63,7 +63,8 @@ pub fn follow_named(edit connection: listener.Connection, name: DisplayName, pla
     if not follower.send_news(edit connection) { return connection.send("ERR replaced\n") }
 
     connection.mark_idle()
-    waited = connection.wait_for_input_or(roll.news_for(name), forever, () => follower.has_news())
+    timeout = follower.session.heartbeat_at - Clock.monotonic()
+    waited = connection.wait_for_input_or(roll.news_for(name), timeout, () => follower.has_news())
     if waited is :input and not follower.read_acks(edit connection) {
       return connection.send("ERR request\n")
     }
@@ -84,7 +85,10 @@ fn Follower.send_news(edit self, edit connection: listener.Connection) -> Bool {
   saved = Roll.saved_round()
   Edition { number, picture, kept } = Board.latest()
 
-  if @edition != number and @session.catch_up(picture, kept, acked) is some(update) {
+  now = Clock.monotonic()
+  change = if @edition == number { none } else { @session.catch_up(picture, kept, acked, now) }
+  if (change else @session.heartbeat(now)) is some(update) {
+    Roll.expect_ack(@link, @session.silent_at())
     heading = if @session.sent == 1 { "OK" } else { "UPDATE" }
     send_update(edit connection, "{heading} {update.size()} {@session.sent}", update)
   }
@@ -114,7 +118,10 @@ fn Follower.read_acks(edit self, edit connection: listener.Connection) -> Bool {
 // Returns false if no batch has had that number.
 fn Follower.acknowledge(edit self, number: Int) -> Bool {
   match @session.acknowledge(number) {
-    :covers(serials) => if Roll.acknowledge(@link, serials) is some(round) { @owed[round] = number }
+    :covers(serials) => {
+      Roll.expect_ack(@link, @session.silent_at())
+      if Roll.acknowledge(@link, serials) is some(round) { @owed[round] = number }
+    }
     :repeated => {}
     :unknown => return false
   }

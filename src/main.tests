@@ -887,3 +887,53 @@ test "half of a line doesn't hold up a named display's feed, or a shutdown" {
     expect since.exit_codes() == [0] and checkpoint().at - since.at < 1000
   })
 }
+
+// ## Heartbeats
+
+// The states that the log has for s1.
+fn states_logged(since: scenarios.Checkpoint) -> List<Text> {
+  since.log_lines().filter_map(line => {
+    copy (try line.cut_text(`display changed state name="s1" state=`).1).trim_chars("\"")
+  })
+}
+
+test "a named display gets heartbeats, and is silent if it doesn't answer, however the clock is set" {
+  with_server_at_noon(() => {
+    since = checkpoint()
+    expect say("s1", "DISPLAY s1 5,5") == ["OK 0 1"] and say("s1", "ACK 1") == ["SAVED 1"]
+    expect say("unnamed", "SUBSCRIBE 5,5") == ["OK 0"]
+    jump = each(0s, 24h, -24h)
+    move_clock(jump)
+    for number in 2..=5 {
+      expect states_logged(since) == ["online"]
+      expect hear("s1", 11s) == ["UPDATE 0 {number}"]
+      expect 0 <= checkpoint().at - jump.ms() - since.at - 10_000 * (number - 1) < 200
+    }
+
+    move_clock(-jump)
+    expect hear("unnamed", 5s) == []
+    expect states_logged(since) == ["online", "silent"]
+    _ = broadcast(timed("a 1 5 flood"))
+    expect hear("s1") == ["UPDATE 1 6", "ALERT a 1"]
+    expect say("s1", "ACK 6") == ["SAVED 6"]
+    expect hear("s1", 9s) == [] and hear("s1", 2s) == ["UPDATE 0 7"]
+
+    close("s1")
+    wait(1s)
+    expect states_logged(since) == ["online", "silent", "online", "offline"]
+  })
+}
+
+test "a display that answers its heartbeats isn't silent while the disk fails" {
+  with_acknowledged_alert(() => {
+    since = checkpoint()
+    set_disk_fault(each(:full, :error, :slow(29s)))  // At 30s, server/wal blocks the core.
+    expect not broadcast(timed("b 1 5 fire", area: coast)).starts_with("OK")
+    expect say("moved", "DISPLAY s1 6,6") == ["OK 1 1", "ALERT a 1"]
+    for number in 1..=4 {
+      expect say("moved", "ACK {number}", 11s) == ["UPDATE 0 {number + 1}"]
+    }
+
+    expect states_logged(since) == []
+  })
+}

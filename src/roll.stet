@@ -2,6 +2,7 @@
 // waits for the disk. Its edits are saved behind it, in numbered rounds, one round at a time.
 must only panic explicitly
 
+import logging
 import tasks
 import ./display { Scope }
 import ./register { DisplayName, Edits, Register }
@@ -20,6 +21,8 @@ pub shared port Roll = Names {
   leave,
   acked_by,
   acknowledge,
+  expect_ack,
+  log_silences,
   wake_connected,
   saved_round,
   begin_save,
@@ -31,10 +34,15 @@ pub type Round = Int
 // One connection under a name. Once another has taken over, it can't read or change anything.
 pub data Link { name: DisplayName, number: Int }
 
+pub type Status = online | silent | offline
+
+data Presence { link_number: Int, silent_at: MonotonicTime? = none }
+
 pub type Names {
   // A new name or place is here at once, but an acknowledgment only when it's on disk.
   register: Register,
-  links: Map<DisplayName, Int> = Map(),
+  connected: Map<DisplayName, Presence> = Map(),
+  logged: Map<DisplayName, Status> = Map(),  // The log's last word on each that isn't offline.
   links_made: Int = 0,
   saved: Round = 0,
   saving: Edits? = none,      // The round after that. It's tried until it succeeds.
@@ -61,15 +69,17 @@ fn Names.join(edit self, name: DisplayName, place: Scope) -> Joined? {
   }
 
   @links_made += 1
-  @links[name] = @links_made
+  @set_presence(name, Presence { link_number: @links_made })
   news_for(name).wake_all()
   Joined { link: Link { name, number: @links_made }, round }
 }
 
-fn Names.is_current(self, link: Link) -> Bool { @links.get(link.name) == link.number }
+fn Names.is_current(self, link: Link) -> Bool {
+  @connected.get(link.name)?.link_number == link.number
+}
 
 fn Names.leave(edit self, link: Link) {
-  if @is_current(link) { _ = @links.swap_remove(link.name) }
+  if @is_current(link) { @set_presence(link.name, none) }
 }
 
 // Returns none if the connection has been replaced.
@@ -89,7 +99,46 @@ fn Names.acknowledge(edit self, link: Link, serials: Set<Serial>) -> Round? {
 }
 
 fn Names.wake_connected(self) {
-  for name, _ in @links { news_for(name).wake_all() }
+  for name, _ in @connected { news_for(name).wake_all() }
+}
+
+// ## Online, silent and offline
+// They're kept here, since a connection's own task may be stuck in a send.
+
+fn Names.expect_ack(edit self, link: Link, silent_at: MonotonicTime?) {
+  if @is_current(link) {
+    @set_presence(link.name, Presence { link_number: link.number, silent_at })
+  }
+}
+
+fn Names.status_of(self, name: DisplayName, now: MonotonicTime) -> Status {
+  presence = @connected.get(name) else return :offline
+  if presence.silent_at is some(time) and time <= now { :silent } else { :online }
+}
+
+fn Names.set_presence(edit self, name: DisplayName, presence: Presence?) {
+  now = Clock.monotonic()
+  @log_status(name, now)  // It may only just have fallen silent.
+  if presence is some(latest) {
+    @connected[name] = latest
+  } else {
+    _ = @connected.swap_remove(name)
+  }
+
+  @log_status(name, now)
+}
+
+fn Names.log_silences(edit self) {
+  now = Clock.monotonic()
+  for name in @connected.keys() { @log_status(name, now) }
+}
+
+fn Names.log_status(edit self, name: DisplayName, now: MonotonicTime) {
+  status = @status_of(name, now)
+  if status == (@logged.get(name) else :offline) { return }
+  if status is :offline { _ = @logged.swap_remove(name) } else { @logged[name] = status }
+  level: logging.Level = if status is :online { :info } else { :warn }
+  logging.log(level, "display changed state", [("name", "{name}"), ("state", "{status.name}")])
 }
 
 // ## Saving

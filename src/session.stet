@@ -4,6 +4,11 @@ must only panic explicitly
 import ./display { Display, Scope, Update }
 import ./roster { Picture, Serial }
 
+const heartbeat_interval = 10s
+const max_ack_delay = 30s
+
+data Batch { number: Int, sent_at: MonotonicTime }
+
 pub type Session {
   display: Display,
   pub readonly sent: Int = 0,     // The number of the latest batch.
@@ -12,6 +17,10 @@ pub type Session {
   // The batch that had each ALERT which no ACK covers yet. A RESUME needs no entry, since its alert
   // is acknowledged already, or came in an earlier batch.
   unacked: Map<Serial, Int> = Map(),
+
+  // The batches that no ACK covers, oldest first. Of those that are overdue, the latest is enough.
+  uncovered: Deque<Batch> = Deque(),
+  pub readonly heartbeat_at: MonotonicTime = MonotonicTime.distant_future(),
 }
 
 pub fn Session.new(place: Scope) -> Session { Session { display: Display.new(place) } }
@@ -22,14 +31,37 @@ pub fn Session.catch_up(
   picture: Picture,
   kept: Set<Serial>,
   acked: Set<Serial>,
+  now: MonotonicTime,
 ) -> Update? {
   update = resuming(@display.catch_up(picture, kept), acked)
   @unacked.retain((serial, _) => picture.has(serial) or kept.has(serial))
   if update.size() == 0 and @sent > 0 { return none }
 
-  @sent += 1
+  @count_batch(now)
   for serial, _ in update.fresh { @unacked[serial] = @sent }
   update
+}
+
+// Returns an empty batch, if it's time for one.
+pub fn Session.heartbeat(edit self, now: MonotonicTime) -> Update? {
+  if now < @heartbeat_at { return none }
+
+  @count_batch(now)
+  Update { cleared: Map(), fresh: Map(), resumed: Map() }
+}
+
+fn Session.count_batch(edit self, now: MonotonicTime) {
+  @sent += 1
+  @heartbeat_at = now + heartbeat_interval
+  @uncovered.push_back(Batch { number: @sent, sent_at: now })
+  while @uncovered.get(1) is some(next) and next.sent_at + max_ack_delay <= now {
+    @uncovered.pop_front()
+  }
+}
+
+// The time from which the display is silent, unless another ACK comes.
+pub fn Session.silent_at(self) -> MonotonicTime? {
+  (try @uncovered.first()).sent_at + max_ack_delay
 }
 
 // The same update, for a display that doesn't take the `acked` alerts as new.
@@ -57,6 +89,7 @@ pub fn Session.acknowledge(edit self, number: Int) -> Ack {
   }
 
   @unacked.retain((_, batch) => batch > number)
+  @uncovered.retain(batch => batch.number > number)
   @covered = number
   :covers(serials)
 }

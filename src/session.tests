@@ -1,4 +1,4 @@
-import ./samples { picture_of, region, sample }
+import ./samples { picture_of, region, sample, Few }
 
 // Their serials are 0, 1 and 2.
 fn picture_at(seconds: Int) -> Picture {
@@ -9,7 +9,7 @@ fn picture_at(seconds: Int) -> Picture {
 
 // The batch that's sent at that time, if there is one.
 fn Session.told(edit self, seconds: Int, acked: [Serial] = []) -> Text? {
-  update = try @catch_up(picture_at(seconds), Set(), Set.of(acked))
+  update = try @catch_up(picture_at(seconds), Set(), Set.of(acked), Clock.monotonic())
   words = update.cleared.map((_, alert) => "clear {alert.id}")
     + update.fresh.map((_, alert) => "show {alert.id}")
     + update.resumed.map((_, alert) => "resume {alert.id}")
@@ -35,4 +35,26 @@ test "an ACK covers the alerts up to its batch, even those that have been cleare
   expect session.acknowledge(3) == :covers(Set.of([0, 1]))
   expect session.acknowledge(each(1, 3)) is :repeated
   expect session.acknowledge(4) == :covers(Set.of([2]))
+}
+
+// After that many seconds, there's a heartbeat if one is due, and then perhaps an ACK.
+data Tick { seconds: Int where 0 <= it <= 25, ack: Few? }
+
+test "a display is silent while no ACK covers a batch that's 30 seconds old" (ticks: List<Tick>) {
+  var session = Session.new(:everywhere), now = Clock.monotonic()
+  _ = session.catch_up(Map(), Set(), Set(), now)
+  var times: List<MonotonicTime> = [now], covered = 0
+  for tick in ticks {
+    now += 1s * tick.seconds
+    is_due = now - times[times.size - 1] >= 10s
+    expect (session.heartbeat(now) is not none) == is_due
+    if is_due { times.push(now) }
+    if tick.ack is some(ahead) and covered + ahead <= times.size {
+      covered += ahead
+      _ = session.acknowledge(covered)
+    }
+
+    is_silent = session.silent_at() is some(time) and time <= now
+    expect is_silent == times[covered..].any(time => now - time >= 30s)
+  }
 }

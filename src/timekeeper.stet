@@ -17,6 +17,7 @@ const retry_delay = 1s
 pub fn run() {
   _ = tasks.all(
     publish_pictures,
+    log_silences,
     () => after_each(state_machine.on_change(), () => Board.set_roster(state.copy_roster())),
     () => after_each(board.published, settle_if_needed),
     () => after_each(board.published, () => Roll.wake_connected()),
@@ -32,6 +33,10 @@ fn publish_pictures() {
     wake_at = min(roster.next_change(picture, now) else now + max_sleep, now + max_sleep)
     _ = board.roster_copied.wait(wake_at - Clock.now())
   }
+}
+
+fn log_silences() {
+  while tasks.sleep(max_sleep) is :woke { Roll.log_silences() }
 }
 
 fn settle_if_needed() {
