@@ -133,7 +133,7 @@ pub fn Display.catch_up(edit self, picture: Picture, kept: Set<Serial>) -> Updat
   Update { cleared, fresh, resumed }
 }
 
-fn to_show(picture: Picture, scope: Scope) -> Alerts {
+pub fn to_show(picture: Picture, scope: Scope) -> Alerts {
   claim is_complete(result, picture, scope)
 
   var alerts = Alerts()

@@ -3,7 +3,7 @@ import tasks
 import time
 import server/scenarios {
   checkpoint, close, kill, move_clock, power_loss, send_sigterm, set_disk_fault, start,
-  udp_connect_to, wait, write_bytes,
+  udp_connect_to, wait, write_bytes, write_bytes_until,
 }
 import ./samples { active_in, coast, hides, region, town, verdicts_on, Few, Model, Reading, Sketch }
 
@@ -265,13 +265,8 @@ fn active_verdicts() -> List<Text> {
   })
 }
 
-fn restart(stop: Stop, at: Moment? = none) {
-  stop_and_start(stop, at)
-  close("operator")
-}
-
 // If there's a time, the clock is set to that while the server is down.
-fn stop_and_start(stop: Stop, at: Moment? = none) {
+fn restart(stop: Stop, at: Moment? = none) {
   match stop {
     :kill => kill()
     :power_loss => power_loss()
@@ -280,6 +275,7 @@ fn stop_and_start(stop: Stop, at: Moment? = none) {
 
   if at is some(moment) { set_clock(moment) }
   start([])
+  close("operator")
 }
 
 test "an update that has taken over stays when the clock is set back, even after a restart" {
@@ -776,6 +772,8 @@ fn with_acknowledged_alert(scenario: fn()) {
   with_server_at_noon(() => {
     expect broadcast(timed("a 1 5 flood")) == "OK a 1 forwarded"
     expect say("s1", "DISPLAY s1 5,5") == ["OK 1 1", "ALERT a 1"]
+    expect ask("DISPLAYS") == ["OK 1", "s1 5,5 online 1"]
+    expect ask("REACH a") == ["OK 1", "s1 1 unacked"]
     expect say("s1", "ACK 1") == ["SAVED 1"]
     scenario()
   })
@@ -783,7 +781,9 @@ fn with_acknowledged_alert(scenario: fn()) {
 
 test "after a restart, an alert only resumes for the name that acknowledged it" {
   with_acknowledged_alert(() => {
-    stop_and_start(each(Stop.all))
+    restart(each(Stop.all))
+    expect ask("DISPLAYS") == ["OK 1", "s1 5,5 offline 0"]
+    expect ask("REACH a") == ["OK 1", "s1 1 acked"]
     flood = timed("a 1 5 flood")
     expect send("again", "DISPLAY s1 5,5\n") == ["OK 1 1", "RESUME {flood}"]
     expect send("s2", "DISPLAY s2 5,5\n") == ["OK 1 1", "ALERT {flood}"]
@@ -804,7 +804,9 @@ test "an ACK covers the batches up to its own, and each revision needs one" {
     expect say("g", "DISPLAY g") == ["OK 2 1", "ALERT b 1", "RESUME a 1"]
     _ = broadcast(timed("a 2 5 flood"))
     expect hear("g") == ["UPDATE 2 2", "CLEAR a 1", "ALERT a 2"]
+    expect ask("DISPLAYS") == ["OK 1", "g gateway online 2"]
     expect say("g", "ACK 2") == ["SAVED 2"]
+    expect ask("DISPLAYS") == ["OK 1", "g gateway online 0"]
     expect say("g", "ACK 1") == []
     expect ends_with_error("g", "ACK 99\n", "request")
   })
@@ -815,8 +817,9 @@ test "an acknowledged alert resumes after a stronger one, even across a restart"
     _ = broadcast(timed("x 1 9 flood"))
     expect hear("s1") == ["UPDATE 2 2", "CLEAR a 1", "ALERT x 1"]
     expect say("far", "DISPLAY far 500,500") == ["OK 0 1"]
+    expect ask("REACH a") == ["OK 0"] and ask("REACH x") == ["OK 1", "s1 1 unacked"]
 
-    stop_and_start(:kill)
+    restart(:kill)
     close("s1")
     for name in ["s1", "s2"] {
       expect say(name, "DISPLAY {name} 5,5") == ["OK 1 1", "ALERT x 1"]
@@ -833,7 +836,7 @@ test "a new connection takes a name over, and one at another place starts afresh
     expect say("second", "DISPLAY s1 5,5") == ["OK 1 1", "RESUME a 1"]
     expect ends_with_error("s1", "", "replaced")
     expect say("third", each("DISPLAY s1 6,6", "DISPLAY s1")) == ["OK 1 1", "ALERT a 1"]
-    if each(false, true) { stop_and_start(:power_loss) }
+    if each(false, true) { restart(:power_loss) }
     expect say("fourth", "DISPLAY s1 5,5") == ["OK 1 1", "ALERT a 1"]
   })
 }
@@ -844,7 +847,7 @@ test "an acknowledgment outlasts a clock that jumps ahead, and a restart" {
     move_clock(24h)
     expect say("s1", "DISPLAY s1 5,5") == ["OK 0 1"]
     expect say("s1", "ACK 1") == ["SAVED 1"]
-    stop_and_start(each(Stop.all))
+    restart(each(Stop.all))
     set_clock(today("12:01:00"))
     expect say("again", "DISPLAY s1 5,5") == ["OK 1 1", "RESUME a 1"]
   })
@@ -859,10 +862,13 @@ test "while the disk fails, a new name is fed on time, and SAVED waits" {
     expect hear("s1", 5s) == ["UPDATE 1 2", "ALERT b 1"]
     expect Moment.from_ms(checkpoint().at) < today("12:00:05.2")
     expect say("s1", "ACK 2", 3s) == []
+    expect ask("DISPLAYS") == ["OK 1", "s1 5,5 online 2"]
+    expect ask("REACH b") == ["OK 1", "s1 1 unacked"]
 
     set_disk_fault(:ok)
     expect hear("s1", 5s) == ["SAVED 2"]
-    stop_and_start(:power_loss)
+    expect ask("DISPLAYS") == ["OK 1", "s1 5,5 online 0"]
+    restart(:power_loss)
     expect say("again", "DISPLAY s1 5,5") == ["OK 2 1", "RESUME a 1", "RESUME b 1"]
   })
 }
@@ -905,6 +911,11 @@ test "a named display gets heartbeats, and is silent if it doesn't answer, howev
     jump = each(0s, 24h, -24h)
     move_clock(jump)
     for number in 2..=5 {
+      if number == 5 {
+        wait(5s)
+        expect ask("DISPLAYS") == ["OK 1", "s1 5,5 online 0"]
+      }
+
       expect states_logged(since) == ["online"]
       expect hear("s1", 11s) == ["UPDATE 0 {number}"]
       expect 0 <= checkpoint().at - jump.ms() - since.at - 10_000 * (number - 1) < 200
@@ -915,7 +926,9 @@ test "a named display gets heartbeats, and is silent if it doesn't answer, howev
     expect states_logged(since) == ["online", "silent"]
     _ = broadcast(timed("a 1 5 flood"))
     expect hear("s1") == ["UPDATE 1 6", "ALERT a 1"]
+    expect ask("DISPLAYS") == ["OK 1", "s1 5,5 silent 1"]
     expect say("s1", "ACK 6") == ["SAVED 6"]
+    expect ask("DISPLAYS") == ["OK 1", "s1 5,5 online 0"]
     expect hear("s1", 9s) == [] and hear("s1", 2s) == ["UPDATE 0 7"]
 
     close("s1")
@@ -935,5 +948,71 @@ test "a display that answers its heartbeats isn't silent while the disk fails" {
     }
 
     expect states_logged(since) == []
+  })
+}
+
+// ## Operators and named displays
+
+test "names are listed in byte order, and a sign isn't reached by an alert that it doesn't show" {
+  with_server_at_noon(() => {
+    for text in [timed("a 3 5 flood"), timed("shore 1 9 flood", area: coast)] {
+      _ = broadcast(text)
+    }
+
+    for request in ["b 95,15", "a9 -1,0", "a10 5,5", "Z"] { _ = say(request, "DISPLAY {request}") }
+    expect ask("DISPLAYS")[1..]
+      == ["Z gateway online 2", "a10 5,5 online 1", "a9 -1,0 online 0", "b 95,15 online 1"]
+    expect ask("REACH a") == ["OK 2", "Z 3 unacked", "a10 3 unacked"]
+    expect ask("REACH unheard-of") == ["OK 0"]
+  })
+}
+
+test "1,000 names are kept, and forgetting an offline one makes room" {
+  set_time_limit(120s)
+  with_server(() => {
+    for n in 0..1_000 {
+      expect say("d{n}", "DISPLAY d{n}") == ["OK 0 1"]
+      if n > 0 { close("d{n}") }
+    }
+
+    expect ends_with_error("refused", "DISPLAY extra\n", "full")
+    expect say("d2", "DISPLAY d2") == ["OK 0 1"] and say("unnamed", "SUBSCRIBE") == ["OK 0"]
+    expect ends_with_error("hasty", "FORGET d0\nDISPLAYS\n", "online")
+    expect ask("FORGET d1") == ["OK 0"] and ask("FORGET nobody") == ["OK 0"]
+    expect say("extra", "DISPLAY extra") == ["OK 0 1"]
+
+    restart(:power_loss)
+    names = ask("DISPLAYS")[1..].map(line => copy line.cut(' ').0)
+    expect names.size == 1_000 and names.has("d0") and names.has("extra") and not names.has("d1")
+  })
+}
+
+test "FORGET only gets OK once it's saved, even when it's sent again" {
+  with_acknowledged_alert(() => {
+    close("s1")
+    set_disk_fault(each(:full, :error, :slow(10s)))
+    for operator in ["first", "second"] { expect ends_with_error(operator, "FORGET s1\n", "down") }
+
+    set_disk_fault(:ok)
+    wait(5s)
+    expect ask("FORGET s1") == ["OK 0"]
+    restart(:power_loss)
+    expect say("s1", "DISPLAY s1 5,5") == ["OK 1 1", "ALERT a 1"]
+  })
+}
+
+test "a display that has stopped reading falls silent, and can be replaced" {
+  with_server(() => {
+    expect say("stuck", "DISPLAY g") == ["OK 0 1"]
+    border = List.filled_by(256, i => "{1_000_000 + i},{1_000_000 + i * i}").join(" ")
+    for n in 0..40 { _ = broadcast(alert("a{n} 1 1 flood", border)) }
+    wait(30s)
+    expect ask("DISPLAYS") == ["OK 1", "g gateway silent 40"]
+    expect say("fresh", "DISPLAY g")[0] == "OK 40 1"
+    expect ask("DISPLAYS") == ["OK 1", "g gateway online 40"]
+
+    rest = write_bytes_until("stuck", "ACK 2\n", 5s, reply => reply.is_closed())
+    expect rest.bytes().ends_with("\nERR replaced\n")
+    expect ask("DISPLAYS") == ["OK 1", "g gateway online 40"]
   })
 }

@@ -48,13 +48,23 @@ fn parse_point(word: Str) -> Point? {
 
 // A line from an operator or a display.
 pub type Request = ask(Question) | subscribe(Scope) | display(DisplayName, Scope)
-pub type Question = why(AlertId) | active | active_at(Point)
+
+pub type Question =
+  | why(AlertId)
+  | active
+  | active_at(Point)
+  | displays
+  | reach(AlertId)
+  | forget(DisplayName)
 
 pub fn parse_request(line: [u8]) -> Request? {
   match (try line.utf8()).words().list() {
     ["WHY", id] => :ask(:why(try AlertId.of(id)))
     ["ACTIVE"] => :ask(:active)
     ["ACTIVE", point] => :ask(:active_at(try parse_point(point)))
+    ["DISPLAYS"] => :ask(:displays)
+    ["REACH", id] => :ask(:reach(try AlertId.of(id)))
+    ["FORGET", name] => :ask(:forget(try DisplayName.of(name)))
     ["SUBSCRIBE"] => :subscribe(:everywhere)
     ["SUBSCRIBE", point] => :subscribe(:at(try parse_point(point)))
     ["DISPLAY", name] => :display(try DisplayName.of(name), :everywhere)
@@ -79,6 +89,13 @@ pub fn alert_text(alert: Alert) -> Text {
 // All of an alert but its polygon.
 pub fn summary_text(alert: Alert) -> Text {
   "{alert.id} {alert.revision} {alert.priority} {alert.hazard} {alert.issued} {alert.expires}"
+}
+
+pub fn place_text(place: Scope) -> Text {
+  match place {
+    :everywhere => "gateway"
+    :at(point) => "{point.x},{point.y}"
+  }
 }
 
 pub fn note_text(note: Note) -> Text { "{note.at} {note.revision} {verdict_text(note.verdict)}" }

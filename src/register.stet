@@ -20,6 +20,12 @@ pub data Edits {
   acked: Map<DisplayName, Set<Serial>> = Map(),
 }
 
+pub fn Edits.forget(edit self, name: DisplayName) {
+  @forgotten.add(name)
+  _ = @placed.swap_remove(name)
+  _ = @acked.swap_remove(name)
+}
+
 pub fn Edits.place(edit self, name: DisplayName, place: Scope) {
   @placed[name] = place
   _ = @acked.swap_remove(name)

@@ -1,8 +1,14 @@
-// The answers to an operator's ACTIVE. They're sorted by hazard, and then strongest first.
+// The answers to an operator's questions about the present.
+import ./alert { AlertId }
+import ./display
 import ./polygon { Point }
 import ./protocol
+import ./roll { Listing }
 import ./roster { Picture }
 import ./view
+
+// ## ACTIVE
+// Its lines are sorted by hazard, and then strongest first.
 
 pub fn active_everywhere(picture: Picture) -> List<Text> {
   in_order(picture)
@@ -29,4 +35,28 @@ pub fn active_at(picture: Picture, point: Point) -> List<Text> {
 fn in_order(picture: Picture) -> List<roster.Entry> {
   picture.values()
     .sorted_by(entry => (entry.alert.hazard[..], -entry.alert.priority, entry.alert.id[..]))
+}
+
+// ## Named displays
+
+pub fn displays(picture: Picture, listings: [Listing]) -> List<Text> {
+  listings.map(listing => {
+    Listing { name, record, status } = listing
+    unacked =
+      display.to_show(picture, record.place).count((serial, _) => not record.acked.has(serial))
+    "{name} {protocol.place_text(record.place)} {status.name} {unacked}"
+  })
+}
+
+pub fn reach(picture: Picture, listings: [Listing], id: AlertId) -> List<Text> {
+  var lines = List<Text>()
+  for listing in listings {
+    for serial, alert in display.to_show(picture, listing.record.place) {
+      if alert.id != id { continue }
+      word = if listing.record.acked.has(serial) { "acked" } else { "unacked" }
+      lines.push("{listing.name} {alert.revision} {word}")
+    }
+  }
+
+  lines
 }

@@ -5,7 +5,7 @@ must only panic explicitly
 import logging
 import tasks
 import ./display { Scope }
-import ./register { DisplayName, Edits, Register }
+import ./register { DisplayName, Edits, Record, Register }
 import ./roster { Serial }
 
 const max_names = 1_000
@@ -24,6 +24,8 @@ pub shared port Roll = Names {
   expect_ack,
   log_silences,
   wake_connected,
+  list,
+  forget,
   saved_round,
   begin_save,
   end_save,
@@ -139,6 +141,31 @@ fn Names.log_status(edit self, name: DisplayName, now: MonotonicTime) {
   if status is :offline { _ = @logged.swap_remove(name) } else { @logged[name] = status }
   level: logging.Level = if status is :online { :info } else { :warn }
   logging.log(level, "display changed state", [("name", "{name}"), ("state", "{status.name}")])
+}
+
+// ## Operators
+
+pub data Listing { name: DisplayName, record: Record, status: Status }
+
+// In byte order of the names.
+fn Names.list(self) -> List<Listing> {
+  now = Clock.monotonic()
+  @register.records
+    .map((name, record) => Listing { name, record, status: @status_of(name, now) })
+    .sorted_by(listing => listing.name[..])
+}
+
+// Returns the round after which it's gone for good, or none if it's connected. Even an unknown name
+// may have to wait, for an earlier FORGET.
+fn Names.forget(edit self, name: DisplayName) -> Round? {
+  if @connected.has(name) { return none }
+  if @register.records.has(name) {
+    @register.forget(name)
+    @unsaved.forget(name)
+    edited.wake_all()
+  }
+
+  @round_for(name)
 }
 
 // ## Saving

@@ -1,12 +1,17 @@
 // Handles one TCP connection, from an operator or a display.
+import error
 import logging
 import net
 import server/listener
 import ./board { Board }
 import ./feed
 import ./protocol { Question, max_line_size }
+import ./register { DisplayName }
 import ./reports
+import ./roll { Roll }
 import ./state
+
+const max_wait_to_forget = 3s
 
 pub const options: listener.Options = listener.Options {
   idle_timeout: 5m,
@@ -30,8 +35,13 @@ pub fn handle_connection(edit connection: listener.Connection) {
     }
 
     lines = answer(question) catch e {
-      logging.error("can't answer a request", [("error", "{e}")])
-      return connection.send("ERR down\n")
+      match e {
+        StillOnline(_) => return connection.send("ERR online\n")
+        error.Error(why) => {
+          logging.error("can't answer a request", [("error", "{why}")])
+          return connection.send("ERR down\n")
+        }
+      }
     }
 
     connection.send("OK {lines.size}\n")
@@ -44,6 +54,21 @@ fn answer(question: Question) -> List<Text> {
     :why(id) => state.history(id).map(note => protocol.note_text(note))
     :active => reports.active_everywhere(Board.publish(Clock.now()))
     :active_at(point) => reports.active_at(Board.publish(Clock.now()), point)
+    :displays => reports.displays(Board.publish(Clock.now()), Roll.list())
+    :reach(id) => reports.reach(Board.publish(Clock.now()), Roll.list(), id)
+    :forget(name) => {
+      forget(name)
+      []
+    }
+  }
+}
+
+type StillOnline {}
+
+fn forget(name: DisplayName) {
+  round = Roll.forget(name) else fail StillOnline {}
+  if not roll.wait_for(round, name, max_wait_to_forget) {
+    fail error.other("a forgotten name hasn't been saved yet")
   }
 }
 
