@@ -1016,3 +1016,190 @@ test "a display that has stopped reading falls silent, and can be replaced" {
     expect ask("DISPLAYS") == ["OK 1", "g gateway online 40"]
   })
 }
+
+// ## Named displays, with races and failures
+
+test "of several connections that take a name at once, one is left, and its place is saved" {
+  with_server(() => {
+    expect ask("DISPLAYS") == ["OK 0"]
+    heard = simulate(only: [], () => tasks.map_index(3, i => say("c{i}", "DISPLAY s1 {i},0")))
+    left = [0, 1, 2].filter(i => not (heard[i] + hear("c{i}")).has("ERR replaced"))
+    expect left.size == 1
+    restart(:power_loss)
+    expect ask("DISPLAYS") == ["OK 1", "s1 {left[0]},0 offline 0"]
+  })
+}
+
+test "whatever fails while several displays acknowledge, SAVED is never taken back" {
+  with_server(() => {
+    _ = broadcast("a 1 1 flood 2020-01-01T00:00:00Z 2040-01-01T00:00:00Z {town}")
+    for i in 0..3 {
+      expect say("g{i}", "DISPLAY g{i}") == ["OK 1 1", "ALERT a 1"]
+    }
+
+    heard = simulate(() => tasks.map_index(2, i => say("g{i}", "ACK 1")))
+
+    power_loss()
+    start([])
+    for i, lines in heard {
+      again = say("again-{i}", "DISPLAY g{i}")
+      expect again == ["OK 1 1", "RESUME a 1"]
+        or (again == ["OK 1 1", "ALERT a 1"] and not lines.has("SAVED 1"))
+    }
+
+    expect say("again-2", "DISPLAY g2") == ["OK 1 1", "ALERT a 1"]
+  })
+}
+
+test "a name that moves away and back while the disk fails has nothing acknowledged" {
+  with_acknowledged_alert(() => {
+    set_disk_fault(each(:full, :error))
+    expect say("away", "DISPLAY s1 6,6") == ["OK 1 1", "ALERT a 1"] and say("away", "ACK 1") == []
+    expect say("back", "DISPLAY s1 5,5") == ["OK 1 1", "ALERT a 1"]
+
+    set_disk_fault(:ok)
+    wait(5s)
+    expect ask("DISPLAYS") == ["OK 1", "s1 5,5 online 1"]
+    restart(:power_loss)
+    expect ask("DISPLAYS") == ["OK 1", "s1 5,5 offline 1"]
+  })
+}
+
+// A plain model of the name `n`, which holds the server to what each line of a batch means.
+type Named {
+  x: Int? = none,  // Where it is, unless it's a gateway.
+  is_known: Bool = false,
+  is_connected: Bool = false,
+  acked: Set<Text> = Set(),
+  showing: Set<Text> = Set(),
+  batches: List<List<Text>> = [],  // The alerts in each that this connection has had.
+  covered: Int = 0,
+}
+
+fn Named.place(self) -> Text {
+  if @x is some(x) { "{x},0" } else { "gateway" }
+}
+
+fn Named.disconnect(edit self) {
+  if @is_connected { close("named") }
+  self = Named { x: @x, is_known: @is_known, acked: @acked }
+}
+
+fn Named.connect(edit self, x: Int?) {
+  @disconnect()
+  self = Named {
+    x,
+    is_known: true,
+    is_connected: true,
+    acked: if x == @x { @acked } else { Set() },
+  }
+
+  expect @apply(say("named", if x is none { "DISPLAY n" } else { "DISPLAY n {@place()}" })) == []
+}
+
+// Returns the SAVED lines.
+fn Named.apply(edit self, lines: [Text]) -> List<Text> {
+  for line in lines {
+    (word, rest) = (line.cut(' ').0, line.cut(' ').1 else "")
+    match word {
+      "OK" | "UPDATE" => {
+        expect (word == "OK") == @batches.is_empty() and rest.ends_with(" {@batches.size + 1}")
+        @batches.push([])
+      }
+      "ALERT" | "RESUME" => {
+        expect (word == "RESUME") == (@acked.has(rest) or @batches.any(batch => batch.has(rest)))
+        expect @showing.add(rest)
+        @batches[@batches.size - 1].push(rest)
+      }
+      "CLEAR" => expect @showing.swap_remove(rest)
+      else => expect word == "SAVED"
+    }
+  }
+
+  lines.filter(line => line.starts_with("SAVED"))
+}
+
+fn Named.acknowledge(edit self, number: Int) {
+  expected: List<Text> = if number > @covered { ["SAVED {number}"] } else { [] }
+  expect @apply(say("named", "ACK {number}")) == expected
+  for batch in @batches[..number] { @acked.extend(batch) }
+  @covered = max(@covered, number)
+}
+
+fn Named.check(edit self, active: [Sketch]) {
+  if not @is_known {
+    expect ask("DISPLAYS") == ["OK 0"]
+    return
+  }
+
+  wanted = if @x is some(x) {
+    shown_at(x, active)
+  } else {
+    active.filter(a => not active.any(b => hides(b, a)))
+  }
+
+  if @is_connected {
+    expect @apply(hear("named", 200ms)) == [] and @showing.keys().sorted() == names_of(wanted)
+  }
+
+  state = if @is_connected { "online" } else { "offline" }
+  count = wanted.count(sketch => not @acked.has(sketch.name()))
+  expect ask("DISPLAYS") == ["OK 1", "n {@place()} {state} {count}"]
+  for id in 0..=3 {
+    expect ask("REACH a{id}")[1..] == wanted
+      .filter(sketch => sketch.id == id)
+      .map(
+        sketch => "n {sketch.revision} {if @acked.has(sketch.name()) { "acked" } else { "unacked" }}"
+      )
+  }
+}
+
+type Deed = reconnect | move(x: Few?) | ack(behind: Bool) | forget | restart(Stop)
+
+// These are too quick for the display to fall silent.
+data Turn { clock: Reading?, arrival: Sketch, is_acked: Bool, deed: Deed }
+
+test "a named display agrees with a model however the clock is set, across restarts" (
+  turns: [Turn; 8],
+) {
+  set_time_limit(120s)
+  with_server_at_noon(() => {
+    base = today("12:00:00")
+    var model = Model(room: 2_000, waiting_room: 1_000), named = Named {}
+    named.connect(none)
+    for turn in turns {
+      if turn.clock is some(minute) {
+        model.set_clock(minute)
+        set_clock(base + 1m * minute)
+        wait(1s)
+      }
+
+      sketch = turn.arrival
+      times = "{base + 1m * sketch.starts()} {base + 1m * sketch.ends()}"
+      _ = (model.receive(sketch), broadcast("{sketch.head()} {times} {sketch.area()}"))
+      named.check(model.active())
+      if turn.is_acked and named.is_connected { named.acknowledge(named.batches.size) }
+
+      match turn.deed {
+        :reconnect => named.connect(named.x)
+        :move(x) => named.connect(x.map(few => Int(few)))
+        :ack(behind) => if named.is_connected {
+          named.acknowledge(
+            if behind { named.batches.size.ceil_div(2) } else { named.batches.size }
+          )
+        }
+        :forget => {
+          named.disconnect()
+          expect ask("FORGET n") == ["OK 0"]
+          named = Named {}
+        }
+        :restart(stop) => {
+          named.disconnect()
+          restart(stop)
+        }
+      }
+
+      named.check(model.active())
+    }
+  })
+}
