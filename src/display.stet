@@ -6,7 +6,7 @@ import ./alert { Alert }
 import ./plane
 import ./polygon { Point }
 import ./roster { Picture, Serial, has_no_gaps }
-import ./view
+import ./view { Findings }
 
 // A sign or a siren stands at one point. A gateway serves everywhere.
 pub type Scope = everywhere | at(Point)
@@ -23,7 +23,7 @@ pub data Update {
 pub fn Update.size(self) -> Int { @cleared.size + @fresh.size + @resumed.size }
 
 pub type Display {
-  scope: Scope,
+  pub readonly scope: Scope,
   showing: Alerts = Map(),
   forwarded: Set<Serial> = Set(),  // What it has ever shown, of the alerts that are held or kept.
 }
@@ -63,7 +63,12 @@ spec fn is_complete(alerts: Alerts, picture: Picture, scope: Scope) -> Bool {
 }
 
 // The alerts that are `kept` have expired, but may be in a later picture.
-pub fn Display.catch_up(edit self, picture: Picture, kept: Set<Serial>) -> Update {
+pub fn Display.catch_up(
+  edit self,
+  picture: Picture,
+  kept: Set<Serial>,
+  findings: Findings = [],
+) -> Update {
   claim is_complete(@showing, picture, @scope)
 
   // **No gaps.** Whoever is under an active alert has one from a gateway that's at least as strong.
@@ -107,7 +112,7 @@ pub fn Display.catch_up(edit self, picture: Picture, kept: Set<Serial>) -> Updat
   claim every serial, _ in result.resumed { (old @forwarded).has(serial) }
   claim every serial in @forwarded { (old @forwarded).has(serial) or result.fresh.has(serial) }
 
-  wanted = to_show(picture, @scope)
+  wanted = to_show(picture, @scope, findings)
   var cleared = Alerts(), fresh = Alerts(), resumed = Alerts()
   for serial, alert in @showing {
     if not wanted.has(serial) { cleared[serial] = alert }
@@ -133,7 +138,7 @@ pub fn Display.catch_up(edit self, picture: Picture, kept: Set<Serial>) -> Updat
   Update { cleared, fresh, resumed }
 }
 
-pub fn to_show(picture: Picture, scope: Scope) -> Alerts {
+pub fn to_show(picture: Picture, scope: Scope, findings: Findings = []) -> Alerts {
   claim is_complete(result, picture, scope)
 
   var alerts = Alerts()
@@ -146,7 +151,7 @@ pub fn to_show(picture: Picture, scope: Scope) -> Alerts {
       if entry.standing is :shown { alerts[serial] = entry.alert }
     }
     :at(point) => {
-      strongest = view.strongest_at(picture, point)
+      strongest = view.strongest_at(picture, point, findings)
       for _, serial in strongest {
         invariant every hazard, best in strongest { _rest.has(hazard) or alerts.has(best) }
         invariant every other, alert in alerts {

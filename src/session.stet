@@ -3,6 +3,7 @@ must only panic explicitly
 
 import ./display { Display, Scope, Update }
 import ./roster { Picture, Serial }
+import ./view { Findings }
 
 const heartbeat_interval = 10s
 const max_ack_delay = 30s
@@ -11,6 +12,7 @@ data Batch { number: Int, sent_at: MonotonicTime }
 
 pub type Session {
   display: Display,
+  findings: Findings = [],
   pub readonly sent: Int = 0,     // The number of the latest batch.
   pub readonly covered: Int = 0,  // The highest number that an ACK has had.
 
@@ -33,7 +35,8 @@ pub fn Session.catch_up(
   acked: Set<Serial>,
   now: MonotonicTime,
 ) -> Update? {
-  update = resuming(@display.catch_up(picture, kept), acked)
+  if @display.scope is :at(point) { view.update_findings(edit @findings, picture, point) }
+  update = resuming(@display.catch_up(picture, kept, @findings), acked)
   @unacked.retain((serial, _) => picture.has(serial) or kept.has(serial))
   if update.size() == 0 and @sent > 0 { return none }
 
@@ -65,13 +68,13 @@ pub fn Session.silent_at(self) -> MonotonicTime? {
 }
 
 // The same update, for a display that doesn't take the `acked` alerts as new.
-fn resuming(update: Update, acked: Set<Serial>) -> Update {
-  var fresh = display.Alerts(), resumed = update.resumed
+fn resuming(take update: Update, acked: Set<Serial>) -> Update {
   for serial, alert in update.fresh {
-    if acked.has(serial) { resumed[serial] = alert } else { fresh[serial] = alert }
+    if acked.has(serial) { update.resumed[serial] = alert }
   }
 
-  Update { cleared: update.cleared, fresh, resumed }
+  update.fresh.retain((serial, _) => not acked.has(serial))
+  update
 }
 
 pub type Ack =
@@ -89,6 +92,7 @@ pub fn Session.acknowledge(edit self, number: Int) -> Ack {
   }
 
   @unacked.retain((_, batch) => batch > number)
+  @unacked.shrink_to_fit()  // The first batch may have had 2,000.
   @uncovered.retain(batch => batch.number > number)
   @covered = number
   :covers(serials)

@@ -1,4 +1,5 @@
 // Handles one TCP connection, from an operator or a display.
+import cores
 import error
 import logging
 import net
@@ -8,7 +9,8 @@ import ./feed
 import ./protocol { Question, max_line_size }
 import ./register { DisplayName }
 import ./reports
-import ./roll { Roll }
+import ./roll { Listing, Roll }
+import ./roster { Picture }
 import ./state
 
 const max_wait_to_forget = 3s
@@ -19,6 +21,9 @@ pub const options: listener.Options = listener.Options {
   shutdown_timeout: 4s,
   files_per_connection: 0,
   memory_per_connection: 256 << 10,  // A display has an entry for each alert that it shows.
+
+  // Every display reconnects at once after a restart. In a line, that can take ten seconds more.
+  queues_new_callers: false,
 }
 
 pub fn handle_connection(edit connection: listener.Connection) {
@@ -54,13 +59,19 @@ fn answer(question: Question) -> List<Text> {
     :why(id) => state.history(id).map(note => protocol.note_text(note))
     :active => reports.active_everywhere(Board.publish(Clock.now()))
     :active_at(point) => reports.active_at(Board.publish(Clock.now()), point)
-    :displays => reports.displays(Board.publish(Clock.now()), Roll.list())
-    :reach(id) => reports.reach(Board.publish(Clock.now()), Roll.list(), id)
+    :displays => survey((picture, listings) => reports.displays(picture, listings))
+    :reach(id) => survey((picture, listings) => reports.reach(picture, listings, id))
     :forget(name) => {
       forget(name)
       []
     }
   }
+}
+
+// Working out what every name should show can take a second, and the feed mustn't wait for that.
+fn survey(report: pure fn(Picture, [Listing]) -> List<Text>) -> List<Text> {
+  (picture, listings) = (Board.publish(Clock.now()), Roll.list())
+  cores.compute(() => report(picture, listings)) else fail error.other("the server is too busy")
 }
 
 type StillOnline {}

@@ -16,6 +16,39 @@ pub fn applies_at(entry: Entry, point: Point) -> Bool {
   entry.standing.is_active() and entry.alert.area.has(point)
 }
 
+// Whether an alert's area has a point. Testing each of 2,000 large areas for 1,000 signs takes over
+// a second, so a named sign remembers what it has found.
+pub type Finding { alert: Frozen<Alert>, point: Point, is_inside: Bool }
+  claim @is_inside == plane.contains(@alert.area.corners, plane.at(@point))
+
+// One for each alert, in the picture's order. That changes little from one picture to the next.
+pub type Findings = List<Finding>
+
+fn Finding.is_about(self, entry: Entry, point: Point) -> Bool {
+  @point == point and @alert == entry.alert
+}
+
+pub fn update_findings(edit findings: Findings, picture: Picture, point: Point) {
+  findings.truncate(picture.size)
+  findings.reserve(picture.size - findings.size)
+  for at in 0..picture.size {
+    entry = picture.value_at(at)
+    if findings.get(at) is some(found) and found.is_about(entry, point) { continue }
+    finding = Finding { alert: entry.alert, point, is_inside: entry.alert.area.has(point) }
+    if at < findings.size { findings[at] = finding } else { findings.push(finding) }
+  }
+}
+
+fn applies_given(entry: Entry, point: Point, finding: read Finding?) -> Bool {
+  claim result == warns_at(entry, point)
+
+  if finding is some(found) and found.is_about(entry, point) {
+    entry.standing.is_active() and found.is_inside
+  } else {
+    applies_at(entry, point)
+  }
+}
+
 // Of two equally strong alerts, the one that was issued first stays, so that a siren doesn't sound
 // again for the same warning. The ID only settles what's left.
 fn outranks(a: Alert, b: Alert) -> Bool {
@@ -24,7 +57,11 @@ fn outranks(a: Alert, b: Alert) -> Bool {
 }
 
 // For each hazard that there's a warning of at `point`, the one alert to show there.
-pub fn strongest_at(picture: Picture, point: Point) -> Map<Hazard, Serial> {
+pub fn strongest_at(
+  picture: Picture,
+  point: Point,
+  findings: Findings = [],
+) -> Map<Hazard, Serial> {
   // **Once.** Each hazard has at most one alert, which is active and reaches the point.
   claim every hazard, serial in result {
     picture.get(serial) is some(entry) and entry.alert.hazard == hazard and warns_at(entry, point)
@@ -47,9 +84,10 @@ pub fn strongest_at(picture: Picture, point: Point) -> Map<Hazard, Serial> {
     }
   }
 
-  var strongest = Map<Hazard, Serial>()
+  var strongest = Map<Hazard, Serial>(), seen: Size = 0
   for serial, entry in picture {
-    if not applies_at(entry, point) { continue }
+    seen += 1
+    if not applies_given(entry, point, findings.get(seen - 1)) { continue }
     if strongest.get(entry.alert.hazard) is some(best)
         and not outranks(entry.alert, picture[best].alert) {
       continue

@@ -1,4 +1,4 @@
-import ./samples { coast, picture_of, region, sample, Sketch }
+import ./samples { coast, picture_of, region, sample, Few, Sketch }
 
 fn shown_at(alerts: [Alert], x: i32, y: i32) -> List<Text> {
   picture = picture_of(alerts, 50)
@@ -34,5 +34,18 @@ test "the alert to show at a point is never one that was dropped as superseded" 
       strongest = strongest_at(picture, Point { x: i32(x), y: 0 })
       expect strongest.all((_, serial) => picture[serial].standing is :shown)
     }
+  }
+}
+
+test "what a sign remembers of other pictures or places never changes what it shows" (
+  steps: [([Sketch; 4], Few); 4],
+) {
+  var findings = Findings()
+  for (sketches, x) in steps {
+    picture = picture_of(sketches.map(sketch => sketch.alert()), 4)
+    point = Point { x: i32(x), y: 0 }
+    expect strongest_at(picture, point, findings) == strongest_at(picture, point)
+    update_findings(edit findings, picture, point)
+    expect strongest_at(picture, point, findings) == strongest_at(picture, point)
   }
 }
