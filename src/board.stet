@@ -169,6 +169,10 @@ fn Contents.latest(self) -> Edition { @edition }
 
 // Of the alerts so far, only these can be in the latest edition or in a later one.
 fn Contents.serials(self) -> Set<Serial> {
+  claim every serial, _ in @edition.picture.value { result.has(serial) }
+  claim every serial, _ in @roster.held { result.has(serial) }
+  claim every _, kept in @roster.kept { result.has(kept.serial) }
+
   @roster.serials().union(Set.of(@edition.picture.keys()))
 }
 

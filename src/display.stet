@@ -24,8 +24,10 @@ pub fn Update.size(self) -> Int { @cleared.size + @fresh.size + @resumed.size }
 
 pub type Display {
   pub readonly scope: Scope,
-  showing: Alerts = Map(),
-  forwarded: Set<Serial> = Set(),  // What it has ever shown, of the alerts that are held or kept.
+  pub readonly showing: Alerts = Map(),
+
+  // What it has ever shown, of the alerts that are held or kept.
+  pub readonly forwarded: Set<Serial> = Set(),
 }
   claim every serial, _ in @showing { @forwarded.has(serial) }
 
@@ -42,7 +44,7 @@ pub fn Display.new(scope: Scope) -> Display {
 }
 
 // Whether `alerts` are the ones that a display should show.
-spec fn is_complete(alerts: Alerts, picture: Picture, scope: Scope) -> Bool {
+pub spec fn is_complete(alerts: Alerts, picture: Picture, scope: Scope) -> Bool {
   (every serial, alert in alerts { picture.get(serial)?.alert == alert }) and match scope {
     :everywhere => every serial, entry in picture {
       alerts.has(serial) == (entry.standing is :shown)

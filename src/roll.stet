@@ -46,10 +46,22 @@ pub type Names {
   connected: Map<DisplayName, Presence> = Map(),
   logged: Map<DisplayName, Status> = Map(),  // The log's last word on each that isn't offline.
   links_made: Int = 0,
-  saved: Round = 0,
+  saved: Size = 0,            // The latest round that's on disk.
   saving: Edits? = none,      // The round after that. It's tried until it succeeds.
   unsaved: Edits = Edits {},  // The round that hasn't begun.
 }
+  // Only a save that has succeeded makes an acknowledgment count.
+  claim every method except [end_save] {
+    @saved == old @saved and every name: DisplayName {
+      every serial: Serial {
+        if @register.has_acked(name, serial) { (old @register).has_acked(name, serial) }
+      }
+    }
+  }
+  claim every method except [join, forget, end_save] { identical(@register, old @register) }
+  claim every method {
+    @register.records.size <= max(old @register.records.size, max_names)
+  }
 
 pub fn new(take saved: Register) -> Names { Names { register: saved } }
 
@@ -60,6 +72,24 @@ pub data Joined { link: Link, round: Round? }
 
 // Returns none if there's no room for another name.
 fn Names.join(edit self, name: DisplayName, place: Scope) -> Joined? {
+  spec was = old @register
+  claim (result is none) == (not was.records.has(name) and was.records.size >= 1_000)
+  claim if result is some(joined) {
+    @is_current(joined.link)
+      and joined.link.name == name
+      and @register.records.get(name)?.place == place
+  }
+
+  // A name keeps its acknowledgments unless it moves. Then it has none, even on their way to disk.
+  claim @register.is_same_but_for(was, name)
+  claim if result is none or was.records.get(name)?.place == place {
+    identical(@register, was) and identical(@unsaved, old @unsaved)
+  } else {
+    @register.records[name].acked.is_empty()
+      and @unsaved.placed.get(name) == place
+      and not @unsaved.acked.has(name)
+  }
+
   if not @register.records.has(name) and @register.records.size >= max_names { return none }
 
   var round: Round? = none
@@ -91,6 +121,19 @@ fn Names.acked_by(self, link: Link) -> Frozen<Set<Serial>>? {
 
 // Returns the round after which they count, or none if the connection has been replaced.
 fn Names.acknowledge(edit self, link: Link, serials: Set<Serial>) -> Round? {
+  claim (result is none) == not @is_current(link)
+  claim every name: DisplayName {
+    every serial: Serial {
+      @unsaved.has_acked(name, serial)
+        == ((old @unsaved).has_acked(name, serial)
+          or (@is_current(link) and name == link.name and serials.has(serial)))
+    }
+  }
+
+  claim if result is some(round) and not serials.is_empty() {
+    round == @saved + if @saving is none { 1 } else { 2 }
+  }
+
   if not @is_current(link) { return none }
   if not serials.is_empty() {
     @unsaved.acknowledge(link.name, serials)
@@ -158,6 +201,15 @@ fn Names.list(self) -> List<Listing> {
 // Returns the round after which it's gone for good, or none if it's connected. Even an unknown name
 // may have to wait, for an earlier FORGET.
 fn Names.forget(edit self, name: DisplayName) -> Round? {
+  claim (result is none) == @connected.has(name)
+  claim if result is none {
+    identical(@register, old @register)
+  } else {
+    not @register.records.has(name)
+  }
+
+  claim @register.is_same_but_for(old @register, name)
+
   if @connected.has(name) { return none }
   if @register.records.has(name) {
     @register.forget(name)
@@ -189,9 +241,44 @@ fn Names.begin_save(edit self) -> Edits? {
 
 // The edits that `begin_save` gave are on disk. Only the `stored` alerts can still be shown.
 fn Names.end_save(edit self, stored: Set<Serial>) {
+  spec was = old @register
+  claim every name: DisplayName {
+    @register.records.get(name)?.place == was.records.get(name)?.place
+  }
+
+  // What was saved now counts, unless the name has moved or been forgotten since.
+  claim every name: DisplayName {
+    every serial: Serial {
+      is_owed = was.has_acked(name, serial)
+        or (old @saving is some(edits)
+          and edits.has_acked(name, serial)
+          and was.records.has(name)
+          and not @unsaved.placed.has(name))
+      if @register.has_acked(name, serial) { is_owed } else { not (is_owed and stored.has(serial)) }
+    }
+  }
+
   edits = @saving.take() else return
   @saved += 1
   for name, serials in edits.acked {
+    invariant @register.records.size == was.records.size
+    invariant every other: DisplayName {
+      @register.records.get(other)?.place == was.records.get(other)?.place
+    }
+
+    invariant every other: DisplayName {
+      every serial: Serial {
+        @register.has_acked(other, serial)
+          == if edits.acked.has(other) and not _rest.has(other) and not @unsaved.placed.has(other) {
+            was.records.has(other)
+              and stored.has(serial)
+              and (was.has_acked(other, serial) or edits.has_acked(other, serial))
+          } else {
+            was.has_acked(other, serial)
+          }
+      }
+    }
+
     if not @unsaved.placed.has(name) { @register.acknowledge(name, serials, stored) }
   }
 

@@ -274,6 +274,10 @@ pub fn Roster.has(self, name: Name) -> Bool {
 
 // Those of the alerts that are held or kept. No other that has been given out can come back.
 pub fn Roster.serials(self) -> Set<Serial> {
+  claim every serial: Serial {
+    result.has(serial) == (@held.has(serial) or any _, kept in @kept { kept.serial == serial })
+  }
+
   Set.of(@held.keys() + @kept.map((_, kept) => kept.serial))
 }
 

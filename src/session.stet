@@ -1,7 +1,7 @@
 // One connection of a named display. It numbers the batches, and knows which alerts an ACK covers.
 must only panic explicitly
 
-import ./display { Display, Scope, Update }
+import ./display { Display, Scope, Update, is_complete }
 import ./roster { Picture, Serial }
 import ./view { Findings }
 
@@ -24,8 +24,16 @@ pub type Session {
   uncovered: Deque<Batch> = Deque(),
   pub readonly heartbeat_at: MonotonicTime = MonotonicTime.distant_future(),
 }
+  claim 0 <= @covered <= @sent
+  claim every _, batch in @unacked { @covered < batch <= @sent }
+  claim every method except [catch_up] { identical(@display, old @display) }
 
-pub fn Session.new(place: Scope) -> Session { Session { display: Display.new(place) } }
+pub fn Session.new(place: Scope) -> Session {
+  claim result.display.scope == place and result.display.showing.is_empty()
+  claim result.display.forwarded.is_empty() and result.unacked.is_empty() and result.sent == 0
+
+  Session { display: Display.new(place) }
+}
 
 // Returns the next batch, unless there's nothing to tell. The first is sent even if it's empty.
 pub fn Session.catch_up(
@@ -35,6 +43,50 @@ pub fn Session.catch_up(
   acked: Set<Serial>,
   now: MonotonicTime,
 ) -> Update? {
+  spec was = old @display
+
+  // **Acknowledgments never change what's shown.** The batch is exactly the difference.
+  claim @display.scope == was.scope and is_complete(@display.showing, picture, was.scope)
+  claim every serial: Serial {
+    (result is some(update) and update.cleared.has(serial))
+      == (was.showing.has(serial) and not @display.showing.has(serial))
+  }
+
+  // An alert resumes exactly if it's acknowledged, or has been sent on this connection.
+  claim every serial: Serial {
+    is_added = @display.showing.has(serial) and not was.showing.has(serial)
+    is_old = acked.has(serial) or was.forwarded.has(serial)
+    (result is some(update) and update.resumed.has(serial)) == (is_added and is_old)
+      and (result is some(update) and update.fresh.has(serial)) == (is_added and not is_old)
+  }
+
+  claim if result is some(update) {
+    (every serial, alert in update.fresh { @display.showing.get(serial) == alert })
+      and every serial, alert in update.resumed { @display.showing.get(serial) == alert }
+  }
+
+  claim every serial in @display.forwarded {
+    was.forwarded.has(serial) or @display.showing.has(serial)
+  }
+
+  claim every serial in was.forwarded {
+    if picture.has(serial) or kept.has(serial) { @display.forwarded.has(serial) }
+  }
+
+  // Batches are numbered in turn, and each ALERT is noted with its own.
+  claim @sent == old @sent + if result is none { 0 } else { 1 }
+  claim @sent > 0
+  claim every serial: Serial {
+    @unacked.get(serial)
+      == if result is some(update) and update.fresh.has(serial) {
+        @sent
+      } else if picture.has(serial) or kept.has(serial) {
+        (old @unacked).get(serial)
+      } else {
+        none
+      }
+  }
+
   if @display.scope is :at(point) { view.update_findings(edit @findings, picture, point) }
   update = resuming(@display.catch_up(picture, kept, @findings), acked)
   @unacked.retain((serial, _) => picture.has(serial) or kept.has(serial))
@@ -47,6 +99,10 @@ pub fn Session.catch_up(
 
 // Returns an empty batch, if it's time for one.
 pub fn Session.heartbeat(edit self, now: MonotonicTime) -> Update? {
+  claim if result is some(update) { update.size() == 0 }
+  claim @sent == old @sent + if result is none { 0 } else { 1 }
+  claim identical(@unacked, old @unacked)
+
   if now < @heartbeat_at { return none }
 
   @count_batch(now)
@@ -69,6 +125,17 @@ pub fn Session.silent_at(self) -> MonotonicTime? {
 
 // The same update, for a display that doesn't take the `acked` alerts as new.
 fn resuming(take update: Update, acked: Set<Serial>) -> Update {
+  spec was = old update
+  claim identical(result.cleared, was.cleared)
+  claim every serial: Serial {
+    if acked.has(serial) and was.fresh.has(serial) {
+      not result.fresh.has(serial) and result.resumed.get(serial) == was.fresh.get(serial)
+    } else {
+      result.fresh.get(serial) == was.fresh.get(serial)
+        and result.resumed.get(serial) == was.resumed.get(serial)
+    }
+  }
+
   for serial, alert in update.fresh {
     if acked.has(serial) { update.resumed[serial] = alert }
   }
@@ -83,11 +150,30 @@ pub type Ack =
   | unknown              // No batch has had that number.
 
 pub fn Session.acknowledge(edit self, number: Int) -> Ack {
+  claim (result is :unknown) == (number < 1 or number > @sent)
+  claim (result is :repeated) == (1 <= number <= old @covered)
+  claim @sent == old @sent
+
+  // It covers each ALERT up to that batch, and none that came later.
+  claim every serial: Serial {
+    if (old @unacked).get(serial) is some(batch) and batch <= number <= @sent {
+      result is :covers(serials) and serials.has(serial) and not @unacked.has(serial)
+    } else {
+      not (result is :covers(serials) and serials.has(serial))
+        and @unacked.get(serial) == (old @unacked).get(serial)
+    }
+  }
+
   if not (1 <= number <= @sent) { return :unknown }
   if number <= @covered { return :repeated }
 
   var serials = Set<Serial>()
   for serial, batch in @unacked {
+    invariant every other: Serial {
+      serials.has(other)
+        == (@unacked.get(other) is some(done) and done <= number and not _rest.has(other))
+    }
+
     if batch <= number { serials.add(serial) }
   }
 

@@ -228,13 +228,22 @@ fn State.execute(edit self, command: Command) -> List<Change> fails Refusal {
     @book.roster.room_used() <= max_held
   }
 
+  // **Named displays.** Only their own edits change the register. An acknowledgment stays for as
+  // long as its alert is held or kept, whatever the time.
+  claim if command is :edit_register(edits, _) {
+    @register.follows(old @register, edits, was.roster.serials())
+  } else {
+    identical(@register, old @register)
+  }
+
+  if command is :edit_register(edits, _) { @register.apply(edits, @book.roster.serials()) }
   @book.recall(command.time())
   spec recalled = @book.roster
 
   match command {
     :receive_within(limits, alert, now) => @receive(alert, now, limits)
     :receive(alert, now) => @receive(alert, now, old_limits)
-    :settle(now) => @settle(now)
+    :settle(now) | :edit_register(_, now) => @settle(now)
     :take_over(names, now) => {
       @book.take_over(names)
       prove if (old self).is_sound() { @is_sound() }
@@ -245,10 +254,6 @@ fn State.execute(edit self, command: Command) -> List<Change> fails Refusal {
         }
       }
 
-      @settle(now)
-    }
-    :edit_register(edits, now) => {
-      @register.apply(edits, @book.roster.serials())
       @settle(now)
     }
   }
@@ -415,6 +420,7 @@ fn State.look_up(self, query: Query) -> Finding {
     result is :next_serial(found) and found == @book.roster.next_serial
   }
 
+  claim if query is :register { result is :register(found) and identical(found, @register) }
   claim if query is :history(_) { result is :history(_) }
   claim if query is :needs_settling(now) {
     result is :needs_settling(found)
