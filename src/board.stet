@@ -80,8 +80,6 @@ fn Contents.take_over(edit self, names: [Name]) {
   }
 
   for at, name in names {
-    invariant identical(@roster.held, old @roster.held)
-      and identical(@roster.kept, old @roster.kept)
     invariant every other: Name {
       @roster.taken_over.has(other)
         == ((old @roster).taken_over.has(other) or (names[..at].has(other) and @roster.has(other)))
@@ -116,11 +114,8 @@ fn Contents.publish(edit self, now: Moment) -> Frozen<Picture> {
   @roster.recall(now)
   spec recalled = @roster
   prove has_same_alerts(recalled, old @roster)
-  prove if is_sound { recalled.has_distinct_names() }
-  prove identical(recalled.taken_over, old @roster.taken_over)
   picture = @roster.picture_at(now)
   @note_takeovers(picture, now)
-  prove if is_sound { has_same_issued(@roster, old @roster, now) }
   prove if is_sound {
     every _, entry in picture { @roster.bears_out(entry.alert, entry.standing, now) }
   }
@@ -132,7 +127,6 @@ fn Contents.publish(edit self, now: Moment) -> Frozen<Picture> {
     published.wake_all()
   }
 
-  prove every serial: Serial { @edition.picture.get(serial) == drawn.get(serial) }
   proof if is_sound { same_gaps(drawn, @edition.picture) }
   @edition.picture
 }

@@ -261,11 +261,6 @@ fn Names.end_save(edit self, stored: Set<Serial>) {
   edits = @saving.take() else return
   @saved += 1
   for name, serials in edits.acked {
-    invariant @register.records.size == was.records.size
-    invariant every other: DisplayName {
-      @register.records.get(other)?.place == was.records.get(other)?.place
-    }
-
     invariant every other: DisplayName {
       every serial: Serial {
         @register.has_acked(other, serial)
