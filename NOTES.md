@@ -48,4 +48,5 @@
 - An `ACK` that has arrived is still saved if its connection ends or is replaced, unless the name moves or is forgotten first. One that's read after the takeover is ignored.
 - The first batch of a new or moved name waits up to a quarter of a second for that to be saved. If the server stops before the disk has it, the name is as it was before.
 - `FORGET` gets `ERR down` if it isn't saved within three seconds. The name is gone all the same, but is back if the server stops before the disk works again.
+- While a name or an acknowledgment waits for a failing disk, `WHY` may wait too, or get `ERR down`.
 - A display that falls silent is logged within a second, and `DISPLAYS` has it at once.

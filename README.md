@@ -1,5 +1,5 @@
 # Emergency Alert Deduplicator
-Broadcasters send emergency alerts over UDP, and displays get a merged feed over TCP, so that each hazard is shown once. Operators can ask what's active, and why an alert was dropped. An alert is on disk before it's forwarded, and in the feed before it's confirmed. Decisions are logged to standard error, but one that's saved just as the disk fails or the server is killed may only be in `WHY`.
+Broadcasters send emergency alerts over UDP, and displays get a merged feed over TCP, so that each hazard is shown once. A display that has a name acknowledges its alerts, so it doesn't take them as new again after a restart. Operators can ask what's active, why an alert was dropped, and which displays it reached. An alert is on disk before it's forwarded, and in the feed before it's confirmed. Decisions are logged to standard error, but one that's saved just as the disk fails or the server is killed may only be in `WHY`.
 
     stet build
     tmp/main --udp 127.0.0.1:7000 --tcp 127.0.0.1:7001 --data data
@@ -32,20 +32,34 @@ The ID and the hazard are 1 to 128 visible ASCII characters. The revision and th
 It's always safe to send an alert again, so do that after `ERR full`, `ERR down` or no reply.
 
 ## Displays and operators
-A request is one line, and its reply is `OK n` and then n lines. After `ERR request`, `ERR full` or `ERR down`, the connection is closed.
+A request is one line, and its reply is `OK n` and then n lines. After any `ERR`, the connection is closed.
 
 | Request | Its lines |
 |-|-|
 | `SUBSCRIBE x,y` | For a sign or a siren. An `ALERT` line for the strongest active alert of each hazard at that point. |
 | `SUBSCRIBE` | For a gateway. An `ALERT` line for each active alert that isn't superseded. Where those overlap, the gateway should show the strongest. |
+| `DISPLAY name x,y` and `DISPLAY name` | The same alerts as those two, for a [named display](#named-displays). |
 | `ACTIVE` | `id revision priority hazard issued expires`, and then `forwarded` or `superseded by id revision`. |
 | `ACTIVE x,y` | The same for the alerts at that point, ending in `shown` or `suppressed by id revision`. |
 | `WHY id` | `time revision verdict`, for that ID's latest 100 decisions, oldest first. A revision that was updated is `replaced`. |
+| `DISPLAYS` | `name place state count`, for every name in byte order. The place is `x,y` or `gateway`. The count is of the alerts that it should show now but hasn't acknowledged. |
+| `REACH id` | `name revision acked` or `name revision unacked`, for every name that should show that alert now, connected or not, in byte order. |
+| `FORGET name` | None. It removes an offline name and its acknowledgments for good. A connected name gets `ERR online`. After `ERR down`, send it again. |
 
 After `SUBSCRIBE`, a display sends nothing more. Each change comes as `UPDATE n` and then n lines, which it should apply together:
 - `CLEAR id revision`: stop showing this alert.
 - `ALERT …`, as a broadcaster writes it: show this alert, which is new on this connection.
 - `RESUME …`, with the same fields: show this alert again, as when a stronger one has ended.
+
+## Named displays
+A name has the form of an ID. A named display's batches are numbered from 1 on each connection, as in `OK n 1` and then `UPDATE n 2`. The first has all that it should show now.
+
+- **Acknowledging.** Once it has applied batch k, it sends `ACK k`, which covers every `ALERT` and `RESUME` in batches 1 to k. When that's on disk, `SAVED k` comes between batches. One `SAVED` may answer several, by the highest number. An `ACK` that an earlier one covers is ignored. A number that no batch has had, or any other line, gets `ERR request`.
+- **Reconnecting.** An acknowledged alert comes as `RESUME` on any later connection under that name. Any other comes as `ALERT`, the first time on each connection. Each revision is acknowledged separately.
+- **Taking over and moving.** A new connection under a connected name takes over, and the old one gets `ERR replaced`. A name that connects at a different place from last time starts with nothing acknowledged. Being a gateway counts as a place.
+- **Heartbeats.** After ten seconds without a batch, it gets `UPDATE 0 k`, to acknowledge like any other. It's `silent`, though still fed, while no `ACK` covers a batch that was sent on this connection at least 30 seconds ago. Otherwise it's `online`, or `offline` if it isn't connected. Setting the clock doesn't affect these delays, and the log has each change of state.
+- **Limits.** Names and places outlast restarts. At most 1,000 are kept, and another gets `ERR full`.
+- **While the disk fails,** named displays still connect and are fed, and `DISPLAYS` and `REACH` answer. `SAVED` waits for the disk. But if a single sync hangs for 30 seconds, the whole server stops until the disk answers.
 
 ## If the clock is wrong
 The server can't know which reading of its clock was right, so it follows two rules, which outlast a restart.
@@ -79,6 +93,13 @@ Those have limits.
 - The update that's worked out for a display is exactly the difference from what it shows. On one connection, an alert is new the first time that it's shown, and only resumes after that, even if it has been kept as expired in between.
 - The time that's worked out for the next change passes over no issue time and no expiry. That the feed wakes then is only tested.
 
+**Named displays**
+- Whatever it has acknowledged, a named display shows what the rules above give, and each batch is exactly the difference. An alert in it resumes exactly if it's among the acknowledged ones that the batch is worked out from, or was already sent on that connection.
+- An `ACK` takes in each `ALERT` of its batch and the earlier ones, unless an earlier `ACK` did or that alert is gone for good, and none from a later batch. One from a connection that has been replaced acknowledges nothing.
+- An acknowledgment only comes to count when a save is reported done. A name that moves has none, and one that reconnects at the same place keeps them all.
+- In the saved state, a name has just the acknowledgments that were saved since it was last placed. No command drops one while its alert is held or kept, at any time, unless it places that name anew or forgets it.
+- A name is refused exactly if it's new and there are 1,000. `FORGET` is refused exactly if the name is connected, and touches no other name.
+
 **Where the proofs stop.** They cover the rules, and not the code that feeds them or sends their answers. A new server's state starts out sound, and each command keeps it so. They take it that this state is read back from disk as it was written, and that displays are fed from copies of it, in order. "Room" means the limits that come with each command, and the disk or memory can run out first. That those are 2,000 and 1,000 is only tested.
 
 ## What's checked at run time
@@ -91,9 +112,15 @@ When saved data is read, each polygon has to be simple, no alert may be held twi
 - Whether a refused alert is called `duplicate` or `stale`, whether one that has left is called `expired` or `replaced`, and which of two equally strong alerts a sign shows.
 - That a confirmed alert is in the feed, that changes reach displays on time, even beside a stuck display or a failing disk.
 - That the feed notices when the clock is set, and keeps both rules on a wrong clock while the disk fails. That it reports only real takeovers. That an update counts as issued once it has made a late arrival `stale`, or if it took over under an older build.
+- That a named display's batches are worked out from its own acknowledgments, that `SAVED` and `FORGET`'s `OK` wait for the right save, and that what they confirm survives a crash or a power failure. A named display, `DISPLAYS` and `REACH` are tested against a plain model, through moves, restarts and changes of the clock.
+- Heartbeats, a display's state and its log, and named displays beside a failing disk.
 - That confirmed alerts and seen revisions survive a crash, a power failure or memory that fills up.
 
 ## Speed
 With 2,000 alerts held, an ordinary one takes about a millisecond. Comparing two nested polygons of 256 corners takes a quarter of a millisecond, so an alert that's nested with 1,000 of those holds up the feed for a quarter of a second. Every ID is remembered for good, and a million take about 300 MB. Leave another 256 MB for the held alerts, which need that much if all 2,000 are nested. With less, some get `ERR down` or no reply.
 
 Keeping 2,000 expired alerts adds up to a fifth of a millisecond to each new one. Those that come back when the clock is put back are all compared again, and the feed waits for that. For 2,000, it takes about two seconds if they're nested triangles, and six if they have 256 corners, different priorities and separate areas. Nested polygons of 256 corners take 10 to 20 seconds for 200, and a hundred times as long for 2,000. They can't be refused, so without the 256 MB, the return of many nested alerts can stop the server from answering until its limit is raised.
+
+With 1,000 named displays connected and acknowledging, a new alert reaches them all in about 0.05 s. With 2,000 alerts held too, that's 0.1 s for signs, or 0.2 to 0.5 s if each display shows all 2,000. Sending 2,000 alerts to each of 1,000 that connect at once takes about 9 s, and a new alert can be held up by that. `DISPLAYS` and `REACH` usually take under 0.1 s, and up to 4 s for 1,000 signs and 2,000 areas of 256 corners. The feed doesn't wait for them. slow/displays.py runs the largest sizes.
+
+A memory limit has to be at least 512 MB for 1,000 connections to be let in. Under 2,000 alerts, 1,000 named signs take about 200 MB, and 1,000 displays that each show them all take 600 MB, so allow 1 GB for those. With less, some are disconnected.
