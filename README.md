@@ -112,7 +112,7 @@ When saved data is read, each polygon has to be simple, no alert may be held twi
 - Whether a refused alert is called `duplicate` or `stale`, whether one that has left is called `expired` or `replaced`, and which of two equally strong alerts a sign shows.
 - That a confirmed alert is in the feed, that changes reach displays on time, even beside a stuck display or a failing disk.
 - That the feed notices when the clock is set, and keeps both rules on a wrong clock while the disk fails. That it reports only real takeovers. That an update counts as issued once it has made a late arrival `stale`, or if it took over under an older build.
-- That a named display's batches are worked out from its own acknowledgments, that `SAVED` and `FORGET`'s `OK` wait for the right save, and that what they confirm survives a crash or a power failure. A named display, `DISPLAYS` and `REACH` are tested against a plain model, through moves, restarts and changes of the clock.
+- That a named display's batches are worked out from its own acknowledgments, that each edit of a name gets into a save, that `SAVED` and `FORGET`'s `OK` wait for that save, and that what they confirm survives a crash or a power failure. A named display, `DISPLAYS` and `REACH` are tested against a plain model, through moves, restarts and changes of the clock.
 - Heartbeats, a display's state and its log, and named displays beside a failing disk.
 - That confirmed alerts and seen revisions survive a crash, a power failure or memory that fills up.
 

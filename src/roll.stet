@@ -58,6 +58,7 @@ pub type Names {
       }
     }
   }
+  claim every method { @links_made >= old @links_made }
   claim every method except [join, forget, end_save] { identical(@register, old @register) }
   claim every method {
     @register.records.size <= max(old @register.records.size, max_names)
@@ -79,6 +80,9 @@ fn Names.join(edit self, name: DisplayName, place: Scope) -> Joined? {
       and joined.link.name == name
       and @register.records.get(name)?.place == place
   }
+
+  // No earlier connection had its number, so none can pass for it.
+  claim if result is some(joined) { old @links_made < joined.link.number <= @links_made }
 
   // A name keeps its acknowledgments unless it moves. Then it has none, even on their way to disk.
   claim @register.is_same_but_for(was, name)
