@@ -1,24 +1,25 @@
 # Notes
 
 ## Open questions about the spec
-- **Is a disk that hangs for over 30 seconds one that the feed has to outlast?** It doesn't. Once a single sync has taken that long, Stet's log blocks the whole server until the disk answers, so nobody is fed and heartbeats stop. That was so before named displays, but their saves can now set it off too. Avoiding it would take moving the engine to a core of its own. A disk that's full, gives errors or is less slow is outlasted.
-- **Does an `ACK` end a silence before it's on disk?** It's taken to, as soon as it arrives. Otherwise a failing disk would make every display look dead. Its alerts only count as acknowledged once it's saved.
-- **Does `SAVED` wait for a failing disk if there's nothing to save?** It's taken not to. If the name, its place and all the alerts that an `ACK` covers are on disk already, as they usually are for a heartbeat, it's answered at once. Otherwise 1,000 idle displays would keep the disk busy for good.
+- **May a drill supersede a real alert?** It's taken not to, however strong it is. Gateways get neither drills nor superseded alerts, so the phones would have no warning, against rule 5. The real alert is `forwarded`, unless another real one supersedes it.
+- **Should a real alert outrank a drill on a sign or a siren?** It's taken not to, since they still get drills, and show one alert for each hazard. So one that's under both shows the drill if that's stronger or wins the tie, and gets the real alert when the drill ends. To avoid that, give drills a lower priority than any real alert, or a hazard of their own.
 
 ## Rules that must always hold
 1. An alert is dropped as superseded only if its whole polygon lies within that of one active, higher-priority alert for the same hazard.
 2. An alert is active from its issue time, and up to but not at its expiry. The only exception is that a revision which has replaced a lower one counts as issued, whatever the clock says later.
 3. The same ID and revision is forwarded once, however often it arrives, even if the server restarts between the copies.
 4. A lower revision never replaces a higher one.
-5. Nobody under a live warning is left without one for that hazard, even when the stronger alert ends first.
+5. Nobody under a live warning is left without one for that hazard, even when the stronger alert ends first. A drill never keeps a real alert from a gateway.
 6. A sign or a siren shows each hazard only once.
-7. Once a broadcaster has been told `OK`, the displays get that alert's effect, whatever the disk does next.
+7. Once a broadcaster has been told `OK`, the displays get that alert's effect, whatever the disk does next. The only exception is that a single sync that hangs for 30 seconds may stop the whole server until the disk answers. Named displays can tell by the missing heartbeats.
 8. Setting the clock never undoes an update or a cancellation. A replaced revision never comes back.
 9. Once the clock is put right, a warning that only seemed to expire is back, unless it was replaced or its room was needed. Expired alerts never cause `ERR full`.
 10. No active or waiting alert is dropped to make room, even if old data or a clock change leaves more than 1,000 waiting.
 11. A named display is told `RESUME` only for an alert that it acknowledged at that place, or was already sent on this connection.
 12. After `SAVED`, it's never told `ALERT` for those alerts again, through any restart or clock change, unless it moves or is forgotten.
 13. Acknowledgments never change which alerts any display shows, and the feed never waits for one.
+14. No gateway is ever sent a drill, through any update, restart or clock change. A drill is an alert whose ID begins with `drill:`, in any case, even if an older build saved it.
+15. Where there are no drills, the rules on drills change no answer.
 
 ## Other rules
 - There's no sign-in. Whoever can reach the UDP port can raise or cancel any alert.
@@ -26,8 +27,9 @@
 - An update that's issued in the future takes over at its issue time. Until then the lower revision stays in force, whichever arrived first.
 - A revision has "replaced a lower one" once its issue time has come and any lower revision has arrived, even one that had expired or left, or that came late and was `stale`.
 - A superseded alert is shown once nothing stronger covers it, if it's still active. A display that had it before is told that it resumes.
+- A real alert that an older build saved as superseded by a drill is forwarded as soon as this one starts.
 - IDs are kept for good. Once memory runs short, every alert is refused until the limit is raised, even an update or a cancellation.
-- Equally strong alerts with different IDs are two alerts, even if all else is equal. A gateway gets both. A sign shows one at a time, but is sent the second as new if it wins the tie or outlasts the first, so a siren may sound twice.
+- Equally strong alerts with different IDs are two alerts, even if all else is equal. A gateway gets both, unless they're drills. A sign shows one at a time, but is sent the second as new if it wins the tie or outlasts the first, so a siren may sound twice.
 - The log may miss a decision that `WHY` has, if that's saved just as the disk fails or the server is killed. So an alert can be logged as "may not have been saved", and then be forwarded.
 - IDs are shared by all broadcasters, and their case matters. A hazard's case doesn't.
 - If two different alerts have the same ID and revision, the first to arrive counts.
@@ -45,6 +47,8 @@
 - `WHY` has only the first `duplicate`, `stale` or `full` of each revision, though the log has them all. A malformed alert is only logged, with its ID and revision if those can be read.
 - A datagram that doesn't begin with `ALERT` and a space gets no reply.
 - Whoever can reach the TCP port can take over, move or forget any display's name. A name's case matters.
+- An `ACK` ends a silence as soon as it arrives, though its alerts only count as acknowledged once it's saved.
+- An `ACK` with nothing new to save gets `SAVED` at once, even while the disk fails. That's when the name, its place and all the alerts that it covers are on disk already, as they usually are for a heartbeat.
 - An `ACK` that has arrived is still saved if its connection ends or is replaced, unless the name moves or is forgotten first. One that's read after the takeover is ignored.
 - The first batch of a new or moved name waits up to a quarter of a second for that to be saved. If the server stops before the disk has it, the name is as it was before.
 - `FORGET` gets `ERR down` if it isn't saved within three seconds. The name is gone all the same, but is back if the server stops before the disk works again.
