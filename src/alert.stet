@@ -40,7 +40,10 @@ pub fn Alert.is_update_of(self, other: Alert) -> Bool {
 // One that expires by its issue time is over as soon as it counts as issued, however early that is.
 pub fn Alert.has_expired(self, now: Moment) -> Bool { @expires <= max(now, @issued) }
 
-// Whether this alert leaves nothing for `other` to say, for as long as it's active.
-pub fn Alert.supersedes(self, other: Alert) -> Bool {
+// A drill tests the signs and sirens, and is kept from the gateways.
+pub fn Alert.is_drill(self) -> Bool { @id.bytes.first_items(6).equals_no_case_ascii("drill:") }
+
+// Whether this alert is stronger than `other`, for the same hazard and over all of its area.
+pub fn Alert.overshadows(self, other: Alert) -> Bool {
   @priority > other.priority and @hazard == other.hazard and @area.covers(other.area)
 }

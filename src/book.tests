@@ -88,6 +88,24 @@ test "an update that shrinks or weakens the stronger alert brings back the weake
   expect book.standings(at(0)) == [:shown, :replaced, :shown]
 }
 
+test "a drill never supersedes a real alert, though either kind supersedes a drill" {
+  (real, drill) = (sample("a 1 1 flood"), sample("drill:a 1 1 flood"))
+  book = book_of([sample("drill:b 1 3 flood", region), real, drill])
+  expect book.standings(at(0)) == [:shown, :shown, superseded_by("drill:b")]
+
+  alerts = [sample("b 1 2 flood", region), drill]
+  expect book_of(alerts).standings(at(0)) == [:shown, superseded_by("b")]
+}
+
+test "a real alert that's under a drill still supersedes a weaker one" {
+  book = book_of([
+    sample("drill:a 1 3 flood", region),
+    sample("b 1 2 flood", region),
+    sample("c 1 1 flood"),
+  ])
+  expect book.standings(at(0)) == [:shown, :shown, superseded_by("b")]
+}
+
 // Each step lets a second pass or not, delivers an alert, and retires what's over or not.
 test "the book agrees with a model that forgets nothing" (steps: [(Bool, Sketch, Bool); 24]) {
   var book = Book.new(), seen = List<Sketch>(), now = 0

@@ -12,7 +12,7 @@ pub type Serial = Int
 pub type Standing =
   | waiting               // Its issue time hasn't come.
   | shown                 // It's active, and displays show it.
-  | superseded(by: Name)  // It's active, but so is a stronger alert that covers it.
+  | superseded(by: Name)  // It's active, but so is a stronger alert that may hide it.
   | replaced              // A higher revision has taken over.
   | expired
 
@@ -26,8 +26,8 @@ pub data Entry { alert: Frozen<Alert>, standing: Standing }
 // Where every held alert stands at one time.
 pub type Picture = Map<Serial, Entry>
 
-// `stronger` has the held alerts that supersede this one whenever they're active. Comparing
-// polygons is the slow part, so it's done once for each pair, when the later one arrives.
+// `stronger` has the held alerts that overshadow this one, drills included. Comparing polygons is
+// the slow part, so it's done once for each pair, when the later one arrives.
 pub data Held { alert: Frozen<Alert>, stronger: Set<Serial> }
 
 // An alert that has expired, and comes back with the same serial if the clock is put back. It's out
@@ -147,10 +147,14 @@ pub spec fn Roster.waiting_at(self, now: Moment) -> Int {
 
 pub spec fn Roster.room_used(self) -> Int { @held.size + @kept.size }
 
-pub spec fn may_hide(strong: Alert, weak: Alert) -> Bool {
+spec fn is_stronger_over(strong: Alert, weak: Alert) -> Bool {
   strong.priority > weak.priority
     and strong.hazard == weak.hazard
     and plane.lies_within(weak.area.corners, strong.area.corners)
+}
+
+pub spec fn may_hide(strong: Alert, weak: Alert) -> Bool {
+  is_stronger_over(strong, weak) and (weak.is_drill() or not strong.is_drill())
 }
 
 // Whether each superseded alert has a stronger one over all of it that's itself forwarded.
@@ -184,7 +188,7 @@ pub spec fn Roster.is_linked(self) -> Bool {
   every _, weak in @held {
     every serial: Serial {
       weak.stronger.has(serial)
-        == (@held.get(serial) is some(strong) and may_hide(strong.alert, weak.alert))
+        == (@held.get(serial) is some(strong) and is_stronger_over(strong.alert, weak.alert))
     }
   }
 }
@@ -308,7 +312,7 @@ fn Roster.hold(edit self, added: Serial, take alert: Frozen<Alert>) {
       stronger.has(other)
         == ((old @held).get(other) is some(strong)
           and not _rest.has(other)
-          and may_hide(strong.alert, alert))
+          and is_stronger_over(strong.alert, alert))
     }
 
     invariant every other: Serial { @held.get(other)?.alert == (old @held).get(other)?.alert }
@@ -316,12 +320,14 @@ fn Roster.hold(edit self, added: Serial, take alert: Frozen<Alert>) {
       every other: Serial {
         weak.stronger.has(other)
           == ((old @held)[weak_serial].stronger.has(other)
-            or (other == added and not _rest.has(weak_serial) and may_hide(alert, weak.alert)))
+            or (other == added
+              and not _rest.has(weak_serial)
+              and is_stronger_over(alert, weak.alert)))
       }
     }
 
-    if held.alert.supersedes(alert) { _ = stronger.add(serial) }
-    if alert.supersedes(held.alert) { _ = held.stronger.add(added) }
+    if held.alert.overshadows(alert) { _ = stronger.add(serial) }
+    if alert.overshadows(held.alert) { _ = held.stronger.add(added) }
   }
 
   @held[added] = Held { alert, stronger }
@@ -585,6 +591,7 @@ pub fn Roster.picture_at(self, now: Moment) -> Picture {
   claim every _, entry in result { entry.standing.is_over() == @is_done_with(entry.alert, now) }
 
   // **Superseding.** An active alert is dropped exactly when one active, stronger alert covers it.
+  // For a real alert, that has to be a real one too.
   claim if @is_linked() {
     every _, entry in result { @bears_out(entry.alert, entry.standing, now) }
   }
@@ -619,6 +626,9 @@ fn Roster.standing_of(self, held: Held, current: Map<AlertId, Revision>, now: Mo
 
   for serial in held.stronger {
     other = @held.get(serial) else panic("an alert that leaves is taken out of `stronger`")
+
+    // Gateways don't get drills, so this would leave them with no warning at all.
+    if other.alert.is_drill() and not held.alert.is_drill() { continue }
     if @standing_alone(other.alert, current, now) is :shown {
       return :superseded(other.alert.name())
     }
