@@ -8,7 +8,7 @@ import ./polygon { Point }
 import ./roster { Picture, Serial, has_no_gaps }
 import ./view { Findings }
 
-// A sign or a siren stands at one point. A gateway serves everywhere.
+// A sign or a siren stands at one point. A gateway serves everywhere, and gets no drills.
 pub type Scope = everywhere | at(Point)
 
 // Some of the held alerts.
@@ -47,7 +47,7 @@ pub fn Display.new(scope: Scope) -> Display {
 pub spec fn is_complete(alerts: Alerts, picture: Picture, scope: Scope) -> Bool {
   (every serial, alert in alerts { picture.get(serial)?.alert == alert }) and match scope {
     :everywhere => every serial, entry in picture {
-      alerts.has(serial) == (entry.standing is :shown)
+      alerts.has(serial) == (entry.standing is :shown and not entry.alert.is_drill())
     }
     :at(point) => (every serial, entry in picture {
       if view.warns_at(entry, point) {
@@ -73,10 +73,11 @@ pub fn Display.catch_up(
 ) -> Update {
   claim is_complete(@showing, picture, @scope)
 
-  // **No gaps.** Whoever is under an active alert has one from a gateway that's at least as strong.
+  // **No gaps.** Whoever is under a real, active alert has one from a gateway that's at least as
+  // strong, whatever drills there are.
   claim if @scope is :everywhere and has_no_gaps(picture) {
     every _, entry in picture {
-      if entry.standing.is_active() {
+      if entry.standing.is_active() and not entry.alert.is_drill() {
         any _, alert in @showing {
           alert.hazard == entry.alert.hazard
             and alert.priority >= entry.alert.priority
@@ -147,10 +148,13 @@ pub fn to_show(picture: Picture, scope: Scope, findings: Findings = []) -> Alert
   match scope {
     :everywhere => for serial, entry in picture {
       invariant every other, alert in alerts {
-        picture.get(other) is some(done) and done.alert == alert and done.standing is :shown
+        picture.get(other) is some(done)
+          and done.alert == alert
+          and done.standing is :shown
+          and not alert.is_drill()
       }
 
-      if entry.standing is :shown { alerts[serial] = entry.alert }
+      if entry.standing is :shown and not entry.alert.is_drill() { alerts[serial] = entry.alert }
     }
     :at(point) => {
       strongest = view.strongest_at(picture, point, findings)

@@ -77,7 +77,7 @@ pub fn strongest_at(
     }
   }
 
-  // It's never a superseded one, so a gateway has all that it needs for any place.
+  // It's never a superseded one, so a gateway has it too, unless it's a drill.
   claim if has_no_gaps(picture) {
     every _, serial in result {
       picture.get(serial) is some(best) and best.standing is :shown
