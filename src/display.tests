@@ -1,4 +1,4 @@
-import ./samples { coast, picture_of, region, sample }
+import ./samples { coast, picture_of, region, sample, Reading, Sketch }
 
 // What a display is told at each of these times.
 fn told(scope: Scope, alerts: [Alert], times: [Int]) -> List<Text> {
@@ -35,4 +35,14 @@ test "a gateway gets both of two alerts that partly overlap, and a sign gets one
 test "an alert isn't forwarded again if the clock is set back" {
   expect told(:everywhere, [sample("a 1 1 flood", issued: 10)], [10, 5, 10])
     == ["show a", "clear a", "resume a"]
+}
+
+test "a gateway is told just what it would be if no drill had been sent" (
+  sketches: [Sketch; 12],
+  readings: [Reading; 6],
+) {
+  times = readings[..].map(reading => Int(reading))
+  real = sketches.filter(sketch => not sketch.is_drill())
+  expect told(:everywhere, sketches[..].map(sketch => sketch.alert()), times)
+    == told(:everywhere, real.map(sketch => sketch.alert()), times)
 }

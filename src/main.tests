@@ -5,7 +5,9 @@ import server/scenarios {
   checkpoint, close, kill, move_clock, power_loss, send_sigterm, set_disk_fault, start,
   udp_connect_to, wait, write_bytes, write_bytes_until,
 }
-import ./samples { active_in, coast, hides, region, town, verdicts_on, Few, Model, Reading, Sketch }
+import ./samples {
+  active_in, coast, hides, region, sketch_ids, town, verdicts_on, Few, Model, Reading, Sketch,
+}
 
 with scenarios
 
@@ -663,6 +665,12 @@ fn shown_at(x: Int, active: [Sketch]) -> List<Sketch> {
   )
 }
 
+// A gateway is fed as if no drill had been sent.
+fn shown_everywhere(active: [Sketch]) -> List<Sketch> {
+  real = active.filter(sketch => not sketch.is_drill())
+  real.filter(a => not real.any(b => hides(b, a)))
+}
+
 type Stop = kill | power_loss | sigterm
 
 // The model counts in minutes. Each of these takes one, and is over within its first seconds.
@@ -729,7 +737,7 @@ test "the server agrees with a model however its clock is set, across restarts" 
 }
 
 fn check_outputs(edit gateway: Screen, edit sign: Screen, active: [Sketch]) {
-  expect gateway.names() == names_of(active.filter(a => not active.any(b => hides(b, a))))
+  expect gateway.names() == names_of(shown_everywhere(active))
   expect sign.names() == names_of(shown_at(3, active))
 
   listed = ask("ACTIVE")
@@ -741,7 +749,7 @@ fn check_outputs(edit gateway: Screen, edit sign: Screen, active: [Sketch]) {
     )
 
     // Its latest note, but for those on refused copies, is where it stands now.
-    notes = ask("WHY a{sketch.id}")
+    notes = ask("WHY {sketch_ids[sketch.id]}")
       .filter_map(line => line.cut(' ').1?.strip_prefix("{sketch.revision} "))
     expect notes.last_where(note => note != "duplicate") is some(note)
       and verdicts.any(verdict => verdict == note)
@@ -1132,11 +1140,7 @@ fn Named.check(edit self, active: [Sketch]) {
     return
   }
 
-  wanted = if @x is some(x) {
-    shown_at(x, active)
-  } else {
-    active.filter(a => not active.any(b => hides(b, a)))
-  }
+  wanted = if @x is some(x) { shown_at(x, active) } else { shown_everywhere(active) }
 
   if @is_connected {
     expect @apply(hear("named", 200ms)) == [] and @showing.keys().sorted() == names_of(wanted)
@@ -1145,8 +1149,8 @@ fn Named.check(edit self, active: [Sketch]) {
   state = if @is_connected { "online" } else { "offline" }
   count = wanted.count(sketch => not @acked.has(sketch.name()))
   expect ask("DISPLAYS") == ["OK 1", "n {@place()} {state} {count}"]
-  for id in 0..=3 {
-    expect ask("REACH a{id}")[1..] == wanted
+  for id, text in sketch_ids {
+    expect ask("REACH {text}")[1..] == wanted
       .filter(sketch => sketch.id == id)
       .map(
         sketch => "n {sketch.revision} {if @acked.has(sketch.name()) { "acked" } else { "unacked" }}"

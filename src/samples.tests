@@ -25,9 +25,12 @@ pub type Few = Int where 0 <= it <= 3
 // What a clock may read, from before the first of them starts until the last has ended.
 pub type Reading = Int where -1 <= it <= 14
 
+// They're in byte order.
+pub const sketch_ids: List<Text> = ["DRILL:a", "a1", "a2", "a3", "a4", "drill:a"]
+
 // Its area is a rectangle on the x axis, from `left` to `right()`.
 pub data Sketch {
-  id: Few,
+  id: Int where 0 <= it <= 5,  // Its place in `sketch_ids`.
   revision: Few,
   priority: Few,
   is_fire: Bool,
@@ -43,7 +46,9 @@ pub fn Sketch.starts(self) -> Int { 2 * @issued }
 
 pub fn Sketch.ends(self) -> Int { @starts() + 3 * @lasts - 1 }
 
-pub fn Sketch.name(self) -> Text { "a{@id} {@revision}" }
+pub fn Sketch.name(self) -> Text { "{sketch_ids[@id]} {@revision}" }
+
+pub fn Sketch.is_drill(self) -> Bool { @id is 0 | 5 }
 
 pub fn Sketch.head(self) -> Text {
   "{@name()} {@priority} {if @is_fire { "fire" } else { "flood" }}"
@@ -75,6 +80,7 @@ pub fn active_in(seen: [Sketch], now: Int) -> List<Sketch> {
 }
 
 pub fn hides(b: Sketch, a: Sketch) -> Bool {
+  if b.is_drill() and not a.is_drill() { return false }
   b.is_fire == a.is_fire and b.priority > a.priority and b.left <= a.left and a.right() <= b.right()
 }
 
