@@ -41,7 +41,18 @@ pub fn Alert.is_update_of(self, other: Alert) -> Bool {
 pub fn Alert.has_expired(self, now: Moment) -> Bool { @expires <= max(now, @issued) }
 
 // A drill tests the signs and sirens, and is kept from the gateways.
-pub fn Alert.is_drill(self) -> Bool { @id.bytes.first_items(6).equals_no_case_ascii("drill:") }
+pub fn Alert.is_drill(self) -> Bool {
+  claim result
+    == (@id.size >= 6
+      and @id[0] is 'd' | 'D'
+      and @id[1] is 'r' | 'R'
+      and @id[2] is 'i' | 'I'
+      and @id[3] is 'l' | 'L'
+      and @id[4] is 'l' | 'L'
+      and @id[5] == ':')
+
+  @id.bytes.first_items(6).equals_no_case_ascii("drill:")
+}
 
 // Whether this alert is stronger than `other`, for the same hazard and over all of its area.
 pub fn Alert.overshadows(self, other: Alert) -> Bool {

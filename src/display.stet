@@ -30,6 +30,7 @@ pub type Display {
   pub readonly forwarded: Set<Serial> = Set(),
 }
   claim every serial, _ in @showing { @forwarded.has(serial) }
+  claim if @scope is :everywhere { has_no_drills(@showing) }
 
   // No method counts an alert as forwarded unless it's being shown.
   claim every method {
@@ -41,6 +42,14 @@ pub fn Display.new(scope: Scope) -> Display {
   claim result.scope == scope and result.showing.is_empty() and result.forwarded.is_empty()
 
   Display { scope }
+}
+
+spec fn has_no_drills(alerts: Alerts) -> Bool {
+  every _, alert in alerts { not alert.is_drill() }
+}
+
+pub spec fn Update.has_no_drills(self) -> Bool {
+  has_no_drills(@cleared) and has_no_drills(@fresh) and has_no_drills(@resumed)
 }
 
 // Whether `alerts` are the ones that a display should show.
@@ -72,6 +81,9 @@ pub fn Display.catch_up(
   findings: Findings = [],
 ) -> Update {
   claim is_complete(@showing, picture, @scope)
+
+  // **No phone rings for a drill.** A gateway isn't even told to clear one.
+  claim if @scope is :everywhere { result.has_no_drills() }
 
   // **No gaps.** Whoever is under a real, active alert has one from a gateway that's at least as
   // strong, whatever drills there are.

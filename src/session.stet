@@ -52,6 +52,16 @@ pub fn Session.catch_up(
       == (was.showing.has(serial) and not @display.showing.has(serial))
   }
 
+  // A gateway hears of no drill, even one that it acknowledged under an older build.
+  claim if was.scope is :everywhere and result is some(update) { update.has_no_drills() }
+
+  // With nothing to tell, there's no batch, and the heartbeat isn't put off.
+  claim if result is some(update) {
+    update.size() > 0 or old @sent == 0
+  } else {
+    @heartbeat_at == old @heartbeat_at
+  }
+
   // An alert resumes exactly if it's acknowledged, or has been sent on this connection.
   claim every serial: Serial {
     is_added = @display.showing.has(serial) and not was.showing.has(serial)
