@@ -1,5 +1,5 @@
 # Emergency Alert Deduplicator
-Broadcasters send emergency alerts over UDP, and displays get a merged feed over TCP, so that each hazard is shown once. A display that has a name acknowledges its alerts, so it doesn't take them as new again after a restart. Operators can ask what's active, why an alert was dropped, and which displays it reached. An alert is on disk before it's forwarded, and in the feed before it's confirmed. Decisions are logged to standard error, but one that's saved just as the disk fails or the server is killed may only be in `WHY`.
+Broadcasters send emergency alerts over UDP, and displays get a merged feed over TCP, so that each hazard is shown once. Drills reach the signs and sirens, but not the phone gateways. A display that has a name acknowledges its alerts, so it doesn't take them as new again after a restart. Operators can ask what's active, why an alert was dropped, and which displays it reached. An alert is on disk before it's forwarded, and in the feed before it's confirmed. Decisions are logged to standard error, but one that's saved just as the disk fails or the server is killed may only be in `WHY`.
 
     stet build
     tmp/main --udp 127.0.0.1:7000 --tcp 127.0.0.1:7001 --data data
@@ -37,7 +37,7 @@ A request is one line, and its reply is `OK n` and then n lines. After any `ERR`
 | Request | Its lines |
 |-|-|
 | `SUBSCRIBE x,y` | For a sign or a siren. An `ALERT` line for the strongest active alert of each hazard at that point. |
-| `SUBSCRIBE` | For a gateway. An `ALERT` line for each active alert that isn't superseded. Where those overlap, the gateway should show the strongest. |
+| `SUBSCRIBE` | For a gateway. An `ALERT` line for each active alert that isn't superseded or a [drill](#drills). Where those overlap, the gateway should show the strongest. |
 | `DISPLAY name x,y` and `DISPLAY name` | The same alerts as those two, for a [named display](#named-displays). |
 | `ACTIVE` | `id revision priority hazard issued expires`, and then `forwarded` or `superseded by id revision`. |
 | `ACTIVE x,y` | The same for the alerts at that point, ending in `shown` or `suppressed by id revision`. |
@@ -61,6 +61,13 @@ A name has the form of an ID. A named display's batches are numbered from 1 on e
 - **Limits.** Names and places outlast restarts. At most 1,000 are kept, and another gets `ERR full`.
 - **While the disk fails,** named displays still connect and are fed, and `DISPLAYS` and `REACH` answer. `SAVED` waits for the disk. But if a single sync hangs for 30 seconds, the whole server stops until the disk answers.
 
+## Drills
+An alert whose ID begins with `drill:`, in any mix of upper and lower case, is a drill, even if an older build saved it. Case still tells one ID from another.
+- **A gateway is sent no line about a drill,** named or not. A drill causes it no `UPDATE`, and doesn't put off its heartbeat. Its count in `DISPLAYS` leaves drills out, and `REACH` of a drill lists only signs and sirens.
+- **A drill never supersedes a real alert,** so gateways get that as if there were no drill. Either kind can supersede a drill.
+- **Signs and sirens get drills like any alert,** and named ones acknowledge them. So a drill that's stronger, or wins a tie, is shown in place of a real alert for its hazard. To avoid that, give drills a lower priority than any real alert, or a hazard of their own.
+- A drill is sent, updated and cancelled like any alert, gets the same kinds of reply, counts toward the same limits, and is in `ACTIVE` and `WHY`. `forwarded` doesn't mean that a gateway got it.
+
 ## If the clock is wrong
 The server can't know which reading of its clock was right, so it follows two rules, which outlast a restart.
 - **An expired alert is kept,** even one that arrived expired. If the clock is put back, it stands as its times say, and needn't be sent again. A display that had it is told `RESUME`, and any other `ALERT`. `WHY` and the log record its return.
@@ -80,7 +87,7 @@ Those have limits.
 - An alert that's held counts as active exactly from when it counts as issued until its expiry, or until a higher revision counts as issued if that's sooner. One that expires by its issue time never does. While the clock moves forward, taking in one alert ends no other but its own lower revisions, and clearing out those that are over changes nothing that's active.
 - No accepted alert is lost, unless it's replaced, or it has the earliest expiry of the expired ones when there's no room left. After each command, every other one that hasn't expired by that command's time is held, however the clock has moved.
 - Once a command that isn't refused finds that an update's time has come, its lower revisions are gone, and it counts as issued for as long as it's held or kept. Apart from takeovers that the feed reports or a `stale` reply implies, no alert counts as issued early unless it has had a lower revision and its time has once come.
-- An active alert is superseded exactly when it lies wholly within one active, higher-priority alert for the same hazard. It then also lies within one that's itself forwarded.
+- An active alert is superseded exactly when it lies wholly within one active, higher-priority alert for the same hazard, leaving out drills if it's a real one. It then also lies within one that's itself forwarded.
 - An ID and revision is accepted at most once, and not after a higher revision has taken over. Any other well-formed alert is accepted while there's room, which expired alerts don't take up, and so is an update that takes effect at once. One that would wait is refused once the limit on those is reached. No more than 2,000 are held or kept.
 - Every accepted alert gets a verdict. One that's called forwarded, waiting or superseded is so, and one that's called expired or replaced is no longer held.
 
@@ -89,12 +96,14 @@ Those have limits.
 
 **Displays,** given where the alerts stand
 - A sign or a siren is given one alert for each hazard that's active at its point, and none there is stronger.
-- A gateway is given exactly the active alerts that aren't superseded. So wherever an alert is active, it has one for that hazard that's at least as strong.
+- A gateway is given exactly the active alerts that aren't superseded or drills. So wherever a real alert is active, it has a real one for that hazard that's at least as strong.
+- No update that's worked out for a gateway, named or not, has a drill in it, even to clear or resume. An alert counts as a drill exactly when its ID begins with `drill:`, in any case.
 - The update that's worked out for a display is exactly the difference from what it shows. On one connection, an alert is new the first time that it's shown, and only resumes after that, even if it has been kept as expired in between.
 - The time that's worked out for the next change passes over no issue time and no expiry. That the feed wakes then is only tested.
 
 **Named displays**
 - Whatever it has acknowledged, a named display shows what the rules above give, and each batch is exactly the difference. An alert in it resumes exactly if it's among the acknowledged ones that the batch is worked out from, or was already sent on that connection.
+- After the first batch, a change that leaves it nothing to be told makes no batch, and doesn't put off its heartbeat.
 - An `ACK` takes in each `ALERT` of its batch and the earlier ones, unless an earlier `ACK` did or that alert is gone for good, and none from a later batch. One from a connection that has been replaced acknowledges nothing.
 - An acknowledgment only comes to count when a save is reported done. A name that moves has none, and one that reconnects at the same place keeps them all.
 - In the saved state, a name has just the acknowledgments that were saved since it was last placed. No command drops one while its alert is held or kept, at any time, unless it places that name anew or forgets it.
@@ -113,11 +122,14 @@ When saved data is read, each polygon has to be simple, no alert may be held twi
 - That a confirmed alert is in the feed, that changes reach displays on time, even beside a stuck display or a failing disk.
 - That the feed notices when the clock is set, and keeps both rules on a wrong clock while the disk fails. That it reports only real takeovers. That an update counts as issued once it has made a late arrival `stale`, or if it took over under an older build.
 - That a named display's batches are worked out from its own acknowledgments, that each edit of a name gets into a save, that `SAVED` and `FORGET`'s `OK` wait for that save, and that what they confirm survives a crash or a power failure. A named display, `DISPLAYS` and `REACH` are tested against a plain model, through moves, restarts and changes of the clock.
+- That `DISPLAYS` and `REACH` leave drills out for gateways, and that drills which an older build saved follow the same rules. The models have drills too.
 - Heartbeats, a display's state and its log, and named displays beside a failing disk.
 - That confirmed alerts and seen revisions survive a crash, a power failure or memory that fills up.
 
 ## Speed
 With 2,000 alerts held, an ordinary one takes about a millisecond. Comparing two nested polygons of 256 corners takes a quarter of a millisecond, so an alert that's nested with 1,000 of those holds up the feed for a quarter of a second. Every ID is remembered for good, and a million take about 300 MB. Leave another 256 MB for the held alerts, which need that much if all 2,000 are nested. With less, some get `ERR down` or no reply.
+
+With 1,000 active drills that each cover the same 1,000 weaker real alerts, each new alert takes about 0.06 s. slow/drills.py runs that.
 
 Keeping 2,000 expired alerts adds up to a fifth of a millisecond to each new one. Those that come back when the clock is put back are all compared again, and the feed waits for that. For 2,000, it takes about two seconds if they're nested triangles, and six if they have 256 corners, different priorities and separate areas. Nested polygons of 256 corners take 10 to 20 seconds for 200, and a hundred times as long for 2,000. They can't be refused, so without the 256 MB, the return of many nested alerts can stop the server from answering until its limit is raised.
 
