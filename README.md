@@ -79,37 +79,47 @@ Those have limits.
 - If an update takes over, and the server stops before it can save that, a restart goes by the clock alone.
 
 ## What's proved
+The proofs cover the rules, and not the code that feeds them or sends their answers. Here an alert is *held* while it's active or waiting, and *kept* once it has expired, in case the clock is put back. A *real* alert is one that isn't a drill.
+
 **Areas**
-- One polygon passes the test for covering another exactly when it has every place that the other has, on the grid or at any fraction between. A polygon has its border, and its inside by the even-odd rule, as src/plane.stet defines them. The test for having a point is exact too, and neither can overflow.
-- No polygon that's held crosses or touches itself. Any list of 3 to 256 corners that doesn't is taken as it is.
+- The tests for whether one polygon covers another, and whether it has a point, are exact and can't overflow. Covering takes in every place, even between the grid's points. A polygon has its border, and its inside by the even-odd rule, as src/plane.stet defines them.
+- No alert's polygon crosses or touches itself. Any list of 3 to 256 corners that doesn't is taken as it is.
 
-**Alerts,** for each command that the server runs, at the time that the command is given
-- An alert that's held counts as active exactly from when it counts as issued until its expiry, or until a higher revision counts as issued if that's sooner. One that expires by its issue time never does. While the clock moves forward, taking in one alert ends no other but its own lower revisions, and clearing out those that are over changes nothing that's active.
-- No accepted alert is lost, unless it's replaced, or it has the earliest expiry of the expired ones when there's no room left. After each command, every other one that hasn't expired by that command's time is held, however the clock has moved.
-- Once a command that isn't refused finds that an update's time has come, its lower revisions are gone, and it counts as issued for as long as it's held or kept. Apart from takeovers that the feed reports or a `stale` reply implies, no alert counts as issued early unless it has had a lower revision and its time has once come.
-- An active alert is superseded exactly when it lies wholly within one active, higher-priority alert for the same hazard, leaving out drills if it's a real one. It then also lies within one that's itself forwarded.
-- An ID and revision is accepted at most once, and not after a higher revision has taken over. Any other well-formed alert is accepted while there's room, which expired alerts don't take up, and so is an update that takes effect at once. One that would wait is refused once the limit on those is reached. No more than 2,000 are held or kept.
+**Alerts**
+- An alert is active exactly from when it counts as issued until it expires, or until a higher revision counts as issued. One that expires by its issue time is never active.
+- An alert counts as issued from its issue time. An update that has replaced a lower revision goes on counting, [whatever the clock says](#if-the-clock-is-wrong), and the lower one is gone for good. That's proved once the server has saved the takeover.
+- An active alert is superseded exactly when it lies wholly within one active, higher-priority alert for the same hazard. For a real alert, that one has to be real too. A superseded alert always lies within a stronger one that's forwarded.
+- An ID and revision is accepted at most once, and not after a higher revision has taken over.
+- Any other well-formed alert is accepted while there's room, and expired alerts take up none. An update that takes effect at once needs no room. An alert that would wait is refused if too many already do. Held and kept alerts together never exceed their limit.
+- No accepted alert is lost unless it's replaced, or room is needed and it's the kept one with the earliest expiry. A kept alert is held again if the clock is put back to before it ended.
+- While the clock moves forward, a new alert ends no other but its own lower revisions, and clearing out old alerts changes nothing that's active.
 - Every accepted alert gets a verdict. One that's called forwarded, waiting or superseded is so, and one that's called expired or replaced is no longer held.
+- `ACTIVE` and the displays work from a copy of the saved alerts. Each time that's brought up to date, every alert in it is rightly marked as waiting, forwarded, superseded or over, however the clock has moved.
 
-**`ACTIVE`**
-- What it's answered from has every alert that's held in the feed's copy of the saved alerts, each with its true standing at the time of asking. Any other in that copy has expired by then, however the clock has moved.
-
-**Displays,** given where the alerts stand
-- A sign or a siren is given one alert for each hazard that's active at its point, and none there is stronger.
-- A gateway is given exactly the active alerts that aren't superseded or drills. So wherever a real alert is active, it has a real one for that hazard that's at least as strong.
-- No update that's worked out for a gateway, named or not, has a drill in it, even to clear or resume. An alert counts as a drill exactly when its ID begins with `drill:`, in any case.
-- The update that's worked out for a display is exactly the difference from what it shows. On one connection, an alert is new the first time that it's shown, and only resumes after that, even if it has been kept as expired in between.
-- The time that's worked out for the next change passes over no issue time and no expiry. That the feed wakes then is only tested.
+**Displays**
+- A sign or a siren is given one alert for each hazard that's active at its point, and none there is stronger. That may be a drill, even where a real alert is active.
+- A gateway is given exactly the active, real alerts that aren't superseded. So wherever a real alert is active, it has a real one for that hazard that's at least as strong.
+- No update for a gateway, named or not, has a drill in it, even to clear or resume. An alert is a drill exactly when its ID begins with `drill:`, in any case.
+- An update is exactly the difference between what a display shows and what it should show.
+- After `SUBSCRIBE`, an alert comes as `ALERT` the first time that it's shown, and as `RESUME` after that, for as long as it's held.
+- The feed's next planned wake-up passes over no issue time and no expiry. That it wakes then is only tested.
 
 **Named displays**
-- Whatever it has acknowledged, a named display shows what the rules above give, and each batch is exactly the difference. An alert in it resumes exactly if it's among the acknowledged ones that the batch is worked out from, or was already sent on that connection.
-- After the first batch, a change that leaves it nothing to be told makes no batch, and doesn't put off its heartbeat.
-- An `ACK` takes in each `ALERT` of its batch and the earlier ones, unless an earlier `ACK` did or that alert is gone for good, and none from a later batch. One from a connection that has been replaced acknowledges nothing.
-- An acknowledgment only comes to count when a save is reported done. A name that moves has none, and one that reconnects at the same place keeps them all.
-- In the saved state, a name has just the acknowledgments that were saved since it was last placed. No command drops one while its alert is held or kept, at any time, unless it places that name anew or forgets it.
-- A name is refused exactly if it's new and there are 1,000. `FORGET` is refused exactly if the name is connected, and touches no other name.
+- Acknowledgments never change which alerts a display shows.
+- An alert comes as `RESUME` exactly if it's acknowledged, or was already sent on that connection. That the display's own acknowledgments are the ones looked up is only tested.
+- After the first batch, a change that leaves a display nothing to be told makes no batch, and doesn't put off its heartbeat.
+- An `ACK` covers each `ALERT` up to its batch whose alert is still held, and none from a later batch.
+- An acknowledgment only counts once its save is reported done. A name that moves has none, and one that reconnects at the same place keeps them all.
+- The saved data has no acknowledgment from before a name last moved or was forgotten. It loses no later one while the alert is held or kept.
+- A name is refused exactly if it's new and there are 1,000.
+- `FORGET` is refused exactly if the name is connected, and touches no other name.
 
-**Where the proofs stop.** They cover the rules, and not the code that feeds them or sends their answers. A new server's state starts out sound, and each command keeps it so. They take it that this state is read back from disk as it was written, and that displays are fed from copies of it, in order. "Room" means the limits that come with each command, and the disk or memory can run out first. That those are 2,000 and 1,000 is only tested.
+**Where the proofs stop**
+- They take it that saved data is read back as it was written, and that displays are fed from copies of it, in order.
+- "Room" means the limits on held and waiting alerts. That those are 2,000 and 1,000 is only tested, and the disk or memory can run out first.
+- An alert that comes back with the clock is still known to a connection, for `RESUME` and for a late `ACK`, if the feed lists it as kept in between. That it does is only tested.
+- Which connection has a name, if any, is only tested. So it isn't proved that an `ACK` from a replaced connection is ignored.
+- Nothing is proved about speed. Putting the clock back can [stop the feed for minutes](#speed).
 
 ## What's checked at run time
 When saved data is read, each polygon has to be simple, no alert may be held twice, and none may be held at or below a revision that has left or is kept as expired. Which alerts cover which is saved, and isn't worked out again.
