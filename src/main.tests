@@ -260,8 +260,8 @@ fn timed(
 }
 
 // The lines of ACTIVE, with just each alert's name and verdict.
-fn active_verdicts() -> List<Text> {
-  ask("ACTIVE")[1..].map(line => {
+fn active_verdicts(request: Str = "ACTIVE") -> List<Text> {
+  ask(request)[1..].map(line => {
     words = line.words().list()
     "{words[0]} {words[1]} {words[6..].join(" ")}"
   })
@@ -1294,5 +1294,36 @@ test "a gateway has a real warning all through a stronger drill, whichever came 
     expect say("sign", "SUBSCRIBE 15,15") == ["OK 1", "ALERT drill:may 1"]
     expect hear("sign", 6s) == ["UPDATE 2", "CLEAR drill:may 1", "ALERT a 1"]
     expect hear("gateway") == [] and story("a") == ["1 forwarded"]
+  })
+}
+
+test "a real alert takes the place of a stronger drill on a siren, until it's cancelled" {
+  with_server_at_noon(() => {
+    expect say("s1", "DISPLAY s1 15,15") == ["OK 0 1"]
+    expect broadcast(timed("drill:may 1 9 flood")) == "OK drill:may 1 forwarded"
+    expect hear("s1") == ["UPDATE 1 2", "ALERT drill:may 1"]
+    expect broadcast(timed("river 1 2 flood")) == "OK river 1 forwarded"
+    expect hear("s1") == ["UPDATE 2 3", "CLEAR drill:may 1", "ALERT river 1"]
+
+    expect active_verdicts("ACTIVE 15,15") == ["drill:may 1 suppressed by river 1", "river 1 shown"]
+    expect active_verdicts() == ["drill:may 1 forwarded", "river 1 forwarded"]
+    expect ask("REACH river") == ["OK 1", "s1 1 unacked"] and ask("REACH drill:may") == ["OK 0"]
+    expect ask("DISPLAYS") == ["OK 1", "s1 15,15 online 1"]
+
+    _ = broadcast(alert("river 2 2 flood", region, lasts: 0s))
+    expect hear("s1") == ["UPDATE 2 4", "CLEAR river 1", "RESUME drill:may 1"]
+  })
+}
+
+test "a drill only reaches the signs that have no real alert for its hazard" {
+  with_server_at_noon(() => {
+    expect broadcast(timed("town 1 0 flood", area: town)) == "OK town 1 forwarded"
+    expect say("inside", "SUBSCRIBE 15,15") == ["OK 1", "ALERT town 1"]
+    expect say("outside", "SUBSCRIBE 50,50") == ["OK 0"]
+    expect broadcast(timed("drill:may 1 99 flood")) == "OK drill:may 1 forwarded"
+    expect hear("outside") == ["UPDATE 1", "ALERT drill:may 1"] and hear("inside") == []
+
+    expect broadcast(timed("drill:smoke 1 5 fire")) == "OK drill:smoke 1 forwarded"
+    for sign in ["inside", "outside"] { expect hear(sign) == ["UPDATE 1", "ALERT drill:smoke 1"] }
   })
 }
