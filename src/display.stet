@@ -99,6 +99,13 @@ pub fn Display.catch_up(
     }
   }
 
+  // Wherever a real alert is active, a sign or a siren shows a real one for that hazard.
+  claim every _, entry in picture {
+    if @scope is :at(point) and view.warns_at(entry, point) and not entry.alert.is_drill() {
+      any _, alert in @showing { alert.hazard == entry.alert.hazard and not alert.is_drill() }
+    }
+  }
+
   // The update is exactly the difference.
   claim every serial: Serial {
     result.cleared.has(serial) == ((old @showing).has(serial) and not @showing.has(serial))

@@ -661,7 +661,7 @@ fn shown_at(x: Int, active: [Sketch]) -> List<Sketch> {
   [true, false].filter_map(
     is_fire => here
       .filter(sketch => sketch.is_fire == is_fire)
-      .min_by(sketch => (-sketch.priority, sketch.issued, sketch.id))
+      .min_by(sketch => (sketch.is_drill(), -sketch.priority, sketch.issued, sketch.id))
   )
 }
 

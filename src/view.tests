@@ -1,7 +1,7 @@
 import ./samples { coast, picture_of, region, sample, Few, Sketch }
 
-fn shown_at(alerts: [Alert], x: i32, y: i32) -> List<Text> {
-  picture = picture_of(alerts, 50)
+fn shown_at(alerts: [Alert], x: i32, y: i32, seconds: Int = 50) -> List<Text> {
+  picture = picture_of(alerts, seconds)
   strongest_at(picture, Point { x, y })
     .map((_, serial) => copy picture[serial].alert.id[..])
     .sorted()
@@ -47,5 +47,15 @@ test "what a sign remembers of other pictures or places never changes what it sh
     expect strongest_at(picture, point, findings) == strongest_at(picture, point)
     update_findings(edit findings, picture, point)
     expect strongest_at(picture, point, findings) == strongest_at(picture, point)
+  }
+}
+
+test "whatever drills there are, a point has the real alerts that it would have without them" (
+  sketches: [Sketch; 12],
+) {
+  real = sketches.filter(sketch => not sketch.is_drill()).map(sketch => sketch.alert())
+  for x in 0..12 {
+    shown = shown_at(sketches[..].map(sketch => sketch.alert()), i32(x), 0, seconds: 6)
+    expect shown_at(real, i32(x), 0, seconds: 6).all(id => shown.has(id))
   }
 }
