@@ -1,15 +1,14 @@
 # Notes
 
 ## Open questions about the spec
-- **May a drill supersede a real alert?** It's taken not to, however strong it is. Gateways get neither drills nor superseded alerts, so the phones would have no warning, against rule 5. The real alert is `forwarded`, unless another real one supersedes it.
-- **Should a real alert outrank a drill on a sign or a siren?** It's taken not to, since they still get drills, and show one alert for each hazard. So one that's under both shows the drill if that's stronger or wins the tie, and gets the real alert when the drill ends. To avoid that, give drills a lower priority than any real alert, or a hazard of their own.
+None.
 
 ## Rules that must always hold
 1. An alert is dropped as superseded only if its whole polygon lies within that of one active, higher-priority alert for the same hazard.
 2. An alert is active from its issue time, and up to but not at its expiry. The only exception is that a revision which has replaced a lower one counts as issued, whatever the clock says later.
 3. The same ID and revision is forwarded once, however often it arrives, even if the server restarts between the copies.
 4. A lower revision never replaces a higher one.
-5. Nobody under a live warning is left without one for that hazard, even when the stronger alert ends first. A drill never keeps a real alert from a gateway.
+5. Nobody under a live warning is left without one for that hazard, even when the stronger alert ends first. Wherever a real alert is active, a gateway, a sign or a siren shows a real one for that hazard, whatever drills there are. But drills share the limits, so enough of them can give a real alert `ERR full`.
 6. A sign or a siren shows each hazard only once.
 7. Once a broadcaster has been told `OK`, the displays get that alert's effect, whatever the disk does next. The only exception is that a single sync that hangs for 30 seconds may stop the whole server until the disk answers. Named displays can tell by the missing heartbeats.
 8. Setting the clock never undoes an update or a cancellation. A replaced revision never comes back.

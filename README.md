@@ -36,7 +36,7 @@ A request is one line, and its reply is `OK n` and then n lines. After any `ERR`
 
 | Request | Its lines |
 |-|-|
-| `SUBSCRIBE x,y` | For a sign or a siren. An `ALERT` line for the strongest active alert of each hazard at that point. |
+| `SUBSCRIBE x,y` | For a sign or a siren. An `ALERT` line for the strongest active alert of each hazard at that point. A real alert outranks any [drill](#drills). |
 | `SUBSCRIBE` | For a gateway. An `ALERT` line for each active alert that isn't superseded or a [drill](#drills). Where those overlap, the gateway should show the strongest. |
 | `DISPLAY name x,y` and `DISPLAY name` | The same alerts as those two, for a [named display](#named-displays). |
 | `ACTIVE` | `id revision priority hazard issued expires`, and then `forwarded` or `superseded by id revision`. |
@@ -65,8 +65,9 @@ A name has the form of an ID. A named display's batches are numbered from 1 on e
 An alert whose ID begins with `drill:`, in any mix of upper and lower case, is a drill, even if an older build saved it. Case still tells one ID from another.
 - **A gateway is sent no line about a drill,** named or not. A drill causes it no `UPDATE`, and doesn't put off its heartbeat. Its count in `DISPLAYS` leaves drills out, and `REACH` of a drill lists only signs and sirens.
 - **A drill never supersedes a real alert,** so gateways get that as if there were no drill. Either kind can supersede a drill.
-- **Signs and sirens get drills like any alert,** and named ones acknowledge them. So a drill that's stronger, or wins a tie, is shown in place of a real alert for its hazard. To avoid that, give drills a lower priority than any real alert, or a hazard of their own.
-- A drill is sent, updated and cancelled like any alert, gets the same kinds of reply, counts toward the same limits, and is in `ACTIVE` and `WHY`. `forwarded` doesn't mean that a gateway got it.
+- **Signs and sirens get drills,** and named ones acknowledge them. But at any point, a real alert outranks every drill of its hazard, whatever their priorities. `ACTIVE x,y`, `DISPLAYS` and `REACH` agree with the sign.
+- A drill is sent, updated and cancelled like any alert, gets the same kinds of reply, and is in `ACTIVE` and `WHY`. `forwarded` doesn't mean that any display got it.
+- **Drills share the limits,** so enough of them can give a real alert `ERR full`.
 
 ## If the clock is wrong
 The server can't know which reading of its clock was right, so it follows two rules, which outlast a restart.
@@ -97,7 +98,7 @@ The proofs cover the rules, and not the code that feeds them or sends their answ
 - `ACTIVE` and the displays work from a copy of the saved alerts. Each time that's brought up to date, every alert in it is rightly marked as waiting, forwarded, superseded or over, however the clock has moved.
 
 **Displays**
-- A sign or a siren is given one alert for each hazard that's active at its point, and none there is stronger. That may be a drill, even where a real alert is active.
+- A sign or a siren is given one alert for each hazard that's active at its point. If a real one is active there, it's given a real one, and no real one there is stronger. Otherwise it's given a drill, and none there is stronger.
 - A gateway is given exactly the active, real alerts that aren't superseded. So wherever a real alert is active, it has a real one for that hazard that's at least as strong.
 - No update for a gateway, named or not, has a drill in it, even to clear or resume. An alert is a drill exactly when its ID begins with `drill:`, in any case.
 - An update is exactly the difference between what a display shows and what it should show.

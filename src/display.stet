@@ -60,9 +60,7 @@ pub spec fn is_complete(alerts: Alerts, picture: Picture, scope: Scope) -> Bool 
     }
     :at(point) => (every serial, entry in picture {
       if view.warns_at(entry, point) {
-        any _, alert in alerts {
-          alert.hazard == entry.alert.hazard and alert.priority >= entry.alert.priority
-        }
+        any _, alert in alerts { view.stands_in_for(alert, entry.alert) }
       } else {
         not alerts.has(serial)
       }

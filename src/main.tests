@@ -1290,9 +1290,7 @@ test "a gateway has a real warning all through a stronger drill, whichever came 
     expect active_verdicts() == ["drill:may 1 forwarded", "a 1 forwarded"]
     expect say("late", "SUBSCRIBE") == ["OK 1", "ALERT a 1"]
 
-    // A sign shows just the strongest, as ever.
-    expect say("sign", "SUBSCRIBE 15,15") == ["OK 1", "ALERT drill:may 1"]
-    expect hear("sign", 6s) == ["UPDATE 2", "CLEAR drill:may 1", "ALERT a 1"]
+    expect say("sign", "SUBSCRIBE 15,15") == ["OK 1", "ALERT a 1"] and hear("sign", 6s) == []
     expect hear("gateway") == [] and story("a") == ["1 forwarded"]
   })
 }

@@ -49,9 +49,20 @@ fn applies_given(entry: Entry, point: Point, finding: read Finding?) -> Bool {
   }
 }
 
-// Of two equally strong alerts, the one that was issued first stays, so that a siren doesn't sound
-// again for the same warning. The ID only settles what's left.
+// Whether a sign that shows `shown` needn't show `other`.
+pub spec fn stands_in_for(shown: Alert, other: Alert) -> Bool {
+  shown.hazard == other.hazard
+    and if shown.is_drill() == other.is_drill() {
+      shown.priority >= other.priority
+    } else {
+      other.is_drill()
+    }
+}
+
+// A real alert outranks every drill. Of two equally strong alerts, the one that was issued first
+// stays, so that a siren doesn't sound again for the same warning. The ID only settles what's left.
 fn outranks(a: Alert, b: Alert) -> Bool {
+  if a.is_drill() != b.is_drill() { return b.is_drill() }
   if a.priority != b.priority { return a.priority > b.priority }
   if a.issued != b.issued { a.issued < b.issued } else { a.id < b.id }
 }
@@ -67,13 +78,13 @@ pub fn strongest_at(
     picture.get(serial) is some(entry) and entry.alert.hazard == hazard and warns_at(entry, point)
   }
 
-  // **No gaps.** Whoever is under an active alert gets one for its hazard that's at least as
-  // strong.
+  // **No gaps.** Whoever is under an active alert gets one for its hazard. That's of the same kind
+  // and at least as strong, or else it's a real alert in place of a drill.
   claim every _, entry in picture {
     if warns_at(entry, point) {
       result.get(entry.alert.hazard) is some(serial)
         and picture.get(serial) is some(best)
-        and best.alert.priority >= entry.alert.priority
+        and stands_in_for(best.alert, entry.alert)
     }
   }
 
@@ -109,6 +120,7 @@ proof fn stronger_reaches(picture: Picture, point: Point) {
         warns_at(other, point)
           and other.alert.hazard == entry.alert.hazard
           and other.alert.priority > entry.alert.priority
+          and (entry.alert.is_drill() or not other.alert.is_drill())
       }
     }
   }

@@ -23,6 +23,7 @@ def every_drill_covers_every_real_alert(drill_count):
         counts = [display.alerts for display in crowd.displays]
         assert counts == [len(real)] * len(GATEWAYS) + [1] * len(SIGNS)
         assert [line.split()[-1] for line in read_batch(connect("DISPLAYS"))] == ["0"] * len(counts)
-        assert read_batch(connect(f"REACH {drills[0]}")) == [f"{name} 1 acked" for name in SIGNS]
-        assert read_batch(connect(f"REACH {real[0]}")) == [f"{name} 1 acked" for name in GATEWAYS]
+        assert read_batch(connect(f"REACH {drills[0]}")) == []
+        reached = read_batch(connect(f"REACH {real[0]}"))
+        assert reached == [f"{name} 1 acked" for name in GATEWAYS + SIGNS]
     crowd.close()
