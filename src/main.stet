@@ -47,7 +47,10 @@ fn take_alerts(socket: net.Socket) {
 
 // The exit code is 2 for a bad option, 3 if the data is in use, 4 if it's damaged, and 1 for any
 // other failure.
-fn main() {
+fn main() { run() }
+
+// test/clock.stet calls this too, with a clock that it can set.
+pub fn run() {
   system.private_file_modes()
   options = cli.read<Options>("alerts")
   folder: Path = options.data?.path() else "data"
