@@ -6,6 +6,7 @@ import exec
 import io
 import math { tau }
 import net
+import random
 import settings
 import streams
 import tasks
@@ -76,7 +77,7 @@ fn Server.set_clock(self, offset: Duration) {
 fn Server.broadcast(self, head: Str, area: Str, issued: Moment, lasts: Duration = 7h) -> Text {
   _ = Udp.write(@radio, "ALERT {head} {issued} {issued + lasts} {area}")
   var reply = List<u8>()
-  _ = Udp.receive(@radio, edit reply, 1_024)
+  check("a reply to {head}", Udp.receive(@radio, edit reply, 1_024) is :ok(_, _))
   reply.utf8_lossy().words().list()[3..].join(" ")
 }
 
@@ -184,9 +185,42 @@ fn floods_that_seemed_to_expire_resume() {
   })
 }
 
+// A full server of large floods, which are drawn to be nested, and so slow to compare. Each lasts
+// for up to `longest`, within the last 100 days. An update counts as issued whatever the clock
+// says.
+fn any_floods_come_back_in_time(seed: u64, outlines: Int, priorities: Int, longest: Duration) {
+  server = Server("drawn-{seed}")
+  now = Clock.now()
+  var rng = random.new(seed)
+  for i in 0..1_990 {
+    id = if rng.below(4) == 0 { "drill:{i}" } else { "f{i}" }
+    area = outline(1_000_000 + 100 * rng.below(outlines))
+    lasts = longest * (1 + rng.below(100)) / 100
+    issued = now - lasts - (day * 100 - lasts) * rng.below(1_000) / 1_000
+    if rng.below(10) == 0 {
+      _ = server.broadcast("{id} 0 0 flood", square, issued, lasts)
+    }
+
+    verdict = server.broadcast("{id} 1 {rng.below(priorities)} flood", area, issued, lasts)
+    check("a past flood", verdict == "expired")
+  }
+
+  for n, days_back in [50, 0, 200, 30, 70, 0] {
+    in_time("seed {seed}, {days_back} days back", () => {
+      server.set_clock(-day * days_back)
+      verdict = server.broadcast("t{n} 1 5 tornado", square, now - day * 300, lasts: day * 301)
+      var sign = server.ask("SUBSCRIBE 5,5")
+      check("tornado", verdict == "forwarded" and sign.hear().has("ALERT t0 1"))
+    })
+  }
+}
+
 fn main() {
   if not Env.args().is_empty() { return serve() }
 
   past_floods_do_not_hold_up_a_tornado()
   floods_that_seemed_to_expire_resume()
+  any_floods_come_back_in_time(1, outlines: 2, priorities: 3, longest: day * 100)
+  any_floods_come_back_in_time(2, outlines: 2_000, priorities: 3, longest: 1h)
+  any_floods_come_back_in_time(3, outlines: 2_000, priorities: 2_000, longest: day * 100)
 }
