@@ -39,7 +39,8 @@ None.
 - A display that connects again is sent all that it should show now, even what it had before. By `SUBSCRIBE` that's all `ALERT`, so such a gateway should compare IDs and revisions before it calls anyone again.
 - A display is sent the latest state, so it misses an alert that came and went before it could be told.
 - While the disk is full or failing, new alerts aren't forwarded, but those that were confirmed still start, expire and resume, and `ACTIVE` agrees with the displays. One that was saved just before may get no reply until the disk works again.
-- Time is the server's clock. If that's set, displays are told within a second.
+- Time is the server's clock. If that's set, the server notices within a second. Displays are up to date, and alerts and requests are answered, within five, but for the inputs that README.md gives under Speed.
+- If several alerts supersede one, any of them may be named. That may be another once the clock has brought it back.
 - With 2,000 alerts active or waiting, even one that has already expired gets `ERR full`, unless it's an update.
 - Of expired alerts with the same expiry, the first to arrive is let go first. One that has just arrived expired is let go at once if its expiry is the earliest.
 - An expired revision that's then updated gets no `replaced` in `WHY` or the log, and there's no note when one is let go.

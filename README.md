@@ -120,7 +120,7 @@ The proofs cover the rules, and not the code that feeds them or sends their answ
 - "Room" means the limits on held and waiting alerts. That those are 2,000 and 1,000 is only tested, and the disk or memory can run out first.
 - An alert that comes back with the clock is still known to a connection, for `RESUME` and for a late `ACK`, if the feed lists it as kept in between. That it does is only tested.
 - Which connection has a name, if any, is only tested. So it isn't proved that an `ACK` from a replaced connection is ignored.
-- Nothing is proved about speed. Putting the clock back can [stop the feed for minutes](#speed).
+- Nothing is proved about speed. With [some inputs](#speed), setting the clock can stop the feed for minutes.
 
 ## What's checked at run time
 When saved data is read, each polygon has to be simple, no alert may be held twice, and none may be held at or below a revision that has left or is kept as expired. Which alerts cover which is saved, and isn't worked out again.
@@ -138,11 +138,17 @@ When saved data is read, each polygon has to be simple, no alert may be held twi
 - That confirmed alerts and seen revisions survive a crash, a power failure or memory that fills up.
 
 ## Speed
-With 2,000 alerts held, an ordinary one takes about a millisecond. Comparing two nested polygons of 256 corners takes a quarter of a millisecond, so an alert that's nested with 1,000 of those holds up the feed for a quarter of a second. Every ID is remembered for good, and a million take about 300 MB. Leave another 256 MB for the held alerts, which need that much if all 2,000 are nested. With less, some get `ERR down` or no reply.
+With 2,000 alerts held, an ordinary one takes about a millisecond. Comparing two different, nested polygons of 256 corners takes a quarter of a millisecond, so an alert that's nested with 1,000 of those holds up the feed for a quarter of a second. Every ID is remembered for good, and a million take about 300 MB. Leave another 256 MB for the held alerts, which need that much if all 2,000 are nested. With less, some get `ERR down` or no reply.
 
 With 1,000 active drills that each cover the same 1,000 weaker real alerts, each new alert takes about 0.06 s. slow/drills.py runs that.
 
-Keeping 2,000 expired alerts adds up to a fifth of a millisecond to each new one. Those that come back when the clock is put back are all compared again, and the feed waits for that. For 2,000, it takes about two seconds if they're nested triangles, and six if they have 256 corners, different priorities and separate areas. Nested polygons of 256 corners take 10 to 20 seconds for 200, and a hundred times as long for 2,000. They can't be refused, so without the 256 MB, the return of many nested alerts can stop the server from answering until its limit is raised.
+Keeping 2,000 expired alerts adds up to a fifth of a millisecond to each new one. Those that come back when the clock is put back are only compared once they're active, and only until one is found that supersedes them. The feed waits for that. For 2,000 of 256 corners, it takes well under a second if they share an outline or few are active at once, and up to two seconds if they're all active and nested. It takes three and a half if they're all active, with different priorities and separate areas.
+
+**Two kinds of input can still take over five seconds,** when the clock is set or as the alerts that came back start and end. Both need many large polygons for one hazard, with different outlines and priorities, and each pair of those costs about half a millisecond.
+- Active alerts that nearly cover each other, and only differ near the ends of their borders. 200 take 11 s, and 2,000 would take 20 minutes.
+- Active alerts that aren't superseded, under stronger ones that are still waiting. 100 of each take 4 s, and 1,000 of each would take 7 minutes.
+
+A request that waits over ten seconds for such work may be reset with no `ERR`.
 
 With 1,000 named displays connected and acknowledging, a new alert reaches them all in about 0.05 s. With 2,000 alerts held too, that's 0.1 s for signs, or 0.2 to 0.5 s if each display shows all 2,000. Sending 2,000 alerts to each of 1,000 that connect at once takes about 9 s, and a new alert can be held up by that. `DISPLAYS` and `REACH` usually take under 0.1 s, and up to 4 s for 1,000 signs and 2,000 areas of 256 corners. The feed doesn't wait for them. slow/displays.py runs the largest sizes.
 

@@ -58,3 +58,11 @@ pub fn Alert.is_drill(self) -> Bool {
 pub fn Alert.overshadows(self, other: Alert) -> Bool {
   @priority > other.priority and @hazard == other.hazard and @area.covers(other.area)
 }
+
+// Gateways don't get drills, so a real alert that gave way to one would leave them with no warning.
+pub fn Alert.gives_way_to(self, other: Alert) -> Bool { @is_drill() or not other.is_drill() }
+
+// Whether `other` is superseded while both are active.
+pub fn Alert.supersedes(self, other: Alert) -> Bool {
+  other.gives_way_to(self) and @overshadows(other)
+}

@@ -112,6 +112,7 @@ fn Contents.publish(edit self, now: Moment) -> Frozen<Picture> {
   claim @edition.picture == result
 
   @roster.recall(now)
+  @roster.link(now)
   spec recalled = @roster
   prove has_same_alerts(recalled, old @roster)
   picture = @roster.picture_at(now)

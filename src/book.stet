@@ -329,6 +329,7 @@ pub fn Book.retire(edit self, now: Moment) -> Picture {
     }
   }
 
+  @roster.link(now)
   picture = @roster.picture_at(now)
   @note_takeovers(picture, now)
   spec noted = @roster

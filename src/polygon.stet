@@ -115,6 +115,9 @@ fn Polygon.last_spot(self) -> Spot { Spot.at(@corners[@corners.size - 1]) }
 pub fn Polygon.covers(self, inner: Polygon) -> Bool {
   claim result == plane.lies_within(inner.corners, @corners)
 
+  if @corners == inner.corners { return true }  // Many alerts have the outline of the same county.
+  if not @has(inner.corners[0]) { return false }  // This is quicker than an edge, and settles most.
+
   for index, corner in inner.corners {
     invariant every i in 0..index {
       plane.contains_edge(

@@ -26,9 +26,14 @@ pub data Entry { alert: Frozen<Alert>, standing: Standing }
 // Where every held alert stands at one time.
 pub type Picture = Map<Serial, Entry>
 
-// `stronger` has the held alerts that overshadow this one, drills included. Comparing polygons is
-// the slow part, so it's done once for each pair, when the later one arrives.
-pub data Held { alert: Frozen<Alert>, stronger: Set<Serial> }
+// `stronger` has held alerts that overshadow this one. Comparing polygons is the slow part, so it's
+// done once for each pair, when the later one arrives. But the clock can bring back 2,000 at once,
+// which is too many pairs. Those are left for `link`, which compares no more than it has to.
+pub data Held {
+  alert: Frozen<Alert>,
+  stronger: Set<Serial>,
+  is_complete: Bool = true,  // Whether `stronger` has all that may hide this one.
+}
 
 // An alert that has expired, and comes back with the same serial if the clock is put back. It's out
 // of the pictures and isn't compared with the others, so it costs them next to nothing.
@@ -51,7 +56,7 @@ pub type Roster {
   claim every a, first in @kept {
     every b, second in @kept { a == b or first.serial != second.serial }
   }
-  claim every method except [restore, restore_kept, hold] { @follows(old self) }
+  claim every method except [restore, restore_kept, hold, bring_back] { @follows(old self) }
 
   // This isn't a claim on every value, since reading a snapshot would then have to compare every
   // pair of polygons again.
@@ -185,11 +190,31 @@ spec fn Roster.allows(self, serial: Serial, alert: Frozen<Alert>) -> Bool {
 
 // Whether every `stronger` is right.
 pub spec fn Roster.is_linked(self) -> Bool {
-  every _, weak in @held {
-    every serial: Serial {
-      weak.stronger.has(serial)
-        == (@held.get(serial) is some(strong) and is_stronger_over(strong.alert, weak.alert))
+  every _, weak in @held { @has_links_of(weak) }
+}
+
+spec fn Roster.has_links_of(self, weak: Held) -> Bool {
+  every serial: Serial {
+    if weak.stronger.has(serial) {
+      @held.get(serial) is some(strong) and is_stronger_over(strong.alert, weak.alert)
+    } else {
+      not (weak.is_complete
+        and @held.get(serial) is some(strong)
+        and may_hide(strong.alert, weak.alert))
     }
+  }
+}
+
+// Whether the links are right, and are enough to tell which alerts are superseded at that time.
+pub spec fn Roster.is_linked_for(self, now: Moment) -> Bool {
+  @is_linked() and every _, weak in @held { @can_judge(weak, now) }
+}
+
+spec fn Roster.can_judge(self, weak: Held, now: Moment) -> Bool {
+  weak.is_complete or not @has_active(weak.alert, now) or any serial in weak.stronger {
+    @held.get(serial) is some(strong)
+      and @has_active(strong.alert, now)
+      and may_hide(strong.alert, weak.alert)
   }
 }
 
@@ -478,8 +503,64 @@ pub fn Roster.recall(edit self, now: Moment) {
           and was.kept.get(held.alert.id) == Kept { serial, alert: held.alert })
     }
 
-    if @kept.swap_remove(id) is some(kept) { @hold(kept.serial, kept.alert) }
+    if @kept.swap_remove(id) is some(kept) { @bring_back(kept.serial, kept.alert) }
   }
+}
+
+// Like `hold`, but it leaves the links to `link`.
+fn Roster.bring_back(edit self, added: Serial, take alert: Frozen<Alert>) {
+  proved require added < @next_serial, not @held.has(added)
+  proved require every _, kept in @kept { kept.serial != added }
+  claim @held.size == old @held.size + 1
+  claim every serial: Serial {
+    @held.get(serial)?.alert == if serial == added { alert } else { (old @held).get(serial)?.alert }
+  }
+
+  for _, edit held in @held {
+    if held.is_complete and alert.supersedes(held.alert) { held.is_complete = false }
+  }
+
+  @held[added] = Held { alert, stronger: Set(), is_complete: false }
+}
+
+// Compares alerts that came back, until it's known which are superseded at `now`. Those that aren't
+// active can wait, and one that's superseded needs only one link.
+pub fn Roster.link(edit self, now: Moment) {
+  claim if (old self).is_linked() { @is_linked_for(now) }
+  claim every serial: Serial { @held.get(serial)?.alert == (old @held).get(serial)?.alert }
+  claim @held.size == old @held.size
+
+  if @held.all((_, held) => held.is_complete) { return }
+
+  current = @current_revisions(now)
+  in_doubt = @held.keys().filter(
+    serial => not @held[serial].is_complete and @standing_of(@held[serial], current, now) is :shown
+  )
+  if in_doubt.is_empty() { return }
+
+  // A link to the last to expire is the least likely to need replacing.
+  rivals = @held
+    .map((serial, held) => Rival {
+      serial,
+      alert: held.alert,
+      is_active: @standing_alone(held.alert, current, now) is :shown,
+    })
+    .sorted_by(rival => (not rival.is_active, now - rival.alert.expires))
+  for serial in in_doubt { @held[serial].compare_with(rivals) }
+}
+
+data Rival { serial: Serial, alert: Frozen<Alert>, is_active: Bool }
+
+// It stops at the first active one that supersedes this one.
+fn Held.compare_with(edit self, rivals: [Rival]) {
+  for rival in rivals {
+    if not @stronger.has(rival.serial) and rival.alert.supersedes(@alert) {
+      @stronger.add(rival.serial)
+      if rival.is_active { return }
+    }
+  }
+
+  @is_complete = true
 }
 
 // ## Taking over
@@ -582,6 +663,7 @@ pub fn Roster.take_over(edit self, name: Name) -> Bool { @has(name) and @taken_o
 
 // ## Standing
 
+// If alerts have come back, it takes a call of `link` to get the superseded ones right.
 pub fn Roster.picture_at(self, now: Moment) -> Picture {
   claim every serial: Serial { result.get(serial)?.alert == @held.get(serial)?.alert }
 
@@ -592,12 +674,12 @@ pub fn Roster.picture_at(self, now: Moment) -> Picture {
 
   // **Superseding.** An active alert is dropped exactly when one active, stronger alert covers it.
   // For a real alert, that has to be a real one too.
-  claim if @is_linked() {
+  claim if @is_linked_for(now) {
     every _, entry in result { @bears_out(entry.alert, entry.standing, now) }
   }
 
   // **No gaps.** That one may be superseded too, but there's always one that isn't.
-  claim if @is_linked() { has_no_gaps(result) }
+  claim if @is_linked_for(now) { has_no_gaps(result) }
 
   current = @current_revisions(now)
   var picture = Picture()
@@ -605,7 +687,7 @@ pub fn Roster.picture_at(self, now: Moment) -> Picture {
     picture[serial] = Entry { alert: held.alert, standing: @standing_of(held, current, now) }
   }
 
-  proof if @is_linked() { chains_end(self, picture, now) }
+  proof if @is_linked_for(now) { chains_end(self, picture, now) }
   picture
 }
 
@@ -619,17 +701,17 @@ pub fn Roster.count_waiting(self, now: Moment) -> Int {
 fn Roster.standing_of(self, held: Held, current: Map<AlertId, Revision>, now: Moment) -> Standing {
   proved require @has_current(current, now), any _, each in @held { identical(each, held) }
   claim @is_right(held.alert, result, now)
-  claim if @is_linked() { @is_fair(held.alert, result, now) }
+  claim if @is_linked() and (result is not :shown or @can_judge(held, now)) {
+    @is_fair(held.alert, result, now)
+  }
 
   standing = @standing_alone(held.alert, current, now)
   if standing is not :shown { return standing }
 
   for serial in held.stronger {
     other = @held.get(serial) else panic("an alert that leaves is taken out of `stronger`")
-
-    // Gateways don't get drills, so this would leave them with no warning at all.
-    if other.alert.is_drill() and not held.alert.is_drill() { continue }
-    if @standing_alone(other.alert, current, now) is :shown {
+    if held.alert.gives_way_to(other.alert)
+        and @standing_alone(other.alert, current, now) is :shown {
       return :superseded(other.alert.name())
     }
   }

@@ -1,5 +1,5 @@
 import ./polygon
-import ./samples { at, region, sample, Few, Model, Reading, Sketch }
+import ./samples { at, region, sample, verdicts_on, Few, Model, Reading, Sketch }
 
 fn State.deliver(edit self, alert: Alert, seconds: Int) {
   _ = @execute(:receive_within(usual_limits, alert, at(seconds))) catch _ { return }
@@ -171,6 +171,26 @@ test "a crowded server agrees with a model however its clock is set" (
     model.set_clock(now)
     expect model.receive(sketch).has(state.verdict_on(sketch.alert(), now, limits))
     expect state.active_at(now) == Set.of(model.active().map(other => other.alert().name()))
+  }
+}
+
+test "alerts that come back are superseded just as the model says, as the clock goes on" (
+  steps: [(Sketch, [Reading; 2]); 24],
+) {
+  var state = State {}, model = Model(room: 2_000, waiting_room: 1_000), now = 0
+  for (sketch, readings) in steps {
+    expect model.receive(sketch).has(state.verdict_on(sketch.alert(), now))
+    for reading in readings {
+      now = reading
+      model.set_clock(now)
+      _ = state.active_at(now)
+      entries = state.book.roster.picture_at(at(now)).values()
+      for active in model.active() {
+        entry =
+          entries.first_where(entry => entry.alert.value == active.alert()) else panic("it's held")
+        expect verdicts_on(active, model.active()).has(protocol.verdict_text(:held(entry.standing)))
+      }
+    }
   }
 }
 
