@@ -2,7 +2,7 @@
 import tasks
 import time
 import server/scenarios {
-  checkpoint, close, kill, move_clock, power_loss, send_sigterm, set_disk_fault, start,
+  checkpoint, close, kill, main_host, move_clock, power_loss, send_sigterm, set_disk_fault, start,
   udp_connect_to, wait, write_bytes, write_bytes_until,
 }
 import ./samples {
@@ -557,6 +557,66 @@ test "an alert that's saved after ERR down is forwarded, and WHY has what the lo
     set_disk_fault(:ok)
     expect receive("display", 10s) == ["UPDATE 1", "ALERT {text}"]
     expect ask("WHY a").map(line => line.cut(' ').1 else "") == ["1", "1 forwarded"]
+  })
+}
+
+type Calls = Int where 0 <= it <= 99
+
+type Trouble =
+  | full
+  | failing_syncs
+  | dying(good_calls: Calls)  // It's full, and then even opens and reads fail.
+
+// Runs `meanwhile` on a disk that has that trouble.
+fn with_trouble(trouble: Trouble, meanwhile: fn()) {
+  set_disk_fault(if trouble is :failing_syncs { :error } else { :full }, optional: true)
+  main_host().edit_disk(disk => {
+    if trouble is :dying(good_calls) { disk.failing_calls = [good_calls] + List.filled(9_999, 0) }
+  })
+
+  meanwhile()
+  main_host().edit_disk(disk => { disk.failing_calls = [] })
+  set_disk_fault(:ok)
+}
+
+fn wait_until(clock: Str) { wait(today(clock) - Moment.from_ms(checkpoint().at)) }
+
+// What a display hears next, which has to be at about that time.
+fn hear_at(display: Str, clock: Str) -> List<Text> {
+  lines = hear(display, 20s)
+  expect today(clock) <= Moment.from_ms(checkpoint().at) < today(clock) + 200ms
+  lines
+}
+
+test "whatever the disk's trouble, the feed keeps time, and all else works again afterward" (
+  trouble: Trouble,
+  is_busy: Bool,
+) {
+  with_server_at_noon(() => {
+    small = timed("small 1 1 flood")
+    _ = broadcast(timed("big 1 9 flood", expires: today("12:00:04")))
+    expect broadcast(small) == "OK small 1 superseded by big 1"
+    expect broadcast(timed("later 1 5 fire", issued: today("12:00:10"))) == "OK later 1 waiting"
+    expect say("gateway", "SUBSCRIBE") == ["OK 1", "ALERT big 1"]
+
+    with_trouble(trouble, () => {
+      expect hear_at("gateway", "12:00:04") == ["UPDATE 2", "CLEAR big 1", "ALERT small 1"]
+      if is_busy {
+        expect not broadcast(timed("drill:a 1 5 frost", area: coast)).starts_with("OK")
+      }
+
+      expect hear_at("gateway", "12:00:10") == ["UPDATE 1", "ALERT later 1"]
+      expect say("s1", "DISPLAY s1 5,5")[0] == "OK 2 1" and say("s1", "ACK 1") == []
+      expect active_verdicts() == ["later 1 forwarded", "small 1 forwarded"]
+    })
+
+    expect hear("s1", 5s) == ["SAVED 1"]
+    expect broadcast(timed("new 1 5 storm"), "tv") == "OK new 1 forwarded"
+    expect hear("gateway") == ["UPDATE 1", "ALERT new 1"]
+    expect broadcast(small, "tv") == "OK small 1 duplicate" and story("new") == ["1 forwarded"]
+
+    restart(:power_loss)
+    expect ask("DISPLAYS") == ["OK 1", "s1 5,5 offline 1"]
   })
 }
 
