@@ -10,7 +10,7 @@ None.
 4. A lower revision never replaces a higher one.
 5. Nobody under a live warning is left without one for that hazard, even when the stronger alert ends first. Wherever a real alert is active, a gateway, a sign or a siren shows a real one for that hazard, whatever drills there are. But drills share the limits, so enough of them can give a real alert `ERR full`.
 6. A sign or a siren shows each hazard only once.
-7. Once a broadcaster has been told `OK`, the displays get that alert's effect, whatever the disk does next. The only exception is that a single sync that hangs for 30 seconds may stop the whole server until the disk answers. Named displays can tell by the missing heartbeats.
+7. Once a broadcaster has been told `OK`, the displays get that alert's effect, whatever the disk does next. No error from the disk ends a running server's feed. The only exception is that a disk that's slow or hangs, in a write or a sync, may hold up the feed until it answers. The feed then catches up. Named displays can tell by the missing heartbeats.
 8. Setting the clock never undoes an update or a cancellation. A replaced revision never comes back.
 9. Once the clock is put right, a warning that only seemed to expire is back, unless it was replaced or its room was needed. Expired alerts never cause `ERR full`.
 10. No active or waiting alert is dropped to make room, even if old data or a clock change leaves more than 1,000 waiting.
@@ -39,6 +39,7 @@ None.
 - A display that connects again is sent all that it should show now, even what it had before. By `SUBSCRIBE` that's all `ALERT`, so such a gateway should compare IDs and revisions before it calls anyone again.
 - A display is sent the latest state, so it misses an alert that came and went before it could be told.
 - While the disk is full or failing, new alerts aren't forwarded, but those that were confirmed still start, expire and resume, and `ACTIVE` agrees with the displays. One that was saved just before may get no reply until the disk works again.
+- If the saved data can't be read, or lacks an alert that was confirmed, a running server tries to load it again every second. Until that works, alerts and `WHY` get `ERR down`.
 - Time is the server's clock. If that's set, the server notices within a second. Displays are up to date, and alerts and requests are answered, within five, but for the inputs that README.md gives under Speed.
 - If several alerts supersede one, any of them may be named. That may be another once the clock has brought it back.
 - With 2,000 alerts active or waiting, even one that has already expired gets `ERR full`, unless it's an update.

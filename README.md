@@ -59,7 +59,7 @@ A name has the form of an ID. A named display's batches are numbered from 1 on e
 - **Taking over and moving.** A new connection under a connected name takes over, and the old one gets `ERR replaced`. A name that connects at a different place from last time starts with nothing acknowledged. Being a gateway counts as a place.
 - **Heartbeats.** After ten seconds without a batch, it gets `UPDATE 0 k`, to acknowledge like any other. It's `silent`, though still fed, while no `ACK` covers a batch that was sent on this connection at least 30 seconds ago. Otherwise it's `online`, or `offline` if it isn't connected. Setting the clock doesn't affect these delays, and the log has each change of state.
 - **Limits.** Names and places outlast restarts. At most 1,000 are kept, and another gets `ERR full`.
-- **While the disk fails,** named displays still connect and are fed, and `DISPLAYS` and `REACH` answer. `SAVED` waits for the disk. But if a single sync hangs for 30 seconds, the whole server stops until the disk answers.
+- **While the disk fails,** named displays still connect and are fed, and `DISPLAYS` and `REACH` answer. `SAVED` waits for the disk.
 
 ## Drills
 An alert whose ID begins with `drill:`, in any mix of upper and lower case, is a drill, even if an older build saved it. Case still tells one ID from another.
@@ -68,6 +68,12 @@ An alert whose ID begins with `drill:`, in any mix of upper and lower case, is a
 - **Signs and sirens get drills,** and named ones acknowledge them. But at any point, a real alert outranks every drill of its hazard, whatever their priorities. `ACTIVE x,y`, `DISPLAYS` and `REACH` agree with the sign.
 - A drill is sent, updated and cancelled like any alert, gets the same kinds of reply, and is in `ACTIVE` and `WHY`. `forwarded` doesn't mean that any display got it.
 - **Drills share the limits,** so enough of them can give a real alert `ERR full`.
+
+## If the disk fails
+No error from the disk ends a running server. Displays stay connected, new ones can connect, and confirmed alerts start, expire and resume on time. Whatever needs the disk gets `ERR down` or waits, and works again once the disk does, without a restart.
+
+- **A disk that's slow or hangs,** in a write or a sync, may hold up the feed until it answers. The feed then catches up.
+- **The server won't start while syncs fail,** so don't restart it then.
 
 ## If the clock is wrong
 The server can't know which reading of its clock was right, so it follows two rules, which outlast a restart.
@@ -135,6 +141,7 @@ When saved data is read, each polygon has to be simple, no alert may be held twi
 - That a named display's batches are worked out from its own acknowledgments, that each edit of a name gets into a save, that `SAVED` and `FORGET`'s `OK` wait for that save, and that what they confirm survives a crash or a power failure. A named display, `DISPLAYS` and `REACH` are tested against a plain model, through moves, restarts and changes of the clock.
 - That `DISPLAYS` and `REACH` leave drills out for gateways, and that drills which an older build saved follow the same rules. The models have drills too.
 - Heartbeats, a display's state and its log, and named displays beside a failing disk.
+- That no error from the disk ends the server, and that everything works again once the disk does.
 - That confirmed alerts and seen revisions survive a crash, a power failure or memory that fills up.
 
 ## Speed

@@ -8,11 +8,12 @@ import net
 import system
 import tasks
 import server/listener
-import server/state_machine
+import server/mailbox
 import ./board { Board }
+import ./engine { Engine }
 import ./intake
 import ./roll { Roll }
-import ./state { Engine }
+import ./state
 import ./talk
 import ./timekeeper
 
@@ -54,8 +55,8 @@ pub fn run() {
   system.private_file_modes()
   options = cli.read<Options>("alerts")
   folder: Path = options.data?.path() else "data"
-  with Engine = state_machine.new() {
-    state.run(folder, () => {
+  with Engine = mailbox.new() {
+    engine.run(folder, () => {
       with Board = board.new(state.copy_roster(), Clock.now()),
           Roll = roll.new(state.copy_register()) {
         serve(options)

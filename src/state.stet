@@ -1,10 +1,10 @@
 // What the server saves. Each command is on disk before it's answered, and a restart runs it again.
 import bytes { Bytes }
-import error
 import logging
 import server/state_machine
 import ./alert { Alert, AlertId, Name }
 import ./book { Book, Limits, Refusal, max_held, usual_limits }
+import ./engine
 import ./journal { Change, Journal, Note, Verdict }
 import ./protocol
 import ./register { Edits, Register }
@@ -33,7 +33,7 @@ pub type Query = needs_settling(now: Moment) | history(AlertId) | roster | next_
 pub type Finding =
   | needs_settling(Bool)
   | history(List<Note>)
-  | roster(Roster)
+  | roster(Frozen<Roster>)  // Anything else is copied on each step of its way.
   | next_serial(Serial)
   | register(Register)
 
@@ -49,9 +49,6 @@ fn Command.time(self) -> Moment {
     :settle(now) | :take_over(_, now) | :edit_register(_, now) => now
   }
 }
-
-pub shared port Engine =
-  state_machine.Machine<State, Command, Query, List<Change>, Refusal, Finding>
 
 // ## The rules, for the claims
 
@@ -137,14 +134,14 @@ spec fn has_no_way_back(was: Roster, roster: Roster, now: Moment) -> Bool {
 
 // ## Inside the engine
 
-fn State.new() -> State {
+pub fn State.new() -> State {
   claim result.is_sound() and result.book.roster.room_used() == 0
   claim every name: Name { not result.book.has_seen(name) }
 
   State {}
 }
 
-fn State.execute(edit self, command: Command) -> List<Change> fails Refusal {
+pub fn State.execute(edit self, command: Command) -> List<Change> fails Refusal {
   spec was = old @book
   spec time = command.time()
 
@@ -413,8 +410,11 @@ fn State.settle(edit self, now: Moment) -> List<Change> {
   changes
 }
 
-fn State.look_up(self, query: Query) -> Finding {
-  claim if query is :roster { result is :roster(found) and identical(found, @book.roster) }
+pub fn State.look_up(self, query: Query) -> Finding {
+  claim if query is :roster {
+    result is :roster(found) and identical(found.value, @book.roster)
+  }
+
   claim if result is :roster(found) { found.has_distinct_names() }
   claim if query is :next_serial {
     result is :next_serial(found) and found == @book.roster.next_serial
@@ -432,7 +432,7 @@ fn State.look_up(self, query: Query) -> Finding {
       @book.roster.needs_recall(now) or @journal.is_behind(@book.roster.picture_at(now))
     )
     :history(id) => :history(@journal.history(id))
-    :roster => :roster(@book.roster)
+    :roster => :roster(Frozen.of(@book.roster))
     :next_serial => :next_serial(@book.roster.next_serial)
     :register => :register(@register)
   }
@@ -440,20 +440,7 @@ fn State.look_up(self, query: Query) -> Finding {
 
 // The register has a limit of its own, so displays can still acknowledge when IDs have filled
 // memory.
-fn may_grow(command: Command) -> Bool { command is :receive_within(_, _, _) | :receive(_, _) }
-
-// Loads what's saved in `folder`, and carries out commands for as long as `serve` runs.
-pub fn run(folder: Path, serve: concurrent fn() fails error.Error) {
-  state_machine.run(
-    Engine,
-    folder,
-    () => State.new(),
-    state_machine.Config<Command> { may_grow: may_grow },
-    execute: (state, command) => state.execute(command),
-    look_up: (state, query) => state.look_up(query),
-    serve: serve,
-  )
-}
+pub fn may_grow(command: Command) -> Bool { command is :receive_within(_, _, _) | :receive(_, _) }
 
 // ## Snapshots
 // The IDs that have been seen may come to fill most of memory, which leaves no room to save them in
@@ -503,7 +490,7 @@ pub data Receipt { verdict: Verdict, next_serial: Serial }
 // Returns what became of the alert, once that's on disk.
 pub fn receive(alert: Alert) -> Receipt {
   command = Command.receive_within(usual_limits, alert, Clock.now())
-  replies = state_machine.call_all(Engine, [:execute(command), :look_up(:next_serial)])
+  replies = engine.call_all([:execute(command), :look_up(:next_serial)])
 
   verdict: Verdict = match replies[0] {
     :answered(changes) => {
@@ -535,34 +522,40 @@ pub fn settle(taken_over: List<Name>) {
 pub fn edit_register(edits: Edits) { carry_out(:edit_register(edits, Clock.now())) }
 
 fn carry_out(command: Command) {
-  changes = state_machine.execute(Engine, command) catch Refusal(_) {
-    panic("only an alert can be refused")
+  match engine.call_all([:execute(command)])[0] {
+    :answered(changes) => log_changes(changes)
+    :failed(e) => fail e
+    :refused(_) => panic("only an alert can be refused")
+    :looked_up(_) => panic("a reply is of its call's kind")
   }
+}
 
-  log_changes(changes)
+fn find(query: Query) -> Finding {
+  match take engine.call_all([:look_up(query)]).remove(0) {
+    :looked_up(found) => found
+    :failed(e) => fail e
+    :answered(_) | :refused(_) => panic("a reply is of its call's kind")
+  }
 }
 
 pub fn needs_settling() -> Bool {
-  :needs_settling(found) = state_machine.look_up(Engine, :needs_settling(Clock.now()))
-    else panic("a finding is of its query's kind")
+  :needs_settling(found) =
+    find(:needs_settling(Clock.now())) else panic("a finding is of its query's kind")
   found
 }
 
 pub fn history(id: AlertId) -> List<Note> {
-  :history(notes) =
-    state_machine.look_up(Engine, :history(id)) else panic("a finding is of its query's kind")
+  :history(notes) = find(:history(id)) else panic("a finding is of its query's kind")
   notes
 }
 
 pub fn copy_roster() -> Roster {
-  :roster(found) =
-    state_machine.look_up(Engine, :roster) else panic("a finding is of its query's kind")
-  found
+  :roster(found) = find(:roster) else panic("a finding is of its query's kind")
+  found.value
 }
 
 pub fn copy_register() -> Register {
-  :register(found) =
-    state_machine.look_up(Engine, :register) else panic("a finding is of its query's kind")
+  :register(found) = find(:register) else panic("a finding is of its query's kind")
   found
 }
 

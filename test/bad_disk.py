@@ -66,7 +66,29 @@ def the_feed_outlasts_a_disk_that_cannot_be_read():
         assert process.wait(30) == 0
 
 
+def a_folder_that_vanishes_is_not_taken_for_a_new_one():
+    os.mkdir("disk")
+    with server("disk/data") as process:
+        flood, fire = f"a 1 1 flood {TIMES} {TRIANGLE}", f"b 1 1 fire {TIMES} {TRIANGLE}"
+        assert broadcast(flood) == "OK a 1 forwarded"
+        with failing(process, "pwrite64,preadv2"):
+            assert broadcast(fire) == "ERR down b 1"
+            time.sleep(2)
+            os.rename("disk", "unmounted")
+            os.mkdir("disk")
+
+        time.sleep(3)
+        assert broadcast(fire) == "ERR down b 1"
+        assert hear(connect("SUBSCRIBE")) == ["ALERT a 1"]
+
+        os.rename("disk", "empty")
+        os.rename("unmounted", "disk")
+        time.sleep(3)
+        assert broadcast(flood) == "OK a 1 duplicate" and broadcast(fire) == "OK b 1 forwarded"
+
+
 if shutil.which("strace") is None:
     skip("strace isn't installed")
 
 the_feed_outlasts_a_disk_that_cannot_be_read()
+a_folder_that_vanishes_is_not_taken_for_a_new_one()
