@@ -1,0 +1,64 @@
+#!/usr/bin/env python3
+"""Acknowledges on real sockets, while the built server is still sending."""
+import socket
+import threading
+import time
+
+from support import PORT, TIMES, TRIANGLE, broadcast, connect, read_batch, server
+
+BORDER = " ".join(f"{1_000_000 + i},{1_000_000 + i * i}" for i in range(256))
+
+
+def first_batch(name):
+    """Returns the socket, and the first three words of each line."""
+    display = socket.socket()
+    display.setsockopt(socket.SOL_SOCKET, socket.SO_RCVBUF, 4096)
+    display.settimeout(60)
+    display.connect(("127.0.0.1", PORT))
+    display.sendall(f"DISPLAY {name}\n".encode())
+    with display.makefile() as lines:
+        count = int(lines.readline().split()[1])
+        return display, [" ".join(lines.readline().split()[:3]) for _ in range(count)]
+
+
+def an_ack_counts_though_the_display_closes_with_batches_unread():
+    names = [f"g{i:03}" for i in range(500)]
+    is_over = threading.Event()
+
+    def update_fire():
+        revision = 0
+        while not is_over.wait(0.002):
+            revision += 1
+            broadcast(f"fire {revision} 5 fire {TIMES} {TRIANGLE}")
+
+    with server("closing"):
+        assert broadcast(f"a 1 5 flood {TIMES} {TRIANGLE}") == "OK a 1 forwarded"
+        updater = threading.Thread(target=update_fire, daemon=True)
+        updater.start()
+        for name in names:
+            with first_batch(name)[0] as display:
+                time.sleep(0.01)
+                display.sendall(b"ACK 1\n")
+
+        time.sleep(2)
+        is_over.set()
+        updater.join()
+        unacked = set(f"{name} 1 acked" for name in names) - set(read_batch(connect("REACH a")))
+        assert not unacked, len(unacked)
+
+
+def an_ack_counts_though_the_display_has_stopped_reading():
+    with server("stuck"):
+        assert broadcast(f"a 1 5 flood {TIMES} {TRIANGLE}") == "OK a 1 forwarded"
+        with first_batch("g")[0] as display:
+            for i in range(1500):
+                assert broadcast(f"b{i} 1 5 hazard-{i} {TIMES} {BORDER}") == f"OK b{i} 1 forwarded"
+            display.sendall(b"ACK 1\n")
+            time.sleep(5)
+            assert read_batch(connect("REACH a")) == ["g 1 acked"]
+
+        assert "RESUME a 1" in first_batch("g")[1]
+
+
+an_ack_counts_though_the_display_closes_with_batches_unread()
+an_ack_counts_though_the_display_has_stopped_reading()
