@@ -118,3 +118,82 @@ test "a display that stops reading delays nobody, and skips to the present when 
   expect sent.filter(line => line.display == "stuck").map(line => line.words)
     == ["ALERT a 1", "ALERT a 9"]
 }
+
+type Pace = stopped | slow | quick
+type Ending = stays | half_closes | closes
+type Delay = Int where 0 <= it <= 3_000
+
+// From 2 s on, a large batch comes each second. The gateway reads its first one, and then slows.
+test "an ACK takes effect within a second, whatever the display does with what it's sent" (
+  pace: Pace,
+  ending: Ending,
+  delay_ms: Delay,
+  is_split: Bool,
+) {
+  fake_net.Network.set_faults(fake_net.Faults { ..fake_net.no_faults, buffer_bytes: 256 })
+  start = Clock.now()
+  border = List.filled_by(256, i => "{i},{i * i}").join(" ")
+  alerts = List.filled_by(
+    6,
+    i => "a{i} 1 1 h{i} {start} {start + 1h} {if i == 0 { town[..] } else { border[..] }}",
+  )
+
+  bytes_per_ms = match pace {
+    :stopped => 0
+    :slow => 1
+    :quick => 1_000
+  }
+
+  var steps: List<Step> = [
+    Step { after_ms: 1_500, action: :dial(8090) },
+    test_peers.send(0, "DISPLAY g\n"),
+    Step { after_ms: 100, action: :limit_reads(bytes_per_ms, 1) },
+    test_peers.send(0, if is_split { "AC" } else { "" }),
+    test_peers.send(delay_ms, if is_split { "K 1\n" } else { "ACK 1\n" }),
+  ]
+  match ending {
+    :stays => {}
+    :half_closes => steps.push(Step { action: :shutdown })
+    :closes => steps.push(Step { action: :close })
+  }
+
+  operator = Client {
+    name: "operator",
+    steps: [
+      Step { after_ms: 2_600 + delay_ms, action: :dial(8090) },
+      test_peers.send(0, "REACH a0\n"),
+    ],
+  }
+
+  heard = play([alerts], [Client { name: "g", steps }, operator])
+  expect heard.filter(line => line.display == "operator").map(line => line.words) == ["g 1 acked"]
+}
+
+test "an ACK ends a silence in the middle of a batch, and SAVED waits for the batch to end" {
+  fake_net.Network.set_faults(fake_net.Faults { ..fake_net.no_faults, buffer_bytes: 256 })
+  start = Clock.now()
+  border = List.filled_by(256, i => "{i},{i * i}").join(" ")
+  alerts = List.filled_by(3, i => "a{i} 1 1 h{i} {start + 35s} {start + 1h} {border}")
+  var gateway = subscriber("g", "DISPLAY g")
+  gateway.steps += [
+    Step { after_ms: 34_000, action: :limit_reads(5, 10) },
+    test_peers.send(1_000, "ACK 4\n"),
+  ]
+  operator = Client {
+    name: "operator",
+    steps: [
+      Step { after_ms: 35_400, action: :dial(8090) },
+      test_peers.send(0, "DISPLAYS\n"),
+      test_peers.send(1_000, "DISPLAYS\n"),
+    ],
+  }
+
+  expect play([alerts], [gateway, operator]).map(line => line.words) == [
+    "g gateway silent",
+    "g gateway online",
+    "ALERT a0 1",
+    "ALERT a1 1",
+    "ALERT a2 1",
+    "SAVED 4",
+  ]
+}
