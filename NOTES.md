@@ -19,6 +19,7 @@ None.
 13. Acknowledgments never change which alerts any display shows, and the feed never waits for one.
 14. No gateway is ever sent a drill, through any update, restart or clock change. A drill is an alert whose ID begins with `drill:`, in any case, even if an older build saved it.
 15. Where there are no drills, the rules on drills change no answer.
+16. An `ACK` that has arrived is never lost or kept waiting because of what's being sent.
 
 ## Other rules
 - There's no sign-in. Whoever can reach the UDP port can raise or cancel any alert.
@@ -48,7 +49,8 @@ None.
 - `WHY` has only the first `duplicate`, `stale` or `full` of each revision, though the log has them all. A malformed alert is only logged, with its ID and revision if those can be read.
 - A datagram that doesn't begin with `ALERT` and a space gets no reply.
 - Whoever can reach the TCP port can take over, move or forget any display's name. A name's case matters.
-- An `ACK` ends a silence as soon as it arrives, though its alerts only count as acknowledged once it's saved.
+- An `ACK` that covers every overdue batch ends a silence as soon as it arrives, though its alerts only count as acknowledged once it's saved.
+- A named display that sends a bad line in the middle of a batch gets the rest of the batch, and then `ERR request`. No `ACK` after that line counts.
 - An `ACK` with nothing new to save gets `SAVED` at once, even while the disk fails. That's when the name, its place and all the alerts that it covers are on disk already, as they usually are for a heartbeat.
 - An `ACK` that has arrived is still saved if its connection ends or is replaced, unless the name moves or is forgotten first. One that's read after the takeover is ignored.
 - The first batch of a new or moved name waits up to a quarter of a second for that to be saved. If the server stops before the disk has it, the name is as it was before.

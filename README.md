@@ -54,7 +54,7 @@ After `SUBSCRIBE`, a display sends nothing more. Each change comes as `UPDATE n`
 ## Named displays
 A name has the form of an ID. A named display's batches are numbered from 1 on each connection, as in `OK n 1` and then `UPDATE n 2`. The first has all that it should show now.
 
-- **Acknowledging.** Once it has applied batch k, it sends `ACK k`, which covers every `ALERT` and `RESUME` in batches 1 to k. When that's on disk, `SAVED k` comes between batches. One `SAVED` may answer several, by the highest number. An `ACK` that an earlier one covers is ignored. A number that no batch has had, or any other line, gets `ERR request`.
+- **Acknowledging.** Once it has applied batch k, it sends `ACK k`, which covers every `ALERT` and `RESUME` in batches 1 to k. It takes effect within a second, even in the middle of a batch, or if the display has stopped reading or has closed. When it's on disk, `SAVED k` comes between batches. One `SAVED` may answer several, by the highest number. An `ACK` that an earlier one covers is ignored. A number that no batch has had, or any other line, gets `ERR request`.
 - **Reconnecting.** An acknowledged alert comes as `RESUME` on any later connection under that name. Any other comes as `ALERT`, the first time on each connection. Each revision is acknowledged separately.
 - **Taking over and moving.** A new connection under a connected name takes over, and the old one gets `ERR replaced`. A name that connects at a different place from last time starts with nothing acknowledged. Being a gateway counts as a place.
 - **Heartbeats.** After ten seconds without a batch, it gets `UPDATE 0 k`, to acknowledge like any other. It's `silent`, though still fed, while no `ACK` covers a batch that was sent on this connection at least 30 seconds ago. Otherwise it's `online`, or `offline` if it isn't connected. Setting the clock doesn't affect these delays, and the log has each change of state.
@@ -140,6 +140,7 @@ When saved data is read, each polygon has to be simple, no alert may be held twi
 - That the feed notices when the clock is set, and keeps both rules on a wrong clock while the disk fails. That it reports only real takeovers. That an update counts as issued once it has made a late arrival `stale`, or if it took over under an older build.
 - That a named display's batches are worked out from its own acknowledgments, that each edit of a name gets into a save, that `SAVED` and `FORGET`'s `OK` wait for that save, and that what they confirm survives a crash or a power failure. A named display, `DISPLAYS` and `REACH` are tested against a plain model, through moves, restarts and changes of the clock.
 - That `DISPLAYS` and `REACH` leave drills out for gateways, and that drills which an older build saved follow the same rules. The models have drills too.
+- That an `ACK` takes effect in time, whatever is being sent.
 - Heartbeats, a display's state and its log, and named displays beside a failing disk.
 - That no error from the disk ends the server, and that everything works again once the disk does.
 - That confirmed alerts and seen revisions survive a crash, a power failure or memory that fills up.

@@ -154,7 +154,9 @@ test "an ACK takes effect within a second, whatever the display does with what i
   match ending {
     :stays => {}
     :half_closes => steps.push(Step { action: :shutdown })
-    :closes => steps.push(Step { action: :close })
+
+    // Unlike Linux, this network loses what has arrived at a reset. test/acks.py closes at once.
+    :closes => steps.push(Step { after_ms: 5, action: :close })
   }
 
   operator = Client {

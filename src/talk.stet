@@ -18,6 +18,7 @@ const max_wait_to_forget = 3s
 pub const options: listener.Options = listener.Options {
   idle_timeout: 5m,
   request_read_timeout: 30s,
+  write_timeout: feed.write_timeout,
   shutdown_timeout: 4s,
   files_per_connection: 0,
   memory_per_connection: 256 << 10,  // A display has an entry for each alert that it shows.

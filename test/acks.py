@@ -57,7 +57,17 @@ def an_ack_counts_though_the_display_has_stopped_reading():
             time.sleep(5)
             assert read_batch(connect("REACH a")) == ["g 1 acked"]
 
-        assert "RESUME a 1" in first_batch("g")[1]
+        display, lines = first_batch("g")
+        assert "RESUME a 1" in lines
+        display.close()
+
+        # This one closes as soon as it has acknowledged, with most of a batch unsent.
+        with socket.create_connection(("127.0.0.1", PORT)) as display:
+            display.sendall(b"DISPLAY h\n")
+            time.sleep(1)
+            display.sendall(b"ACK 1\n")
+        time.sleep(2)
+        assert read_batch(connect("REACH a")) == ["g 1 acked", "h 1 acked"]
 
 
 an_ack_counts_though_the_display_closes_with_batches_unread()
