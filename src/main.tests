@@ -620,6 +620,47 @@ test "whatever the disk's trouble, the feed keeps time, and all else works again
   })
 }
 
+// What WHY says of an ID, with the whole seconds since `start`.
+fn dated_story(id: Str, start: Moment) -> List<Text> {
+  ask("WHY {id}")[1..].map(line => {
+    (at, rest) = line.cut(' ')
+    "{((time.parse(at) else panic("it's a time")) - start).seconds()}: {rest else ""}"
+  })
+}
+
+// What the log says of an ID, from each line's revision on.
+fn logged(id: Str, since: scenarios.Checkpoint) -> List<Text> {
+  since.log_lines()
+    .filter(line => line.starts_with("info"))
+    .filter_map(line => copy (try line.cut_text(" id=\"{id}\" ").1))
+}
+
+test "WHY and the log have a warning that came and went while the disk was in trouble" {
+  with_server_at_noon(() => {
+    since = checkpoint()
+    _ = broadcast(timed("big 1 2 flood", expires: today("12:00:03")))
+    _ = broadcast(timed("small 1 1 flood", expires: today("12:00:06")))
+    expect say("gateway", "SUBSCRIBE") == ["OK 1", "ALERT big 1"]
+    with_trouble(each(:full, :failing_syncs, :dying(53)), () => {
+      expect hear_at("gateway", "12:00:03") == ["UPDATE 2", "CLEAR big 1", "ALERT small 1"]
+      expect hear_at("gateway", "12:00:06") == ["UPDATE 1", "CLEAR small 1"]
+      wait_until("12:00:07")
+    })
+
+    wait_until("12:00:12")
+    expect logged("small", since) == [
+      `revision=1 why="superseded by big 1"`,
+      `revision=1 why="active, and not superseded"`,
+      `revision=1 why="expired"`,
+    ]
+    for _ in 0..2 {
+      expect dated_story("small", today("12:00:00"))
+        == ["0: 1 superseded by big 1", "3: 1 forwarded", "6: 1 expired"]
+      restart(:kill)
+    }
+  })
+}
+
 // An alert of a burst. Each ID has its own hazard, and its last revision cancels it.
 data Arrival { id: Few, revision: Few, delay: Few }
 
