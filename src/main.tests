@@ -661,6 +661,82 @@ test "WHY and the log have a warning that came and went while the disk was in tr
   })
 }
 
+// Sends it with its times in seconds from `base`, and `tag` after its ID.
+fn Sketch.send(self, base: Moment, tag: Str = "", sender: Str = "radio") -> Text {
+  times = "{base + 1s * @starts()} {base + 1s * @ends()}"
+  broadcast("{sketch_ids[@id]}{tag} {@head().cut(' ').1 else ""} {times} {@area()}", sender)
+}
+
+// For each ID, what WHY and the log say once the alerts have run their course.
+fn records_of(
+  sketches: [Sketch],
+  tag: Str,
+  trouble: Trouble?,
+  good_seconds: Int,
+) -> List<List<Text>> {
+  since = checkpoint()
+  base = Moment.from_ms(since.at) + 2s
+  for sketch in sketches { _ = sketch.send(base, tag) }
+  wait(base + 1s * good_seconds - 500ms - Moment.from_ms(checkpoint().at))
+  if trouble is some(some_trouble) { with_trouble(some_trouble, () => wait(8s)) } else { wait(8s) }
+
+  // This may be the first that the server does on the mended disk.
+  _ = broadcast(alert("other{tag} 1 1 frost", town))
+  wait(10s)
+  sketch_ids.map(id => {
+    lines = dated_story("{id}{tag}", base - 2s) + logged("{id}{tag}", since)
+    lines.map(line => line.replace(tag, ""))
+  })
+}
+
+test "whatever the disk's trouble, WHY and the log end up as they would have without it" (
+  sketches: [Sketch; 6],
+  trouble: Trouble,
+  good_seconds: Few,
+) {
+  set_time_limit(120s)
+  with_server_at_noon(() => {
+    expect records_of(sketches, "-x", trouble, good_seconds)
+      == records_of(sketches, "-y", none, good_seconds)
+  })
+}
+
+// Some of the late ones are saved though they get ERR down, and the feed doesn't know of them.
+test "WHY and the log have each alert that a gateway got, whatever arrives during the trouble" (
+  sketches: [Sketch; 6],
+  late: [Sketch; 2],
+  trouble: Trouble,
+) {
+  set_time_limit(120s)
+  with_server_at_noon(() => {
+    (since, base) = (checkpoint(), today("12:00:12"))
+    for sketch in sketches { _ = sketch.send(base) }
+    expect say("gateway", "SUBSCRIBE") == ["OK 0"]
+    var got = List<(Text, Moment)>()
+    with_trouble(trouble, () => {
+      for n, sketch in late { _ = sketch.send(base, sender: "tv-{n}") }
+      while checkpoint().at < (base + 15s).ms() {
+        for line in hear("gateway") {
+          if line.cut(' ') is ("ALERT" | "RESUME", some(name)) {
+            got.push((name, Moment.from_ms(checkpoint().at)))
+          }
+        }
+      }
+    })
+
+    wait(5s)
+    for (name, at) in got {
+      (id, revision) = (name.cut(' ').0, name.cut(' ').1 else "")
+      notes = dated_story(id, base)
+      expect notes.has("{(at - base).seconds()}: {revision} forwarded")
+      expect not (notes.last_where(note => note.words().get(1) == revision) else "").ends_with(
+        "forwarded"
+      )
+      expect logged(id, since).has("revision={revision} why=\"active, and not superseded\"")
+    }
+  })
+}
+
 // An alert of a burst. Each ID has its own hazard, and its last revision cancels it.
 data Arrival { id: Few, revision: Few, delay: Few }
 
