@@ -20,6 +20,7 @@ None.
 14. No gateway is ever sent a drill, through any update, restart or clock change. A drill is an alert whose ID begins with `drill:`, in any case, even if an older build saved it.
 15. Where there are no drills, the rules on drills change no answer.
 16. An `ACK` that has arrived is never lost or kept waiting because of what's being sent.
+17. Once the disk works again, `WHY` and the log have each change that happened in the feed meanwhile, in order. `WHY` dates each to within a second. If the server stops before that, those notes may be lost.
 
 ## Other rules
 - There's no sign-in. Whoever can reach the UDP port can raise or cancel any alert.
@@ -30,7 +31,9 @@ None.
 - A real alert that an older build saved as superseded by a drill is forwarded as soon as this one starts.
 - IDs are kept for good. Once memory runs short, every alert is refused until the limit is raised, even an update or a cancellation.
 - Equally strong alerts with different IDs are two alerts, even if all else is equal. A gateway gets both, unless they're drills. A sign shows one at a time, but is sent the second as new if it wins the tie or outlasts the first, so a siren may sound twice.
-- The log may miss a decision that `WHY` has, if that's saved just as the disk fails or the server is killed. So an alert can be logged as "may not have been saved", and then be forwarded.
+- The log may miss a decision that `WHY` has, if the server is killed just as that's saved, or if it's the doing of an alert that got `ERR down` and was saved after all. So an alert can be logged as "may not have been saved", and then be forwarded.
+- Such an alert reaches the displays once the disk works, but `WHY` dates its effects from when it arrived. What the feed did meanwhile has notes too, so `WHY` can have a verdict twice.
+- While the disk fails, `WHY` may be behind the feed.
 - IDs are shared by all broadcasters, and their case matters. A hazard's case doesn't.
 - If two different alerts have the same ID and revision, the first to arrive counts.
 - A polygon includes its border, so an equal polygon counts as covered. A corner that repeats the one before it is ignored, and so is a last one that repeats the first.

@@ -1,5 +1,5 @@
 # Emergency Alert Deduplicator
-Broadcasters send emergency alerts over UDP, and displays get a merged feed over TCP, so that each hazard is shown once. Drills reach the signs and sirens, but not the phone gateways. A display that has a name acknowledges its alerts, so it doesn't take them as new again after a restart. Operators can ask what's active, why an alert was dropped, and which displays it reached. An alert is on disk before it's forwarded, and in the feed before it's confirmed. Decisions are logged to standard error, but one that's saved just as the disk fails or the server is killed may only be in `WHY`.
+Broadcasters send emergency alerts over UDP, and displays get a merged feed over TCP, so that each hazard is shown once. Drills reach the signs and sirens, but not the phone gateways. A display that has a name acknowledges its alerts, so it doesn't take them as new again after a restart. Operators can ask what's active, why an alert was dropped, and which displays it reached. An alert is on disk before it's forwarded, and in the feed before it's confirmed. Decisions are logged to standard error, but one that's saved just as the server is killed, or that follows from an alert that got `ERR down`, may only be in `WHY`.
 
     stet build
     tmp/main --udp 127.0.0.1:7000 --tcp 127.0.0.1:7001 --data data
@@ -72,6 +72,7 @@ An alert whose ID begins with `drill:`, in any mix of upper and lower case, is a
 ## If the disk fails
 No error from the disk ends a running server. Displays stay connected, new ones can connect, and confirmed alerts start, expire and resume on time. Whatever needs the disk gets `ERR down` or waits, and works again once the disk does, without a restart.
 
+- **`WHY` and the log catch up.** Once the disk works again, both have each change that happened meanwhile, in order, and `WHY` dates each to within a second. They wait in memory, so they may be lost if the server stops first. Catching up on 3,000 changes holds up the feed for under a second.
 - **A disk that's slow or hangs,** in a write or a sync, may hold up the feed until it answers. The feed then catches up.
 - **The server won't start while syncs fail,** so don't restart it then.
 
@@ -142,6 +143,7 @@ When saved data is read, each polygon has to be simple, no alert may be held twi
 - That `DISPLAYS` and `REACH` leave drills out for gateways, and that drills which an older build saved follow the same rules. The models have drills too.
 - That an `ACK` takes effect in time, whatever is being sent.
 - Heartbeats, a display's state and its log, and named displays beside a failing disk.
+- That `WHY` and the log get each change that the feed makes, once and in order, even from while the disk failed.
 - That no error from the disk ends the server, and that everything works again once the disk does.
 - That confirmed alerts and seen revisions survive a crash, a power failure or memory that fills up.
 

@@ -2,6 +2,8 @@
 // on keeping time while the engine waits for a slow or failing disk.
 import tasks
 import ./alert { Alert, Name }
+import ./backlog { Backlog }
+import ./journal { Noted, Sighting }
 import ./roster { Picture, Roster, Serial, has_no_gaps }
 
 pub const roster_copied = tasks.Notify.new()
@@ -13,7 +15,8 @@ pub shared port Board = Contents {
   publish,
   latest,
   serials,
-  unsaved_takeovers,
+  sightings_up_to,
+  confirm_sighting,
 }
 
 // A picture, with a number that changes whenever the picture does. The alerts that are `kept` are
@@ -23,9 +26,11 @@ pub data Edition { number: Int, picture: Frozen<Picture>, kept: Frozen<Set<Seria
 pub type Contents {
   roster: Roster,
   edition: Edition,
+  as_of: Moment,  // When the edition was last brought up to date.
+  backlog: Backlog,
 
-  // The revisions that have taken over here, but not yet in what's saved. The engine has to be told
-  // of them, since the clock may be set back before it gets to look.
+  // The revisions that have taken over here, but not yet in what's saved. They mustn't be undone by
+  // a copy from before the engine got the sighting, if the clock has been set back since.
   unsaved: List<Name> = [],
 }
   claim every method except [set_roster] {
@@ -47,17 +52,17 @@ spec fn has_same_issued(roster: Roster, other: Roster, now: Moment) -> Bool {
   }
 }
 
-pub fn new(take saved: Roster, now: Moment) -> Contents {
+pub fn new(take saved: Roster, noted: Noted, now: Moment) -> Contents {
   claim has_same_alerts(result.roster, old saved)
   claim if (old saved).is_linked() { result.roster.is_linked() }
 
   blank = Edition { number: 0, picture: Frozen.of(Map()), kept: Frozen.of(Set()) }
-  var board = Contents { roster: saved, edition: blank }
+  var board = Contents { roster: saved, edition: blank, as_of: now, backlog: Backlog(noted) }
   _ = board.publish(now)
   board
 }
 
-fn Contents.set_roster(edit self, take saved: Roster) {
+fn Contents.set_roster(edit self, take saved: Roster, noted: Noted) {
   claim has_same_alerts(@roster, old saved)
   claim if (old saved).is_linked() { @roster.is_linked() }
 
@@ -68,6 +73,7 @@ fn Contents.set_roster(edit self, take saved: Roster) {
   }
 
   @roster = saved
+  @backlog.rebase(noted)
   @take_over(replace(edit @unsaved, []))
   roster_copied.wake_all()
 }
@@ -91,7 +97,16 @@ fn Contents.take_over(edit self, names: [Name]) {
 
 fn Contents.next_serial(self) -> Serial { @roster.next_serial }
 
-fn Contents.unsaved_takeovers(self) -> List<Name> { @unsaved }
+// What the engine has to be told, before it does anything at `now`.
+fn Contents.sightings_up_to(edit self, now: Moment) -> List<Frozen<Sighting>> {
+  if now < @as_of or (roster.next_change(@edition.picture, @as_of) is some(due) and due <= now) {
+    _ = @publish(now)
+  }
+
+  @backlog.unlogged()
+}
+
+fn Contents.confirm_sighting(edit self, number: Int) -> Bool { @backlog.confirm(number) }
 
 // Brings the latest edition up to `now`, and returns its picture.
 fn Contents.publish(edit self, now: Moment) -> Frozen<Picture> {
@@ -121,6 +136,8 @@ fn Contents.publish(edit self, now: Moment) -> Frozen<Picture> {
     every _, entry in picture { @roster.bears_out(entry.alert, entry.standing, now) }
   }
 
+  @as_of = now
+  @backlog.observe(picture, now)
   spec drawn = picture
   if picture != @edition.picture.value {
     kept = Frozen.of(Set.of(@roster.kept.map((_, each) => each.serial)))

@@ -85,6 +85,7 @@ fn run_machine(folder: Path) {
       execute: (saved, command) => saved.execute(command),
       look_up: (saved, query) => saved.look_up(query),
       serve: pass_calls_on,
+      precheck: (saved, command) => saved.precheck(command),
     )
   }
 }

@@ -21,11 +21,19 @@ pub spec fn Change.is_of(self, entry: Entry) -> Bool {
     and @standing == entry.standing
 }
 
+// What the feed found changed when it looked at the clock. They're numbered in turn, so that one
+// can be sent again without being noted twice.
+pub data Sighting { number: Int, at: Moment, changes: Map<Serial, Change> }
+
+// What the feed has to know of the journal, to tell what's missing from it.
+pub data Noted { standings: Map<Serial, Standing>, last_sighting: Int }
+
 pub type Journal {
   notes: Map<AlertId, List<Note>> = Map(),
 
   // What was last noted of each alert that's held.
   pub readonly standings: Map<Serial, Standing> = Map(),
+  pub readonly last_sighting: Int = 0,
 }
   claim every method except [catch_up, restore] { identical(@standings, old @standings) }
 
@@ -40,8 +48,8 @@ pub fn Journal.new() -> Journal {
 // The latest notes on all of an ID's revisions, oldest first.
 pub fn Journal.history(self, id: AlertId) -> List<Note> { @notes.get(id) else [] }
 
-pub fn Journal.is_behind(self, picture: Picture) -> Bool {
-  picture.any((serial, entry) => @standings.get(serial) != entry.standing)
+pub fn Journal.noted(self) -> Noted {
+  Noted { standings: @standings, last_sighting: @last_sighting }
 }
 
 // Notes each standing that has changed, and returns those.
@@ -110,6 +118,31 @@ pub fn Journal.catch_up(edit self, picture: Picture, now: Moment) -> List<Change
   changes
 }
 
+// Catching up to the sighting's time has noted `changes`. Those are the sighting's own, unless
+// there was an alert here that the feed didn't have yet. Then what the feed really did is noted as
+// well.
+pub fn Journal.note_sighting(edit self, sighting: Sighting, changes: [Change]) {
+  @last_sighting = sighting.number
+  noted = Set.of(changes)
+  for _, change in sighting.changes {
+    if noted.has(change) { continue }
+
+    last = @last_standing(change.name)
+    @add(change.name, :held(change.standing), sighting.at)
+    if last is some(standing) and change.standing.is_news_after(standing) {
+      @add(change.name, :held(standing), sighting.at)
+    }
+  }
+}
+
+fn Journal.last_standing(self, name: Name) -> Standing? {
+  for note in reverse (try @notes.get(name.id)) {
+    if note.revision == name.revision and note.verdict is :held(standing) { return standing }
+  }
+
+  none
+}
+
 // Only the first of a kind is noted, so that repeats don't crowd out the other notes.
 pub fn Journal.note_refusal(edit self, name: Name, refusal: Refusal, now: Moment) {
   verdict = Verdict.refused(refusal)
@@ -128,18 +161,20 @@ fn Journal.add(edit self, name: Name, verdict: Verdict, now: Moment) {
 
 // ## Snapshots
 
-pub type Row = notes(AlertId, List<Note>) | standing(Serial, Standing)
+pub type Row = notes(AlertId, List<Note>) | standing(Serial, Standing) | last_sighting(Int)
 
 pub Row is Bytes
 
 pub fn Journal.each_row(self, save: fn(take Row)) {
   for id, notes in @notes { save(:notes(id, notes)) }
   for serial, standing in @standings { save(:standing(serial, standing)) }
+  save(:last_sighting(@last_sighting))
 }
 
 pub fn Journal.restore(edit self, row: Row) {
   match row {
     :notes(id, notes) => @notes[id] = notes
     :standing(serial, standing) => @standings[serial] = standing
+    :last_sighting(number) => @last_sighting = number
   }
 }

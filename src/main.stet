@@ -57,8 +57,8 @@ pub fn run() {
   folder: Path = options.data?.path() else "data"
   with Engine = mailbox.new() {
     engine.run(folder, () => {
-      with Board = board.new(state.copy_roster(), Clock.now()),
-          Roll = roll.new(state.copy_register()) {
+      (saved, noted) = state.copy_roster()
+      with Board = board.new(saved, noted, Clock.now()), Roll = roll.new(state.copy_register()) {
         serve(options)
       }
     })

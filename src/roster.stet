@@ -21,6 +21,11 @@ pub fn Standing.is_active(self) -> Bool { self is :shown | :superseded(_) }
 // Whether the alert can't be active again, unless the clock is put back.
 pub fn Standing.is_over(self) -> Bool { self is :replaced | :expired }
 
+// An expired alert that's then replaced is no more over than it was.
+pub fn Standing.is_news_after(self, was: Standing) -> Bool {
+  self != was and not (@is_over() and was.is_over())
+}
+
 pub data Entry { alert: Frozen<Alert>, standing: Standing }
 
 // Where every held alert stands at one time.
@@ -448,12 +453,6 @@ pub fn Roster.first_to_expire(self) -> AlertId? {
 // Whether the clock has been put back to before a kept alert was over.
 fn Roster.is_due_back(self, alert: Alert, now: Moment) -> Bool {
   not (alert.has_expired(now) and @counts_as_issued(alert, now))
-}
-
-pub fn Roster.needs_recall(self, now: Moment) -> Bool {
-  claim result == not @is_recalled(now)
-
-  @kept.any((_, kept) => @is_due_back(kept.alert, now))
 }
 
 // Holds the kept alerts again if they're not over at `now`.

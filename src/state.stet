@@ -1,11 +1,13 @@
 // What the server saves. Each command is on disk before it's answered, and a restart runs it again.
 import bytes { Bytes }
+import error
 import logging
 import server/state_machine
 import ./alert { Alert, AlertId, Name }
+import ./board { Board }
 import ./book { Book, Limits, Refusal, max_held, usual_limits }
-import ./engine
-import ./journal { Change, Journal, Note, Verdict }
+import ./engine { Call, Reply }
+import ./journal { Change, Journal, Note, Noted, Sighting, Verdict }
 import ./protocol
 import ./register { Edits, Register }
 import ./roster { Roster, Serial }
@@ -23,17 +25,17 @@ pub type State {
 
 pub type Command =
   | receive_within(limits: Limits, alert: Alert, now: Moment)
-  | receive(alert: Alert, now: Moment)  // This is only in the logs of older builds.
+  | receive(alert: Alert, now: Moment)  // These three are only in the logs of older builds.
   | settle(now: Moment)
   | take_over(names: List<Name>, now: Moment)  // The feed has seen these take over. It settles too.
-  | edit_register(edits: Edits, now: Moment)   // So does this.
+  | edit_register(edits: Edits, now: Moment)   // It settles too.
+  | catch_up(Frozen<Sighting>)                 // It settles as of when the feed looked.
 
-pub type Query = needs_settling(now: Moment) | history(AlertId) | roster | next_serial | register
+pub type Query = history(AlertId) | roster | next_serial | register
 
 pub type Finding =
-  | needs_settling(Bool)
   | history(List<Note>)
-  | roster(Frozen<Roster>)  // Anything else is copied on each step of its way.
+  | roster(Frozen<Roster>, Frozen<Noted>)  // Anything else is copied on each step of its way.
   | next_serial(Serial)
   | register(Register)
 
@@ -47,6 +49,7 @@ fn Command.time(self) -> Moment {
   match self {
     :receive_within(_, _, now) | :receive(_, now) => now
     :settle(now) | :take_over(_, now) | :edit_register(_, now) => now
+    :catch_up(sighting) => sighting.at
   }
 }
 
@@ -83,7 +86,7 @@ spec fn is_true(change: Change, roster: Roster, now: Moment) -> Bool {
 spec fn Command.alert(self) -> Alert? {
   match self {
     :receive_within(_, alert, _) | :receive(alert, _) => alert
-    :settle(_) | :take_over(_, _) | :edit_register(_, _) => none
+    :settle(_) | :take_over(_, _) | :edit_register(_, _) | :catch_up(_) => none
   }
 }
 
@@ -241,6 +244,11 @@ pub fn State.execute(edit self, command: Command) -> List<Change> fails Refusal 
     :receive_within(limits, alert, now) => @receive(alert, now, limits)
     :receive(alert, now) => @receive(alert, now, old_limits)
     :settle(now) | :edit_register(_, now) => @settle(now)
+    :catch_up(sighting) => {
+      changes = @settle(sighting.at)
+      @journal.note_sighting(sighting, changes)
+      changes
+    }
     :take_over(names, now) => {
       @book.take_over(names)
       prove if (old self).is_sound() { @is_sound() }
@@ -253,6 +261,13 @@ pub fn State.execute(edit self, command: Command) -> List<Change> fails Refusal 
 
       @settle(now)
     }
+  }
+}
+
+// Every call brings the sightings that aren't confirmed yet, so most of them are copies.
+pub fn State.precheck(self, command: Command) fails Refusal {
+  if command is :catch_up(sighting) and sighting.number <= @journal.last_sighting {
+    fail :duplicate
   }
 }
 
@@ -412,27 +427,20 @@ fn State.settle(edit self, now: Moment) -> List<Change> {
 
 pub fn State.look_up(self, query: Query) -> Finding {
   claim if query is :roster {
-    result is :roster(found) and identical(found.value, @book.roster)
+    result is :roster(found, _) and identical(found.value, @book.roster)
   }
 
-  claim if result is :roster(found) { found.has_distinct_names() }
+  claim if result is :roster(found, _) { found.has_distinct_names() }
   claim if query is :next_serial {
     result is :next_serial(found) and found == @book.roster.next_serial
   }
 
   claim if query is :register { result is :register(found) and identical(found, @register) }
   claim if query is :history(_) { result is :history(_) }
-  claim if query is :needs_settling(now) {
-    result is :needs_settling(found)
-      and (found or not @is_sound() or (@is_settled(now) and @book.roster.is_recalled(now)))
-  }
 
   match query {
-    :needs_settling(now) => :needs_settling(
-      @book.roster.needs_recall(now) or @journal.is_behind(@book.roster.picture_at(now))
-    )
     :history(id) => :history(@journal.history(id))
-    :roster => :roster(Frozen.of(@book.roster))
+    :roster => :roster(Frozen.of(@book.roster), Frozen.of(@journal.noted()))
     :next_serial => :next_serial(@book.roster.next_serial)
     :register => :register(@register)
   }
@@ -489,8 +497,9 @@ pub data Receipt { verdict: Verdict, next_serial: Serial }
 
 // Returns what became of the alert, once that's on disk.
 pub fn receive(alert: Alert) -> Receipt {
-  command = Command.receive_within(usual_limits, alert, Clock.now())
-  replies = engine.call_all([:execute(command), :look_up(:next_serial)])
+  now = Clock.now()
+  command = Command.receive_within(usual_limits, alert, now)
+  replies = call_at(now, [:execute(command), :look_up(:next_serial)])
 
   verdict: Verdict = match replies[0] {
     :answered(changes) => {
@@ -512,50 +521,79 @@ pub fn receive(alert: Alert) -> Receipt {
   Receipt { verdict, next_serial }
 }
 
-// Notes what time has changed, along with the takeovers that only the feed has seen.
-pub fn settle(taken_over: List<Name>) {
-  now = Clock.now()
-  carry_out(if taken_over.is_empty() { :settle(now) } else { :take_over(taken_over, now) })
-}
-
 // Returns once they're on disk.
-pub fn edit_register(edits: Edits) { carry_out(:edit_register(edits, Clock.now())) }
-
-fn carry_out(command: Command) {
-  match engine.call_all([:execute(command)])[0] {
+pub fn edit_register(edits: Edits) {
+  now = Clock.now()
+  match call_at(now, [:execute(:edit_register(edits, now))])[0] {
     :answered(changes) => log_changes(changes)
     :failed(e) => fail e
-    :refused(_) => panic("only an alert can be refused")
+    :refused(_) => panic("edits can't be refused")
     :looked_up(_) => panic("a reply is of its call's kind")
   }
 }
 
-fn find(query: Query) -> Finding {
-  match take engine.call_all([:look_up(query)]).remove(0) {
+// Returns once all that the feed has done is on disk, and in the log.
+pub fn save_sightings() {
+  sightings = Board.sightings_up_to(Clock.now())
+  if sightings.is_empty() { return }
+
+  replies = engine.call_all(calls_for(sightings))
+  if log_sightings(sightings, replies) is some(e) { fail e }
+}
+
+// The feed's sightings go first, or the journal would skip from before them to `now`.
+fn call_at(now: Moment, calls: List<Call>) -> List<Reply> {
+  sightings = Board.sightings_up_to(now)
+  var replies = engine.call_all(calls_for(sightings) + calls)
+  _ = log_sightings(sightings, replies)  // `save_sightings` tries again.
+  replies.split_off(sightings.size)
+}
+
+fn calls_for(sightings: [Frozen<Sighting>]) -> List<Call> {
+  sightings.map(sighting => Call.execute(:catch_up(sighting)))
+}
+
+// Logs those that are saved, and returns why the rest may not be. The lines come from the sighting,
+// since the engine's answer is lost if a sync fails, though the command may be saved in the end.
+fn log_sightings(sightings: [Frozen<Sighting>], replies: [Reply]) -> error.Error? {
+  for at, sighting in sightings {
+    if replies[at] is :failed(e) { return e }
+    if Board.confirm_sighting(sighting.number) {
+      log_changes(sighting.changes.values().sorted_by(change => change.name.revision))
+    }
+
+    if replies[at] is :answered(changes) {
+      seen = Set.of(sighting.changes.values())
+      log_changes(changes.filter(change => not seen.has(change)))
+    }
+  }
+
+  none
+}
+
+fn finding_in(take replies: List<Reply>) -> Finding {
+  match take replies.remove(0) {
     :looked_up(found) => found
     :failed(e) => fail e
     :answered(_) | :refused(_) => panic("a reply is of its call's kind")
   }
 }
 
-pub fn needs_settling() -> Bool {
-  :needs_settling(found) =
-    find(:needs_settling(Clock.now())) else panic("a finding is of its query's kind")
-  found
-}
-
 pub fn history(id: AlertId) -> List<Note> {
-  :history(notes) = find(:history(id)) else panic("a finding is of its query's kind")
+  :history(notes) = finding_in(call_at(Clock.now(), [:look_up(:history(id))]))
+    else panic("a finding is of its query's kind")
   notes
 }
 
-pub fn copy_roster() -> Roster {
-  :roster(found) = find(:roster) else panic("a finding is of its query's kind")
-  found.value
+pub fn copy_roster() -> (Roster, Frozen<Noted>) {
+  :roster(found, noted) =
+    finding_in(engine.call_all([:look_up(:roster)])) else panic("a finding is of its query's kind")
+  (found.into_owned(), noted)
 }
 
 pub fn copy_register() -> Register {
-  :register(found) = find(:register) else panic("a finding is of its query's kind")
+  :register(found) = finding_in(engine.call_all([:look_up(:register)]))
+    else panic("a finding is of its query's kind")
   found
 }
 

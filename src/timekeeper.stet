@@ -4,6 +4,7 @@ import error
 import logging
 import tasks
 import server/state_machine
+import ./backlog
 import ./board { Board }
 import ./roll { Roll }
 import ./roster
@@ -18,8 +19,8 @@ pub fn run() {
   _ = tasks.all(
     publish_pictures,
     log_silences,
-    () => after_each(state_machine.on_change(), () => Board.set_roster(state.copy_roster())),
-    () => after_each(board.published, settle_if_needed),
+    () => after_each(state_machine.on_change(), copy_to_board),
+    () => after_each(backlog.added, state.save_sightings),
     () => after_each(board.published, () => Roll.wake_connected()),
     () => after_each(roll.edited, save_edits),
   )
@@ -39,9 +40,9 @@ fn log_silences() {
   while tasks.sleep(max_sleep) is :woke { Roll.log_silences() }
 }
 
-fn settle_if_needed() {
-  taken_over = Board.unsaved_takeovers()
-  if not taken_over.is_empty() or state.needs_settling() { state.settle(taken_over) }
+fn copy_to_board() {
+  (saved, noted) = state.copy_roster()
+  Board.set_roster(saved, noted)
 }
 
 fn save_edits() {
