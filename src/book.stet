@@ -329,8 +329,14 @@ pub fn Book.retire(edit self, now: Moment) -> Picture {
     }
   }
 
-  @roster.link(now)
+  @link(now)
+  spec linked = @roster
   picture = @roster.picture_at(now)
+  prove @roster.is_in(picture, now) and was.is_in(picture, now)
+  prove every _, entry in picture {
+    not was.is_linked() or was.bears_out(entry.alert, entry.standing, now)
+  }
+
   @note_takeovers(picture, now)
   spec noted = @roster
   prove every name: Name {
@@ -341,6 +347,32 @@ pub fn Book.retire(edit self, now: Moment) -> Picture {
   @clear_out(picture, now)
   proof leaving_changes_nothing(was, @roster, now)
   picture
+}
+
+// Links are all that this changes.
+fn Book.link(edit self, now: Moment) {
+  spec was = old @roster
+  claim if was.is_linked() { @roster.is_linked_for(now) }
+  claim every serial: Serial {
+    @roster.held.get(serial)?.alert == was.held.get(serial)?.alert
+  }
+
+  claim @roster.held.size == was.held.size
+  claim identical(@roster.kept, was.kept) and identical(@roster.taken_over, was.taken_over)
+  claim every alert: Alert { @roster.stores(alert) == was.stores(alert) }
+  claim every name: Name {
+    @has_seen(name) == (old self).has_seen(name)
+      and @has_seen_below(name) == (old self).has_seen_below(name)
+      and @roster.has_overtaken(name, now) == was.has_overtaken(name, now)
+  }
+
+  claim every alert: Alert {
+    every standing: Standing {
+      @roster.bears_out(alert, standing, now) == was.bears_out(alert, standing, now)
+    }
+  }
+
+  @roster.link(now)
 }
 
 // Marks the revisions that replace a lower one in `picture`, before that one leaves.

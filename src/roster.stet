@@ -516,6 +516,14 @@ fn Roster.bring_back(edit self, added: Serial, take alert: Frozen<Alert>) {
   }
 
   for _, edit held in @held {
+    invariant every serial: Serial { @held.get(serial)?.alert == (old @held).get(serial)?.alert }
+    invariant every serial, weak in @held {
+      was = (old @held)[serial]
+      identical(weak.stronger, was.stronger)
+        and weak.is_complete
+          == (was.is_complete and (_rest.has(serial) or not may_hide(alert, weak.alert)))
+    }
+
     if held.is_complete and alert.supersedes(held.alert) { held.is_complete = false }
   }
 
@@ -525,34 +533,121 @@ fn Roster.bring_back(edit self, added: Serial, take alert: Frozen<Alert>) {
 // Compares alerts that came back, until it's known which are superseded at `now`. Those that aren't
 // active can wait, and one that's superseded needs only one link.
 pub fn Roster.link(edit self, now: Moment) {
-  claim if (old self).is_linked() { @is_linked_for(now) }
-  claim every serial: Serial { @held.get(serial)?.alert == (old @held).get(serial)?.alert }
-  claim @held.size == old @held.size
+  spec was = old self
+  claim if was.is_linked() { @is_linked_for(now) }
+  claim every serial: Serial { @held.get(serial)?.alert == was.held.get(serial)?.alert }
+  claim @held.size == was.held.size
 
   if @held.all((_, held) => held.is_complete) { return }
 
-  current = @current_revisions(now)
-  in_doubt = @held.keys().filter(
-    serial => not @held[serial].is_complete and @standing_of(@held[serial], current, now) is :shown
-  )
+  in_doubt = @in_doubt(now)
   if in_doubt.is_empty() { return }
 
-  // A link to the last to expire is the least likely to need replacing.
-  rivals = @held
-    .map((serial, held) => Rival {
-      serial,
-      alert: held.alert,
-      is_active: @standing_alone(held.alert, current, now) is :shown,
-    })
-    .sorted_by(rival => (not rival.is_active, now - rival.alert.expires))
-  for serial in in_doubt { @held[serial].compare_with(rivals) }
+  rivals = @rivals(now)
+  for serial, edit weak in @held {
+    invariant every other: Serial { @held.get(other)?.alert == was.held.get(other)?.alert }
+    invariant every other, held in @held {
+      if _rest.has(other) {
+        identical(held, was.held[other])
+      } else {
+        not was.is_linked() or (was.has_links_of(held) and was.can_judge(held, now))
+      }
+    }
+
+    if not in_doubt.has(serial) { continue }
+
+    weak.compare_with(rivals)
+    prove every other, strong in was.held {
+      if weak.is_complete and may_hide(strong.alert, weak.alert) { weak.stronger.has(other) }
+    }
+
+    prove not was.is_linked() or (was.has_links_of(weak) and was.can_judge(weak, now))
+  }
+
+  proof if was.is_linked() { same_alerts_same_links(was, self, now) }
+}
+
+// The alerts that seem to be shown, but may only lack a link.
+fn Roster.in_doubt(self, now: Moment) -> Set<Serial> {
+  claim every serial, weak in @held {
+    if result.has(serial) {
+      not weak.is_complete
+    } else {
+      not @is_linked() or @can_judge(weak, now)
+    }
+  }
+
+  current = @current_revisions(now)
+  var serials = Set<Serial>()
+  for serial, weak in @held {
+    if not weak.is_complete and @standing_of(weak, current, now) is :shown { serials.add(serial) }
+  }
+
+  serials
 }
 
 data Rival { serial: Serial, alert: Frozen<Alert>, is_active: Bool }
 
+// The held alerts, with the active ones first. A link to the last to expire will last the longest.
+fn Roster.rivals(self, now: Moment) -> List<Rival> {
+  claim every rival in result {
+    @held.get(rival.serial)?.alert == rival.alert
+      and rival.is_active == @has_active(rival.alert, now)
+  }
+
+  claim every serial, _ in @held {
+    any rival in result { rival.serial == serial }
+  }
+
+  current = @current_revisions(now)
+  var rivals = List<Rival>()
+  for serial, held in @held {
+    invariant every rival in rivals {
+      @held.get(rival.serial)?.alert == rival.alert
+        and rival.is_active == @has_active(rival.alert, now)
+    }
+
+    invariant every other, _ in @held {
+      _rest.has(other) or any rival in rivals { rival.serial == other }
+    }
+
+    is_active = @standing_alone(held.alert, current, now) is :shown
+    rivals.push(Rival { serial, alert: held.alert, is_active })
+  }
+
+  rivals.sort_by(rival => (not rival.is_active, now - rival.alert.expires))
+  rivals
+}
+
 // It stops at the first active one that supersedes this one.
 fn Held.compare_with(edit self, rivals: [Rival]) {
-  for rival in rivals {
+  proved require not @is_complete
+  claim @alert == old @alert
+  claim every serial in @stronger {
+    (old @stronger).has(serial)
+      or any rival in rivals { rival.serial == serial and may_hide(rival.alert, @alert) }
+  }
+
+  claim if @is_complete {
+    every rival in rivals {
+      @stronger.has(rival.serial) or not may_hide(rival.alert, @alert)
+    }
+  } else {
+    any rival in rivals {
+      rival.is_active and @stronger.has(rival.serial) and may_hide(rival.alert, @alert)
+    }
+  }
+
+  for at, rival in rivals {
+    invariant every serial in @stronger {
+      (old @stronger).has(serial)
+        or any done in rivals { done.serial == serial and may_hide(done.alert, @alert) }
+    }
+
+    invariant every done in rivals[..at] {
+      @stronger.has(done.serial) or not may_hide(done.alert, @alert)
+    }
+
     if not @stronger.has(rival.serial) and rival.alert.supersedes(@alert) {
       @stronger.add(rival.serial)
       if rival.is_active { return }
@@ -560,6 +655,20 @@ fn Held.compare_with(edit self, rivals: [Rival]) {
   }
 
   @is_complete = true
+}
+
+proof fn same_alerts_same_links(was: Roster, roster: Roster, now: Moment) {
+  require every serial: Serial {
+    roster.held.get(serial)?.alert == was.held.get(serial)?.alert
+  }
+
+  require identical(roster.taken_over, was.taken_over)
+  require every _, held in roster.held { was.has_links_of(held) and was.can_judge(held, now) }
+  claim roster.is_linked_for(now)
+
+  prove every name: Name {
+    roster.has_overtaken(name, now) == was.has_overtaken(name, now)
+  }
 }
 
 // ## Taking over
@@ -700,6 +809,7 @@ pub fn Roster.count_waiting(self, now: Moment) -> Int {
 fn Roster.standing_of(self, held: Held, current: Map<AlertId, Revision>, now: Moment) -> Standing {
   proved require @has_current(current, now), any _, each in @held { identical(each, held) }
   claim @is_right(held.alert, result, now)
+  claim if @is_linked() and result is not :shown { @can_judge(held, now) }
   claim if @is_linked() and (result is not :shown or @can_judge(held, now)) {
     @is_fair(held.alert, result, now)
   }
