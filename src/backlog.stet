@@ -14,6 +14,11 @@ pub type Backlog {
   latest: Int,                               // The number of the latest sighting.
   logged: Int,                               // Those up to this one are on disk, and in the log.
 }
+  // No sighting is dropped until it's on disk and in the log.
+  claim every method {
+    every sighting in old @sightings { sighting.number <= @logged or @sightings.has(sighting) }
+  }
+  claim every method except [confirm] { @logged == old @logged }
 
 pub fn Backlog.new(noted: Noted) -> Backlog {
   Backlog { standings: noted.standings, latest: noted.last_sighting, logged: noted.last_sighting }
@@ -30,8 +35,28 @@ pub fn Backlog.rebase(edit self, noted: Noted) {
 }
 
 pub fn Backlog.observe(edit self, picture: Picture, now: Moment) {
+  // Whatever the journal wouldn't have of the picture goes into a new sighting, with its time.
+  claim every serial, entry in picture {
+    ((old @standings).get(serial) is some(was)
+        and (was == entry.standing or (was.is_over() and entry.standing.is_over())))
+      or (@sightings.last() is some(sighting)
+        and sighting.number == old @latest + 1
+        and sighting.at == now
+        and sighting.changes.get(serial) is some(change)
+        and change.is_of(entry))
+  }
+
   var changes = Map<Serial, Change>()
   for serial, entry in picture {
+    invariant every other, done in picture {
+      if _rest.has(other) {
+        @standings.get(other) == (old @standings).get(other)
+      } else {
+        ((old @standings).get(other) is some(was) and not done.standing.is_news_after(was))
+          or (changes.get(other) is some(change) and change.is_of(done))
+      }
+    }
+
     if @standings.get(serial) is some(was) and not entry.standing.is_news_after(was) { continue }
     changes[serial] = Change { name: entry.alert.name(), standing: entry.standing }
     @standings[serial] = entry.standing
