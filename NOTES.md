@@ -1,7 +1,7 @@
 # Notes
 
 ## Open questions about the spec
-None.
+- **When did an alert happen, if it was saved just as the disk failed?** Its broadcaster gets `ERR down` or a late reply, and the displays only get it once the disk works. `WHY` still dates its effects as if they'd had it on arrival, and the log may miss those, as before. Rule 17 is taken to be about what the feed did meanwhile. That has notes too, so `WHY` can have a verdict twice.
 
 ## Rules that must always hold
 1. An alert is dropped as superseded only if its whole polygon lies within that of one active, higher-priority alert for the same hazard.
@@ -31,8 +31,7 @@ None.
 - A real alert that an older build saved as superseded by a drill is forwarded as soon as this one starts.
 - IDs are kept for good. Once memory runs short, every alert is refused until the limit is raised, even an update or a cancellation.
 - Equally strong alerts with different IDs are two alerts, even if all else is equal. A gateway gets both, unless they're drills. A sign shows one at a time, but is sent the second as new if it wins the tie or outlasts the first, so a siren may sound twice.
-- The log may miss a decision that `WHY` has, if the server is killed just as that's saved, or if it's the doing of an alert that got `ERR down` and was saved after all. So an alert can be logged as "may not have been saved", and then be forwarded.
-- Such an alert reaches the displays once the disk works, but `WHY` dates its effects from when it arrived. What the feed did meanwhile has notes too, so `WHY` can have a verdict twice.
+- The log may miss a decision that `WHY` has, if the server is killed just as that's saved, or if it follows from an alert that was saved just as the disk failed. So an alert can be logged as "may not have been saved", and then be forwarded.
 - While the disk fails, `WHY` may be behind the feed.
 - IDs are shared by all broadcasters, and their case matters. A hazard's case doesn't.
 - If two different alerts have the same ID and revision, the first to arrive counts.

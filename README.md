@@ -1,5 +1,5 @@
 # Emergency Alert Deduplicator
-Broadcasters send emergency alerts over UDP, and displays get a merged feed over TCP, so that each hazard is shown once. Drills reach the signs and sirens, but not the phone gateways. A display that has a name acknowledges its alerts, so it doesn't take them as new again after a restart. Operators can ask what's active, why an alert was dropped, and which displays it reached. An alert is on disk before it's forwarded, and in the feed before it's confirmed. Decisions are logged to standard error, but one that's saved just as the server is killed, or that follows from an alert that got `ERR down`, may only be in `WHY`.
+Broadcasters send emergency alerts over UDP, and displays get a merged feed over TCP, so that each hazard is shown once. Drills reach the signs and sirens, but not the phone gateways. A display that has a name acknowledges its alerts, so it doesn't take them as new again after a restart. Operators can ask what's active, why an alert was dropped, and which displays it reached. An alert is on disk before it's forwarded, and in the feed before it's confirmed. Decisions are logged to standard error, but one that's saved just as the server is killed, or that follows from an alert that was saved just as the disk failed, may only be in `WHY`.
 
     stet build
     tmp/main --udp 127.0.0.1:7000 --tcp 127.0.0.1:7001 --data data
@@ -14,6 +14,10 @@ There's no sign-in, so keep both ports on a network that you trust. To try it, f
     head -n 1 <&3   # OK town 1 superseded by valley 1
     echo SUBSCRIBE >&4
     head -n 2 <&4   # OK 1, and then ALERT valley 1 5 flood …
+
+**Open files.** 1,000 displays need a limit of 1,420 open files, and operators need more, so set `ulimit -n 2048`. With 1,024, only 704 connections are let in, and the rest get `ERR full`.
+
+**A newer build** starts on data that was left by a clean stop, with SIGTERM on a working disk. After a crash or a kill, it exits with code 2. Start the old build, stop it with SIGTERM, and then start the new one. Or set `DATA_NEW_RULES=1` for one start. That runs the latest commands again by the new rules, so `WHY` may then differ from what broadcasters were told. An older build can't open what this one has saved.
 
 ## Broadcasters
 Each datagram is one alert:
@@ -73,6 +77,7 @@ An alert whose ID begins with `drill:`, in any mix of upper and lower case, is a
 No error from the disk ends a running server. Displays stay connected, new ones can connect, and confirmed alerts start, expire and resume on time. Whatever needs the disk gets `ERR down` or waits, and works again once the disk does, without a restart.
 
 - **`WHY` and the log catch up.** Once the disk works again, both have each change that happened meanwhile, in order, and `WHY` dates each to within a second. They wait in memory, so they may be lost if the server stops first. Catching up on 3,000 changes holds up the feed for under a second.
+- **An alert that was saved just as the disk failed** gets `ERR down` or a late reply, and reaches the displays once the disk works. `WHY` dates its effects as if they'd had it on arrival.
 - **A disk that's slow or hangs,** in a write or a sync, may hold up the feed until it answers. The feed then catches up.
 - **The server won't start while syncs fail,** so don't restart it then.
 
@@ -111,6 +116,7 @@ The proofs cover the rules, and not the code that feeds them or sends their answ
 - An update is exactly the difference between what a display shows and what it should show.
 - After `SUBSCRIBE`, an alert comes as `ALERT` the first time that it's shown, and as `RESUME` after that, for as long as it's held.
 - The feed's next planned wake-up passes over no issue time and no expiry. That it wakes then is only tested.
+- Whatever the feed finds changed is recorded with its time, and isn't dropped until it's reported saved. That it compares with the right notes, and that the record reaches `WHY` and the log, is only tested.
 
 **Named displays**
 - Acknowledgments never change which alerts a display shows.
@@ -138,7 +144,7 @@ When saved data is read, each polygon has to be simple, no alert may be held twi
 - Reading and writing the protocol, leaving out repeated corners, how `ACTIVE` picks and words its lines, the answers to `WHY`, and the log.
 - Whether a refused alert is called `duplicate` or `stale`, whether one that has left is called `expired` or `replaced`, and which of two equally strong alerts a sign shows.
 - That a confirmed alert is in the feed, that changes reach displays on time, even beside a stuck display or a failing disk.
-- That the feed notices when the clock is set, and keeps both rules on a wrong clock while the disk fails. That it reports only real takeovers. That an update counts as issued once it has made a late arrival `stale`, or if it took over under an older build.
+- That the feed notices when the clock is set, and keeps both rules on a wrong clock while the disk fails. That the takeovers which it sees get saved. That an update counts as issued once it has made a late arrival `stale`, or if it took over under an older build.
 - That a named display's batches are worked out from its own acknowledgments, that each edit of a name gets into a save, that `SAVED` and `FORGET`'s `OK` wait for that save, and that what they confirm survives a crash or a power failure. A named display, `DISPLAYS` and `REACH` are tested against a plain model, through moves, restarts and changes of the clock.
 - That `DISPLAYS` and `REACH` leave drills out for gateways, and that drills which an older build saved follow the same rules. The models have drills too.
 - That an `ACK` takes effect in time, whatever is being sent.
@@ -148,7 +154,7 @@ When saved data is read, each polygon has to be simple, no alert may be held twi
 - That confirmed alerts and seen revisions survive a crash, a power failure or memory that fills up.
 
 ## Speed
-With 2,000 alerts held, an ordinary one takes about a millisecond. Comparing two different, nested polygons of 256 corners takes a quarter of a millisecond, so an alert that's nested with 1,000 of those holds up the feed for a quarter of a second. Every ID is remembered for good, and a million take about 300 MB. Leave another 256 MB for the held alerts, which need that much if all 2,000 are nested. With less, some get `ERR down` or no reply.
+With 2,000 alerts held, an ordinary one takes about a millisecond. Comparing two different, nested polygons of 256 corners takes a quarter of a millisecond, so an alert that's nested with 1,000 of those holds up the feed for a quarter of a second. Every ID is remembered for good, and a million take about 300 MB if each is sent once. Its notes for `WHY` add to that. With five revisions that are each sent twice, a million take 1.7 GB, and with the full 100 notes, 12 GB. Leave another 256 MB for the held alerts, which need that much if all 2,000 are nested. With less, some get `ERR down` or no reply.
 
 With 1,000 active drills that each cover the same 1,000 weaker real alerts, each new alert takes about 0.06 s. slow/drills.py runs that.
 

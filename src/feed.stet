@@ -44,7 +44,7 @@ fn each_line(heading: Str, update: Update, send: fn(Str) fails listener.EndReaso
 // its first batch for this long.
 const max_wait_for_name = 250ms
 
-const max_unread = 64 << 10
+const max_unread = 64 << 10  // That's thousands of ACKs.
 
 // However the connection ends, its name goes offline.
 unique type Attendance { link: Link } cleanup Roll.leave(link)
