@@ -638,16 +638,7 @@ fn Held.compare_with(edit self, rivals: [Rival]) {
     }
   }
 
-  for at, rival in rivals {
-    invariant every serial in @stronger {
-      (old @stronger).has(serial)
-        or any done in rivals { done.serial == serial and may_hide(done.alert, @alert) }
-    }
-
-    invariant every done in rivals[..at] {
-      @stronger.has(done.serial) or not may_hide(done.alert, @alert)
-    }
-
+  for rival in rivals {
     if not @stronger.has(rival.serial) and rival.alert.supersedes(@alert) {
       @stronger.add(rival.serial)
       if rival.is_active { return }

@@ -405,6 +405,14 @@ fn State.settle(edit self, now: Moment) -> List<Change> {
 
   picture = @book.retire(now)
   changes = @journal.catch_up(picture, now)
+
+  // Without this, the claim on a first standing takes a long search.
+  prove every serial, held in was.held {
+    picture.get(serial) is some(entry)
+      and entry.alert == held.alert
+      and ((old @journal).standings.has(serial) or any change in changes { change.is_of(entry) })
+  }
+
   prove if (old self).is_sound() {
     every serial: Serial {
       @book.roster.held.get(serial)?.alert
