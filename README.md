@@ -158,7 +158,7 @@ With 2,000 alerts held, an ordinary one takes about a millisecond. Comparing two
 
 With 1,000 active drills that each cover the same 1,000 weaker real alerts, each new alert takes about 0.06 s. slow/drills.py runs that.
 
-Keeping 2,000 expired alerts adds up to a fifth of a millisecond to each new one. Those that come back when the clock is put back are only compared once they're active, and only until one is found that supersedes them. The feed waits for that. For 2,000 of 256 corners, it takes well under a second if they share an outline or few are active at once, and up to two seconds if they're all active and nested. It takes three and a half if they're all active, with different priorities and separate areas.
+Keeping 2,000 expired alerts adds up to a fifth of a millisecond to each new one. Those that come back when the clock is put back are only compared once they're active, and only until one is found that supersedes them. The feed waits for that. For 2,000 of 256 corners, it takes well under a second if they share an outline or few are active at once, and up to two seconds if they're all active and nested. It takes three and a half if they're all active, with different priorities and separate areas. slow/clock.sh times a full server as its clock is set.
 
 **Two kinds of input can still take over five seconds,** when the clock is set or as the alerts that came back start and end. Both need many large polygons for one hazard, with different outlines and priorities, and each pair of those costs about half a millisecond.
 - Active alerts that nearly cover each other, and only differ near the ends of their borders. 200 take 11 s, and 2,000 would take 20 minutes.

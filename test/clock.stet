@@ -185,14 +185,16 @@ fn floods_that_seemed_to_expire_resume() {
   })
 }
 
-// A full server of large floods, which are drawn to be nested, and so slow to compare. Each lasts
-// for up to `longest`, within the last 100 days. An update counts as issued whatever the clock
-// says.
+// Large floods, which are drawn to be nested, and so slow to compare. Each lasts for up to
+// `longest`, within the last 100 days. An update counts as issued whatever the clock says.
 fn any_floods_come_back_in_time(seed: u64, outlines: Int, priorities: Int, longest: Duration) {
   server = Server("drawn-{seed}")
   now = Clock.now()
   var rng = random.new(seed)
-  for i in 0..1_990 {
+
+  // The gate's build isn't optimized, and is 20 times slower. slow/clock.sh fills the server.
+  floods = Env.get("FLOODS")?.to_int() else 200
+  for i in 0..floods {
     id = if rng.below(4) == 0 { "drill:{i}" } else { "f{i}" }
     area = outline(1_000_000 + 100 * rng.below(outlines))
     lasts = longest * (1 + rng.below(100)) / 100
