@@ -4,7 +4,7 @@ Broadcasters send emergency alerts over UDP, and displays get a merged feed over
     stet build
     tmp/main --udp 127.0.0.1:7000 --tcp 127.0.0.1:7001 --data data
 
-There's no sign-in, so keep both ports on a network that you trust. To try it, from another bash:
+There's no sign-in, so keep both ports on a network that you trust. Whoever can reach them can raise or cancel any alert, and take over, move or forget any display's name. To try it, from another bash:
 
     times='2020-01-01T00:00:00Z 2090-01-01T00:00:00Z'
     exec 3<> /dev/udp/127.0.0.1/7000 4<> /dev/tcp/127.0.0.1/7001
@@ -29,11 +29,11 @@ The ID and the hazard are 1 to 128 visible ASCII characters. The revision and th
 | Reply | Meaning |
 |-|-|
 | `OK id revision verdict` | The verdict is `forwarded`, `waiting` (for its issue time), `superseded by id revision`, `expired`, `duplicate` or `stale` (a higher revision has taken over). |
-| `ERR field` | That field is malformed, as in `ERR polygon`. `ERR fields` means that there are too few. |
+| `ERR field` | That field is malformed, as in `ERR polygon`. `ERR fields` means that there are too few, or that a byte isn't UTF-8. |
 | `ERR full id revision` | 2,000 alerts are already active or waiting, or this one would wait and 1,000 already do. Updates to those that take effect at once are still accepted. |
 | `ERR down id revision` | It may not have been saved, since the disk is failing or memory is short. |
 
-It's always safe to send an alert again, so do that after `ERR full`, `ERR down` or no reply.
+It's always safe to send an alert again, so do that after `ERR full`, `ERR down` or no reply. A datagram that doesn't begin with `ALERT` and a space gets none.
 
 ## Displays and operators
 A request is one line, and its reply is `OK n` and then n lines. After any `ERR`, the connection is closed.
@@ -54,6 +54,8 @@ After `SUBSCRIBE`, a display sends nothing more. Each change comes as `UPDATE n`
 - `CLEAR id revision`: stop showing this alert.
 - `ALERT …`, as a broadcaster writes it: show this alert, which is new on this connection.
 - `RESUME …`, with the same fields: show this alert again, as when a stronger one has ended.
+
+A display that connects again is sent all that it should show now as `ALERT`, so such a gateway should compare IDs and revisions before it calls anyone again.
 
 ## Named displays
 A name has the form of an ID. A named display's batches are numbered from 1 on each connection, as in `OK n 1` and then `UPDATE n 2`. The first has all that it should show now.
@@ -77,12 +79,12 @@ An alert whose ID begins with `drill:`, in any mix of upper and lower case, is a
 No error from the disk ends a running server. Displays stay connected, new ones can connect, and confirmed alerts start, expire and resume on time. Whatever needs the disk gets `ERR down` or waits, and works again once the disk does, without a restart.
 
 - **`WHY` and the log catch up.** Once the disk works again, both have each change that happened meanwhile, in order, and `WHY` dates each to within a second. They wait in memory, so they may be lost if the server stops first. Catching up on 3,000 changes holds up the feed for under a second.
-- **An alert that was saved just as the disk failed** gets `ERR down` or a late reply, and reaches the displays once the disk works. `WHY` dates its effects as if they'd had it on arrival.
+- **An alert that was saved just as the disk failed** gets `ERR down` or a late reply, and reaches the displays once the disk works. `WHY` dates its effects as if they'd had it on arrival, and may have a verdict twice.
 - **A disk that's slow or hangs,** in a write or a sync, may hold up the feed until it answers. The feed then catches up.
 - **The server won't start while syncs fail,** so don't restart it then.
 
 ## If the clock is wrong
-The server can't know which reading of its clock was right, so it follows two rules, which outlast a restart.
+The server can't know which reading of its clock was right, so it follows two rules, which outlast a restart. It notices within a second that the clock has been set, and is up to date within five, but for the inputs under [Speed](#speed).
 - **An expired alert is kept,** even one that arrived expired. If the clock is put back, it stands as its times say, and needn't be sent again. A display that had it is told `RESUME`, and any other `ALERT`. `WHY` and the log record its return.
 - **A revision that has replaced a lower one counts as issued,** whatever the clock says later. So setting the clock back doesn't undo an update or a cancellation.
 
@@ -154,7 +156,7 @@ When saved data is read, each polygon has to be simple, no alert may be held twi
 - That confirmed alerts and seen revisions survive a crash, a power failure or memory that fills up.
 
 ## Speed
-With 2,000 alerts held, an ordinary one takes about a millisecond. Comparing two different, nested polygons of 256 corners takes a quarter of a millisecond, so an alert that's nested with 1,000 of those holds up the feed for a quarter of a second. Every ID is remembered for good, and a million take about 300 MB if each is sent once. Its notes for `WHY` add to that. With five revisions that are each sent twice, a million take 1.7 GB, and with the full 100 notes, 12 GB. Leave another 256 MB for the held alerts, which need that much if all 2,000 are nested. With less, some get `ERR down` or no reply.
+With 2,000 alerts held, an ordinary one takes about a millisecond. Comparing two different, nested polygons of 256 corners takes a quarter of a millisecond, so an alert that's nested with 1,000 of those holds up the feed for a quarter of a second. Every ID is remembered for good, and a million take about 300 MB if each is sent once. Its notes for `WHY` add to that. With five revisions that are each sent twice, a million take 1.7 GB, and with the full 100 notes, 12 GB. Leave another 256 MB for the held alerts, which need that much if all 2,000 are nested. With less, some get `ERR down` or no reply. Once memory runs short, every alert is refused until the limit is raised, even an update or a cancellation.
 
 With 1,000 active drills that each cover the same 1,000 weaker real alerts, each new alert takes about 0.06 s. slow/drills.py runs that.
 
