@@ -58,6 +58,12 @@ pub fn Sketch.area(self) -> Text { "{@left},0 {@right()},0 {@right()},1 {@left},
 
 pub fn Sketch.alert(self) -> Alert { sample(@head(), @area(), @starts(), @ends()) }
 
+// As a broadcaster writes it. Its times count in `unit`s from `base`, and `tag` follows its ID.
+pub fn Sketch.text(self, base: Moment, unit: Duration, tag: Str = "") -> Text {
+  head = "{sketch_ids[@id]}{tag} {@head().cut(' ').1 else ""}"
+  "{head} {base + unit * @starts()} {base + unit * @ends()} {@area()}"
+}
+
 // Where the alerts stand at a time, if they all arrived at time 0. Any that are refused are left
 // out.
 pub fn picture_of(alerts: [Alert], seconds: Int) -> Picture {

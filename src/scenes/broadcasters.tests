@@ -1,7 +1,7 @@
 // What a broadcaster is told, and what the log says of its alerts.
 import tasks
 import server/scenarios { checkpoint, udp_connect_to, write_bytes }
-import ../samples { region, town }
+import ../samples { town }
 import ./harness { alert, broadcast, receive, send, send_datagram, udp_port, with_server }
 
 with scenarios
@@ -17,7 +17,7 @@ test "a malformed alert is refused, and any other datagram is ignored" {
 test "the log says why each alert was forwarded or dropped" {
   with_server(() => {
     since = checkpoint()
-    expect broadcast(alert("big 1 2 flood", region)) == "OK big 1 forwarded"
+    expect broadcast(alert("big 1 2 flood")) == "OK big 1 forwarded"
     for reply in ["superseded by big 1", "duplicate"] {
       expect broadcast(alert("small 1 1 flood", town)) == "OK small 1 {reply}"
     }

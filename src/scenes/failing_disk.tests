@@ -4,9 +4,9 @@ import time
 import server/scenarios { checkpoint, close, main_host, move_clock, set_disk_fault, wait }
 import ../samples { coast, region, sketch_ids, town, Few, Sketch }
 import ./harness {
-  active_verdicts, alert, ask, broadcast, ends_with_error, hear, receive, restart, say, send,
-  set_clock, states_logged, story, timed, today, wait_until, with_acknowledged_alert, with_server,
-  with_server_at_noon, Screen, Stop,
+  active_verdicts, alert, answer_to, ask, broadcast, ends_with_error, hear, noon, now, receive,
+  restart, say, send, set_clock, states_logged, story, today, wait_until, with_acknowledged_alert,
+  with_server, Screen, Stop,
 }
 
 with scenarios
@@ -33,7 +33,7 @@ fn with_trouble(trouble: Trouble, meanwhile: fn()) {
 // What a display hears next, which has to be at about that time.
 fn hear_at(display: Str, clock: Str) -> List<Text> {
   lines = hear(display, 20s)
-  expect today(clock) <= Moment.from_ms(checkpoint().at) < today(clock) + 200ms
+  expect today(clock) <= now() < today(clock) + 200ms
   lines
 }
 
@@ -43,7 +43,7 @@ test "when the disk is full, new alerts are refused, but those held still expire
   with_server(() => {
     small = alert("small 1 1 flood", town)
     _ = broadcast(small)
-    _ = broadcast(alert("big 1 2 flood", region, lasts: 10s))
+    _ = broadcast(alert("big 1 2 flood", issued: now(), expires: now() + 10s))
     _ = send("display", "SUBSCRIBE\n")
 
     set_disk_fault(:full)
@@ -61,7 +61,7 @@ test "alerts expire and resume on time while the disk hangs or fails" {
   with_server(() => {
     small = alert("small 1 1 flood", town)
     _ = broadcast(small)
-    _ = broadcast(alert("big 1 2 flood", region, lasts: 10s))
+    _ = broadcast(alert("big 1 2 flood", issued: now(), expires: now() + 10s))
     _ = send("display", "SUBSCRIBE\n")
 
     set_disk_fault(each(:error, :slow(1m)))
@@ -74,17 +74,17 @@ test "whatever the disk's trouble, the feed keeps time, and all else works again
   trouble: Trouble,
   is_busy: Bool,
 ) {
-  with_server_at_noon(() => {
-    small = timed("small 1 1 flood")
-    _ = broadcast(timed("big 1 9 flood", expires: today("12:00:04")))
+  with_server(() => {
+    small = alert("small 1 1 flood")
+    _ = broadcast(alert("big 1 9 flood", expires: today("12:00:04")))
     expect broadcast(small) == "OK small 1 superseded by big 1"
-    expect broadcast(timed("later 1 5 fire", issued: today("12:00:10"))) == "OK later 1 waiting"
+    expect broadcast(alert("later 1 5 fire", issued: today("12:00:10"))) == "OK later 1 waiting"
     expect say("gateway", "SUBSCRIBE") == ["OK 1", "ALERT big 1"]
 
     with_trouble(trouble, () => {
       expect hear_at("gateway", "12:00:04") == ["UPDATE 2", "CLEAR big 1", "ALERT small 1"]
       if is_busy {
-        expect not broadcast(timed("drill:a 1 5 frost", area: coast)).starts_with("OK")
+        expect not broadcast(alert("drill:a 1 5 frost", coast)).starts_with("OK")
       }
 
       expect hear_at("gateway", "12:00:10") == ["UPDATE 1", "ALERT later 1"]
@@ -93,7 +93,7 @@ test "whatever the disk's trouble, the feed keeps time, and all else works again
     })
 
     expect hear("s1", 5s) == ["SAVED 1"]
-    expect broadcast(timed("new 1 5 storm"), "tv") == "OK new 1 forwarded"
+    expect broadcast(alert("new 1 5 storm"), "tv") == "OK new 1 forwarded"
     expect hear("gateway") == ["UPDATE 1", "ALERT new 1"]
     expect broadcast(small, "tv") == "OK small 1 duplicate" and story("new") == ["1 forwarded"]
 
@@ -127,7 +127,7 @@ test "an alert that's saved after ERR down is forwarded, and WHY has what the lo
 
     set_disk_fault(:ok)
     expect receive("display", 10s) == ["UPDATE 1", "ALERT {text}"]
-    expect ask("WHY a").map(line => line.cut(' ').1 else "") == ["1", "1 forwarded"]
+    expect story("a") == ["1 forwarded"]
   })
 }
 
@@ -139,7 +139,8 @@ fn Arrival.name(self) -> Text { "a{@id} {@revision}" }
 fn Arrival.is_cancel(self) -> Bool { @revision == 3 }
 
 fn Arrival.text(self) -> Text {
-  alert("{@name()} 1 hazard-{@id}", town, lasts: if @is_cancel() { 0s } else { 1h })
+  lasts = if @is_cancel() { 0s } else { 1h }
+  alert("{@name()} 1 hazard-{@id}", town, issued: now(), expires: now() + lasts)
 }
 
 // Whether a gateway shows this revision, or a higher one that was sent.
@@ -183,7 +184,7 @@ test "whenever the disk fails, the displays have whatever a broadcaster was told
 
 // What WHY says of an ID, with the whole seconds since `start`.
 fn dated_story(id: Str, start: Moment) -> List<Text> {
-  ask("WHY {id}")[1..].map(line => {
+  answer_to("WHY {id}").map(line => {
     (at, rest) = line.cut(' ')
     "{((time.parse(at) else panic("it's a time")) - start).seconds()}: {rest else ""}"
   })
@@ -197,35 +198,29 @@ fn logged(id: Str, since: scenarios.Checkpoint) -> List<Text> {
 }
 
 test "WHY and the log have a warning that came and went while the disk was in trouble" {
-  with_server_at_noon(() => {
+  with_server(() => {
     since = checkpoint()
-    _ = broadcast(timed("big 1 2 flood", expires: today("12:00:03")))
-    _ = broadcast(timed("small 1 1 flood", expires: today("12:00:06")))
+    _ = broadcast(alert("big 1 2 flood", expires: today("12:00:03")))
+    _ = broadcast(alert("small 1 1 flood", expires: today("12:00:06")))
     expect say("gateway", "SUBSCRIBE") == ["OK 1", "ALERT big 1"]
     with_trouble(each(:full, :failing_syncs, :dying(53)), () => {
       expect hear_at("gateway", "12:00:03") == ["UPDATE 2", "CLEAR big 1", "ALERT small 1"]
       expect hear_at("gateway", "12:00:06") == ["UPDATE 1", "CLEAR small 1"]
-      wait_until("12:00:07")
+      wait_until(today("12:00:07"))
     })
 
-    wait_until("12:00:12")
+    wait_until(today("12:00:12"))
     expect logged("small", since) == [
       `revision=1 why="superseded by big 1"`,
       `revision=1 why="active, and not superseded"`,
       `revision=1 why="expired"`,
     ]
     for _ in 0..2 {
-      expect dated_story("small", today("12:00:00"))
+      expect dated_story("small", noon)
         == ["0: 1 superseded by big 1", "3: 1 forwarded", "6: 1 expired"]
       restart(:kill)
     }
   })
-}
-
-// Sends it with its times in seconds from `base`, and `tag` after its ID.
-fn Sketch.send(self, base: Moment, tag: Str = "", sender: Str = "radio") -> Text {
-  times = "{base + 1s * @starts()} {base + 1s * @ends()}"
-  broadcast("{sketch_ids[@id]}{tag} {@head().cut(' ').1 else ""} {times} {@area()}", sender)
 }
 
 // For each ID, what WHY and the log say once the alerts have run their course.
@@ -236,9 +231,9 @@ fn records_of(
   good_seconds: Int,
 ) -> List<List<Text>> {
   since = checkpoint()
-  base = Moment.from_ms(since.at) + 2s
-  for sketch in sketches { _ = sketch.send(base, tag) }
-  wait(base + 1s * good_seconds - 500ms - Moment.from_ms(checkpoint().at))
+  base = now() + 2s
+  for sketch in sketches { _ = broadcast(sketch.text(base, 1s, tag)) }
+  wait_until(base + 1s * good_seconds - 500ms)
   if trouble is some(some_trouble) { with_trouble(some_trouble, () => wait(8s)) } else { wait(8s) }
 
   // This may be the first that the server does on the mended disk.
@@ -256,7 +251,7 @@ test "whatever the disk's trouble, WHY and the log end up as they would have wit
   good_seconds: Few,
 ) {
   set_time_limit(120s)
-  with_server_at_noon(() => {
+  with_server(() => {
     expect records_of(sketches, "-x", trouble, good_seconds)
       == records_of(sketches, "-y", none, good_seconds)
   })
@@ -269,18 +264,16 @@ test "WHY and the log have each alert that a gateway got, whatever arrives durin
   trouble: Trouble,
 ) {
   set_time_limit(120s)
-  with_server_at_noon(() => {
+  with_server(() => {
     (since, base) = (checkpoint(), today("12:00:12"))
-    for sketch in sketches { _ = sketch.send(base) }
+    for sketch in sketches { _ = broadcast(sketch.text(base, 1s)) }
     expect say("gateway", "SUBSCRIBE") == ["OK 0"]
     var got = List<(Text, Moment)>()
     with_trouble(trouble, () => {
-      for n, sketch in late { _ = sketch.send(base, sender: "tv-{n}") }
-      while checkpoint().at < (base + 15s).ms() {
+      for n, sketch in late { _ = broadcast(sketch.text(base, 1s), "tv-{n}") }
+      while now() < base + 15s {
         for line in hear("gateway") {
-          if line.cut(' ') is ("ALERT" | "RESUME", some(name)) {
-            got.push((name, Moment.from_ms(checkpoint().at)))
-          }
+          if line.cut(' ') is ("ALERT" | "RESUME", some(name)) { got.push((name, now())) }
         }
       }
     })
@@ -302,7 +295,7 @@ test "WHY and the log have each alert that a gateway got, whatever arrives durin
 
 test "if the clock is set back before an expiry could be saved, the alert resumes" {
   with_server(() => {
-    short = alert("short 1 1 fire", town, lasts: 10s)
+    short = alert("short 1 1 fire", town, issued: now(), expires: now() + 10s)
     _ = broadcast(short)
     _ = send("display", "SUBSCRIBE\n")
     set_disk_fault(:full)
@@ -314,8 +307,8 @@ test "if the clock is set back before an expiry could be saved, the alert resume
 }
 
 test "an expired warning comes back even if the disk is failing when the clock is put right" {
-  with_server_at_noon(() => {
-    flood = timed("a 1 5 flood")
+  with_server(() => {
+    flood = alert("a 1 5 flood")
     _ = broadcast(flood)
     _ = send("gateway", "SUBSCRIBE\n")
     move_clock(24h)
@@ -323,7 +316,7 @@ test "an expired warning comes back even if the disk is failing when the clock i
     expect story("a").last() == "1 expired"
 
     set_disk_fault(each(:full, :error, :slow(1m)))
-    expect not broadcast(timed("b 1 5 fire", expires: today("11:30:00"))).starts_with("OK")
+    expect not broadcast(alert("b 1 5 fire", expires: today("11:30:00"))).starts_with("OK")
     set_clock(today("12:01:00"))
     expect receive("gateway", 2s) == ["UPDATE 1", "RESUME {flood}"]
     expect active_verdicts() == ["a 1 forwarded"]
@@ -334,8 +327,9 @@ test "an expired warning comes back even if the disk is failing when the clock i
 data Edit { revision: Few, issued: Few }
 
 fn Edit.text(self) -> Text {
-  issued = today("12:00:00") + 1m * @issued
-  timed("a {@revision} 5 flood", issued, if @revision == 3 { issued } else { today("18:00:00") })
+  issued = noon + 1m * @issued
+  expires = if @revision == 3 { issued } else { today("18:00:00") }
+  alert("a {@revision} 5 flood", region, issued, expires)
 }
 
 // An edit may arrive, and then the clock is set to each of these minutes in turn.
@@ -345,9 +339,9 @@ test "however the clock is set, displays keep the highest revision that has ever
   steps: [Meddling; 4],
 ) {
   set_time_limit(120s)
-  with_server_at_noon(() => {
-    _ = broadcast(timed("a 0 5 flood"))
-    var gateway = Screen("SUBSCRIBE"), sent = List<Edit>(), highest = 0, now = 0
+  with_server(() => {
+    _ = broadcast(alert("a 0 5 flood"))
+    var gateway = Screen("SUBSCRIBE"), sent = List<Edit>(), highest = 0, reading = 0
     for step in steps {
       if step.arrival is some(arrival) {
         expect broadcast(arrival.text()).starts_with("OK")
@@ -357,11 +351,11 @@ test "however the clock is set, displays keep the highest revision that has ever
       if step.is_disk_full { set_disk_fault(:full, optional: true) }
       for minute in step.minutes {
         for other in sent {
-          if other.issued <= max(now, minute) { highest = max(highest, other.revision) }
+          if other.issued <= max(reading, minute) { highest = max(highest, other.revision) }
         }
 
-        now = minute
-        set_clock(today("12:00:00") + 1m * now)
+        reading = minute
+        set_clock(noon + 1m * minute)
         wait(2s)
         names: List<Text> = if highest == 3 { [] } else { ["a {highest}"] }
         expect gateway.names() == names
@@ -372,8 +366,7 @@ test "however the clock is set, displays keep the highest revision that has ever
       wait(5s)
       if step.stop is some(stop) {
         restart(stop)
-        close(gateway.connection)
-        gateway = Screen("SUBSCRIBE")
+        gateway.reconnect()
       }
     }
   })
@@ -382,13 +375,13 @@ test "however the clock is set, displays keep the highest revision that has ever
 // ## Named displays
 
 test "while the disk fails, a new name is fed on time, and SAVED waits" {
-  with_server_at_noon(() => {
-    _ = broadcast(timed("a 1 5 flood"))
-    expect broadcast(timed("b 1 5 fire", issued: today("12:00:05"))) == "OK b 1 waiting"
+  with_server(() => {
+    _ = broadcast(alert("a 1 5 flood"))
+    expect broadcast(alert("b 1 5 fire", issued: today("12:00:05"))) == "OK b 1 waiting"
     set_disk_fault(each(:full, :error))
     expect say("s1", "DISPLAY s1 5,5") == ["OK 1 1", "ALERT a 1"]
     expect hear("s1", 5s) == ["UPDATE 1 2", "ALERT b 1"]
-    expect Moment.from_ms(checkpoint().at) < today("12:00:05.2")
+    expect now() < today("12:00:05.2")
     expect say("s1", "ACK 2", 3s) == []
     expect ask("DISPLAYS") == ["OK 1", "s1 5,5 online 2"]
     expect ask("REACH b") == ["OK 1", "s1 1 unacked"]
@@ -405,7 +398,7 @@ test "a display that answers its heartbeats isn't silent while the disk fails" {
   with_acknowledged_alert(() => {
     since = checkpoint()
     set_disk_fault(each(:full, :error, :slow(29s)))  // At 30s, server/wal blocks the core.
-    expect not broadcast(timed("b 1 5 fire", area: coast)).starts_with("OK")
+    expect not broadcast(alert("b 1 5 fire", coast)).starts_with("OK")
     expect say("moved", "DISPLAY s1 6,6") == ["OK 1 1", "ALERT a 1"]
     for number in 1..=4 {
       expect say("moved", "ACK {number}", 11s) == ["UPDATE 0 {number + 1}"]

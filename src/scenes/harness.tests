@@ -15,17 +15,11 @@ with scenarios
 
 pub const udp_port: net.Port = 8091
 
+// The scene begins at noon, on an empty server.
 pub fn with_server(scenario: fn()) {
-  scenarios.run(
-    main.main,
-    settings: ["--udp", "127.0.0.1:{udp_port}", "--tcp", "127.0.0.1:8090"],
-    scenario,
-  )
-}
-
-pub fn with_server_at_noon(scenario: fn()) {
-  with_server(() => {
-    set_clock(today("12:00:00"))
+  settings: [Str] = ["--udp", "127.0.0.1:{udp_port}", "--tcp", "127.0.0.1:8090"]
+  scenarios.run(main.main, settings: settings, () => {
+    set_clock(noon)
     scenario()
   })
 }
@@ -42,34 +36,41 @@ pub fn restart(stop: Stop, at: Moment? = none) {
 
   if at is some(moment) { set_clock(moment) }
   start([])
+
+  // The next `ask` needs a new connection, and only one that has been used can be closed.
+  _ = receive("operator", 1ms)
   close("operator")
 }
 
 // ## The clock
 
-pub fn from_now(delay: Duration) -> Text { time.format(Moment.from_ms(checkpoint().at) + delay) }
-
 // A time on the day that these tests take place, such as "12:00:10".
 pub fn today(clock: Str) -> Moment { time.parse("2030-06-01T{clock}Z") else panic("it's a time") }
 
-pub fn set_clock(to: Moment) { move_clock(to - Moment.from_ms(checkpoint().at)) }
+pub const noon = today("12:00:00")
 
-pub fn wait_until(clock: Str) { wait(today(clock) - Moment.from_ms(checkpoint().at)) }
+// What the server's clock says.
+pub fn now() -> Moment { Moment.from_ms(checkpoint().at) }
+
+pub fn set_clock(to: Moment) { move_clock(to - now()) }
+
+pub fn wait_until(moment: Moment) { wait(moment - now(), jumps: 4) }
 
 // ## Broadcasters
 
-// The text of an alert that's issued now. `head` is its ID, revision, priority and hazard.
-pub fn alert(head: Str, area: Str, lasts: Duration = 1h) -> Text {
-  "{head} {from_now(0s)} {from_now(lasts)} {area}"
-}
-
-pub fn timed(
+// The text of an alert. `head` is its ID, revision, priority and hazard.
+pub fn alert(
   head: Str,
+  area: Str = region,
   issued: Moment = today("11:00:00"),
   expires: Moment = today("18:00:00"),
-  area: Str = region,
 ) -> Text {
   "{head} {issued} {expires} {area}"
+}
+
+// `simulate` may move the date, so this one is active for years on each side of it.
+pub fn lasting_alert(head: Str) -> Text {
+  alert(head, issued: noon - 24h * 3_650, expires: noon + 24h * 3_650)
 }
 
 // Returns the reply, which is empty if there wasn't one.
@@ -112,8 +113,8 @@ pub fn ends_with_error(connection: Str, text: Str, error: Str) -> Bool {
 
 // On a connection called s1, `s1` at 5,5 has acknowledged `a 1`.
 pub fn with_acknowledged_alert(scenario: fn()) {
-  with_server_at_noon(() => {
-    expect broadcast(timed("a 1 5 flood")) == "OK a 1 forwarded"
+  with_server(() => {
+    expect broadcast(alert("a 1 5 flood")) == "OK a 1 forwarded"
     expect say("s1", "DISPLAY s1 5,5") == ["OK 1 1", "ALERT a 1"]
     expect ask("DISPLAYS") == ["OK 1", "s1 5,5 online 1"]
     expect ask("REACH a") == ["OK 1", "s1 1 unacked"]
@@ -144,6 +145,12 @@ fn Screen.apply(edit self, lines: [Text]) {
   }
 }
 
+// After a restart.
+pub fn Screen.reconnect(edit self) {
+  close(@connection)
+  self = Screen(@connection)
+}
+
 pub fn Screen.names(edit self) -> List<Text> {
   @apply(receive(@connection, 200ms))
   @showing.keys().sorted()
@@ -153,9 +160,17 @@ pub fn Screen.names(edit self) -> List<Text> {
 
 pub fn ask(request: Str) -> List<Text> { send("operator", "{request}\n") }
 
+// The lines after the OK.
+pub fn answer_to(request: Str) -> List<Text> {
+  var lines = ask(request)
+  heading = lines.remove(0)
+  expect heading == "OK {lines.size}"
+  lines
+}
+
 // The lines of ACTIVE, with just each alert's name and verdict.
 pub fn active_verdicts(request: Str = "ACTIVE") -> List<Text> {
-  ask(request)[1..].map(line => {
+  answer_to(request).map(line => {
     words = line.words().list()
     "{words[0]} {words[1]} {words[6..].join(" ")}"
   })
@@ -163,7 +178,7 @@ pub fn active_verdicts(request: Str = "ACTIVE") -> List<Text> {
 
 // What WHY says of an ID, without the times.
 pub fn story(id: Str) -> List<Text> {
-  ask("WHY {id}")[1..].map(line => copy (line.cut(' ').1 else ""))
+  answer_to("WHY {id}").map(line => copy (line.cut(' ').1 else ""))
 }
 
 // The states that the log has for s1.

@@ -1,10 +1,10 @@
 // The whole server against plain models. The proofs stop at the engine's commands and at each
 // display's update. This covers what joins those up: the clock, the log and its snapshots, the
 // board, and the text on the wire.
-import server/scenarios { checkpoint, close, wait }
+import server/scenarios { close, wait }
 import ../samples { active_in, hides, sketch_ids, verdicts_on, Few, Model, Reading, Sketch }
 import ./harness {
-  ask, broadcast, hear, restart, say, set_clock, today, with_server, with_server_at_noon, Screen,
+  answer_to, ask, broadcast, hear, noon, restart, say, set_clock, wait_until, with_server, Screen,
   Stop,
 }
 
@@ -51,18 +51,18 @@ fn check_outputs(edit gateway: Screen, edit sign: Screen, active: [Sketch]) {
 
 // ## Alerts
 
-fn replies_to(sketch: Sketch, seen: [Sketch], now: Int) -> List<Text> {
+fn replies_to(sketch: Sketch, seen: [Sketch], reading: Int) -> List<Text> {
   others = seen.filter(other => other.id == sketch.id)
-  if others.any(other => other.revision > sketch.revision and other.starts() <= now) {
+  if others.any(other => other.revision > sketch.revision and other.starts() <= reading) {
     return ["stale"]
   }
 
   if others.any(other => other.revision == sketch.revision) { return ["duplicate"] }
-  if now < sketch.starts() { return ["waiting"] }
-  if now >= sketch.ends() {
+  if reading < sketch.starts() { return ["waiting"] }
+  if reading >= sketch.ends() {
     ["expired"]
   } else {
-    verdicts_on(sketch, active_in(seen + [sketch], now))
+    verdicts_on(sketch, active_in(seen + [sketch], reading))
   }
 }
 
@@ -72,26 +72,25 @@ data Minute { arrivals: [Sketch; 2], stop: Stop? }
 test "the server agrees with a model that forgets nothing, across restarts" (minutes: [Minute; 8]) {
   set_time_limit(120s)
   with_server(() => {
-    base = Moment.from_ms(checkpoint().at)
     var seen = List<Sketch>(), gateway = Screen("SUBSCRIBE"), sign = Screen("SUBSCRIBE 3,0")
     check_outputs(edit gateway, edit sign, [])
-    for now, minute in minutes {
+    for reading, minute in minutes {
       if minute.stop is some(stop) {
         restart(stop)
-        for connection in [gateway.connection, sign.connection] { close(connection) }
-        (gateway, sign) = (Screen("SUBSCRIBE"), Screen("SUBSCRIBE 3,0"))
+        gateway.reconnect()
+        sign.reconnect()
       }
 
       for sketch in minute.arrivals {
-        times = "{base + 1m * sketch.starts()} {base + 1m * sketch.ends()}"
-        reply = broadcast("{sketch.head()} {times} {sketch.area()}")
-        expect replies_to(sketch, seen, now).any(verdict => reply == "OK {sketch.name()} {verdict}")
+        reply = broadcast(sketch.text(noon, 1m))
+        expect replies_to(sketch, seen, reading)
+          .any(verdict => reply == "OK {sketch.name()} {verdict}")
         if not seen.any(other => other.name() == sketch.name()) { seen.push(sketch) }
       }
 
-      check_outputs(edit gateway, edit sign, active_in(seen, now))
-      wait(base + 1m * (now + 1) - Moment.from_ms(checkpoint().at) + 10ms)
-      check_outputs(edit gateway, edit sign, active_in(seen, now + 1))
+      check_outputs(edit gateway, edit sign, active_in(seen, reading))
+      wait_until(noon + 1m * (reading + 1) + 10ms)
+      check_outputs(edit gateway, edit sign, active_in(seen, reading + 1))
     }
   })
 }
@@ -101,26 +100,24 @@ data Jump { to: Reading, stop: Stop?, arrivals: [Sketch; 2] }
 
 test "the server agrees with a model however its clock is set, across restarts" (jumps: [Jump; 8]) {
   set_time_limit(120s)
-  with_server_at_noon(() => {
-    base = today("12:00:00")
+  with_server(() => {
     var model = Model(room: 2_000, waiting_room: 1_000)
     var gateway = Screen("SUBSCRIBE"), sign = Screen("SUBSCRIBE 3,0")
     check_outputs(edit gateway, edit sign, [])
     for jump in jumps {
       model.set_clock(jump.to)
       if jump.stop is some(stop) {
-        restart(stop, at: base + 1m * jump.to)
-        for connection in [gateway.connection, sign.connection] { close(connection) }
-        (gateway, sign) = (Screen("SUBSCRIBE"), Screen("SUBSCRIBE 3,0"))
+        restart(stop, at: noon + 1m * jump.to)
+        gateway.reconnect()
+        sign.reconnect()
       } else {
-        set_clock(base + 1m * jump.to)
+        set_clock(noon + 1m * jump.to)
         wait(1s)
       }
 
       check_outputs(edit gateway, edit sign, model.active())
       for sketch in jump.arrivals {
-        times = "{base + 1m * sketch.starts()} {base + 1m * sketch.ends()}"
-        reply = broadcast("{sketch.head()} {times} {sketch.area()}")
+        reply = broadcast(sketch.text(noon, 1m))
         expect model.receive(sketch).any(verdict => reply == "OK {sketch.name()} {verdict}")
       }
 
@@ -208,7 +205,7 @@ fn Named.check(edit self, active: [Sketch]) {
   count = wanted.count(sketch => not @acked.has(sketch.name()))
   expect ask("DISPLAYS") == ["OK 1", "n {@place()} {state} {count}"]
   for id, text in sketch_ids {
-    expect ask("REACH {text}")[1..] == wanted
+    expect answer_to("REACH {text}") == wanted
       .filter(sketch => sketch.id == id)
       .map(
         sketch => "n {sketch.revision} {if @acked.has(sketch.name()) { "acked" } else { "unacked" }}"
@@ -225,20 +222,18 @@ test "a named display agrees with a model however the clock is set, across resta
   turns: [Turn; 8],
 ) {
   set_time_limit(120s)
-  with_server_at_noon(() => {
-    base = today("12:00:00")
+  with_server(() => {
     var model = Model(room: 2_000, waiting_room: 1_000), named = Named {}
     named.connect(none)
     for turn in turns {
       if turn.clock is some(minute) {
         model.set_clock(minute)
-        set_clock(base + 1m * minute)
+        set_clock(noon + 1m * minute)
         wait(1s)
       }
 
       sketch = turn.arrival
-      times = "{base + 1m * sketch.starts()} {base + 1m * sketch.ends()}"
-      _ = (model.receive(sketch), broadcast("{sketch.head()} {times} {sketch.area()}"))
+      _ = (model.receive(sketch), broadcast(sketch.text(noon, 1m)))
       named.check(model.active())
       if turn.is_acked and named.is_connected { named.acknowledge(named.batches.size) }
 

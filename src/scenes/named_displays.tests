@@ -1,12 +1,10 @@
 // Displays that have a name, and acknowledge what they're sent.
 import tasks
-import server/scenarios {
-  checkpoint, close, move_clock, power_loss, send_sigterm, start, wait, write_bytes_until,
-}
+import server/scenarios { checkpoint, close, move_clock, send_sigterm, wait, write_bytes_until }
 import ../samples { coast, town }
 import ./harness {
-  alert, ask, broadcast, ends_with_error, hear, restart, say, send, set_clock, states_logged, timed,
-  today, with_acknowledged_alert, with_server, with_server_at_noon, Stop,
+  alert, answer_to, ask, broadcast, ends_with_error, hear, lasting_alert, restart, say, send,
+  set_clock, states_logged, today, with_acknowledged_alert, with_server, Stop,
 }
 
 with scenarios
@@ -18,7 +16,7 @@ test "after a restart, an alert only resumes for the name that acknowledged it" 
     restart(each(Stop.all))
     expect ask("DISPLAYS") == ["OK 1", "s1 5,5 offline 0"]
     expect ask("REACH a") == ["OK 1", "s1 1 acked"]
-    flood = timed("a 1 5 flood")
+    flood = alert("a 1 5 flood")
     expect send("again", "DISPLAY s1 5,5\n") == ["OK 1 1", "RESUME {flood}"]
     expect send("s2", "DISPLAY s2 5,5\n") == ["OK 1 1", "ALERT {flood}"]
     expect send("unnamed", "SUBSCRIBE 5,5\n") == ["OK 1", "ALERT {flood}"]
@@ -26,17 +24,17 @@ test "after a restart, an alert only resumes for the name that acknowledged it" 
 }
 
 test "an ACK covers the batches up to its own, and each revision needs one" {
-  with_server_at_noon(() => {
+  with_server(() => {
     expect say("g", "DISPLAY g") == ["OK 0 1"]
-    _ = broadcast(timed("a 1 5 flood"))
+    _ = broadcast(alert("a 1 5 flood"))
     expect hear("g") == ["UPDATE 1 2", "ALERT a 1"]
-    _ = broadcast(timed("b 1 5 fire"))
+    _ = broadcast(alert("b 1 5 fire"))
     expect hear("g") == ["UPDATE 1 3", "ALERT b 1"]
     expect say("g", "ACK 2") == ["SAVED 2"]
 
     close("g")
     expect say("g", "DISPLAY g") == ["OK 2 1", "ALERT b 1", "RESUME a 1"]
-    _ = broadcast(timed("a 2 5 flood"))
+    _ = broadcast(alert("a 2 5 flood"))
     expect hear("g") == ["UPDATE 2 2", "CLEAR a 1", "ALERT a 2"]
     expect ask("DISPLAYS") == ["OK 1", "g gateway online 2"]
     expect say("g", "ACK 2") == ["SAVED 2"]
@@ -48,7 +46,7 @@ test "an ACK covers the batches up to its own, and each revision needs one" {
 
 test "an acknowledged alert resumes after a stronger one, even across a restart" {
   with_acknowledged_alert(() => {
-    _ = broadcast(timed("x 1 9 flood"))
+    _ = broadcast(alert("x 1 9 flood"))
     expect hear("s1") == ["UPDATE 2 2", "CLEAR a 1", "ALERT x 1"]
     expect say("far", "DISPLAY far 500,500") == ["OK 0 1"]
     expect ask("REACH a") == ["OK 0"] and ask("REACH x") == ["OK 1", "s1 1 unacked"]
@@ -59,7 +57,7 @@ test "an acknowledged alert resumes after a stronger one, even across a restart"
       expect say(name, "DISPLAY {name} 5,5") == ["OK 1 1", "ALERT x 1"]
     }
 
-    _ = broadcast(timed("x 2 9 flood", expires: today("11:00:00")))
+    _ = broadcast(alert("x 2 9 flood", expires: today("11:00:00")))
     expect hear("s1") == ["UPDATE 2 2", "CLEAR x 1", "RESUME a 1"]
     expect hear("s2") == ["UPDATE 2 2", "CLEAR x 1", "ALERT a 1"]
   })
@@ -111,7 +109,7 @@ test "half of a line doesn't hold up a named display's feed, or a shutdown" {
 // ## Heartbeats
 
 test "a named display gets heartbeats, and is silent if it doesn't answer, however the clock is set" {
-  with_server_at_noon(() => {
+  with_server(() => {
     since = checkpoint()
     expect say("s1", "DISPLAY s1 5,5") == ["OK 0 1"] and say("s1", "ACK 1") == ["SAVED 1"]
     expect say("unnamed", "SUBSCRIBE 5,5") == ["OK 0"]
@@ -131,7 +129,7 @@ test "a named display gets heartbeats, and is silent if it doesn't answer, howev
     move_clock(-jump)
     expect hear("unnamed", 5s) == []
     expect states_logged(since) == ["online", "silent"]
-    _ = broadcast(timed("a 1 5 flood"))
+    _ = broadcast(alert("a 1 5 flood"))
     expect hear("s1") == ["UPDATE 1 6", "ALERT a 1"]
     expect ask("DISPLAYS") == ["OK 1", "s1 5,5 silent 1"]
     expect say("s1", "ACK 6") == ["SAVED 6"]
@@ -163,13 +161,11 @@ test "a display that has stopped reading falls silent, and can be replaced" {
 // ## Operators
 
 test "names are listed in byte order, and a sign isn't reached by an alert that it doesn't show" {
-  with_server_at_noon(() => {
-    for text in [timed("a 3 5 flood"), timed("shore 1 9 flood", area: coast)] {
-      _ = broadcast(text)
-    }
+  with_server(() => {
+    for text in [alert("a 3 5 flood"), alert("shore 1 9 flood", coast)] { _ = broadcast(text) }
 
     for request in ["b 95,15", "a9 -1,0", "a10 5,5", "Z"] { _ = say(request, "DISPLAY {request}") }
-    expect ask("DISPLAYS")[1..]
+    expect answer_to("DISPLAYS")
       == ["Z gateway online 2", "a10 5,5 online 1", "a9 -1,0 online 0", "b 95,15 online 1"]
     expect ask("REACH a") == ["OK 2", "Z 3 unacked", "a10 3 unacked"]
     expect ask("REACH unheard-of") == ["OK 0"]
@@ -191,7 +187,7 @@ test "1,000 names are kept, and forgetting an offline one makes room" {
     expect say("extra", "DISPLAY extra") == ["OK 0 1"]
 
     restart(:power_loss)
-    names = ask("DISPLAYS")[1..].map(line => copy line.cut(' ').0)
+    names = answer_to("DISPLAYS").map(line => copy line.cut(' ').0)
     expect names.size == 1_000 and names.has("d0") and names.has("extra") and not names.has("d1")
   })
 }
@@ -211,15 +207,14 @@ test "of several connections that take a name at once, one is left, and its plac
 
 test "whatever fails while several displays acknowledge, SAVED is never taken back" {
   with_server(() => {
-    _ = broadcast("a 1 1 flood 2020-01-01T00:00:00Z 2040-01-01T00:00:00Z {town}")
+    _ = broadcast(lasting_alert("a 1 1 flood"))
     for i in 0..3 {
       expect say("g{i}", "DISPLAY g{i}") == ["OK 1 1", "ALERT a 1"]
     }
 
     heard = simulate(() => tasks.map_index(2, i => say("g{i}", "ACK 1")))
 
-    power_loss()
-    start([])
+    restart(:power_loss)
     for i, lines in heard {
       again = say("again-{i}", "DISPLAY g{i}")
       expect again == ["OK 1 1", "RESUME a 1"]

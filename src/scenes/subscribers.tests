@@ -1,7 +1,7 @@
 // The feed to displays that have no name.
 import server/scenarios { checkpoint, move_clock, send_sigterm, wait }
-import ../samples { region, town }
-import ./harness { alert, broadcast, from_now, receive, send, with_server }
+import ../samples { town }
+import ./harness { alert, broadcast, now, receive, send, with_server }
 
 with scenarios
 
@@ -11,7 +11,7 @@ test "displays get each alert once, and a weaker one resumes when the stronger e
     _ = broadcast(small)
     expect send("display", "{each("SUBSCRIBE", "SUBSCRIBE 15,15")}\n") == ["OK 1", "ALERT {small}"]
 
-    big = alert("big 1 2 flood", region, lasts: 10s)
+    big = alert("big 1 2 flood", issued: now(), expires: now() + 10s)
     for sender in ["radio", "tv"] { _ = broadcast(big, sender) }
     expect receive("display") == ["UPDATE 2", "CLEAR small 1", "ALERT {big}"]
 
@@ -24,11 +24,11 @@ test "an update replaces its alert in one step, and one that has expired cancels
   with_server(() => {
     _ = broadcast(alert("a 1 1 flood", town))
     _ = send("display", "SUBSCRIBE\n")
-    update = alert("a 2 1 flood", region)
+    update = alert("a 2 1 flood", issued: now())
     _ = broadcast(update)
     expect receive("display") == ["UPDATE 2", "CLEAR a 1", "ALERT {update}"]
 
-    expect broadcast(alert("a 3 1 flood", region, lasts: 0s)) == "OK a 3 expired"
+    expect broadcast(alert("a 3 1 flood", issued: now(), expires: now())) == "OK a 3 expired"
     expect broadcast(update) == "OK a 2 stale"
     expect receive("display") == ["UPDATE 1", "CLEAR a 2"]
   })
@@ -36,7 +36,7 @@ test "an update replaces its alert in one step, and one that has expired cancels
 
 test "an alert waits for its issue time, even if that comes by the date being set" {
   with_server(() => {
-    later = "a 1 1 flood {from_now(1h)} {from_now(2h)} {town}"
+    later = alert("a 1 1 flood", town, issued: now() + 1h)
     expect broadcast(later) == "OK a 1 waiting"
     expect send("display", "SUBSCRIBE\n") == ["OK 0"]
     if each(true, false) { move_clock(1h) } else { wait(1h, jumps: 4) }

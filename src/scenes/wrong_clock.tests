@@ -2,16 +2,17 @@
 import server/scenarios { checkpoint, move_clock, wait }
 import ../samples { town }
 import ./harness {
-  active_verdicts, alert, broadcast, from_now, receive, restart, send, set_clock, story, timed,
-  today, with_server, with_server_at_noon, Stop,
+  active_verdicts, alert, broadcast, noon, now, receive, restart, send, set_clock, story, today,
+  wait_until, with_server, Stop,
 }
 
 with scenarios
 
 test "if the clock is set back, an expired alert comes back, and a replaced one stays gone" {
   with_server(() => {
-    (short, first) = (alert("short 1 1 fire", town, lasts: 10s), alert("a 1 1 flood", town))
-    update = "a 2 1 flood {from_now(10s)} {from_now(1h)} {town}"
+    short = alert("short 1 1 fire", town, issued: now(), expires: now() + 10s)
+    first = alert("a 1 1 flood", town, issued: now())
+    update = alert("a 2 1 flood", town, issued: now() + 10s)
     for text in [short, first, update] { _ = broadcast(text) }
     wait(12s)
     expect send("display", "SUBSCRIBE\n") == ["OK 1", "ALERT {update}"]
@@ -24,8 +25,8 @@ test "if the clock is set back, an expired alert comes back, and a replaced one 
 }
 
 test "an update that has taken over stays when the clock is set back, even after a restart" {
-  with_server_at_noon(() => {
-    (first, update) = (timed("a 1 5 flood"), timed("a 2 5 flood", issued: today("12:00:10")))
+  with_server(() => {
+    (first, update) = (alert("a 1 5 flood"), alert("a 2 5 flood", issued: today("12:00:10")))
     expect broadcast(first) == "OK a 1 forwarded" and broadcast(update) == "OK a 2 waiting"
     expect send("gateway", "SUBSCRIBE\n") == ["OK 1", "ALERT {first}"]
     wait(12s)
@@ -41,11 +42,12 @@ test "an update that has taken over stays when the clock is set back, even after
 }
 
 test "a cancellation stays when the clock is set back" {
-  with_server_at_noon(() => {
-    _ = broadcast(timed("a 1 5 flood"))
+  with_server(() => {
+    _ = broadcast(alert("a 1 5 flood"))
     _ = send("gateway", "SUBSCRIBE\n")
     wait(10s)
-    expect broadcast(timed("a 2 5 flood", today("12:00:10"), today("12:00:10"))) == "OK a 2 expired"
+    cancellation = alert("a 2 5 flood", issued: today("12:00:10"), expires: today("12:00:10"))
+    expect broadcast(cancellation) == "OK a 2 expired"
     expect receive("gateway") == ["UPDATE 1", "CLEAR a 1"]
 
     set_clock(today("12:00:02"))
@@ -56,18 +58,18 @@ test "a cancellation stays when the clock is set back" {
 }
 
 test "an update that made a lower revision stale stays when the clock is set back" {
-  with_server_at_noon(() => {
-    expect broadcast(timed("a 2 5 flood", issued: today("12:00:00"))) == "OK a 2 forwarded"
-    expect broadcast(timed("a 1 5 flood")) == "OK a 1 stale"
+  with_server(() => {
+    expect broadcast(alert("a 2 5 flood", issued: noon)) == "OK a 2 forwarded"
+    expect broadcast(alert("a 1 5 flood")) == "OK a 1 stale"
     move_clock(-10s)
-    expect broadcast(timed("a 1 5 flood")) == "OK a 1 stale"
+    expect broadcast(alert("a 1 5 flood")) == "OK a 1 stale"
     expect active_verdicts() == ["a 2 forwarded"]
   })
 }
 
 test "an alert that replaced nothing waits again when the clock is put back" {
-  with_server_at_noon(() => {
-    later = timed("w 1 5 flood", issued: today("14:00:00"))
+  with_server(() => {
+    later = alert("w 1 5 flood", issued: today("14:00:00"))
     expect broadcast(later) == "OK w 1 waiting"
     expect send("gateway", "SUBSCRIBE\n") == ["OK 0"]
     set_clock(today("15:00:00"))
@@ -75,15 +77,15 @@ test "an alert that replaced nothing waits again when the clock is put back" {
 
     set_clock(today("12:01:00"))
     expect receive("gateway", 2s) == ["UPDATE 1", "CLEAR w 1"]
-    wait(today("13:59:57") - Moment.from_ms(checkpoint().at), jumps: 4)
+    wait_until(today("13:59:57"))
     expect receive("gateway", 2s) == []
     expect receive("gateway", 2s) == ["UPDATE 1", "RESUME {later}"]
   })
 }
 
 test "warnings that only seemed to expire are back once the clock is put right" {
-  with_server_at_noon(() => {
-    (flood, fire) = (timed("a 1 5 flood"), timed("b 1 5 fire"))
+  with_server(() => {
+    (flood, fire) = (alert("a 1 5 flood"), alert("b 1 5 fire"))
     expect broadcast(flood) == "OK a 1 forwarded"
     displays = ["SUBSCRIBE", "SUBSCRIBE 5,5"]
     for display in displays {
@@ -109,9 +111,9 @@ test "warnings that only seemed to expire are back once the clock is put right" 
 }
 
 test "expired alerts come back if the clock is put right while the server is down" {
-  with_server_at_noon(() => {
-    expect broadcast(timed("a 1 5 flood")) == "OK a 1 forwarded"
-    expect broadcast(timed("t 1 2 flood", area: "10,10 20,10 15,20")) == "OK t 1 superseded by a 1"
+  with_server(() => {
+    expect broadcast(alert("a 1 5 flood")) == "OK a 1 forwarded"
+    expect broadcast(alert("t 1 2 flood", "10,10 20,10 15,20")) == "OK t 1 superseded by a 1"
     move_clock(24h)
     wait(2s)
     expect story("a").last() == "1 expired" and story("t").last() == "1 expired"
