@@ -1,14 +1,10 @@
-import ./samples { coast, picture_of, region, sample, Reading, Sketch }
+import ./samples { coast, in_words, picture_of, region, sample, Reading, Sketch }
 
 // What a display is told at each of these times.
 fn told(scope: Scope, alerts: [Alert], times: [Int]) -> List<Text> {
   var display = Display.new(scope), lines = List<Text>()
   for seconds in times {
-    update = display.catch_up(picture_of(alerts, seconds), kept: Set())
-    words = update.cleared.map((_, alert) => "clear {alert.id}")
-      + update.fresh.map((_, alert) => "show {alert.id}")
-      + update.resumed.map((_, alert) => "resume {alert.id}")
-    lines.push(words.join(", "))
+    lines.push(in_words(display.catch_up(picture_of(alerts, seconds), kept: Set())))
   }
 
   lines

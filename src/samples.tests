@@ -1,6 +1,7 @@
 // Alerts and times for tests.
 import ./alert { Alert }
 import ./book { Book }
+import ./display { Update }
 import ./protocol
 import ./roster { Picture }
 
@@ -15,6 +16,25 @@ pub fn sample(head: Str, area: Str = town, issued: Int = 0, expires: Int = 100) 
   protocol.parse_alert("{head} {at(issued)} {at(expires)} {area}") catch field {
     panic("a sample has a bad {field.name}")
   }
+}
+
+// Where the alerts stand at a time, if they all arrived at time 0. Any that are refused are left
+// out.
+pub fn picture_of(alerts: [Alert], seconds: Int) -> Picture {
+  var all = Book.new()
+  for each_alert in alerts {
+    all.admit(each_alert, at(0)) catch _ {}
+  }
+
+  all.roster.picture_at(at(seconds))
+}
+
+// An update in a few words, such as "clear a, show b".
+pub fn in_words(update: Update) -> Text {
+  words = update.cleared.map((_, alert) => "clear {alert.id}")
+    + update.fresh.map((_, alert) => "show {alert.id}")
+    + update.resumed.map((_, alert) => "resume {alert.id}")
+  words.join(", ")
 }
 
 // ## Generated alerts
@@ -62,17 +82,6 @@ pub fn Sketch.alert(self) -> Alert { sample(@head(), @area(), @starts(), @ends()
 pub fn Sketch.text(self, base: Moment, unit: Duration, tag: Str = "") -> Text {
   head = "{sketch_ids[@id]}{tag} {@head().cut(' ').1 else ""}"
   "{head} {base + unit * @starts()} {base + unit * @ends()} {@area()}"
-}
-
-// Where the alerts stand at a time, if they all arrived at time 0. Any that are refused are left
-// out.
-pub fn picture_of(alerts: [Alert], seconds: Int) -> Picture {
-  var all = Book.new()
-  for each_alert in alerts {
-    all.admit(each_alert, at(0)) catch _ {}
-  }
-
-  all.roster.picture_at(at(seconds))
 }
 
 // ## A plain model

@@ -1,4 +1,4 @@
-import ./samples { picture_of, region, sample, Few }
+import ./samples { in_words, picture_of, region, sample, Few }
 
 // Their serials are 0, 1 and 2.
 fn picture_at(seconds: Int) -> Picture {
@@ -8,29 +8,26 @@ fn picture_at(seconds: Int) -> Picture {
 }
 
 // The batch that's sent at that time, if there is one.
-fn Session.told(edit self, seconds: Int, acked: [Serial] = []) -> Text? {
+fn Session.batch_at(edit self, seconds: Int, acked: [Serial] = []) -> Text? {
   update = try @catch_up(picture_at(seconds), Set(), Set.of(acked), Clock.monotonic())
-  words = update.cleared.map((_, alert) => "clear {alert.id}")
-    + update.fresh.map((_, alert) => "show {alert.id}")
-    + update.resumed.map((_, alert) => "resume {alert.id}")
-  "{@sent}: {words.join(", ")}"
+  "{@sent}: {in_words(update)}"
 }
 
 test "the first batch is sent even if it's empty, and the others only for a change" {
   var session = Session.new(:everywhere)
-  expect session.told(-2) == "1: " and session.told(-1) is none
-  expect session.told(0) == "2: show weak"
+  expect session.batch_at(-2) == "1: " and session.batch_at(-1) is none
+  expect session.batch_at(0) == "2: show weak"
 }
 
 test "an acknowledged alert resumes, even the first time that a connection has it" {
   var session = Session.new(:everywhere)
-  expect session.told(10, acked: [0]) == "1: show strong"
-  expect session.told(30, acked: [0]) == "2: clear strong, show fire, resume weak"
+  expect session.batch_at(10, acked: [0]) == "1: show strong"
+  expect session.batch_at(30, acked: [0]) == "2: clear strong, show fire, resume weak"
 }
 
 test "an ACK covers the alerts up to its batch, even those that have been cleared since" {
   var session = Session.new(:everywhere)
-  for seconds in [0, 10, 20, 30] { _ = session.told(seconds) }
+  for seconds in [0, 10, 20, 30] { _ = session.batch_at(seconds) }
   expect session.acknowledge(each(0, 5)) is :unknown
   expect session.acknowledge(3) == :covers(Set.of([0, 1]))
   expect session.acknowledge(each(1, 3)) is :repeated

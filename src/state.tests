@@ -1,89 +1,19 @@
 import ./polygon
 import ./samples { at, region, sample, verdicts_on, Few, Model, Reading, Sketch }
 
-fn State.deliver(edit self, alert: Alert, seconds: Int) {
-  _ = @execute(:receive_within(usual_limits, alert, at(seconds))) catch _ { return }
-}
-
-fn State.story(self, id: AlertId) -> List<Text> {
-  @journal.history(id)
-    .map(note => "{note.at.seconds()}: {note.revision} {protocol.verdict_text(note.verdict)}")
-}
-
-test "the journal says what became of each revision, and when" {
-  var state = State {}
-  state.deliver(sample("a 2 1 flood", issued: 5), 0)
-  state.deliver(sample("b 1 2 flood", region, issued: 10, expires: 20), 1)
-  for seconds in [5, 6, 10, 20] { _ = state.settle(at(seconds)) }
-  for seconds in [21, 22] {
-    state.deliver(sample("a 2 1 flood"), seconds)
-    state.deliver(sample("a 1 1 flood"), seconds)
-  }
-
-  state.deliver(sample("a 3 1 flood", expires: 30), 30)
-  expect state.story("a") == [
-    "0: 2 waiting",
-    "5: 2 forwarded",
-    "10: 2 superseded by b 1",
-    "20: 2 forwarded",
-    "21: 2 duplicate",
-    "21: 1 stale",
-    "30: 2 replaced",
-    "30: 3 expired",
-  ]
-  expect state.book.roster.picture_at(at(30)).is_empty()
-}
-
-test "the journal keeps the latest 100 notes on an ID" {
-  var state = State {}
-  for revision in 0..60 { state.deliver(sample("a {revision} 1 flood"), revision) }
-  story = state.story("a")
-  expect story.size == 100 and story.last() == "59: 59 forwarded"
-}
-
-test "a snapshot's rows bring back the same state" (arrivals: [(Reading?, Sketch); 16]) {
-  var state = State {}
-  for index, (reading, sketch) in arrivals {
-    state.deliver(sketch.alert(), reading else (index / 2))
-    var restored = State {}
-    state.each_row(
-      row => restored.restore(bytes.try_decode<Row>(bytes.encode(row)) else panic("it reads back"))
-    )
-    expect bytes.encode(restored.book) == bytes.encode(state.book)
-    expect bytes.encode(restored.journal) == bytes.encode(state.journal)
-  }
-}
-
-test "a snapshot that was saved in one piece is still read" {
-  var state = State {}, restored = State {}
-  for head in ["a 1 1 flood", "a 2 1 flood", "b 1 2 flood"] { state.deliver(sample(head), 0) }
-  saved = bytes.encode(WholeState { book: state.book, journal: state.journal })
-  expect restored.restore_whole(saved)
-  expect bytes.encode(restored.book) == bytes.encode(state.book)
-  expect restored.story("a")
-    == ["0: 1 forwarded", "0: 1 replaced", "0: 2 forwarded", "0: 2 superseded by b 1"]
-}
-
-test "an update that took over under an older build counts as issued" {
-  var state = State {}, restored = State {}
-  for head in ["a 1 1 flood", "a 2 1 flood", "b 2 1 flood"] {
-    state.deliver(sample(head, issued: 10), 10)
-  }
-
-  state.deliver(sample("a 3 1 flood", issued: 20), 10)
-  state.each_row(row => if row is not :book(:taken_over(_)) { restored.restore(row) })
-  _ = restored.settle(at(5))
-  expect restored.story("a").last_items(2) == ["10: 2 forwarded", "10: 3 waiting"]
-  expect restored.story("b") == ["10: 2 forwarded", "5: 2 waiting"]
-}
-
-fn State.verdict_on(edit self, alert: Alert, seconds: Int, limits: Limits = usual_limits) -> Text {
+// Returns the verdict.
+fn State.deliver(edit self, alert: Alert, seconds: Int, limits: Limits = usual_limits) -> Text {
   changes = @execute(:receive_within(limits, alert, at(seconds))) catch refusal {
     return refusal.name
   }
 
   own = changes.first_where(change => change.name == alert.name()) else panic("it has a verdict")
   protocol.verdict_text(:held(own.standing))
+}
+
+fn State.story(self, id: AlertId) -> List<Text> {
+  @journal.history(id)
+    .map(note => "{note.at.seconds()}: {note.revision} {protocol.verdict_text(note.verdict)}")
 }
 
 fn State.active_at(edit self, seconds: Int) -> Set<Name> {
@@ -106,20 +36,89 @@ fn state_of(alerts: [Alert]) -> State {
 const hour = 3_600
 const year = 365 * 24 * hour
 
+fn far_off(head: Str) -> Alert { sample(head, issued: 60 * year, expires: 61 * year) }
+
+test "the journal says what became of each revision, and when" {
+  var state = State {}
+  _ = state.deliver(sample("a 2 1 flood", issued: 5), 0)
+  _ = state.deliver(sample("b 1 2 flood", region, issued: 10, expires: 20), 1)
+  for seconds in [5, 6, 10, 20] { _ = state.settle(at(seconds)) }
+  for seconds in [21, 22] {
+    _ = state.deliver(sample("a 2 1 flood"), seconds)
+    _ = state.deliver(sample("a 1 1 flood"), seconds)
+  }
+
+  _ = state.deliver(sample("a 3 1 flood", expires: 30), 30)
+  expect state.story("a") == [
+    "0: 2 waiting",
+    "5: 2 forwarded",
+    "10: 2 superseded by b 1",
+    "20: 2 forwarded",
+    "21: 2 duplicate",
+    "21: 1 stale",
+    "30: 2 replaced",
+    "30: 3 expired",
+  ]
+  expect state.book.roster.picture_at(at(30)).is_empty()
+}
+
+test "the journal keeps the latest 100 notes on an ID" {
+  var state = State {}
+  for revision in 0..60 { _ = state.deliver(sample("a {revision} 1 flood"), revision) }
+  story = state.story("a")
+  expect story.size == 100 and story.last() == "59: 59 forwarded"
+}
+
+test "a snapshot's rows bring back the same state" (arrivals: [(Reading?, Sketch); 16]) {
+  var state = State {}
+  for index, (reading, sketch) in arrivals {
+    _ = state.deliver(sketch.alert(), reading else (index / 2))
+    var restored = State {}
+    state.each_row(
+      row => restored.restore(bytes.try_decode<Row>(bytes.encode(row)) else panic("it reads back"))
+    )
+    expect bytes.encode(restored.book) == bytes.encode(state.book)
+    expect bytes.encode(restored.journal) == bytes.encode(state.journal)
+  }
+}
+
+test "a snapshot that was saved in one piece is still read" {
+  var state = State {}, restored = State {}
+  for head in ["a 1 1 flood", "a 2 1 flood", "b 1 2 flood"] { _ = state.deliver(sample(head), 0) }
+  saved = bytes.encode(WholeState { book: state.book, journal: state.journal })
+  expect restored.restore_whole(saved)
+  expect bytes.encode(restored.book) == bytes.encode(state.book)
+  expect restored.story("a")
+    == ["0: 1 forwarded", "0: 1 replaced", "0: 2 forwarded", "0: 2 superseded by b 1"]
+}
+
+test "an update that took over under an older build counts as issued" {
+  var state = State {}, restored = State {}
+  for head in ["a 1 1 flood", "a 2 1 flood", "b 2 1 flood"] {
+    _ = state.deliver(sample(head, issued: 10), 10)
+  }
+
+  _ = state.deliver(sample("a 3 1 flood", issued: 20), 10)
+  state.each_row(row => if row is not :book(:taken_over(_)) { restored.restore(row) })
+  _ = restored.settle(at(5))
+  expect restored.story("a").last_items(2) == ["10: 2 forwarded", "10: 3 waiting"]
+  expect restored.story("b") == ["10: 2 forwarded", "5: 2 waiting"]
+}
+
 test "when room is needed, the alert with the earliest expiry is let go, and stays gone" {
   alerts = List.filled_by(2_000, n => sample("e{n} 1 5 flood", expires: hour + n))
   var state = state_of(alerts)
   if each(true, false) { expect state.active_at(24 * hour).is_empty() }
   last = sample("n 1 5 flood", expires: 60 * year)
-  expect state.verdict_on(last, 24 * hour) == "forwarded"
+  expect state.deliver(last, 24 * hour) == "forwarded"
   expect state.active_at(hour / 2) == Set.of((alerts[1..] + [last]).map(alert => alert.name()))
-  expect state.verdict_on(alerts[0], hour / 2) == "duplicate"
+  expect state.deliver(alerts[0], hour / 2) == "duplicate"
 }
 
 test "an alert that arrives long expired doesn't push out one that expired later" {
   alerts = List.filled_by(2_000, n => sample("e{n} 1 5 flood", expires: hour))
   var state = state_of(alerts)
-  expect state.verdict_on(sample("old 1 5 flood", expires: 60), 24 * hour) == "expired"
+  expect state.deliver(sample("old 1 5 flood", expires: 60), 24 * hour) == "expired"
   expect state.active_at(0) == Set.of(alerts.map(alert => alert.name()))
 }
 
@@ -130,31 +129,29 @@ test "an expired revision is replaced by its update, and WHY still ends it with 
   expect state.story("a") == ["0: 1 forwarded", "0: 2 waiting", "10: 1 expired", "20: 2 forwarded"]
 }
 
-fn far_off(head: Str) -> Alert { sample(head, issued: 60 * year, expires: 61 * year) }
-
 test "alerts that are dated far ahead don't shut out a live one" {
   var state = State {}
-  for n in 0..2_000 { _ = state.verdict_on(far_off("w{n} 1 0 frost"), 0) }
-  expect state.verdict_on(sample("t 1 9 tornado"), 0) == "forwarded"
+  for n in 0..2_000 { _ = state.deliver(far_off("w{n} 1 0 frost"), 0) }
+  expect state.deliver(sample("t 1 9 tornado"), 0) == "forwarded"
 }
 
 test "only 1,000 alerts may wait, and another can be sent again when there's room" {
   var state = state_of(List.filled_by(999, n => far_off("w{n} 1 5 flood")))
-  expect state.verdict_on(far_off("w999 1 5 flood"), 0) == "waiting"
-  expect state.verdict_on(far_off("w1000 1 5 flood"), 0) == "full"
-  expect state.verdict_on(far_off("w0 1 5 flood"), 0) == "duplicate"
-  expect state.verdict_on(sample("t 1 5 tornado"), 0) == "forwarded"
-  expect state.verdict_on(far_off("t 0 5 tornado"), 0) == "stale"
-  expect state.verdict_on(far_off(each("t 2 5 tornado", "w0 2 5 flood")), 0) == "full"
-  expect state.verdict_on(sample("w0 2 5 flood", issued: -60, expires: -60), 0) == "expired"
-  expect state.verdict_on(far_off("w1000 1 5 flood"), 0) == "waiting"
+  expect state.deliver(far_off("w999 1 5 flood"), 0) == "waiting"
+  expect state.deliver(far_off("w1000 1 5 flood"), 0) == "full"
+  expect state.deliver(far_off("w0 1 5 flood"), 0) == "duplicate"
+  expect state.deliver(sample("t 1 5 tornado"), 0) == "forwarded"
+  expect state.deliver(far_off("t 0 5 tornado"), 0) == "stale"
+  expect state.deliver(far_off(each("t 2 5 tornado", "w0 2 5 flood")), 0) == "full"
+  expect state.deliver(sample("w0 2 5 flood", issued: -60, expires: -60), 0) == "expired"
+  expect state.deliver(far_off("w1000 1 5 flood"), 0) == "waiting"
 }
 
 test "an older build's commands may leave more than 1,000 waiting, and none of those is dropped" {
   var state = state_of(List.filled_by(1_000, n => far_off("w{n} 1 5 flood")))
   _ = state.execute(:receive(far_off("old 1 5 flood"), at(0)))
-  expect state.verdict_on(far_off("new 1 5 flood"), 0) == "full"
-  expect state.verdict_on(sample("t 1 5 tornado"), 0) == "forwarded"
+  expect state.deliver(far_off("new 1 5 flood"), 0) == "full"
+  expect state.deliver(sample("t 1 5 tornado"), 0) == "forwarded"
   expect state.active_at(60 * year).size == 1_001
 }
 
@@ -169,7 +166,7 @@ test "a crowded server agrees with a model however its clock is set" (
   for (reading, sketch) in steps {
     now = reading else now
     model.set_clock(now)
-    expect model.receive(sketch).has(state.verdict_on(sketch.alert(), now, limits))
+    expect model.receive(sketch).has(state.deliver(sketch.alert(), now, limits))
     expect state.active_at(now) == Set.of(model.active().map(other => other.alert().name()))
   }
 }
@@ -179,7 +176,7 @@ test "alerts that come back are superseded just as the model says, as the clock 
 ) {
   var state = State {}, model = Model(room: 2_000, waiting_room: 1_000), now = 0
   for (sketch, readings) in steps {
-    expect model.receive(sketch).has(state.verdict_on(sketch.alert(), now))
+    expect model.receive(sketch).has(state.deliver(sketch.alert(), now))
     for reading in readings {
       now = reading
       model.set_clock(now)
@@ -213,7 +210,7 @@ fn state_with_gateway() -> State {
 
 test "an acknowledgment is kept while its alert may come back, and no longer" {
   var state = state_with_gateway()
-  state.deliver(sample("a 2 1 flood"), 20)
+  _ = state.deliver(sample("a 2 1 flood"), 20)
   state.save(acking([2]), 20)
   expect state.acked_by("g") == [1, 2]
 }
