@@ -158,7 +158,7 @@ When saved data is read, each polygon has to be simple, no alert may be held twi
 ## Speed
 With 2,000 alerts held, an ordinary one takes about a millisecond. Comparing two different, nested polygons of 256 corners takes a quarter of a millisecond, so an alert that's nested with 1,000 of those holds up the feed for a quarter of a second. Every ID is remembered for good, and a million take about 300 MB if each is sent once. Its notes for `WHY` add to that. With five revisions that are each sent twice, a million take 1.7 GB, and with the full 100 notes, 12 GB. Leave another 256 MB for the held alerts, which need that much if all 2,000 are nested. With less, some get `ERR down` or no reply. Once memory runs short, every alert is refused until the limit is raised, even an update or a cancellation.
 
-With 1,000 active drills that each cover the same 1,000 weaker real alerts, each new alert takes about 0.06 s. slow/drills.py runs that.
+With 1,000 active drills that each cover the same 1,000 weaker real alerts, each new alert takes about 0.06 s. slow/many_drills.py runs that.
 
 Keeping 2,000 expired alerts adds up to a fifth of a millisecond to each new one. Those that come back when the clock is put back are only compared once they're active, and only until one is found that supersedes them. The feed waits for that. For 2,000 of 256 corners, it takes well under a second if they share an outline or few are active at once, and up to two seconds if they're all active and nested. It takes three and a half if they're all active, with different priorities and separate areas. slow/clock.sh times a full server as its clock is set.
 
@@ -168,6 +168,6 @@ Keeping 2,000 expired alerts adds up to a fifth of a millisecond to each new one
 
 A request that waits over ten seconds for such work may be reset with no `ERR`.
 
-With 1,000 named displays connected and acknowledging, a new alert reaches them all in about 0.05 s. With 2,000 alerts held too, that's 0.1 s for signs, or 0.2 to 0.5 s if each display shows all 2,000. Sending 2,000 alerts to each of 1,000 that connect at once takes about 9 s, and a new alert can be held up by that. `DISPLAYS` and `REACH` usually take under 0.1 s, and up to 4 s for 1,000 signs and 2,000 areas of 256 corners. The feed doesn't wait for them. slow/displays.py runs the largest sizes.
+With 1,000 named displays connected and acknowledging, a new alert reaches them all in about 0.05 s. With 2,000 alerts held too, that's 0.1 s for signs, or 0.2 to 0.5 s if each display shows all 2,000. Sending 2,000 alerts to each of 1,000 that connect at once takes about 9 s, and a new alert can be held up by that. `DISPLAYS` and `REACH` usually take under 0.1 s, and up to 4 s for 1,000 signs and 2,000 areas of 256 corners. The feed doesn't wait for them. slow/many_displays.py runs the largest sizes.
 
 A memory limit has to be at least 512 MB for 1,000 connections to be let in. Under 2,000 alerts, 1,000 named signs take about 200 MB, and 1,000 displays that each show them all take 600 MB, so allow 1 GB for those. With less, some are disconnected.

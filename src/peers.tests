@@ -155,7 +155,8 @@ test "an ACK takes effect within a second, whatever the display does with what i
     :stays => {}
     :half_closes => steps.push(Step { action: :shutdown })
 
-    // Unlike Linux, this network loses what has arrived at a reset. test/acks.py closes at once.
+    // Unlike Linux, this network loses what has arrived at a reset. A display that closes at once
+    // is in test/acks_while_sending.py.
     :closes => steps.push(Step { after_ms: 5, action: :close })
   }
 

@@ -1,14 +1,13 @@
 #!/usr/bin/env python3
 """Runs the built server on a disk whose reads and writes fail. strace makes the faults."""
 import contextlib
-import datetime
 import os
 import shutil
 import subprocess
 import sys
 import time
 
-from support import TIMES, TRIANGLE, broadcast, connect, read_batch, server
+from helpers.program import TIMES, TRIANGLE, brief, broadcast, connect, read_batch, server, stamp
 
 
 def skip(reason):
@@ -30,12 +29,8 @@ def failing(process, calls):
         tracer.communicate()
 
 
-def stamp(seconds):
-    return datetime.datetime.fromtimestamp(seconds, datetime.timezone.utc).isoformat()
-
-
 def hear(display):
-    return [" ".join(line.split()[:3]) for line in read_batch(display)]
+    return brief(read_batch(display))
 
 
 def the_feed_outlasts_a_disk_that_cannot_be_read():

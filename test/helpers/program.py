@@ -1,8 +1,9 @@
-"""What the scripts in this folder share.
+"""Starts the built server, and talks to it.
 
-The test runner starts each of them in an empty folder, and sets PROGRAM and PORT.
+The test runner starts each script in an empty folder, and sets PROGRAM and PORT.
 """
 import contextlib
+import datetime
 import os
 import socket
 import subprocess
@@ -10,6 +11,7 @@ import subprocess
 PORT = int(os.environ["PORT"])
 TIMES = "2020-01-01T00:00:00.000Z 2090-01-01T00:00:00.000Z"
 TRIANGLE = "-9,-9 9,-9 0,9"
+SQUARE = "0,0 100,0 100,100 0,100"
 
 
 @contextlib.contextmanager
@@ -28,6 +30,10 @@ def server(data, **settings):
         process.wait()
 
 
+def stamp(seconds):
+    return datetime.datetime.fromtimestamp(seconds, datetime.timezone.utc).isoformat()
+
+
 def broadcast(alert):
     with socket.socket(type=socket.SOCK_DGRAM) as sender:
         sender.settimeout(60)
@@ -42,5 +48,17 @@ def connect(request):
 
 
 def read_batch(client):
-    _, count = client.readline().split()
-    return [client.readline().rstrip() for _ in range(int(count))]
+    """Returns the lines of an answer, or of a batch to a display that has no name."""
+    heading, *lines = read_with_heading(client)
+    assert len(heading.split()) == 2, heading
+    return lines
+
+
+def read_with_heading(client):
+    heading = client.readline().rstrip()
+    return [heading] + [client.readline().rstrip() for _ in range(int(heading.split()[1]))]
+
+
+def brief(lines):
+    """Cuts each line to three words, which are enough to name an alert."""
+    return [" ".join(line.split()[:3]) for line in lines]

@@ -4,7 +4,7 @@ import selectors
 import socket
 import time
 
-from support import PORT
+from helpers.program import PORT
 
 _, MOST_FILES = resource.getrlimit(resource.RLIMIT_NOFILE)
 resource.setrlimit(resource.RLIMIT_NOFILE, (MOST_FILES, MOST_FILES))

@@ -1,33 +1,34 @@
 #!/usr/bin/env python3
-"""Starts the built server on data that was saved by the last build that sent drills to gateways."""
+"""Starts the built server on the data in old_data/, which earlier builds saved."""
 import pathlib
 import shutil
 import time
 
-from support import TIMES, connect, read_batch, server
+from helpers.program import SQUARE, TIMES, connect, read_batch, read_with_heading, server
 
-SAVED = pathlib.Path(__file__).resolve().parent / "before_drills"
-SQUARE = "0,0 100,0 100,100 0,100"
+OLD_DATA = pathlib.Path(__file__).resolve().parent / "old_data"
+
+
+def server_on(name):
+    return server(shutil.copytree(OLD_DATA / name, name))
 
 
 def first_batch(request):
-    client = connect(request)
-    heading = client.readline().rstrip()
-    return [heading] + [client.readline().rstrip() for _ in range(int(heading.split()[1]))]
+    return read_with_heading(connect(request))
 
 
 def a_drill_that_a_gateway_acknowledged_does_not_resume():
-    """Both alerts were forwarded, and the gateway g acknowledged them."""
+    """A build that sent drills to gateways forwarded both alerts, and g acknowledged them."""
     drill, fire = f"drill:may 1 5 flood {TIMES} {SQUARE}", f"b 1 5 fire {TIMES} {SQUARE}"
-    with server(shutil.copytree(SAVED / "acknowledged", "acknowledged")):
+    with server_on("drill_acknowledged"):
         assert read_batch(connect("REACH drill:may")) == []
         assert first_batch("DISPLAY g") == ["OK 1 1", f"RESUME {fire}"]
         assert first_batch("DISPLAY s1 5,5") == ["OK 2 1", f"ALERT {drill}", f"ALERT {fire}"]
 
 
 def an_alert_that_a_drill_had_superseded_is_forwarded():
-    """`Drill:may 1` has priority 9, and the same hazard and area as `a 1`."""
-    with server(shutil.copytree(SAVED / "superseded", "superseded")):
+    """That build had `a 1` superseded by `Drill:may 1`, of priority 9 and with the same area."""
+    with server_on("drill_superseding"):
         assert first_batch("SUBSCRIBE") == ["OK 1", f"ALERT a 1 5 flood {TIMES} {SQUARE}"]
 
         deadline = time.monotonic() + 10  # The feed doesn't wait for the new note to be saved.

@@ -1,11 +1,11 @@
 #!/usr/bin/env python3
 """Runs the built server under a memory limit, while the IDs that it remembers pile up."""
-from filling import BURST, LIVE, send_past_alerts
-from support import broadcast, connect, read_batch, server
+from helpers.memory_load import BURST, LIVE, send_past_alerts
+from helpers.program import broadcast, connect, read_batch, server
 
 
-def old_ids_do_not_bring_the_server_down():
-    with server("old", STET_MEMORY="220M") as process:
+def remembered_ids_do_not_bring_the_server_down():
+    with server("data", STET_MEMORY="220M") as process:
         assert broadcast(LIVE) == "OK live 1 forwarded"
         for first in range(0, 122_000, BURST):
             ids = [f"{i:0128}" for i in range(first, first + BURST)]
@@ -14,8 +14,8 @@ def old_ids_do_not_bring_the_server_down():
         process.terminate()
         assert process.wait(30) == 0
 
-    with server("old", STET_MEMORY="220M"):
+    with server("data", STET_MEMORY="220M"):
         assert read_batch(connect("SUBSCRIBE")) == [f"ALERT {LIVE}"]
 
 
-old_ids_do_not_bring_the_server_down()
+remembered_ids_do_not_bring_the_server_down()

@@ -1,7 +1,7 @@
-"""What the scripts share that fill a server's memory with old IDs."""
+"""Fills a server's memory with the IDs of expired alerts, for full_memory*.py and many_ids.py."""
 import socket
 
-from support import PORT, TIMES, TRIANGLE, broadcast, connect, read_batch, server
+from helpers.program import PORT, TIMES, TRIANGLE, broadcast, connect, read_batch, server
 
 PAST = "2020-01-01T00:00:00Z 2020-01-02T00:00:00Z"
 LIVE = f"live 1 1 flood {TIMES} {TRIANGLE}"

@@ -1,6 +1,6 @@
-"""What the scripts share that run a full server of drills over real alerts, with 1,000 names."""
-from crowd import Crowd
-from support import TIMES, TRIANGLE, broadcast, connect, read_batch, server
+"""The load of many_drills.py, in test/ and slow/: drills over real alerts, with 1,000 names."""
+from helpers.crowd import Crowd
+from helpers.program import TIMES, TRIANGLE, broadcast, connect, read_batch, server
 
 GATEWAYS = [f"g{i:03}" for i in range(500)]
 SIGNS = [f"s{i:03}" for i in range(500)]

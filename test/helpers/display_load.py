@@ -1,12 +1,12 @@
-"""What the scripts share that run the built server with as many named displays as it allows."""
+"""The load of many_displays.py, in test/ and slow/: as many named displays as the server allows."""
 import statistics
 import time
 
-from crowd import Crowd
-from support import TIMES, broadcast, connect, read_batch, server
+from helpers.crowd import Crowd
+from helpers.program import TIMES, broadcast, connect, read_batch, server
 
 NAMES = [f"{i:0128}" for i in range(1000)]
-SQUARE = "0,0 1000,0 1000,1000 0,1000"
+AROUND_ALL_SIGNS = "0,0 1000,0 1000,1000 0,1000"
 
 # It has no sign inside it, but finding that out takes a look at every edge.
 COMB = " ".join(f"{5000 + 10 * i},{5000 * (-1) ** i}" for i in range(254)) + " 9000,-9000 0,-9000"
@@ -15,15 +15,16 @@ COMB = " ".join(f"{5000 + 10 * i},{5000 * (-1) ** i}" for i in range(254)) + " 9
 def time_to_reach(crowd, revision):
     before = {display: display.alerts for display in crowd.displays}
     start = time.monotonic()
-    assert broadcast(f"new {revision} 1 fire {TIMES} {SQUARE}") == f"OK new {revision} forwarded"
+    reply = broadcast(f"new {revision} 1 fire {TIMES} {AROUND_ALL_SIGNS}")
+    assert reply == f"OK new {revision} forwarded"
     crowd.run_until(lambda display: display.alerts > before[display])
     return time.monotonic() - start
 
 
-def every_name_is_reached_and_remembered(data, old_alerts, area, places, shown):
+def every_name_is_reached_and_remembered(data, earlier_alerts, area, places, shown):
     requests = [f"{name} {place}" for name, place in zip(NAMES, places)]
     with server(data, STET_MEMORY="1G"):
-        for i in range(old_alerts):
+        for i in range(earlier_alerts):
             assert broadcast(f"a{i} 1 1 flood {TIMES} {area}") == f"OK a{i} 1 forwarded"
         crowd = Crowd(requests)
         crowd.settle()
@@ -49,4 +50,5 @@ def every_name_is_reached_and_remembered(data, old_alerts, area, places, shown):
 def try_signs_and_gateways(alerts):
     points = [f"{i},{i}" for i in range(len(NAMES))]
     every_name_is_reached_and_remembered("signs", alerts - 1, COMB, points, shown=1)
-    every_name_is_reached_and_remembered("gateways", alerts - 1, SQUARE, [""] * len(NAMES), alerts)
+    nowhere = [""] * len(NAMES)
+    every_name_is_reached_and_remembered("gateways", alerts - 1, AROUND_ALL_SIGNS, nowhere, alerts)

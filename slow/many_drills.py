@@ -1,5 +1,5 @@
 #!/usr/bin/env python3
-"""Runs 1,000 named displays under as many alerts and corners as the server allows.
+"""Runs 1,000 drills over 1,000 real alerts, which is the most pairs that there can be.
 
 After `stet build`, start it in an empty folder, with tmp/main's path in PROGRAM and a free PORT.
 """
@@ -7,6 +7,6 @@ import pathlib
 import sys
 
 sys.path.insert(0, str(pathlib.Path(__file__).resolve().parent.parent / "test"))
-from named import try_signs_and_gateways
+from helpers.drill_load import every_drill_covers_every_real_alert
 
-try_signs_and_gateways(alerts=2000)
+every_drill_covers_every_real_alert(drill_count=1000)

@@ -1,10 +1,11 @@
 #!/usr/bin/env python3
-"""Runs the built server on real sockets, with as many alerts and corners as it allows."""
-import datetime
+"""Checks that the built server takes as many alerts and corners as it allows, and no more, that
+they survive a kill, and that an expiry reaches 200 displays.
+"""
 import math
 import time
 
-from support import TIMES, TRIANGLE, broadcast, connect, read_batch, server
+from helpers.program import TIMES, TRIANGLE, broadcast, connect, read_batch, server, stamp
 
 MAX_HELD = 2000
 MAX_WAITING = 1000
@@ -26,8 +27,7 @@ def an_expiry_reaches_every_display():
         assert all(read_batch(display) == [f"ALERT {weak}"] for display in displays)
 
         expires = time.time() + 5
-        text = datetime.datetime.fromtimestamp(expires, datetime.timezone.utc).isoformat()
-        strong = f"strong 1 2 flood 2020-01-01T00:00:00Z {text} {TRIANGLE}"
+        strong = f"strong 1 2 flood 2020-01-01T00:00:00Z {stamp(expires)} {TRIANGLE}"
         assert broadcast(strong) == "OK strong 1 forwarded"
         assert all(read_batch(display)[0] == "CLEAR weak 1" for display in displays)
         for display in displays:

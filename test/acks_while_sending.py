@@ -4,21 +4,22 @@ import socket
 import threading
 import time
 
-from support import PORT, TIMES, TRIANGLE, broadcast, connect, read_batch, server
+from helpers.program import (
+    PORT, TIMES, TRIANGLE, brief, broadcast, connect, read_batch, read_with_heading, server,
+)
 
 BORDER = " ".join(f"{1_000_000 + i},{1_000_000 + i * i}" for i in range(256))
 
 
-def first_batch(name):
-    """Returns the socket, and the first three words of each line."""
+def connect_slow_gateway(name):
+    """Returns a socket that takes in little at a time, and the lines of its first batch."""
     display = socket.socket()
     display.setsockopt(socket.SOL_SOCKET, socket.SO_RCVBUF, 4096)
     display.settimeout(60)
     display.connect(("127.0.0.1", PORT))
     display.sendall(f"DISPLAY {name}\n".encode())
     with display.makefile() as lines:
-        count = int(lines.readline().split()[1])
-        return display, [" ".join(lines.readline().split()[:3]) for _ in range(count)]
+        return display, brief(read_with_heading(lines)[1:])
 
 
 def an_ack_counts_though_the_display_closes_with_batches_unread():
@@ -36,7 +37,7 @@ def an_ack_counts_though_the_display_closes_with_batches_unread():
         updater = threading.Thread(target=update_fire, daemon=True)
         updater.start()
         for name in names:
-            with first_batch(name)[0] as display:
+            with connect_slow_gateway(name)[0] as display:
                 time.sleep(0.01)
                 display.sendall(b"ACK 1\n")
 
@@ -50,14 +51,14 @@ def an_ack_counts_though_the_display_closes_with_batches_unread():
 def an_ack_counts_though_the_display_has_stopped_reading():
     with server("stuck"):
         assert broadcast(f"a 1 5 flood {TIMES} {TRIANGLE}") == "OK a 1 forwarded"
-        with first_batch("g")[0] as display:
+        with connect_slow_gateway("g")[0] as display:
             for i in range(1500):
                 assert broadcast(f"b{i} 1 5 hazard-{i} {TIMES} {BORDER}") == f"OK b{i} 1 forwarded"
             display.sendall(b"ACK 1\n")
             time.sleep(5)
             assert read_batch(connect("REACH a")) == ["g 1 acked"]
 
-        display, lines = first_batch("g")
+        display, lines = connect_slow_gateway("g")
         assert "RESUME a 1" in lines
         display.close()
 
