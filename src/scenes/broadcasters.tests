@@ -1,8 +1,8 @@
 // What a broadcaster is told, and what the log says of its alerts.
 import tasks
-import server/scenarios { checkpoint, udp_connect_to, write_bytes }
+import server/scenarios { checkpoint }
 import ../samples { town }
-import ./harness { alert, broadcast, receive, send, send_datagram, udp_port, with_server }
+import ./harness { alert, ask, broadcast, receive, send, send_datagram, story, with_server }
 
 with scenarios
 
@@ -11,6 +11,34 @@ test "a malformed alert is refused, and any other datagram is ignored" {
     expect broadcast(alert("a 1 1 flood", "0,0 1,1")) == "ERR polygon"
     expect send_datagram("radio", "ERR polygon") == ""
     expect broadcast(alert("a 1 1 flood", town)) == "OK a 1 forwarded"
+  })
+}
+
+test "a hazard has to be ASCII, a datagram has to be UTF-8, and ALERT has to be in capitals" {
+  with_server(() => {
+    text = alert("x 1 5 überflutung")
+    expect broadcast(text) == "ERR hazard"
+    in_latin_1 = "ALERT {text}".bytes.replace("ü", [0xfc])
+    expect send_datagram("radio", in_latin_1) == "ERR fields"
+    expect send_datagram("radio", "alert {alert("x 1 5 flood")}") == ""
+    expect ask("WHY x") == ["OK 0"]
+  })
+}
+
+test "an alert is forwarded in a standard form, and any other with its name is a duplicate" {
+  with_server(() => {
+    since = checkpoint()
+    sent = "a 07 5 FLOOD 2020-01-01T05:30:00+05:30 2090-01-01T00:00:00.5Z 0,0 9,0 9,0 0,9 0,0"
+    expect broadcast(sent) == "OK a 7 forwarded"
+    expect send("gateway", "SUBSCRIBE\n")
+      == ["OK 1", "ALERT a 7 5 flood 2020-01-01T00:00:00.000Z 2090-01-01T00:00:00.500Z 0,0 9,0 0,9"]
+
+    for hazard in ["fire", "flood"] {
+      expect broadcast(alert("a 7 5 {hazard}")) == "OK a 7 duplicate"
+    }
+
+    expect story("a") == ["7 forwarded", "7 duplicate"]
+    expect since.log_lines().count(line => line.ends_with(`revision=7 why="duplicate"`)) == 2
   })
 }
 
@@ -49,9 +77,8 @@ test "whatever is wrong with an alert, the log has as much of its name as can be
     }
 
     since = checkpoint()
-    udp_connect_to("radio", udp_port)
-    reply = write_bytes("radio", concat(["ALERT ", words.join(" ")]), 5s).bytes().utf8_lossy()
-    field = reply.trim_end().strip_prefix("ERR ") else panic("it's refused")
+    reply = send_datagram("radio", concat(["ALERT ", words.join(" ")]))
+    field = reply.strip_prefix("ERR ") else panic("it's refused")
     name = if bad > 1 { `id="valley" revision=2` } else { `id="valley"` }
     expect since.log_lines() == ["warn: alert is malformed {name} field=\"{field}\""]
   })

@@ -197,6 +197,24 @@ fn logged(id: Str, since: scenarios.Checkpoint) -> List<Text> {
     .filter_map(line => copy (try line.cut_text(" id=\"{id}\" ").1))
 }
 
+test "an alert that's saved just as the disk fails goes out later, and is dated from its arrival" {
+  with_server(() => {
+    expect broadcast(alert("small 1 1 flood")) == "OK small 1 forwarded"
+    expect say("gateway", "SUBSCRIBE") == ["OK 1", "ALERT small 1"]
+    big = alert("big 1 9 flood")
+    with_trouble(:failing_syncs, () => {
+      wait_until(today("12:00:01"))
+      expect broadcast(big) == "ERR down big 1"
+      expect hear("gateway", today("12:00:06") - now()) == []
+    })
+
+    expect hear("gateway", 5s) == ["UPDATE 2", "CLEAR small 1", "ALERT big 1"]
+    wait_until(today("12:00:12"))
+    expect dated_story("big", noon) == ["1: 1 forwarded"]
+    expect broadcast(big) == "OK big 1 duplicate"
+  })
+}
+
 test "WHY and the log have a warning that came and went while the disk was in trouble" {
   with_server(() => {
     since = checkpoint()

@@ -13,7 +13,7 @@ with scenarios
 
 // ## The server
 
-pub const udp_port: net.Port = 8091
+const udp_port: net.Port = 8091
 
 // The scene begins at noon, on an empty server.
 pub fn with_server(scenario: fn()) {
@@ -74,9 +74,9 @@ pub fn lasting_alert(head: Str) -> Text {
 }
 
 // Returns the reply, which is empty if there wasn't one.
-pub fn send_datagram(sender: Str, text: Str) -> Text {
+pub fn send_datagram(sender: Str, bytes: [u8]) -> Text {
   udp_connect_to(sender, udp_port)
-  write_bytes(sender, text, 5s).bytes().utf8_lossy().trim_end()
+  write_bytes(sender, bytes, 5s).bytes().utf8_lossy().trim_end()
 }
 
 pub fn broadcast(alert: Str, sender: Str = "radio") -> Text {

@@ -93,6 +93,27 @@ test "a named display that sends anything but an ACK of one of its batches is cl
   })
 }
 
+test "an ACK before a bad line counts, and one after it doesn't" {
+  with_server(() => {
+    _ = broadcast(alert("a 1 5 flood"))
+    expect say("g", "DISPLAY g") == ["OK 1 1", "ALERT a 1"]
+    _ = broadcast(alert("b 1 5 fire"))
+    expect hear("g") == ["UPDATE 1 2", "ALERT b 1"]
+    expect ends_with_error("g", "ACK 1\nHELLO\nACK 2\n", "request")
+
+    wait(1s)
+    expect answer_to("REACH a") == ["g 1 acked"] and answer_to("REACH b") == ["g 1 unacked"]
+    expect answer_to("DISPLAYS") == ["g gateway offline 1"]
+  })
+}
+
+test "an ACK that's sent along with the request covers the first batch" {
+  with_server(() => {
+    _ = broadcast(alert("a 1 5 flood"))
+    expect say("g", "DISPLAY g\nACK 1") == ["OK 1 1", "ALERT a 1", "SAVED 1"]
+  })
+}
+
 test "half of a line doesn't hold up a named display's feed, or a shutdown" {
   with_server(() => {
     expect say("g", "DISPLAY g") == ["OK 0 1"] and send("g", "AC") == []

@@ -1,7 +1,7 @@
 // The feed to displays that have no name.
 import server/scenarios { checkpoint, move_clock, send_sigterm, wait }
 import ../samples { town }
-import ./harness { alert, broadcast, now, receive, send, with_server }
+import ./harness { alert, broadcast, hear, now, receive, say, send, story, with_server }
 
 with scenarios
 
@@ -31,6 +31,32 @@ test "an update replaces its alert in one step, and one that has expired cancels
     expect broadcast(alert("a 3 1 flood", issued: now(), expires: now())) == "OK a 3 expired"
     expect broadcast(update) == "OK a 2 stale"
     expect receive("display") == ["UPDATE 1", "CLEAR a 2"]
+  })
+}
+
+test "an update that changes the hazard uncovers a weaker alert, in the same batch" {
+  with_server(() => {
+    expect broadcast(alert("a 1 9 flood")) == "OK a 1 forwarded"
+    expect broadcast(alert("b 1 5 flood")) == "OK b 1 superseded by a 1"
+    expect say("sign", "SUBSCRIBE 5,5") == ["OK 1", "ALERT a 1"]
+    expect broadcast(alert("a 2 9 fire")) == "OK a 2 forwarded"
+    expect hear("sign") == ["UPDATE 3", "CLEAR a 1", "ALERT a 2", "ALERT b 1"]
+    expect story("a") == ["1 forwarded", "1 replaced", "2 forwarded"]
+  })
+}
+
+test "of one warning under two IDs, a gateway gets both, and a sign the first to be issued" {
+  with_server(() => {
+    expect say("gateway", "SUBSCRIBE") == ["OK 0"] and say("sign", "SUBSCRIBE 5,5") == ["OK 0"]
+    for id in ["radio", "tv"] {
+      expect broadcast(alert("{id} 1 5 flood")) == "OK {id} 1 forwarded"
+      expect hear("gateway") == ["UPDATE 1", "ALERT {id} 1"]
+    }
+
+    expect hear("sign") == ["UPDATE 1", "ALERT radio 1"]
+    expect broadcast(alert("radio 2 5 flood", issued: now() - 1m)) == "OK radio 2 forwarded"
+    expect hear("gateway") == ["UPDATE 2", "CLEAR radio 1", "ALERT radio 2"]
+    expect hear("sign") == ["UPDATE 2", "CLEAR radio 1", "ALERT tv 1"]
   })
 }
 
