@@ -20,15 +20,38 @@ pub shared port Engine = mailbox.Mailbox<List<Call>, List<Reply>>
 shared port Machine = state_machine.Machine<State, Command, Query, List<Change>, Refusal, Finding>
 shared port Progress = Mark { reached, advance }
 
-// How far the saved alerts are known to go. It's none until they've first been loaded.
+// How far the saved alerts are known to go, by the answers to `:next_serial`. An alert is only
+// confirmed after one of those. It's none until they've first been loaded.
 type Mark { next_serial: Serial? = none }
 
 fn Mark.reached(self) -> Serial? { @next_serial }
 
 fn Mark.advance(edit self, to: Serial) { @next_serial = max(to, @next_serial else to) }
 
+// ## Calls
+
 // Like `state_machine.call_all`.
 pub fn call_all(take calls: List<Call>) -> List<Reply> { mailbox.call(Engine, calls) }
+
+pub fn look_up(query: Query) -> Finding { result_in(call_all([:look_up(query)]).remove(0)) }
+
+// For the reply to a command that wasn't refused.
+pub fn changes_in(take reply: Reply) -> List<Change> {
+  if reply is :failed(e) { fail e }
+  :answered(changes) = take reply else wrong_reply()
+  changes
+}
+
+// For the reply to a query.
+pub fn result_in(take reply: Reply) -> Finding {
+  if reply is :failed(e) { fail e }
+  :looked_up(found) = take reply else wrong_reply()
+  found
+}
+
+pub fn wrong_reply() -> never { panic("a reply is of its call's kind") }
+
+// ## Running
 
 // Loads what's saved in `folder`, and carries out calls for as long as `serve` runs. It only fails
 // if that first loading does, or `serve` itself.
@@ -92,8 +115,7 @@ fn run_machine(folder: Path) {
 
 fn pass_calls_on() {
   // A folder that has vanished with its disk opens as a new one, which would clear every display.
-  :next_serial(loaded) =
-    state_machine.look_up(Machine, :next_serial) else panic("a finding is of its query's kind")
+  :next_serial(loaded) = state_machine.look_up(Machine, :next_serial) else wrong_reply()
   if Progress.reached() is some(known) and loaded < known {
     fail error.other("the data folder lacks alerts that were confirmed")
   }
@@ -103,7 +125,10 @@ fn pass_calls_on() {
     () => if mailbox.receive(Engine) is some(request) { :ok(request) } else { :done },
     ((ticket, calls)) => {
       replies = state_machine.call_all(Machine, calls)
-      if replies.last() is some(:looked_up(:next_serial(saved))) { Progress.advance(saved) }
+      for reply in replies {
+        if reply is :looked_up(:next_serial(saved)) { Progress.advance(saved) }
+      }
+
       Engine.reply(ticket, replies)
     },
   )

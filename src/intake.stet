@@ -4,7 +4,7 @@ import net
 import tasks
 import ./board
 import ./protocol
-import ./state { Receipt }
+import ./storage { Receipt }
 
 const max_datagram_size = 65_536    // UDP can't carry more, so none is dropped unseen.
 const max_alerts_in_progress = 256  // They share the wait for the disk.
@@ -45,7 +45,7 @@ fn reply_to_alert(text: [u8]) -> Text {
   }
 
   name = "{alert.id} {alert.revision}"
-  Receipt { verdict, next_serial } = state.receive(alert) catch e {
+  Receipt { verdict, next_serial } = storage.save_alert(alert) catch e {
     logging.error("alert may not have been saved", [
       ("id", "{alert.id}"),
       ("revision", "{alert.revision}"),

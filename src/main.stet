@@ -13,7 +13,7 @@ import ./board { Board }
 import ./engine { Engine }
 import ./intake
 import ./roll { Roll }
-import ./state
+import ./storage
 import ./talk
 import ./timekeeper
 
@@ -57,8 +57,8 @@ pub fn run() {
   folder: Path = options.data?.path() else "data"
   with Engine = mailbox.new() {
     engine.run(folder, () => {
-      (saved, noted) = state.copy_roster()
-      with Board = board.new(saved, noted, Clock.now()), Roll = roll.new(state.copy_register()) {
+      (saved, noted) = storage.copy_roster()
+      with Board = board.new(saved, noted, Clock.now()), Roll = roll.new(storage.copy_register()) {
         serve(options)
       }
     })

@@ -1,14 +1,10 @@
-// What the server saves. Each command is on disk before it's answered, and a restart runs it again.
+// What the server saves, and the commands that change it. Each command is on disk before it's
+// answered, and a restart runs it again. The rest of the server gets at it through storage.stet.
 import bytes { Bytes }
-import error
-import logging
 import server/state_machine
 import ./alert { Alert, AlertId, Name }
-import ./board { Board }
-import ./book { Book, Limits, Refusal, max_held, usual_limits }
-import ./engine { Call, Reply }
-import ./journal { Change, Journal, Note, Noted, Sighting, Verdict }
-import ./protocol
+import ./book { Book, Limits, Refusal, max_held }
+import ./journal { Change, Journal, Note, Noted, Sighting }
 import ./register { Edits, Register }
 import ./roster { Roster, Serial }
 
@@ -23,15 +19,22 @@ pub type State {
   }
   claim every method except [restore, restore_whole] { @book.roster.follows(old @book.roster) }
 
+// Each of these also settles the alerts as of its time, unless it's refused.
 pub type Command =
   | receive_within(limits: Limits, alert: Alert, now: Moment)
-  | receive(alert: Alert, now: Moment)  // These three are only in the logs of older builds.
-  | settle(now: Moment)
-  | take_over(names: List<Name>, now: Moment)  // The feed has seen these take over. It settles too.
-  | edit_register(edits: Edits, now: Moment)   // It settles too.
-  | catch_up(Frozen<Sighting>)                 // It settles as of when the feed looked.
+  | edit_register(edits: Edits, now: Moment)
+  | catch_up(Frozen<Sighting>)
 
-pub type Query = history(AlertId) | roster | next_serial | register
+  // Nothing sends these any more. They're in the logs of older builds, which may be run again.
+  | old_receive(alert: Alert, now: Moment)
+  | old_settle(now: Moment)
+  | old_take_over(names: List<Name>, now: Moment)  // That build's feed had seen these take over.
+
+pub type Query =
+  | history(AlertId)
+  | roster
+  | next_serial  // How far the saved alerts go. The engine remembers each answer.
+  | register
 
 pub type Finding =
   | history(List<Note>)
@@ -39,7 +42,11 @@ pub type Finding =
   | next_serial(Serial)
   | register(Register)
 
-pub Command is Bytes
+pub Command is Bytes {
+  old_receive as "receive"
+  old_settle as "settle"
+  old_take_over as "take_over"
+}
 
 // Older builds logged no limits, and let any of the held alerts wait. A lower limit would lose
 // alerts that they had confirmed, when their commands are run again.
@@ -47,8 +54,8 @@ const old_limits = Limits { held: max_held, waiting: max_held }
 
 fn Command.time(self) -> Moment {
   match self {
-    :receive_within(_, _, now) | :receive(_, now) => now
-    :settle(now) | :take_over(_, now) | :edit_register(_, now) => now
+    :receive_within(_, _, now) | :old_receive(_, now) => now
+    :old_settle(now) | :old_take_over(_, now) | :edit_register(_, now) => now
     :catch_up(sighting) => sighting.at
   }
 }
@@ -85,8 +92,8 @@ spec fn is_true(change: Change, roster: Roster, now: Moment) -> Bool {
 
 spec fn Command.alert(self) -> Alert? {
   match self {
-    :receive_within(_, alert, _) | :receive(alert, _) => alert
-    :settle(_) | :take_over(_, _) | :edit_register(_, _) | :catch_up(_) => none
+    :receive_within(_, alert, _) | :old_receive(alert, _) => alert
+    :old_settle(_) | :old_take_over(_, _) | :edit_register(_, _) | :catch_up(_) => none
   }
 }
 
@@ -98,13 +105,13 @@ spec fn Command.limits(self) -> Limits {
 spec fn Command.overtakes(self, was: Book, name: Name) -> Bool {
   was.has_overtaken(name, @time())
     or (@alert() is some(alert) and was.roster.takes_over(alert, name, @time()))
-    or (self is :take_over(names, _)
+    or (self is :old_take_over(names, _)
       and any update in names { update.id == name.id and update.revision > name.revision })
 }
 
 // Whether it reports a takeover whose time hasn't come, since the clock has been set back.
 spec fn Command.is_early(self, roster: Roster) -> Bool {
-  self is :take_over(names, now) and not roster.have_issued(names, now)
+  self is :old_take_over(names, now) and not roster.have_issued(names, now)
 }
 
 // Whether there's no room left, and no alert that's kept expired earlier than this one.
@@ -242,14 +249,14 @@ pub fn State.execute(edit self, command: Command) -> List<Change> fails Refusal 
 
   match command {
     :receive_within(limits, alert, now) => @receive(alert, now, limits)
-    :receive(alert, now) => @receive(alert, now, old_limits)
-    :settle(now) | :edit_register(_, now) => @settle(now)
+    :old_receive(alert, now) => @receive(alert, now, old_limits)
+    :old_settle(now) | :edit_register(_, now) => @settle(now)
     :catch_up(sighting) => {
       changes = @settle(sighting.at)
       @journal.note_sighting(sighting, changes)
       changes
     }
-    :take_over(names, now) => {
+    :old_take_over(names, now) => {
       @book.take_over(names)
       prove if (old self).is_sound() { @is_sound() }
       prove every name: Name {
@@ -456,7 +463,9 @@ pub fn State.look_up(self, query: Query) -> Finding {
 
 // The register has a limit of its own, so displays can still acknowledge when IDs have filled
 // memory.
-pub fn may_grow(command: Command) -> Bool { command is :receive_within(_, _, _) | :receive(_, _) }
+pub fn may_grow(command: Command) -> Bool {
+  command is :receive_within(_, _, _) | :old_receive(_, _)
+}
 
 // ## Snapshots
 // The IDs that have been seen may come to fill most of memory, which leaves no room to save them in
@@ -496,134 +505,4 @@ pub State is state_machine.InRows {
     for serial, standing in @journal.standings { @book.restore_takeover(serial, standing) }
     true
   }
-}
-
-// ## Calling the engine
-
-// A copy of the roster bears the verdict out once it has reached `next_serial`.
-pub data Receipt { verdict: Verdict, next_serial: Serial }
-
-// Returns what became of the alert, once that's on disk.
-pub fn receive(alert: Alert) -> Receipt {
-  now = Clock.now()
-  command = Command.receive_within(usual_limits, alert, now)
-  replies = call_at(now, [:execute(command), :look_up(:next_serial)])
-
-  verdict: Verdict = match replies[0] {
-    :answered(changes) => {
-      log_changes(changes)
-      own = changes.first_where(change => change.name == alert.name())
-        else panic("an alert's first standing is a change")
-      :held(own.standing)
-    }
-    :refused(refusal) => {
-      log_verdict(alert.name(), :refused(refusal))
-      :refused(refusal)
-    }
-    :failed(e) => fail e
-    :looked_up(_) => panic("a reply is of its call's kind")
-  }
-
-  if replies[1] is :failed(e) { fail e }
-  :looked_up(:next_serial(next_serial)) = replies[1] else panic("a reply is of its call's kind")
-  Receipt { verdict, next_serial }
-}
-
-// Returns once they're on disk.
-pub fn edit_register(edits: Edits) {
-  now = Clock.now()
-  match call_at(now, [:execute(:edit_register(edits, now))])[0] {
-    :answered(changes) => log_changes(changes)
-    :failed(e) => fail e
-    :refused(_) => panic("edits can't be refused")
-    :looked_up(_) => panic("a reply is of its call's kind")
-  }
-}
-
-// Returns once all that the feed has done is on disk, and in the log.
-pub fn save_sightings() {
-  sightings = Board.sightings_up_to(Clock.now())
-  if sightings.is_empty() { return }
-
-  replies = engine.call_all(calls_for(sightings))
-  if log_sightings(sightings, replies) is some(e) { fail e }
-}
-
-// The feed's sightings go first, or the journal would skip from before them to `now`.
-fn call_at(now: Moment, calls: List<Call>) -> List<Reply> {
-  sightings = Board.sightings_up_to(now)
-  var replies = engine.call_all(calls_for(sightings) + calls)
-  _ = log_sightings(sightings, replies)  // `save_sightings` tries again.
-  replies.split_off(sightings.size)
-}
-
-fn calls_for(sightings: [Frozen<Sighting>]) -> List<Call> {
-  sightings.map(sighting => Call.execute(:catch_up(sighting)))
-}
-
-// Logs those that are saved, and returns why the rest may not be. The lines come from the sighting,
-// since the engine's answer is lost if a sync fails, though the command may be saved in the end.
-fn log_sightings(sightings: [Frozen<Sighting>], replies: [Reply]) -> error.Error? {
-  for at, sighting in sightings {
-    if replies[at] is :failed(e) { return e }
-    if Board.confirm_sighting(sighting.number) {
-      log_changes(sighting.changes.values().sorted_by(change => change.name.revision))
-    }
-
-    if replies[at] is :answered(changes) {
-      seen = Set.of(sighting.changes.values())
-      log_changes(changes.filter(change => not seen.has(change)))
-    }
-  }
-
-  none
-}
-
-fn finding_in(take replies: List<Reply>) -> Finding {
-  match take replies.remove(0) {
-    :looked_up(found) => found
-    :failed(e) => fail e
-    :answered(_) | :refused(_) => panic("a reply is of its call's kind")
-  }
-}
-
-pub fn history(id: AlertId) -> List<Note> {
-  :history(notes) = finding_in(call_at(Clock.now(), [:look_up(:history(id))]))
-    else panic("a finding is of its query's kind")
-  notes
-}
-
-pub fn copy_roster() -> (Roster, Frozen<Noted>) {
-  :roster(found, noted) =
-    finding_in(engine.call_all([:look_up(:roster)])) else panic("a finding is of its query's kind")
-  (found.into_owned(), noted)
-}
-
-pub fn copy_register() -> Register {
-  :register(found) = finding_in(engine.call_all([:look_up(:register)]))
-    else panic("a finding is of its query's kind")
-  found
-}
-
-fn log_changes(changes: [Change]) {
-  for change in changes { log_verdict(change.name, :held(change.standing)) }
-}
-
-fn log_verdict(name: Name, verdict: Verdict) {
-  why = protocol.verdict_text(verdict)
-  match verdict {
-    :held(:shown) => log(:info, "alert forwarded", name, "active, and not superseded")
-    :held(:waiting) => log(:info, "alert held", name, "not issued yet")
-    :refused(:full) => log(:error, "alert dropped", name, why)
-    :held(:superseded(_) | :replaced | :expired) => log(:info, "alert dropped", name, why)
-    :refused(:duplicate | :stale) => log(:info, "alert dropped", name, why)
-  }
-}
-
-fn log(level: logging.Level, message: LogLine, name: Name, why: Str) {
-  logging.log(level, message, [
-    ("id", "{name.id}"),
-    ("revision", "{name.revision}"),
-    ("why", "{why}"),
-  ])
 }

@@ -1,4 +1,6 @@
+import ./book { usual_limits }
 import ./polygon
+import ./protocol
 import ./samples { at, region, sample, verdicts_on, Few, Model, Reading, Sketch }
 
 // Returns the verdict.
@@ -17,7 +19,7 @@ fn State.story(self, id: AlertId) -> List<Text> {
 }
 
 fn State.active_at(edit self, seconds: Int) -> Set<Name> {
-  _ = @execute(:settle(at(seconds))) catch _ { panic("only an alert can be refused") }
+  _ = @execute(:old_settle(at(seconds))) catch _ { panic("only an alert can be refused") }
   entries = @book.roster.picture_at(at(seconds)).values()
   Set.of(entries.filter(entry => entry.standing.is_active()).map(entry => entry.alert.name()))
 }
@@ -149,7 +151,7 @@ test "only 1,000 alerts may wait, and another can be sent again when there's roo
 
 test "an older build's commands may leave more than 1,000 waiting, and none of those is dropped" {
   var state = state_of(List.filled_by(1_000, n => far_off("w{n} 1 5 flood")))
-  _ = state.execute(:receive(far_off("old 1 5 flood"), at(0)))
+  _ = state.execute(:old_receive(far_off("old 1 5 flood"), at(0)))
   expect state.deliver(far_off("new 1 5 flood"), 0) == "full"
   expect state.deliver(sample("t 1 5 tornado"), 0) == "forwarded"
   expect state.active_at(60 * year).size == 1_001

@@ -11,7 +11,7 @@ import ./register { DisplayName }
 import ./reports
 import ./roll { Listing, Roll }
 import ./roster { Picture }
-import ./state
+import ./storage
 
 const max_wait_to_forget = 3s
 
@@ -57,7 +57,7 @@ pub fn handle_connection(edit connection: listener.Connection) {
 
 fn answer(question: Question) -> List<Text> {
   match question {
-    :why(id) => state.history(id).map(note => protocol.note_text(note))
+    :why(id) => storage.history(id).map(note => protocol.note_text(note))
     :active => reports.active_everywhere(Board.publish(Clock.now()))
     :active_at(point) => reports.active_at(Board.publish(Clock.now()), point)
     :displays => survey((picture, listings) => reports.displays(picture, listings))

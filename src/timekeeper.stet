@@ -8,7 +8,7 @@ import ./backlog
 import ./board { Board }
 import ./roll { Roll }
 import ./roster
-import ./state
+import ./storage
 
 // A sleep doesn't notice when the date is set, so none is longer than this.
 const max_sleep = 1s
@@ -20,7 +20,7 @@ pub fn run() {
     publish_pictures,
     log_silences,
     () => after_each(state_machine.on_change(), copy_to_board),
-    () => after_each(backlog.added, state.save_sightings),
+    () => after_each(backlog.added, storage.save_sightings),
     () => after_each(board.published, () => Roll.wake_connected()),
     () => after_each(roll.edited, save_edits),
   )
@@ -41,13 +41,13 @@ fn log_silences() {
 }
 
 fn copy_to_board() {
-  (saved, noted) = state.copy_roster()
+  (saved, noted) = storage.copy_roster()
   Board.set_roster(saved, noted)
 }
 
 fn save_edits() {
   while Roll.begin_save() is some(edits) {
-    state.edit_register(edits)
+    storage.save_edits(edits)
 
     // The board may be behind the engine, and still show an alert that's gone there.
     Roll.end_save(stored: Board.serials())
