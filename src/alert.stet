@@ -24,14 +24,16 @@ pub data Alert {
 }
 
 // Two alerts with the same name are copies of each other, whoever sent them.
-pub data Name { id: AlertId, revision: Revision }
+pub data AlertName { id: AlertId, revision: Revision }
 
 pub Alert is Bytes
-pub Name is Bytes
+pub AlertName is Bytes
 
-pub fn Alert.name(self) -> Name { Name { id: @id, revision: @revision } }
+pub fn Alert.name(self) -> AlertName { AlertName { id: @id, revision: @revision } }
 
-pub fn Alert.is_named(self, name: Name) -> Bool { @revision == name.revision and @id == name.id }
+pub fn Alert.is_named(self, name: AlertName) -> Bool {
+  @revision == name.revision and @id == name.id
+}
 
 pub fn Alert.is_update_of(self, other: Alert) -> Bool {
   @revision > other.revision and @id == other.id

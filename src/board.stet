@@ -1,7 +1,7 @@
 // What the displays and ACTIVE are fed from. It's a copy of what was last saved, so the feed goes
 // on keeping time while the engine waits for a slow or failing disk.
 import tasks
-import ./alert { Alert, Name }
+import ./alert { Alert, AlertName }
 import ./backlog { Backlog }
 import ./journal { Noted, Sighting }
 import ./roster { Picture, Roster, Serial, has_no_gaps }
@@ -9,7 +9,7 @@ import ./roster { Picture, Roster, Serial, has_no_gaps }
 pub const roster_copied = tasks.Notify.new()
 pub const published = tasks.Notify.new()
 
-pub shared port Board = Contents {
+pub shared port Board = BoardState {
   set_roster,
   next_serial,
   publish,
@@ -23,7 +23,7 @@ pub shared port Board = Contents {
 // out of the picture, but may come back.
 pub data Edition { number: Int, picture: Frozen<Picture>, kept: Frozen<Set<Serial>> }
 
-pub type Contents {
+pub type BoardState {
   roster: Roster,
   edition: Edition,
   as_of: Moment,  // When the edition was last brought up to date.
@@ -31,7 +31,7 @@ pub type Contents {
 
   // The revisions that have taken over here, but not yet in what's saved. They mustn't be undone by
   // a copy from before the engine got the sighting, if the clock has been set back since.
-  unsaved: List<Name> = [],
+  unsaved: List<AlertName> = [],
 }
   claim every method except [set_roster] {
     if (old @roster).is_linked() { @roster.is_linked() }
@@ -52,22 +52,22 @@ spec fn has_same_issued(roster: Roster, other: Roster, now: Moment) -> Bool {
   }
 }
 
-pub fn new(take saved: Roster, noted: Noted, now: Moment) -> Contents {
+pub fn new(take saved: Roster, noted: Noted, now: Moment) -> BoardState {
   claim has_same_alerts(result.roster, old saved)
   claim if (old saved).is_linked() { result.roster.is_linked() }
 
   blank = Edition { number: 0, picture: Frozen.of(Map()), kept: Frozen.of(Set()) }
-  var board = Contents { roster: saved, edition: blank, as_of: now, backlog: Backlog(noted) }
+  var board = BoardState { roster: saved, edition: blank, as_of: now, backlog: Backlog(noted) }
   _ = board.publish(now)
   board
 }
 
-fn Contents.set_roster(edit self, take saved: Roster, noted: Noted) {
+fn BoardState.set_roster(edit self, take saved: Roster, noted: Noted) {
   claim has_same_alerts(@roster, old saved)
   claim if (old saved).is_linked() { @roster.is_linked() }
 
   // The only takeovers are those that were saved, or that were seen here.
-  claim every name: Name {
+  claim every name: AlertName {
     @roster.taken_over.has(name)
       == ((old saved).taken_over.has(name) or ((old @unsaved).has(name) and @roster.has(name)))
   }
@@ -78,15 +78,15 @@ fn Contents.set_roster(edit self, take saved: Roster, noted: Noted) {
   roster_copied.wake_all()
 }
 
-fn Contents.take_over(edit self, names: [Name]) {
+fn BoardState.take_over(edit self, names: [AlertName]) {
   claim identical(@roster.held, old @roster.held) and identical(@roster.kept, old @roster.kept)
-  claim every name: Name {
+  claim every name: AlertName {
     @roster.taken_over.has(name)
       == ((old @roster).taken_over.has(name) or (names.has(name) and @roster.has(name)))
   }
 
   for at, name in names {
-    invariant every other: Name {
+    invariant every other: AlertName {
       @roster.taken_over.has(other)
         == ((old @roster).taken_over.has(other) or (names[..at].has(other) and @roster.has(other)))
     }
@@ -95,10 +95,10 @@ fn Contents.take_over(edit self, names: [Name]) {
   }
 }
 
-fn Contents.next_serial(self) -> Serial { @roster.next_serial }
+fn BoardState.next_serial(self) -> Serial { @roster.next_serial }
 
 // What the engine has to be told, before it does anything at `now`.
-fn Contents.sightings_up_to(edit self, now: Moment) -> List<Frozen<Sighting>> {
+fn BoardState.sightings_up_to(edit self, now: Moment) -> List<Frozen<Sighting>> {
   if now < @as_of or (roster.next_change(@edition.picture, @as_of) is some(due) and due <= now) {
     _ = @publish(now)
   }
@@ -106,10 +106,10 @@ fn Contents.sightings_up_to(edit self, now: Moment) -> List<Frozen<Sighting>> {
   @backlog.unlogged()
 }
 
-fn Contents.confirm_sighting(edit self, number: Int) -> Bool { @backlog.confirm(number) }
+fn BoardState.confirm_sighting(edit self, number: Int) -> Bool { @backlog.confirm(number) }
 
 // Brings the latest edition up to `now`, and returns its picture.
-fn Contents.publish(edit self, now: Moment) -> Frozen<Picture> {
+fn BoardState.publish(edit self, now: Moment) -> Frozen<Picture> {
   // **ACTIVE** is answered from this. It has every held alert, and any that's only kept has ended.
   claim every serial: Serial { result.get(serial)?.alert == @roster.held.get(serial)?.alert }
   claim @roster.is_recalled(now)
@@ -149,7 +149,7 @@ fn Contents.publish(edit self, now: Moment) -> Frozen<Picture> {
   @edition.picture
 }
 
-fn Contents.note_takeovers(edit self, picture: Picture, now: Moment) {
+fn BoardState.note_takeovers(edit self, picture: Picture, now: Moment) {
   spec was = old @roster
   proved require @roster.is_in(picture, now)
   claim identical(@roster.held, was.held) and identical(@roster.kept, was.kept)
@@ -171,16 +171,16 @@ fn Contents.note_takeovers(edit self, picture: Picture, now: Moment) {
   }
 
   prove if was.has_distinct_names() {
-    every name: Name {
+    every name: AlertName {
       @roster.has_overtaken(name, now) == was.has_overtaken(name, now)
     }
   }
 }
 
-fn Contents.latest(self) -> Edition { @edition }
+fn BoardState.latest(self) -> Edition { @edition }
 
 // Of the alerts so far, only these can be in the latest edition or in a later one.
-fn Contents.serials(self) -> Set<Serial> {
+fn BoardState.serials(self) -> Set<Serial> {
   claim every serial, _ in @edition.picture.value { result.has(serial) }
   claim every serial, _ in @roster.held { result.has(serial) }
   claim every _, kept in @roster.kept { result.has(kept.serial) }

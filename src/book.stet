@@ -2,7 +2,7 @@
 must only panic explicitly
 
 import bytes { Bytes }
-import ./alert { Alert, AlertId, Name, Revision }
+import ./alert { Alert, AlertId, AlertName, Revision }
 import ./roster { Entry, Held, Kept, Picture, Roster, Serial, Standing, has_run_out }
 
 pub const max_held = 2_000
@@ -49,14 +49,14 @@ pub type Book {
 
   // Nothing that was admitted is ever forgotten.
   claim every method except [restore] {
-    every name: Name {
+    every name: AlertName {
       if (old self).has_seen(name) { @has_seen(name) }
     }
   }
 
   // Nothing else counts as seen, but for the revisions below one that was held or kept.
   claim every method except [admit, restore] {
-    every name: Name {
+    every name: AlertName {
       if @has_seen(name) {
         (old self).has_seen(name)
           or (old self).keeps_update_of(name)
@@ -90,7 +90,7 @@ spec fn has_passed(retired: Map<AlertId, Revision>, id: AlertId, revision: Revis
   retired.get(id) is some(highest) and revision <= highest
 }
 
-pub spec fn Book.has_seen(self, name: Name) -> Bool {
+pub spec fn Book.has_seen(self, name: AlertName) -> Bool {
   has_passed(@retired, name.id, name.revision)
     or (@roster.kept.get(name.id) is some(kept) and kept.alert.revision == name.revision)
     or any _, held in @roster.held {
@@ -99,7 +99,7 @@ pub spec fn Book.has_seen(self, name: Name) -> Bool {
 }
 
 // Whether a lower revision than this one has been admitted.
-pub spec fn Book.has_seen_below(self, name: Name) -> Bool {
+pub spec fn Book.has_seen_below(self, name: AlertName) -> Bool {
   (@retired.get(name.id) is some(highest) and highest < name.revision)
     or (@roster.kept.get(name.id) is some(kept) and kept.alert.revision < name.revision)
     or any _, held in @roster.held {
@@ -107,12 +107,12 @@ pub spec fn Book.has_seen_below(self, name: Name) -> Bool {
     }
 }
 
-pub spec fn Book.keeps_update_of(self, name: Name) -> Bool {
+pub spec fn Book.keeps_update_of(self, name: AlertName) -> Bool {
   @roster.kept.get(name.id) is some(kept) and kept.alert.revision > name.revision
 }
 
 // Whether a higher revision has taken over, even one that has since expired.
-pub spec fn Book.has_overtaken(self, name: Name, now: Moment) -> Bool {
+pub spec fn Book.has_overtaken(self, name: AlertName, now: Moment) -> Bool {
   @roster.has_overtaken(name, now) or @roster.has_ousted(name, now)
 }
 
@@ -131,7 +131,7 @@ pub fn Book.new() -> Book {
   claim result.roster.room_used() == 0
     and result.roster.taken_over.is_empty()
     and result.roster.is_linked()
-  claim every name: Name { not result.has_seen(name) }
+  claim every name: AlertName { not result.has_seen(name) }
 
   Book {}
 }
@@ -148,7 +148,7 @@ pub fn Book.admit(edit self, take alert: Alert, now: Moment, limits: Limits = us
   claim if fails { identical(self, old self) }
 
   // It remembers this one revision and no other, so a lower one can still arrive while this waits.
-  claim every other: Name {
+  claim every other: AlertName {
     if @has_seen(other) { other == name or (old self).has_seen(other) }
   }
 
@@ -212,10 +212,10 @@ pub fn Book.recall(edit self, now: Moment) {
 
   // It makes no difference to what has arrived, or to what's active at any time.
   claim every alert: Alert { @roster.stores(alert) == (old @roster).stores(alert) }
-  claim every name: Name { @has_seen(name) == (old self).has_seen(name) }
+  claim every name: AlertName { @has_seen(name) == (old self).has_seen(name) }
 
   claim every time: Moment {
-    every name: Name {
+    every name: AlertName {
       @has_overtaken(name, time) == (old self).has_overtaken(name, time)
     }
   }
@@ -230,9 +230,9 @@ pub fn Book.recall(edit self, now: Moment) {
 }
 
 // Has these revisions count as issued from now on.
-pub fn Book.take_over(edit self, names: [Name]) {
+pub fn Book.take_over(edit self, names: [AlertName]) {
   claim identical(@roster.held, old @roster.held) and identical(@roster.kept, old @roster.kept)
-  claim every name: Name {
+  claim every name: AlertName {
     @roster.taken_over.has(name)
       == ((old @roster).taken_over.has(name) or (names.has(name) and @roster.has(name)))
   }
@@ -246,7 +246,7 @@ pub fn Book.take_over(edit self, names: [Name]) {
     invariant identical(@roster.held, old @roster.held)
       and identical(@roster.kept, old @roster.kept)
     invariant @roster.next_serial == old @roster.next_serial
-    invariant every other: Name {
+    invariant every other: AlertName {
       @roster.taken_over.has(other)
         == ((old @roster).taken_over.has(other) or (names[..at].has(other) and @roster.has(other)))
     }
@@ -323,7 +323,7 @@ pub fn Book.retire(edit self, now: Moment) -> Picture {
   }
 
   // A revision that never arrived is only shut out once a higher one's issue time has come.
-  claim every name: Name {
+  claim every name: AlertName {
     if @has_seen(name) {
       (old self).has_seen(name) or (old @roster).has_overtaken(name, now)
     }
@@ -339,7 +339,7 @@ pub fn Book.retire(edit self, now: Moment) -> Picture {
 
   @note_takeovers(picture, now)
   spec noted = @roster
-  prove every name: Name {
+  prove every name: AlertName {
     noted.has_overtaken(name, now) == was.has_overtaken(name, now)
   }
 
@@ -360,7 +360,7 @@ fn Book.link(edit self, now: Moment) {
   claim @roster.held.size == was.held.size
   claim identical(@roster.kept, was.kept) and identical(@roster.taken_over, was.taken_over)
   claim every alert: Alert { @roster.stores(alert) == was.stores(alert) }
-  claim every name: Name {
+  claim every name: AlertName {
     @has_seen(name) == (old self).has_seen(name)
       and @has_seen_below(name) == (old self).has_seen_below(name)
       and @roster.has_overtaken(name, now) == was.has_overtaken(name, now)
@@ -420,7 +420,7 @@ fn Book.note_takeovers(edit self, picture: Picture, now: Moment) {
     @roster.has_issued(held.alert, now) == was.has_issued(held.alert, now)
   }
 
-  prove every name: Name {
+  prove every name: AlertName {
     @roster.has_overtaken(name, now) == was.has_overtaken(name, now)
   }
 }
@@ -455,7 +455,7 @@ fn Book.clear_out(edit self, picture: Picture, now: Moment) {
     not entry.standing.is_over() or @roster.held.size < was.held.size
   }
 
-  claim every name: Name {
+  claim every name: AlertName {
     if @has_seen(name) { (old self).has_seen(name) or was.has_overtaken(name, now) }
   }
 
@@ -486,7 +486,7 @@ fn Book.clear_out(edit self, picture: Picture, now: Moment) {
   }
 
   prove every id, revision in @retired {
-    has_passed(old @retired, id, revision) or was.has_overtaken(Name { id, revision }, now)
+    has_passed(old @retired, id, revision) or was.has_overtaken(AlertName { id, revision }, now)
   }
 
   prove every _, held in @roster.held { (old self).has_seen(held.alert.name()) }
@@ -740,7 +740,7 @@ pub fn Book.make_room(edit self, limits: Limits) {
       or (is_needed and every _, kept in was.kept { gone.alert.expires <= kept.alert.expires })
   }
 
-  claim every name: Name {
+  claim every name: AlertName {
     if @has_seen(name) {
       (old self).has_seen(name) or (old self).keeps_update_of(name)
     }
@@ -754,7 +754,7 @@ pub fn Book.make_room(edit self, limits: Limits) {
     @roster.taken_over.has(held.alert.name()) == was.taken_over.has(held.alert.name())
   }
 
-  prove every name: Name {
+  prove every name: AlertName {
     every now: Moment {
       @roster.has_overtaken(name, now) == was.has_overtaken(name, now)
     }
@@ -772,7 +772,7 @@ pub type Row =
   | next_serial(Serial)
   | retired(AlertId, Revision)
   | held(Serial, Held)
-  | taken_over(Name)
+  | taken_over(AlertName)
   | kept(Kept)
 
 pub Row is Bytes

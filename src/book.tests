@@ -1,4 +1,4 @@
-import ./alert { Name }
+import ./alert { AlertName }
 import ./roster { Standing }
 import ./samples { active_in, at, coast, hides, region, sample, town, Sketch }
 
@@ -59,7 +59,7 @@ test "a full book refuses a new alert, but takes an update" {
   book.admit(sample("b 1 1 flood"), at(0))
 }
 
-fn superseded_by(id: AlertId) -> Standing { :superseded(Name { id, revision: 1 }) }
+fn superseded_by(id: AlertId) -> Standing { :superseded(AlertName { id, revision: 1 }) }
 
 test "a covered alert is superseded exactly while the stronger one is active" {
   weak = sample("weak 1 1 flood", town)

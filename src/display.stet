@@ -6,7 +6,7 @@ import ./alert { Alert }
 import ./plane
 import ./polygon { Point }
 import ./roster { Picture, Serial, has_no_gaps }
-import ./view { Findings }
+import ./view { AreaCache }
 
 // A sign or a siren stands at one point. A gateway serves everywhere, and gets no drills.
 pub type Scope = everywhere | at(Point)
@@ -53,7 +53,7 @@ pub spec fn Update.has_no_drills(self) -> Bool {
 }
 
 // Whether `alerts` are the ones that a display should show.
-pub spec fn is_complete(alerts: Alerts, picture: Picture, scope: Scope) -> Bool {
+pub spec fn are_to_show(alerts: Alerts, picture: Picture, scope: Scope) -> Bool {
   (every serial, alert in alerts { picture.get(serial)?.alert == alert }) and match scope {
     :everywhere => every serial, entry in picture {
       alerts.has(serial) == (entry.standing is :shown and not entry.alert.is_drill())
@@ -72,13 +72,13 @@ pub spec fn is_complete(alerts: Alerts, picture: Picture, scope: Scope) -> Bool 
 }
 
 // The alerts that are `kept` have expired, but may be in a later picture.
-pub fn Display.catch_up(
+pub fn Display.next_update(
   edit self,
   picture: Picture,
   kept: Set<Serial>,
-  findings: Findings = [],
+  cache: AreaCache = [],
 ) -> Update {
-  claim is_complete(@showing, picture, @scope)
+  claim are_to_show(@showing, picture, @scope)
 
   // **No phone rings for a drill.** A gateway isn't even told to clear one.
   claim if @scope is :everywhere { result.has_no_drills() }
@@ -132,7 +132,7 @@ pub fn Display.catch_up(
   claim every serial, _ in result.resumed { (old @forwarded).has(serial) }
   claim every serial in @forwarded { (old @forwarded).has(serial) or result.fresh.has(serial) }
 
-  wanted = to_show(picture, @scope, findings)
+  wanted = to_show(picture, @scope, cache)
   var cleared = Alerts(), fresh = Alerts(), resumed = Alerts()
   for serial, alert in @showing {
     if not wanted.has(serial) { cleared[serial] = alert }
@@ -158,8 +158,8 @@ pub fn Display.catch_up(
   Update { cleared, fresh, resumed }
 }
 
-pub fn to_show(picture: Picture, scope: Scope, findings: Findings = []) -> Alerts {
-  claim is_complete(result, picture, scope)
+pub fn to_show(picture: Picture, scope: Scope, cache: AreaCache = []) -> Alerts {
+  claim are_to_show(result, picture, scope)
 
   var alerts = Alerts()
   match scope {
@@ -174,7 +174,7 @@ pub fn to_show(picture: Picture, scope: Scope, findings: Findings = []) -> Alert
       if entry.standing is :shown and not entry.alert.is_drill() { alerts[serial] = entry.alert }
     }
     :at(point) => {
-      strongest = view.strongest_at(picture, point, findings)
+      strongest = view.strongest_at(picture, point, cache)
       for _, serial in strongest {
         invariant every hazard, best in strongest { _rest.has(hazard) or alerts.has(best) }
         invariant every other, alert in alerts {

@@ -4,7 +4,7 @@ import ./samples { coast, in_words, picture_of, region, sample, Reading, Sketch 
 fn told(scope: Scope, alerts: [Alert], times: [Int]) -> List<Text> {
   var display = Display.new(scope), lines = List<Text>()
   for seconds in times {
-    lines.push(in_words(display.catch_up(picture_of(alerts, seconds), kept: Set())))
+    lines.push(in_words(display.next_update(picture_of(alerts, seconds), kept: Set())))
   }
 
   lines

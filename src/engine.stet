@@ -8,16 +8,18 @@ import server/state_machine
 import ./book { Refusal }
 import ./journal { Change }
 import ./roster { Serial }
-import ./state { Command, Finding, Query, State }
+import ./state { Command, QueryResult, Query, State }
 
 const retry_delay = 1s
 
 pub type Call = state_machine.Call<Command, Query>
-pub type Reply = state_machine.Reply<List<Change>, Refusal, Finding>
+pub type Reply = state_machine.Reply<List<Change>, Refusal, QueryResult>
 
 pub shared port Engine = mailbox.Mailbox<List<Call>, List<Reply>>
 
-shared port Machine = state_machine.Machine<State, Command, Query, List<Change>, Refusal, Finding>
+shared port Machine =
+  state_machine.Machine<State, Command, Query, List<Change>, Refusal, QueryResult>
+
 shared port Progress = Mark { reached, advance }
 
 // How far the saved alerts are known to go, by the answers to `:next_serial`. An alert is only
@@ -33,7 +35,7 @@ fn Mark.advance(edit self, to: Serial) { @next_serial = max(to, @next_serial els
 // Like `state_machine.call_all`.
 pub fn call_all(take calls: List<Call>) -> List<Reply> { mailbox.call(Engine, calls) }
 
-pub fn look_up(query: Query) -> Finding { result_in(call_all([:look_up(query)]).remove(0)) }
+pub fn look_up(query: Query) -> QueryResult { result_in(call_all([:look_up(query)]).remove(0)) }
 
 // For the reply to a command that wasn't refused.
 pub fn changes_in(take reply: Reply) -> List<Change> {
@@ -43,7 +45,7 @@ pub fn changes_in(take reply: Reply) -> List<Change> {
 }
 
 // For the reply to a query.
-pub fn result_in(take reply: Reply) -> Finding {
+pub fn result_in(take reply: Reply) -> QueryResult {
   if reply is :failed(e) { fail e }
   :looked_up(found) = take reply else wrong_reply()
   found

@@ -6,7 +6,7 @@ import ./board { Board, Edition, published }
 import ./display { Display, Scope, Update }
 import ./protocol { max_line_size }
 import ./register { DisplayName }
-import ./roll { Joined, Link, Roll, Round }
+import ./roll { Joined, ConnectionKey, Roll, Round }
 import ./session { Session }
 
 // A display that reads nothing for this long is disconnected.
@@ -18,7 +18,7 @@ pub fn follow(edit connection: listener.Connection, scope: Scope) {
   var display = Display.new(scope), is_first = true
   loop {
     Edition { number, picture, kept } = Board.latest()
-    update = display.catch_up(picture, kept)
+    update = display.next_update(picture, kept)
     if is_first or update.size() > 0 {
       heading = if is_first { "OK" } else { "UPDATE" }
       each_line("{heading} {update.size()}", update, line => connection.send(line))
@@ -47,10 +47,10 @@ const max_wait_for_name = 250ms
 const max_unread = 64 << 10  // That's thousands of ACKs.
 
 // However the connection ends, its name goes offline.
-unique type Attendance { link: Link } cleanup Roll.leave(link)
+unique type Attendance { key: ConnectionKey } cleanup Roll.leave(key)
 
 type Follower {
-  link: Link,
+  key: ConnectionKey,
   session: Session,
   edition: Int? = none,           // The number of the last one that it was brought up to.
   owed: Map<Round, Int> = Map(),  // For each round, the highest ACK that's waiting for it.
@@ -60,13 +60,13 @@ type Follower {
 
 // Like `follow`, with numbered batches that the display acknowledges.
 pub fn follow_named(edit connection: listener.Connection, name: DisplayName, place: Scope) {
-  Joined { link, round } = Roll.join(name, place) else return connection.send("ERR full\n")
-  attendance = Attendance { link }
+  Joined { key, round } = Roll.join(name, place) else return connection.send("ERR full\n")
+  attendance = Attendance { key }
   if round is some(saving) { _ = roll.wait_for(saving, name, max_wait_for_name) }
 
   _ = Board.publish(Clock.now())  // The clock may just have been set.
   connection.idle_timeout = forever
-  var follower = Follower { link: attendance.link, session: Session.new(place) }
+  var follower = Follower { key: attendance.key, session: Session.new(place) }
   farewell = follower.follow(edit connection) catch reason {
     follower.read_what_has_arrived(edit connection)  // It's still there after a reset.
     fail reason
@@ -86,7 +86,7 @@ fn Follower.follow(edit self, edit connection: listener.Connection) -> Literal {
 
     connection.mark_idle()
     timeout = @session.heartbeat_at - Clock.monotonic()
-    waited = connection.wait_for_input_or(roll.news_for(@link.name), timeout, () => @has_news())
+    waited = connection.wait_for_input_or(roll.news_for(@key.name), timeout, () => @has_news())
     if waited is :input { @take_input(connection.read_some(max_line_size)) }
   }
 
@@ -97,20 +97,20 @@ fn Follower.has_news(self) -> Bool {
   saved = Roll.saved_round()
   @edition != Board.latest().number
     or @owed.any((round, _) => round <= saved)
-    or Roll.acked_by(@link) is none
+    or Roll.acked_by(@key) is none
 }
 
 // Returns false if the connection has been replaced.
 fn Follower.send_news(edit self, edit connection: listener.Connection) -> Bool {
   // These are read together, before a send can let other tasks change them.
-  acked = Roll.acked_by(@link) else return false
+  acked = Roll.acked_by(@key) else return false
   saved = Roll.saved_round()
   Edition { number, picture, kept } = Board.latest()
 
   now = Clock.monotonic()
-  change = if @edition == number { none } else { @session.catch_up(picture, kept, acked, now) }
+  change = if @edition == number { none } else { @session.next_batch(picture, kept, acked, now) }
   if (change else @session.heartbeat(now)) is some(update) {
-    Roll.expect_ack(@link, @session.silent_at())
+    Roll.expect_ack(@key, @session.silent_at())
     heading = if @session.sent == 1 { "OK" } else { "UPDATE" }
     first_line = "{heading} {update.size()} {@session.sent}"
     @read_while(
@@ -203,8 +203,8 @@ fn Follower.take_acks(edit self, received: [u8]) -> Bool {
 fn Follower.acknowledge(edit self, number: Int) -> Bool {
   match @session.acknowledge(number) {
     :covers(serials) => {
-      Roll.expect_ack(@link, @session.silent_at())
-      if Roll.acknowledge(@link, serials) is some(round) { @owed[round] = number }
+      Roll.expect_ack(@key, @session.silent_at())
+      if Roll.acknowledge(@key, serials) is some(round) { @owed[round] = number }
     }
     :repeated => {}
     :unknown => return false

@@ -2,7 +2,7 @@
 must only panic explicitly
 
 import bytes { Bytes }
-import ./alert { AlertId, Name, Revision }
+import ./alert { AlertId, AlertName, Revision }
 import ./book { Refusal }
 import ./roster { Entry, Picture, Serial, Standing }
 
@@ -13,7 +13,7 @@ pub type Verdict = held(Standing) | refused(Refusal)
 pub data Note { at: Moment, revision: Revision, verdict: Verdict }
 
 // An alert's new standing.
-pub data Change { name: Name, standing: Standing }
+pub data Change { name: AlertName, standing: Standing }
 
 pub spec fn Change.is_of(self, entry: Entry) -> Bool {
   @name.id == entry.alert.id
@@ -35,7 +35,7 @@ pub type Journal {
   pub readonly standings: Map<Serial, Standing> = Map(),
   pub readonly last_sighting: Int = 0,
 }
-  claim every method except [catch_up, restore] { identical(@standings, old @standings) }
+  claim every method except [note_standings, restore] { identical(@standings, old @standings) }
 
 pub Journal is Bytes
 
@@ -53,7 +53,7 @@ pub fn Journal.noted(self) -> Noted {
 }
 
 // Notes each standing that has changed, and returns those.
-pub fn Journal.catch_up(edit self, picture: Picture, now: Moment) -> List<Change> {
+pub fn Journal.note_standings(edit self, picture: Picture, now: Moment) -> List<Change> {
   spec was = old @standings
   claim every change in result {
     any serial, entry in picture { change.is_of(entry) and was.get(serial) != entry.standing }
@@ -118,9 +118,8 @@ pub fn Journal.catch_up(edit self, picture: Picture, now: Moment) -> List<Change
   changes
 }
 
-// Catching up to the sighting's time has noted `changes`. Those are the sighting's own, unless
-// there was an alert here that the feed didn't have yet. Then what the feed really did is noted as
-// well.
+// Settling at the sighting's time has noted `changes`. Those are the sighting's own, unless there
+// was an alert here that the feed didn't have yet. Then what the feed really did is noted as well.
 pub fn Journal.note_sighting(edit self, sighting: Sighting, changes: [Change]) {
   @last_sighting = sighting.number
   noted = Set.of(changes)
@@ -135,7 +134,7 @@ pub fn Journal.note_sighting(edit self, sighting: Sighting, changes: [Change]) {
   }
 }
 
-fn Journal.last_standing(self, name: Name) -> Standing? {
+fn Journal.last_standing(self, name: AlertName) -> Standing? {
   for note in reverse (try @notes.get(name.id)) {
     if note.revision == name.revision and note.verdict is :held(standing) { return standing }
   }
@@ -144,7 +143,7 @@ fn Journal.last_standing(self, name: Name) -> Standing? {
 }
 
 // Only the first of a kind is noted, so that repeats don't crowd out the other notes.
-pub fn Journal.note_refusal(edit self, name: Name, refusal: Refusal, now: Moment) {
+pub fn Journal.note_refusal(edit self, name: AlertName, refusal: Refusal, now: Moment) {
   verdict = Verdict.refused(refusal)
   if @history(name.id).any(note => note.revision == name.revision and note.verdict == verdict) {
     return
@@ -153,7 +152,7 @@ pub fn Journal.note_refusal(edit self, name: Name, refusal: Refusal, now: Moment
   @add(name, verdict, now)
 }
 
-fn Journal.add(edit self, name: Name, verdict: Verdict, now: Moment) {
+fn Journal.add(edit self, name: AlertName, verdict: Verdict, now: Moment) {
   edit notes = @notes.get_or_insert(name.id, [])
   if notes.size >= max_notes_per_id { _ = notes.remove(0) }
   notes.push(Note { at: now, revision: name.revision, verdict })

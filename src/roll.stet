@@ -16,7 +16,7 @@ const news = tasks.Notify.new()
 // It's woken when that name is taken over, when its edits are saved, and for each new edition.
 pub fn news_for(name: Str) -> tasks.Notify { news.derive_from_text(name) }
 
-pub shared port Roll = Names {
+pub shared port Roll = RollState {
   join,
   leave,
   acked_by,
@@ -34,18 +34,18 @@ pub shared port Roll = Names {
 pub type Round = Int
 
 // One connection under a name. Once another has taken over, it can't read or change anything.
-pub data Link { name: DisplayName, number: Int }
+pub data ConnectionKey { name: DisplayName, number: Int }
 
 pub type Status = online | silent | offline
 
-data Presence { link_number: Int, silent_at: MonotonicTime? = none }
+data Presence { key_number: Int, silent_at: MonotonicTime? = none }
 
-pub type Names {
+pub type RollState {
   // A new name or place is here at once, but an acknowledgment only when it's on disk.
   register: Register,
   connected: Map<DisplayName, Presence> = Map(),
   logged: Map<DisplayName, Status> = Map(),  // The log's last word on each that isn't offline.
-  links_made: Int = 0,
+  keys_made: Int = 0,
   saved: Size = 0,            // The latest round that's on disk.
   saving: Edits? = none,      // The round after that. It's tried until it succeeds.
   unsaved: Edits = Edits {},  // The round that hasn't begun.
@@ -58,31 +58,31 @@ pub type Names {
       }
     }
   }
-  claim every method { @links_made >= old @links_made }
+  claim every method { @keys_made >= old @keys_made }
   claim every method except [join, forget, end_save] { identical(@register, old @register) }
   claim every method {
     @register.records.size <= max(old @register.records.size, max_names)
   }
 
-pub fn new(take saved: Register) -> Names { Names { register: saved } }
+pub fn new(take saved: Register) -> RollState { RollState { register: saved } }
 
 // ## Connections
 
 // `round` is the one that saves the name, if it's new or has moved.
-pub data Joined { link: Link, round: Round? }
+pub data Joined { key: ConnectionKey, round: Round? }
 
 // Returns none if there's no room for another name.
-fn Names.join(edit self, name: DisplayName, place: Scope) -> Joined? {
+fn RollState.join(edit self, name: DisplayName, place: Scope) -> Joined? {
   spec was = old @register
   claim (result is none) == (not was.records.has(name) and was.records.size >= 1_000)
   claim if result is some(joined) {
-    @is_current(joined.link)
-      and joined.link.name == name
+    @is_current(joined.key)
+      and joined.key.name == name
       and @register.records.get(name)?.place == place
   }
 
   // No earlier connection had its number, so none can pass for it.
-  claim if result is some(joined) { old @links_made < joined.link.number <= @links_made }
+  claim if result is some(joined) { old @keys_made < joined.key.number <= @keys_made }
 
   // A name keeps its acknowledgments unless it moves. Then it has none, even on their way to disk.
   claim @register.is_same_but_for(was, name)
@@ -104,33 +104,33 @@ fn Names.join(edit self, name: DisplayName, place: Scope) -> Joined? {
     edited.wake_all()
   }
 
-  @links_made += 1
-  @set_presence(name, Presence { link_number: @links_made })
+  @keys_made += 1
+  @set_presence(name, Presence { key_number: @keys_made })
   news_for(name).wake_all()
-  Joined { link: Link { name, number: @links_made }, round }
+  Joined { key: ConnectionKey { name, number: @keys_made }, round }
 }
 
-fn Names.is_current(self, link: Link) -> Bool {
-  @connected.get(link.name)?.link_number == link.number
+fn RollState.is_current(self, key: ConnectionKey) -> Bool {
+  @connected.get(key.name)?.key_number == key.number
 }
 
-fn Names.leave(edit self, link: Link) {
-  if @is_current(link) { @set_presence(link.name, none) }
+fn RollState.leave(edit self, key: ConnectionKey) {
+  if @is_current(key) { @set_presence(key.name, none) }
 }
 
 // Returns none if the connection has been replaced.
-fn Names.acked_by(self, link: Link) -> Frozen<Set<Serial>>? {
-  if @is_current(link) { @register.records.get(link.name)?.acked } else { none }
+fn RollState.acked_by(self, key: ConnectionKey) -> Frozen<Set<Serial>>? {
+  if @is_current(key) { @register.records.get(key.name)?.acked } else { none }
 }
 
 // Returns the round after which they count, or none if the connection has been replaced.
-fn Names.acknowledge(edit self, link: Link, serials: Set<Serial>) -> Round? {
-  claim (result is none) == not @is_current(link)
+fn RollState.acknowledge(edit self, key: ConnectionKey, serials: Set<Serial>) -> Round? {
+  claim (result is none) == not @is_current(key)
   claim every name: DisplayName {
     every serial: Serial {
       @unsaved.has_acked(name, serial)
         == ((old @unsaved).has_acked(name, serial)
-          or (@is_current(link) and name == link.name and serials.has(serial)))
+          or (@is_current(key) and name == key.name and serials.has(serial)))
     }
   }
 
@@ -138,34 +138,34 @@ fn Names.acknowledge(edit self, link: Link, serials: Set<Serial>) -> Round? {
     round == @saved + if @saving is none { 1 } else { 2 }
   }
 
-  if not @is_current(link) { return none }
+  if not @is_current(key) { return none }
   if not serials.is_empty() {
-    @unsaved.acknowledge(link.name, serials)
+    @unsaved.acknowledge(key.name, serials)
     edited.wake_all()
   }
 
-  @round_for(link.name)
+  @round_for(key.name)
 }
 
-fn Names.wake_connected(self) {
+fn RollState.wake_connected(self) {
   for name, _ in @connected { news_for(name).wake_all() }
 }
 
 // ## Online, silent and offline
 // They're kept here, since a connection's own task may be stuck in a send.
 
-fn Names.expect_ack(edit self, link: Link, silent_at: MonotonicTime?) {
-  if @is_current(link) {
-    @set_presence(link.name, Presence { link_number: link.number, silent_at })
+fn RollState.expect_ack(edit self, key: ConnectionKey, silent_at: MonotonicTime?) {
+  if @is_current(key) {
+    @set_presence(key.name, Presence { key_number: key.number, silent_at })
   }
 }
 
-fn Names.status_of(self, name: DisplayName, now: MonotonicTime) -> Status {
+fn RollState.status_of(self, name: DisplayName, now: MonotonicTime) -> Status {
   presence = @connected.get(name) else return :offline
   if presence.silent_at is some(time) and time <= now { :silent } else { :online }
 }
 
-fn Names.set_presence(edit self, name: DisplayName, presence: Presence?) {
+fn RollState.set_presence(edit self, name: DisplayName, presence: Presence?) {
   now = Clock.monotonic()
   @log_status(name, now)  // It may only just have fallen silent.
   if presence is some(latest) {
@@ -177,12 +177,12 @@ fn Names.set_presence(edit self, name: DisplayName, presence: Presence?) {
   @log_status(name, now)
 }
 
-fn Names.log_silences(edit self) {
+fn RollState.log_silences(edit self) {
   now = Clock.monotonic()
   for name in @connected.keys() { @log_status(name, now) }
 }
 
-fn Names.log_status(edit self, name: DisplayName, now: MonotonicTime) {
+fn RollState.log_status(edit self, name: DisplayName, now: MonotonicTime) {
   status = @status_of(name, now)
   if status == (@logged.get(name) else :offline) { return }
   if status is :offline { _ = @logged.swap_remove(name) } else { @logged[name] = status }
@@ -195,7 +195,7 @@ fn Names.log_status(edit self, name: DisplayName, now: MonotonicTime) {
 pub data Listing { name: DisplayName, record: Record, status: Status }
 
 // In byte order of the names.
-fn Names.list(self) -> List<Listing> {
+fn RollState.list(self) -> List<Listing> {
   now = Clock.monotonic()
   @register.records
     .map((name, record) => Listing { name, record, status: @status_of(name, now) })
@@ -204,7 +204,7 @@ fn Names.list(self) -> List<Listing> {
 
 // Returns the round after which it's gone for good, or none if it's connected. Even an unknown name
 // may have to wait, for an earlier FORGET.
-fn Names.forget(edit self, name: DisplayName) -> Round? {
+fn RollState.forget(edit self, name: DisplayName) -> Round? {
   claim (result is none) == @connected.has(name)
   claim if result is none {
     identical(@register, old @register)
@@ -226,10 +226,10 @@ fn Names.forget(edit self, name: DisplayName) -> Round? {
 
 // ## Saving
 
-fn Names.saved_round(self) -> Round { @saved }
+fn RollState.saved_round(self) -> Round { @saved }
 
 // The round after which all that has happened to that name is on disk.
-fn Names.round_for(self, name: DisplayName) -> Round {
+fn RollState.round_for(self, name: DisplayName) -> Round {
   if @unsaved.mentions(name) {
     return @saved + if @saving is none { 1 } else { 2 }
   }
@@ -238,13 +238,13 @@ fn Names.round_for(self, name: DisplayName) -> Round {
 }
 
 // Returns the edits to save next, if there are any.
-fn Names.begin_save(edit self) -> Edits? {
+fn RollState.begin_save(edit self) -> Edits? {
   if @saving is none and not @unsaved.is_empty() { @saving = replace(edit @unsaved, Edits {}) }
   @saving
 }
 
 // The edits that `begin_save` gave are on disk. Only the `stored` alerts can still be shown.
-fn Names.end_save(edit self, stored: Set<Serial>) {
+fn RollState.end_save(edit self, stored: Set<Serial>) {
   spec was = old @register
   claim every name: DisplayName {
     @register.records.get(name)?.place == was.records.get(name)?.place

@@ -3,17 +3,17 @@
 must only panic explicitly
 
 import bytes { Bytes }
-import ./alert { Alert, AlertId, Name, Revision }
+import ./alert { Alert, AlertId, AlertName, Revision }
 import ./plane
 
 // Numbers the alerts in the order that they were added. None is used twice.
 pub type Serial = Int
 
 pub type Standing =
-  | waiting               // Its issue time hasn't come.
-  | shown                 // It's active, and displays show it.
-  | superseded(by: Name)  // It's active, but so is a stronger alert that may hide it.
-  | replaced              // A higher revision has taken over.
+  | waiting                    // Its issue time hasn't come.
+  | shown                      // It's active, and displays show it.
+  | superseded(by: AlertName)  // It's active, but so is a stronger alert that may hide it.
+  | replaced                   // A higher revision has taken over.
   | expired
 
 pub fn Standing.is_active(self) -> Bool { self is :shown | :superseded(_) }
@@ -49,7 +49,7 @@ pub type Roster {
   pub readonly next_serial: Serial = 0,
 
   // The revisions that have replaced a lower one. They count as issued, whatever the clock says.
-  pub readonly taken_over: Set<Name> = Set(),
+  pub readonly taken_over: Set<AlertName> = Set(),
   pub readonly kept: Map<AlertId, Kept> = Map(),
 }
   claim every serial, _ in @held { serial < @next_serial }
@@ -75,10 +75,10 @@ pub Standing is Bytes
 // ## The rules, for the claims
 
 pub spec fn Roster.has_issued(self, alert: Alert, now: Moment) -> Bool {
-  alert.issued <= now or @taken_over.has(Name { id: alert.id, revision: alert.revision })
+  alert.issued <= now or @taken_over.has(AlertName { id: alert.id, revision: alert.revision })
 }
 
-pub spec fn Roster.have_issued(self, names: [Name], now: Moment) -> Bool {
+pub spec fn Roster.have_issued(self, names: [AlertName], now: Moment) -> Bool {
   every alert: Alert {
     if @stores(alert) and names.has(alert.name()) { @has_issued(alert, now) }
   }
@@ -94,19 +94,19 @@ pub spec fn Roster.has_active(self, alert: Alert, now: Moment) -> Bool {
 }
 
 pub spec fn Roster.has_update_of(self, alert: Alert, now: Moment) -> Bool {
-  @has_overtaken(Name { id: alert.id, revision: alert.revision }, now)
+  @has_overtaken(AlertName { id: alert.id, revision: alert.revision }, now)
 }
 
-pub spec fn Roster.has_overtaken(self, name: Name, now: Moment) -> Bool {
+pub spec fn Roster.has_overtaken(self, name: AlertName, now: Moment) -> Bool {
   any _, other in @held { @takes_over(other.alert, name, now) }
 }
 
 // The same, for a higher revision that's kept. No alert that's held or kept has one.
-pub spec fn Roster.has_ousted(self, name: Name, now: Moment) -> Bool {
+pub spec fn Roster.has_ousted(self, name: AlertName, now: Moment) -> Bool {
   @kept.get(name.id) is some(kept) and @takes_over(kept.alert, name, now)
 }
 
-pub spec fn Roster.takes_over(self, update: Alert, name: Name, now: Moment) -> Bool {
+pub spec fn Roster.takes_over(self, update: Alert, name: AlertName, now: Moment) -> Bool {
   update.id == name.id and update.revision > name.revision and @has_issued(update, now)
 }
 
@@ -134,7 +134,7 @@ pub spec fn Roster.is_like(self, other: Roster, now: Moment) -> Bool {
 pub spec fn Roster.would_warn_of(self, alert: Alert, now: Moment, added: Alert) -> Bool {
   (@warns_of(alert, now)
       or (alert == added and @has_active(alert, now) and not @has_ousted(alert.name(), now)))
-    and not @takes_over(added, Name { id: alert.id, revision: alert.revision }, now)
+    and not @takes_over(added, AlertName { id: alert.id, revision: alert.revision }, now)
 }
 
 // Whether the alert has expired or been replaced.
@@ -302,7 +302,7 @@ pub fn Roster.any(self, test: fn(Alert) -> Bool) -> Bool {
 }
 
 // Whether that revision is held or kept.
-pub fn Roster.has(self, name: Name) -> Bool {
+pub fn Roster.has(self, name: AlertName) -> Bool {
   @kept.get(name.id)?.alert.revision == name.revision or @any(alert => alert.is_named(name))
 }
 
@@ -657,7 +657,7 @@ proof fn same_alerts_same_links(was: Roster, roster: Roster, now: Moment) {
   require every _, held in roster.held { was.has_links_of(held) and was.can_judge(held, now) }
   claim roster.is_linked_for(now)
 
-  prove every name: Name {
+  prove every name: AlertName {
     roster.has_overtaken(name, now) == was.has_overtaken(name, now)
   }
 }
@@ -670,8 +670,8 @@ fn Roster.counts_as_issued(self, alert: Alert, now: Moment) -> Bool {
 
 // The higher revisions that have taken over from `alert`. One does that even if it has already
 // expired, which is how an alert is canceled.
-pub fn Roster.updates_of(self, alert: Alert, now: Moment) -> List<Name> {
-  claim every name: Name {
+pub fn Roster.updates_of(self, alert: Alert, now: Moment) -> List<AlertName> {
+  claim every name: AlertName {
     result.has(name)
       == (name.id == alert.id
         and name.revision > alert.revision
@@ -679,7 +679,7 @@ pub fn Roster.updates_of(self, alert: Alert, now: Moment) -> List<Name> {
           or any _, held in @held { held.alert.is_named(name) and @has_issued(held.alert, now) }))
   }
 
-  var names = List<Name>()
+  var names = List<AlertName>()
   for _, held in @held {
     invariant every name in names {
       name.id == alert.id
@@ -711,7 +711,7 @@ spec fn is_replaced_in(picture: Picture, id: AlertId) -> Bool {
 
 pub spec fn Roster.is_taking_over(
   self,
-  name: Name,
+  name: AlertName,
   picture: Picture,
   retired: Map<AlertId, Revision>,
 ) -> Bool {
@@ -723,10 +723,14 @@ pub spec fn Roster.is_taking_over(
 }
 
 // The revisions that are taking over in `picture`, from a lower one that's held, kept or `retired`.
-pub fn Roster.takeovers_in(self, picture: Picture, retired: Map<AlertId, Revision>) -> List<Name> {
-  claim every name: Name { result.has(name) == @is_taking_over(name, picture, retired) }
+pub fn Roster.takeovers_in(
+  self,
+  picture: Picture,
+  retired: Map<AlertId, Revision>,
+) -> List<AlertName> {
+  claim every name: AlertName { result.has(name) == @is_taking_over(name, picture, retired) }
 
-  var replaced = Set<AlertId>(), names = List<Name>()
+  var replaced = Set<AlertId>(), names = List<AlertName>()
   for _, entry in picture {
     invariant every id in replaced { is_replaced_in(picture, id) }
     invariant every serial, done in picture {
@@ -758,7 +762,7 @@ pub fn Roster.takeovers_in(self, picture: Picture, retired: Map<AlertId, Revisio
 }
 
 // Has that revision count as issued from now on. Returns false if it already did, or has left.
-pub fn Roster.take_over(edit self, name: Name) -> Bool { @has(name) and @taken_over.add(name) }
+pub fn Roster.take_over(edit self, name: AlertName) -> Bool { @has(name) and @taken_over.add(name) }
 
 // ## Standing
 

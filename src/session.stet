@@ -1,9 +1,9 @@
 // One connection of a named display. It numbers the batches, and knows which alerts an ACK covers.
 must only panic explicitly
 
-import ./display { Display, Scope, Update, is_complete }
+import ./display { Display, Scope, Update, are_to_show }
 import ./roster { Picture, Serial }
-import ./view { Findings }
+import ./view { AreaCache }
 
 const heartbeat_interval = 10s
 const max_ack_delay = 30s
@@ -12,7 +12,7 @@ data Batch { number: Int, sent_at: MonotonicTime }
 
 pub type Session {
   display: Display,
-  findings: Findings = [],
+  cache: AreaCache = [],
   pub readonly sent: Int = 0,     // The number of the latest batch.
   pub readonly covered: Int = 0,  // The highest number that an ACK has had.
 
@@ -26,7 +26,7 @@ pub type Session {
 }
   claim 0 <= @covered <= @sent
   claim every _, batch in @unacked { @covered < batch <= @sent }
-  claim every method except [catch_up] { identical(@display, old @display) }
+  claim every method except [next_batch] { identical(@display, old @display) }
 
 pub fn Session.new(place: Scope) -> Session {
   claim result.display.scope == place and result.display.showing.is_empty()
@@ -36,7 +36,7 @@ pub fn Session.new(place: Scope) -> Session {
 }
 
 // Returns the next batch, unless there's nothing to tell. The first is sent even if it's empty.
-pub fn Session.catch_up(
+pub fn Session.next_batch(
   edit self,
   picture: Picture,
   kept: Set<Serial>,
@@ -46,7 +46,7 @@ pub fn Session.catch_up(
   spec was = old @display
 
   // **Acknowledgments never change what's shown.** The batch is exactly the difference.
-  claim @display.scope == was.scope and is_complete(@display.showing, picture, was.scope)
+  claim @display.scope == was.scope and are_to_show(@display.showing, picture, was.scope)
   claim every serial: Serial {
     (result is some(update) and update.cleared.has(serial))
       == (was.showing.has(serial) and not @display.showing.has(serial))
@@ -97,8 +97,8 @@ pub fn Session.catch_up(
       }
   }
 
-  if @display.scope is :at(point) { view.update_findings(edit @findings, picture, point) }
-  update = resuming(@display.catch_up(picture, kept, @findings), acked)
+  if @display.scope is :at(point) { view.refresh_cache(edit @cache, picture, point) }
+  update = resuming(@display.next_update(picture, kept, @cache), acked)
   @unacked.retain((serial, _) => picture.has(serial) or kept.has(serial))
   if update.size() == 0 and @sent > 0 { return none }
 

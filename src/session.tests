@@ -9,7 +9,7 @@ fn picture_at(seconds: Int) -> Picture {
 
 // The batch that's sent at that time, if there is one.
 fn Session.batch_at(edit self, seconds: Int, acked: [Serial] = []) -> Text? {
-  update = try @catch_up(picture_at(seconds), Set(), Set.of(acked), Clock.monotonic())
+  update = try @next_batch(picture_at(seconds), Set(), Set.of(acked), Clock.monotonic())
   "{@sent}: {in_words(update)}"
 }
 
@@ -39,7 +39,7 @@ data Tick { seconds: Int where 0 <= it <= 25, ack: Few? }
 
 test "a display is silent while no ACK covers a batch that's 30 seconds old" (ticks: List<Tick>) {
   var session = Session.new(:everywhere), now = Clock.monotonic()
-  _ = session.catch_up(Map(), Set(), Set(), now)
+  _ = session.next_batch(Map(), Set(), Set(), now)
   var times: List<MonotonicTime> = [now], covered = 0
   for tick in ticks {
     now += 1s * tick.seconds

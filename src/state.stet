@@ -2,7 +2,7 @@
 // answered, and a restart runs it again. The rest of the server gets at it through storage.stet.
 import bytes { Bytes }
 import server/state_machine
-import ./alert { Alert, AlertId, Name }
+import ./alert { Alert, AlertId, AlertName }
 import ./book { Book, Limits, Refusal, max_held }
 import ./journal { Change, Journal, Note, Noted, Sighting }
 import ./register { Edits, Register }
@@ -23,12 +23,13 @@ pub type State {
 pub type Command =
   | receive_within(limits: Limits, alert: Alert, now: Moment)
   | edit_register(edits: Edits, now: Moment)
-  | catch_up(Frozen<Sighting>)
+  | record_sighting(Frozen<Sighting>)
 
   // Nothing sends these any more. They're in the logs of older builds, which may be run again.
   | old_receive(alert: Alert, now: Moment)
   | old_settle(now: Moment)
-  | old_take_over(names: List<Name>, now: Moment)  // That build's feed had seen these take over.
+  // That build's feed had seen these take over.
+  | old_take_over(names: List<AlertName>, now: Moment)
 
 pub type Query =
   | history(AlertId)
@@ -36,13 +37,15 @@ pub type Query =
   | next_serial  // How far the saved alerts go. The engine remembers each answer.
   | register
 
-pub type Finding =
+pub type QueryResult =
   | history(List<Note>)
   | roster(Frozen<Roster>, Frozen<Noted>)  // Anything else is copied on each step of its way.
   | next_serial(Serial)
   | register(Register)
 
+// These are their names on disk.
 pub Command is Bytes {
+  record_sighting as "catch_up"
   old_receive as "receive"
   old_settle as "settle"
   old_take_over as "take_over"
@@ -56,7 +59,7 @@ fn Command.time(self) -> Moment {
   match self {
     :receive_within(_, _, now) | :old_receive(_, now) => now
     :old_settle(now) | :old_take_over(_, now) | :edit_register(_, now) => now
-    :catch_up(sighting) => sighting.at
+    :record_sighting(sighting) => sighting.at
   }
 }
 
@@ -93,7 +96,7 @@ spec fn is_true(change: Change, roster: Roster, now: Moment) -> Bool {
 spec fn Command.alert(self) -> Alert? {
   match self {
     :receive_within(_, alert, _) | :old_receive(alert, _) => alert
-    :old_settle(_) | :old_take_over(_, _) | :edit_register(_, _) | :catch_up(_) => none
+    :old_settle(_) | :old_take_over(_, _) | :edit_register(_, _) | :record_sighting(_) => none
   }
 }
 
@@ -102,7 +105,7 @@ spec fn Command.limits(self) -> Limits {
 }
 
 // Whether a higher revision has taken over from that one, by the time that this command has run.
-spec fn Command.overtakes(self, was: Book, name: Name) -> Bool {
+spec fn Command.overtakes(self, was: Book, name: AlertName) -> Bool {
   was.has_overtaken(name, @time())
     or (@alert() is some(alert) and was.roster.takes_over(alert, name, @time()))
     or (self is :old_take_over(names, _)
@@ -146,7 +149,7 @@ spec fn has_no_way_back(was: Roster, roster: Roster, now: Moment) -> Bool {
 
 pub fn State.new() -> State {
   claim result.is_sound() and result.book.roster.room_used() == 0
-  claim every name: Name { not result.book.has_seen(name) }
+  claim every name: AlertName { not result.book.has_seen(name) }
 
   State {}
 }
@@ -172,14 +175,14 @@ pub fn State.execute(edit self, command: Command) -> List<Change> fails Refusal 
   }
 
   // Nothing is forgotten. Nothing else counts as seen, unless a higher revision has taken over.
-  claim every name: Name {
+  claim every name: AlertName {
     if was.has_seen(name)
         or (succeeds and command.alert() is some(alert) and alert.name() == name) {
       @book.has_seen(name)
     }
   }
 
-  claim every name: Name {
+  claim every name: AlertName {
     if @book.has_seen(name) {
       was.has_seen(name)
         or (succeeds
@@ -251,7 +254,7 @@ pub fn State.execute(edit self, command: Command) -> List<Change> fails Refusal 
     :receive_within(limits, alert, now) => @receive(alert, now, limits)
     :old_receive(alert, now) => @receive(alert, now, old_limits)
     :old_settle(now) | :edit_register(_, now) => @settle(now)
-    :catch_up(sighting) => {
+    :record_sighting(sighting) => {
       changes = @settle(sighting.at)
       @journal.note_sighting(sighting, changes)
       changes
@@ -259,7 +262,7 @@ pub fn State.execute(edit self, command: Command) -> List<Change> fails Refusal 
     :old_take_over(names, now) => {
       @book.take_over(names)
       prove if (old self).is_sound() { @is_sound() }
-      prove every name: Name {
+      prove every name: AlertName {
         if @book.roster.has_overtaken(name, now) {
           recalled.has_overtaken(name, now)
             or any update in names { update.id == name.id and update.revision > name.revision }
@@ -273,7 +276,7 @@ pub fn State.execute(edit self, command: Command) -> List<Change> fails Refusal 
 
 // Every call brings the sightings that aren't confirmed yet, so most of them are copies.
 pub fn State.precheck(self, command: Command) fails Refusal {
-  if command is :catch_up(sighting) and sighting.number <= @journal.last_sighting {
+  if command is :record_sighting(sighting) and sighting.number <= @journal.last_sighting {
     fail :duplicate
   }
 }
@@ -291,11 +294,11 @@ fn State.receive(edit self, alert: Alert, now: Moment, limits: Limits) -> List<C
       and @book.roster.is_like(was.roster, now)
   }
 
-  claim every name: Name {
+  claim every name: AlertName {
     if was.has_seen(name) or (succeeds and alert.name() == name) { @book.has_seen(name) }
   }
 
-  claim every name: Name {
+  claim every name: AlertName {
     if @book.has_seen(name) {
       was.has_seen(name)
         or (succeeds
@@ -347,7 +350,7 @@ fn State.receive(edit self, alert: Alert, now: Moment, limits: Limits) -> List<C
     admitted.roster.stores(other) == (other == alert or was.roster.stores(other))
   }
 
-  prove every name: Name {
+  prove every name: AlertName {
     admitted.has_overtaken(name, now)
       == (was.has_overtaken(name, now) or was.roster.takes_over(alert, name, now))
   }
@@ -358,7 +361,7 @@ fn State.receive(edit self, alert: Alert, now: Moment, limits: Limits) -> List<C
     admitted.roster.stores(kept.alert) and admitted.roster.has_ended(kept.alert, now)
   }
 
-  prove every name: Name {
+  prove every name: AlertName {
     if settled.keeps_update_of(name) { admitted.has_overtaken(name, now) }
   }
 
@@ -385,11 +388,11 @@ fn State.settle(edit self, now: Moment) -> List<Change> {
   // It makes no difference to what's active, now or later.
   claim @book.roster.is_like(was, now)
 
-  claim every name: Name {
+  claim every name: AlertName {
     if (old @book).has_seen(name) { @book.has_seen(name) }
   }
 
-  claim every name: Name {
+  claim every name: AlertName {
     if @book.has_seen(name) { (old @book).has_seen(name) or was.has_overtaken(name, now) }
   }
 
@@ -411,7 +414,7 @@ fn State.settle(edit self, now: Moment) -> List<Change> {
   }
 
   picture = @book.retire(now)
-  changes = @journal.catch_up(picture, now)
+  changes = @journal.note_standings(picture, now)
 
   // Without this, the claim on a first standing takes a long search.
   prove every serial, held in was.held {
@@ -440,7 +443,7 @@ fn State.settle(edit self, now: Moment) -> List<Change> {
   changes
 }
 
-pub fn State.look_up(self, query: Query) -> Finding {
+pub fn State.look_up(self, query: Query) -> QueryResult {
   claim if query is :roster {
     result is :roster(found, _) and identical(found.value, @book.roster)
   }

@@ -18,7 +18,7 @@ fn State.story(self, id: AlertId) -> List<Text> {
     .map(note => "{note.at.seconds()}: {note.revision} {protocol.verdict_text(note.verdict)}")
 }
 
-fn State.active_at(edit self, seconds: Int) -> Set<Name> {
+fn State.active_at(edit self, seconds: Int) -> Set<AlertName> {
   _ = @execute(:old_settle(at(seconds))) catch _ { panic("only an alert can be refused") }
   entries = @book.roster.picture_at(at(seconds)).values()
   Set.of(entries.filter(entry => entry.standing.is_active()).map(entry => entry.alert.name()))
@@ -127,7 +127,7 @@ test "an alert that arrives long expired doesn't push out one that expired later
 test "an expired revision is replaced by its update, and WHY still ends it with expired" {
   var state = state_of([sample("a 1 1 flood", expires: 10), sample("a 2 1 flood", issued: 20)])
   for seconds in [10, 20] { _ = state.active_at(seconds) }
-  expect state.active_at(5) == Set.of([Name { id: "a", revision: 2 }])
+  expect state.active_at(5) == Set.of([AlertName { id: "a", revision: 2 }])
   expect state.story("a") == ["0: 1 forwarded", "0: 2 waiting", "10: 1 expired", "20: 2 forwarded"]
 }
 

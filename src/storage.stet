@@ -2,7 +2,7 @@
 // it waits for the disk, and fails if that does.
 import error
 import logging
-import ./alert { Alert, AlertId, Name }
+import ./alert { Alert, AlertId, AlertName }
 import ./board { Board }
 import ./book { usual_limits }
 import ./engine { Call, Reply, changes_in, result_in, wrong_reply }
@@ -85,7 +85,7 @@ fn call_at(now: Moment, calls: List<Call>) -> List<Reply> {
 }
 
 fn calls_for(sightings: [Frozen<Sighting>]) -> List<Call> {
-  sightings.map(sighting => Call.execute(:catch_up(sighting)))
+  sightings.map(sighting => Call.execute(:record_sighting(sighting)))
 }
 
 // Logs those that are saved, and returns why the rest may not be. The lines come from the sighting,
@@ -112,7 +112,7 @@ fn log_changes(changes: [Change]) {
   for change in changes { log_verdict(change.name, :held(change.standing)) }
 }
 
-fn log_verdict(name: Name, verdict: Verdict) {
+fn log_verdict(name: AlertName, verdict: Verdict) {
   why = protocol.verdict_text(verdict)
   match verdict {
     :held(:shown) => log(:info, "alert forwarded", name, "active, and not superseded")
@@ -123,7 +123,7 @@ fn log_verdict(name: Name, verdict: Verdict) {
   }
 }
 
-fn log(level: logging.Level, message: LogLine, name: Name, why: Str) {
+fn log(level: logging.Level, message: LogLine, name: AlertName, why: Str) {
   logging.log(level, message, [
     ("id", "{name.id}"),
     ("revision", "{name.revision}"),

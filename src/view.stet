@@ -18,31 +18,31 @@ pub fn applies_at(entry: Entry, point: Point) -> Bool {
 
 // Whether an alert's area has a point. Testing each of 2,000 large areas for 1,000 signs takes over
 // a second, so a named sign remembers what it has found.
-pub type Finding { alert: Frozen<Alert>, point: Point, is_inside: Bool }
+pub type AreaTest { alert: Frozen<Alert>, point: Point, is_inside: Bool }
   claim @is_inside == plane.contains(@alert.area.corners, plane.at(@point))
 
 // One for each alert, in the picture's order. That changes little from one picture to the next.
-pub type Findings = List<Finding>
+pub type AreaCache = List<AreaTest>
 
-fn Finding.is_about(self, entry: Entry, point: Point) -> Bool {
+fn AreaTest.is_about(self, entry: Entry, point: Point) -> Bool {
   @point == point and @alert == entry.alert
 }
 
-pub fn update_findings(edit findings: Findings, picture: Picture, point: Point) {
-  findings.truncate(picture.size)
-  findings.reserve(picture.size - findings.size)
+pub fn refresh_cache(edit cache: AreaCache, picture: Picture, point: Point) {
+  cache.truncate(picture.size)
+  cache.reserve(picture.size - cache.size)
   for at in 0..picture.size {
     entry = picture.value_at(at)
-    if findings.get(at) is some(found) and found.is_about(entry, point) { continue }
-    finding = Finding { alert: entry.alert, point, is_inside: entry.alert.area.has(point) }
-    if at < findings.size { findings[at] = finding } else { findings.push(finding) }
+    if cache.get(at) is some(found) and found.is_about(entry, point) { continue }
+    tested = AreaTest { alert: entry.alert, point, is_inside: entry.alert.area.has(point) }
+    if at < cache.size { cache[at] = tested } else { cache.push(tested) }
   }
 }
 
-fn applies_given(entry: Entry, point: Point, finding: read Finding?) -> Bool {
+fn applies_given(entry: Entry, point: Point, tested: read AreaTest?) -> Bool {
   claim result == warns_at(entry, point)
 
-  if finding is some(found) and found.is_about(entry, point) {
+  if tested is some(found) and found.is_about(entry, point) {
     entry.standing.is_active() and found.is_inside
   } else {
     applies_at(entry, point)
@@ -68,11 +68,7 @@ fn outranks(a: Alert, b: Alert) -> Bool {
 }
 
 // For each hazard that there's a warning of at `point`, the one alert to show there.
-pub fn strongest_at(
-  picture: Picture,
-  point: Point,
-  findings: Findings = [],
-) -> Map<Hazard, Serial> {
+pub fn strongest_at(picture: Picture, point: Point, cache: AreaCache = []) -> Map<Hazard, Serial> {
   // **Once.** Each hazard has at most one alert, which is active and reaches the point.
   claim every hazard, serial in result {
     picture.get(serial) is some(entry) and entry.alert.hazard == hazard and warns_at(entry, point)
@@ -98,7 +94,7 @@ pub fn strongest_at(
   var strongest = Map<Hazard, Serial>(), seen: Size = 0
   for serial, entry in picture {
     seen += 1
-    if not applies_given(entry, point, findings.get(seen - 1)) { continue }
+    if not applies_given(entry, point, cache.get(seen - 1)) { continue }
     if strongest.get(entry.alert.hazard) is some(best)
         and not outranks(entry.alert, picture[best].alert) {
       continue

@@ -40,13 +40,13 @@ test "the alert to show at a point is never one that was dropped as superseded" 
 test "what a sign remembers of other pictures or places never changes what it shows" (
   steps: [([Sketch; 4], Few); 4],
 ) {
-  var findings = Findings()
+  var cache = AreaCache()
   for (sketches, x) in steps {
     picture = picture_of(sketches.map(sketch => sketch.alert()), 4)
     point = Point { x: i32(x), y: 0 }
-    expect strongest_at(picture, point, findings) == strongest_at(picture, point)
-    update_findings(edit findings, picture, point)
-    expect strongest_at(picture, point, findings) == strongest_at(picture, point)
+    expect strongest_at(picture, point, cache) == strongest_at(picture, point)
+    refresh_cache(edit cache, picture, point)
+    expect strongest_at(picture, point, cache) == strongest_at(picture, point)
   }
 }
 
