@@ -4,7 +4,7 @@ must only panic explicitly
 
 import tasks
 import ./journal { Change, Noted, Sighting }
-import ./roster { Picture, Serial, Standing }
+import ./picture { Picture, Serial, Standing }
 
 pub const added = tasks.Notify.new()
 

@@ -4,7 +4,8 @@ import tasks
 import ./alert { Alert, AlertName }
 import ./backlog { Backlog }
 import ./journal { Noted, Sighting }
-import ./roster { Picture, Roster, Serial, has_no_gaps }
+import ./picture { Picture, Serial, has_no_gaps, next_change }
+import ./roster { Roster }
 
 pub const roster_copied = tasks.Notify.new()
 pub const published = tasks.Notify.new()
@@ -99,7 +100,7 @@ fn BoardState.next_serial(self) -> Serial { @roster.next_serial }
 
 // What the engine has to be told, before it does anything at `now`.
 fn BoardState.sightings_up_to(edit self, now: Moment) -> List<Frozen<Sighting>> {
-  if now < @as_of or (roster.next_change(@edition.picture, @as_of) is some(due) and due <= now) {
+  if now < @as_of or (next_change(@edition.picture, @as_of) is some(due) and due <= now) {
     _ = @publish(now)
   }
 

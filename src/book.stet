@@ -3,7 +3,8 @@ must only panic explicitly
 
 import bytes { Bytes }
 import ./alert { Alert, AlertId, AlertName, Revision }
-import ./roster { Entry, Held, Kept, Picture, Roster, Serial, Standing, has_run_out }
+import ./picture { Entry, Picture, Serial, Standing }
+import ./roster { Held, Kept, Roster, has_run_out }
 
 pub const max_held = 2_000
 

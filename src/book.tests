@@ -1,5 +1,5 @@
 import ./alert { AlertName }
-import ./roster { Standing }
+import ./picture { Standing }
 import ./samples { active_in, at, coast, hides, region, sample, town, Sketch }
 
 fn book_of(alerts: [Alert]) -> Book {

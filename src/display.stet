@@ -3,9 +3,9 @@
 must only panic explicitly
 
 import ./alert { Alert }
+import ./picture { Picture, Serial, has_no_gaps }
 import ./plane
 import ./polygon { Point }
-import ./roster { Picture, Serial, has_no_gaps }
 import ./view { AreaCache }
 
 // A sign or a siren stands at one point. A gateway serves everywhere, and gets no drills.

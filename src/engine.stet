@@ -7,8 +7,8 @@ import server/mailbox
 import server/state_machine
 import ./book { Refusal }
 import ./journal { Change }
-import ./roster { Serial }
-import ./state { Command, QueryResult, Query, State }
+import ./picture { Serial }
+import ./state { Command, Query, QueryResult, State }
 
 const retry_delay = 1s
 

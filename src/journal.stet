@@ -4,7 +4,7 @@ must only panic explicitly
 import bytes { Bytes }
 import ./alert { AlertId, AlertName, Revision }
 import ./book { Refusal }
-import ./roster { Entry, Picture, Serial, Standing }
+import ./picture { Entry, Picture, Serial, Standing }
 
 const max_notes_per_id = 100
 

@@ -4,7 +4,7 @@ must only panic explicitly
 import bytes { Bytes }
 import ./alert { AlertId }
 import ./display { Scope }
-import ./roster { Serial }
+import ./picture { Serial }
 
 pub type DisplayName = AlertId
 

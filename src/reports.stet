@@ -1,10 +1,10 @@
 // The answers to an operator's questions about the present.
 import ./alert { AlertId }
 import ./display
+import ./picture { Entry, Picture }
 import ./polygon { Point }
 import ./protocol
 import ./roll { Listing }
-import ./roster { Picture }
 import ./view
 
 // ## ACTIVE
@@ -32,7 +32,7 @@ pub fn active_at(picture: Picture, point: Point) -> List<Text> {
   })
 }
 
-fn in_order(picture: Picture) -> List<roster.Entry> {
+fn in_order(picture: Picture) -> List<Entry> {
   picture.values()
     .sorted_by(entry => (entry.alert.hazard[..], -entry.alert.priority, entry.alert.id[..]))
 }

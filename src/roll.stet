@@ -5,8 +5,8 @@ must only panic explicitly
 import logging
 import tasks
 import ./display { Scope }
+import ./picture { Serial }
 import ./register { DisplayName, Edits, Record, Register }
-import ./roster { Serial }
 
 const max_names = 1_000
 

@@ -2,8 +2,8 @@
 import ./alert { Alert }
 import ./book { Book }
 import ./display { Update }
+import ./picture { Picture }
 import ./protocol
-import ./roster { Picture }
 
 pub const region = "0,0 100,0 100,100 0,100"
 pub const town = "10,10 20,10 20,20 10,20"     // This is inside the region.

@@ -2,7 +2,7 @@
 must only panic explicitly
 
 import ./display { Display, Scope, Update, are_to_show }
-import ./roster { Picture, Serial }
+import ./picture { Picture, Serial }
 import ./view { AreaCache }
 
 const heartbeat_interval = 10s

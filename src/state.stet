@@ -5,8 +5,9 @@ import server/state_machine
 import ./alert { Alert, AlertId, AlertName }
 import ./book { Book, Limits, Refusal, max_held }
 import ./journal { Change, Journal, Note, Noted, Sighting }
+import ./picture { Serial }
 import ./register { Edits, Register }
-import ./roster { Roster, Serial }
+import ./roster { Roster }
 
 pub type State {
   book: Book = Book.new(),

@@ -7,9 +7,10 @@ import ./board { Board }
 import ./book { usual_limits }
 import ./engine { Call, Reply, changes_in, result_in, wrong_reply }
 import ./journal { Change, Note, Noted, Sighting, Verdict }
+import ./picture { Serial }
 import ./protocol
 import ./register { Edits, Register }
-import ./roster { Roster, Serial }
+import ./roster { Roster }
 import ./state { Command }
 
 // ## Saving

@@ -6,11 +6,11 @@ import net
 import server/listener
 import ./board { Board }
 import ./feed
+import ./picture { Picture }
 import ./protocol { Question, max_line_size }
 import ./register { DisplayName }
 import ./reports
 import ./roll { Listing, Roll }
-import ./roster { Picture }
 import ./storage
 
 const max_wait_to_forget = 3s

@@ -6,8 +6,8 @@ import tasks
 import server/state_machine
 import ./backlog
 import ./board { Board }
+import ./picture { next_change }
 import ./roll { Roll }
-import ./roster
 import ./storage
 
 // A sleep doesn't notice when the date is set, so none is longer than this.
@@ -31,7 +31,7 @@ fn publish_pictures() {
   while not tasks.is_canceled() {
     now = Clock.now()
     picture = Board.publish(now)
-    wake_at = min(roster.next_change(picture, now) else now + max_sleep, now + max_sleep)
+    wake_at = min(next_change(picture, now) else now + max_sleep, now + max_sleep)
     _ = board.roster_copied.wait(wake_at - Clock.now())
   }
 }

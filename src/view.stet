@@ -3,9 +3,9 @@
 must only panic explicitly
 
 import ./alert { Alert, Hazard }
+import ./picture { Entry, Picture, Serial, has_no_gaps }
 import ./plane
 import ./polygon { Point }
-import ./roster { Entry, Picture, Serial, has_no_gaps }
 
 pub spec fn warns_at(entry: Entry, point: Point) -> Bool {
   entry.standing is :shown | :superseded(_)
