@@ -61,10 +61,6 @@ pub fn Alert.overshadows(self, other: Alert) -> Bool {
   @priority > other.priority and @hazard == other.hazard and @area.covers(other.area)
 }
 
+// An active alert is superseded by an active one that overshadows it, if it gives way to that.
 // Gateways don't get drills, so a real alert that gave way to one would leave them with no warning.
 pub fn Alert.gives_way_to(self, other: Alert) -> Bool { @is_drill() or not other.is_drill() }
-
-// Whether `other` is superseded while both are active.
-pub fn Alert.supersedes(self, other: Alert) -> Bool {
-  other.gives_way_to(self) and @overshadows(other)
-}

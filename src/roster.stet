@@ -11,13 +11,11 @@ import ./picture {
   may_hide,
 }
 
-// `stronger` has held alerts that overshadow this one. Comparing polygons is the slow part, so it's
-// done once for each pair, when the later one arrives. But the clock can bring back 2,000 at once,
-// which is too many pairs. Those are left for `link`, which compares no more than it has to.
+// An alert that's active or waiting, or has ended since the roster was last cleared out.
 pub data Held {
   alert: Frozen<Alert>,
-  stronger: Set<Serial>,
-  is_complete: Bool = true,  // Whether `stronger` has all that may hide this one.
+  stronger: Set<Serial>,     // Its links, which roster/links.stet explains.
+  is_complete: Bool = true,  // Whether it has every link that counts.
 }
 
 // An alert that has expired, and comes back with the same serial if the clock is put back. It's out
@@ -180,15 +178,7 @@ fn Roster.standing_of(self, held: Held, current: Map<AlertId, Revision>, now: Mo
   standing = @standing_alone(held.alert, current, now)
   if standing is not :shown { return standing }
 
-  for serial in held.stronger {
-    other = @held.get(serial) else panic("an alert that leaves is taken out of `stronger`")
-    if held.alert.gives_way_to(other.alert)
-        and @standing_alone(other.alert, current, now) is :shown {
-      return :superseded(other.alert.name())
-    }
-  }
-
-  :shown
+  if @superseder_of(held, current, now) is some(name) { :superseded(name) } else { :shown }
 }
 
 // For each ID, the highest held revision that counts as issued.

@@ -1,4 +1,12 @@
-// Keeps track of which held alerts cover which.
+// Comparing polygons is slow, so the roster remembers what it has found, and saves that. A *link*,
+// in `Held.stronger`, says just one thing: that another held alert overshadows this one. That's so
+// whatever the time, and even for a drill over a real alert, as older builds saved it too.
+//
+// A link *counts* if the weaker alert gives way to the stronger, and it supersedes the weaker one
+// while both are active. `link_to` makes every link, and `superseder_of` draws that conclusion.
+//
+// A new alert is linked with all the others at once. But the clock can bring back 2,000, which is
+// too many pairs. Those are left incomplete, and `link` looks for no more links than it has to.
 part of roster
 
 // ## The rules, for the claims
@@ -33,6 +41,54 @@ spec fn Roster.can_judge(self, weak: Held, now: Moment) -> Bool {
   }
 }
 
+// Whether a link to that serial would count, and be to an active alert.
+spec fn Roster.may_supersede(self, serial: Serial, weak: Held, now: Moment) -> Bool {
+  @held.get(serial) is some(strong)
+    and @has_active(strong.alert, now)
+    and (weak.alert.is_drill() or not strong.alert.is_drill())
+}
+
+// ## Making and using a link
+
+// Returns whether `other`, which has that serial, overshadows this one.
+fn Held.link_to(edit self, serial: Serial, other: Alert) -> Bool {
+  claim result == is_stronger_over(other, @alert)
+  claim every linked: Serial {
+    @stronger.has(linked) == ((old @stronger).has(linked) or (result and linked == serial))
+  }
+
+  is_overshadowed = other.overshadows(@alert)
+  if is_overshadowed { @stronger.add(serial) }
+  is_overshadowed
+}
+
+// The first active alert to which `weak` has a link that counts.
+fn Roster.superseder_of(
+  self,
+  weak: Held,
+  current: Map<AlertId, Revision>,
+  now: Moment,
+) -> AlertName? {
+  proved require @has_current(current, now)
+  claim if result is some(name) {
+    any serial in weak.stronger {
+      @may_supersede(serial, weak, now) and @held[serial].alert.name() == name
+    }
+  } else {
+    every serial in weak.stronger { not @may_supersede(serial, weak, now) }
+  }
+
+  for serial in weak.stronger {
+    strong = @held.get(serial) else panic("an alert that leaves is taken out of `stronger`")
+    if weak.alert.gives_way_to(strong.alert)
+        and @standing_alone(strong.alert, current, now) is :shown {
+      return strong.alert.name()
+    }
+  }
+
+  none
+}
+
 // ## As alerts come and go
 
 // Compares the alert with each held one, and holds it under that serial.
@@ -44,10 +100,10 @@ fn Roster.hold(edit self, added: Serial, take alert: Frozen<Alert>) {
     @held.get(serial)?.alert == if serial == added { alert } else { (old @held).get(serial)?.alert }
   }
 
-  var stronger = Set<Serial>()
+  var newcomer = Held { alert, stronger: Set() }
   for serial, edit held in @held {
     invariant every other: Serial {
-      stronger.has(other)
+      newcomer.stronger.has(other)
         == ((old @held).get(other) is some(strong)
           and not _rest.has(other)
           and is_stronger_over(strong.alert, alert))
@@ -64,11 +120,11 @@ fn Roster.hold(edit self, added: Serial, take alert: Frozen<Alert>) {
       }
     }
 
-    if held.alert.overshadows(alert) { _ = stronger.add(serial) }
-    if alert.overshadows(held.alert) { _ = held.stronger.add(added) }
+    _ = newcomer.link_to(serial, held.alert)
+    _ = held.link_to(added, alert)
   }
 
-  @held[added] = Held { alert, stronger }
+  @held[added] = newcomer
 }
 
 fn Roster.unhold(edit self, serial: Serial) -> Frozen<Alert>? {
@@ -83,7 +139,7 @@ fn Roster.unhold(edit self, serial: Serial) -> Frozen<Alert>? {
   gone?.alert
 }
 
-// Like `hold`, but it leaves the links to `link`.
+// Like `hold`, but it makes no links. It only notes which alerts now lack one that counts.
 fn Roster.bring_back(edit self, added: Serial, take alert: Frozen<Alert>) {
   proved require added < @next_serial, not @held.has(added)
   proved require every _, kept in @kept { kept.serial != added }
@@ -101,7 +157,9 @@ fn Roster.bring_back(edit self, added: Serial, take alert: Frozen<Alert>) {
           == (was.is_complete and (_rest.has(serial) or not may_hide(alert, weak.alert)))
     }
 
-    if held.is_complete and alert.supersedes(held.alert) { held.is_complete = false }
+    if held.is_complete and held.alert.gives_way_to(alert) and alert.overshadows(held.alert) {
+      held.is_complete = false
+    }
   }
 
   @held[added] = Held { alert, stronger: Set(), is_complete: false }
@@ -198,7 +256,7 @@ fn Roster.rivals(self, now: Moment) -> List<Rival> {
   rivals
 }
 
-// It stops at the first active one that supersedes this one.
+// It only looks for links that would count, and stops at the first to an active alert.
 fn Held.compare_with(edit self, rivals: [Rival]) {
   proved require not @is_complete
   claim @alert == old @alert
@@ -218,10 +276,8 @@ fn Held.compare_with(edit self, rivals: [Rival]) {
   }
 
   for rival in rivals {
-    if not @stronger.has(rival.serial) and rival.alert.supersedes(@alert) {
-      @stronger.add(rival.serial)
-      if rival.is_active { return }
-    }
+    if @stronger.has(rival.serial) or not @alert.gives_way_to(rival.alert) { continue }
+    if @link_to(rival.serial, rival.alert) and rival.is_active { return }
   }
 
   @is_complete = true
