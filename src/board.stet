@@ -45,14 +45,6 @@ spec fn has_same_alerts(roster: Roster, other: Roster) -> Bool {
   every alert: Alert { roster.stores(alert) == other.stores(alert) }
 }
 
-spec fn has_same_issued(roster: Roster, other: Roster, now: Moment) -> Bool {
-  every alert: Alert {
-    if roster.stores(alert) {
-      roster.has_issued(alert, now) == other.has_issued(alert, now)
-    }
-  }
-}
-
 pub fn new(take saved: Roster, noted: Noted, now: Moment) -> BoardState {
   claim has_same_alerts(result.roster, old saved)
   claim if (old saved).is_linked() { result.roster.is_linked() }
@@ -75,25 +67,8 @@ fn BoardState.set_roster(edit self, take saved: Roster, noted: Noted) {
 
   @roster = saved
   @backlog.rebase(noted)
-  @take_over(replace(edit @unsaved, []))
+  @unsaved = @roster.take_over(@unsaved)
   roster_copied.wake_all()
-}
-
-fn BoardState.take_over(edit self, names: [AlertName]) {
-  claim identical(@roster.held, old @roster.held) and identical(@roster.kept, old @roster.kept)
-  claim every name: AlertName {
-    @roster.taken_over.has(name)
-      == ((old @roster).taken_over.has(name) or (names.has(name) and @roster.has(name)))
-  }
-
-  for at, name in names {
-    invariant every other: AlertName {
-      @roster.taken_over.has(other)
-        == ((old @roster).taken_over.has(other) or (names[..at].has(other) and @roster.has(other)))
-    }
-
-    if @roster.take_over(name) { @unsaved.push(name) }
-  }
 }
 
 fn BoardState.next_serial(self) -> Serial { @roster.next_serial }
@@ -122,7 +97,7 @@ fn BoardState.publish(edit self, now: Moment) -> Frozen<Picture> {
       and every _, entry in result { @roster.bears_out(entry.alert, entry.standing, now) }
   }
 
-  claim if is_sound { has_same_issued(@roster, old @roster, now) }
+  claim if is_sound { @roster.has_same_issued(old @roster, now) }
 
   // The displays are fed from the same picture.
   claim @edition.picture == result
@@ -132,7 +107,7 @@ fn BoardState.publish(edit self, now: Moment) -> Frozen<Picture> {
   spec recalled = @roster
   prove has_same_alerts(recalled, old @roster)
   picture = @roster.picture_at(now)
-  @note_takeovers(picture, now)
+  @unsaved += @roster.note_takeovers(picture, retired: Map(), now: now)
   prove if is_sound {
     every _, entry in picture { @roster.bears_out(entry.alert, entry.standing, now) }
   }
@@ -148,34 +123,6 @@ fn BoardState.publish(edit self, now: Moment) -> Frozen<Picture> {
 
   proof if is_sound { same_gaps(drawn, @edition.picture) }
   @edition.picture
-}
-
-fn BoardState.note_takeovers(edit self, picture: Picture, now: Moment) {
-  spec was = old @roster
-  proved require @roster.is_in(picture, now)
-  claim identical(@roster.held, was.held) and identical(@roster.kept, was.kept)
-  claim if was.is_recalled(now) { @roster.is_recalled(now) }
-  claim if was.has_distinct_names() { has_same_issued(@roster, was, now) }
-  claim every _, entry in picture {
-    if was.has_distinct_names() and was.bears_out(entry.alert, entry.standing, now) {
-      @roster.bears_out(entry.alert, entry.standing, now)
-    }
-  }
-
-  @take_over(@roster.takeovers_in(picture, retired: Map()))
-  prove every _, entry in picture { was.stores(entry.alert) }
-  prove if was.has_distinct_names() { has_same_issued(@roster, was, now) }
-  prove if was.has_distinct_names() {
-    every _, held in was.held {
-      @roster.has_issued(held.alert, now) == was.has_issued(held.alert, now)
-    }
-  }
-
-  prove if was.has_distinct_names() {
-    every name: AlertName {
-      @roster.has_overtaken(name, now) == was.has_overtaken(name, now)
-    }
-  }
 }
 
 fn BoardState.latest(self) -> Edition { @edition }

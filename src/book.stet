@@ -243,17 +243,7 @@ pub fn Book.take_over(edit self, names: [AlertName]) {
     if (old @roster).have_issued(names, now) { @roster.is_like(old @roster, now) }
   }
 
-  for at, name in names {
-    invariant identical(@roster.held, old @roster.held)
-      and identical(@roster.kept, old @roster.kept)
-    invariant @roster.next_serial == old @roster.next_serial
-    invariant every other: AlertName {
-      @roster.taken_over.has(other)
-        == ((old @roster).taken_over.has(other) or (names[..at].has(other) and @roster.has(other)))
-    }
-
-    _ = @roster.take_over(name)
-  }
+  _ = @roster.take_over(names)
 }
 
 // Removes the alerts that have been replaced, and keeps those that have expired. Returns where each
@@ -338,7 +328,28 @@ pub fn Book.retire(edit self, now: Moment) -> Picture {
     not was.is_linked() or was.bears_out(entry.alert, entry.standing, now)
   }
 
-  @note_takeovers(picture, now)
+  prove linked.has_distinct_names()
+  prove every serial, held in was.held {
+    picture.get(serial) is some(entry) and entry.alert == held.alert
+  }
+
+  prove every _, held in was.held {
+    if was.has_issued(held.alert, now)
+        and not was.has_update_of(held.alert, now)
+        and (old self).has_seen_below(held.alert.name()) {
+      was.taken_over.has(held.alert.name())
+        or linked.is_taking_over(held.alert.name(), picture, @retired)
+    }
+  }
+
+  prove every name: AlertName {
+    if linked.is_taking_over(name, picture, @retired) {
+      (old self).has_seen_below(name)
+        and any _, held in was.held { held.alert.is_named(name) and held.alert.issued <= now }
+    }
+  }
+
+  _ = @roster.note_takeovers(picture, @retired, now)
   spec noted = @roster
   prove every name: AlertName {
     noted.has_overtaken(name, now) == was.has_overtaken(name, now)
@@ -374,56 +385,6 @@ fn Book.link(edit self, now: Moment) {
   }
 
   @roster.link(now)
-}
-
-// Marks the revisions that replace a lower one in `picture`, before that one leaves.
-fn Book.note_takeovers(edit self, picture: Picture, now: Moment) {
-  spec was = old @roster
-  proved require @roster.is_in(picture, now)
-  claim @roster.is_in(picture, now)
-  claim identical(@roster.held, was.held)
-    and identical(@roster.kept, was.kept)
-    and identical(@retired, old @retired)
-  claim every name in was.taken_over { @roster.taken_over.has(name) }
-  claim every _, held in was.held {
-    if was.has_issued(held.alert, now)
-        and not was.has_update_of(held.alert, now)
-        and (old self).has_seen_below(held.alert.name()) {
-      @roster.taken_over.has(held.alert.name())
-    }
-  }
-
-  claim every name in @roster.taken_over {
-    was.taken_over.has(name)
-      or ((old self).has_seen_below(name)
-        and any _, held in was.held { held.alert.is_named(name) and held.alert.issued <= now })
-  }
-
-  claim every alert: Alert {
-    if was.stores(alert) { @roster.has_issued(alert, now) == was.has_issued(alert, now) }
-  }
-
-  prove every serial, held in was.held {
-    picture.get(serial) is some(entry) and entry.alert == held.alert
-  }
-
-  prove every _, held in was.held {
-    if was.has_issued(held.alert, now)
-        and not was.has_update_of(held.alert, now)
-        and @has_seen_below(held.alert.name()) {
-      was.taken_over.has(held.alert.name())
-        or was.is_taking_over(held.alert.name(), picture, @retired)
-    }
-  }
-
-  @take_over(@roster.takeovers_in(picture, @retired))
-  prove every _, held in was.held {
-    @roster.has_issued(held.alert, now) == was.has_issued(held.alert, now)
-  }
-
-  prove every name: AlertName {
-    @roster.has_overtaken(name, now) == was.has_overtaken(name, now)
-  }
 }
 
 // Takes out all that's over in `picture`. What has only expired is kept.

@@ -12,6 +12,12 @@ pub spec fn Roster.have_issued(self, names: [AlertName], now: Moment) -> Bool {
   }
 }
 
+pub spec fn Roster.has_same_issued(self, other: Roster, now: Moment) -> Bool {
+  every alert: Alert {
+    if @stores(alert) { @has_issued(alert, now) == other.has_issued(alert, now) }
+  }
+}
+
 pub spec fn has_run_out(alert: Alert, now: Moment) -> Bool {
   alert.expires <= now or alert.expires <= alert.issued
 }

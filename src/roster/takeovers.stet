@@ -61,11 +61,7 @@ pub spec fn Roster.is_taking_over(
 }
 
 // The revisions that are taking over in `picture`, from a lower one that's held, kept or `retired`.
-pub fn Roster.takeovers_in(
-  self,
-  picture: Picture,
-  retired: Map<AlertId, Revision>,
-) -> List<AlertName> {
+fn Roster.takeovers_in(self, picture: Picture, retired: Map<AlertId, Revision>) -> List<AlertName> {
   claim every name: AlertName { result.has(name) == @is_taking_over(name, picture, retired) }
 
   var replaced = Set<AlertId>(), names = List<AlertName>()
@@ -99,5 +95,74 @@ pub fn Roster.takeovers_in(
   names
 }
 
-// Has that revision count as issued from now on. Returns false if it already did, or has left.
-pub fn Roster.take_over(edit self, name: AlertName) -> Bool { @has(name) and @taken_over.add(name) }
+// Has these revisions count as issued from now on. Returns them, but for any that already did or
+// have left.
+pub fn Roster.take_over(edit self, names: [AlertName]) -> List<AlertName> {
+  spec was = old self
+  claim identical(@held, was.held) and identical(@kept, was.kept)
+  claim every name: AlertName {
+    @taken_over.has(name) == (was.taken_over.has(name) or (names.has(name) and @has(name)))
+  }
+
+  // While the clock moves on, that makes no difference if their times have come.
+  claim every now: Moment {
+    if was.have_issued(names, now) { @is_like(was, now) }
+  }
+
+  var added = List<AlertName>()
+  for at, name in names {
+    invariant every other: AlertName {
+      @taken_over.has(other)
+        == (was.taken_over.has(other) or (names[..at].has(other) and @has(other)))
+    }
+
+    if @has(name) and @taken_over.add(name) { added.push(name) }
+  }
+
+  added
+}
+
+// Marks the revisions that replace a lower one in `picture`, before that one leaves, and returns
+// them. `retired` has the highest revision of each ID that has left, where that's known.
+pub fn Roster.note_takeovers(
+  edit self,
+  picture: Picture,
+  retired: Map<AlertId, Revision>,
+  now: Moment,
+) -> List<AlertName> {
+  spec was = old self
+  proved require @is_in(picture, now)
+  claim identical(@held, was.held) and identical(@kept, was.kept)
+  claim every name: AlertName {
+    @taken_over.has(name)
+      == (was.taken_over.has(name) or was.is_taking_over(name, picture, retired))
+  }
+
+  // That makes no difference until the clock is set back.
+  claim if was.is_recalled(now) { @is_recalled(now) }
+  claim if was.has_distinct_names() { @has_same_issued(was, now) and @is_in(picture, now) }
+  claim if was.has_distinct_names() {
+    every name: AlertName { @has_overtaken(name, now) == was.has_overtaken(name, now) }
+  }
+
+  claim every _, entry in picture {
+    if was.has_distinct_names() and was.bears_out(entry.alert, entry.standing, now) {
+      @bears_out(entry.alert, entry.standing, now)
+    }
+  }
+
+  added = @take_over(@takeovers_in(picture, retired))
+  prove every _, entry in picture { was.stores(entry.alert) }
+  prove if was.has_distinct_names() { @has_same_issued(was, now) }
+  prove if was.has_distinct_names() {
+    every _, held in was.held {
+      @has_issued(held.alert, now) == was.has_issued(held.alert, now)
+    }
+  }
+
+  prove if was.has_distinct_names() {
+    every name: AlertName { @has_overtaken(name, now) == was.has_overtaken(name, now) }
+  }
+
+  added
+}
