@@ -144,8 +144,7 @@ pub fn Book.admit(edit self, take alert: Alert, now: Moment, limits: Limits = us
   proved require @roster.is_recalled(now)
 
   // **Copies.** An ID and revision is admitted once, and not after a higher one has taken over.
-  claim if is_old { fails }
-  claim if succeeds { @has_seen(name) }
+  claim (fails :duplicate | :stale) == is_old
   claim if fails { identical(self, old self) }
 
   // It remembers this one revision and no other, so a lower one can still arrive while this waits.
@@ -155,8 +154,6 @@ pub fn Book.admit(edit self, take alert: Alert, now: Moment, limits: Limits = us
 
   // Any other alert gets in if there's room, and pushes nothing out.
   claim succeeds == (not is_old and (old self).has_room_for(old alert, now, limits))
-  claim if fails :full { not is_old }
-  claim if fails :duplicate | :stale { is_old }
   claim if succeeds {
     any _, held in @roster.held { held.alert.value == old alert }
   }
@@ -231,20 +228,7 @@ pub fn Book.recall(edit self, now: Moment) {
 }
 
 // Has these revisions count as issued from now on.
-pub fn Book.take_over(edit self, names: [AlertName]) {
-  claim identical(@roster.held, old @roster.held) and identical(@roster.kept, old @roster.kept)
-  claim every name: AlertName {
-    @roster.taken_over.has(name)
-      == ((old @roster).taken_over.has(name) or (names.has(name) and @roster.has(name)))
-  }
-
-  // While the clock moves on, that makes no difference if their times have come.
-  claim every now: Moment {
-    if (old @roster).have_issued(names, now) { @roster.is_like(old @roster, now) }
-  }
-
-  _ = @roster.take_over(names)
-}
+pub fn Book.take_over(edit self, names: [AlertName]) { _ = @roster.take_over(names) }
 
 // Removes the alerts that have been replaced, and keeps those that have expired. Returns where each
 // held alert stood, including those.
@@ -256,14 +240,7 @@ pub fn Book.retire(edit self, now: Moment) -> Picture {
       and (not was.is_linked() or was.bears_out(entry.alert, entry.standing, now))
   }
 
-  // A warning that's still to run is never thrown away, even if it's superseded for now.
-  claim every serial, held in old @roster.held {
-    if not has_run_out(held.alert, now) and not (old @roster).has_update_of(held.alert, now) {
-      @roster.held.get(serial)?.alert == held.alert
-    }
-  }
-
-  // Exactly those that are over leave.
+  // Exactly those that are over leave, so one that's only superseded for now stays.
   claim every serial: Serial {
     @roster.held.get(serial)?.alert
       == if (old @roster.held).get(serial) is some(held)

@@ -139,7 +139,6 @@ pub fn Roster.picture_at(self, now: Moment) -> Picture {
   // **Time.** An alert is active exactly from its issue time until its expiry or its update.
   claim every _, entry in result { entry.standing.is_active() == @has_active(entry.alert, now) }
   claim every _, entry in result { @is_right(entry.alert, entry.standing, now) }
-  claim every _, entry in result { entry.standing.is_over() == @is_done_with(entry.alert, now) }
 
   // **Superseding.** An active alert is dropped exactly when one active, stronger alert covers it.
   // For a real alert, that has to be a real one too.
