@@ -5,7 +5,9 @@ import logging
 import net
 import server/listener
 import ./board { Board }
+import ./duplex
 import ./feed
+import ./named_feed
 import ./picture { Picture }
 import ./protocol { Question, max_line_size }
 import ./register { DisplayName }
@@ -18,7 +20,7 @@ const max_wait_to_forget = 3s
 pub const options: listener.Options = listener.Options {
   idle_timeout: 5m,
   request_read_timeout: 30s,
-  write_timeout: feed.write_timeout,
+  write_timeout: duplex.write_timeout,
   shutdown_timeout: 4s,
   files_per_connection: 0,
   memory_per_connection: 256 << 10,  // A display has an entry for each alert that it shows.
@@ -37,7 +39,7 @@ pub fn handle_connection(edit connection: listener.Connection) {
     question = match request {
       :ask(asked) => asked
       :subscribe(scope) => return feed.follow(edit connection, scope)
-      :display(name, place) => return feed.follow_named(edit connection, name, place)
+      :display(name, place) => return named_feed.follow(edit connection, name, place)
     }
 
     lines = answer(question) catch e {

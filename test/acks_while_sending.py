@@ -71,5 +71,22 @@ def an_ack_counts_though_the_display_has_stopped_reading():
         assert read_batch(connect("REACH a")) == ["g 1 acked", "h 1 acked"]
 
 
+def endless_acks_hold_up_nobody():
+    def repeat_ack(display):
+        deadline = time.monotonic() + 8
+        while time.monotonic() < deadline:
+            display.sendall(b"ACK 1\n" * 10_000)
+
+    with server("flooded"), connect_slow_gateway("g")[0] as display:
+        flooder = threading.Thread(target=repeat_ack, args=[display], daemon=True)
+        flooder.start()
+        while flooder.is_alive():
+            start = time.monotonic()
+            assert read_batch(connect("DISPLAYS")) == ["g gateway online 0"]
+            assert time.monotonic() - start < 4
+            time.sleep(0.1)
+
+
 an_ack_counts_though_the_display_closes_with_batches_unread()
 an_ack_counts_though_the_display_has_stopped_reading()
+endless_acks_hold_up_nobody()
