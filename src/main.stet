@@ -1,6 +1,7 @@
 // alerts --udp HOST:PORT --tcp HOST:PORT [--data DIR]
 //
-// Merges the emergency alerts that broadcasters send. README.md describes the protocol.
+// Merges the emergency alerts that broadcasters send. README.md describes the protocol, and
+// ARCHITECTURE.md says how the modules fit together.
 import cli
 import error
 import logging
