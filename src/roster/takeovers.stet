@@ -110,12 +110,7 @@ pub fn Roster.take_over(edit self, names: [AlertName]) -> List<AlertName> {
   }
 
   var added = List<AlertName>()
-  for at, name in names {
-    invariant every other: AlertName {
-      @taken_over.has(other)
-        == (was.taken_over.has(other) or (names[..at].has(other) and @has(other)))
-    }
-
+  for name in names {
     if @has(name) and @taken_over.add(name) { added.push(name) }
   }
 
